@@ -1,0 +1,124 @@
+// Lengths as an investigator writes them, such as 24' 6 1/2" or 7.48 m.
+
+pub const microns_per_meter = 1_000_000
+pub const microns_per_inch = 25_400
+pub const microns_per_foot = 12 * microns_per_inch
+
+// From a millimeter to ten kilometers.
+pub type Microns = Int where 1_000 <= it <= 10_000_000_000
+
+// A distance that has no unit is taken to be in `large`, and an error in `small`.
+pub table Units | label: Str        | large: Str | small: Str {
+  feet          | "Feet and inches" | "ft"       | "in"
+  meters        | "Meters"          | "m"        | "cm"
+}
+
+// A length keeps the words that it was entered in, so it's never shown rounded or converted.
+pub type Length { pub readonly text: Text, pub readonly microns: Microns }
+
+// Only the words are saved, so a file can't show one length and work with another.
+pub Length is StandIn {
+  fn stand_in(self) -> Text { @text }
+  fn from_stand_in(take text: Text) -> Length? { Length.read(text) }
+}
+
+// Reads a length that names its unit.
+pub fn Length.read(text: Str) -> Length? {
+  claim if result is some(length) { length.text == text }
+
+  microns = try (try total_microns(text)).round().to_int()
+  Length { text, microns: try Microns.of(microns) }
+}
+
+// Reads what was typed in a field. A bare number gets `unit` written after it.
+pub fn Length.typed(entry: Str, unit: Str) -> Length? {
+  text = entry.trim()
+  if amount(text) is none { Length.read(text) } else { Length.read("{text} {unit}") }
+}
+
+pub fn Length.meters(self) -> F64 { to_meters(@microns) }
+
+pub fn to_meters(microns: Int) -> F64 { F64(microns) / F64(microns_per_meter) }
+
+pub fn to_microns(meters: F64) -> Size {
+  (meters * F64(microns_per_meter)).round().to_int_clamped(0, 1 << 50)
+}
+
+// Phones turn straight quotes into curly ones as they're typed.
+const spellings: List<(Text, Text)> = [
+  ("’", "'"), ("‘", "'"), ("′", "'"), ("''", "in"), ("”", "in"), ("“", "in"), ("\u{2033}", "in"),
+  ("\"", "in"), ("'", "ft"), ("feet", "ft"), ("foot", "ft"), ("inches", "in"), ("inch", "in"),
+  ("meters", "m"), ("metres", "m"),
+]
+
+const metric_units: List<(Text, F64)> = [("mm", 1e3), ("cm", 1e4), ("m", 1e6)]
+
+fn total_microns(written: Str) -> F64? {
+  var text = written.lower_ascii()
+  for (spelling, unit) in spellings { text = text.replace(spelling, unit) }
+
+  for (unit, microns) in metric_units {
+    if text.strip_suffix(unit) is some(number) { return (try amount(number)) * microns }
+  }
+
+  (before, after) = text.cut_text("ft")
+  rest = after else return (try amount(try text.strip_suffix("in"))) * F64(microns_per_inch)
+
+  // Builders write 24'-6", and the mark for inches is often left off.
+  unmarked = rest.strip_suffix("in") else rest
+  inches = if rest.is_empty() { 0.0 } else { try amount(unmarked.strip_prefix("-") else unmarked) }
+  ((try amount(before)) * 12.0 + inches) * F64(microns_per_inch)
+}
+
+// Reads "6", "6.5", "1/2" or "6 1/2".
+fn amount(text: Str) -> F64? {
+  match text.words().list() {
+    [word] => if word.has('/') { fraction(word) } else { decimal(word) }
+    [whole, part] => F64(try whole.parse_digits(10)) + try fraction(part)
+    else => none
+  }
+}
+
+fn decimal(word: Str) -> F64? {
+  if word.bytes.all(byte => byte.is_digit() or byte == '.') { "0{word}".to_float() } else { none }
+}
+
+// A fraction such as 61/2 is refused, since it's more likely a slip for 6 1/2.
+fn fraction(word: Str) -> F64? {
+  (top, some(bottom)) = word.cut('/') else return none
+  (parts, whole) = (try top.parse_digits(10), try bottom.parse_digits(10))
+  if parts < whole { F64(parts) / F64(whole) } else { none }
+}
+
+// Writes a length that the page has worked out, to the nearest eighth of an inch or millimeter.
+pub fn Units.write(self, microns: Size) -> Text {
+  match self {
+    :feet => write_eighths((microns * 8 + microns_per_inch / 2) / microns_per_inch)
+    :meters => {
+      millimeters = (microns + 500) / 1000
+      "{millimeters / 1000}.{(millimeters % 1000).zero_pad(3)} m"
+    }
+  }
+}
+
+// Writes a difference with its sign, unless it's too small to show.
+pub fn Units.write_difference(self, microns: Int) -> Text {
+  size = @write(microns.abs())
+  if size == @write(0) { size } else if microns < 0 { "−{size}" } else { "+{size}" }
+}
+
+// Writes a margin of error. It's rounded up, to an inch or a centimeter, so it never looks smaller.
+pub fn Units.write_margin(self, microns: Size) -> Text {
+  match self {
+    :feet => write_eighths(microns.ceil_div(microns_per_inch) * 8)
+    :meters => "{microns.ceil_div(10_000)} cm"
+  }
+}
+
+const eighth_signs: List<Text> = ["", "⅛", "¼", "⅜", "½", "⅝", "¾", "⅞"]
+
+fn write_eighths(eighths: Int) -> Text {
+  (feet, inches, part) = (eighths / 96, eighths % 96 / 8, eighth_signs[eighths % 8])
+  if feet > 0 { return "{feet}' {inches}{part}\"" }
+  if inches == 0 and not part.is_empty() { "{part}\"" } else { "{inches}{part}\"" }
+}
