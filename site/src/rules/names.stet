@@ -1,0 +1,44 @@
+// What the page calls the parts of a scene.
+import unicode
+import ./scene { Corner, Mark, Reading, Scene, Sightline }
+import ./thing { Kind }
+
+const corner_letters: List<Text> = ["A", "B", "C", "D"]
+
+pub fn of_corner(corner: Corner) -> Text { corner_letters[corner] }
+
+pub fn of_thing(scene: Scene, id: Int) -> Text { scene.things.get(id)?.name else "" }
+
+pub fn of_mark(scene: Scene, mark: Mark) -> Text {
+  name = of_thing(scene, mark.thing)
+  if scene.is_point(mark.thing) { name } else { "{name} ({of_corner(mark.corner)})" }
+}
+
+pub fn of_ends(scene: Scene, reading: Reading) -> Text {
+  "{of_mark(scene, reading.from)} to {of_mark(scene, reading.to)}"
+}
+
+pub fn of_sightline(scene: Scene, line: Sightline) -> Text {
+  "{of_thing(scene, line.eye)} to {of_thing(scene, line.target)}"
+}
+
+// Returns the thing that has this name. Two with one name would make the exhibit's table ambiguous.
+pub fn owner(scene: Scene, name: Str) -> Int? {
+  for id, thing in scene.things {
+    if unicode.lower(thing.name) == unicode.lower(name) { return id }
+  }
+
+  none
+}
+
+pub fn unused(scene: Scene, kind: Kind) -> Text {
+  var number = 1
+  while owner(scene, "{kind.label} {number}") is not none { number += 1 }
+  "{kind.label} {number}"
+}
+
+// Writes "a, b and c".
+pub fn listed(names: [Text]) -> Text {
+  if names.size < 2 { return names.join("") }
+  "{names[..names.size - 1].join(", ")} and {names[names.size - 1]}"
+}

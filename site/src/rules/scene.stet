@@ -1,0 +1,144 @@
+// All that the investigator has entered. Only this file can change a scene, and each function here
+// says what it does to the measurements.
+import json { Json }
+import ./length { Length, Units }
+import ./thing { Kind, Pose, Thing }
+
+pub type Corner = Int where 0 <= it <= 3
+
+// A point that a tape can be held to. A thing that has no corners has only corner 0.
+pub data Mark { thing: Int, corner: Corner = 0 }
+
+pub data Reading { from: Mark, to: Mark, distance: Length, error: Length }
+
+// One that's set aside stays in the record, but nothing is worked out from it.
+pub data Measurement { key number: Int, reading: Reading, is_set_aside: Bool = false }
+
+// A line of sight to test, from one thing to another.
+pub data Sightline { eye: Int, target: Int }
+
+pub data Caption { title: Text = "", matter: Text = "", investigator: Text = "" }
+
+pub type Refusal = no_such_point | same_point | already_there
+
+pub type Scene {
+  pub caption: Caption = Caption {},
+  pub units: Units = :feet,
+  pub readonly things: Map<Int, Thing>,
+  pub readonly measurements: List<Measurement>,
+  pub readonly sightlines: List<Sightline> = [],
+  pub readonly next_id: Int = 1,
+  pub readonly next_number: Int = 1,
+}
+  // No two measurements share a number, and a deleted one's number isn't given out again.
+  // allow(slow-guard): A scene has tens of measurements, each taken by hand.
+  claim every later in 0..@measurements.size {
+    every earlier in 0..later { @measurements[earlier].number < @measurements[later].number }
+  }
+  claim every entry in @measurements { entry.number < @next_number }
+  claim every id, _ in @things { id < @next_id }
+  claim every entry in @measurements { can_join(@things, entry.reading.from, entry.reading.to) }
+  claim every line in @sightlines { @things.has(line.eye) and @things.has(line.target) }
+
+pub Scene is Json { is_saved = true }
+
+pub fn Scene.new() -> Scene { Scene { things: Map(), measurements: [] } }
+
+fn has_mark(things: Map<Int, Thing>, mark: Mark) -> Bool {
+  things.get(mark.thing) is some(thing) and mark.corner < thing.kind.mark_count()
+}
+
+fn can_join(things: Map<Int, Thing>, from: Mark, to: Mark) -> Bool {
+  from != to and has_mark(things, from) and has_mark(things, to)
+}
+
+pub fn Reading.touches(self, id: Int) -> Bool { @from.thing == id or @to.thing == id }
+
+pub fn Reading.joins(self, a: Mark, b: Mark) -> Bool {
+  (@from == a and @to == b) or (@from == b and @to == a)
+}
+
+pub fn Scene.place(edit self, take thing: Thing) -> ignorable Int {
+  claim @measurements == old @measurements
+  claim not (old @things).has(result)
+
+  @things[@next_id] = thing
+  @next_id += 1
+  @next_id - 1
+}
+
+pub fn Scene.move(edit self, id: Int, pose: Pose) {
+  claim @measurements == old @measurements
+
+  if edit @things.get(id) is some(thing) { thing.pose = pose }
+}
+
+pub fn Scene.rename(edit self, id: Int, name: Str) {
+  claim @measurements == old @measurements
+
+  if edit @things.get(id) is some(thing) { thing.name = name }
+}
+
+pub fn Scene.set_low(edit self, id: Int, is_low: Bool) {
+  claim @measurements == old @measurements
+
+  if edit @things.get(id) is some(thing) { thing.is_low = is_low }
+}
+
+// The thing's own measurements and lines of sight go with it.
+pub fn Scene.remove_thing(edit self, id: Int) {
+  claim @measurements == (old @measurements).filter(entry => not entry.reading.touches(id))
+
+  @measurements.retain(entry => not entry.reading.touches(id))
+  @sightlines.retain(line => line.eye != id and line.target != id)
+  @things.retain((other, _) => other != id)
+}
+
+pub fn Scene.measure(edit self, reading: Reading) {
+  claim succeeds == can_join(old @things, reading.from, reading.to)
+  claim if fails { @measurements == old @measurements }
+  claim if succeeds {
+    @measurements == old @measurements + [Measurement { number: old @next_number, reading }]
+  }
+
+  if reading.from == reading.to { fail Refusal.same_point }
+  if not can_join(@things, reading.from, reading.to) { fail Refusal.no_such_point }
+  @measurements.push(Measurement { number: @next_number, reading })
+  @next_number += 1
+}
+
+pub fn Scene.set_aside(edit self, number: Int, is_set_aside: Bool) {
+  claim @measurements.size == old @measurements.size
+  claim every at, before in old @measurements {
+    @measurements[at]
+      == if before.number == number { Measurement { ..before, is_set_aside } } else { before }
+  }
+
+  at = @measurements.find_where(entry => entry.number == number) else return
+  @measurements[at].is_set_aside = is_set_aside
+}
+
+pub fn Scene.remove_measurement(edit self, number: Int) {
+  claim @measurements == (old @measurements).filter(entry => entry.number != number)
+
+  @measurements.retain(entry => entry.number != number)
+}
+
+pub fn Scene.add_sightline(edit self, line: Sightline) {
+  claim @measurements == old @measurements
+
+  if line.eye == line.target { fail Refusal.same_point }
+  if not @is_point(line.eye) or not @is_point(line.target) { fail Refusal.no_such_point }
+  if @sightlines.has(line) { fail Refusal.already_there }
+  @sightlines.push(line)
+}
+
+pub fn Scene.remove_sightline(edit self, line: Sightline) {
+  claim @measurements == old @measurements
+
+  @sightlines.retain(other => other != line)
+}
+
+pub fn Scene.is_point(self, id: Int) -> Bool {
+  @things.get(id) is some(thing) and not thing.kind.has_corners()
+}

@@ -1,0 +1,68 @@
+import vectors { vec2 }
+import ./names
+
+fn reading(from: Mark, to: Mark, distance: Str) -> Reading {
+  error = Length.read("1 in") else panic("not a length")
+  Reading { from, to, distance: Length.read(distance) else panic("not a length"), error }
+}
+
+const post = Mark { thing: 1 }
+const witness = Mark { thing: 2 }
+const van_c = Mark { thing: 3, corner: 2 }
+
+fn corner() -> Scene {
+  var scene = Scene()
+  for kind in [Kind.lamppost, :witness, :van] {
+    scene.place(Thing(names.unused(scene, kind), kind, vec2(0.0, 0.0)))
+  }
+
+  scene.measure(reading(post, witness, `12'6"`))
+  scene.measure(reading(post, van_c, "7.50 m"))
+  scene.add_sightline(Sightline { eye: 2, target: 1 })
+  scene
+}
+
+test "a tape needs two different points that exist" {
+  var scene = corner()
+  expect scene.measure(reading(post, post, "1 m")) fails :same_point
+  expect scene.measure(reading(post, Mark { thing: 9 }, "1 m")) fails :no_such_point
+  expect scene.measure(reading(post, Mark { thing: 2, corner: 1 }, "1 m")) fails :no_such_point
+}
+
+test "a deleted measurement's number isn't used again" {
+  var scene = corner()
+  scene.remove_measurement(2)
+  scene.measure(reading(witness, van_c, "3 m"))
+  expect scene.measurements.map(entry => entry.number) == [1, 3]
+}
+
+test "removing a thing takes only its own measurements and lines of sight" {
+  var scene = corner()
+  scene.remove_thing(2)
+  expect scene.measurements.map(entry => names.of_ends(scene, entry.reading))
+    == ["Lamppost 1 to Van 1 (C)"]
+  expect scene.sightlines.is_empty()
+}
+
+test "a line of sight joins two points, once" {
+  var scene = corner()
+  expect scene.add_sightline(Sightline { eye: 2, target: 1 }) fails :already_there
+  expect scene.add_sightline(Sightline { eye: 2, target: 2 }) fails :same_point
+  expect scene.add_sightline(Sightline { eye: 2, target: 3 }) fails :no_such_point
+}
+
+test "a saved scene reads back word for word" {
+  expect json.try_decode<Scene>(json.encode(corner())) == corner()
+}
+
+test "a file that breaks the rules isn't read" {
+  (good, bad) = each((`"number":2`, `"number":1`), (`"thing":3`, `"thing":7`), ("7.50 m", "far"))
+  saved = json.encode(corner())
+  expect saved.contains(good)
+  expect json.try_decode<Scene>(saved.replace(good, bad)) is none
+}
+
+test "a new thing gets a name that's free" {
+  expect names.unused(corner(), :van) == "Van 2"
+  expect names.listed(["M1", "M2", "M5"]) == "M1, M2 and M5"
+}
