@@ -1,0 +1,40 @@
+// Arithmetic on numbers that are only known to lie in a range.
+
+// In millimeters, this is 100 km. Products of such lengths fit easily in an Int.
+pub const limit = 100_000_000
+
+pub type Millimeters = Int where -limit <= it <= limit
+
+pub data Span { low: Int, high: Int }
+
+// The lengths that something could have.
+pub type Extent = Span where -limit <= it.low <= limit and -limit <= it.high <= limit
+
+pub fn Span.has(self, value: Int) -> Bool { @low <= value <= @high }
+
+pub fn Span.minus(self, other: Span) -> Span {
+  Span { low: @low - other.high, high: @high - other.low }
+}
+
+pub fn Span.times(self, other: Span) -> Span {
+  (a, b, c, d) = (@low * other.low, @low * other.high, @high * other.low, @high * other.high)
+  Span { low: min(min(a, b), min(c, d)), high: max(max(a, b), max(c, d)) }
+}
+
+pub proof fn product_is_in_span(xs: Span, ys: Span, x: Int, y: Int) {
+  require xs.has(x) and ys.has(y)
+  claim xs.times(ys).low <= x * y <= xs.times(ys).high
+}
+
+// The whole millimeters that cover `meters` and `margin` to either side of it.
+pub fn Span.around(meters: F64, margin: F64) -> Extent? {
+  Span {
+    low: try ((meters - margin) * 1000.0).floor().to_int(-limit, limit),
+    high: try ((meters + margin) * 1000.0).ceil().to_int(-limit, limit),
+  }
+}
+
+test "a span is rounded outward, and there's none for what isn't a number" {
+  expect Span.around(1.0, 0.0012) == Span { low: 998, high: 1002 }
+  expect Span.around(1.0, each(F64.nan(), F64.infinity())) is none
+}
