@@ -1,0 +1,139 @@
+// Moves points until they agree with their ties, by damped least squares.
+import vectors { vec2 }
+import ../rules/thing { Point }
+import ./matrix { Factored, Matrix }
+import ./tie { Slope, Tie }
+
+// The normal equations of a least squares problem. Each point that may move has two columns.
+pub type Equations { columns: List<Int?>, size: Size, pub readonly matrix: Matrix }
+
+pub fn Equations.new(ties: [Tie], point_count: Size, held: [Int]) -> Equations {
+  var columns: List<Int?> = List.filled(point_count, none), size = 0
+  for point in ties.flat_map(tie => tie.points()) {
+    if columns[point] is not none or held.has(point) { continue }
+    columns[point] = size
+    size += 2
+  }
+
+  Equations { columns, size, matrix: Matrix(size) }
+}
+
+pub fn Equations.add(edit self, slopes: [Slope]) {
+  for first in slopes {
+    row = @columns[first.point] else continue
+    for second in slopes {
+      column = @columns[second.point] else continue
+      @matrix.add(row, column, first.rate.x * second.rate.x)
+      @matrix.add(row, column + 1, first.rate.x * second.rate.y)
+      @matrix.add(row + 1, column, first.rate.y * second.rate.x)
+      @matrix.add(row + 1, column + 1, first.rate.y * second.rate.y)
+    }
+  }
+}
+
+// How far each point moves when it's pushed like this.
+pub fn Equations.response(self, factored: Factored, pushes: [Slope]) -> List<Point> {
+  var totals = List.filled(@size, 0.0)
+  for push in pushes {
+    column = @columns[push.point] else continue
+    totals[column] += push.rate.x
+    totals[column + 1] += push.rate.y
+  }
+
+  moves = factored.solve(totals)
+  @columns.map(column => if column is some(at) {
+    vec2(moves[at], moves[at + 1])
+  } else {
+    vec2(0.0, 0.0)
+  })
+}
+
+fn excess(tie: Tie, layout: [Point], allowance: F64) -> F64 {
+  strain = tie.strain(layout)
+  max(strain.abs() - allowance, 0.0).copysign(strain)
+}
+
+pub fn misfit(ties: [Tie], layout: [Point], allowance: F64 = 0.0) -> F64 {
+  ties.sum(tie => excess(tie, layout, allowance).powi(2))
+}
+
+const max_steps = 80
+
+// Returns the best layout near `start`. A strain costs nothing up to `allowance`, and the points in
+// `held` stay where they are. What the ties leave free moves as little as it can.
+pub fn adjusted(
+  ties: [Tie],
+  start: [Point],
+  allowance: F64 = 0.0,
+  held: [Int] = [],
+) -> List<Point> {
+  blank = Equations(ties, start.size, held)
+  var layout: List<Point> = copy start
+  var cost = misfit(ties, start, allowance: allowance)
+  var damping = 0.01
+  for _ in 0..max_steps {
+    if cost < 1e-10 or damping > 1e12 { break }
+    trial = stepped(copy blank, ties, layout, allowance, damping)
+    trial_cost = if trial is some(moved) {
+      misfit(ties, moved, allowance: allowance)
+    } else {
+      F64.infinity()
+    }
+
+    has_stalled = (cost - trial_cost).abs() < cost * 1e-5
+    if trial is some(moved) and trial_cost < cost {
+      (layout, cost, damping) = (moved, trial_cost, max(damping / 4.0, 1e-5))
+    } else {
+      damping *= 8.0
+    }
+
+    if has_stalled { break }
+  }
+
+  layout
+}
+
+fn stepped(
+  take equations: Equations,
+  ties: [Tie],
+  layout: [Point],
+  allowance: F64,
+  damping: F64,
+) -> List<Point>? {
+  var pushes = List<Slope>()
+  for tie in ties {
+    strain = excess(tie, layout, allowance)
+    if strain == 0.0 and allowance > 0.0 { continue }
+    slopes = tie.slopes(layout)
+    equations.add(slopes)
+    for slope in slopes { pushes.push(Slope { ..slope, rate: slope.rate * -strain }) }
+  }
+
+  moves = equations.response(try equations.matrix.factor(damping), pushes)
+  List.filled_by(layout.size, point => layout[point] + moves[point])
+}
+
+// A thousandth is allowed for rounding, so tapes that only just meet don't conflict.
+pub fn agrees(ties: [Tie], layout: [Point]) -> Bool {
+  ties.all(tie => tie.strain(layout).abs() <= 1.001)
+}
+
+// Least squares can leave one tape outside its error when there's room for them all. This returns a
+// layout that agrees with every tie if there's one nearby, and otherwise the least squares one.
+pub fn reconciled(ties: [Tie], start: [Point]) -> List<Point> {
+  best = adjusted(ties, start)
+  if agrees(ties, best) or misfit(ties, best) > 1.01 * F64(ties.size) { return best }
+
+  var layout = copy best
+  for allowance in [0.8, 0.95, 0.999] {
+    layout = adjusted(ties, layout, allowance: allowance)
+    if agrees(ties, layout) { return layout }
+  }
+
+  best
+}
+
+// Like `reconciled`, for a start that may be far out.
+pub fn pulled_together(ties: [Tie], start: [Point]) -> List<Point> {
+  reconciled(ties, adjusted(ties.map(tie => tie.softened()), start))
+}
