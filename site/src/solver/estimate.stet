@@ -1,0 +1,158 @@
+// How far the measuring error could move each point.
+//
+// An error is taken as a limit, and all of them may go the worst way at once. Each tie's effect is
+// kept apart, so that an error which moves two points alike cancels between them.
+import vectors { vec2 }
+import ../rules/thing { Point, toward }
+import ./adjust { Equations, adjusted }
+import ./frame { Frame }
+import ./tie { Slope, Tie }
+
+// The point is at `at`, plus from -1 to 1 times each sway. A tie's id is its sway's position.
+pub data Estimate { at: Point, sways: Frozen<List<Point>> }
+
+// Estimates by their points.
+pub type Estimates = Map<Int, Estimate>
+
+// Positions are measured from `origin`, with `ahead` on the x axis.
+pub data Baseline { origin: Int, ahead: Int }
+
+// How this point sways as seen from another.
+pub fn Estimate.sways_from(self, other: Estimate) -> List<Point> {
+  List.filled_by(@sways.size, id => @sways[id] - other.sways[id])
+}
+
+// The farthest that these sways can go in one direction.
+pub fn reach(sways: [Point], direction: Point) -> F64 {
+  sways.sum(sway => sway.dot(direction).abs())
+}
+
+const region_sides = 16
+
+// A polygon round all the places where the point could be.
+pub fn Estimate.region(self) -> List<Point> {
+  step = (360.0 / F64(region_sides)).to_radians()
+  List.filled_by(region_sides, side => {
+    (first, second) = (toward(F64(side) * step), toward(F64(side + 1) * step))
+    (near, next) = (reach(@sways, first), reach(@sways, second))
+    @at + (first.perpendicular() * next - second.perpendicular() * near) / step.sin()
+  })
+}
+
+// Estimates every point that the ties name, near a layout that agrees with them. Returns none if
+// they don't hold them all firmly, as when two tapes meet in almost a straight line.
+pub fn estimates(ties: [Tie], layout: [Point], baseline: Baseline, id_count: Size) -> Estimates? {
+  found = try linear_estimates(ties, layout, baseline, id_count)
+  if widened(ties, found) is some(wide) { return wide }
+
+  // A tape of "a foot, give or take a foot" has no direction to speak of, but the others may do.
+  steady = ties.filter(tie => tie.number() is none or not can_swing(tie, found))
+  if steady.size == ties.size { return none }
+  wide = try widened(steady, try linear_estimates(steady, layout, baseline, id_count))
+  if wide.size == found.size { wide } else { none }
+}
+
+// These treat each tape's circle as a straight line.
+fn linear_estimates(ties: [Tie], start: [Point], baseline: Baseline, id_count: Size) -> Estimates? {
+  best = adjusted(ties, start)
+  frame = Frame.along(best[baseline.origin], best[baseline.ahead])
+  layout = best.map(point => frame.apply(point))
+
+  var equations = Equations(ties, layout.size, [])
+  for tie in ties { equations.add(tie.slopes(layout)) }
+  equations.add([Slope { point: baseline.origin, rate: vec2(100.0, 0.0) }])
+  equations.add([Slope { point: baseline.origin, rate: vec2(0.0, 100.0) }])
+  equations.add([Slope { point: baseline.ahead, rate: vec2(0.0, 100.0) }])
+  factored = try equations.matrix.factor(0.0)
+
+  var sways = Map<Int, List<Point>>()
+  for point in Set.of(ties.flat_map(tie => tie.points())) {
+    sways[point] = List.filled(id_count, vec2(0.0, 0.0))
+  }
+
+  for tie in ties {
+    moves = equations.response(factored, tie.slopes(layout))
+    for point, edit own in sways { own[tie.id] = moves[point] }
+  }
+
+  var found = Map<Int, Estimate>()
+  for point, own in take sways {
+    found[point] = Estimate { at: layout[point], sways: Frozen.of(own) }
+  }
+
+  found
+}
+
+const max_widenings = 25
+
+// Allows for the circles' curves, by adding what was ignored to each tie's error. That lets the
+// points sway further round the curves, so it's repeated until it settles, if it ever does.
+fn widened(ties: [Tie], linear: Estimates) -> Estimates? {
+  var factors = Map<Int, F64>(), wide = copy linear
+  for _ in 0..max_widenings {
+    var growth = 0.0
+    for tie in ties {
+      factor = 1.0 + (try curve(tie, wide)) / tie.error
+      growth = max(growth, factor / (factors.get(tie.id) else 1.0))
+      factors[tie.id] = factor
+    }
+
+    for point, estimate in linear {
+      var sways = List.filled(estimate.sways.size, vec2(0.0, 0.0))
+      for id, factor in factors { sways[id] = estimate.sways[id] * factor }
+      wide[point] = Estimate { at: estimate.at, sways: Frozen.of(sways) }
+    }
+
+    if growth < 1.01 { return wide }
+  }
+
+  none
+}
+
+// A line between two points, and how far one end can sway along it and across it.
+pub data Arm { length: F64, along: F64, across: F64 }
+
+pub fn Arm.between(from: Estimate, to: Estimate) -> Arm {
+  direction = (to.at - from.at).normalize() else vec2(1.0, 0.0)
+  var along = 0.0, across = 0.0
+  for id in 0..to.sways.size {
+    sway = to.sways[id] - from.sways[id]
+    along += sway.dot(direction).abs()
+    across += sway.cross(direction).abs()
+  }
+
+  Arm { length: (to.at - from.at).length(), along, across }
+}
+
+// The most that it can turn, in radians. It's none if its ends could meet.
+pub fn Arm.turn(self) -> F64? {
+  if @length > @along { @across / (@length - @along) } else { none }
+}
+
+// The most by which its turn can differ from a linear estimate of that.
+pub fn Arm.unseen_turn(self) -> F64? {
+  turn = try @turn()
+  turn * @along / @length + turn.powi(3) / 3.0
+}
+
+fn arms_of(tie: Tie, found: Estimates) -> List<Arm> {
+  tie.arms().filter_map(((from, to)) => Arm.between(try found.get(from), try found.get(to)))
+}
+
+fn can_swing(tie: Tie, found: Estimates) -> Bool {
+  arms_of(tie, found).any(arm => arm.along + arm.across > 0.4 * arm.length)
+}
+
+// The most by which what a tie measures can differ from a linear estimate of it.
+fn curve(tie: Tie, found: Estimates) -> F64? {
+  var total = 0.0
+  for arm in arms_of(tie, found) {
+    total += if tie.number() is none {
+      try arm.unseen_turn()
+    } else {
+      (try arm.turn()) * arm.across / 2.0
+    }
+  }
+
+  total
+}
