@@ -142,3 +142,12 @@ pub fn Scene.remove_sightline(edit self, line: Sightline) {
 pub fn Scene.is_point(self, id: Int) -> Bool {
   @things.get(id) is some(thing) and not thing.kind.has_corners()
 }
+
+pub fn Scene.marks(self) -> List<Mark> {
+  var marks = List<Mark>()
+  for id, thing in @things {
+    for corner in 0..thing.kind.mark_count() { marks.push(Mark { thing: id, corner }) }
+  }
+
+  marks
+}

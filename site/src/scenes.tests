@@ -1,0 +1,49 @@
+// Helpers that build scenes for tests. All their numbers are in meters.
+import vectors { vec2 }
+import ./rules/length { Length }
+import ./rules/names
+import ./rules/scene { Mark, Reading, Scene, Sightline }
+import ./rules/thing { Kind, Thing }
+
+pub fn sketched(things: [(Str, Kind, F64, F64)]) -> Scene {
+  var scene = Scene()
+  scene.units = :meters
+  for (name, kind, x, y) in things { scene.place(Thing(name, kind, vec2(x, y))) }
+  scene
+}
+
+// Finds a mark by a name such as "Ann" or "Van (B)".
+pub fn mark_named(scene: Scene, name: Str) -> Mark {
+  scene.marks().first_where(mark => names.of_mark(scene, mark) == name) else panic("no such mark")
+}
+
+pub fn meters(amount: F64) -> Length {
+  Length.read("{amount.round_to(4).without_exponent()} m") else panic("not a length")
+}
+
+pub fn tape(edit scene: Scene, tapes: [(Str, Str, F64)], error: F64 = 0.02) {
+  for (from, to, distance) in tapes {
+    reading = Reading {
+      from: mark_named(scene, from),
+      to: mark_named(scene, to),
+      distance: meters(distance),
+      error: meters(error),
+    }
+
+    scene.measure(reading) catch _ { panic("the tape was refused") }
+  }
+}
+
+pub fn look(edit scene: Scene, eye: Str, target: Str) {
+  line = Sightline { eye: mark_named(scene, eye).thing, target: mark_named(scene, target).thing }
+  scene.add_sightline(line) catch _ { panic("the line of sight was refused") }
+}
+
+// Three taped lampposts, P at (0, 0), Q at (8, 0) and R at (0, 6), and these things untaped.
+pub fn three_posts(others: [(Str, Kind, F64, F64)]) -> Scene {
+  var scene =
+    sketched([("P", :lamppost, 0.0, 0.0), ("Q", :lamppost, 8.0, 0.0), ("R", :lamppost, 0.0, 6.0)])
+  for (name, kind, x, y) in others { scene.place(Thing(name, kind, vec2(x, y))) }
+  tape(edit scene, [("P", "Q", 8.0), ("P", "R", 6.0), ("Q", "R", 10.0)])
+  scene
+}
