@@ -48,8 +48,10 @@ pub fn Network.point_of(self, mark: Mark) -> Int {
   @marks.find(mark) else panic("a scene names only its own points")
 }
 
+pub fn Network.points(self) -> List<Int> { List.filled_by(@marks.size, point => Int(point)) }
+
 pub fn Network.points_of(self, id: Int) -> List<Int> {
-  List.filled_by(@marks.size, point => Int(point)).filter(point => @marks[point].thing == id)
+  @points().filter(point => @marks[point].thing == id)
 }
 
 pub fn Network.without(self, numbers: [Int]) -> Network {

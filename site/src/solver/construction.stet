@@ -1,0 +1,138 @@
+// Locates points one at a time, as a draftsman would with a compass. Two tapes meet in two places,
+// and both are followed up until some other tape rules one out.
+import vectors { vec2 }
+import ../rules/thing { Point }
+import ./adjust { agrees, reconciled }
+import ./estimate { Estimates, estimates }
+import ./locus { candidates }
+import ./network { Network }
+import ./seed { Seed }
+import ./tie { Tie }
+
+// A point that would have more possible places than this is left unlocated.
+const max_options = 16
+
+// Solutions that are this close, in meters, are the same one.
+pub const same_place = 0.01
+
+// Points that flip together. Each option places all of them.
+pub data Group { options: List<Estimates> }
+
+// Groups flip independently, so ten mirrored points make ten groups of two, and not 1,024 layouts.
+pub data Construction {
+  order: List<Int> = [],
+  settled: Estimates = Map(),
+  groups: List<Group> = [],
+  side: F64? = none,  // The side that the apex was taken to be on, if the seed is oriented.
+}
+
+// `side` is 1 or -1, for the side of the baseline that an oriented seed's apex is on.
+pub fn construct(network: Network, seeds: [Seed], side: F64) -> Construction {
+  for seed in seeds {
+    var built = start(network, seed, side) else continue
+    built.grow(network, seed)
+    return built
+  }
+
+  Construction {}
+}
+
+fn start(network: Network, seed: Seed, side: F64) -> Construction? {
+  order: List<Int> = [seed.baseline.origin, seed.baseline.ahead]
+  var layout = List.filled(network.marks.size, vec2(0.0, 0.0))
+  layout[seed.baseline.ahead] = vec2(seed.length, 0.0)
+  settled = try estimates(ties_among(network, order), layout, seed.baseline, network.id_count)
+
+  var built = Construction { order, settled, side: if seed.is_oriented { side } else { none } }
+  built.record(seed.apex, try built.options_for(network, seed, seed.apex))
+  built
+}
+
+// Takes the best held point each time, since it's the least likely to be mirrored. One that can't
+// be located is tried again once more holds it.
+fn Construction.grow(edit self, network: Network, seed: Seed) {
+  var holds_needed = List.filled(network.marks.size, 2)
+  loop {
+    is_located = @located_flags(network)
+    waiting = network.points().filter(point => not is_located[point])
+    counted = waiting.map(point => (point, network.holds_on(point, is_located).size))
+    ready = counted.filter(((point, holds)) => holds >= holds_needed[point])
+    (next, count) = ready.min_by(((_, holds)) => -holds) else return
+
+    match @options_for(network, seed, next) {
+      some(options) => @record(next, options)
+      none => holds_needed[next] = count + 1
+    }
+  }
+}
+
+fn Construction.located_flags(self, network: Network) -> List<Bool> {
+  network.points().map(point => @order.has(point))
+}
+
+fn ties_among(network: Network, points: [Int]) -> List<Tie> {
+  among = Set.of(points)
+  network.ties.filter(tie => tie.points().all(point => among.has(point)))
+}
+
+// Every way to add this point. It's none if there's no way, if there are too many, or if one of
+// them holds the point too loosely to bound.
+fn Construction.options_for(self, network: Network, seed: Seed, point: Int) -> List<Estimates>? {
+  holds = network.holds_on(point, @located_flags(network))
+  var options = List<Estimates>()
+  for base in try @arrangements(holds.flat_map(tie => tie.points())) {
+    ties = ties_among(network, base.keys() + [point])
+    var layout = network.points().map(other => base.get(other)?.at else vec2(0.0, 0.0))
+    for place in candidates(holds, point, layout) {
+      layout[point] = place
+      if holds.any(tie => tie.is_inside_out(layout)) { continue }
+      fitted = reconciled(ties, layout)
+      if not agrees(ties, fitted) { continue }
+      option = try estimates(ties, fitted, seed.baseline, network.id_count)
+
+      // A wrong guess can pull the whole scene over into its mirror image, which is nothing new.
+      if @side is some(side) and option[seed.apex].at.y * side < 0.0 { continue }
+      if not options.any(other => are_same(option, other)) { options.push(option) }
+    }
+  }
+
+  if 1 <= options.size <= max_options { options } else { none }
+}
+
+fn are_same(first: Estimates, second: Estimates) -> Bool {
+  first.all((point, estimate) => (second[point].at - estimate.at).length() < same_place)
+}
+
+fn Group.has_any(self, points: [Int]) -> Bool { points.any(point => @options[0].has(point)) }
+
+// The groups that the point hangs on become one, or are settled if only one option is left.
+fn Construction.record(edit self, point: Int, take options: List<Estimates>) {
+  @order.push(point)
+  covered = options[0].keys()
+  @groups.retain(group => not group.has_any(covered))
+  if options.size == 1 {
+    @settled = options[0]
+    return
+  }
+
+  for edit option in options { option.retain((other, _) => not @settled.has(other)) }
+  @groups.push(Group { options })
+}
+
+// Every way that these points could lie together, each with all the settled points too. It's none
+// if there are too many to try.
+pub fn Construction.arrangements(self, points: [Int]) -> List<Estimates>? {
+  var ways: List<Estimates> = [@settled]
+  for group in @groups {
+    if not group.has_any(points) { continue }
+    if ways.size * group.options.size > 4 * max_options { return none }
+    ways = ways.flat_map(way => group.options.map(option => joined(way, option)))
+  }
+
+  ways
+}
+
+fn joined(take all: Estimates, more: Estimates) -> Estimates {
+  for point, estimate in more { all[point] = estimate }
+  all
+}
