@@ -1,0 +1,114 @@
+// Picks the one layout to draw. Wherever the tapes leave a choice, the sketch makes it.
+import ../rules/thing { Point, toward }
+import ./adjust { adjusted, agrees, misfit, pulled_together, reconciled }
+import ./construction { Construction, construct }
+import ./estimate { Estimates }
+import ./frame { Frame }
+import ./network { Network }
+import ./seed { seeds }
+import ./tie { Tie }
+
+// `frame` takes the construction's places to the layout's.
+pub data Drawing { construction: Construction, frame: Frame, layout: List<Point> }
+
+// `hints` are tapes that can't be trusted, which move only what the others leave free.
+pub fn draw(network: Network, hints: [Tie]) -> Drawing {
+  ranked = seeds(network)
+  var constructions: List<Construction> = [construct(network, ranked, 1.0)]
+  if constructions[0].side is not none { constructions.push(construct(network, ranked, -1.0)) }
+
+  drawing = nearest(constructions, network, hints, network.sketch)
+  if agrees(network.ties, drawing.layout) { return drawing }
+
+  // Loose points can get stuck on the wrong side of something, which mustn't pass for a conflict.
+  freed = shaken_free(network, drawing.layout)
+  if not agrees(network.ties, freed) { return Drawing { ..drawing, layout: freed } }
+  nearest(constructions, network, [], freed)
+}
+
+fn nearest(
+  constructions: [Construction],
+  network: Network,
+  hints: [Tie],
+  sketch: [Point],
+) -> Drawing {
+  drawings = constructions.map(construction => laid_over(construction, network, hints, sketch))
+  drawings.min_by(drawing => {
+    network.points().sum(point => (drawing.layout[point] - sketch[point]).length())
+  }) else panic("there's always a construction")
+}
+
+fn laid_over(
+  construction: Construction,
+  network: Network,
+  hints: [Tie],
+  sketch: [Point],
+) -> Drawing {
+  settled = construction.settled
+  frame = Frame.fitting(
+    settled.map((_, estimate) => estimate.at),
+    settled.map((point, _) => sketch[point]),
+  )
+
+  var start: List<Point> = copy sketch
+  for point, estimate in settled { start[point] = frame.apply(estimate.at) }
+  for group in construction.groups {
+    option = group.options.min_by(it => distance_from(it, frame, sketch)) else continue
+    for point, estimate in option { start[point] = frame.apply(estimate.at) }
+  }
+
+  carry_loose_corners(edit start, network, construction.order, sketch)
+  soft = (network.ties + hints).map(tie => tie.softened()) + sketched_sides(network, sketch)
+  layout = reconciled(network.ties, adjusted(soft, start, held: construction.order))
+
+  // That last pull may have slid the whole scene a little.
+  back =
+    Frame.fitting(settled.map((point, _) => layout[point]), settled.map((point, _) => start[point]))
+  Drawing { construction, frame, layout: layout.map(place => back.apply(place)) }
+}
+
+fn distance_from(option: Estimates, frame: Frame, sketch: [Point]) -> F64 {
+  option.keys().sum(point => (frame.apply(option[point].at) - sketch[point]).length_squared())
+}
+
+// A rectangle's loose corners go along with its located ones, or it could be turned inside out.
+fn carry_loose_corners(
+  edit layout: List<Point>,
+  network: Network,
+  located: [Int],
+  sketch: [Point],
+) {
+  for point, mark in network.marks {
+    if located.has(point) { continue }
+    held = network.points_of(mark.thing).filter(other => located.has(other))
+    frame = Frame.fitting(held.map(other => sketch[other]), held.map(other => layout[other]))
+    layout[point] = frame.apply(sketch[point])
+  }
+}
+
+// Faint ties that keep a rectangle's sketched size, so that a tape tows it and doesn't stretch it.
+fn sketched_sides(network: Network, sketch: [Point]) -> List<Tie> {
+  network.ties.filter_map(tie => {
+    :square(_, from, to) = tie.rule else return none
+    Tie { id: tie.id, rule: :tape(0, from, to, (sketch[to] - sketch[from]).length()), error: 5.0 }
+  })
+}
+
+const shakes = 6
+
+// Returns the best layout that can be reached from the sketch, or from a jostled copy of it.
+fn shaken_free(network: Network, stuck: [Point]) -> List<Point> {
+  var best: List<Point> = copy stuck
+  for shake in 0..shakes {
+    start = network.points().map(point => {
+      push = toward(F64(network.marks[point].thing * (shake + 1)) * 2.4)
+      network.sketch[point] + push * F64(shake * shake) / 2.0
+    })
+
+    layout = pulled_together(network.ties, start)
+    if agrees(network.ties, layout) { return layout }
+    if misfit(network.ties, layout) < misfit(network.ties, best) { best = layout }
+  }
+
+  best
+}
