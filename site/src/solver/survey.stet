@@ -1,0 +1,55 @@
+// Works a scene out from its measurements, leaving out any that conflict.
+import ../rules/scene { Scene }
+import ../rules/thing { Point }
+import ./adjust { agrees, misfit, pulled_together, reconciled }
+import ./drawing { Drawing, draw }
+import ./network { Network }
+
+// No drawing fits all the measurements, and any of those with these numbers may be the wrong one.
+pub data Conflict { suspects: List<Int> }
+
+// `network` has only the ties that are trusted, and the drawing agrees with them all.
+pub data Survey { network: Network, drawing: Drawing, conflicts: List<Conflict> }
+
+// Nothing says which suspect is guilty, so none of them is relied on.
+pub fn Survey.of(scene: Scene) -> Survey {
+  whole = Network.of(scene)
+  var network = copy whole, conflicts = List<Conflict>()
+  loop {
+    drawing = draw(network, whole.ties.filter(tie => not network.ties.has(tie)))
+    suspects = suspects_in(network, drawing.layout)
+    if suspects.is_empty() { return Survey { network, drawing, conflicts } }
+    network = network.without(suspects)
+    conflicts.push(Conflict { suspects })
+  }
+}
+
+// How well the rest agree when one measurement is left out.
+data Trial { number: Int, is_resolved: Bool, misfit: F64 }
+
+fn suspects_in(network: Network, layout: [Point]) -> List<Int> {
+  if agrees(network.ties, layout) { return [] }
+
+  strained = network.ties.filter(tie => tie.strain(layout).abs() > 0.001)
+  trials = strained.filter_map(tie => try_without(network, try tie.number(), layout))
+  resolved = trials.filter(trial => trial.is_resolved)
+  if not resolved.is_empty() { return resolved.map(trial => trial.number) }
+
+  // More than one is wrong. Take those that help the most, and leave the rest to the next round.
+  least =
+    trials.map(trial => trial.misfit).min() else return network.ties.filter_map(tie => tie.number())
+  gain = max(misfit(network.ties, layout) - least, 0.0)
+  trials.filter(trial => trial.misfit <= least + gain * 0.1).map(trial => trial.number)
+}
+
+// A bad tape may have dragged the layout somewhere that it can't get back from, so the sketch is
+// tried as a start too.
+fn try_without(network: Network, number: Int, layout: [Point]) -> Trial {
+  ties = network.without([number]).ties
+  results = [reconciled(ties, layout), pulled_together(ties, network.sketch)]
+  Trial {
+    number,
+    is_resolved: results.any(it => agrees(ties, it)),
+    misfit: min(misfit(ties, results[0]), misfit(ties, results[1])),
+  }
+}
