@@ -56,7 +56,7 @@ pub fn Network.points_of(self, id: Int) -> List<Int> {
 
 pub fn Network.without(self, numbers: [Int]) -> Network {
   Network {
-    ..self,
+    ..copy self,
     ties: @ties.filter(tie => not (tie.number() is some(number) and numbers.has(number))),
   }
 }

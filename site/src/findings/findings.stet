@@ -1,0 +1,92 @@
+// All that the page works out from a scene. The plan, the panels and the exhibit only show this.
+import ../rules/length { to_microns }
+import ../rules/scene { Mark, Measurement, Scene }
+import ../rules/support { is_chain, is_covered, standing_of }
+import ../rules/thing { Point }
+import ../solver/survey { Conflict, Survey }
+import ./placed { Placed, Whereabouts }
+import ./sighting { Sighting }
+
+pub table Fit | label: Str {
+  fits        | "Fits"
+  conflict    | "Conflict"
+  set_aside   | "Set aside"
+}
+
+// A measurement beside the distance in the drawing, which is in microns.
+pub data Row { measurement: Measurement, drawn: Size, fit: Fit }
+
+pub data Findings {
+  rows: List<Row>,
+  things: List<Placed>,
+  sightings: List<Sighting>,
+  conflicts: List<Conflict>,
+  located: List<Mark>,  // In order, so the first two are the baseline.
+  is_oriented: Bool,    // Whether the sketch was trusted for which side of that the third is on.
+}
+
+pub fn Findings.of(scene: Scene) -> Findings {
+  // The table has each measurement just once, in order, and exactly as it was entered.
+  claim result.rows.map(row => row.measurement) == scene.measurements
+
+  // Every thing is approximate unless a chain of trusted measurements reaches all its points.
+  claim result.things.map(placed => placed.id) == scene.things.keys()
+  claim every placed in result.things {
+    if placed.standing != :approximate {
+      is_chain(trusted(result.rows), result.located)
+        and is_covered(placed.id, scene.things[placed.id].kind, result.located)
+    }
+  }
+
+  survey = Survey.of(scene)
+  rows = scene.measurements.map(entry => row_for(entry, survey))
+  proposed = survey.drawing.construction.order.map(point => survey.network.marks[point])
+  located = if is_chain(trusted(rows), proposed) { proposed } else { [] }
+  things = scene.things.keys().map(id => place(scene, id, survey, located))
+  approximate = things.filter(it => it.standing == :approximate).map(it => it.id)
+  Findings {
+    rows,
+    things,
+    sightings: scene.sightlines.map(line => Sighting.of(scene, survey, line, approximate)),
+    conflicts: survey.conflicts,
+    located,
+    is_oriented: survey.drawing.construction.side is not none,
+  }
+}
+
+// The measurements that are neither set aside nor in conflict.
+pub fn trusted(rows: [Row]) -> List<Measurement> {
+  rows.filter(row => row.fit == :fits).map(row => row.measurement)
+}
+
+fn row_for(measurement: Measurement, survey: Survey) -> Row {
+  claim result.measurement == measurement
+  claim (result.fit == :set_aside) == measurement.is_set_aside
+
+  from = survey.drawing.layout[survey.network.point_of(measurement.reading.from)]
+  to = survey.drawing.layout[survey.network.point_of(measurement.reading.to)]
+  is_suspect = survey.conflicts.any(conflict => conflict.suspects.has(measurement.number))
+  fit: Fit = if measurement.is_set_aside {
+    :set_aside
+  } else if is_suspect {
+    :conflict
+  } else {
+    :fits
+  }
+
+  Row { measurement, drawn: to_microns((to - from).length()), fit }
+}
+
+fn place(scene: Scene, id: Int, survey: Survey, located: [Mark]) -> Placed {
+  (thing, at) = (scene.things[id], Whereabouts.of(survey, id))
+  Placed { id, thing, standing: standing_of(id, thing.kind, located, at.ghosts.size + 1), at }
+}
+
+// How much longer the drawn distance is than the measured one, in microns.
+pub fn Row.difference(self) -> Int { Int(@drawn) - @measurement.reading.distance.microns }
+
+pub fn Findings.placed(self, id: Int) -> Placed? { @things.first_where(placed => placed.id == id) }
+
+pub fn Findings.point_at(self, mark: Mark) -> Point? {
+  @things[try @things.find_where(placed => placed.id == mark.thing)].at.points.get(mark.corner)
+}

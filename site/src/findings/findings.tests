@@ -1,0 +1,86 @@
+import vectors { vec2 }
+import ../rules/sight { Verdict }
+import ../rules/support { Standing }
+import ../rules/thing { Thing }
+import ../scenes { look, tape, three_posts }
+
+// Tapes a mark at (x, y) to the posts that are named.
+fn locate(edit scene: Scene, name: Str, x: F64, y: F64, posts: Str = "PQR", error: F64 = 0.02) {
+  for (post, at) in [("P", vec2(0.0, 0.0)), ("Q", vec2(8.0, 0.0)), ("R", vec2(0.0, 6.0))] {
+    if posts.contains(post) {
+      tape(edit scene, [(post, name, (vec2(x, y) - at).length())], error: error)
+    }
+  }
+}
+
+// Ann is to look at R, at (0, 6), past a van that covers x from 2 to 6, and y from 2 to 4.
+fn street() -> Scene {
+  var scene = three_posts([("Ann", :witness, 9.0, 3.0), ("Van", :van, 4.0, 3.0)])
+  locate(edit scene, "Van (D)", 2.0, 4.0)
+  locate(edit scene, "Van (C)", 6.0, 4.0)
+  tape(edit scene, [("Van (B)", "Van (C)", 2.0)])
+  look(edit scene, "Ann", "R")
+  scene
+}
+
+fn sighting(scene: Scene) -> Sighting { Findings.of(scene).sightings[0] }
+
+fn ann(scene: Scene) -> Placed { Findings.of(scene).things[3] }
+
+test "a view is clear or blocked unless it grazes the van" {
+  // The line from (9, 3) goes right through corner C.
+  (y, verdict) = each((3.5, Verdict.clear), (3.03, :uncertain), (2.97, :uncertain), (2.5, :blocked))
+  var scene = street()
+  locate(edit scene, "Ann", 9.0, y)
+  expect sighting(scene).verdict == verdict
+}
+
+test "the same view is uncertain when its witness is less sure of her place" {
+  var scene = street()
+  locate(edit scene, "Ann", 9.0, each(3.5, 2.5), error: 0.4)
+  expect sighting(scene).verdict == :uncertain
+  expect sighting(scene).reason is :too_close([5], some(_))
+}
+
+test "a clear view says how near it passes" {
+  var scene = street()
+  locate(edit scene, "Ann", 9.0, 6.0)
+  :passes(some(graze)) = sighting(scene).reason else panic("it isn't clear")
+  expect (Int(graze.gap) - 2_000_000).abs() <= 1000
+}
+
+test "a view from a mirrored place is uncertain if the two places differ" {
+  var scene = street()
+  locate(edit scene, "Ann", 9.0, 4.0, posts: "PQ")
+  expect ann(scene).standing == :mirrored
+  expect ann(scene).at.ghosts.map(ghost => ghost[0].map(it => it.round_to(2))) == [vec2(9.0, -4.0)]
+  expect (sighting(scene).verdict, sighting(scene).reason) == (:uncertain, :mirrored([5]))
+}
+
+test "a view from a mirrored place is decided if the two places agree" {
+  var scene = street()
+  locate(edit scene, "Ann", 9.0, 6.0, posts: "PR")
+  expect (ann(scene).standing, sighting(scene).verdict) == (:mirrored, :clear)
+}
+
+test "an unmeasured witness or obstacle makes a view uncertain, unless the obstacle is low" {
+  var scene = street()
+  expect sighting(scene).reason == :unmeasured([4])
+  locate(edit scene, "Ann", 9.0, 6.0)
+  hedge = scene.place(Thing("Hedge", :hedge, vec2(40.0, 40.0)))
+  expect (sighting(scene).verdict, sighting(scene).reason) == (:uncertain, :unmeasured([hedge]))
+  scene.set_low(hedge, true)
+  expect sighting(scene).verdict == :clear
+}
+
+test "a thing that rests on measurements in conflict is approximate" {
+  var scene = street()
+  locate(edit scene, "Ann", 9.0, 6.0, posts: "PQ")
+  tape(edit scene, [("R", "Ann", 9.5)])
+  expect (ann(scene).standing, sighting(scene).verdict) == (:approximate, :uncertain)
+
+  scene.set_aside(13, true)
+  expect ann(scene).standing == Standing.mirrored
+  row = Findings.of(scene).rows[12]
+  expect row.fit == :set_aside and (row.difference() + 500_000).abs() < 1000
+}

@@ -1,0 +1,62 @@
+// Where each thing is drawn, and where else it could be.
+import ../rules/length { to_microns }
+import ../rules/support { Standing }
+import ../rules/thing { Point, Thing }
+import ../solver/construction { same_place }
+import ../solver/survey { Survey }
+
+pub data Whereabouts {
+  points: List<Point>,
+  ghosts: List<List<Point>> = [],   // Its other possible positions.
+  regions: List<List<Point>> = [],  // Polygons round where its points could be, in any position.
+  margin: Size = 0,                 // How far out the drawn position could be, in microns.
+}
+
+pub data Placed { key id: Int, thing: Thing, standing: Standing, at: Whereabouts }
+
+// One position that fits the measurements, in the drawing's frame.
+data Position { points: List<Point>, regions: List<List<Point>> }
+
+fn Position.farthest_from(self, points: [Point]) -> F64 {
+  var farthest = 0.0
+  for at, region in @regions {
+    for edge in region { farthest = max(farthest, (edge - points[at]).length()) }
+  }
+
+  farthest
+}
+
+// A thing can be in a group that flips without going anywhere itself.
+fn Position.is_at(self, points: [Point]) -> Bool {
+  margin = max(@farthest_from(@points), same_place)
+  for at, point in @points {
+    if (point - points[at]).length() > margin { return false }
+  }
+
+  true
+}
+
+fn positions(survey: Survey, points: [Int]) -> List<Position> {
+  (built, frame) = (survey.drawing.construction, survey.drawing.frame)
+  if not points.all(point => built.order.has(point)) { return [] }
+  ways = built.arrangements(points) else panic("a thing's corners are all in one group")
+  ways.map(way => Position {
+    points: points.map(point => frame.apply(way[point].at)),
+    regions: points.map(point => way[point].region().map(edge => frame.apply(edge))),
+  })
+}
+
+pub fn Whereabouts.of(survey: Survey, id: Int) -> Whereabouts {
+  points = survey.network.points_of(id)
+  var found = Whereabouts { points: points.map(point => survey.drawing.layout[point]) }
+  for rank, position in positions(survey, points).sorted_by(it => it.farthest_from(found.points)) {
+    found.regions.extend(position.regions)
+    if rank == 0 or position.is_at(found.points) {
+      found.margin = max(found.margin, to_microns(position.farthest_from(found.points)))
+    } else if not found.ghosts.any(ghost => position.is_at(ghost)) {
+      found.ghosts.push(position.points)
+    }
+  }
+
+  found
+}
