@@ -103,7 +103,7 @@ fn are_same(first: Estimates, second: Estimates) -> Bool {
   first.all((point, estimate) => (second[point].at - estimate.at).length() < same_place)
 }
 
-fn Group.has_any(self, points: [Int]) -> Bool { points.any(point => @options[0].has(point)) }
+pub fn Group.has_any(self, points: [Int]) -> Bool { points.any(point => @options[0].has(point)) }
 
 // The groups that the point hangs on become one, or are settled if only one option is left.
 fn Construction.record(edit self, point: Int, take options: List<Estimates>) {

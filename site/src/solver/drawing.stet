@@ -1,4 +1,5 @@
 // Picks the one layout to draw. Wherever the tapes leave a choice, the sketch makes it.
+import random { Rng }
 import ../rules/thing { Point, toward }
 import ./adjust { adjusted, agrees, misfit, pulled_together, reconciled }
 import ./construction { Construction, construct }
@@ -21,7 +22,7 @@ pub fn draw(network: Network, hints: [Tie]) -> Drawing {
   if agrees(network.ties, drawing.layout) { return drawing }
 
   // Loose points can get stuck on the wrong side of something, which mustn't pass for a conflict.
-  freed = shaken_free(network, drawing.layout)
+  freed = shaken_free(network, drawing)
   if not agrees(network.ties, freed) { return Drawing { ..drawing, layout: freed } }
   nearest(constructions, network, [], freed)
 }
@@ -33,9 +34,18 @@ fn nearest(
   sketch: [Point],
 ) -> Drawing {
   drawings = constructions.map(construction => laid_over(construction, network, hints, sketch))
-  drawings.min_by(drawing => {
-    network.points().sum(point => (drawing.layout[point] - sketch[point]).length())
-  }) else panic("there's always a construction")
+  drawings.min_by(it => it.unlikeness(sketch)) else panic("there's always a construction")
+}
+
+// The way that the first triangle was sketched counts for a lot, but the rest can outweigh it,
+// since a thin triangle is easily sketched the wrong way round.
+fn Drawing.unlikeness(self, sketch: [Point]) -> F64 {
+  var total = 0.0
+  for point, place in @layout { total += (place - sketch[point]).length_squared() }
+  [a, b, c, ..] = @construction.order[..] else return total
+  drawn_turn = (@layout[b] - @layout[a]).cross(@layout[c] - @layout[a])
+  sketched_turn = (sketch[b] - sketch[a]).cross(sketch[c] - sketch[a])
+  if drawn_turn * sketched_turn < 0.0 { total * 2.0 } else { total }
 }
 
 fn laid_over(
@@ -94,21 +104,46 @@ fn sketched_sides(network: Network, sketch: [Point]) -> List<Tie> {
   })
 }
 
-const shakes = 6
+const shakes = 24
 
-// Returns the best layout that can be reached from the sketch, or from a jostled copy of it.
-fn shaken_free(network: Network, stuck: [Point]) -> List<Point> {
-  var best: List<Point> = copy stuck
-  for shake in 0..shakes {
-    start = network.points().map(point => {
-      push = toward(F64(network.marks[point].thing * (shake + 1)) * 2.4)
-      network.sketch[point] + push * F64(shake * shake) / 2.0
-    })
+// Returns the best layout that can be reached from the sketch, or from a shaken copy of the
+// drawing.
+fn shaken_free(network: Network, stuck: Drawing) -> List<Point> {
+  tense = network.ties.filter(tie => tie.strain(stuck.layout).abs() > 0.2)
+  strained = tense.flat_map(tie => tie.points())
 
+  // The seed is fixed, so that a scene always gives the same findings.
+  var rng = random.new(1), starts: List<List<Point>> = [network.sketch]
+  for _ in 0..shakes {
+    start = stuck.shaken(network, strained, edit rng)
+    if start != stuck.layout and not starts.has(start) { starts.push(start) }
+  }
+
+  var best = copy stuck.layout
+  for start in starts {
     layout = pulled_together(network.ties, start)
     if agrees(network.ties, layout) { return layout }
     if misfit(network.ties, layout) < misfit(network.ties, best) { best = layout }
   }
 
   best
+}
+
+// Flips the strained groups at random, and pushes about the strained things that aren't located.
+fn Drawing.shaken(self, network: Network, strained: [Int], edit rng: Rng) -> List<Point> {
+  var layout = copy @layout
+  for group in @construction.groups.filter(it => it.has_any(strained)) {
+    option = group.options[rng.below(group.options.size)]
+    for point, estimate in option { layout[point] = @frame.apply(estimate.at) }
+  }
+
+  for id in Set.of(strained.map(point => network.marks[point].thing)) {
+    direction = toward((rng.float() * 360.0).to_radians())
+    push = direction * rng.float() * 12.0
+    for point in network.points_of(id) {
+      if not @construction.order.has(point) { layout[point] += push }
+    }
+  }
+
+  layout
 }

@@ -27,12 +27,20 @@ pub fn Survey.of(scene: Scene) -> Survey {
 // How well the rest agree when one measurement is left out.
 data Trial { number: Int, is_resolved: Bool, misfit: F64 }
 
+const max_redrawn = 4
+
 fn suspects_in(network: Network, layout: [Point]) -> List<Int> {
   if agrees(network.ties, layout) { return [] }
 
   strained = network.ties.filter(tie => tie.strain(layout).abs() > 0.001)
   trials = strained.filter_map(tie => try_without(network, try tie.number(), layout))
-  resolved = trials.filter(trial => trial.is_resolved)
+
+  // A bad tape can also hold a point on its mirrored side, so the likeliest get a whole new
+  // drawing.
+  likeliest = trials.filter(trial => not trial.is_resolved).sorted_by(trial => trial.misfit)
+  redrawn = likeliest[..min(likeliest.size, max_redrawn)]
+  resolved =
+    trials.filter(it => it.is_resolved or (redrawn.has(it) and draws_without(network, it.number)))
   if not resolved.is_empty() { return resolved.map(trial => trial.number) }
 
   // More than one is wrong. Take those that help the most, and leave the rest to the next round.
@@ -52,4 +60,9 @@ fn try_without(network: Network, number: Int, layout: [Point]) -> Trial {
     is_resolved: results.any(it => agrees(ties, it)),
     misfit: min(misfit(ties, results[0]), misfit(ties, results[1])),
   }
+}
+
+fn draws_without(network: Network, number: Int) -> Bool {
+  rest = network.without([number])
+  agrees(rest.ties, draw(rest, []).layout)
 }
