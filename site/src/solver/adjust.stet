@@ -67,13 +67,13 @@ pub fn adjusted(
   allowance: F64 = 0.0,
   held: [Int] = [],
 ) -> List<Point> {
-  blank = Equations(ties, start.size, held)
+  var equations = Equations(ties, start.size, held)
   var layout: List<Point> = copy start
   var cost = misfit(ties, start, allowance: allowance)
   var damping = 0.01
   for _ in 0..max_steps {
     if cost < 1e-10 or damping > 1e12 { break }
-    trial = stepped(copy blank, ties, layout, allowance, damping)
+    trial = stepped(edit equations, ties, layout, allowance, damping)
     trial_cost = if trial is some(moved) {
       misfit(ties, moved, allowance: allowance)
     } else {
@@ -94,12 +94,13 @@ pub fn adjusted(
 }
 
 fn stepped(
-  take equations: Equations,
+  edit equations: Equations,
   ties: [Tie],
   layout: [Point],
   allowance: F64,
   damping: F64,
 ) -> List<Point>? {
+  equations.matrix.clear()
   var pushes = List<Slope>()
   for tie in ties {
     strain = excess(tie, layout, allowance)

@@ -9,22 +9,24 @@ pub fn Matrix.add(edit self, row: Int, column: Int, value: F64) {
   @cells[row * @size + column] += value
 }
 
+pub fn Matrix.clear(edit self) { @cells.fill(0.0) }
+
 pub type Factored { size: Size, cells: List<F64> }
 
 // Adds `damping` along the diagonal first. Returns none if the equations leave something free.
 pub fn Matrix.factor(self, damping: F64) -> Factored? {
   size = @size
-  var cells = copy @cells
+  var cells = List.filled(size * size, 0.0)
   for row in 0..size {
     start = row * size
     for column in 0..row {
       other = column * size
-      rest = cells[start + column] - dot(cells, start, other, column)
+      rest = @cells[start + column] - dot(cells, start, other, column)
       cells[start + column] = rest / cells[other + column]
     }
 
-    pivot = cells[start + row] + damping - dot(cells, start, start, row)
-    if not (pivot > cells[start + row] * 1e-12) { return none }
+    pivot = @cells[start + row] + damping - dot(cells, start, start, row)
+    if not (pivot > @cells[start + row] * 1e-12) { return none }
     cells[start + row] = pivot.sqrt()
   }
 

@@ -1,6 +1,6 @@
 // Describes an obstacle as a witness sees it, which is what rules/sight judges.
 import vectors { vec2 }
-import ../rules/sight { Outline, Zone }
+import ../rules/sight { Outline, Zone, judge }
 import ../rules/span { Span }
 import ./construction { Construction }
 import ./estimate { Arm, Estimate }
@@ -15,7 +15,12 @@ pub fn outlines(built: Construction, eye: Int, target: Int, corners: [Int]) -> L
 
   var found = List<Outline>()
   for way in built.arrangements(points) else return [] {
-    found.push(outline(way[eye], way[target], corners.map(corner => way[corner])) else return [])
+    placed = corners.map(corner => way[corner])
+    forward = outline(way[eye], way[target], placed) else return []
+
+    // A view is the same both ways, and what's near the target is bounded better from there.
+    backward = outline(way[target], way[eye], placed) else return []
+    found.push(if judge([[backward]]) == :uncertain { forward } else { backward })
   }
 
   found
