@@ -41,6 +41,10 @@ pub fn Picture.of(
   })
 
   var lettering = Lettering(size)
+  for ray in rays {
+    lettering.avoid(ray.to + (ray.from - ray.to).normalize_or_zero() * 20.0, 6.0)
+  }
+
   taped = found.rows.flat_map(row => [
     row.measurement.reading.from.thing,
     row.measurement.reading.to.thing,

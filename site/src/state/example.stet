@@ -16,7 +16,7 @@ const things: List<(Text, Kind, F64, F64, F64, F64)> = [
   ("Doorway", :spot, -8.0, -7.0, 0.0, 0.0),
   ("Ms. Okafor", :witness, -21.0, 44.0, 0.0, 0.0),
   ("Mr. Reyes", :witness, -48.0, 42.0, 0.0, 0.0),
-  ("Cyclist", :witness, 32.0, 28.0, 0.0, 0.0),
+  ("Cyclist", :witness, 22.0, 42.0, 0.0, 0.0),
   ("Sedan", :car, 50.0, 32.0, 15.0, 6.0),
   ("Alder Street", :street, 2.0, 18.0, 120.0, 36.0),
   ("Fifth Avenue", :street, 22.0, 11.0, 28.0, 86.0),
@@ -65,8 +65,8 @@ const tapes: List<(Mark, Mark, Text, Text)> = [
   (west_lamp, reyes, `46' 1"`, `6"`),
   (hydrant, reyes, `50' 0"`, `6"`),
   (van_d, reyes, `37' 10"`, `6"`),
-  (east_lamp, cyclist, `34' 2"`, `6"`),
-  (hydrant, cyclist, `32' 8"`, `6"`),
+  (east_lamp, cyclist, `50' 8"`, `6"`),
+  (hydrant, cyclist, `20' 0"`, `6"`),
   (east_lamp, sedan_a, `34' 0"`, `1"`),
 ]
 
