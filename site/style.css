@@ -24,7 +24,7 @@
 }
 
 .app { display: grid; grid-template: auto minmax(0, 1fr) / minmax(0, 1fr); height: 100dvh; }
-.desk { display: grid; }
+.desk { display: grid; grid-template: minmax(0, 1fr) / auto minmax(0, 1fr); }
 
 .bar { display: flex; align-items: center; gap: 0.5rem; padding: 0.5rem 1rem; border-bottom: 1px solid var(--border); }
 .bar h1 { display: flex; align-items: center; gap: 0.5rem; margin: 0; font: 700 1.2rem var(--font-serif); white-space: nowrap; }

@@ -1,8 +1,42 @@
+import icons { Icon }
+import widgets/dialog
+import widgets/toasts
+import widgets/tooltips
+import ./panels/toolbox { Toolbox }
 import ./plan/board { Board }
+import ./state/commands
+import ./state/document
 
 view Page() {
-  <div class="app">
-    <header class="bar"><h1>"Scene Sketch"</h1></header>
-    <main class="desk"><Board/></main>
+  <div class="app" on.keydown={commands.press(event)}>
+    <header class="bar">
+      <h1><Icon name={icons.drafting_compass}/><span class="wide-only">"Scene Sketch"</span></h1>
+      <History/>
+    </header>
+    <main class="desk"><Toolbox/><Board/></main>
+    <dialog.ConfirmDialog/>
+    <toasts.ToastList/>
+    <tooltips.Tooltips/>
   </div>
+}
+
+view History() {
+  <button
+    class="ghost icon"
+    aria-label="Undo"
+    data-tip="Undo"
+    disabled={not document.can_undo}
+    on.click={commands.run(:undo)}
+  >
+    <Icon name={icons.undo_2}/>
+  </button>
+  <button
+    class="ghost icon"
+    aria-label="Redo"
+    data-tip="Redo"
+    disabled={not document.can_redo}
+    on.click={commands.run(:redo)}
+  >
+    <Icon name={icons.redo_2}/>
+  </button>
 }

@@ -90,3 +90,9 @@ pub fn Findings.placed(self, id: Int) -> Placed? { @things.first_where(placed =>
 pub fn Findings.point_at(self, mark: Mark) -> Point? {
   @things[try @things.find_where(placed => placed.id == mark.thing)].at.points.get(mark.corner)
 }
+
+// Which way round the whole drawing is.
+pub fn Findings.is_clockwise(self) -> Bool {
+  [a, b, c, ..] = @located.filter_map(mark => @point_at(mark)) else return true
+  (b - a).cross(c - a) > 0.0
+}

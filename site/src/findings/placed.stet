@@ -1,7 +1,9 @@
 // Where each thing is drawn, and where else it could be.
 import ../rules/length { to_microns }
 import ../rules/support { Standing }
-import ../rules/thing { Point, Thing }
+import ../rules/scene { Scene }
+import ../rules/thing { Point, Pose, Thing }
+import ../solver/estimate { Estimates }
 import ../solver/construction { same_place }
 import ../solver/survey { Survey }
 
@@ -59,4 +61,24 @@ pub fn Whereabouts.of(survey: Survey, id: Int) -> Whereabouts {
   }
 
   found
+}
+
+// The poses that put a mirrored thing in whichever of its positions is nearest to `place`, along
+// with all that flips with it.
+pub fn poses_near(scene: Scene, id: Int, place: Point) -> List<(Int, Pose)> {
+  survey = Survey.of(scene)
+  ways = survey.drawing.construction.arrangements(survey.network.points_of(id)) else []
+  way = ways.min_by(it => ((pose_in(survey, it, id)?.center() else place) - place).length())
+    else return []
+  scene.things.keys().filter_map(other => {
+    is_settled =
+      survey.network.points_of(other).all(it => survey.drawing.construction.settled.has(it))
+    if is_settled { none } else { (other, try pose_in(survey, way, other)) }
+  })
+}
+
+fn pose_in(survey: Survey, way: Estimates, id: Int) -> Pose? {
+  points = survey.network.points_of(id)
+  if not points.all(point => way.has(point)) { return none }
+  Pose.around(points.map(point => survey.drawing.frame.apply(way[point].at)))
 }

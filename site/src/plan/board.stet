@@ -1,4 +1,4 @@
-// The plan on the screen, which can be panned and zoomed.
+// The plan on the screen.
 import page
 import vectors { vec2 }
 import extra/gestures
@@ -6,13 +6,28 @@ import extra/zoomable/buttons
 import ../state/document
 import ../state/viewport
 import ./camera { Rule, max_scale, min_scale }
+import ../state/session
+import ./overlay { Overlay }
+import ./pointer
 import ./picture { Picture }
 import ./plan { Legend, Plan, ScaleBar }
 
+live hint: Text = match session.tool {
+  :place(kind) => "Click roughly where the {kind.name} is."
+  :select => match session.selected {
+    some(placed) if placed.standing == :mirrored => "Click its other position to draw it there."
+    some(placed) if placed.standing == :approximate and placed.thing.kind.has_corners() => {
+      "Drag it to move it, a corner to resize it, or the round knob to turn it."
+    }
+    none if document.scene.things.is_empty() =>
+      "Start by placing two or three landmarks, such as lampposts."
+    else => ""
+  }
+}
+
 pub view Board() {
-  var pointers = gestures.Pointers.new()
   live rule = Rule.of(viewport.camera.scale, document.scene.units)
-  live picture = Picture.of(document.found, viewport.camera, viewport.size, [], false)
+  live picture = Picture.of(document.found, viewport.camera, viewport.size, session.lit, false)
 
   task measure {
     await page.watch_rect("#plan", rect => {
@@ -27,16 +42,20 @@ pub view Board() {
         role="application"
         aria-label="Plan"
         tabindex="0"
-        on.pointerdown={@pointers.press(event)}
-        on.pointermove={if @pointers.move(event) is some(motion) { viewport.follow(motion) }}
-        on.pointerup={@pointers.lift(event)}
-        on.pointercancel={@pointers.cancel(event)}
+        class.aiming={session.tool != :select}
+        on.pointerdown={pointer.press(event)}
+        on.pointermove={pointer.move(event)}
+        on.pointerup={pointer.lift(event)}
+        on.pointercancel={pointer.cancel()}
+        on.keydown={pointer.press_key(event)}
         on.wheel.prevent={viewport.follow(gestures.wheel(event, always_zooms: true))}
       >
         <Grid step={@rule.pixels / 2.0}/>
         <Plan picture={@picture}/>
+        <Overlay/>
         <ScaleBar rule={@rule} height={viewport.size.y}/>
       </svg>
+      <p class="hint" role="status">{@hint}</p>
       <buttons.Buttons
         can_zoom_in={viewport.camera.scale < max_scale}
         can_zoom_out={viewport.camera.scale > min_scale}

@@ -47,7 +47,7 @@ view Figure(figure: Placed) {
   </g>
 }
 
-view Shape(kind: Kind, points: [Point]) {
+pub view Shape(kind: Kind, points: [Point]) {
   live pose = Pose.around(points)
 
   <g transform="translate({coordinates(@pose.center())}) rotate({@pose.heading.to_degrees()})">

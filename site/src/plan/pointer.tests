@@ -1,0 +1,89 @@
+import test_tabs { css }
+import ../desk { click_at, drag, is_near, open_scene, pixel_of, saved, start_drag }
+import ../rules/scene { Scene }
+import ../scenes { tape, three_posts }
+
+with test_tabs
+
+fn with_mirrored_ann() -> Scene {
+  var scene = three_posts([("Ann", :witness, 4.0, 3.0)])
+  tape(edit scene, [("P", "Ann", 5.0), ("Q", "Ann", 5.0)])
+  scene
+}
+
+test "an object is placed where the plan is clicked, is dragged, and is still there after a reload" {
+  tab = open_scene(Scene())
+  tab.click("Place Van")
+  click_at(tab, vec2(200.0, 300.0))
+  expect is_near(pixel_of(tab, 1), vec2(200.0, 300.0))
+  drag(tab, vec2(210.0, 300.0), vec2(410.0, 350.0))
+  expect is_near(pixel_of(tab, 1), vec2(400.0, 350.0))
+  tab.click("Undo")
+  expect is_near(pixel_of(tab, 1), vec2(200.0, 300.0))
+  tab.click("Redo")
+  expect is_near(pixel_of(tab, 1), vec2(400.0, 350.0))
+  tab.reload()
+  expect tab.is_visible("Van 1 (approx.)")
+}
+
+test "an object can be placed, moved, turned and deleted by keys" {
+  tab = open_scene(Scene())
+  tab.click("Place Car")
+  for key in ["enter", "right", "r"] { tab.press(key) }
+  pose = saved(tab).things[1].pose
+  expect pose.x > 0.5 and pose.y.abs() < 1e-6 and pose.heading.to_degrees().is_near(15.0, 1e-6)
+  tab.press("delete")
+  expect saved(tab).things.is_empty()
+}
+
+test "a corner resizes a van, and its knob turns it" {
+  tab = open_scene(three_posts([("Van", :van, 4.0, 3.0)]))
+  (origin, meter) = (pixel_of(tab, 1), (pixel_of(tab, 2).x - pixel_of(tab, 1).x) / 8.0)
+  click_at(tab, pixel_of(tab, 4))
+  drag(tab, origin + vec2(7.0, 4.0) * meter, origin + vec2(5.0, 5.0) * meter)
+  drag(tab, origin + vec2(5.0, 3.5) * meter + vec2(25.0, 0.0), origin + vec2(3.0, 6.0) * meter)
+  pose = saved(tab).things[4].pose
+  sizes: List<F64> = [pose.x, pose.y, pose.length, pose.width, pose.heading.to_degrees()]
+  expect sizes.map(it => it.round_to(1)) == [3.0, 3.5, 4.0, 3.0, 90.0]
+}
+
+test "Escape abandons a drag" {
+  scene = three_posts([("Ann", :witness, 4.0, 3.0)])
+  tab = open_scene(scene)
+  start_drag(tab, pixel_of(tab, 4), vec2(300.0, 200.0))
+  expect tab.count(css(".dragged")) == 1
+  tab.press("escape")
+  tab.pointer_up()
+  expect tab.count(css(".dragged")) == 0 and saved(tab) == scene
+}
+
+test "a fixed object stays put, unless it's dragged across to turn the first triangle over" {
+  tab = open_scene(with_mirrored_ann())
+  before = pixel_of(tab, 3)
+  drag(tab, before, before + vec2(60.0, -30.0))
+  expect is_near(pixel_of(tab, 3), before)
+  expect tab.is_visible("R is held in place by its measurements.")
+  drag(tab, before, pixel_of(tab, 1) - vec2(0.0, 190.0))
+  expect pixel_of(tab, 3).y < pixel_of(tab, 1).y
+}
+
+test "clicking a mirrored object's other position draws it there, and it's still mirrored" {
+  tab = open_scene(with_mirrored_ann())
+  (here, there) = (pixel_of(tab, 4), pixel_of(tab, 4, part: "double"))
+  expect is_near(here.mix(there, 0.5), pixel_of(tab, 1).mix(pixel_of(tab, 2), 0.5))
+  click_at(tab, there)
+  expect is_near(pixel_of(tab, 4), there) and is_near(pixel_of(tab, 4, part: "double"), here)
+  expect saved(tab).measurements == with_mirrored_ann().measurements
+}
+
+test "deleting a measured object asks first" {
+  tab = open_scene(with_mirrored_ann())
+  click_at(tab, pixel_of(tab, 4))
+  tab.press("delete")
+  expect tab.is_visible("Its 2 measurements will be deleted too.")
+  tab.click("Cancel")
+  expect saved(tab).measurements.size == 5
+  tab.press("delete")
+  tab.click(css("dialog button", text: "Delete"))
+  expect saved(tab).measurements.size == 3
+}

@@ -1,0 +1,68 @@
+// Placing, moving and deleting things.
+import widgets/dialog
+import widgets/toasts
+import ../findings/findings { Findings }
+import ../findings/placed { poses_near }
+import ../rules/names
+import ../rules/thing { Kind, Point, Pose, Thing }
+import ./document
+import ./session
+import ./viewport
+
+pub fn place(kind: Kind, at: Point) {
+  viewport.hold_still()
+  id = document.scene.next_id
+  document.change(scene => { scene.place(Thing(names.unused(scene, kind), kind, at)) })
+  session.use_tool(:select)
+  session.select(id)
+}
+
+// A thing goes as far as its measurements let it.
+pub fn move(id: Int, pose: Pose) {
+  viewport.hold_still()
+  standing = document.found.placed(id)?.standing else return
+  if standing == :mirrored {
+    document.change(scene => {
+      for (other, flipped) in poses_near(scene, id, pose.center()) { scene.move(other, flipped) }
+    })
+  } else if standing == :approximate or turns_drawing_over(id, pose) {
+    document.change(scene => scene.move(id, pose))
+  } else {
+    toasts.show("{names.of_thing(document.scene, id)} is held in place by its measurements.")
+  }
+}
+
+// That's how a first triangle that was sketched the wrong way round is put right.
+fn turns_drawing_over(id: Int, pose: Pose) -> Bool {
+  var moved = copy document.scene
+  moved.move(id, pose)
+  Findings.of(moved).is_clockwise() != document.found.is_clockwise()
+}
+
+pub fn nudge_selected(by: Point, degrees: F64 = 0.0) {
+  placed = copy (session.selected else return)
+  pose = Pose.around(placed.at.points)
+  move(
+    placed.id,
+    Pose(pose.center() + by, pose.heading + degrees.to_radians(), pose.length, pose.width),
+  )
+}
+
+pub action delete(id: Int) {
+  skip if running
+
+  count = document.scene.measurements.count(entry => entry.reading.touches(id))
+  question = "Delete {names.of_thing(document.scene, id)}?"
+  detail = "Its {count.with_noun("measurement", "measurements")} will be deleted too."
+  if count > 0
+      and not await dialog.confirm(
+        question,
+        detail: detail,
+        accept: "Delete",
+        is_destructive: true,
+      ) {
+    return
+  }
+
+  document.change(scene => scene.remove_thing(id))
+}
