@@ -24,7 +24,28 @@
 }
 
 .app { display: grid; grid-template: auto minmax(0, 1fr) / minmax(0, 1fr); height: 100dvh; }
-.desk { display: grid; grid-template: minmax(0, 1fr) / auto minmax(0, 1fr); }
+.desk { display: grid; grid-template: minmax(0, 1fr) / auto minmax(0, 1fr) 26.5rem; }
 
 .bar { display: flex; align-items: center; gap: 0.5rem; padding: 0.5rem 1rem; border-bottom: 1px solid var(--border); }
 .bar h1 { display: flex; align-items: center; gap: 0.5rem; margin: 0; font: 700 1.2rem var(--font-serif); white-space: nowrap; }
+
+.sidebar { position: relative; display: flex; flex-direction: column; gap: 0.8rem; padding: 0.8rem 1rem 1rem; overflow-y: auto; border-left: 1px solid var(--border); }
+.sidebar > * { flex: none; min-width: 0; }
+.sidebar p { margin: 0; overflow-wrap: anywhere; }
+
+.pairs { display: grid; grid-template-columns: repeat(2, minmax(0, 1fr)); align-items: center; gap: 0.6rem; }
+.pairs > p { grid-column: 1 / -1; }
+
+.conflict { display: grid; gap: 0.4rem; padding: 0.7rem 0.85rem; border-radius: var(--radius); background: color-mix(in srgb, var(--conflict) 9%, var(--background)); --gap: 0.35rem; }
+.conflict h2 { display: flex; align-items: center; gap: 0.4rem; margin: 0; font-size: 0.9rem; color: var(--conflict); }
+
+.tapes :is(td, th) { padding-inline: 0.35rem; }
+.tapes small { display: block; color: var(--muted-foreground); }
+.tapes .fit-conflict { color: var(--conflict); font-weight: 700; }
+.tapes button.fit-set_aside { color: var(--muted-foreground); text-decoration: line-through; }
+
+@media screen and (width < 860px) {
+  .app { height: auto; }
+  .desk { grid-template: auto 62dvh auto / minmax(0, 1fr); }
+  .sidebar { border-left: 0; }
+}

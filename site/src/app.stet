@@ -2,6 +2,7 @@ import icons { Icon }
 import widgets/dialog
 import widgets/toasts
 import widgets/tooltips
+import ./panels/sidebar { Sidebar }
 import ./panels/toolbox { Toolbox }
 import ./plan/board { Board }
 import ./state/commands
@@ -13,7 +14,7 @@ view Page() {
       <h1><Icon name={icons.drafting_compass}/><span class="wide-only">"Scene Sketch"</span></h1>
       <History/>
     </header>
-    <main class="desk"><Toolbox/><Board/></main>
+    <main class="desk"><Toolbox/><Board/><Sidebar/></main>
     <dialog.ConfirmDialog/>
     <toasts.ToastList/>
     <tooltips.Tooltips/>

@@ -44,3 +44,10 @@ pub fn drag(tab: BrowserTab, from: Point, to: Point) {
 }
 
 pub fn is_near(a: Point, b: Point) -> Bool { (a - b).length() < 1.5 }
+
+pub fn enter_tape(tab: BrowserTab, from: Str, to: Str, distance: Str) {
+  tab.type("From", from)
+  tab.type("To", to)
+  tab.type("Distance", distance)
+  tab.click("Add measurement")
+}

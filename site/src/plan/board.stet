@@ -4,6 +4,7 @@ import vectors { vec2 }
 import extra/gestures
 import extra/zoomable/buttons
 import ../state/document
+import ../state/taping
 import ../state/viewport
 import ./camera { Rule, max_scale, min_scale }
 import ../state/session
@@ -14,6 +15,9 @@ import ./plan { Legend, Plan, ScaleBar }
 
 live hint: Text = match session.tool {
   :place(kind) => "Click roughly where the {kind.name} is."
+  :tape if taping.from is none => "Click the point where the tape started."
+  :tape if taping.to is none => "Now click the point where it ended."
+  :tape => "Type the distance, and press Enter."
   :select => match session.selected {
     some(placed) if placed.standing == :mirrored => "Click its other position to draw it there."
     some(placed) if placed.standing == :approximate and placed.thing.kind.has_corners() => {
@@ -47,6 +51,7 @@ pub view Board() {
         on.pointermove={pointer.move(event)}
         on.pointerup={pointer.lift(event)}
         on.pointercancel={pointer.cancel()}
+        on.pointerleave={pointer.leave()}
         on.keydown={pointer.press_key(event)}
         on.wheel.prevent={viewport.follow(gestures.wheel(event, always_zooms: true))}
       >

@@ -5,15 +5,18 @@ import ../rules/thing { Point, Pose }
 import ../state/arranging
 import ../state/document
 import ../state/session
+import ../state/taping
 import ../state/viewport
 import ./camera { to_ground }
-import ./grip { Grip, ghost_at, grip_at, thing_at }
+import ./grip { Grip, ghost_at, grip_at, mark_at, thing_at }
 
 var pointers = gestures.Pointers.new()
 var held: Grip? = none
 
 // Where the thing that's held would go if it were dropped. The scene doesn't change until it is.
 pub var dragged: (Int, Pose)? = none
+
+pub var hovered: Point? = none
 
 pub live reach = 16.0 / viewport.camera.scale
 
@@ -31,6 +34,7 @@ pub fn press(event: PointerEvent) {
 }
 
 pub fn move(event: PointerEvent) {
+  @hovered = if event.touch { none } else { under(event) }
   motion = @pointers.move(event) else return
   match @held {
     some(grip) => @dragged = (grip.id, grip.dragged_to(under(event)))
@@ -49,6 +53,8 @@ pub fn lift(event: PointerEvent) {
   }
 }
 
+pub fn leave() { @hovered = none }
+
 pub fn cancel() {
   @pointers = gestures.Pointers.new()
   let_go()
@@ -59,6 +65,7 @@ fn let_go() { (@held, @dragged) = (none, none) }
 fn tap(point: Point) {
   match copy session.tool {
     :select => select_at(point)
+    :tape => taping.pick(mark_at(document.found.things, point, @reach * 1.5) else return)
     :place(kind) => arranging.place(kind, point)
   }
 }

@@ -6,9 +6,10 @@ import ./arranging
 import ./document
 import ./session
 
-pub type Action = undo | redo | cancel | turn | delete
+pub type Action = tape | undo | redo | cancel | turn | delete
 
 pub const all: List<Command<Action>> = [
+  Command { id: :tape, label: "Measure", keys: "m" },
   Command { id: :turn, label: "Turn the selected object", keys: "r" },
   Command { id: :delete, label: "Delete the selected object", keys: "delete" },
   Command { id: :cancel, label: "Cancel", keys: "escape" },
@@ -25,6 +26,7 @@ pub fn press(event: KeyEvent) {
 pub fn run(chosen: Action) {
   pointer.cancel()
   match chosen {
+    :tape => session.use_tool(:tape)
     :undo => document.step_back()
     :redo => document.step_forward()
     :cancel => session.start_over()

@@ -1,22 +1,35 @@
 // What the person is in the middle of. None of it is saved.
 import ../rules/thing { Kind }
 import ./document
+import ./taping
 
-pub type Tool = select | place(Kind)
+pub type Tool = select | tape | place(Kind)
+
+type Focus = nothing | thing(Int) | measurement(Int)
 
 pub var tool = Tool.select
-var selected_id: Int? = none
+var focus = Focus.nothing
 
-pub live selected = if @selected_id is some(id) { document.found.placed(id) } else { none }
+pub live selected = if @focus is :thing(id) { document.found.placed(id) } else { none }
 
 // The numbers of the measurements that stand out on the plan.
-pub live lit = document.scene.measurements
-  .filter(entry => @selected_id is some(id) and entry.reading.touches(id))
-  .map(entry => entry.number)
+pub live lit: List<Int> = match @focus {
+  :nothing => []
+  :thing(id) =>
+    document.scene.measurements.filter(it => it.reading.touches(id)).map(it => it.number)
+  :measurement(number) => [number]
+}
 
-pub fn use_tool(next: Tool) { @tool = next }
+pub fn use_tool(next: Tool) {
+  @tool = next
+  taping.set_ends(none, none)
+}
 
-pub fn select(id: Int?) { @selected_id = id }
+pub fn select(id: Int?) {
+  @focus = if id is some(it) { :thing(it) } else { :nothing }
+}
+
+pub fn show_measurement(number: Int) { @focus = :measurement(number) }
 
 pub fn start_over() {
   use_tool(:select)

@@ -1,7 +1,7 @@
 // The part of the plan that's on the screen.
 import vectors { vec2 }
 import extra/gestures { Motion }
-import ../plan/camera { Camera, extent, fitted, max_scale, min_scale }
+import ../plan/camera { Camera, extent, fitted, max_scale, min_scale, to_screen }
 import ../rules/thing { Point }
 import ./document
 
@@ -26,4 +26,10 @@ pub fn follow(motion: Motion) {
 
 pub fn zoom(factor: F64) {
   follow(Motion { x: @size.x / 2.0, y: @size.y / 2.0, scale: factor })
+}
+
+// A tape can pull things a long way from where they were sketched.
+pub fn keep_in_view(points: [Point]) {
+  pixels = points.map(point => to_screen(@camera, point))
+  if not pixels.all(pixel => 0.0 < pixel.x < @size.x and 0.0 < pixel.y < @size.y) { show_all() }
 }

@@ -1,0 +1,69 @@
+// The findings in words. The panels and the exhibit share these, so that they can't disagree.
+import fields
+import ../rules/names
+import ../rules/scene { Scene }
+import ../solver/survey { Conflict }
+import ./findings { Findings, Fit, Row }
+
+// A row of the table of measurements, as it's printed.
+pub data Entry {
+  number: Int,
+  from: Text,
+  to: Text,
+  measured: Text,
+  error: Text,
+  drawn: Text,
+  difference: Text,
+  fit: Fit,
+}
+
+pub Entry is fields.Fields
+
+pub fn entries(scene: Scene, found: Findings) -> List<Entry> {
+  found.rows.map(row => Entry {
+    number: row.measurement.number,
+    from: names.of_mark(scene, row.measurement.reading.from),
+    to: names.of_mark(scene, row.measurement.reading.to),
+    measured: row.measurement.reading.distance.text,
+    error: row.measurement.reading.error.text,
+    drawn: scene.units.write(row.drawn),
+    difference: scene.units.write_difference(row.difference()),
+    fit: row.fit,
+  })
+}
+
+// The printed table has a row for each measurement and no other, in the words that were entered.
+pub proof fn each_measurement_is_printed_once(scene: Scene) {
+  spec printed = entries(scene, Findings.of(scene))
+  claim printed.size == scene.measurements.size
+  claim every at, entered in scene.measurements {
+    printed[at].number == entered.number
+      and printed[at].measured == entered.reading.distance.text
+      and printed[at].error == entered.reading.error.text
+  }
+
+  claim every later in 0..printed.size {
+    every earlier in 0..later { printed[earlier].number != printed[later].number }
+  }
+}
+
+pub fn conflict_title(conflict: Conflict) -> Text {
+  numbers = names.listed(conflict.suspects.map(number => "M{number}"))
+  if conflict.suspects.size == 1 {
+    "{numbers} conflicts with the others"
+  } else {
+    "{numbers} can't all be right"
+  }
+}
+
+pub fn conflict_detail(scene: Scene, found: Findings, conflict: Conflict) -> Text {
+  match found.rows.filter(row => conflict.suspects.has(row.measurement.number)) {
+    [row] => lone_suspect(scene, row)
+    else => "Nothing says which is wrong, so no position or view relies on any of them."
+  }
+}
+
+fn lone_suspect(scene: Scene, row: Row) -> Text {
+  reading = row.measurement.reading
+  "{names.of_ends(scene, reading)} was entered as {reading.distance.text}, but is drawn at {scene.units.write(row.drawn)} to fit the rest. No position or view relies on it."
+}

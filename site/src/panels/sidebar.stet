@@ -1,0 +1,6 @@
+// The panels beside the plan.
+import ./measurements { Conflicts, Measurements }
+
+pub view Sidebar() {
+  <aside class="sidebar"><Conflicts/><Measurements/></aside>
+}
