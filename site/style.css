@@ -33,6 +33,22 @@
 .sidebar > * { flex: none; min-width: 0; }
 .sidebar p { margin: 0; overflow-wrap: anywhere; }
 
+.panel { display: grid; grid-template-columns: minmax(0, 1fr); gap: 0.9rem; padding: 0; }
+
+.tag { padding: 0.1rem 0.55rem; border-radius: 1rem; background: color-mix(in srgb, currentColor 13%, transparent); font-size: 0.75rem; font-weight: 700; white-space: nowrap; }
+.is-fixed { color: var(--tape); }
+.is-mirrored { color: var(--mirrored); }
+.is-approximate { color: var(--pencil); }
+
+.details { display: grid; gap: 0.7rem; padding: 0.85rem; --gap: 0.4rem; }
+.details button { height: auto; white-space: normal; }
+.objects { margin: 0; padding: 0; list-style: none; }
+.objects li { margin: 0; }
+.objects li + li { border-top: 1px solid var(--border); }
+.objects button { display: grid; grid-template-columns: 1fr auto; align-items: center; gap: 0.1rem 0.5rem; width: 100%; padding: 0.5rem 0.2rem; text-align: start; overflow-wrap: anywhere; }
+.objects button:hover { background: var(--muted); }
+.objects small { grid-column: 1 / -1; color: var(--muted-foreground); }
+
 .pairs { display: grid; grid-template-columns: repeat(2, minmax(0, 1fr)); align-items: center; gap: 0.6rem; }
 .pairs > p { grid-column: 1 / -1; }
 

@@ -74,8 +74,7 @@ fn set_aside(number: Int, is_set_aside: Bool) {
 
 fn measure_again(number: Int) {
   earlier = document.scene.measurements.first_where(it => it.number == number) else return
-  taping.set_ends(earlier.reading.from, earlier.reading.to)
-  Window.focus("distance")
+  taping.begin(earlier.reading.from, earlier.reading.to)
 }
 
 pub view Conflicts() {

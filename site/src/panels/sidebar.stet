@@ -1,6 +1,26 @@
 // The panels beside the plan.
+import widgets/tabs
+import ../state/session { Panel }
 import ./measurements { Conflicts, Measurements }
+import ./objects { Objects }
 
 pub view Sidebar() {
-  <aside class="sidebar"><Conflicts/><Measurements/></aside>
+  <aside id="sidebar" class="sidebar">
+    <Conflicts/>
+    <tabs.Tabs
+      id="panels"
+      aria-label="Panels"
+      items={Panel.all}
+      selected={session.panel}
+      on.select={session.open(value)}
+    >
+      view label(panel) { {panel.label} }
+    </tabs.Tabs>
+    <tabs.Panel id="panels" class="panel">
+      match session.panel {
+        :objects => <Objects/>
+        :measurements => <Measurements/>
+      }
+    </tabs.Panel>
+  </aside>
 }

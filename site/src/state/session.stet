@@ -5,9 +5,15 @@ import ./taping
 
 pub type Tool = select | tape | place(Kind)
 
+pub table Panel | label: Str {
+  objects       | "Objects"
+  measurements  | "Measurements"
+}
+
 type Focus = nothing | thing(Int) | measurement(Int)
 
 pub var tool = Tool.select
+pub var panel = Panel.objects
 var focus = Focus.nothing
 
 pub live selected = if @focus is :thing(id) { document.found.placed(id) } else { none }
@@ -23,10 +29,17 @@ pub live lit: List<Int> = match @focus {
 pub fn use_tool(next: Tool) {
   @tool = next
   taping.set_ends(none, none)
+  if next == :tape { open(:measurements) }
+}
+
+pub fn open(next: Panel) {
+  @panel = next
+  Window.scroll("sidebar", 0, 0)
 }
 
 pub fn select(id: Int?) {
   @focus = if id is some(it) { :thing(it) } else { :nothing }
+  if id is not none { open(:objects) }
 }
 
 pub fn show_measurement(number: Int) { @focus = :measurement(number) }

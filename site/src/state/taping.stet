@@ -15,9 +15,14 @@ pub fn pick(mark: Mark) {
   if @from is none or @to is not none {
     set_ends(mark, none)
   } else if @from != mark {
-    @to = mark
-    Window.focus("distance")
+    begin(@from else return, mark)
   }
+}
+
+pub fn begin(first: Mark, second: Mark) {
+  set_ends(first, second)
+  session.open(:measurements)
+  Window.focus("distance")
 }
 
 pub table Problem | message: Str {

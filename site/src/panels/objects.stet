@@ -1,0 +1,95 @@
+// The things in the scene, and how well each is located.
+import widgets/toasts
+import ../findings/advice
+import ../findings/placed { Placed }
+import ../rules/names
+import ../rules/thing { Pose }
+import ../state/arranging
+import ../state/document
+import ../state/session
+import ../state/taping
+import ../state/viewport
+
+pub view Objects() {
+  if session.selected is some(placed) { <Details key={placed.id} placed={placed}/> }
+  if document.found.things.is_empty() {
+    <p class="empty">
+      "Nothing is placed yet. Pick an object from the toolbar, and click on the plan."
+    </p>
+  }
+  <ul class="objects">
+    for placed in document.found.things {
+      <li>
+        <button
+          class="plain"
+          aria-label="Select {placed.thing.name}"
+          on.click={
+            session.select(placed.id)
+            Window.focus("plan")
+          }
+        >
+          <strong>{placed.thing.name}</strong>
+          <span class="tag is-{placed.standing.name}">{placed.standing.label}</span>
+          <small>{advice.explanation(document.scene, document.found, placed)}</small>
+        </button>
+      </li>
+    }
+  </ul>
+}
+
+view Details(placed: Placed) {
+  <section class="card details" aria-label="Selected object">
+    <label>
+      "Name"
+      <input
+        maxlength="40"
+        autocomplete="off"
+        value={placed.thing.name}
+        on.change={rename(placed.id, value.trim())}
+      />
+    </label>
+    <p>
+      <span class="tag is-{placed.standing.name}">{placed.standing.label}</span>
+      " {advice.explanation(document.scene, document.found, placed)}"
+    </p>
+    if placed.thing.kind.role == :obstacle {
+      <label>
+        <input
+          type="checkbox"
+          checked={not placed.thing.is_low}
+          on.change={document.change(scene => scene.set_low(placed.id, not checked))}
+        />
+        "Tall enough to block a view"
+      </label>
+    }
+    <div class="row">
+      if advice.next_tape(document.found, placed) is some((from, to)) {
+        <button class="small" on.click={taping.begin(from, to)}>
+          "Measure {names.of_mark(document.scene, from)} to {names.of_mark(document.scene, to)}"
+        </button>
+      }
+      if placed.standing == :mirrored {
+        <button class="small" on.click={flip(placed)}>"Flip"</button>
+      }
+      <button class="small ghost danger" on.click={arranging.delete(placed.id)}>
+        "Delete object"
+      </button>
+    </div>
+  </section>
+}
+
+fn rename(id: Int, name: Str) {
+  if name.is_empty() {
+    toasts.show("An object needs a name.", kind: :warning)
+  } else if names.owner(document.scene, name) is some(other) and other != id {
+    toasts.show("Another object is already called {name}.", kind: :warning)
+  } else {
+    document.change(scene => scene.rename(id, name))
+  }
+}
+
+fn flip(placed: Placed) {
+  ghost = placed.at.ghosts.last() else return
+  arranging.move(placed.id, Pose.around(ghost))
+  viewport.keep_in_view(ghost)
+}

@@ -1,0 +1,68 @@
+import test_tabs { BrowserTab, css }
+import ../desk { click_at, is_near, open_scene, pixel_of, saved }
+import ../scenes { tape, three_posts }
+
+with test_tabs
+
+fn standing_of(tab: BrowserTab, name: Str) -> Text {
+  tab.click("Objects")
+  tab.click("Select {name}")
+  tab.texts(css(".details p"))[0]
+}
+
+fn take_advice(tab: BrowserTab, ends: Str, distance: Str) {
+  tab.click("Measure {ends}")
+  expect tab.is_focused("Distance")
+  tab.type("Distance", distance)
+  tab.press("enter")
+}
+
+test "following the page's advice takes a witness from approximate to mirrored to fixed" {
+  tab = open_scene(three_posts([("Ann", :witness, 7.0, 5.0)]))
+  expect standing_of(tab, "Ann") == "Approximate Only sketched, with no measurement in use."
+  take_advice(tab, "P to Ann", "10")
+  expect standing_of(tab, "Ann") == "Approximate It needs measurements to two located points."
+  take_advice(tab, "Q to Ann", "6")
+  expect standing_of(tab, "Ann")
+    == "Mirrored Its measurements fit 2 positions, and don't say which is right."
+  take_advice(tab, "R to Ann", "8")
+  expect standing_of(tab, "Ann").starts_with("Fixed Within")
+}
+
+test "the far end of the baseline is as sure as its one tape, rounded up" {
+  tab = open_scene(three_posts([]))
+  expect standing_of(tab, "Q") == "Fixed The reference point."
+  expect standing_of(tab, "R") == "Fixed Within 2 cm of where it's drawn."
+}
+
+test "a van is approximate until its width is measured" {
+  var scene = three_posts([("Van", :van, 4.0, 4.0)])
+  tape(edit scene, [("P", "Van (A)", 3.162), ("Q", "Van (A)", 7.616), ("R", "Van (A)", 3.162)])
+  tape(edit scene, [("P", "Van (B)", 7.616), ("Q", "Van (B)", 3.162), ("R", "Van (B)", 7.616)])
+  tab = open_scene(scene)
+  expect standing_of(tab, "Van").starts_with("Approximate")
+  take_advice(tab, "Van (B) to Van (C)", "2")
+  expect standing_of(tab, "Van").starts_with("Fixed")
+}
+
+test "objects that are taped together flip together" {
+  var scene = three_posts([("Ann", :witness, 4.0, 3.0), ("Bo", :witness, 8.0, 6.0)])
+  tape(edit scene, [("P", "Ann", 5.0), ("Q", "Ann", 5.0), ("P", "Bo", 10.0), ("Q", "Bo", 6.0)])
+  tape(edit scene, [("Ann", "Bo", 5.0)])
+  tab = open_scene(scene)
+  there = pixel_of(tab, 5, part: "double")
+  expect standing_of(tab, "Ann").starts_with("Mirrored")
+  tab.click("Flip")
+  expect is_near(pixel_of(tab, 5), there)
+}
+
+test "a name has to be free, and one that's half typed goes to the right object" {
+  tab = open_scene(three_posts([]))
+  click_at(tab, pixel_of(tab, 1))
+  tab.type("Name", "q")
+  tab.press("enter")
+  expect tab.is_visible("Another object is already called q.") and tab.value("Name") == "P"
+  tab.type("Name", "North lamp")
+  click_at(tab, pixel_of(tab, 2))
+  expect saved(tab).things.values().map(thing => thing.name) == ["North lamp", "Q", "R"]
+}
