@@ -39,6 +39,13 @@
 .is-fixed { color: var(--tape); }
 .is-mirrored { color: var(--mirrored); }
 .is-approximate { color: var(--pencil); }
+.is-clear { color: var(--clear); }
+.is-blocked { color: var(--blocked); }
+.is-uncertain { color: var(--uncertain); }
+
+.view { display: grid; grid-template-columns: auto 1fr auto; align-items: center; gap: 0.2rem 0.55rem; padding-bottom: 0.8rem; border-bottom: 1px solid var(--border); }
+.view h2 { margin: 0; font-size: 0.92rem; }
+.view p { grid-column: 1 / -1; color: var(--muted-foreground); }
 
 .details { display: grid; gap: 0.7rem; padding: 0.85rem; --gap: 0.4rem; }
 .details button { height: auto; white-space: normal; }

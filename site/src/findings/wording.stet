@@ -4,6 +4,7 @@ import ../rules/names
 import ../rules/scene { Scene }
 import ../solver/survey { Conflict }
 import ./findings { Findings, Fit, Row }
+import ./sighting { Graze, Sighting }
 
 // A row of the table of measurements, as it's printed.
 pub data Entry {
@@ -66,4 +67,40 @@ pub fn conflict_detail(scene: Scene, found: Findings, conflict: Conflict) -> Tex
 fn lone_suspect(scene: Scene, row: Row) -> Text {
   reading = row.measurement.reading
   "{names.of_ends(scene, reading)} was entered as {reading.distance.text}, but is drawn at {scene.units.write(row.drawn)} to fit the rest. No position or view relies on it."
+}
+
+pub fn reason(scene: Scene, found: Findings, sighting: Sighting) -> Text {
+  has_mirror = found.things.any(placed => {
+    is_end = placed.id == sighting.line.eye or placed.id == sighting.line.target
+    placed.standing == :mirrored and (is_end or placed.thing.can_block())
+  })
+
+  always = if has_mirror {
+    "in any mirrored position, however the errors fall"
+  } else {
+    "however the errors fall"
+  }
+
+  match sighting.reason {
+    :no_obstacles => "The scene has nothing that could block it."
+    :passes(graze) => "Nothing is in the way, {always}.{near_miss(scene, graze, has_mirror)}"
+    :blocked_by(ids) => "Blocked by {listed(scene, ids)}, {always}."
+    :unmeasured(ids) => "It can't be decided without more measurements of {listed(scene, ids)}."
+    :mirrored(ids) =>
+      "It may be blocked by {listed(scene, ids)}, depending on which mirrored position is right."
+    :too_close(ids, graze) => {
+      "It's too close to {listed(scene, ids)} to call.{near_miss(scene, graze, has_mirror)}"
+    }
+  }
+}
+
+fn listed(scene: Scene, ids: [Int]) -> Text {
+  names.listed(ids.map(id => names.of_thing(scene, id)))
+}
+
+fn near_miss(scene: Scene, graze: Graze?, has_mirror: Bool) -> Text {
+  near = graze else return ""
+  (gap, margin) = (scene.units.write(near.gap), scene.units.write_margin(near.margin))
+  line = if has_mirror { "In the closest of the positions, the line" } else { "The line" }
+  " {line} is {gap} from {names.of_mark(scene, near.corner)}, give or take {margin}."
 }

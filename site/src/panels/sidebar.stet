@@ -3,6 +3,7 @@ import widgets/tabs
 import ../state/session { Panel }
 import ./measurements { Conflicts, Measurements }
 import ./objects { Objects }
+import ./views { Views }
 
 pub view Sidebar() {
   <aside id="sidebar" class="sidebar">
@@ -20,6 +21,7 @@ pub view Sidebar() {
       match session.panel {
         :objects => <Objects/>
         :measurements => <Measurements/>
+        :views => <Views/>
       }
     </tabs.Panel>
   </aside>

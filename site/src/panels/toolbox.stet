@@ -8,6 +8,7 @@ pub view Toolbox() {
   <div class="toolbox" role="group" aria-label="Tools">
     <ToolButton tool={:select} label="Move"><Icon name={icons.mouse_pointer_2}/></ToolButton>
     <ToolButton tool={:tape} label="Measure"><Icon name={icons.ruler}/></ToolButton>
+    <ToolButton tool={:sight} label="Sight line"><Icon name={icons.scan_eye}/></ToolButton>
     <h2>"Place"</h2>
     for kind in Kind.all {
       <ToolButton tool={:place(kind)} label={kind.label} aria-label="Place {kind.label}">

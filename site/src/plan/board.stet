@@ -4,6 +4,7 @@ import vectors { vec2 }
 import extra/gestures
 import extra/zoomable/buttons
 import ../state/document
+import ../state/looking
 import ../state/taping
 import ../state/viewport
 import ./camera { Rule, max_scale, min_scale }
@@ -18,6 +19,8 @@ live hint: Text = match session.tool {
   :tape if taping.from is none => "Click the point where the tape started."
   :tape if taping.to is none => "Now click the point where it ended."
   :tape => "Type the distance, and press Enter."
+  :sight if looking.eye is none => "Click the witness."
+  :sight => "Now click the spot that they were looking at."
   :select => match session.selected {
     some(placed) if placed.standing == :mirrored => "Click its other position to draw it there."
     some(placed) if placed.standing == :approximate and placed.thing.kind.has_corners() => {

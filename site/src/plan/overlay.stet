@@ -4,6 +4,7 @@ import ../rules/thing { Point }
 import ../state/document
 import ../state/session
 import ../rules/scene { Mark }
+import ../state/looking
 import ../state/taping
 import ../state/viewport
 import ./camera { to_screen }
@@ -16,6 +17,10 @@ fn pixels(points: [Point]) -> List<Point> { points.map(point => to_screen(viewpo
 pub view Overlay() {
   if session.tool == :select and session.selected is some(placed) { <Selection placed={placed}/> }
   if session.tool == :tape { <Targets marks={document.scene.marks()}/> }
+  if session.tool == :sight {
+    <Targets marks={document.scene.marks().filter(mark => document.scene.is_point(mark.thing))}/>
+    <Draft from={looking.eye.map(id => Mark { thing: id })} to={none}/>
+  }
   <Draft from={taping.from} to={taping.to}/>
   if pointer.dragged is some((id, pose)) and document.scene.things.get(id) is some(thing) {
     <g class="dragged"><Shape kind={thing.kind} points={pixels(thing.kind.marks_at(pose))}/></g>

@@ -5,6 +5,7 @@ import ../rules/thing { Point, Pose }
 import ../state/arranging
 import ../state/document
 import ../state/session
+import ../state/looking
 import ../state/taping
 import ../state/viewport
 import ./camera { to_ground }
@@ -66,6 +67,10 @@ fn tap(point: Point) {
   match copy session.tool {
     :select => select_at(point)
     :tape => taping.pick(mark_at(document.found.things, point, @reach * 1.5) else return)
+    :sight => {
+      points = document.found.things.filter(placed => not placed.thing.kind.has_corners())
+      looking.pick(mark_at(points, point, @reach * 1.5)?.thing else return)
+    }
     :place(kind) => arranging.place(kind, point)
   }
 }

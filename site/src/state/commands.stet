@@ -6,10 +6,11 @@ import ./arranging
 import ./document
 import ./session
 
-pub type Action = tape | undo | redo | cancel | turn | delete
+pub type Action = tape | sight | undo | redo | cancel | turn | delete
 
 pub const all: List<Command<Action>> = [
   Command { id: :tape, label: "Measure", keys: "m" },
+  Command { id: :sight, label: "Test a line of sight", keys: "s" },
   Command { id: :turn, label: "Turn the selected object", keys: "r" },
   Command { id: :delete, label: "Delete the selected object", keys: "delete" },
   Command { id: :cancel, label: "Cancel", keys: "escape" },
@@ -27,6 +28,7 @@ pub fn run(chosen: Action) {
   pointer.cancel()
   match chosen {
     :tape => session.use_tool(:tape)
+    :sight => session.use_tool(:sight)
     :undo => document.step_back()
     :redo => document.step_forward()
     :cancel => session.start_over()

@@ -1,19 +1,21 @@
 // What the person is in the middle of. None of it is saved.
 import ../rules/thing { Kind }
 import ./document
+import ./looking
 import ./taping
 
-pub type Tool = select | tape | place(Kind)
+pub type Tool = select | tape | sight | place(Kind)
 
 pub table Panel | label: Str {
   objects       | "Objects"
   measurements  | "Measurements"
+  views         | "Views"
 }
 
 type Focus = nothing | thing(Int) | measurement(Int)
 
 pub var tool = Tool.select
-pub var panel = Panel.objects
+pub var panel = Panel.views
 var focus = Focus.nothing
 
 pub live selected = if @focus is :thing(id) { document.found.placed(id) } else { none }
@@ -29,6 +31,8 @@ pub live lit: List<Int> = match @focus {
 pub fn use_tool(next: Tool) {
   @tool = next
   taping.set_ends(none, none)
+  looking.set_ends(none, none)
+  if next == :sight { open(:views) }
   if next == :tape { open(:measurements) }
 }
 
