@@ -60,6 +60,7 @@
 .pairs > p { grid-column: 1 / -1; }
 
 .conflict { display: grid; gap: 0.4rem; padding: 0.7rem 0.85rem; border-radius: var(--radius); background: color-mix(in srgb, var(--conflict) 9%, var(--background)); --gap: 0.35rem; }
+.conflict button { background: var(--background); }
 .conflict h2 { display: flex; align-items: center; gap: 0.4rem; margin: 0; font-size: 0.9rem; color: var(--conflict); }
 
 .tapes :is(td, th) { padding-inline: 0.35rem; }

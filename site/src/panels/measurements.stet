@@ -10,10 +10,10 @@ import ./tape_form { TapeForm }
 
 pub view Measurements() {
   live columns = [
-    column("number", "No."),
-    column("from", "Between", cell_class: "wrap"),
-    column("measured", "Measured", sortable: false, numeric: true),
-    column("drawn", "Drawn", sortable: false, numeric: true),
+    column("number", "No.", width: 48),
+    column("from", "Between", width: 134, cell_class: "wrap"),
+    column("measured", "Measured", sortable: false, width: 80, numeric: true, cell_class: "wrap"),
+    column("drawn", "Drawn", sortable: false, width: 76, numeric: true, cell_class: "wrap"),
     actions_column("Actions", width: 48),
   ]
   live entries = wording.entries(document.scene, document.found)

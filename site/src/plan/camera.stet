@@ -49,7 +49,7 @@ pub fn centered(bounds: Bounds, frame: Point, scale: F64) -> Camera {
 
 // Shows all of `bounds` in a frame of this size, with room round it for labels.
 pub fn fitted(bounds: Bounds, frame: Point) -> Camera {
-  scales = (frame * 0.88).over(bounds.size().max(vec2(8.0, 8.0)))
+  scales = (frame * 0.92).over(bounds.size().max(vec2(8.0, 8.0)))
   centered(bounds, frame, min(scales.x, scales.y).clamp(min_scale, max_scale))
 }
 

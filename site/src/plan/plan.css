@@ -55,8 +55,9 @@ text {
 .style-corner text { font-size: 10px; fill: var(--pencil); }
 .style-tape text { font-size: 10.5px; fill: var(--tape); }
 .style-conflict text { font-weight: 700; fill: var(--conflict); }
-.words rect { fill: var(--tone); }
-.words rect + text { font-size: 10.5px; font-weight: 700; fill: var(--paper); stroke: none; }
+.words rect { fill: var(--tone, var(--paper)); }
+.words rect + text { stroke: none; }
+:is(.style-clear, .style-blocked, .style-uncertain) text { font-size: 10.5px; font-weight: 700; fill: var(--paper); }
 
 .scale-bar rect { fill: var(--ink); stroke: var(--ink); }
 .scale-bar .hollow { fill: var(--paper); }

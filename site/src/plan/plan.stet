@@ -102,7 +102,7 @@ view Words(label: Label) {
   live bounds = label.bounds()
 
   <g class="words style-{label.style.name}">
-    if label.style is :clear | :blocked | :uncertain {
+    if label.style is :tape | :conflict | :clear | :blocked | :uncertain {
       <rect
         x={@bounds.low.x}
         y={@bounds.low.y}
