@@ -27,6 +27,7 @@
 .desk { display: grid; grid-template: minmax(0, 1fr) / auto minmax(0, 1fr) 26.5rem; }
 
 .bar { display: flex; align-items: center; gap: 0.5rem; padding: 0.5rem 1rem; border-bottom: 1px solid var(--border); }
+.bar .segmented { margin-inline-start: auto; }
 .bar h1 { display: flex; align-items: center; gap: 0.5rem; margin: 0; font: 700 1.2rem var(--font-serif); white-space: nowrap; }
 
 .sidebar { position: relative; display: flex; flex-direction: column; gap: 0.8rem; padding: 0.8rem 1rem 1rem; overflow-y: auto; border-left: 1px solid var(--border); }
@@ -72,4 +73,11 @@
   .app { height: auto; }
   .desk { grid-template: auto 62dvh auto / minmax(0, 1fr); }
   .sidebar { border-left: 0; }
+}
+
+@page { margin: 13mm; }
+
+@media print {
+  .app { display: block; height: auto; }
+  .bar { display: none; }
 }

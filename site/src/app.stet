@@ -7,14 +7,28 @@ import ./panels/toolbox { Toolbox }
 import ./plan/board { Board }
 import ./state/commands
 import ./state/document
+import ./state/session
+import ./exhibit/exhibit { Exhibit }
 
 view Page() {
   <div class="app" on.keydown={commands.press(event)}>
     <header class="bar">
       <h1><Icon name={icons.drafting_compass}/><span class="wide-only">"Scene Sketch"</span></h1>
       <History/>
+      <div class="segmented" role="group" aria-label="Screen">
+        <button aria-pressed={not session.shows_exhibit} on.click={session.show_exhibit(false)}>
+          "Sketch"
+        </button>
+        <button aria-pressed={session.shows_exhibit} on.click={session.show_exhibit(true)}>
+          "Exhibit"
+        </button>
+      </div>
     </header>
-    <main class="desk"><Toolbox/><Board/><Sidebar/></main>
+    if session.shows_exhibit {
+      <Exhibit/>
+    } else {
+      <main class="desk"><Toolbox/><Board/><Sidebar/></main>
+    }
     <dialog.ConfirmDialog/>
     <toasts.ToastList/>
     <tooltips.Tooltips/>

@@ -16,6 +16,7 @@ type Focus = nothing | thing(Int) | measurement(Int)
 
 pub var tool = Tool.select
 pub var panel = Panel.views
+pub var shows_exhibit = false
 var focus = Focus.nothing
 
 pub live selected = if @focus is :thing(id) { document.found.placed(id) } else { none }
@@ -51,4 +52,9 @@ pub fn show_measurement(number: Int) { @focus = :measurement(number) }
 pub fn start_over() {
   use_tool(:select)
   select(none)
+}
+
+pub fn show_exhibit(is_shown: Bool) {
+  start_over()
+  @shows_exhibit = is_shown
 }

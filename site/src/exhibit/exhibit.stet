@@ -1,0 +1,94 @@
+// The sheet that's printed.
+import icons { Icon }
+import ../findings/wording
+import ../plan/camera { Rule, extent }
+import ../plan/picture { Picture }
+import ../plan/plan { Legend, Plan, ScaleBar }
+import ../state/document
+import ./notes { notes }
+import ./paper
+import ./tables { MeasurementTable, PositionTable, ViewTable }
+
+live caption = document.scene.caption
+
+pub view Exhibit() {
+  <main class="exhibit">
+    <Controls/>
+    <article class="paper light">
+      <header>
+        <hgroup>
+          <p>{@caption.matter}</p>
+          <h1>
+            if @caption.title.is_blank() { "Scene diagram" } else { {@caption.title} }
+          </h1>
+        </hgroup>
+        <div class="sticker">"Exhibit"</div>
+      </header>
+      <Diagram/>
+      <ViewTable/>
+      <MeasurementTable/>
+      for at, conflict in document.found.conflicts key at {
+        <p class="dispute">
+          <strong>"{wording.conflict_title(conflict)}."</strong>
+          " {wording.conflict_detail(document.scene, document.found, conflict)}"
+        </p>
+      }
+      <PositionTable/>
+      <ol class="notes">
+        for note in notes(document.scene, document.found) { <li>{note}</li> }
+      </ol>
+      <footer><span>"Measured by {@caption.investigator}"</span><span>"Date"</span></footer>
+    </article>
+  </main>
+}
+
+view Controls() {
+  <aside class="controls">
+    <label>
+      "Title"
+      <input
+        value={@caption.title}
+        on.change={document.change(it => it.caption.title = copy value)}
+      />
+    </label>
+    <label>
+      "Case"
+      <input
+        value={@caption.matter}
+        on.change={document.change(it => it.caption.matter = copy value)}
+      />
+    </label>
+    <label>
+      "Measured by"
+      <input
+        value={@caption.investigator}
+        on.change={document.change(it => it.caption.investigator = copy value)}
+      />
+    </label>
+    <button class="primary" on.click={Window.print()}><Icon name={icons.printer}/>"Print"</button>
+    <small class="muted">"Print at 100% on Letter or A4, so that the scale is true."</small>
+  </aside>
+}
+
+view Diagram() {
+  live units = document.scene.units
+  live bounds = extent(document.found)
+  live ratio = paper.ratio_for(@bounds, @units)
+  live lens = paper.camera_for(@bounds, @ratio)
+
+  <figure>
+    <svg
+      role="img"
+      aria-label="Scaled plan"
+      viewBox="0 0 {paper.pixels.x} {paper.pixels.y}"
+      width={paper.pixels.x}
+      height={paper.pixels.y}
+    >
+      <Plan picture={Picture.of(document.found, @lens, paper.pixels, [], true)}/>
+      <ScaleBar rule={Rule.of(@lens.scale, @units)} height={paper.pixels.y}/>
+    </svg>
+    <figcaption>
+      <Legend/><p>"Scale {paper.scale_text(@ratio, @units)} when printed at full size."</p>
+    </figcaption>
+  </figure>
+}

@@ -1,0 +1,73 @@
+import test_tabs { BrowserTab, css, open_tab }
+import ../desk { open_scene, pixel_of }
+import ../rules/scene { Scene }
+import ../scenes { tape, three_posts }
+
+with test_tabs
+
+fn exhibit_of(scene: Scene) -> BrowserTab {
+  tab = open_scene(scene)
+  tab.click("Exhibit")
+  tab
+}
+
+fn cells(tab: BrowserTab, table: Str, selector: Str) -> List<Text> {
+  tab.texts(css("table[aria-label='{table}'] tbody {selector}"))
+}
+
+test "each measurement is beside its drawn distance, even one that's in conflict or set aside" {
+  var scene = three_posts([])
+  tape(edit scene, [("Q", "P", 8.02), ("P", "Q", 7.5), ("R", "P", 6.25)])
+  scene.set_aside(6, true)
+  expect cells(exhibit_of(scene), "Measurements", "td").chunks(8).map(row => row.join("|")) == [
+    "M1|P|Q|8 m|± 0.02 m|8.010 m|+0.010 m|Fits",
+    "M2|P|R|6 m|± 0.02 m|6.000 m|0.000 m|Fits",
+    "M3|Q|R|10 m|± 0.02 m|10.000 m|0.000 m|Fits",
+    "M4|Q|P|8.02 m|± 0.02 m|8.010 m|−0.010 m|Fits",
+    "M5|P|Q|7.5 m|± 0.02 m|8.010 m|+0.510 m|Conflict",
+    "M6|R|P|6.25 m|± 0.02 m|6.000 m|−0.250 m|Set aside",
+  ]
+}
+
+test "a long table is printed whole" {
+  var scene = three_posts([])
+  for _ in 0..147 { tape(edit scene, [("P", "Q", 8.0)]) }
+  tab = exhibit_of(scene)
+  expect tab.is_visible("Print")
+  tab.set_printing(true)
+  expect cells(tab, "Measurements", "td:first-child") == List.filled_by(150, at => "M{at + 1}")
+  expect not tab.is_visible("Print")
+}
+
+test "the plan is printed at the scale that it states" {
+  tab = exhibit_of(three_posts([("Ann", :witness, 15.0, 1.0)]))
+  tab.set_printing(true)
+  expect tab.is_visible("Scale 1:100 when printed at full size.")
+
+  // 8 m is then 80 mm, and a millimeter is 3.7795 pixels.
+  expect (pixel_of(tab, 2) - pixel_of(tab, 1)).length().is_near(302.36, 0.05)
+  expect tab.bounding_box(css("figure > svg")).width.is_near(680.31, 0.05)
+}
+
+test "the example's exhibit gives every finding, and what they take for granted" {
+  tab = open_tab("/")
+  tab.click("Exhibit")
+  expect tab.is_visible("Scale 1 inch = 20 feet (1:240) when printed at full size.")
+  expect cells(tab, "Lines of sight", "strong") == ["Uncertain", "Blocked", "Clear"]
+  expect cells(tab, "Positions", "strong")[7..]
+    == ["Fixed", "Mirrored", "Approximate", "Approximate", "Approximate"]
+  expect tab.is_visible("Sedan (approx.)") and tab.is_visible("Cyclist (or here?)")
+  expect tab.has_text(css(".dispute"), `East lamp to Van (D) was entered as 47' 1"`)
+  expect tab.has_text(
+    css(".notes"),
+    "obstacles: Van and Store. Taken as too low to block a view: Sedan.",
+  )
+}
+
+test "an empty scene has an exhibit, whose caption can be filled in" {
+  tab = exhibit_of(Scene())
+  tab.type("Title", "Elm and Third")
+  tab.type("Measured by", "J. Cole")
+  tab.click("Print")
+  expect tab.texts(css(".paper h1")) == ["Elm and Third"] and tab.is_visible("Measured by J. Cole")
+}

@@ -1,0 +1,41 @@
+// What the exhibit takes for granted, which the other side is entitled to know.
+import ../findings/findings { Findings }
+import ../rules/names
+import ../rules/scene { Scene }
+import ../solver/network { corner_error_degrees }
+
+pub fn notes(scene: Scene, found: Findings) -> List<Text> {
+  var all: List<Text> = [
+    "Measurements are printed as they were entered. One that's set aside or in conflict is listed, but no finding relies on it.",
+    "Each likely error is taken as a limit, and all the errors may fall the worst way at once. A mistake in a measurement that no other one checks can't be detected.",
+    "Views are judged in plan, without heights. {obstacles(scene)}",
+    "Vehicles, buildings and hedges are rectangles, square to within {corner_error_degrees}°, with corners lettered clockwise.",
+  ]
+  [origin, ahead, apex, ..] = found.located.map(mark => names.of_mark(scene, mark)) else return all
+
+  all.push("Positions are relative to the line from {origin} to {ahead}.")
+  if found.is_oriented {
+    all.push(
+      "Distances can't tell a whole scene from its mirror image, so the investigator's sketch decides which side of that line {apex} is on."
+    )
+  }
+
+  all
+}
+
+fn obstacles(scene: Scene) -> Text {
+  solid = scene.things.values().filter(thing => thing.kind.role == :obstacle)
+  tall = solid.filter(thing => thing.can_block()).map(thing => thing.name)
+  low = solid.filter(thing => not thing.can_block()).map(thing => thing.name)
+  counted = if tall.is_empty() {
+    "Nothing is counted as an obstacle."
+  } else {
+    "Counted as obstacles: {names.listed(tall)}."
+  }
+
+  if low.is_empty() {
+    counted
+  } else {
+    "{counted} Taken as too low to block a view: {names.listed(low)}."
+  }
+}
