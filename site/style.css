@@ -28,11 +28,15 @@
 
 .bar { display: flex; align-items: center; gap: 0.5rem; padding: 0.5rem 1rem; border-bottom: 1px solid var(--border); }
 .bar .segmented { margin-inline-start: auto; }
-.bar h1 { display: flex; align-items: center; gap: 0.5rem; margin: 0; font: 700 1.2rem var(--font-serif); white-space: nowrap; }
+.bar h1 { display: flex; align-items: center; gap: 0.5rem; margin: 0 0.8rem 0 0; font: 700 1.2rem var(--font-serif); white-space: nowrap; }
 
 .sidebar { position: relative; display: flex; flex-direction: column; gap: 0.8rem; padding: 0.8rem 1rem 1rem; overflow-y: auto; border-left: 1px solid var(--border); }
 .sidebar > * { flex: none; min-width: 0; }
 .sidebar p { margin: 0; overflow-wrap: anywhere; }
+
+.welcome { display: grid; justify-items: start; gap: 0.4rem; }
+.welcome h2 { margin: 0; font: 700 1.25rem var(--font-serif); }
+.help ol { display: grid; gap: 0.5rem; padding-left: 1.3rem; }
 
 .panel { display: grid; grid-template-columns: minmax(0, 1fr); gap: 0.9rem; padding: 0; }
 
@@ -71,6 +75,8 @@
 
 @media screen and (width < 860px) {
   .app { height: auto; }
+  .bar { flex-wrap: wrap; gap: 0.1rem; padding-inline: 0.5rem; }
+  .bar h1 { flex: 100%; padding: 0.2rem 0.5rem; }
   .desk { grid-template: auto 62dvh auto / minmax(0, 1fr); }
   .sidebar { border-left: 0; }
 }

@@ -2,6 +2,8 @@ import icons { Icon }
 import widgets/dialog
 import widgets/toasts
 import widgets/tooltips
+import ./panels/help { Help }
+import ./panels/scene_menu { SceneMenu }
 import ./panels/sidebar { Sidebar }
 import ./panels/toolbox { Toolbox }
 import ./plan/board { Board }
@@ -13,8 +15,10 @@ import ./exhibit/exhibit { Exhibit }
 view Page() {
   <div class="app" on.keydown={commands.press(event)}>
     <header class="bar">
-      <h1><Icon name={icons.drafting_compass}/><span class="wide-only">"Scene Sketch"</span></h1>
+      <h1><Icon name={icons.drafting_compass}/>"Scene Sketch"</h1>
+      <SceneMenu/>
       <History/>
+      <Help/>
       <div class="segmented" role="group" aria-label="Screen">
         <button aria-pressed={not session.shows_exhibit} on.click={session.show_exhibit(false)}>
           "Sketch"

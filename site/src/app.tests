@@ -1,4 +1,7 @@
-import test_tabs { css, open_tab }
+import test_tabs { css, open_blank_tab, open_tab }
+import ./desk { open_scene, saved }
+import ./scenes { three_posts }
+import ./state/example { example }
 
 with test_tabs
 
@@ -7,4 +10,79 @@ test "a first visit draws the example" {
   expect tab.count(css("#plan .tape")) == 29
   expect tab.count(css("#plan .double")) == 1
   expect tab.is_visible("V1 Uncertain") and tab.is_visible("Sedan (approx.)")
+}
+
+test "a scene that's saved to a file comes back as it was" {
+  tab = open_scene(three_posts([]))
+  tab.click("Scene")
+  tab.click("Save to a file")
+  file = tab.downloads()[0]
+  expect file.name == "scene.json"
+
+  tab.click("Scene")
+  tab.click("New scene")
+  expect saved(tab) == three_posts([])
+  tab.click("Replace")
+  expect saved(tab).things.is_empty()
+
+  tab.add_file(file.name, "application/json", file.body)
+  tab.type(css("input[type=file]"), file.name)
+  expect saved(tab) == three_posts([])
+}
+
+test "a file that isn't a scene changes nothing" {
+  tab = open_scene(three_posts([]))
+  tab.add_file("other.json", "application/json", `{"name": "not a scene"}`.bytes)
+  tab.type(css("input[type=file]"), "other.json")
+  expect tab.is_visible("That file isn't a scene that this page can read.")
+  expect saved(tab) == three_posts([])
+}
+
+test "a change of units converts the drawn distances, and never the measured ones" {
+  tab = open_scene(three_posts([]))
+  tab.click("Scene")
+  tab.click("Feet and inches")
+  tab.click("Measurements")
+  expect tab.texts(css(".tapes tbody td"))[2..4] == ["10 m ± 0.02 m", `32' 9¾" Fits`]
+}
+
+test "the example gives way to a new scene without asking, and Undo brings it back" {
+  tab = open_tab("/")
+  tab.click("Start your own scene")
+  expect tab.is_visible("Start by placing two or three landmarks, such as lampposts.")
+  tab.click("Undo")
+  expect saved(tab) == example()
+}
+
+test "two tabs add to one scene, and neither can undo the other's work" {
+  first = open_scene(three_posts([]))
+  second = open_tab("/")
+  for (tab, tool) in [(first, "Place Van"), (second, "Place Car")] {
+    tab.click(tool)
+    tab.press("enter")
+  }
+
+  expect first.is_visible("Car 1 (approx.)") and second.is_visible("Van 1 (approx.)")
+  expect first.is_disabled("Undo") and not second.is_disabled("Undo")
+}
+
+test "a saved scene that's damaged is reported" {
+  tab = open_blank_tab()
+  tab.store(:local, "scene", "torn")
+  tab.visit("/")
+  expect tab.is_visible("The scene that was saved in this browser couldn't be read.")
+}
+
+test "every screen fits a phone" {
+  tab = open_tab("/")
+  tab.resize(390, 800)
+  for screen in ["Objects", "Measurements", "Views", "Exhibit", "How it works"] {
+    tab.click(screen)
+    expect not tab.overflows_horizontally(css("html"))
+  }
+}
+
+test "random use never makes the page panic" {
+  set_time_limit(3m)
+  expect open_tab("/").run_random_steps(80) succeeds
 }

@@ -60,13 +60,13 @@ pub fn conflict_title(conflict: Conflict) -> Text {
 pub fn conflict_detail(scene: Scene, found: Findings, conflict: Conflict) -> Text {
   match found.rows.filter(row => conflict.suspects.has(row.measurement.number)) {
     [row] => lone_suspect(scene, row)
-    else => "Nothing says which is wrong, so no position or view relies on any of them."
+    else => "Nothing says which is wrong, so no finding relies on any of them."
   }
 }
 
 fn lone_suspect(scene: Scene, row: Row) -> Text {
   reading = row.measurement.reading
-  "{names.of_ends(scene, reading)} was entered as {reading.distance.text}, but is drawn at {scene.units.write(row.drawn)} to fit the rest. No position or view relies on it."
+  "{names.of_ends(scene, reading)} was entered as {reading.distance.text}, but is drawn at {scene.units.write(row.drawn)} to fit the rest. No finding relies on it."
 }
 
 pub fn reason(scene: Scene, found: Findings, sighting: Sighting) -> Text {

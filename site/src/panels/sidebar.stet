@@ -1,12 +1,14 @@
 // The panels beside the plan.
 import widgets/tabs
 import ../state/session { Panel }
+import ./help { Welcome }
 import ./measurements { Conflicts, Measurements }
 import ./objects { Objects }
 import ./views { Views }
 
 pub view Sidebar() {
   <aside id="sidebar" class="sidebar">
+    <Welcome/>
     <Conflicts/>
     <tabs.Tabs
       id="panels"
