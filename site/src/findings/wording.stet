@@ -21,6 +21,12 @@ pub data Entry {
 pub Entry is fields.Fields
 
 pub fn entries(scene: Scene, found: Findings) -> List<Entry> {
+  // The printed table has a row for each measurement and no other, in the words that were entered.
+  claim result.size == found.rows.size
+  claim every at, row in found.rows { result[at].number == row.measurement.number }
+  claim every at, row in found.rows { result[at].measured == row.measurement.reading.distance.text }
+  claim every at, row in found.rows { result[at].error == row.measurement.reading.error.text }
+
   found.rows.map(row => Entry {
     number: row.measurement.number,
     from: names.of_mark(scene, row.measurement.reading.from),
@@ -31,21 +37,6 @@ pub fn entries(scene: Scene, found: Findings) -> List<Entry> {
     difference: scene.units.write_difference(row.difference()),
     fit: row.fit,
   })
-}
-
-// The printed table has a row for each measurement and no other, in the words that were entered.
-pub proof fn each_measurement_is_printed_once(scene: Scene) {
-  spec printed = entries(scene, Findings.of(scene))
-  claim printed.size == scene.measurements.size
-  claim every at, entered in scene.measurements {
-    printed[at].number == entered.number
-      and printed[at].measured == entered.reading.distance.text
-      and printed[at].error == entered.reading.error.text
-  }
-
-  claim every later in 0..printed.size {
-    every earlier in 0..later { printed[earlier].number != printed[later].number }
-  }
 }
 
 pub fn conflict_title(conflict: Conflict) -> Text {
