@@ -13,6 +13,10 @@ figcaption p { margin: 1mm 0 0; font-weight: 600; }
 
 .paper :global(h2) { margin: 6mm 0 1mm; font: 700 16px var(--font-serif); break-after: avoid; }
 .paper :global(:is(td, th)) { height: auto; padding: 3px 5px; background: none; font-size: 12px; vertical-align: top; }
+/* A table that's too wide makes a browser shrink the whole printout, and spoils the scale. */
+.paper :global(.data-table) { margin-inline: 0; padding-inline: 0; }
+.paper :global(td) { min-width: 0; overflow-wrap: anywhere; }
+.paper :global(th) { min-width: 0; width: var(--width); }
 .paper :global(tr) { height: auto; background: none; }
 .paper :global(span.fit-conflict) { color: var(--conflict); font-weight: 700; }
 .dispute { margin: 2mm 0 0; }

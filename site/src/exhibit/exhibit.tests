@@ -49,6 +49,16 @@ test "the plan is printed at the scale that it states" {
   expect tab.bounding_box(css("figure > svg")).width.is_near(680.31, 0.05)
 }
 
+test "no table is wider than the plan, which would make a browser shrink the whole printout" {
+  tab = open_tab("/")
+  tab.click("Exhibit")
+  tab.resize(each(715, 1280), 900)
+  tab.set_printing(true)
+  expect tab.bounding_boxes(css(".paper table")).map(box => box.width.round())
+    == [680.0, 680.0, 680.0]
+  expect not tab.overflows_horizontally(css(".paper"))
+}
+
 test "the example's exhibit gives every finding, and what they take for granted" {
   tab = open_tab("/")
   tab.click("Exhibit")

@@ -8,9 +8,13 @@ import ./tie { Slope, Tie }
 pub type Equations { columns: List<Int?>, size: Size, pub readonly matrix: Matrix }
 
 pub fn Equations.new(ties: [Tie], point_count: Size, held: [Int]) -> Equations {
+  var tie_counts = Map<Int, Int>()
+  for point in ties.flat_map(tie => tie.points()) { tie_counts.get_or_insert(point, 0) += 1 }
+
+  // With the busiest points last, the matrix stays sparse as it's factored.
   var columns: List<Int?> = List.filled(point_count, none), size = 0
-  for point in ties.flat_map(tie => tie.points()) {
-    if columns[point] is not none or held.has(point) { continue }
+  for point in tie_counts.keys().sorted_by(it => tie_counts[it]) {
+    if held.has(point) { continue }
     columns[point] = size
     size += 2
   }
@@ -80,7 +84,9 @@ pub fn adjusted(
       F64.infinity()
     }
 
-    has_stalled = (cost - trial_cost).abs() < cost * 1e-5
+    // There's no need to polish a layout that's nowhere near agreeing.
+    least_gain = if cost > 2.0 * F64(ties.size) { 1e-3 } else { 1e-5 }
+    has_stalled = (cost - trial_cost).abs() < cost * least_gain
     if trial is some(moved) and trial_cost < cost {
       (layout, cost, damping) = (moved, trial_cost, max(damping / 4.0, 1e-5))
     } else {

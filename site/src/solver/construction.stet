@@ -1,7 +1,6 @@
 // Locates points one at a time, as a draftsman would with a compass. Two tapes meet in two places,
 // and both are followed up until some other tape rules one out.
 import vectors { vec2 }
-import ../rules/thing { Point }
 import ./adjust { agrees, reconciled }
 import ./estimate { Estimates, estimates }
 import ./locus { candidates }

@@ -16,27 +16,29 @@ pub type Factored { size: Size, cells: List<F64> }
 // Adds `damping` along the diagonal first. Returns none if the equations leave something free.
 pub fn Matrix.factor(self, damping: F64) -> Factored? {
   size = @size
-  var cells = List.filled(size * size, 0.0)
+  var cells = List.filled(size * size, 0.0), used = List<Int>()
   for row in 0..size {
     start = row * size
+    var pivot = @cells[start + row] + damping
+
+    // A point is tied to few others, so most cells are zero, and only the rest are multiplied.
+    used.clear()
     for column in 0..row {
       other = column * size
-      rest = @cells[start + column] - dot(cells, start, other, column)
-      cells[start + column] = rest / cells[other + column]
+      var rest = @cells[start + column]
+      for at in used { rest -= cells[start + at] * cells[other + at] }
+      if rest == 0.0 { continue }
+      cell = rest / cells[other + column]
+      cells[start + column] = cell
+      pivot -= cell * cell
+      used.push(column)
     }
 
-    pivot = @cells[start + row] + damping - dot(cells, start, start, row)
     if not (pivot > @cells[start + row] * 1e-12) { return none }
     cells[start + row] = pivot.sqrt()
   }
 
   Factored { size, cells }
-}
-
-fn dot(cells: [F64], first: Int, second: Int, count: Int) -> F64 {
-  var total = 0.0
-  for at in 0..count { total += cells[first + at] * cells[second + at] }
-  total
 }
 
 pub fn Factored.solve(self, take values: List<F64>) -> List<F64> {
