@@ -59,3 +59,11 @@ view History() {
     <Icon name={icons.redo_2}/>
   </button>
 }
+
+// The browser's own Print command prints the exhibit too, whichever screen is showing.
+task print_the_exhibit {
+  loop {
+    await Window.wait_for(["beforeprint"])
+    session.show_exhibit(true)
+  }
+}

@@ -1,6 +1,7 @@
 // The findings as shapes and words in pixels. The screen and the exhibit both draw one of these.
 import ../findings/findings { Findings, Fit }
 import ../findings/placed { Placed, Whereabouts }
+import ../findings/sighting { Sighting }
 import ../rules/names
 import ../rules/scene { Mark }
 import ../rules/sight { Verdict }
@@ -9,13 +10,22 @@ import ./camera { Bounds, Camera, to_screen }
 import ./labels { Label, Lettering, Style }
 
 pub data Tape { key number: Int, from: Point, to: Point, fit: Fit, is_lit: Bool, distance: Text }
-pub data Ray { key number: Int, from: Point, to: Point, verdict: Verdict }
+
+// `doubles` are the same line from each mirrored position of either end.
+pub data Ray {
+  key number: Int,
+  from: Point,
+  to: Point,
+  verdict: Verdict,
+  doubles: List<(Point, Point)>,
+}
+
 pub data Picture { figures: List<Placed>, tapes: List<Tape>, rays: List<Ray>, labels: List<Label> }
 
 // With more tapes than this, writing every distance on the plan would bury it.
 const few_tapes = 10
 
-// The measurements in `lit` stand out. On paper, every tape has just its number.
+// The measurements in `lit` stand out. On paper, a tape has just its number.
 pub fn Picture.of(
   found: Findings,
   camera: Camera,
@@ -33,49 +43,56 @@ pub fn Picture.of(
     distance: row.measurement.reading.distance.text,
   })
 
-  rays = List.filled_by(found.sightings.size, at => Ray {
-    number: at + 1,
-    from: pixel_of(found, camera, Mark { thing: found.sightings[at].line.eye }),
-    to: pixel_of(found, camera, Mark { thing: found.sightings[at].line.target }),
-    verdict: found.sightings[at].verdict,
-  })
+  rays = List.filled_by(found.sightings.size, at => ray_for(at + 1, found.sightings[at], figures))
 
   var lettering = Lettering(size)
+  label_figures(edit lettering, found, figures, rays)
+  for ray in rays {
+    text = "V{ray.number} {ray.verdict.label}"
+    lettering.add_along(text, style_of(ray.verdict), ray.from, ray.from.mix(ray.to, 0.7))
+  }
+
+  label_tapes(edit lettering, tapes, is_paper)
+  Picture { figures, tapes, rays, labels: lettering.labels }
+}
+
+fn label_figures(edit lettering: Lettering, found: Findings, figures: [Placed], rays: [Ray]) {
+  // A target's name keeps off the lines that arrive at it.
   for ray in rays {
     lettering.avoid(ray.to + (ray.from - ray.to).normalize_or_zero() * 20.0, 6.0)
   }
 
-  taped = found.rows.flat_map(row => [
-    row.measurement.reading.from.thing,
-    row.measurement.reading.to.thing,
-  ])
   for figure in figures {
-    label_points(edit lettering, figure, is_taped: taped.has(figure.id))
+    is_taped = found.rows.any(row => row.measurement.reading.touches(figure.id))
+    label_points(edit lettering, figure, is_taped: is_taped)
   }
 
   for figure in figures.sorted_by(it => it.thing.kind == :street) {
     label_figure(edit lettering, figure)
   }
+}
 
-  for ray in rays {
-    lettering.add_along(
-      "V{ray.number} {ray.verdict.label}",
-      style_of(ray.verdict),
-      ray.from,
-      ray.from.mix(ray.to, 0.7),
-    )
-  }
+// A label would hide most of a tape that's shorter than this, such as the end of a van.
+const shortest_labeled = 50.0
 
+fn label_tapes(edit lettering: Lettering, tapes: [Tape], is_paper: Bool) {
   for tape in tapes.sorted_by(it => it.fit != :conflict) {
     style: Style = if tape.fit == :conflict { :conflict } else { :tape }
-    if is_paper {
-      lettering.add_along("M{tape.number}", style, tape.from, tape.to)
-    } else if tape.is_lit or tape.fit == :conflict or tapes.size <= few_tapes {
-      lettering.add_along("M{tape.number} · {tape.distance}", style, tape.from, tape.to)
-    }
+    has_room =
+      (tape.to - tape.from).length() >= shortest_labeled and (is_paper or tapes.size <= few_tapes)
+    if not (has_room or tape.is_lit or tape.fit == :conflict) { continue }
+    text = if is_paper { "M{tape.number}" } else { "M{tape.number} · {tape.distance}" }
+    lettering.add_along(text, style, tape.from, tape.to)
   }
+}
 
-  Picture { figures, tapes, rays, labels: lettering.labels }
+fn ray_for(number: Int, sighting: Sighting, figures: [Placed]) -> Ray {
+  eye = figures.first_where(it => it.id == sighting.line.eye) else panic("no such eye")
+  target = figures.first_where(it => it.id == sighting.line.target) else panic("no such target")
+  (from, to) = (eye.at.points[0], target.at.points[0])
+  doubles =
+    eye.at.ghosts.map(ghost => (ghost[0], to)) + target.at.ghosts.map(ghost => (from, ghost[0]))
+  Ray { number, from, to, verdict: sighting.verdict, doubles }
 }
 
 fn pixel_of(found: Findings, camera: Camera, mark: Mark) -> Point {

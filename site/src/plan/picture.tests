@@ -18,8 +18,8 @@ test "each view has its verdict" {
     == ["V1 Uncertain", "V2 Blocked", "V3 Clear"]
 }
 
-test "a busy screen labels only the tapes that matter, and paper numbers them all" {
+test "a busy screen labels only the tapes that matter, and paper all that have room" {
   expect words(:conflict) == [`M9 · 47' 1"`]
   expect words(:tape, lit: [10]) == [`M10 · 20' 0"`]
-  expect words(:tape, is_paper: true).size == 28
+  expect words(:tape, is_paper: true).size == 27 and not words(:tape, is_paper: true).has("M11")
 }

@@ -32,6 +32,7 @@
 .tape.fit-set_aside { stroke: var(--pencil); stroke-dasharray: 1 5; }
 
 .ray { fill: none; stroke: var(--tone); stroke-width: 2.6; }
+.ray.faint { stroke-width: 1.4; opacity: 0.6; }
 .ray.verdict-uncertain { stroke-dasharray: 9 5; }
 .ray.verdict-blocked { stroke-dasharray: 14 4 3 4; }
 .verdict-clear, .style-clear { --tone: var(--clear); }

@@ -23,6 +23,9 @@ pub view Plan(picture: Picture) {
   }
   for ray in picture.rays {
     <path class="ray verdict-{ray.verdict.name}" d={segment(ray.from, ray.to)}/>
+    for at, (from, to) in ray.doubles key at {
+      <path class="ray faint verdict-{ray.verdict.name}" d={segment(from, to)}/>
+    }
   }
   for figure in @others if not figure.thing.kind.has_corners() { <Figure figure={figure}/> }
   for at, label in picture.labels key at { <Words label={label}/> }

@@ -6,7 +6,7 @@ import ./arranging
 import ./document
 import ./session
 
-pub type Action = tape | sight | undo | redo | cancel | turn | delete | print
+pub type Action = tape | sight | undo | redo | cancel | turn | delete
 
 pub const all: List<Command<Action>> = [
   Command { id: :tape, label: "Measure", keys: "m" },
@@ -16,7 +16,6 @@ pub const all: List<Command<Action>> = [
   Command { id: :cancel, label: "Cancel", keys: "escape" },
   Command { id: :undo, label: "Undo", keys: "mod+z" },
   Command { id: :redo, label: "Redo", keys: "mod+shift+z" },
-  Command { id: :print, label: "Print the exhibit", keys: "mod+p" },
 ]
 
 var listener = shortcuts.Listener()
@@ -30,19 +29,10 @@ pub fn run(chosen: Action) {
   match chosen {
     :tape => session.use_tool(:tape)
     :sight => session.use_tool(:sight)
-    :print => print_exhibit()
     :undo => document.step_back()
     :redo => document.step_forward()
     :cancel => session.start_over()
     :turn => arranging.nudge_selected(vec2(0.0, 0.0), degrees: 15.0)
     :delete => arranging.delete(session.selected?.id else return)
   }
-}
-
-action print_exhibit() {
-  skip if running
-
-  session.show_exhibit(true)
-  await next_draw()
-  Window.print()
 }
