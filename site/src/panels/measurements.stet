@@ -10,8 +10,8 @@ import ./tape_form { TapeForm }
 
 pub view Measurements() {
   live columns = [
-    column("number", "No.", width: 48),
-    column("from", "Between", width: 134, cell_class: "wrap"),
+    column("number", "#", width: 48),
+    column("from", "Between", width: 104, cell_class: "wrap"),
     column("measured", "Measured", sortable: false, width: 80, numeric: true, cell_class: "wrap"),
     column("drawn", "Drawn", sortable: false, width: 76, numeric: true, cell_class: "wrap"),
     actions_column("Actions", width: 48),
