@@ -66,7 +66,10 @@ nearly their whole error and views that graze a van (`findings/truth.tests`).
 - Points are located one at a time. Some arrangements are rigid only as a whole, such as a van with
   one tape to each of three corners, and those stay approximate.
 - No distance can tell a whole scene from its mirror image. The sketch decides that if the first
-  triangle's third point is a landmark or is taped to three objects, and the exhibit says so.
+  triangle's third point is a landmark or is taped to three objects, and the exhibit says so. A badly
+  distorted sketch can get that wrong.
+- A scene has tens of measurements. With a hundred, a change takes about 0.15 s, or 2 s while some
+  conflict.
 
 ## The code
 
