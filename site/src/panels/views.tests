@@ -1,5 +1,6 @@
 import test_tabs { BrowserTab, css }
 import ../desk { click_at, enter_tape, open_scene, pixel_of }
+import ../plan/plan { segment }
 import ../scenes { tape, three_posts }
 
 with test_tabs
@@ -61,4 +62,12 @@ test "a view needs two different ends, is listed once, and can be removed" {
   expect tab.texts(css(".view h2")) == ["V1 · P to Q", "V2 · P to R"]
   tab.click("Remove V1")
   expect tab.texts(css(".view h2")) == ["V1 · P to R"]
+}
+
+test "a line of sight and a tape are each drawn between their own ends" {
+  tab = street()
+  test_view(tab, "Ann", "R")
+  click_at(tab, pixel_of(tab, 5))
+  expect tab.attribute(css("#plan .ray"), "d") == segment(pixel_of(tab, 5), pixel_of(tab, 3))
+  expect tab.attribute(css("#plan .tape.lit"), "d") == segment(pixel_of(tab, 1), pixel_of(tab, 5))
 }

@@ -1,0 +1,18 @@
+fn swaying(x: F64, y: F64, sideways: F64) -> Estimate {
+  Estimate { at: vec2(x, y), sways: Frozen.of([vec2(0.0, sideways)]) }
+}
+
+fn gap(eye: Estimate, target: Estimate, corner: Estimate) -> Span? {
+  (try zone(eye, target, Arm.between(eye, target), corner)).y
+}
+
+test "a witness who's out by 100 mm moves the line by a fifth of that, four fifths of the way along" {
+  // The other 3 mm are for the arc and for safety.
+  found = gap(swaying(0.0, 0.0, 0.1), swaying(10.0, 0.0, 0.0), swaying(8.0, 1.0, 0.0))
+  expect found == Span { low: 977, high: 1023 }
+}
+
+test "an error that moves everything alike doesn't affect the view" {
+  found = gap(swaying(0.0, 0.0, 0.1), swaying(10.0, 0.0, 0.1), swaying(8.0, 1.0, 0.1))
+  expect found == Span { low: 1000, high: 1000 }
+}
