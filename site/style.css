@@ -85,5 +85,5 @@
 
 @media print {
   .app { display: block; height: auto; }
-  .bar { display: none; }
+  .bar, dialog[open] { display: none; }
 }

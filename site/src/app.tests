@@ -73,6 +73,28 @@ test "a saved scene that's damaged is reported" {
   expect tab.is_visible("The scene that was saved in this browser couldn't be read.")
 }
 
+test "the browser's own Print command prints the exhibit from the sketch, each time" {
+  tab = open_tab("/")
+  for _ in 0..2 {
+    tab.click("Sketch")
+    expect tab.is_visible("Place Van") and tab.is_visible("Undo")
+    tab.set_printing(true)
+    expect tab.is_visible("Scale 1 inch = 20 feet (1:240) when printed at full size.")
+    expect tab.count(css("table[aria-label='Measurements'] tbody tr")) == 29
+    expect not tab.is_visible("Place Van") and not tab.is_visible("Undo")
+    tab.set_printing(false)
+  }
+}
+
+test "a question that's open isn't printed over the exhibit" {
+  tab = open_tab("/")
+  for control in ["Objects", "Select Van", "Delete object"] { tab.click(control) }
+  tab.set_printing(true)
+  expect tab.is_visible("Fifth and Alder") and not tab.is_visible("Delete Van?")
+  tab.set_printing(false)
+  expect tab.is_visible("Delete Van?")
+}
+
 test "every screen fits a phone" {
   tab = open_tab("/")
   tab.resize(390, 800)
