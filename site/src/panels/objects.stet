@@ -3,7 +3,7 @@ import widgets/toasts
 import ../findings/advice
 import ../findings/placed { Placed }
 import ../rules/names
-import ../rules/thing { Pose }
+import ../rules/thing { Pose, longest_name }
 import ../state/arranging
 import ../state/document
 import ../state/session
@@ -42,7 +42,7 @@ view Details(placed: Placed) {
     <label>
       "Name"
       <input
-        maxlength="40"
+        maxlength={longest_name}
         autocomplete="off"
         value={placed.thing.name}
         on.change={rename(placed.id, value.trim())}
@@ -79,12 +79,13 @@ view Details(placed: Placed) {
 }
 
 fn rename(id: Int, name: Str) {
-  if name.is_empty() {
-    toasts.show("An object needs a name.", kind: :warning)
-  } else if names.owner(document.scene, name) is some(other) and other != id {
-    toasts.show("Another object is already called {name}.", kind: :warning)
-  } else {
-    document.change(scene => scene.rename(id, name))
+  document.change(scene => scene.rename(id, name)) catch refusal {
+    warning = match refusal {
+      :unfit => "An object needs a name, of up to {longest_name} letters."
+      :taken => "Another object is already called {name}."
+    }
+
+    toasts.show(warning, kind: :warning)
   }
 }
 

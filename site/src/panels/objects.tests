@@ -62,6 +62,9 @@ test "a name has to be free, and one that's half typed goes to the right object"
   tab.type("Name", "q")
   tab.press("enter")
   expect tab.is_visible("Another object is already called q.") and tab.value("Name") == "P"
+  tab.type("Name", " ")
+  tab.press("enter")
+  expect tab.is_visible("An object needs a name, of up to 40 letters.")
   tab.type("Name", "North lamp")
   click_at(tab, pixel_of(tab, 2))
   expect saved(tab).things.values().map(thing => thing.name) == ["North lamp", "Q", "R"]

@@ -1,5 +1,4 @@
 // What the page calls the parts of a scene.
-import unicode
 import ./scene { Corner, Mark, Reading, Scene, Sightline }
 import ./thing { Kind }
 
@@ -22,18 +21,9 @@ pub fn of_sightline(scene: Scene, line: Sightline) -> Text {
   "{of_thing(scene, line.eye)} to {of_thing(scene, line.target)}"
 }
 
-// Returns the thing that has this name. Two with one name would make the exhibit's table ambiguous.
-pub fn owner(scene: Scene, name: Str) -> Int? {
-  for id, thing in scene.things {
-    if unicode.lower(thing.name) == unicode.lower(name) { return id }
-  }
-
-  none
-}
-
 pub fn unused(scene: Scene, kind: Kind) -> Text {
   var number = 1
-  while owner(scene, "{kind.label} {number}") is not none { number += 1 }
+  while scene.has_name("{kind.label} {number}") { number += 1 }
   "{kind.label} {number}"
 }
 

@@ -1,8 +1,9 @@
 // All that the investigator has entered. Only this file can change a scene, and each function here
 // says what it does to the measurements.
 import json { Json }
+import unicode
 import ./length { Length, Units }
-import ./thing { Kind, Pose, Thing }
+import ./thing { Kind, Pose, Thing, is_name }
 
 pub type Corner = Int where 0 <= it <= 3
 
@@ -21,6 +22,9 @@ pub data Caption { title: Text = "", matter: Text = "", investigator: Text = "" 
 
 pub type Refusal = no_such_point | same_point | already_there
 
+pub type NameRefusal = unfit | taken
+
+// A file is tested against these claims as it's read, so it can't hold what the page would refuse.
 pub type Scene {
   pub caption: Caption = Caption {},
   pub units: Units = :feet,
@@ -35,10 +39,24 @@ pub type Scene {
   claim every later in 0..@measurements.size {
     every earlier in 0..later { @measurements[earlier].number < @measurements[later].number }
   }
-  claim every entry in @measurements { entry.number < @next_number }
+  claim every entry in @measurements { 1 <= entry.number < @next_number }
+  claim @next_number >= 1
   claim every id, _ in @things { id < @next_id }
   claim every entry in @measurements { can_join(@things, entry.reading.from, entry.reading.to) }
-  claim every line in @sightlines { @things.has(line.eye) and @things.has(line.target) }
+
+  // Two things with one name would make the exhibit's table ambiguous.
+  // allow(slow-guard): A scene has tens of things, each placed by hand.
+  claim every id, thing in @things {
+    every other_id, other in @things { id == other_id or not is_same_name(thing.name, other.name) }
+  }
+  claim every _, thing in @things { is_name(thing.name) }
+
+  // A line of sight joins two different points, and is listed once.
+  claim every line in @sightlines { can_look(@things, line) }
+  // allow(slow-guard): A scene has a few lines of sight.
+  claim every later in 0..@sightlines.size {
+    every earlier in 0..later { @sightlines[earlier] != @sightlines[later] }
+  }
 
 pub Scene is Json { is_saved = true }
 
@@ -52,6 +70,20 @@ fn can_join(things: Map<Int, Thing>, from: Mark, to: Mark) -> Bool {
   from != to and has_mark(things, from) and has_mark(things, to)
 }
 
+fn has_point(things: Map<Int, Thing>, id: Int) -> Bool {
+  things.get(id) is some(thing) and not thing.kind.has_corners()
+}
+
+fn can_look(things: Map<Int, Thing>, line: Sightline) -> Bool {
+  line.eye != line.target and has_point(things, line.eye) and has_point(things, line.target)
+}
+
+fn is_same_name(a: Str, b: Str) -> Bool { unicode.lower(a) == unicode.lower(b) }
+
+pub fn Scene.has_name(self, name: Str) -> Bool {
+  @things.any((_, thing) => is_same_name(thing.name, name))
+}
+
 pub fn Reading.touches(self, id: Int) -> Bool { @from.thing == id or @to.thing == id }
 
 pub fn Reading.joins(self, a: Mark, b: Mark) -> Bool {
@@ -59,6 +91,7 @@ pub fn Reading.joins(self, a: Mark, b: Mark) -> Bool {
 }
 
 pub fn Scene.place(edit self, take thing: Thing) -> ignorable Int {
+  require is_name(thing.name) and not @has_name(thing.name)
   claim @measurements == old @measurements
   claim not (old @things).has(result)
 
@@ -75,6 +108,11 @@ pub fn Scene.move(edit self, id: Int, pose: Pose) {
 
 pub fn Scene.rename(edit self, id: Int, name: Str) {
   claim @measurements == old @measurements
+
+  if not is_name(name) { fail NameRefusal.unfit }
+  if @things.any((other, thing) => other != id and is_same_name(thing.name, name)) {
+    fail NameRefusal.taken
+  }
 
   if edit @things.get(id) is some(thing) { thing.name = name }
 }
@@ -126,6 +164,8 @@ pub fn Scene.remove_measurement(edit self, number: Int) {
 
 pub fn Scene.add_sightline(edit self, line: Sightline) {
   claim @measurements == old @measurements
+  claim succeeds == (can_look(old @things, line) and not (old @sightlines).has(line))
+  claim @sightlines == if succeeds { old @sightlines + [line] } else { old @sightlines }
 
   if line.eye == line.target { fail Refusal.same_point }
   if not @is_point(line.eye) or not @is_point(line.target) { fail Refusal.no_such_point }
@@ -139,9 +179,7 @@ pub fn Scene.remove_sightline(edit self, line: Sightline) {
   @sightlines.retain(other => other != line)
 }
 
-pub fn Scene.is_point(self, id: Int) -> Bool {
-  @things.get(id) is some(thing) and not thing.kind.has_corners()
-}
+pub fn Scene.is_point(self, id: Int) -> Bool { has_point(@things, id) }
 
 pub fn Scene.marks(self) -> List<Mark> {
   var marks = List<Mark>()

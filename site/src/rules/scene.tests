@@ -62,6 +62,36 @@ test "a file that breaks the rules isn't read" {
   expect json.try_decode<Scene>(saved.replace(good, bad)) is none
 }
 
+test "nor is a file that has what the page refuses by hand" {
+  line = `{"eye":2,"target":1}`
+  (good, bad) = each(
+    (line, `{"eye":2,"target":2}`),
+    (line, `{"eye":3,"target":1}`),
+    (line, `{"eye":2,"target":3}`),
+    (line, "{line},{line}"),
+    ("Van 1", "Witness 1"),
+    ("Van 1", "WITNESS 1"),
+    ("Van 1", "Witness 1 "),
+    ("Van 1", ""),
+    ("Van 1", "V".repeat(41)),
+    (`"number":1`, `"number":0`),
+  )
+
+  saved = json.encode(corner())
+  expect saved.contains(good)
+  expect json.try_decode<Scene>(saved.replace(good, bad)) is none
+}
+
+test "a thing takes any name that fits and is free, and keeps it in a file" {
+  var scene = corner()
+  expect scene.rename(3, "witness 1") fails :taken
+  expect scene.rename(3, each("", " ", "é".repeat(41))) fails :unfit
+  for name in ["VAN 1", "é".repeat(40)] {
+    scene.rename(3, name)
+    expect json.try_decode<Scene>(json.encode(scene))?.things[3].name == name
+  }
+}
+
 test "a new thing gets a name that's free" {
   expect names.unused(corner(), :van) == "Van 2"
   expect names.listed(["M1", "M2", "M5"]) == "M1, M2 and M5"

@@ -76,6 +76,12 @@ pub fn Pose.corners(self) -> List<Point> {
   ]
 }
 
+pub const longest_name = 40
+
+pub fn is_name(text: Str) -> Bool {
+  text == text.trim() and 1 <= text.char_count() <= longest_name
+}
+
 pub data Thing { name: Text, kind: Kind, pose: Pose, is_low: Bool = false }
 
 pub fn Thing.new(name: Str, kind: Kind, center: Point) -> Thing {
