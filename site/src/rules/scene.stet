@@ -58,9 +58,22 @@ pub type Scene {
     every earlier in 0..later { @sightlines[earlier] != @sightlines[later] }
   }
 
+  // No change alters a measurement, even a change that's added later.
+  claim every method {
+    @next_number >= old @next_number and every entry in @measurements {
+      entry.number >= old @next_number or has_reading(old @measurements, entry)
+    }
+  }
+
 pub Scene is Json { is_saved = true }
 
 pub fn Scene.new() -> Scene { Scene { things: Map(), measurements: [] } }
+
+spec fn has_reading(measurements: [Measurement], entry: Measurement) -> Bool {
+  any other in measurements {
+    other.number == entry.number and other.reading == entry.reading
+  }
+}
 
 fn has_mark(things: Map<Int, Thing>, mark: Mark) -> Bool {
   things.get(mark.thing) is some(thing) and mark.corner < thing.kind.mark_count()
