@@ -31,6 +31,7 @@ pub fn Findings.of(scene: Scene) -> Findings {
 
   // Every thing is approximate unless a chain of trusted measurements reaches all its points.
   claim result.things.map(placed => placed.id) == scene.things.keys()
+  claim every placed in result.things { identical(placed.thing, scene.things[placed.id]) }
   claim every placed in result.things {
     if placed.standing != :approximate {
       is_chain(trusted(result.rows), result.located)
@@ -38,16 +39,31 @@ pub fn Findings.of(scene: Scene) -> Findings {
     }
   }
 
+  // Each line of sight has one finding, which weighs every tall obstacle in the scene.
+  claim result.sightings.map(sighting => sighting.line) == scene.sightlines
+  claim if Survey.of(scene) returns solved {
+    every sighting in result.sightings { sighting.is_judged_on(solved, result.things) }
+  }
+
+  claim every sighting in result.sightings { sighting.rests_on_tapes(result.things) }
+
   survey = Survey.of(scene)
+  prove identical(survey, Survey.of(scene))
   rows = scene.measurements.map(entry => row_for(entry, survey))
   proposed = survey.drawing.construction.order.map(point => survey.network.marks[point])
   located = if is_chain(trusted(rows), proposed) { proposed } else { [] }
   things = scene.things.keys().map(id => place(scene, id, survey, located))
-  approximate = things.filter(it => it.standing == :approximate).map(it => it.id)
+  sightings = scene.sightlines.map(line => Sighting.of(survey, line, things))
+  prove every at, line in scene.sightlines {
+    identical(sightings[at], Sighting.of(survey, line, things))
+  }
+
+  prove every sighting in sightings { sighting.rests_on_tapes(things) }
+  prove every sighting in sightings { sighting.is_judged_on(survey, things) }
   Findings {
     rows,
     things,
-    sightings: scene.sightlines.map(line => Sighting.of(scene, survey, line, approximate)),
+    sightings,
     conflicts: survey.conflicts,
     located,
     is_oriented: survey.drawing.construction.side is not none,

@@ -1,8 +1,9 @@
 // The verdict on a line of sight, and the reason for it.
-import ../rules/scene { Mark, Scene, Sightline }
+import ../rules/scene { Mark, Sightline }
 import ../rules/sight { Outline, Verdict, judge }
 import ../solver/outlines { outlines }
 import ../solver/survey { Survey }
+import ./placed { Placed }
 
 // How near the line passes to a corner, and how far the error could shift that, in microns.
 pub data Graze { corner: Mark, gap: Size, margin: Size }
@@ -22,13 +23,57 @@ data Obstacle { id: Int, outlines: List<Outline> }
 
 fn Obstacle.verdict(self) -> Verdict { judge([@outlines]) }
 
-// `approximate` has the ids of the things that aren't located.
-pub fn Sighting.of(scene: Scene, survey: Survey, line: Sightline, approximate: [Int]) -> Sighting {
+// Every way that an obstacle could lie across a view. There are none if it or either end is
+// approximate, whatever the solver says, so a verdict rests on the chain that was checked.
+fn outlines_across(
+  survey: Survey,
+  line: Sightline,
+  things: [Placed],
+  obstacle: Placed,
+) -> List<Outline> {
+  claim if obstacle.standing == :approximate or has_loose_end(line, things) { result.is_empty() }
+
+  if obstacle.standing == :approximate or has_loose_end(line, things) { return [] }
   network = survey.network
   (eye, target) = (network.points_of(line.eye)[0], network.points_of(line.target)[0])
-  obstacles = scene.things.keys().filter(id => scene.things[id].can_block()).map(id => Obstacle {
-    id,
-    outlines: outlines(survey.drawing.construction, eye, target, network.points_of(id)),
+  outlines(survey.drawing.construction, eye, target, network.points_of(obstacle.id))
+}
+
+fn has_loose_end(line: Sightline, things: [Placed]) -> Bool {
+  things.any(placed => placed.standing == :approximate and line.ends_at(placed.id))
+}
+
+// Every tall obstacle is judged, and nothing else is.
+pub spec fn Sighting.is_judged_on(self, survey: Survey, things: [Placed]) -> Bool {
+  tall = things.filter(placed => placed.thing.can_block())
+  @verdict == judge(tall.map(placed => outlines_across(survey, @line, things, placed)))
+}
+
+// Nobody is told that a view was clear or blocked on the strength of what's only sketched.
+pub spec fn Sighting.rests_on_tapes(self, things: [Placed]) -> Bool {
+  ends_are_located = every end in things {
+    if end.id == @line.eye or end.id == @line.target { end.standing != :approximate }
+  }
+
+  match @verdict {
+    :clear => every placed in things {
+      if placed.thing.can_block() { ends_are_located and placed.standing != :approximate }
+    }
+    :blocked => any placed in things {
+      placed.thing.can_block() and ends_are_located and placed.standing != :approximate
+    }
+    :uncertain => true
+  }
+}
+
+pub fn Sighting.of(survey: Survey, line: Sightline, things: [Placed]) -> Sighting {
+  claim result.line == line
+  claim result.is_judged_on(survey, things)
+  claim result.rests_on_tapes(things)
+
+  obstacles = things.filter(placed => placed.thing.can_block()).map(placed => Obstacle {
+    id: placed.id,
+    outlines: outlines_across(survey, line, things, placed),
   })
 
   verdict = judge(obstacles.map(obstacle => obstacle.outlines))
@@ -36,15 +81,16 @@ pub fn Sighting.of(scene: Scene, survey: Survey, line: Sightline, approximate: [
   reason: Reason = match verdict {
     :clear => if obstacles.is_empty() { :no_obstacles } else { :passes(closest_graze(obstacles)) }
     :blocked => :blocked_by(deciding.map(obstacle => obstacle.id))
-    :uncertain => doubt(line, deciding, approximate)
+    :uncertain => doubt(line, deciding, things)
   }
 
   Sighting { line, verdict, reason }
 }
 
-fn doubt(line: Sightline, doubtful: [Obstacle], approximate: [Int]) -> Reason {
+fn doubt(line: Sightline, doubtful: [Obstacle], things: [Placed]) -> Reason {
+  approximate = things.filter(it => it.standing == :approximate).map(it => it.id)
   ids = doubtful.map(obstacle => obstacle.id)
-  loose_ends = approximate.filter(id => id == line.eye or id == line.target)
+  loose_ends = approximate.filter(id => line.ends_at(id))
   loose = if loose_ends.is_empty() { approximate.filter(id => ids.has(id)) } else { loose_ends }
   if not loose.is_empty() { return :unmeasured(loose) }
 

@@ -62,7 +62,7 @@ fn lone_suspect(scene: Scene, row: Row) -> Text {
 
 pub fn reason(scene: Scene, found: Findings, sighting: Sighting) -> Text {
   has_mirror = found.things.any(placed => {
-    is_end = placed.id == sighting.line.eye or placed.id == sighting.line.target
+    is_end = sighting.line.ends_at(placed.id)
     placed.standing == :mirrored and (is_end or placed.thing.can_block())
   })
 

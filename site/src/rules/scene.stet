@@ -99,6 +99,8 @@ pub fn Scene.has_name(self, name: Str) -> Bool {
 
 pub fn Reading.touches(self, id: Int) -> Bool { @from.thing == id or @to.thing == id }
 
+pub fn Sightline.ends_at(self, id: Int) -> Bool { @eye == id or @target == id }
+
 pub fn Reading.joins(self, a: Mark, b: Mark) -> Bool {
   (@from == a and @to == b) or (@from == b and @to == a)
 }
@@ -141,7 +143,7 @@ pub fn Scene.remove_thing(edit self, id: Int) {
   claim @measurements == (old @measurements).filter(entry => not entry.reading.touches(id))
 
   @measurements.retain(entry => not entry.reading.touches(id))
-  @sightlines.retain(line => line.eye != id and line.target != id)
+  @sightlines.retain(line => not line.ends_at(id))
   @things.retain((other, _) => other != id)
 }
 

@@ -21,7 +21,11 @@ pub table Kind | label: Str | role: Role | length: F64 | width: F64 {
   street       | "Street"   | :ground    | 30.0        | 9.0
 }
 
-pub fn Kind.has_corners(self) -> Bool { @role is :obstacle | :ground }
+pub fn Kind.has_corners(self) -> Bool {
+  claim result == (self is :van | :car | :building | :hedge | :street)
+
+  @role is :obstacle | :ground
+}
 
 // How many points a tape can be held to.
 pub fn Kind.mark_count(self) -> Size {
@@ -88,7 +92,11 @@ pub fn Thing.new(name: Str, kind: Kind, center: Point) -> Thing {
   Thing { name, kind, pose: Pose(center, 0.0, kind.length, kind.width) }
 }
 
-pub fn Thing.can_block(self) -> Bool { @kind.role == :obstacle and not @is_low }
+pub fn Thing.can_block(self) -> Bool {
+  claim result == (@kind is :van | :car | :building | :hedge and not @is_low)
+
+  @kind.role == :obstacle and not @is_low
+}
 
 pub fn Kind.marks_at(self, pose: Pose) -> List<Point> {
   if @has_corners() { pose.corners() } else { [pose.center()] }
