@@ -29,6 +29,24 @@ test "each measurement is beside its drawn distance, even one that's in conflict
   ]
 }
 
+test "a tape to a corner is printed with that corner's letter, and its own drawn distance" {
+  // The van covers x from 1 to 7 and y from 3 to 5.
+  var scene = three_posts([("Van", :van, 4.0, 4.0)])
+  tape(edit scene, [("P", "Van (A)", 3.1623), ("Q", "Van (A)", 7.6158), ("R", "Van (A)", 3.1623)])
+  tape(edit scene, [
+    ("P", "Van (B)", 7.6158), ("Q", "Van (B)", 3.1623), ("Van (B)", "Van (C)", 2.0),
+  ])
+  tape(edit scene, [("Van (A)", "Van (B)", 6.0), ("Van (C)", "P", 9.0), ("P", "Van (D)", 5.0)])
+  for number in [11, 12] { scene.set_aside(number, true) }
+  scene.remove_measurement(6)
+  expect cells(exhibit_of(scene), "Measurements", "td").chunks(8).map(row => row.join("|"))[8..]
+    == [
+      "M10|Van (A)|Van (B)|6 m|± 0.02 m|6.000 m|0.000 m|Fits",
+      "M11|Van (C)|P|9 m|± 0.02 m|8.602 m|−0.398 m|Set aside",
+      "M12|P|Van (D)|5 m|± 0.02 m|5.099 m|+0.099 m|Set aside",
+    ]
+}
+
 test "a long table is printed whole" {
   var scene = three_posts([])
   for _ in 0..147 { tape(edit scene, [("P", "Q", 8.0)]) }

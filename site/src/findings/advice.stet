@@ -2,7 +2,7 @@
 import ../rules/length { to_meters }
 import ../rules/scene { Mark, Scene }
 import ../rules/support { is_taped }
-import ./findings { Findings, trusted }
+import ./findings { Findings }
 import ./placed { Placed }
 
 pub fn explanation(scene: Scene, found: Findings, placed: Placed) -> Text {
@@ -46,7 +46,7 @@ fn loose_marks(found: Findings, placed: Placed) -> List<Mark> {
 
 // The located points that a mark is taped to.
 fn anchors(found: Findings, mark: Mark) -> List<Mark> {
-  tapes = trusted(found.rows)
+  tapes = found.rows.filter(row => row.fit == :fits).map(row => row.measurement)
   found.located.filter(other => is_taped(tapes, mark, other))
 }
 

@@ -1,6 +1,6 @@
 // All that the page works out from a scene. The plan, the panels and the exhibit only show this.
 import ../rules/length { to_microns }
-import ../rules/scene { Mark, Measurement, Scene }
+import ../rules/scene { Mark, Measurement, Reading, Scene }
 import ../rules/support { is_chain, is_covered, standing_of }
 import ../rules/thing { Point }
 import ../solver/survey { Conflict, Survey }
@@ -29,12 +29,19 @@ pub fn Findings.of(scene: Scene) -> Findings {
   // The table has each measurement just once, in order, and exactly as it was entered.
   claim result.rows.map(row => row.measurement) == scene.measurements
 
+  // A row's drawn distance is between the places where the plan has its own two ends.
+  claim every row in result.rows {
+    row.drawn == drawn_distance(result.things, row.measurement.reading)
+  }
+
+  claim every row in result.rows { row.fit == fit_of(row.measurement, result.conflicts) }
+
   // Every thing is approximate unless a chain of trusted measurements reaches all its points.
   claim result.things.map(placed => placed.id) == scene.things.keys()
   claim every placed in result.things { identical(placed.thing, scene.things[placed.id]) }
   claim every placed in result.things {
     if placed.standing != :approximate {
-      is_chain(trusted(result.rows), result.located)
+      is_chain(trusted(scene.measurements, result.conflicts), result.located)
         and is_covered(placed.id, scene.things[placed.id].kind, result.located)
     }
   }
@@ -49,10 +56,16 @@ pub fn Findings.of(scene: Scene) -> Findings {
 
   survey = Survey.of(scene)
   prove identical(survey, Survey.of(scene))
-  rows = scene.measurements.map(entry => row_for(entry, survey))
+  tapes = trusted(scene.measurements, survey.conflicts)
   proposed = survey.drawing.construction.order.map(point => survey.network.marks[point])
-  located = if is_chain(trusted(rows), proposed) { proposed } else { [] }
+  located = if is_chain(tapes, proposed) { proposed } else { [] }
   things = scene.things.keys().map(id => place(scene, id, survey, located))
+  rows = scene.measurements.map(measurement => Row {
+    measurement,
+    drawn: drawn_distance(things, measurement.reading),
+    fit: fit_of(measurement, survey.conflicts),
+  })
+
   sightings = scene.sightlines.map(line => Sighting.of(survey, line, things))
   prove every at, line in scene.sightlines {
     identical(sightings[at], Sighting.of(survey, line, things))
@@ -71,26 +84,43 @@ pub fn Findings.of(scene: Scene) -> Findings {
 }
 
 // The measurements that are neither set aside nor in conflict.
-pub fn trusted(rows: [Row]) -> List<Measurement> {
-  rows.filter(row => row.fit == :fits).map(row => row.measurement)
+fn trusted(measurements: [Measurement], conflicts: [Conflict]) -> List<Measurement> {
+  claim every tape in result { measurements.has(tape) and fit_of(tape, conflicts) == :fits }
+
+  measurements.filter(entry => fit_of(entry, conflicts) == :fits)
 }
 
-fn row_for(measurement: Measurement, survey: Survey) -> Row {
-  claim result.measurement == measurement
-  claim (result.fit == :set_aside) == measurement.is_set_aside
+fn fit_of(measurement: Measurement, conflicts: [Conflict]) -> Fit {
+  spec is_suspect = any conflict in conflicts { conflict.suspects.has(measurement.number) }
+  claim (result == :set_aside) == measurement.is_set_aside
+  claim (result == :fits) == (not measurement.is_set_aside and not is_suspect)
 
-  from = survey.drawing.layout[survey.network.point_of(measurement.reading.from)]
-  to = survey.drawing.layout[survey.network.point_of(measurement.reading.to)]
-  is_suspect = survey.conflicts.any(conflict => conflict.suspects.has(measurement.number))
-  fit: Fit = if measurement.is_set_aside {
-    :set_aside
-  } else if is_suspect {
+  if measurement.is_set_aside { return :set_aside }
+  if conflicts.any(conflict => conflict.suspects.has(measurement.number)) {
     :conflict
   } else {
     :fits
   }
+}
 
-  Row { measurement, drawn: to_microns((to - from).length()), fit }
+fn drawn_distance(things: [Placed], reading: Reading) -> Size {
+  claim point_in(things, reading.from) is some(from)
+    and point_in(things, reading.to) is some(to)
+    and result == to_microns((to - from).length())
+
+  from = point_in(things, reading.from) else panic("a scene names only its own points")
+  to = point_in(things, reading.to) else panic("a scene names only its own points")
+  to_microns((to - from).length())
+}
+
+fn point_in(things: [Placed], mark: Mark) -> Point? {
+  claim if result is some(point) {
+    any placed in things {
+      placed.id == mark.thing and identical(placed.at.points.get(mark.corner), some(point))
+    }
+  }
+
+  things[try things.find_where(placed => placed.id == mark.thing)].at.points.get(mark.corner)
 }
 
 fn place(scene: Scene, id: Int, survey: Survey, located: [Mark]) -> Placed {
@@ -103,9 +133,7 @@ pub fn Row.difference(self) -> Int { Int(@drawn) - @measurement.reading.distance
 
 pub fn Findings.placed(self, id: Int) -> Placed? { @things.first_where(placed => placed.id == id) }
 
-pub fn Findings.point_at(self, mark: Mark) -> Point? {
-  @things[try @things.find_where(placed => placed.id == mark.thing)].at.points.get(mark.corner)
-}
+pub fn Findings.point_at(self, mark: Mark) -> Point? { point_in(@things, mark) }
 
 // Which way round the whole drawing is.
 pub fn Findings.is_clockwise(self) -> Bool {

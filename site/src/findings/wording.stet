@@ -20,12 +20,23 @@ pub data Entry {
 
 pub Entry is fields.Fields
 
+// Whether a printed row is about this measurement, and this one alone.
+spec fn Entry.is_true_to(self, scene: Scene, row: Row) -> Bool {
+  reading = row.measurement.reading
+  @number == row.measurement.number
+    and @from == names.of_mark(scene, reading.from)
+    and @to == names.of_mark(scene, reading.to)
+    and @measured == reading.distance.text
+    and @error == reading.error.text
+    and @drawn == scene.units.write(row.drawn)
+    and @difference == scene.units.write_difference(row.drawn - reading.distance.microns)
+    and @fit == row.fit
+}
+
 pub fn entries(scene: Scene, found: Findings) -> List<Entry> {
   // The printed table has a row for each measurement and no other, in the words that were entered.
   claim result.size == found.rows.size
-  claim every at, row in found.rows { result[at].number == row.measurement.number }
-  claim every at, row in found.rows { result[at].measured == row.measurement.reading.distance.text }
-  claim every at, row in found.rows { result[at].error == row.measurement.reading.error.text }
+  claim every at, row in found.rows { result[at].is_true_to(scene, row) }
 
   found.rows.map(row => Entry {
     number: row.measurement.number,

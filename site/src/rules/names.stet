@@ -9,6 +9,17 @@ pub fn of_corner(corner: Corner) -> Text { corner_letters[corner] }
 pub fn of_thing(scene: Scene, id: Int) -> Text { scene.things.get(id)?.name else "" }
 
 pub fn of_mark(scene: Scene, mark: Mark) -> Text {
+  claim if scene.things.get(mark.thing) is some(thing) {
+    letter = match mark.corner {
+      0 => "A"
+      1 => "B"
+      2 => "C"
+      else => "D"
+    }
+
+    result == if thing.kind.has_corners() { "{thing.name} ({letter})" } else { thing.name }
+  }
+
   name = of_thing(scene, mark.thing)
   if scene.is_point(mark.thing) { name } else { "{name} ({of_corner(mark.corner)})" }
 }
