@@ -1,87 +1,23 @@
-// The solver isn't proved, so these tests make up a street whose true layout they know. They give
-// the page a rough sketch and tapes that are off by up to their whole error, and check what it
-// finds.
+// The solver isn't proved, so these tests check what the page finds about made-up streets. It has
+// to be right about the true layout, and about every other that's found to fit the same tapes.
 import random { Rng }
-import vectors { vec2 }
-import ../rules/scene { Reading, Scene, Sightline }
-import ../rules/thing { Kind, Point, Pose, Thing, toward }
-import ../scenes { meters }
+import ../rules/length { to_microns }
+import ../rules/thing { Point, toward }
 import ../solver/frame { Frame }
 import ../solver/survey { Survey }
 import ./findings { Findings }
-
-// `truth` has a place for each of the scene's marks.
-data Street { scene: Scene, truth: List<Point> }
-
-const eye = 12
-const target = 13
-
-fn spread(edit rng: Rng, size: F64) -> F64 { (rng.float() * 2.0 - 1.0) * size }
-
-fn near(edit rng: Rng, center: Point, size: F64) -> Point {
-  x = spread(edit rng, size)
-  center + vec2(x, spread(edit rng, size))
-}
-
-fn Street.add(edit self, edit rng: Rng, kind: Kind, around: Point, size: F64) {
-  center = near(edit rng, around, size)
-  pose = Pose(center, spread(edit rng, 3.0), kind.length, kind.width)
-  @truth.extend(kind.marks_at(pose))
-  rough_center = near(edit rng, center * 0.8, 2.0)
-  rough = Pose(rough_center, pose.heading + spread(edit rng, 0.5), kind.length * 1.2, kind.width)
-  @scene.place(Thing { name: "{@truth.size}", kind, pose: rough })
-}
-
-fn Street.measure(edit self, edit rng: Rng, from: Int, to: Int, blunder: F64 = 0.0) {
-  error = if from == eye or to == eye { 0.1 } else { 0.02 }
-  noise = spread(edit rng, 3.0).clamp(-0.99, 0.99) * error
-  distance = max((@truth[to] - @truth[from]).length() + noise + blunder, 0.01)
-  marks = @scene.marks()
-  reading = Reading {
-    from: marks[from],
-    to: marks[to],
-    distance: meters(distance),
-    error: meters(error),
-  }
-
-  @scene.measure(reading) catch _ { panic("the tape was refused") }
-}
-
-fn street_from(edit rng: Rng) -> Street {
-  var street = Street { scene: Scene(), truth: [] }
-  for at in 0..4 {
-    street.add(edit rng, :lamppost, toward(F64(at) * 1.57) * 13.0, 4.0)
-  }
-
-  street.add(edit rng, :van, vec2(0.0, 0.0), 2.0)
-  street.add(edit rng, :car, vec2(8.0, 8.0), 3.0)
-  street.add(edit rng, :witness, vec2(-8.0, -7.0), 3.0)
-
-  // The view is aimed to graze a corner of the van, where a wrong verdict is likeliest.
-  corner = street.truth[4 + rng.below(4)]
-  street.add(edit rng, :spot, corner * 2.0 - street.truth[eye], 1.2)
-  street.scene.add_sightline(Sightline { eye: 7, target: 8 }) catch _ { panic("refused") }
-
-  for (from, to) in [(0, 1), (4, 5), (5, 6), (8, 9), (9, 10)] { street.measure(edit rng, from, to) }
-  var earlier: List<Int> = [0, 1]
-  for point in [2, 3, 4, 5, 8, 9, eye, target] {
-    count = min(earlier.size, if rng.chance(0.75) { 3 } else { 2 })
-    for other in rng.sample(earlier, count) { street.measure(edit rng, other, point) }
-    earlier.push(point)
-  }
-
-  street
-}
+import ./layouts { fitting_layouts }
+import ./streets { Street, eye, street_from, target }
 
 fn are_apart(a: Point, b: Point, line_start: Point, line_end: Point) -> Bool {
   line = line_end - line_start
   line.cross(a - line_start) * line.cross(b - line_start) < 0.0
 }
 
-fn Street.is_blocked(self) -> Bool {
-  (from, to) = (@truth[eye], @truth[target])
+fn is_blocked(layout: [Point]) -> Bool {
+  (from, to) = (layout[eye], layout[target])
   [(4, 5), (5, 6), (6, 7), (7, 4), (8, 9), (9, 10), (10, 11), (11, 8)].any(((a, b)) => {
-    are_apart(from, to, @truth[a], @truth[b]) and are_apart(@truth[a], @truth[b], from, to)
+    are_apart(from, to, layout[a], layout[b]) and are_apart(layout[a], layout[b], from, to)
   })
 }
 
@@ -91,39 +27,75 @@ fn is_within(region: [Point], place: Point) -> Bool {
     .all(direction => { region.any(edge => (edge - place).dot(direction) > -0.002) })
 }
 
-// What the page gets wrong about a street whose tapes are all honest.
-fn mistakes(seed: Int) -> List<Text> {
-  var rng = random.new(seed)
-  street = street_from(edit rng)
-  (found, marks) = (Findings.of(street.scene), street.scene.marks())
-  if not found.conflicts.is_empty() { return ["a false conflict"] }
+// The places that this layout gives the points which the page located, in the page's order.
+fn chain_in(layout: [Point], street: Street, found: Findings) -> List<Point> {
+  marks = street.scene.marks()
+  found.located.filter_map(mark => layout.get(try marks.find(mark)))
+}
 
+// The truth comes first. If the exhibit says that the sketch decides which way round the scene is,
+// the other layouts have to be the same way round as the truth.
+fn layouts_of(edit rng: Rng, street: Street, found: Findings) -> List<List<Point>> {
+  others = fitting_layouts(edit rng, street.scene, 1500)
+  all: List<List<Point>> = [street.truth] + others
+  if not found.is_oriented { return all }
+  turns = is_clockwise(chain_in(street.truth, street, found))
+  all.filter(layout => is_clockwise(chain_in(layout, street, found)) == turns)
+}
+
+fn is_clockwise(chain: [Point]) -> Bool { (chain[1] - chain[0]).cross(chain[2] - chain[0]) > 0.0 }
+
+// What would be false in the findings if the street were laid out like this.
+fn mistakes_in(layout: [Point], street: Street, found: Findings, to_drawing: Frame) -> List<Text> {
   var wrong = List<Text>()
   verdict = found.sightings[0].verdict
-  if verdict != :uncertain and (verdict == :blocked) != street.is_blocked() {
+  if verdict != :uncertain and (verdict == :blocked) != is_blocked(layout) {
     wrong.push("the verdict")
   }
 
-  for row in found.rows {
-    if row.difference().abs() > row.measurement.reading.error.microns + 100 {
-      wrong.push("a distance")
-    }
-  }
-
-  // Regions are measured from the baseline, so the truth is laid along that.
-  baseline = found.located[..2].filter_map(mark => street.truth.get(try marks.find(mark)))
-  to_baseline = Frame.along(baseline[0], baseline[1])
-  to_drawing = Survey.of(street.scene).drawing.frame
-  for at, mark in marks {
+  // Regions are measured from the baseline, so the layout is laid along that.
+  [origin, ahead, ..] = chain_in(layout, street, found) else return wrong
+  to_baseline = Frame.along(origin, ahead)
+  for at, mark in street.scene.marks() {
     placed = found.things[mark.thing - 1]
     if placed.standing == :approximate { continue }
-    real = to_drawing.apply(to_baseline.apply(street.truth[at]))
+    real = to_drawing.apply(to_baseline.apply(layout[at]))
     if not placed.at.regions.any(region => is_within(region, real)) {
       wrong.push("the place of point {at}")
+    }
+
+    miss = to_microns((real - placed.at.points[mark.corner]).length())
+    if placed.standing == :fixed and miss > placed.at.margin + 2000 {
+      wrong.push("the margin of point {at}")
     }
   }
 
   wrong
+}
+
+// What the page gets wrong about a street whose tapes are all honest.
+fn mistakes(seed: Int) -> List<Text> {
+  var rng = random.new(seed)
+  street = street_from(edit rng)
+  found = Findings.of(street.scene)
+  if not found.conflicts.is_empty() { return ["a false conflict"] }
+  if found.rows.any(row => row.difference().abs() > row.measurement.reading.error.microns + 100) {
+    return ["a distance"]
+  }
+
+  to_drawing = Survey.of(street.scene).drawing.frame
+  for number, layout in layouts_of(edit rng, street, found) {
+    wrong = mistakes_in(layout, street, found, to_drawing)
+    if not wrong.is_empty() { return wrong.map(what => "{what} in layout {number}") }
+  }
+
+  []
+}
+
+fn layout_count(seed: Int) -> Int {
+  var rng = random.new(seed)
+  street = street_from(edit rng)
+  layouts_of(edit rng, street, Findings.of(street.scene)).size
 }
 
 // Whether a bad tape is among the suspects, if it makes any.
@@ -142,9 +114,13 @@ fn verdict_for(seed: Int) -> Text {
   Findings.of(street_from(edit rng).scene).sightings[0].verdict.name
 }
 
-test "honest tapes never give a conflict, a wrong verdict or a region that misses the truth" {
+test "honest tapes never give a conflict, a wrong verdict or a place that misses a layout" {
   set_time_limit(3m)
   expect mistakes(each(0..200)) == []
+}
+
+test "most streets are held against many layouts" {
+  expect List.filled_by(20, seed => layout_count(seed)).count(count => count >= 20) >= 12
 }
 
 test "a loose witness who starts on the wrong side isn't taken for a conflict" {

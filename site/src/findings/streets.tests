@@ -1,0 +1,70 @@
+// Makes up streets whose true layout is known. Each has a rough sketch, and tapes that are off by
+// up to their whole error.
+import random { Rng }
+import vectors { vec2 }
+import ../rules/scene { Reading, Scene, Sightline }
+import ../rules/thing { Kind, Point, Pose, Thing, toward }
+import ../scenes { meters }
+
+// `truth` has a place for each of the scene's marks.
+pub data Street { scene: Scene, truth: List<Point> }
+
+pub const eye = 12
+pub const target = 13
+
+pub fn spread(edit rng: Rng, size: F64) -> F64 { (rng.float() * 2.0 - 1.0) * size }
+
+fn near(edit rng: Rng, center: Point, size: F64) -> Point {
+  x = spread(edit rng, size)
+  center + vec2(x, spread(edit rng, size))
+}
+
+fn Street.add(edit self, edit rng: Rng, kind: Kind, around: Point, size: F64) {
+  center = near(edit rng, around, size)
+  pose = Pose(center, spread(edit rng, 3.0), kind.length, kind.width)
+  @truth.extend(kind.marks_at(pose))
+  rough_center = near(edit rng, center * 0.8, 2.0)
+  rough = Pose(rough_center, pose.heading + spread(edit rng, 0.5), kind.length * 1.2, kind.width)
+  @scene.place(Thing { name: "{@truth.size}", kind, pose: rough })
+}
+
+pub fn Street.measure(edit self, edit rng: Rng, from: Int, to: Int, blunder: F64 = 0.0) {
+  error = if from == eye or to == eye { 0.1 } else { 0.02 }
+  noise = spread(edit rng, 3.0).clamp(-0.99, 0.99) * error
+  distance = max((@truth[to] - @truth[from]).length() + noise + blunder, 0.01)
+  marks = @scene.marks()
+  reading = Reading {
+    from: marks[from],
+    to: marks[to],
+    distance: meters(distance),
+    error: meters(error),
+  }
+
+  @scene.measure(reading) catch _ { panic("the tape was refused") }
+}
+
+pub fn street_from(edit rng: Rng) -> Street {
+  var street = Street { scene: Scene(), truth: [] }
+  for at in 0..4 {
+    street.add(edit rng, :lamppost, toward(F64(at) * 1.57) * 13.0, 4.0)
+  }
+
+  street.add(edit rng, :van, vec2(0.0, 0.0), 2.0)
+  street.add(edit rng, :car, vec2(8.0, 8.0), 3.0)
+  street.add(edit rng, :witness, vec2(-8.0, -7.0), 3.0)
+
+  // The view is aimed to graze a corner of the van, where a wrong verdict is likeliest.
+  corner = street.truth[4 + rng.below(4)]
+  street.add(edit rng, :spot, corner * 2.0 - street.truth[eye], 1.2)
+  street.scene.add_sightline(Sightline { eye: 7, target: 8 }) catch _ { panic("refused") }
+
+  for (from, to) in [(0, 1), (4, 5), (5, 6), (8, 9), (9, 10)] { street.measure(edit rng, from, to) }
+  var earlier: List<Int> = [0, 1]
+  for point in [2, 3, 4, 5, 8, 9, eye, target] {
+    count = min(earlier.size, if rng.chance(0.75) { 3 } else { 2 })
+    for other in rng.sample(earlier, count) { street.measure(edit rng, other, point) }
+    earlier.push(point)
+  }
+
+  street
+}
