@@ -2,7 +2,7 @@ import vectors { vec2 }
 import ../rules/sight { Verdict }
 import ../rules/support { Standing }
 import ../rules/thing { Thing }
-import ../scenes { look, tape, three_posts }
+import ../scenes { look, sketched, tape, three_posts }
 
 // Tapes a mark at (x, y) to the posts that are named.
 fn locate(edit scene: Scene, name: Str, x: F64, y: F64, posts: Str = "PQR", error: F64 = 0.02) {
@@ -83,4 +83,47 @@ test "a thing that rests on measurements in conflict is approximate" {
   expect ann(scene).standing == Standing.mirrored
   row = Findings.of(scene).rows[12]
   expect row.fit == :set_aside and (row.difference() + 500_000).abs() < 1000
+}
+
+// R is really at (13, -1), and the van covers x from 21.5 to 27.5 and y from 1.3 to 3.3. The same
+// tapes fit R at (13, 1), with the van's y from -1.3 to 0.7.
+fn curb() -> Scene {
+  var scene = sketched([
+    ("P", :lamppost, 1.5, 0.0), ("Q", :lamppost, 26.0, 0.0), ("R", :hydrant, 14.0, -1.3),
+    ("Van", :van, 24.0, 0.5),
+  ])
+  tape(
+    edit scene,
+    [
+      ("P", "Q", 27.0), ("P", "R", 13.04), ("Q", "R", 14.04),
+      ("P", "Van (A)", 21.54), ("Q", "Van (A)", 5.65), ("R", "Van (A)", 8.81),
+      ("P", "Van (B)", 27.53), ("Q", "Van (B)", 1.39), ("R", "Van (B)", 14.68),
+      ("Van (A)", "Van (B)", 6.0), ("Van (B)", "Van (C)", 2.0),
+    ],
+    error: 0.025,
+  )
+  look(edit scene, "P", "Q")
+  scene
+}
+
+test "a rough sketch of things along a curb doesn't fix which way round they are" {
+  found = Findings.of(curb())
+  expect found.things.map(it => it.standing) == [Standing.fixed, :fixed, :mirrored, :mirrored]
+  expect not found.is_oriented
+  expect (found.sightings[0].verdict, found.sightings[0].reason) == (:uncertain, :mirrored([4]))
+
+  // They're drawn on the sides where they were sketched, and the other way round is shown too.
+  (q, van) = (found.things[1].at.points[0], found.things[3].at)
+  expect found.things[2].at.points[0].y < 0.0 < van.points[0].y
+  expect (van.points[2] - q).length().is_near(3.34, 0.03)
+  expect van.ghosts.size == 1 and (van.ghosts[0][2] - q).length().is_near(0.86, 0.03)
+}
+
+test "a tape to a third corner settles it, whichever way it was sketched" {
+  (distance, verdict) = each((3.34, Verdict.clear), (0.86, :blocked))
+  var scene = curb()
+  tape(edit scene, [("Q", "Van (C)", distance)], error: 0.025)
+  found = Findings.of(scene)
+  expect found.things.all(it => it.standing == :fixed) and found.conflicts.is_empty()
+  expect found.sightings[0].verdict == verdict
 }

@@ -19,9 +19,9 @@ fn near(edit rng: Rng, center: Point, size: F64) -> Point {
   center + vec2(x, spread(edit rng, size))
 }
 
-fn Street.add(edit self, edit rng: Rng, kind: Kind, around: Point, size: F64) {
+fn Street.add(edit self, edit rng: Rng, kind: Kind, around: Point, size: F64, turn: F64 = 3.0) {
   center = near(edit rng, around, size)
-  pose = Pose(center, spread(edit rng, 3.0), kind.length, kind.width)
+  pose = Pose(center, spread(edit rng, turn), kind.length, kind.width)
   @truth.extend(kind.marks_at(pose))
   rough_center = near(edit rng, center * 0.8, 2.0)
   rough = Pose(rough_center, pose.heading + spread(edit rng, 0.5), kind.length * 1.2, kind.width)
@@ -43,7 +43,10 @@ pub fn Street.measure(edit self, edit rng: Rng, from: Int, to: Int, blunder: F64
   @scene.measure(reading) catch _ { panic("the tape was refused") }
 }
 
-pub fn street_from(edit rng: Rng) -> Street {
+// The lampposts are spread round a corner, or stand nearly in line along a curb.
+pub type Setting = corner | curb
+
+fn around_a_corner(edit rng: Rng) -> Street {
   var street = Street { scene: Scene(), truth: [] }
   for at in 0..4 {
     street.add(edit rng, :lamppost, toward(F64(at) * 1.57) * 13.0, 4.0)
@@ -52,6 +55,26 @@ pub fn street_from(edit rng: Rng) -> Street {
   street.add(edit rng, :van, vec2(0.0, 0.0), 2.0)
   street.add(edit rng, :car, vec2(8.0, 8.0), 3.0)
   street.add(edit rng, :witness, vec2(-8.0, -7.0), 3.0)
+  street
+}
+
+// The van is parked by the curb. The car and the witness may be there too, or across the street.
+fn along_a_curb(edit rng: Rng) -> Street {
+  var street = Street { scene: Scene(), truth: [] }
+  stray = [0.1, 0.5, 1.0, 2.0][rng.below(4)]
+  for x in [-14.0, 13.0, -1.0, 22.0] { street.add(edit rng, :lamppost, vec2(x, 0.0), stray) }
+
+  street.add(edit rng, :van, vec2(5.0, 2.5), 1.0, turn: 0.1)
+  street.add(edit rng, :car, vec2(16.0, if rng.chance(0.5) { 2.5 } else { 8.0 }), 1.0, turn: 0.1)
+  street.add(edit rng, :witness, vec2(-7.0, [-2.0, 3.0, 10.0][rng.below(3)]), 1.5)
+  street
+}
+
+pub fn street_from(edit rng: Rng, setting: Setting) -> Street {
+  var street = match setting {
+    :corner => around_a_corner(edit rng)
+    :curb => along_a_curb(edit rng)
+  }
 
   // The view is aimed to graze a corner of the van, where a wrong verdict is likeliest.
   corner = street.truth[4 + rng.below(4)]

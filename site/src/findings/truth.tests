@@ -7,7 +7,7 @@ import ../solver/frame { Frame }
 import ../solver/survey { Survey }
 import ./findings { Findings }
 import ./layouts { fitting_layouts }
-import ./streets { Street, eye, street_from, target }
+import ./streets { Setting, Street, eye, street_from, target }
 
 fn are_apart(a: Point, b: Point, line_start: Point, line_end: Point) -> Bool {
   line = line_end - line_start
@@ -74,9 +74,9 @@ fn mistakes_in(layout: [Point], street: Street, found: Findings, to_drawing: Fra
 }
 
 // What the page gets wrong about a street whose tapes are all honest.
-fn mistakes(seed: Int) -> List<Text> {
+fn mistakes(setting: Setting, seed: Int) -> List<Text> {
   var rng = random.new(seed)
-  street = street_from(edit rng)
+  street = street_from(edit rng, setting)
   found = Findings.of(street.scene)
   if not found.conflicts.is_empty() { return ["a false conflict"] }
   if found.rows.any(row => row.difference().abs() > row.measurement.reading.error.microns + 100) {
@@ -92,16 +92,16 @@ fn mistakes(seed: Int) -> List<Text> {
   []
 }
 
-fn layout_count(seed: Int) -> Int {
+fn layout_count(setting: Setting, seed: Int) -> Int {
   var rng = random.new(seed)
-  street = street_from(edit rng)
+  street = street_from(edit rng, setting)
   layouts_of(edit rng, street, Findings.of(street.scene)).size
 }
 
 // Whether a bad tape is among the suspects, if it makes any.
-fn blames_the_bad_tape(seed: Int) -> Bool {
+fn blames_the_bad_tape(setting: Setting, seed: Int) -> Bool {
   var rng = random.new(seed)
-  var street = street_from(edit rng)
+  var street = street_from(edit rng, setting)
   ends = rng.sample([0, 1, 2, 3, 4, 5, 8, 9, eye, target], 2)
   blunder = 0.3 + rng.float() * 5.0
   street.measure(edit rng, ends[0], ends[1], blunder: blunder)
@@ -109,32 +109,36 @@ fn blames_the_bad_tape(seed: Int) -> Bool {
   conflicts.is_empty() or conflicts.any(it => it.suspects.has(street.scene.measurements.size))
 }
 
-fn verdict_for(seed: Int) -> Text {
+fn verdict_for(setting: Setting, seed: Int) -> Text {
   var rng = random.new(seed)
-  Findings.of(street_from(edit rng).scene).sightings[0].verdict.name
+  Findings.of(street_from(edit rng, setting).scene).sightings[0].verdict.name
 }
 
 test "honest tapes never give a conflict, a wrong verdict or a place that misses a layout" {
   set_time_limit(3m)
-  expect mistakes(each(0..200)) == []
+  expect mistakes(:corner, each(0..200)) == []
+}
+
+test "a curb isn't fixed the wrong way round, nor a lamppost held off a line that it could be on" {
+  expect mistakes(:curb, each(25, 138, 322, 55, 531, 857)) == []
 }
 
 test "most streets are held against many layouts" {
-  expect List.filled_by(20, seed => layout_count(seed)).count(count => count >= 20) >= 12
+  expect List.filled_by(20, seed => layout_count(:corner, seed)).count(count => count >= 20) >= 12
 }
 
 test "a loose witness who starts on the wrong side isn't taken for a conflict" {
-  expect mistakes(1972) == []
+  expect mistakes(:corner, 1972) == []
 }
 
 test "a bad tape is among the suspects" {
   set_time_limit(3m)
-  expect blames_the_bad_tape(each(0..40))
+  expect blames_the_bad_tape(:corner, each(0..40))
 }
 
 test "many views are decided, even though they graze the van" {
   set_time_limit(3m)
-  verdicts = List.filled_by(60, seed => verdict_for(seed))
+  verdicts = List.filled_by(60, seed => verdict_for(:corner, seed))
   expect verdicts.count(verdict => verdict == "blocked") >= 15
   expect verdicts.count(verdict => verdict == "clear") >= 3
 }

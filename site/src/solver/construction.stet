@@ -25,8 +25,9 @@ pub data Construction {
   side: F64? = none,  // The side that the apex was taken to be on, if the seed is oriented.
 }
 
-// `side` is 1 or -1, for the side of the baseline that an oriented seed's apex is on.
-pub fn construct(network: Network, seeds: [Seed], side: F64) -> Construction {
+// `side` is 1 or -1, for the side of the baseline that an oriented seed's apex is on. If it's none,
+// both sides are followed up.
+pub fn construct(network: Network, seeds: [Seed], side: F64?) -> Construction {
   for seed in seeds {
     var built = start(network, seed, side) else continue
     built.grow(network, seed)
@@ -36,7 +37,7 @@ pub fn construct(network: Network, seeds: [Seed], side: F64) -> Construction {
   Construction {}
 }
 
-fn start(network: Network, seed: Seed, side: F64) -> Construction? {
+fn start(network: Network, seed: Seed, side: F64?) -> Construction? {
   order: List<Int> = [seed.baseline.origin, seed.baseline.ahead]
   var layout = List.filled(network.marks.size, vec2(0.0, 0.0))
   layout[seed.baseline.ahead] = vec2(seed.length, 0.0)

@@ -2,11 +2,11 @@
 import random { Rng }
 import ../rules/thing { Point, toward }
 import ./adjust { adjusted, agrees, misfit, pulled_together, reconciled }
-import ./construction { Construction, construct }
+import ./construction { Construction }
 import ./estimate { Estimates }
 import ./frame { Frame }
 import ./network { Network }
-import ./seed { seeds }
+import ./orientation { construct_as_sketched }
 import ./tie { Tie }
 
 // `frame` takes the construction's places to the layout's.
@@ -14,38 +14,14 @@ pub data Drawing { construction: Construction, frame: Frame, layout: List<Point>
 
 // `hints` are tapes that can't be trusted, which move only what the others leave free.
 pub fn draw(network: Network, hints: [Tie]) -> Drawing {
-  ranked = seeds(network)
-  var constructions: List<Construction> = [construct(network, ranked, 1.0)]
-  if constructions[0].side is not none { constructions.push(construct(network, ranked, -1.0)) }
-
-  drawing = nearest(constructions, network, hints, network.sketch)
+  construction = construct_as_sketched(network)
+  drawing = laid_over(construction, network, hints, network.sketch)
   if agrees(network.ties, drawing.layout) { return drawing }
 
   // Loose points can get stuck on the wrong side of something, which mustn't pass for a conflict.
   freed = shaken_free(network, drawing)
   if not agrees(network.ties, freed) { return Drawing { ..drawing, layout: freed } }
-  nearest(constructions, network, [], freed)
-}
-
-fn nearest(
-  constructions: [Construction],
-  network: Network,
-  hints: [Tie],
-  sketch: [Point],
-) -> Drawing {
-  drawings = constructions.map(construction => laid_over(construction, network, hints, sketch))
-  drawings.min_by(it => it.unlikeness(sketch)) else panic("there's always a construction")
-}
-
-// The way that the first triangle was sketched counts for a lot, but the rest can outweigh it,
-// since a thin triangle is easily sketched the wrong way round.
-fn Drawing.unlikeness(self, sketch: [Point]) -> F64 {
-  var total = 0.0
-  for point, place in @layout { total += (place - sketch[point]).length_squared() }
-  [a, b, c, ..] = @construction.order[..] else return total
-  drawn_turn = (@layout[b] - @layout[a]).cross(@layout[c] - @layout[a])
-  sketched_turn = (sketch[b] - sketch[a]).cross(sketch[c] - sketch[a])
-  if drawn_turn * sketched_turn < 0.0 { total * 2.0 } else { total }
+  laid_over(construction, network, [], freed)
 }
 
 fn laid_over(
@@ -63,7 +39,7 @@ fn laid_over(
   var start: List<Point> = copy sketch
   for point, estimate in settled { start[point] = frame.apply(estimate.at) }
   for group in construction.groups {
-    option = group.options.min_by(it => distance_from(it, frame, sketch)) else continue
+    option = group.options.min_by(it => distance_from(it, frame, network, sketch)) else continue
     for point, estimate in option { start[point] = frame.apply(estimate.at) }
   }
 
@@ -77,8 +53,12 @@ fn laid_over(
   Drawing { construction, frame, layout: layout.map(place => back.apply(place)) }
 }
 
-fn distance_from(option: Estimates, frame: Frame, sketch: [Point]) -> F64 {
-  option.keys().sum(point => (frame.apply(option[point].at) - sketch[point]).length_squared())
+// A van is placed with one click, so its four corners count as much as one lamppost.
+fn distance_from(option: Estimates, frame: Frame, network: Network, sketch: [Point]) -> F64 {
+  option.keys().sum(point => {
+    siblings = network.marks.count(mark => mark.thing == network.marks[point].thing)
+    (frame.apply(option[point].at) - sketch[point]).length_squared() / F64(siblings)
+  })
 }
 
 // A rectangle's loose corners go along with its located ones, or it could be turned inside out.

@@ -85,25 +85,29 @@ fn linear_estimates(ties: [Tie], start: [Point], baseline: Baseline, id_count: S
 
 const max_widenings = 25
 
+// Each widening goes a little too far, since otherwise it would only creep up on what's needed.
+const overshoot = 1.05
+
 // Allows for the circles' curves, by adding what was ignored to each tie's error. That lets the
-// points sway further round the curves, so it's repeated until it settles, if it ever does.
+// points sway further round the curves, so it's repeated until it covers them, if it ever does.
+// Growing slowly isn't enough, since that's what a triangle does that could just be flat.
 fn widened(ties: [Tie], linear: Estimates) -> Estimates? {
   var factors = Map<Int, F64>(), wide = copy linear
   for _ in 0..max_widenings {
-    var growth = 0.0
+    var is_covered = true
     for tie in ties {
-      factor = 1.0 + (try curve(tie, wide)) / tie.error
-      growth = max(growth, factor / (factors.get(tie.id) else 1.0))
-      factors[tie.id] = factor
+      share = (try curve(tie, wide)) / tie.error
+      if not (1.0 + share <= (factors.get(tie.id) else 1.0)) { is_covered = false }
+      factors[tie.id] = 1.0 + share * overshoot
     }
+
+    if is_covered { return wide }
 
     for point, estimate in linear {
       var sways = List.filled(estimate.sways.size, vec2(0.0, 0.0))
       for id, factor in factors { sways[id] = estimate.sways[id] * factor }
       wide[point] = Estimate { at: estimate.at, sways: Frozen.of(sways) }
     }
-
-    if growth < 1.01 { return wide }
   }
 
   none

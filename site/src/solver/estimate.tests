@@ -21,6 +21,13 @@ test "a triangle that could be flat doesn't hold its apex" {
   expect apex(vec2(4.0, 0.6), 0.02) is not none
 }
 
+test "however near to flat a triangle is, a margin that's given covers the worst case" {
+  height = 0.39 + F64(each(0..60)) * 0.002
+  worst = height - max((height.hypot(4.0) - 0.02).powi(2) - 16.0, 0.0).sqrt()
+  estimate = apex(vec2(4.0, height), 0.02) else return
+  expect worst <= reach(estimate.sways, vec2(0.0, 1.0))
+}
+
 test "a region reaches as far as the sways do" {
   estimate = Estimate { at: vec2(5.0, 5.0), sways: Frozen.of([vec2(1.0, 0.0), vec2(-1.0, 0.5)]) }
   expect (estimate.region().map(point => point.x).max() else 0.0).is_near(7.0, 1e-9)

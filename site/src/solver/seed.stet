@@ -3,8 +3,9 @@ import ./estimate { Baseline }
 import ./network { Network }
 
 // No tape can tell a whole scene from its mirror image, so the sketch has to. `is_oriented` says
-// that it's trusted for which side of the baseline the apex is on. That's so if the apex is a
-// landmark, which anyone can go and look at, or is too well braced to flip over by itself.
+// that it may be trusted for which side of the baseline the apex is on, if it shows that plainly.
+// That's so if the apex is a landmark, which anyone can go and look at, or is too well braced to
+// flip over by itself.
 pub data Seed { baseline: Baseline, apex: Int, length: F64, is_oriented: Bool }
 
 // Every taped triangle, with the best first: one that leads to the most points, rests on landmarks,
