@@ -1,5 +1,6 @@
 // Why a thing stands as it does, and which measurement would help.
 import ../rules/length { to_meters }
+import ../rules/names
 import ../rules/scene { Mark, Scene }
 import ../rules/support { is_taped }
 import ./findings { Findings }
@@ -11,10 +12,17 @@ pub fn explanation(scene: Scene, found: Findings, placed: Placed) -> Text {
     :fixed if placed.at.points.size == 1 and found.located[0].thing == placed.id =>
       "The reference point."
     :fixed => "Within {margin} of where it's drawn."
-    :mirrored =>
-      "Its measurements fit {placed.at.ghosts.size + 1} positions, and don't say which is right."
+    :mirrored => "Its measurements fit {placed.at.ghosts.size + 1} positions, and don't say which is right.{way_round(scene, found, placed)}"
     :approximate => shortfall(found, placed)
   }
+}
+
+// If the first triangle's own third point is mirrored, nothing says which way round the scene is.
+fn way_round(scene: Scene, found: Findings, placed: Placed) -> Text {
+  [origin, ahead, apex, ..] = found.located[..] else return ""
+  if found.is_oriented or apex.thing != placed.id { return "" }
+  line = "{names.of_mark(scene, origin)} to {names.of_mark(scene, ahead)}"
+  " The sketch doesn't settle it. Measure to a landmark that's well off the line from {line}, and is sketched that way."
 }
 
 fn shortfall(found: Findings, placed: Placed) -> Text {

@@ -1,6 +1,6 @@
 import test_tabs { BrowserTab, css }
-import ../desk { click_at, is_near, open_scene, pixel_of, saved }
-import ../scenes { tape, three_posts }
+import ../desk { click_at, enter_tape, is_near, open_scene, pixel_of, saved }
+import ../scenes { sketched, tape, three_posts }
 
 with test_tabs
 
@@ -54,6 +54,29 @@ test "objects that are taped together flip together" {
   expect standing_of(tab, "Ann").starts_with("Mirrored")
   tab.click("Flip")
   expect is_near(pixel_of(tab, 5), there)
+}
+
+test "posts along a curb stay mirrored when they're flipped, until there's a landmark across it" {
+  var scene = sketched([
+    ("P", :lamppost, 0.0, 0.0), ("Q", :lamppost, 24.0, 0.0), ("R", :lamppost, 12.0, 2.0),
+    ("S", :sign, 12.0, 9.0),
+  ])
+  tape(edit scene, [("P", "Q", 24.0), ("P", "R", 12.166), ("Q", "R", 12.166)])
+  tab = open_scene(scene)
+  expect standing_of(tab, "R").ends_with(
+    "Measure to a landmark that's well off the line from P to Q, and is sketched that way."
+  )
+
+  there = pixel_of(tab, 3, part: "double")
+  tab.click("Flip")
+  expect is_near(pixel_of(tab, 3), there) and standing_of(tab, "R").starts_with("Mirrored")
+
+  tab.click("Measurements")
+  for (post, distance) in [("P", "15"), ("Q", "15"), ("R", "7")] {
+    enter_tape(tab, post, "S", distance)
+  }
+
+  expect standing_of(tab, "R").starts_with("Fixed") and pixel_of(tab, 3).y > pixel_of(tab, 1).y
 }
 
 test "a name has to be free, and one that's half typed goes to the right object" {

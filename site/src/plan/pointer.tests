@@ -1,5 +1,6 @@
 import test_tabs { css }
 import ../desk { click_at, drag, is_near, open_scene, pixel_of, saved, start_drag }
+import ../findings/findings { Findings }
 import ../rules/scene { Scene }
 import ../scenes { tape, three_posts }
 
@@ -65,6 +66,19 @@ test "a fixed object stays put, unless it's dragged across to turn the first tri
   expect tab.is_visible("R is held in place by its measurements.")
   drag(tab, before, pixel_of(tab, 1) - vec2(0.0, 190.0))
   expect pixel_of(tab, 3).y < pixel_of(tab, 1).y
+}
+
+test "with four landmarks, one that's dragged across makes the scene mirrored, and a flip turns it" {
+  var scene = three_posts([("S", :sign, 8.0, 6.0)])
+  tape(edit scene, [("P", "S", 10.0), ("Q", "S", 6.0), ("R", "S", 8.0)])
+  tab = open_scene(scene)
+  for _ in 0..2 { tab.click("Zoom out") }
+  is_clockwise = Findings.of(scene).is_clockwise()
+  drag(tab, pixel_of(tab, 3), pixel_of(tab, 1).mix(pixel_of(tab, 3), -0.5))
+  expect tab.is_visible("R (here?)")
+  tab.click("Flip")
+  found = Findings.of(saved(tab))
+  expect found.things.all(it => it.standing == :fixed) and found.is_clockwise() != is_clockwise
 }
 
 test "clicking a mirrored object's other position draws it there, and it's still mirrored" {

@@ -32,11 +32,14 @@ pub fn move(id: Int, pose: Pose) {
   }
 }
 
-// That's how a first triangle that was sketched the wrong way round is put right.
+// That's how a scene that was sketched the wrong way round is put right. If other landmarks still
+// show the old way, it becomes mirrored, and can then be flipped.
 fn turns_drawing_over(id: Int, pose: Pose) -> Bool {
   var moved = copy document.scene
   moved.move(id, pose)
-  Findings.of(moved).is_clockwise() != document.found.is_clockwise()
+  after = Findings.of(moved)
+  after.is_clockwise() != document.found.is_clockwise()
+    or after.is_oriented != document.found.is_oriented
 }
 
 pub fn nudge_selected(by: Point, degrees: F64 = 0.0) {
