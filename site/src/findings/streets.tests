@@ -43,8 +43,9 @@ pub fn Street.measure(edit self, edit rng: Rng, from: Int, to: Int, blunder: F64
   @scene.measure(reading) catch _ { panic("the tape was refused") }
 }
 
-// The lampposts are spread round a corner, or stand nearly in line along a curb.
-pub type Setting = corner | curb
+// The lampposts are spread round a corner, or stand nearly in line along a curb, or all do but one
+// that's across the street.
+pub type Setting = corner | curb | both_curbs
 
 fn around_a_corner(edit rng: Rng) -> Street {
   var street = Street { scene: Scene(), truth: [] }
@@ -59,10 +60,12 @@ fn around_a_corner(edit rng: Rng) -> Street {
 }
 
 // The van is parked by the curb. The car and the witness may be there too, or across the street.
-fn along_a_curb(edit rng: Rng) -> Street {
+fn along_a_curb(edit rng: Rng, third_post_y: F64) -> Street {
   var street = Street { scene: Scene(), truth: [] }
   stray = [0.1, 0.5, 1.0, 2.0][rng.below(4)]
-  for x in [-14.0, 13.0, -1.0, 22.0] { street.add(edit rng, :lamppost, vec2(x, 0.0), stray) }
+  for place in [vec2(-14.0, 0.0), vec2(13.0, 0.0), vec2(-1.0, third_post_y), vec2(22.0, 0.0)] {
+    street.add(edit rng, :lamppost, place, stray)
+  }
 
   street.add(edit rng, :van, vec2(5.0, 2.5), 1.0, turn: 0.1)
   street.add(edit rng, :car, vec2(16.0, if rng.chance(0.5) { 2.5 } else { 8.0 }), 1.0, turn: 0.1)
@@ -73,7 +76,8 @@ fn along_a_curb(edit rng: Rng) -> Street {
 pub fn street_from(edit rng: Rng, setting: Setting) -> Street {
   var street = match setting {
     :corner => around_a_corner(edit rng)
-    :curb => along_a_curb(edit rng)
+    :curb => along_a_curb(edit rng, 0.0)
+    :both_curbs => along_a_curb(edit rng, 11.0)
   }
 
   // The view is aimed to graze a corner of the van, where a wrong verdict is likeliest.

@@ -78,18 +78,21 @@ fn mistakes(setting: Setting, seed: Int) -> List<Text> {
   var rng = random.new(seed)
   street = street_from(edit rng, setting)
   found = Findings.of(street.scene)
-  if not found.conflicts.is_empty() { return ["a false conflict"] }
-  if found.rows.any(row => row.difference().abs() > row.measurement.reading.error.microns + 100) {
-    return ["a distance"]
+  var wrong = List<Text>()
+  if not found.conflicts.is_empty() { wrong.push("a false conflict") }
+  for row in found.rows.filter(it => it.fit == :fits) {
+    if row.difference().abs() > row.measurement.reading.error.microns + 100 {
+      wrong.push("a distance")
+    }
   }
 
   to_drawing = Survey.of(street.scene).drawing.frame
   for number, layout in layouts_of(edit rng, street, found) {
-    wrong = mistakes_in(layout, street, found, to_drawing)
-    if not wrong.is_empty() { return wrong.map(what => "{what} in layout {number}") }
+    here = mistakes_in(layout, street, found, to_drawing)
+    if not here.is_empty() { return wrong + here.map(what => "{what} in layout {number}") }
   }
 
-  []
+  wrong
 }
 
 fn layout_count(setting: Setting, seed: Int) -> Int {
@@ -116,29 +119,41 @@ fn verdict_for(setting: Setting, seed: Int) -> Text {
 
 test "honest tapes never give a conflict, a wrong verdict or a place that misses a layout" {
   set_time_limit(3m)
-  expect mistakes(:corner, each(0..200)) == []
+  expect mistakes(each(Setting.all), each(0..200)) == []
 }
 
 test "a curb isn't fixed the wrong way round, nor a lamppost held off a line that it could be on" {
-  expect mistakes(:curb, each(25, 138, 322, 55, 531, 857)) == []
+  expect mistakes(:curb, each(25, 138, 322, 55, 531, 857, 7393)) == []
 }
 
 test "most streets are held against many layouts" {
-  expect List.filled_by(20, seed => layout_count(:corner, seed)).count(count => count >= 20) >= 12
+  (setting, least) = each((Setting.corner, 12), (:curb, 8), (:both_curbs, 8))
+  counts = List.filled_by(20, seed => layout_count(setting, seed))
+  expect counts.count(count => count >= 20) >= least
 }
 
 test "a loose witness who starts on the wrong side isn't taken for a conflict" {
   expect mistakes(:corner, 1972) == []
 }
 
+test "nor are points that are nearly in line, which are slow to settle or start across it" {
+  expect mistakes(:curb, each(288, 306, 344, 606, 795, 949, 1041, 2354)) == []
+}
+
+// These are among the one in a thousand whose drawing the search still fails to find.
+test "after a false conflict, all that's still said about a street is true" {
+  expect mistakes(:curb, each(229, 3858, 5991)).all(mistake => mistake == "a false conflict")
+}
+
 test "a bad tape is among the suspects" {
   set_time_limit(3m)
-  expect blames_the_bad_tape(:corner, each(0..40))
+  expect blames_the_bad_tape(each(Setting.all), each(0..40))
 }
 
 test "many views are decided, even though they graze the van" {
   set_time_limit(3m)
-  verdicts = List.filled_by(60, seed => verdict_for(:corner, seed))
-  expect verdicts.count(verdict => verdict == "blocked") >= 15
-  expect verdicts.count(verdict => verdict == "clear") >= 3
+  (setting, count, blocked, clear) = each((Setting.corner, 60, 15, 3), (:both_curbs, 200, 15, 5))
+  verdicts = List.filled_by(count, seed => verdict_for(setting, seed))
+  expect verdicts.count(verdict => verdict == "blocked") >= blocked
+  expect verdicts.count(verdict => verdict == "clear") >= clear
 }

@@ -125,6 +125,9 @@ pub fn agrees(ties: [Tie], layout: [Point]) -> Bool {
   ties.all(tie => tie.strain(layout).abs() <= 1.001)
 }
 
+// The last is repeated, since points that are nearly in line creep a long way to reach it.
+const allowances: List<F64> = [0.8, 0.95, 0.99, 0.999, 0.999, 0.999, 0.999, 0.999, 0.999]
+
 // Least squares can leave one tape outside its error when there's room for them all. This returns a
 // layout that agrees with every tie if there's one nearby, and otherwise the least squares one.
 pub fn reconciled(ties: [Tie], start: [Point]) -> List<Point> {
@@ -132,9 +135,12 @@ pub fn reconciled(ties: [Tie], start: [Point]) -> List<Point> {
   if agrees(ties, best) or misfit(ties, best) > 1.01 * F64(ties.size) { return best }
 
   var layout = copy best
-  for allowance in [0.8, 0.95, 0.999] {
+  for allowance in allowances {
     layout = adjusted(ties, layout, allowance: allowance)
     if agrees(ties, layout) { return layout }
+
+    // It's still well outside what's allowed, so there's no such layout nearby.
+    if misfit(ties, layout, allowance: 1.0) > 0.25 { break }
   }
 
   best

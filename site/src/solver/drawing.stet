@@ -21,7 +21,18 @@ pub fn draw(network: Network, hints: [Tie]) -> Drawing {
   // Loose points can get stuck on the wrong side of something, which mustn't pass for a conflict.
   freed = shaken_free(network, drawing)
   if not agrees(network.ties, freed) { return Drawing { ..drawing, layout: freed } }
-  laid_over(construction, network, [], freed)
+
+  // Tidying it can get it stuck again, and then it's drawn as it is.
+  tidied = laid_over(construction, network, [], freed)
+  if agrees(network.ties, tidied.layout) or is_turned_over(construction, freed) { return tidied }
+  Drawing { ..tidied, layout: freed }
+}
+
+// Whether a layout is the other way round from the one that the sketch plainly shows.
+fn is_turned_over(construction: Construction, layout: [Point]) -> Bool {
+  side = construction.side else return false
+  (origin, ahead, apex) = (construction.order[0], construction.order[1], construction.order[2])
+  (layout[ahead] - layout[origin]).cross(layout[apex] - layout[origin]) * side < 0.0
 }
 
 fn laid_over(
@@ -106,7 +117,35 @@ fn shaken_free(network: Network, stuck: Drawing) -> List<Point> {
     if misfit(network.ties, layout) < misfit(network.ties, best) { best = layout }
   }
 
+  unsettled = network.points().filter(point => not stuck.construction.settled.has(point))
+  nudged_free(network.ties, best, unsettled, edit rng)
+}
+
+const max_nudges = 24
+
+// Points that are nearly in line can settle on the wrong side of it. That strains the tapes only a
+// little, so a gross blunder doesn't wait for this search.
+fn nudged_free(
+  ties: [Tie],
+  take best: List<Point>,
+  unsettled: [Int],
+  edit rng: Rng,
+) -> List<Point> {
+  if misfit(ties, best) > F64(ties.size) { return best }
+  for _ in 0..min(2 * unsettled.size, max_nudges) {
+    var start = copy best
+    for point in unsettled { start[point] += random_push(edit rng, 4.0) }
+    layout = reconciled(ties, start)
+    if agrees(ties, layout) { return layout }
+    if misfit(ties, layout) < misfit(ties, best) { best = layout }
+  }
+
   best
+}
+
+fn random_push(edit rng: Rng, farthest: F64) -> Point {
+  direction = toward((rng.float() * 360.0).to_radians())
+  direction * rng.float() * farthest
 }
 
 // Flips the strained groups at random, and pushes about the strained things that aren't located.
@@ -118,8 +157,7 @@ fn Drawing.shaken(self, network: Network, strained: [Int], edit rng: Rng) -> Lis
   }
 
   for id in Set.of(strained.map(point => network.marks[point].thing)) {
-    direction = toward((rng.float() * 360.0).to_radians())
-    push = direction * rng.float() * 12.0
+    push = random_push(edit rng, 12.0)
     for point in network.points_of(id) {
       if not @construction.order.has(point) { layout[point] += push }
     }

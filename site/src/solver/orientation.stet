@@ -50,7 +50,8 @@ fn spots_in(network: Network, built: Construction) -> List<Spot> {
 // Whether three things make a wide triangle that turns one way here, and the other in the sketch.
 fn is_belied(network: Network, built: Construction, only_landmarks: Bool) -> Bool {
   all = spots_in(network, built)
-  wide = min(wide_meters, length_of(all.map(spot => spot.taped)) * wide_share)
+  length = max(length_of(all.map(spot => spot.taped)), longest_tape(network))
+  wide = min(wide_meters, length * wide_share)
   spots = all.filter(spot => spot.is_landmark or not only_landmarks)
   (taped, sketched) = (spots.map(spot => spot.taped), spots.map(spot => spot.sketched))
 
@@ -69,6 +70,12 @@ fn is_belied(network: Network, built: Construction, only_landmarks: Bool) -> Boo
   }
 
   false
+}
+
+// Only a small part of a long scene may be settled, and it was sketched as roughly as the rest.
+fn longest_tape(network: Network) -> F64 {
+  network.ties.map(tie => if tie.rule is :tape(_, _, _, length) { length } else { 0.0 }).max()
+    else 0.0
 }
 
 fn length_of(points: [Point]) -> F64 {
