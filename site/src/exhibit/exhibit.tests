@@ -1,6 +1,8 @@
 import test_tabs { BrowserTab, css, open_tab }
+import vectors { vec2 }
 import ../desk { open_scene, pixel_of }
 import ../rules/scene { Scene }
+import ../rules/thing { Kind, Pose }
 import ../scenes { tape, three_posts }
 
 with test_tabs
@@ -90,6 +92,30 @@ test "the example's exhibit gives every finding, and what they take for granted"
     css(".notes"),
     "obstacles: Van and Store. Taken as too low to block a view: Sedan.",
   )
+}
+
+test "every kind of object with one tape is marked as approximate, on the plan and in the table" {
+  kind = each(Kind.all)
+  var scene = three_posts([("It", kind, 4.0, 20.0)])
+  tape(edit scene, [("P", if kind.has_corners() { "It (A)" } else { "It" }, 20.0)])
+  tab = open_scene(scene)
+  for screen in ["Sketch", "Exhibit"] {
+    tab.click(screen)
+    expect tab.is_visible("It (approx.)")
+    expect tab.count(css(":is(.figure, .curb).standing-approximate")) == 1
+    expect tab.count(css(".figure.standing-fixed")) == 3
+  }
+
+  expect cells(tab, "Positions", "strong") == ["Fixed", "Fixed", "Fixed", "Approximate"]
+}
+
+test "the exhibit says when it takes the sketch's word for which way round the scene is" {
+  (y, is_plain) = each((6.0, true), (0.5, false))
+  var scene = three_posts([])
+  scene.move(3, Pose(vec2(0.0, y), 0.0, 0.0, 0.0))
+  tab = exhibit_of(scene)
+  expect tab.has_text(css(".notes"), "the investigator's sketch decides which side") == is_plain
+  expect cells(tab, "Positions", "strong").has("Mirrored") == not is_plain
 }
 
 test "an empty scene has an exhibit, whose caption can be filled in" {

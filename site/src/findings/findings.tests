@@ -42,6 +42,17 @@ test "the same view is uncertain when its witness is less sure of her place" {
   expect sighting(scene).reason is :too_close([5], some(_))
 }
 
+test "a spot that could be on either side of the van's near wall is neither seen nor hidden" {
+  // From Ann, the van's near wall is at x = 6.
+  (x, verdict) = each((6.7, Verdict.clear), (6.1, :uncertain), (5.9, :uncertain), (5.3, :blocked))
+  var scene = street()
+  locate(edit scene, "Ann", 12.0, 3.0)
+  scene.place(Thing("Door", :spot, vec2(x, 3.0)))
+  locate(edit scene, "Door", x, 3.0, error: 0.2)
+  look(edit scene, "Ann", "Door")
+  expect Findings.of(scene).sightings[1].verdict == verdict
+}
+
 test "a clear view says how near it passes" {
   var scene = street()
   locate(edit scene, "Ann", 9.0, 6.0)
@@ -126,4 +137,15 @@ test "a tape to a third corner settles it, whichever way it was sketched" {
   found = Findings.of(scene)
   expect found.things.all(it => it.standing == :fixed) and found.conflicts.is_empty()
   expect found.sightings[0].verdict == verdict
+}
+
+test "tapes that fit only the mirror image of a plain sketch conflict, and don't turn it over" {
+  y = each(4.5, 6.0, 9.0)
+  var scene = curb()
+  scene.place(Thing("S", :sign, vec2(13.0, y)))
+  tape(edit scene, [("P", "S", y.hypot(13.0)), ("Q", "S", y.hypot(14.0)), ("R", "S", y + 1.0)])
+  tape(edit scene, [("Q", "Van (C)", 0.86)], error: 0.025)
+  found = Findings.of(scene)
+  expect found.conflicts.any(it => it.suspects.has(15))
+  expect found.things[4].at.points[0].y > y - 1.0
 }

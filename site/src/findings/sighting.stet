@@ -71,6 +71,17 @@ pub fn Sighting.of(survey: Survey, line: Sightline, things: [Placed]) -> Sightin
   claim result.is_judged_on(survey, things)
   claim result.rests_on_tapes(things)
 
+  // The reason goes with the verdict, and blames only what does block the view.
+  claim (result.verdict == :clear) == (result.reason is :no_obstacles | :passes(_))
+  claim (result.verdict == :blocked) == (result.reason is :blocked_by(_))
+  claim if result.reason is :blocked_by(ids) {
+    every id in ids {
+      any placed in things {
+        placed.id == id and judge([outlines_across(survey, line, things, placed)]) == :blocked
+      }
+    }
+  }
+
   obstacles = things.filter(placed => placed.thing.can_block()).map(placed => Obstacle {
     id: placed.id,
     outlines: outlines_across(survey, line, things, placed),

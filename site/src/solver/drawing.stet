@@ -9,8 +9,14 @@ import ./network { Network }
 import ./orientation { construct_as_sketched }
 import ./tie { Tie }
 
-// `frame` takes the construction's places to the layout's.
-pub data Drawing { construction: Construction, frame: Frame, layout: List<Point> }
+// `frame` takes the construction's places to the layout's. `draft` has the located points just
+// where they were constructed, before the other tapes had their pull.
+pub data Drawing {
+  construction: Construction,
+  frame: Frame,
+  layout: List<Point>,
+  draft: List<Point>,
+}
 
 // `hints` are tapes that can't be trusted, which move only what the others leave free.
 pub fn draw(network: Network, hints: [Tie]) -> Drawing {
@@ -56,12 +62,13 @@ fn laid_over(
 
   carry_loose_corners(edit start, network, construction.order, sketch)
   soft = (network.ties + hints).map(tie => tie.softened()) + sketched_sides(network, sketch)
-  layout = reconciled(network.ties, adjusted(soft, start, held: construction.order))
+  draft = adjusted(soft, start, held: construction.order)
+  layout = reconciled(network.ties, draft)
 
   // That last pull may have slid the whole scene a little.
   back =
     Frame.fitting(settled.map((point, _) => layout[point]), settled.map((point, _) => start[point]))
-  Drawing { construction, frame, layout: layout.map(place => back.apply(place)) }
+  Drawing { construction, frame, layout: layout.map(place => back.apply(place)), draft }
 }
 
 // A van is placed with one click, so its four corners count as much as one lamppost.

@@ -12,6 +12,12 @@ test "a witness who's out by 100 mm moves the line by a fifth of that, four fift
   expect found == Span { low: 977, high: 1023 }
 }
 
+test "a target that may be 100 mm nearer or farther has a reach to match" {
+  target = Estimate { at: vec2(10.0, 0.0), sways: Frozen.of([vec2(0.1, 0.0)]) }
+  found = outline(swaying(0.0, 0.0, 0.0), target, List.filled(4, swaying(8.0, 1.0, 0.0)))
+  expect found?.reach == Span { low: 9895, high: 10_105 }
+}
+
 test "an error that moves everything alike doesn't affect the view" {
   found = gap(swaying(0.0, 0.0, 0.1), swaying(10.0, 0.0, 0.1), swaying(8.0, 1.0, 0.1))
   expect found == Span { low: 1000, high: 1000 }

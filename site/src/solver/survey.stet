@@ -17,7 +17,7 @@ pub fn Survey.of(scene: Scene) -> Survey {
   var network = copy whole, conflicts = List<Conflict>()
   loop {
     drawing = draw(network, whole.ties.filter(tie => not network.ties.has(tie)))
-    suspects = suspects_in(network, drawing.layout)
+    suspects = suspects_in(network, drawing)
     if suspects.is_empty() { return Survey { network, drawing, conflicts } }
     network = network.without(suspects)
     conflicts.push(Conflict { suspects })
@@ -29,11 +29,20 @@ data Trial { number: Int, is_resolved: Bool, misfit: F64 }
 
 const max_redrawn = 4
 
-fn suspects_in(network: Network, layout: [Point]) -> List<Int> {
+fn suspects_in(network: Network, drawing: Drawing) -> List<Int> {
+  layout = drawing.layout
   if agrees(network.ties, layout) { return [] }
 
-  strained = network.ties.filter(tie => tie.strain(layout).abs() > 0.001)
-  trials = strained.filter_map(tie => try_without(network, try tie.number(), layout))
+  // A bad tape may have pulled located points right over, and left the strain on honest tapes.
+  var starts: List<List<Point>> = [layout]
+  if drawing.construction.order.any(
+    point => (layout[point] - drawing.draft[point]).length() > 0.5
+  ) {
+    starts.push(drawing.draft)
+  }
+
+  strained = network.ties.filter(tie => starts.any(start => tie.strain(start).abs() > 0.001))
+  trials = strained.filter_map(tie => try_without(network, try tie.number(), starts))
 
   // A bad tape can also hold a point on its mirrored side, so the likeliest get a whole new
   // drawing.
@@ -52,13 +61,13 @@ fn suspects_in(network: Network, layout: [Point]) -> List<Int> {
 
 // A bad tape may have dragged the layout somewhere that it can't get back from, so the sketch is
 // tried as a start too.
-fn try_without(network: Network, number: Int, layout: [Point]) -> Trial {
+fn try_without(network: Network, number: Int, starts: [List<Point>]) -> Trial {
   ties = network.without([number]).ties
-  results = [reconciled(ties, layout), pulled_together(ties, network.sketch)]
+  results = starts.map(start => reconciled(ties, start)) + [pulled_together(ties, network.sketch)]
   Trial {
     number,
     is_resolved: results.any(it => agrees(ties, it)),
-    misfit: min(misfit(ties, results[0]), misfit(ties, results[1])),
+    misfit: results.map(it => misfit(ties, it)).min() else F64.infinity(),
   }
 }
 
