@@ -48,3 +48,11 @@ test "loose points that were sketched in a dead straight line can still bend" {
   network = Network.of(scene)
   expect agrees(network.ties, draw(network, []).layout)
 }
+
+test "a layout's mirror image is turned over, but only if the sketch shows which way round it is" {
+  drawing = draw(Network.of(three_posts([])), [])
+  mirrored = drawing.layout.map(place => vec2(place.x, -place.y))
+  expect not is_turned_over(drawing.construction, drawing.layout)
+  expect is_turned_over(drawing.construction, mirrored)
+  expect not is_turned_over(Construction { ..drawing.construction, side: none }, mirrored)
+}
