@@ -10,7 +10,7 @@ been validated for use in court.
 
     stet run --watch    # serves it at http://127.0.0.1:8080
     stet prove
-    stet test           # the page's tests need Chromium
+    stet test --scripts # the page's tests need Chromium
 
 ## Using it
 
@@ -28,29 +28,51 @@ A measurement can't be edited. Set a wrong one aside, which keeps it in the exhi
 
 ## Its rules
 
-**Entered measurements are never altered.** It's proved that no change to a scene alters a
-measurement's ends, distance or error, and that one goes only when it or its object is deleted
-(`rules/scene`). A length keeps the words that were typed, and a bare number gains its unit. Reading
-those words as a number, saving, loading and Undo are only tested.
+The proofs are about the scene and what's concluded from it. They stop at the solver, which is
+floating-point code, and at what the page draws. A proof says nothing about a call that panics.
+
+**Entered measurements are never altered.** It's proved that none of a scene's methods, even one
+that's added later, alters a measurement's ends, distance or error, and that today's remove one only
+when it or its object is deleted (`rules/scene`). A length keeps the words that were typed, and a bare
+number gains its unit. Reading those words as a number, saving, loading and Undo are only tested.
 
 **Each appears exactly once in the exhibit's table, beside its drawn distance.** It's proved that no
-two measurements share a number, and that the table's data has one row for each, in order and in the
-words that were entered (`findings/findings`, `findings/wording`). The drawn distances, the printed
-scale, and that the page shows every row are only tested.
+two measurements share a number, and that the table's data has one row for each, in order. A row has
+its measurement's own two ends, its distance and error in the words that were entered, and the
+distance between the places that were found for those ends. Its status is Set aside if it was, or else
+Conflict if it's named as a suspect, or else Fits (`findings/findings`, `findings/wording`). These are
+only tested: that a row which Fits is drawn within its error, how a length is rounded and written, the
+printed scale, and that the page draws those places and shows every row.
 
 **An object without enough measurements is always marked as approximate.** It's proved that an object
-is found to be approximate unless a chain of trusted measurements reaches all its points from a taped
-triangle, and that such a chain ties it to other objects by at least two different measurements
-(`rules/support`). The solver proposes the chain, and the rule is checked on every call. These are only
-tested: that the solver finds a chain, that it refuses tapes which are too nearly in line, that it
-finds the mirrored positions and the conflicts, and that the page shows the mark.
+is found to be approximate unless a chain of measurements, none set aside or in conflict, reaches all
+its points from a taped triangle, and that such a chain ties it to other objects by at least two
+different measurements (`rules/support`). The solver proposes the chain, and the rule is checked on
+every call. These are only tested: that the solver finds a chain, that it refuses tapes which are too
+nearly in line, that it finds the mirrored positions, the margins and the conflicts, and that the page
+shows the mark.
 
-**A view that depends on the measuring error is reported as uncertain.** It's proved that a verdict of
-clear or blocked is true wherever the obstacles' corners lie, to the millimeter, within the ranges that
-it's given, and that an obstacle with no range stops a view from being clear (`rules/sight`). Working
-those ranges out from the tapes is floating-point code, and is only tested. So is the fact that views
-get decided at all. The main test makes up streets whose truth it knows, with tapes that are off by
-nearly their whole error and views that graze a van (`findings/truth.tests`).
+**A view that depends on the measuring error is reported as uncertain.** It's proved that every line
+of sight gets one finding, which weighs every tall obstacle and nothing else. No view is clear while a
+tall obstacle is approximate, and none is blocked by one that is. If there's a tall obstacle and either
+end is approximate, the view is uncertain (`findings/findings`, `findings/sighting`). It's also proved
+that a verdict of clear or blocked is true wherever the obstacles' corners lie, to the millimeter,
+within the ranges that the solver gives (`rules/sight`).
+
+Working those ranges out from the right tapes and points is only tested. So is the fact that views get
+decided at all. The main test makes up streets, round a corner and along a curb, with tapes that are
+off by nearly their whole error and views that graze a van. It holds each verdict, position and margin
+against the true layout, and against the others that a separate search finds to fit the same tapes,
+mirrored ones too (`findings/truth.tests`). That search samples them, and for some streets finds none.
+
+**A scene never holds what the page would refuse.** No two objects have one name, ignoring case. A
+name has 1 to 40 characters, with no space at either end. A tape or a line of sight joins two
+different points that exist, a line of sight can't end at a rectangle, and none is listed twice. That's
+proved of every change, and is checked as a file or the browser's saved scene is read. One that breaks
+it isn't opened. That a new object gets a free name is checked on every call.
+
+**The browser's own Print command prints the exhibit,** from either screen. That's only tested, in the
+page and by printing a PDF (`test/print.py`).
 
 ## What it takes for granted
 
@@ -60,23 +82,32 @@ nearly their whole error and views that graze a van (`findings/truth.tests`).
   low. A line is blocked if it crosses an outline, so that includes looking out from inside.
 - No view is clear while an obstacle is approximate, however far off it was sketched.
 - Measurements conflict if no drawing is found that fits them all within their errors. Those that
-  could be the culprit are all named, and none is relied on. That's a search: in trials with badly
-  distorted sketches, about one scene in a few thousand got a false conflict or the wrong suspect. A
-  bad tape that no other one checks can't be noticed.
+  could be the culprit are all named, and none is relied on. That's a search, and is worst where the
+  landmarks are nearly in line. In trials along a curb, about 1 honest scene in 1,000 got a false
+  conflict, and 3 bad tapes in 2,000 weren't among the suspects. A bad tape that no other one checks
+  can't be noticed.
 - Points are located one at a time. Some arrangements are rigid only as a whole, such as a van with
   one tape to each of three corners, and those stay approximate.
-- No distance can tell a whole scene from its mirror image. The sketch decides that if the first
-  triangle's third point is a landmark or is taped to three objects, and the exhibit says so. A badly
-  distorted sketch can get that wrong.
+- No distance can tell a whole scene from its mirror image. The sketch decides that, and the exhibit
+  says so, only if it's plain:
+  - The first triangle's third point is a landmark or is taped to three objects.
+  - Three located objects make a triangle that's 4 m wide, both on the ground and in the sketch at its
+    own scale. In a scene under 24 m long, a sixth of its length will do.
+  - No other such triangle says the opposite. Landmarks have the first say.
+
+  Otherwise what depends on the choice is Mirrored, and views are judged both ways round, until a
+  landmark off the line or a tape to a van's third corner settles it. A sketch that plainly has things
+  on the wrong side is believed, and flipping a wide scene counts as sketching it that way. Views aren't
+  judged in the mirror image of a plain sketch.
 - A scene has tens of measurements. With a hundred, a change takes about 0.15 s, or 2 s while some
-  conflict.
+  conflict. It's about 60% more work if the sketch isn't plain.
 
 ## The code
 
 | In site/src | |
 |-|-|
 | `rules/` | The scene, lengths, and the proved rules |
-| `solver/` | Least squares, mirrored positions, margins and conflicts |
+| `solver/` | Least squares, which way round a scene is, mirrored positions, margins and conflicts |
 | `findings/` | What's concluded from a scene, and the words for it |
 | `state/` | The saved scene, and what the person is in the middle of |
 | `plan/`, `panels/`, `exhibit/` | What's drawn |
