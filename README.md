@@ -65,11 +65,11 @@ off by nearly their whole error and views that graze a van. It holds each verdic
 against the true layout, and against the others that a separate search finds to fit the same tapes,
 mirrored ones too (`findings/truth.tests`). That search samples them, and for some streets finds none.
 
-**A scene never holds what the page would refuse.** No two objects have one name, ignoring case. A
-name has 1 to 40 characters, with no space at either end. A tape or a line of sight joins two
-different points that exist, a line of sight can't end at a rectangle, and none is listed twice. That's
-proved of every change, and is checked as a file or the browser's saved scene is read. One that breaks
-it isn't opened. That a new object gets a free name is checked on every call.
+**A file can't hold a name, a tape or a view that the page would refuse.** No two objects have one
+name, ignoring case. A name has 1 to 40 characters, with no space at either end. A tape joins two
+different points that exist. A line of sight joins two different objects that aren't rectangles, and is
+listed once. That's proved of every change, and is checked as a file or the browser's saved scene is
+read. One that breaks it isn't opened. That a new object gets a free name is checked on every call.
 
 **The browser's own Print command prints the exhibit,** from either screen. That's only tested, in the
 page and by printing a PDF (`test/print.py`).
