@@ -74,6 +74,21 @@ test "a view from a mirrored place is decided if the two places agree" {
   expect (ann(scene).standing, sighting(scene).verdict) == (:mirrored, :clear)
 }
 
+test "a rough distance that fits both of a witness's places doesn't pick one" {
+  // At (3, 0.6) she's 6.18 m from R and behind the van. At (3, -0.6) she's 7.25 m off, and isn't.
+  var scene = street()
+  locate(edit scene, "Ann", 3.0, 0.6, posts: "PQ")
+  tape(edit scene, [("R", "Ann", 6.5)], error: 1.0)
+  expect (ann(scene).standing, sighting(scene).verdict) == (:mirrored, :uncertain)
+}
+
+test "a rough distance doesn't hide a careful one between the same points" {
+  var scene = street()
+  tape(edit scene, [("P", "Ann", 3.5)], error: 1.0)
+  locate(edit scene, "Ann", 4.0, 1.0, posts: "PQ")
+  expect ann(scene).standing == :mirrored
+}
+
 test "an unmeasured witness or obstacle makes a view uncertain, unless the obstacle is low" {
   var scene = street()
   expect sighting(scene).reason == :unmeasured([4])
