@@ -29,7 +29,10 @@ fn Street.add(edit self, edit rng: Rng, kind: Kind, around: Point, size: F64, tu
 }
 
 pub fn Street.measure(edit self, edit rng: Rng, from: Int, to: Int, blunder: F64 = 0.0) {
-  error = if from == eye or to == eye { 0.1 } else { 0.02 }
+  @measure_within(edit rng, from, to, if from == eye or to == eye { 0.1 } else { 0.02 }, blunder)
+}
+
+fn Street.measure_within(edit self, edit rng: Rng, from: Int, to: Int, error: F64, blunder: F64) {
   noise = spread(edit rng, 3.0).clamp(-0.99, 0.99) * error
   distance = max((@truth[to] - @truth[from]).length() + noise + blunder, 0.01)
   marks = @scene.marks()
@@ -73,7 +76,7 @@ fn along_a_curb(edit rng: Rng, third_post_y: F64) -> Street {
   street
 }
 
-pub fn street_from(edit rng: Rng, setting: Setting) -> Street {
+fn untaped_street(edit rng: Rng, setting: Setting) -> Street {
   var street = match setting {
     :corner => around_a_corner(edit rng)
     :curb => along_a_curb(edit rng, 0.0)
@@ -84,13 +87,37 @@ pub fn street_from(edit rng: Rng, setting: Setting) -> Street {
   corner = street.truth[4 + rng.below(4)]
   street.add(edit rng, :spot, corner * 2.0 - street.truth[eye], 1.2)
   street.scene.add_sightline(Sightline { eye: 7, target: 8 }) catch _ { panic("refused") }
+  street
+}
 
+// A street that's taped as the page advises.
+pub fn street_from(edit rng: Rng, setting: Setting) -> Street {
+  var street = untaped_street(edit rng, setting)
   for (from, to) in [(0, 1), (4, 5), (5, 6), (8, 9), (9, 10)] { street.measure(edit rng, from, to) }
   var earlier: List<Int> = [0, 1]
   for point in [2, 3, 4, 5, 8, 9, eye, target] {
     count = min(earlier.size, if rng.chance(0.75) { 3 } else { 2 })
     for other in rng.sample(earlier, count) { street.measure(edit rng, other, point) }
     earlier.push(point)
+  }
+
+  street
+}
+
+// From a steel tape to a guess.
+const hasty_errors: List<F64> = [0.01, 0.025, 0.025, 0.1, 0.3, 1.0, 3.0]
+
+// A street that's taped in no pattern. After the first triangle, any corner may be measured, some
+// distances are taken twice, and some are only paced.
+pub fn hasty_street_from(edit rng: Rng, setting: Setting) -> Street {
+  var street = untaped_street(edit rng, setting)
+  for (from, to) in [(0, 1), (0, 2), (1, 2)] { street.measure(edit rng, from, to) }
+  for point in 3..street.truth.size {
+    for _ in 0..2 + rng.below(3) {
+      other = rng.below(point)
+      error = hasty_errors[rng.below(hasty_errors.size)]
+      street.measure_within(edit rng, other, point, error, 0.0)
+    }
   }
 
   street

@@ -7,7 +7,7 @@ import ../solver/frame { Frame }
 import ../solver/survey { Survey }
 import ./findings { Findings }
 import ./layouts { fitting_layouts }
-import ./streets { Setting, Street, eye, street_from, target }
+import ./streets { Setting, Street, eye, hasty_street_from, street_from, target }
 
 fn are_apart(a: Point, b: Point, line_start: Point, line_end: Point) -> Bool {
   line = line_end - line_start
@@ -95,6 +95,16 @@ fn mistakes(setting: Setting, seed: Int) -> List<Text> {
   wrong
 }
 
+// What the page gets wrong about the true layout of a street that was taped honestly but in haste.
+fn hasty_mistakes(setting: Setting, seed: Int) -> List<Text> {
+  var rng = random.new(seed)
+  street = hasty_street_from(edit rng, setting)
+  found = Findings.of(street.scene)
+  var wrong = mistakes_in(street.truth, street, found, Survey.of(street.scene).drawing.frame)
+  if not found.conflicts.is_empty() { wrong.push("a false conflict") }
+  wrong
+}
+
 fn layout_count(setting: Setting, seed: Int) -> Int {
   var rng = random.new(seed)
   street = street_from(edit rng, setting)
@@ -120,6 +130,11 @@ fn verdict_for(setting: Setting, seed: Int) -> Text {
 test "honest tapes never give a conflict, a wrong verdict or a place that misses a layout" {
   set_time_limit(3m)
   expect mistakes(each(Setting.all), each(0..200)) == []
+}
+
+test "whatever is taped, and however roughly, no verdict or place is wrong" {
+  set_time_limit(5m)
+  expect hasty_mistakes(each(Setting.all), each(0..110)).all(it => it == "a false conflict")
 }
 
 test "a curb isn't fixed the wrong way round, nor a lamppost held off a line that it could be on" {
