@@ -2,7 +2,7 @@
 // and both are followed up until some other tape rules one out.
 import vectors { vec2 }
 import ./adjust { agrees, reconciled }
-import ./estimate { Estimates, estimates }
+import ./estimate { Arm, Estimates, estimates }
 import ./locus { candidates }
 import ./network { Network }
 import ./seed { Seed }
@@ -80,10 +80,11 @@ fn ties_among(network: Network, points: [Int]) -> List<Tie> {
 fn Construction.options_for(self, network: Network, seed: Seed, point: Int) -> List<Estimates>? {
   holds = network.holds_on(point, @located_flags(network))
   var options = List<Estimates>()
-  for base in try @arrangements(holds.flat_map(tie => tie.points())) {
+  anchors = holds.flat_map(tie => tie.points()).filter(other => other != point)
+  for base in try @arrangements(anchors) {
     ties = ties_among(network, base.keys() + [point])
     var layout = network.points().map(other => base.get(other)?.at else vec2(0.0, 0.0))
-    for place in candidates(holds, point, layout) {
+    for place in candidates(holds, point, layout, wobble(base, anchors)) {
       layout[point] = place
       if holds.any(tie => tie.is_inside_out(layout)) { continue }
       fitted = reconciled(ties, layout)
@@ -97,6 +98,12 @@ fn Construction.options_for(self, network: Network, seed: Seed, point: Int) -> L
   }
 
   if 1 <= options.size <= max_options { options } else { none }
+}
+
+// The most that any two of these points can move toward each other, or apart.
+fn wobble(found: Estimates, points: [Int]) -> F64 {
+  points.flat_map(from => points.map(to => Arm.between(found[from], found[to]).along)).max()
+    else 0.0
 }
 
 fn are_same(first: Estimates, second: Estimates) -> Bool {

@@ -56,17 +56,42 @@ fn meetings(first: Locus, second: Locus) -> List<Point>? {
   }
 }
 
-// The two places where the point could be, by the pair of its ties that cross most squarely.
-pub fn candidates(holds: [Tie], point: Int, layout: [Point]) -> List<Point> {
+// About how far a tie lets a point that's at `place` stray from its locus, in meters.
+fn slack(tie: Tie, point: Int, place: Point, layout: [Point]) -> F64 {
+  :square(before, corner, after) = tie.rule else return tie.error
+  arm = if corner == point {
+    min((layout[before] - place).length(), (layout[after] - place).length())
+  } else {
+    (layout[corner] - place).length()
+  }
+
+  arm * tie.error
+}
+
+// The two places where a pair of ties meet, and about how far out those could be.
+data Crossing { places: List<Point>, blur: F64 }
+
+fn Crossing.is_sharp(self) -> Bool { (@places[1] - @places[0]).length() > 20.0 * @blur }
+
+const max_crossings = 3
+
+// The places where the point could be, by the pair of its ties that hold it best. If even those are
+// blurred, one of them could span two mirrored places, so other pairs are asked too. `wobble` is
+// how far the points that it's tied to can move against each other.
+pub fn candidates(holds: [Tie], point: Int, layout: [Point], wobble: F64) -> List<Point> {
   loci = holds.map(tie => locus_of(tie, point, layout))
-  var best = List<Point>(), best_crossing = -1.0
-  for at, first in loci {
-    for second in loci[at + 1..] {
-      places = meetings(first, second) else continue
-      crossing = first.direction_at(places[0]).cross(second.direction_at(places[0])).abs()
-      if crossing > best_crossing { (best, best_crossing) = (places, crossing) }
+  var crossings = List<Crossing>()
+  for first in 0..loci.size {
+    for second in first + 1..loci.size {
+      places = meetings(loci[first], loci[second]) else continue
+      at = places[0]
+      sine = loci[first].direction_at(at).cross(loci[second].direction_at(at)).abs()
+      play = slack(holds[first], point, at, layout) + slack(holds[second], point, at, layout)
+      crossings.push(Crossing { places, blur: (play + wobble) / max(sine, 1e-6) })
     }
   }
 
-  best
+  crossings.sort_by(crossing => crossing.blur)
+  crossings.truncate(if crossings.first()?.is_sharp() == true { 1 } else { max_crossings })
+  crossings.flat_map(crossing => crossing.places)
 }

@@ -3,7 +3,7 @@ import vectors { vec2 }
 const layout: List<Point> = [vec2(0.0, 0.0), vec2(8.0, 0.0), vec2(0.0, 0.0)]
 
 fn places(rules: [tie.Rule]) -> List<Point> {
-  candidates(rules.map(rule => Tie { id: 0, rule, error: 0.1 }), 2, layout)
+  candidates(rules.map(rule => Tie { id: 0, rule, error: 0.1 }), 2, layout, 0.0)
 }
 
 test "two tapes meet in two mirrored places" {

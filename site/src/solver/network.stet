@@ -74,15 +74,21 @@ pub fn Network.neighbors(self) -> List<List<Int>> {
   neighbors
 }
 
-// The ties that join a point to located ones alone. A distance that was taped twice counts once.
+// The ties that join a point to located ones alone. Of a distance that was taped twice, only the
+// more exact reading counts.
 pub fn Network.holds_on(self, point: Int, is_located: [Bool]) -> List<Tie> {
-  var holds = List<Tie>(), anchors = List<Int>()
+  var holds = List<Tie>(), anchors = Map<Int, Int>()
   for tie in @ties {
     match tie.rule {
       :tape(_, from, to, _) => {
         other = if from == point { to } else if to == point { from } else { continue }
-        if not is_located[other] or anchors.has(other) { continue }
-        anchors.push(other)
+        if not is_located[other] { continue }
+        if anchors.get(other) is some(at) {
+          if tie.error < holds[at].error { holds[at] = tie }
+          continue
+        }
+
+        anchors[other] = holds.size
       }
       :square(a, b, c) => {
         if a != point and b != point and c != point { continue }
