@@ -21,6 +21,15 @@ test "tapes that are out by less than their error don't conflict" {
   expect suspects_of(yard(5.03)).is_empty()
 }
 
+test "rough distances that can all be met don't conflict, nor put a careful one in doubt" {
+  // Ann can be 7 m from P and 14.55 m from Q.
+  var scene = three_posts([("Ann", :witness, -6.0, 2.0)])
+  tape(edit scene, [("P", "Ann", 7.0)])
+  tape(edit scene, [("Q", "Ann", each(15.3, 15.5))], error: 1.0)
+  tape(edit scene, [("Q", "Ann", 11.6)], error: 3.0)
+  expect suspects_of(scene) == []
+}
+
 test "the suspects are all the tapes that could be at fault, and no others" {
   // Only M10, from the opposite corner, checks M7. Another tape like M10 tips the balance.
   var scene = yard(5.2)
