@@ -132,9 +132,9 @@ test "honest tapes never give a conflict, a wrong verdict or a place that misses
   expect mistakes(each(Setting.all), each(0..200)) == []
 }
 
-test "whatever is taped, and however roughly, no verdict or place is wrong" {
+test "nor do tapes in any pattern, however rough they are" {
   set_time_limit(5m)
-  expect hasty_mistakes(each(Setting.all), each(0..110)).all(it => it == "a false conflict")
+  expect hasty_mistakes(each(Setting.all), each(0..110)) == []
 }
 
 test "a curb isn't fixed the wrong way round, nor a lamppost held off a line that it could be on" {
