@@ -152,12 +152,13 @@ test "a loose witness who starts on the wrong side isn't taken for a conflict" {
 }
 
 test "nor are points that are nearly in line, which are slow to settle or start across it" {
-  expect mistakes(:curb, each(288, 306, 344, 606, 795, 949, 1041, 2354)) == []
+  expect mistakes(:curb, each(229, 288, 306, 344, 606, 795, 949, 1041, 2354, 3858, 5991)) == []
 }
 
-// These are among the one in a thousand whose drawing the search still fails to find.
+// These are among the few whose drawing the search still fails to find.
 test "after a false conflict, all that's still said about a street is true" {
-  expect mistakes(:curb, each(229, 3858, 5991)).all(mistake => mistake == "a false conflict")
+  wrong = mistakes(:both_curbs, each(3858, 3869)) + hasty_mistakes(:curb, each(113, 176))
+  expect wrong.all(mistake => mistake == "a false conflict")
 }
 
 test "a bad tape is among the suspects" {

@@ -61,7 +61,10 @@ pub fn misfit(ties: [Tie], layout: [Point], allowance: F64 = 0.0) -> F64 {
   ties.sum(tie => excess(tie, layout, allowance).powi(2))
 }
 
-const max_steps = 80
+// A rough tape can leave a point meters to creep, along the curve of a careful one.
+fn max_steps(allowance: F64) -> Int {
+  if allowance > 0.0 { 400 } else { 80 }
+}
 
 // Returns the best layout near `start`. A strain costs nothing up to `allowance`, and the points in
 // `held` stay where they are. What the ties leave free moves as little as it can.
@@ -75,7 +78,7 @@ pub fn adjusted(
   var layout: List<Point> = copy start
   var cost = misfit(ties, start, allowance: allowance)
   var damping = 0.01
-  for _ in 0..max_steps {
+  for _ in 0..max_steps(allowance) {
     if cost < 1e-10 or damping > 1e12 { break }
     trial = stepped(edit equations, ties, layout, allowance, damping)
     trial_cost = if trial is some(moved) {
@@ -110,8 +113,16 @@ fn stepped(
   var pushes = List<Slope>()
   for tie in ties {
     strain = excess(tie, layout, allowance)
-    if strain == 0.0 and allowance > 0.0 { continue }
     slopes = tie.slopes(layout)
+
+    // A tie that's within its allowance has no pull, but it drags. Otherwise a step that suits a
+    // rough tape would shoot far past a careful one, and be cut down until it got nowhere.
+    if strain == 0.0 and allowance > 0.0 {
+      drag = (damping / 10.0).sqrt()
+      equations.add(slopes.map(slope => Slope { ..slope, rate: slope.rate * drag }))
+      continue
+    }
+
     equations.add(slopes)
     for slope in slopes { pushes.push(Slope { ..slope, rate: slope.rate * -strain }) }
   }

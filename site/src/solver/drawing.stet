@@ -5,6 +5,7 @@ import ./adjust { adjusted, agrees, misfit, pulled_together, reconciled }
 import ./construction { Construction }
 import ./estimate { Estimates }
 import ./frame { Frame }
+import ./locus { candidates }
 import ./network { Network }
 import ./orientation { construct_as_sketched }
 import ./tie { Tie }
@@ -104,8 +105,8 @@ fn sketched_sides(network: Network, sketch: [Point]) -> List<Tie> {
 
 const shakes = 24
 
-// Returns the best layout that can be reached from the sketch, or from a shaken copy of the
-// drawing.
+// Returns the best layout that can be reached from the sketch, or from a shaken or redrafted copy
+// of the drawing.
 fn shaken_free(network: Network, stuck: Drawing) -> List<Point> {
   tense = network.ties.filter(tie => tie.strain(stuck.layout).abs() > 0.2)
   strained = tense.flat_map(tie => tie.points())
@@ -122,6 +123,15 @@ fn shaken_free(network: Network, stuck: Drawing) -> List<Point> {
     layout = pulled_together(network.ties, start)
     if agrees(network.ties, layout) { return layout }
     if misfit(network.ties, layout) < misfit(network.ties, best) { best = layout }
+  }
+
+  for _ in 0..shakes {
+    start = stuck.redrafted(network, edit rng)
+    if starts.has(start) { continue }
+    layout = reconciled(network.ties, start)
+    if agrees(network.ties, layout) { return layout }
+    if misfit(network.ties, layout) < misfit(network.ties, best) { best = layout }
+    starts.push(start)
   }
 
   unsettled = network.points().filter(point => not stuck.construction.settled.has(point))
@@ -171,4 +181,30 @@ fn Drawing.shaken(self, network: Network, strained: [Int], edit rng: Rng) -> Lis
   }
 
   layout
+}
+
+// Draws the points that aren't located with a compass too, and guesses wherever there's a choice.
+fn Drawing.redrafted(self, network: Network, edit rng: Rng) -> List<Point> {
+  var layout = copy @draft
+  for group in @construction.groups {
+    option = group.options[rng.below(group.options.size)]
+    for point, estimate in option { layout[point] = @frame.apply(estimate.at) }
+  }
+
+  var is_placed = network.points().map(point => @construction.order.has(point))
+  loop {
+    waiting = network.points().filter(point => not is_placed[point])
+    next = waiting.max_by(point => network.holds_on(point, is_placed).size) else return layout
+    holds = network.holds_on(next, is_placed)
+
+    // The better a place fits, the likelier it is to be taken.
+    var least = F64.infinity(), trial = copy layout
+    for place in candidates(holds, next, layout, 0.0) {
+      trial[next] = place
+      score = (misfit(holds, trial) + F64(holds.size)) * rng.float().powi(2)
+      if score < least { (layout[next], least) = (place, score) }
+    }
+
+    is_placed[next] = true
+  }
 }

@@ -66,9 +66,10 @@ pub fn Tie.slopes(self, layout: [Point]) -> List<Slope> {
 
 fn turn_rate(arm: Point) -> Point { arm.perpendicular() / max(arm.length_squared(), 1e-8) }
 
-// A layout that's far from agreeing finds its way best when all its ties are equally soft.
+// A layout that's far from agreeing finds its way best when all its ties are soft. A rough tape is
+// softer still, or it would pull as hard as a careful one.
 pub fn Tie.softened(self) -> Tie {
-  Tie { ..self, error: if @number() is none { 0.3 } else { 1.0 } }
+  Tie { ..self, error: if @number() is none { 0.3 } else { 1.0 + 10.0 * @error } }
 }
 
 // A rectangle is inside out if its corners turn the wrong way.
