@@ -3,6 +3,7 @@ import ../rules/sight { Verdict }
 import ../rules/support { Standing }
 import ../rules/thing { Thing }
 import ../scenes { look, sketched, tape, three_posts }
+import ./wording
 
 // Tapes a mark at (x, y) to the posts that are named.
 fn locate(edit scene: Scene, name: Str, x: F64, y: F64, posts: Str = "PQR", error: F64 = 0.02) {
@@ -51,6 +52,18 @@ test "a spot that could be on either side of the van's near wall is neither seen
   locate(edit scene, "Door", x, 3.0, error: 0.2)
   look(edit scene, "Ann", "Door")
   expect Findings.of(scene).sightings[1].verdict == verdict
+}
+
+test "a view whose ends are too loose to give it a direction isn't blamed on a mirror" {
+  var scene = street()
+  scene.place(Thing("Door", :spot, vec2(9.0, 7.0)))
+  locate(edit scene, "Ann", 9.0, 6.0, error: 0.5)
+  locate(edit scene, "Door", 9.0, 7.0, error: 0.5)
+  look(edit scene, "Ann", "Door")
+  found = Findings.of(scene)
+  expect found.things.all(it => it.standing == :fixed)
+  expect wording.reason(scene, found, found.sightings[1])
+    == "The measurements leave too much room to say whether it's blocked by Van."
 }
 
 test "a clear view says how near it passes" {
