@@ -23,6 +23,10 @@ data Obstacle { id: Int, outlines: List<Outline> }
 
 fn Obstacle.verdict(self) -> Verdict { judge([@outlines]) }
 
+fn Obstacle.has_position(self, verdict: Verdict) -> Bool {
+  @outlines.any(outline => judge([[outline]]) == verdict)
+}
+
 // Every way that an obstacle could lie across a view. There are none if it or either end is
 // approximate, whatever the solver says, so a verdict rests on the chain that was checked.
 fn outlines_across(
@@ -99,6 +103,16 @@ pub fn Sighting.of(survey: Survey, line: Sightline, things: [Placed]) -> Sightin
 }
 
 fn doubt(line: Sightline, doubtful: [Obstacle], things: [Placed]) -> Reason {
+  // A mirror is blamed only for an obstacle that blocks the view in one position, and not in
+  // another.
+  claim if result is :mirrored(ids) {
+    every id in ids {
+      any it in doubtful {
+        it.id == id and it.has_position(:blocked) and it.has_position(:clear)
+      }
+    }
+  }
+
   approximate = things.filter(it => it.standing == :approximate).map(it => it.id)
   ids = doubtful.map(obstacle => obstacle.id)
   loose_ends = approximate.filter(id => line.ends_at(id))
