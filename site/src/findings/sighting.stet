@@ -15,6 +15,7 @@ pub type Reason =
   | blocked_by(List<Int>)
   | unmeasured(List<Int>)
   | mirrored(List<Int>)
+  | too_loose(List<Int>)
   | too_close(List<Int>, Graze?)
 
 pub data Sighting { line: Sightline, verdict: Verdict, reason: Reason }
@@ -119,8 +120,12 @@ fn doubt(line: Sightline, doubtful: [Obstacle], things: [Placed]) -> Reason {
   loose = if loose_ends.is_empty() { approximate.filter(id => ids.has(id)) } else { loose_ends }
   if not loose.is_empty() { return :unmeasured(loose) }
 
-  close = doubtful.filter(it => it.outlines.any(outline => judge([[outline]]) == :uncertain))
-  if close.is_empty() { return :mirrored(ids) }
+  close = doubtful.filter(it => it.has_position(:uncertain))
+  if close.is_empty() {
+    split = doubtful.filter(it => it.has_position(:blocked) and it.has_position(:clear))
+    return if split.is_empty() { :too_loose(ids) } else { :mirrored(split.map(it => it.id)) }
+  }
+
   graze = if closest_graze(close) is some(found) and found.gap <= found.margin {
     some(found)
   } else {

@@ -90,6 +90,8 @@ pub fn reason(scene: Scene, found: Findings, sighting: Sighting) -> Text {
     :unmeasured(ids) => "It can't be decided without more measurements of {listed(scene, ids)}."
     :mirrored(ids) =>
       "It may be blocked by {listed(scene, ids)}, depending on which mirrored position is right."
+    :too_loose(ids) =>
+      "The measurements leave too much room to say whether it's blocked by {listed(scene, ids)}."
     :too_close(ids, graze) => {
       "It's too close to {listed(scene, ids)} to call.{near_miss(scene, graze, has_mirror)}"
     }
