@@ -109,6 +109,23 @@ test "every kind of object with one tape is marked as approximate, on the plan a
   expect cells(tab, "Positions", "strong") == ["Fixed", "Fixed", "Fixed", "Approximate"]
 }
 
+// It's taped to P and Q alone, so it fits on either side of them.
+fn with_mirrored(kind: Kind) -> Scene {
+  var scene = three_posts([("It", kind, 12.0, 7.0)])
+  first = if kind.has_corners() { "It (A)" } else { "It" }
+  tape(edit scene, [("P", first, 5.0), ("Q", first, 5.0)])
+  if kind.has_corners() {
+    tape(edit scene, [("P", "It (B)", 20.224), ("Q", "It (B)", 12.369), ("It (A)", "It (B)", 16.0)])
+    tape(edit scene, [("It (B)", "It (C)", 9.0)])
+  }
+
+  scene
+}
+
+test "a mirrored street's other position is drawn" {
+  expect exhibit_of(with_mirrored(:street)).count(css(".double .body")) == 1
+}
+
 test "the exhibit says when it takes the sketch's word for which way round the scene is" {
   (y, is_plain) = each((6.0, true), (0.5, false))
   var scene = three_posts([])
