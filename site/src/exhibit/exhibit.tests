@@ -1,6 +1,7 @@
 import test_tabs { BrowserTab, css, open_tab }
 import vectors { vec2 }
 import ../desk { open_scene, pixel_of }
+import ../findings/findings { Findings }
 import ../rules/scene { Scene }
 import ../rules/thing { Kind, Pose }
 import ../scenes { tape, three_posts }
@@ -122,8 +123,14 @@ fn with_mirrored(kind: Kind) -> Scene {
   scene
 }
 
-test "a mirrored street's other position is drawn" {
-  expect exhibit_of(with_mirrored(:street)).count(css(".double .body")) == 1
+test "every kind of object that's mirrored is drawn in both its positions, on both screens" {
+  scene = with_mirrored(each(Kind.all))
+  (tab, others) = (open_scene(scene), Findings.of(scene).things[3].at.ghosts.size)
+  for screen in ["Sketch", "Exhibit"] {
+    tab.click(screen)
+    expect tab.is_visible("It (here?)") and tab.is_visible("It (or here?)")
+    expect tab.count(css("[data-thing='4'].standing-mirrored .double > g")) == others
+  }
 }
 
 test "the exhibit says when it takes the sketch's word for which way round the scene is" {
