@@ -1,6 +1,7 @@
 /* Each state has its own dashes or words as well as its color, since exhibits get photocopied. */
 .curb { fill: none; stroke: var(--pencil); stroke-width: 2.5; }
 .curb.standing-approximate { stroke-dasharray: 7 5; }
+.curb.standing-mirrored { stroke: var(--mirrored); }
 .pavement { fill: var(--pavement); }
 
 .body, .strokes { stroke: var(--outline, var(--ink)); stroke-width: 1.5; stroke-linejoin: round; }
@@ -15,7 +16,7 @@
 .kind-van, .kind-car { fill: light-dark(#cfdae6, #3a4859); }
 .kind-building { fill: light-dark(#e9d9c0, #4b4134); }
 .kind-hedge { fill: light-dark(#c3dcb2, #38502f); }
-.kind-street { fill: var(--pavement); stroke: var(--pencil); }
+.kind-street { fill: var(--pavement); stroke: var(--outline, var(--pencil)); }
 .low .body { fill-opacity: 0.4; }
 
 .standing-approximate { --outline: var(--pencil); }

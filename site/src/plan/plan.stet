@@ -14,6 +14,9 @@ pub view Plan(picture: Picture) {
     <path class="curb standing-{street.standing.name}" d={outline(street.at.points)}/>
   }
   for street in @streets { <path class="pavement" d={outline(street.at.points)}/> }
+  for street in @streets {
+    <g class="standing-{street.standing.name}" data-thing={street.id}><Doubles figure={street}/></g>
+  }
   for figure in @others if figure.thing.kind.has_corners() { <Figure figure={figure}/> }
   for tape in picture.tapes {
     <path class="tape fit-{tape.fit.name}" class.lit={tape.is_lit} d={segment(tape.from, tape.to)}/>
@@ -43,11 +46,15 @@ view Figure(figure: Placed) {
     class.low={figure.thing.is_low}
     data-thing={figure.id}
   >
-    for at, ghost in figure.at.ghosts key at {
-      <g class="double"><Shape kind={figure.thing.kind} points={ghost}/></g>
-    }
+    <Doubles figure={figure}/>
     <g class="drawn"><Shape kind={figure.thing.kind} points={figure.at.points}/></g>
   </g>
+}
+
+view Doubles(figure: Placed) {
+  for at, ghost in figure.at.ghosts key at {
+    <g class="double"><Shape kind={figure.thing.kind} points={ghost}/></g>
+  }
 }
 
 pub view Shape(kind: Kind, points: [Point]) {
