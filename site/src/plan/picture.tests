@@ -1,4 +1,6 @@
 import vectors { vec2 }
+import ../rules/scene { Scene }
+import ../scenes { look, tape, three_posts }
 import ../state/example { example }
 
 fn words(style: Style, lit: [Int] = [], is_paper: Bool = false) -> List<Text> {
@@ -22,4 +24,26 @@ test "a busy screen labels only the tapes that matter, and paper all that have r
   expect words(:conflict) == [`M9 · 47' 1"`]
   expect words(:tape, lit: [10]) == [`M10 · 20' 0"`]
   expect words(:tape, is_paper: true).size == 27 and not words(:tape, is_paper: true).has("M11")
+}
+
+// Ann and Bo are taped to P, to Q and to each other, so they can only change sides together.
+fn with_a_mirrored_pair() -> Scene {
+  var scene = three_posts([("Ann", :witness, 4.0, 3.0), ("Bo", :witness, 8.0, 6.0)])
+  tape(edit scene, [("P", "Ann", 5.0), ("Q", "Ann", 5.0), ("P", "Bo", 10.0), ("Q", "Bo", 6.0)])
+  tape(edit scene, [("Ann", "Bo", 5.0)])
+  look(edit scene, "Ann", "Bo")
+  scene
+}
+
+// The first view's faint lines, in whole meters.
+fn doubles_in(scene: Scene) -> List<(Point, Point)> {
+  camera = Camera { x: 0.0, y: 0.0, scale: 1.0 }
+  picture = Picture.of(Findings.of(scene), camera, vec2(800.0, 600.0), [], true)
+  picture.rays[0].doubles.map(
+    ((from, to)) => (from.map(it => it.round()), to.map(it => it.round()))
+  )
+}
+
+test "a view whose ends flip together is drawn between their other places" {
+  expect doubles_in(with_a_mirrored_pair()) == [(vec2(4.0, -3.0), vec2(8.0, -6.0))]
 }
