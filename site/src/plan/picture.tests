@@ -26,11 +26,11 @@ test "a busy screen labels only the tapes that matter, and paper all that have r
   expect words(:tape, is_paper: true).size == 27 and not words(:tape, is_paper: true).has("M11")
 }
 
-// Ann and Bo are taped to P, to Q and to each other, so they can only change sides together.
-fn with_a_mirrored_pair() -> Scene {
+// Ann and Bo are each taped to P and Q, and then maybe to each other or to R.
+fn with_a_mirrored_pair(more: [(Str, Str, F64)]) -> Scene {
   var scene = three_posts([("Ann", :witness, 4.0, 3.0), ("Bo", :witness, 8.0, 6.0)])
   tape(edit scene, [("P", "Ann", 5.0), ("Q", "Ann", 5.0), ("P", "Bo", 10.0), ("Q", "Bo", 6.0)])
-  tape(edit scene, [("Ann", "Bo", 5.0)])
+  tape(edit scene, more)
   look(edit scene, "Ann", "Bo")
   scene
 }
@@ -45,5 +45,21 @@ fn doubles_in(scene: Scene) -> List<(Point, Point)> {
 }
 
 test "a view whose ends flip together is drawn between their other places" {
-  expect doubles_in(with_a_mirrored_pair()) == [(vec2(4.0, -3.0), vec2(8.0, -6.0))]
+  expect doubles_in(with_a_mirrored_pair([("Ann", "Bo", 5.0)]))
+    == [(vec2(4.0, -3.0), vec2(8.0, -6.0))]
+}
+
+test "a view is drawn in every way that the tapes allow, and in no other" {
+  (is_paired, is_ann_held, is_bo_held) = (each(false, true), each(false, true), each(false, true))
+  var more = List<(Str, Str, F64)>()
+  if is_paired { more.push(("Ann", "Bo", 5.0)) }
+  if is_ann_held { more.push(("R", "Ann", 5.0)) }
+  if is_bo_held { more.push(("R", "Bo", 8.0)) }
+
+  allowed = [(-3.0, 6.0), (3.0, -6.0), (-3.0, -6.0)].filter(((ann, bo)) => {
+    not (is_paired and ann * bo < 0.0 or is_ann_held and ann < 0.0 or is_bo_held and bo < 0.0)
+  })
+
+  drawn = doubles_in(with_a_mirrored_pair(more)).map(((from, to)) => (from.y, to.y))
+  expect drawn.size == allowed.size and allowed.all(line => drawn.has(line))
 }
