@@ -63,6 +63,25 @@ pub fn Whereabouts.of(survey: Survey, id: Int) -> Whereabouts {
   found
 }
 
+// Every other pair of places that two single points could have together.
+pub fn other_lines(survey: Survey, from: Placed, to: Placed) -> List<(Point, Point)> {
+  points = [from.id, to.id].map(id => survey.network.points_of(id)[0])
+  var lines: List<(Point, Point)> = [(from.at.points[0], to.at.points[0])]
+  for way in survey.drawing.construction.arrangements(points) else [] {
+    line = (from.at.place_in(survey, way, points[0]), to.at.place_in(survey, way, points[1]))
+    if not lines.has(line) { lines.push(line) }
+  }
+
+  copy lines[1..]
+}
+
+// Whichever of a single point's places it has when things are arranged this way.
+fn Whereabouts.place_in(self, survey: Survey, way: Estimates, point: Int) -> Point {
+  at = survey.drawing.frame.apply(way.get(point)?.at else return @points[0])
+  places = @points + @ghosts.map(ghost => ghost[0])
+  places.min_by(place => (place - at).length()) else panic("a thing is drawn somewhere")
+}
+
 // The poses that put a mirrored thing in whichever of its positions is nearest to `place`, along
 // with all that flips with it.
 pub fn poses_near(scene: Scene, id: Int, place: Point) -> List<(Int, Pose)> {

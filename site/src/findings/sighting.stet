@@ -1,9 +1,10 @@
 // The verdict on a line of sight, and the reason for it.
 import ../rules/scene { Mark, Sightline }
 import ../rules/sight { Outline, Verdict, judge }
+import ../rules/thing { Point }
 import ../solver/outlines { outlines }
 import ../solver/survey { Survey }
-import ./placed { Placed }
+import ./placed { Placed, other_lines }
 
 // How near the line passes to a corner, and how far the error could shift that, in microns.
 pub data Graze { corner: Mark, gap: Size, margin: Size }
@@ -18,7 +19,8 @@ pub type Reason =
   | too_loose(List<Int>)
   | too_close(List<Int>, Graze?)
 
-pub data Sighting { line: Sightline, verdict: Verdict, reason: Reason }
+// `doubles` are the other ways that the line could run, if either end is mirrored.
+pub data Sighting { line: Sightline, verdict: Verdict, reason: Reason, doubles: List<(Point, Point)> }
 
 data Obstacle { id: Int, outlines: List<Outline> }
 
@@ -100,7 +102,9 @@ pub fn Sighting.of(survey: Survey, line: Sightline, things: [Placed]) -> Sightin
     :uncertain => doubt(line, deciding, things)
   }
 
-  Sighting { line, verdict, reason }
+  eye = things.first_where(it => it.id == line.eye) else panic("no such eye")
+  target = things.first_where(it => it.id == line.target) else panic("no such target")
+  Sighting { line, verdict, reason, doubles: other_lines(survey, eye, target) }
 }
 
 fn doubt(line: Sightline, doubtful: [Obstacle], things: [Placed]) -> Reason {

@@ -1,7 +1,6 @@
 // The findings as shapes and words in pixels. The screen and the exhibit both draw one of these.
 import ../findings/findings { Findings, Fit }
 import ../findings/placed { Placed, Whereabouts }
-import ../findings/sighting { Sighting }
 import ../rules/names
 import ../rules/scene { Mark }
 import ../rules/sight { Verdict }
@@ -11,7 +10,7 @@ import ./labels { Label, Lettering, Style }
 
 pub data Tape { key number: Int, from: Point, to: Point, fit: Fit, is_lit: Bool, distance: Text }
 
-// `doubles` are the same line from each mirrored position of either end.
+// `doubles` are the same line between the other places that its ends could have.
 pub data Ray {
   key number: Int,
   from: Point,
@@ -43,7 +42,7 @@ pub fn Picture.of(
     distance: row.measurement.reading.distance.text,
   })
 
-  rays = List.filled_by(found.sightings.size, at => ray_for(at + 1, found.sightings[at], figures))
+  rays = List.filled_by(found.sightings.size, at => ray_for(at + 1, found, camera))
 
   var lettering = Lettering(size)
   label_figures(edit lettering, found, figures, rays)
@@ -86,13 +85,15 @@ fn label_tapes(edit lettering: Lettering, tapes: [Tape], is_paper: Bool) {
   }
 }
 
-fn ray_for(number: Int, sighting: Sighting, figures: [Placed]) -> Ray {
-  eye = figures.first_where(it => it.id == sighting.line.eye) else panic("no such eye")
-  target = figures.first_where(it => it.id == sighting.line.target) else panic("no such target")
-  (from, to) = (eye.at.points[0], target.at.points[0])
-  doubles =
-    eye.at.ghosts.map(ghost => (ghost[0], to)) + target.at.ghosts.map(ghost => (from, ghost[0]))
-  Ray { number, from, to, verdict: sighting.verdict, doubles }
+fn ray_for(number: Int, found: Findings, camera: Camera) -> Ray {
+  sighting = found.sightings[number - 1]
+  Ray {
+    number,
+    from: pixel_of(found, camera, Mark { thing: sighting.line.eye }),
+    to: pixel_of(found, camera, Mark { thing: sighting.line.target }),
+    verdict: sighting.verdict,
+    doubles: sighting.doubles.map(((from, to)) => (to_screen(camera, from), to_screen(camera, to))),
+  }
 }
 
 fn pixel_of(found: Findings, camera: Camera, mark: Mark) -> Point {
