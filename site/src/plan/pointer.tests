@@ -2,6 +2,7 @@ import test_tabs { css }
 import ../desk { click_at, drag, is_near, open_scene, pixel_of, saved, start_drag }
 import ../findings/findings { Findings }
 import ../rules/scene { Scene }
+import ../rules/thing { Pose }
 import ../scenes { tape, three_posts }
 
 with test_tabs
@@ -100,4 +101,19 @@ test "deleting a measured object asks first" {
   tab.press("delete")
   tab.click(css("dialog button", text: "Delete"))
   expect saved(tab).measurements.size == 3
+}
+
+// R is taped 6 m from the line of P and Q, but is sketched almost on it.
+fn with_an_unclear_sketch() -> Scene {
+  var scene = three_posts([])
+  scene.move(3, Pose(vec2(0.0, 0.5), 0.0, 0.0, 0.0))
+  scene
+}
+
+test "trying to turn a mirrored object doesn't settle which way round the scene is" {
+  tab = open_scene(with_an_unclear_sketch())
+  click_at(tab, pixel_of(tab, 1))
+  expect tab.texts(css(".details .tag")) == ["Mirrored"]
+  tab.press("r")
+  expect tab.texts(css(".details .tag")) == ["Mirrored"]
 }
