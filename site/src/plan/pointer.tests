@@ -117,3 +117,29 @@ test "trying to turn a mirrored object doesn't settle which way round the scene 
   tab.press("r")
   expect tab.texts(css(".details .tag")) == ["Mirrored"]
 }
+
+// The van covers y from 0.8 to 2.8, or else from -0.8 to 1.2.
+fn with_a_van_under_its_double() -> Scene {
+  var scene = three_posts([("Van", :van, 4.0, 1.8)])
+  tape(edit scene, [("P", "Van (A)", 1.2806), ("Q", "Van (A)", 7.0456)])
+  tape(edit scene, [("P", "Van (B)", 7.0456), ("Q", "Van (B)", 1.2806)])
+  tape(edit scene, [("Van (A)", "Van (B)", 6.0), ("Van (B)", "Van (C)", 2.0)])
+  scene
+}
+
+test "nothing that's done to a mirrored object where it's drawn changes the scene" {
+  (scene, id, off_center) = each(
+    (with_an_unclear_sketch(), 1, 0.0),
+    (with_mirrored_ann(), 4, 0.0),
+    (with_a_van_under_its_double(), 4, 0.5),
+  )
+
+  tab = open_scene(scene)
+  here = pixel_of(tab, id).mix(pixel_of(tab, id, part: "double"), off_center)
+  click_at(tab, here)
+  expect tab.texts(css(".details .tag")) == ["Mirrored"] and saved(tab) == scene
+  drag(tab, here, here + vec2(12.0, 0.0))
+  expect saved(tab) == scene
+  for key in ["r", "right", "up"] { tab.press(key) }
+  expect saved(tab) == scene
+}
