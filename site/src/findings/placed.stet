@@ -2,7 +2,7 @@
 import ../rules/length { to_microns }
 import ../rules/support { Standing }
 import ../rules/scene { Scene }
-import ../rules/thing { Point, Pose, Thing }
+import ../rules/thing { Point, Pose, Thing, middle_of }
 import ../solver/estimate { Estimates }
 import ../solver/construction { same_place }
 import ../solver/survey { Survey }
@@ -12,6 +12,12 @@ pub data Whereabouts {
   ghosts: List<List<Point>> = [],   // Its other possible positions.
   regions: List<List<Point>> = [],  // Polygons round where its points could be, in any position.
   margin: Size = 0,                 // How far out the drawn position could be, in microns.
+}
+
+// Whether one of its other positions is nearer to `place` than the drawn one is.
+pub fn Whereabouts.is_nearer_a_ghost(self, place: Point) -> Bool {
+  drawn = (middle_of(@points) - place).length()
+  @ghosts.any(ghost => (middle_of(ghost) - place).length() < drawn)
 }
 
 pub data Placed { key id: Int, thing: Thing, standing: Standing, at: Whereabouts }

@@ -2,7 +2,7 @@
 // which is how near the pointer has to be.
 import ../findings/placed { Placed }
 import ../rules/scene { Corner, Mark }
-import ../rules/thing { Point, Pose, angle_of, toward }
+import ../rules/thing { Point, Pose, angle_of, middle_of, toward }
 
 pub type Handle = body | corner(Corner) | turn
 
@@ -49,17 +49,27 @@ fn covers(points: [Point], point: Point, reach: F64) -> Bool {
     and offset.cross(ahead).abs() <= (pose.width + reach) / 2.0
 }
 
+fn area_of(points: [Point]) -> F64 {
+  pose = Pose.around(points)
+  pose.length * pose.width
+}
+
 // A small thing is picked before a large one that it stands on.
 pub fn thing_at(things: [Placed], point: Point, reach: F64) -> Placed? {
   things.filter(placed => covers(placed.at.points, point, reach)).min_by(placed => {
-    pose = Pose.around(placed.at.points)
-    (pose.length * pose.width, (pose.center() - point).length())
+    (area_of(placed.at.points), (middle_of(placed.at.points) - point).length())
   })
 }
 
+// A thing's other position counts only if it lies on open ground, or on some larger thing.
 pub fn ghost_at(things: [Placed], point: Point, reach: F64) -> (Int, Pose)? {
+  hit = thing_at(things, point, reach)
   for placed in things {
     ghost = placed.at.ghosts.first_where(it => covers(it, point, reach)) else continue
+    if hit is some(it) and (it.id == placed.id or area_of(it.at.points) <= area_of(ghost)) {
+      continue
+    }
+
     return (placed.id, Pose.around(ghost))
   }
 

@@ -76,13 +76,11 @@ fn tap(point: Point) {
 }
 
 fn select_at(point: Point) {
-  hit = thing_at(document.found.things, point, @reach)
-  is_on_point = hit is some(placed) and not placed.thing.kind.has_corners()
-  if not is_on_point and ghost_at(document.found.things, point, @reach) is some((id, pose)) {
+  if ghost_at(document.found.things, point, @reach) is some((id, pose)) {
     arranging.move(id, pose)
     session.select(id)
   } else {
-    session.select(hit?.id)
+    session.select(thing_at(document.found.things, point, @reach)?.id)
   }
 }
 

@@ -20,12 +20,15 @@ pub fn place(kind: Kind, at: Point) {
 // A thing goes as far as its measurements let it.
 pub fn move(id: Int, pose: Pose) {
   viewport.hold_still()
-  standing = document.found.placed(id)?.standing else return
-  if standing == :mirrored {
+  placed = document.found.placed(id) else return
+  standing = placed.standing
+
+  // The side that it's drawn on may be only a guess, which mustn't be written into the sketch.
+  if standing == :mirrored and placed.at.is_nearer_a_ghost(pose.center()) {
     document.change(scene => {
       for (other, flipped) in poses_near(scene, id, pose.center()) { scene.move(other, flipped) }
     })
-  } else if standing == :approximate or turns_drawing_over(id, pose) {
+  } else if standing == :approximate or (standing == :fixed and turns_drawing_over(id, pose)) {
     document.change(scene => scene.move(id, pose))
   } else {
     toasts.show("{names.of_thing(document.scene, id)} is held in place by its measurements.")
