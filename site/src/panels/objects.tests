@@ -1,5 +1,6 @@
 import test_tabs { BrowserTab, css }
 import ../desk { click_at, enter_tape, is_near, open_scene, pixel_of, saved }
+import ../findings/findings { Findings }
 import ../scenes { sketched, tape, three_posts }
 
 with test_tabs
@@ -54,6 +55,26 @@ test "objects that are taped together flip together" {
   expect standing_of(tab, "Ann").starts_with("Mirrored")
   tab.click("Flip")
   expect is_near(pixel_of(tab, 5), there)
+}
+
+// How many different places an object is drawn in, as it's flipped this many times.
+fn places_flipped_to(tab: BrowserTab, id: Int, flips: Int) -> Int {
+  var places = Set<Text>()
+  for _ in 0..flips {
+    tab.click("Flip")
+    center = Findings.of(saved(tab)).placed(id)?.at.points[0] else panic("it's gone")
+    places.add("{(center.x * 2.0).round() + 0.0} {(center.y * 2.0).round() + 0.0}")
+  }
+
+  places.size
+}
+
+test "Flip reaches each of an object's four positions" {
+  var scene = three_posts([("Ann", :witness, 8.0, 6.0), ("Bo", :witness, 12.0, 3.0)])
+  tape(edit scene, [("P", "Ann", 10.0), ("Q", "Ann", 6.0), ("Ann", "Bo", 5.0), ("Q", "Bo", 5.0)])
+  tab = open_scene(scene)
+  expect standing_of(tab, "Bo").starts_with("Mirrored Its measurements fit 4 positions")
+  expect places_flipped_to(tab, 5, 4) == 4
 }
 
 test "posts along a curb stay mirrored when they're flipped, until there's a landmark across it" {
