@@ -1,6 +1,8 @@
 import test_tabs { BrowserTab, css }
+import vectors { vec2 }
 import ../desk { click_at, enter_tape, is_near, open_scene, pixel_of, saved }
 import ../findings/findings { Findings }
+import ../rules/thing { Thing }
 import ../scenes { sketched, tape, three_posts }
 
 with test_tabs
@@ -75,6 +77,21 @@ test "Flip reaches each of an object's four positions" {
   tab = open_scene(scene)
   expect standing_of(tab, "Bo").starts_with("Mirrored Its measurements fit 4 positions")
   expect places_flipped_to(tab, 5, 4) == 4
+}
+
+test "Flip goes through all of an object's positions, however many there are" {
+  // Each witness is taped to Q and to the one before, which doubles the places that are open.
+  var scene = three_posts([]), last = "P", count = 1
+  for at, (to_last, to_q) in [(9.0, 6.0), (5.0, 4.0), (3.0, 5.5)][..each(1..=3)] {
+    name = "W{at}"
+    scene.place(Thing(name, :witness, vec2(5.0, 5.0)))
+    tape(edit scene, [(last, name, to_last), ("Q", name, to_q)])
+    (last, count) = (name, count * 2)
+  }
+
+  tab = open_scene(scene)
+  expect standing_of(tab, last).starts_with("Mirrored Its measurements fit {count} positions")
+  expect places_flipped_to(tab, scene.next_id - 1, count) == count
 }
 
 test "posts along a curb stay mirrored when they're flipped, until there's a landmark across it" {
