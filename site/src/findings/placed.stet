@@ -2,7 +2,7 @@
 import ../rules/length { to_microns }
 import ../rules/support { Standing }
 import ../rules/scene { Scene }
-import ../rules/thing { Point, Pose, Thing, middle_of }
+import ../rules/thing { Point, Pose, Thing, middle_of, toward }
 import ../solver/estimate { Estimates }
 import ../solver/construction { same_place }
 import ../solver/survey { Survey }
@@ -19,6 +19,15 @@ pub fn Whereabouts.is_nearer_a_ghost(self, place: Point) -> Bool {
   drawn = (middle_of(@points) - place).length()
   @ghosts.any(ghost => (middle_of(ghost) - place).length() < drawn)
 }
+
+// Going to this one, again and again, visits every position. They're taken in order along a slant,
+// since a street's are so often level with each other.
+pub fn Whereabouts.next_ghost(self) -> List<Point>? {
+  ghosts = @ghosts.sorted_by(along_a_slant)
+  ghosts.first_where(it => along_a_slant(it) > along_a_slant(@points)) else try ghosts.first()
+}
+
+fn along_a_slant(points: [Point]) -> F64 { middle_of(points).dot(toward(1.0)) }
 
 pub data Placed { key id: Int, thing: Thing, standing: Standing, at: Whereabouts }
 

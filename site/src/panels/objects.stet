@@ -90,7 +90,7 @@ fn rename(id: Int, name: Str) {
 }
 
 fn flip(placed: Placed) {
-  ghost = placed.at.ghosts.last() else return
+  ghost = placed.at.next_ghost() else return
   arranging.move(placed.id, Pose.around(ghost))
   viewport.keep_in_view(ghost)
 }
