@@ -102,6 +102,14 @@ test "a rough distance doesn't hide a careful one between the same points" {
   expect ann(scene).standing == :mirrored
 }
 
+test "a witness who's taped to two of three posts isn't fixed by a tape that only hangs on her" {
+  var scene = three_posts([("Ann", :witness, 7.0, each(7.0, -7.0)), ("Bo", :witness, 12.0, 3.0)])
+  locate(edit scene, "Ann", 7.0, 9.0, posts: "PQ")
+  tape(edit scene, [("Ann", "Bo", 7.8)])
+  expect Findings.of(scene).things.map(it => it.standing)
+    == [Standing.fixed, :fixed, :fixed, :mirrored, :approximate]
+}
+
 test "an unmeasured witness or obstacle makes a view uncertain, unless the obstacle is low" {
   var scene = street()
   expect sighting(scene).reason == :unmeasured([4])
