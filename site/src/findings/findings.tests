@@ -1,8 +1,10 @@
+import random
 import vectors { vec2 }
 import ../rules/sight { Verdict }
 import ../rules/support { Standing }
-import ../rules/thing { Thing }
+import ../rules/thing { Pose, Thing }
 import ../scenes { look, sketched, tape, three_posts }
+import ./streets { spread }
 import ./wording
 
 // Tapes a mark at (x, y) to the posts that are named.
@@ -108,6 +110,31 @@ test "a witness who's taped to two of three posts isn't fixed by a tape that onl
   tape(edit scene, [("Ann", "Bo", 7.8)])
   expect Findings.of(scene).things.map(it => it.standing)
     == [Standing.fixed, :fixed, :fixed, :mirrored, :approximate]
+}
+
+test "where people are sketched changes no standing, if three landmarks are plainly sketched" {
+  var rng = random.new(each(0..100))
+  var scene = three_posts([])
+  var places: List<Point> = [vec2(0.0, 0.0), vec2(8.0, 0.0), vec2(0.0, 6.0)]
+  var names: List<Text> = ["P", "Q", "R"]
+  for at in 0..3 {
+    place = vec2(spread(edit rng, 15.0), spread(edit rng, 15.0))
+    scene.place(Thing("W{at}", :witness, place))
+    for other in rng.sample(List.filled_by(names.size, it => Int(it)), 2) {
+      tape(edit scene, [(names[other], "W{at}", (place - places[other]).length())])
+    }
+
+    names.push("W{at}")
+    places.push(place)
+  }
+
+  standings = Findings.of(scene).things.map(it => it.standing)
+  expect standings[..3].all(it => it == :fixed)
+  for id in 4..=6 {
+    scene.move(id, Pose(vec2(0.0, spread(edit rng, 15.0)), 0.0, 0.0, 0.0))
+  }
+
+  expect Findings.of(scene).things.map(it => it.standing) == standings
 }
 
 test "an unmeasured witness or obstacle makes a view uncertain, unless the obstacle is low" {
