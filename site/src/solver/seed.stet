@@ -12,7 +12,7 @@ pub data Seed { baseline: Baseline, apex: Int, length: F64, is_oriented: Bool }
 // and is large for its errors.
 pub fn seeds(network: Network) -> List<Seed> {
   neighbors = network.neighbors()
-  var ranked = List<((Int, Int, Bool, F64), Seed)>()
+  var ranked = List<((Int, Int, Bool, Bool, F64), Seed)>()
   for origin, around in neighbors {
     for ahead in around {
       if network.marks[origin].thing >= network.marks[ahead].thing { continue }
@@ -38,11 +38,12 @@ fn is_braced(network: Network, point: Int, neighbors: [Int]) -> Bool {
 }
 
 // A lower rank is better.
-fn rank(network: Network, seed: Seed) -> (Int, Int, Bool, F64) {
+fn rank(network: Network, seed: Seed) -> (Int, Int, Bool, Bool, F64) {
   (origin, ahead) = (seed.baseline.origin, seed.baseline.ahead)
   landmarks = [origin, ahead].count(point => network.is_landmark[point])
+  is_on_a_landmark = network.is_landmark[seed.apex]
   reached = count_reached(network, [origin, ahead, seed.apex])
-  (-reached, -landmarks, not seed.is_oriented, -strength(network, seed))
+  (-reached, -landmarks, not is_on_a_landmark, not seed.is_oriented, -strength(network, seed))
 }
 
 // The square of the area, by Heron's formula, over that of the error. The baseline's length is a
