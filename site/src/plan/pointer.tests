@@ -2,7 +2,7 @@ import test_tabs { css }
 import ../desk { click_at, drag, is_near, open_scene, pixel_of, saved, start_drag }
 import ../findings/findings { Findings }
 import ../rules/scene { Scene }
-import ../rules/thing { Pose }
+import ../rules/thing { Kind, Pose }
 import ../scenes { tape, three_posts }
 
 with test_tabs
@@ -36,6 +36,18 @@ test "an object can be placed, moved, turned and deleted by keys" {
   expect pose.x > 0.5 and pose.y.abs() < 1e-6 and pose.heading.to_degrees().is_near(15.0, 1e-6)
   tab.press("delete")
   expect saved(tab).things.is_empty()
+}
+
+test "every kind of rectangle can be resized by keys, as it can by its corners" {
+  kind = each(Kind.all.filter(it => it.has_corners()))
+  tab = open_scene(three_posts([("It", kind, 4.0, 3.0)]))
+  for control in ["Objects", "Select It"] { tab.click(control) }
+  for key in ["shift+right", "shift+right", "shift+left", "shift+down"] { tab.press(key) }
+  pose = saved(tab).things[4].pose
+  expect pose.length > kind.length + 0.1 and (pose.center() - vec2(4.0, 3.0)).length() < 1e-6
+  expect (pose.length - kind.length).is_near(pose.width - kind.width, 1e-6)
+  tab.press("shift+up")
+  expect saved(tab).things[4].pose.width.is_near(kind.width, 1e-6)
 }
 
 test "a corner resizes a van, and its knob turns it" {
