@@ -97,7 +97,8 @@ pub fn press_key(event: KeyEvent) {
   if event.key == "Enter" and session.tool is :place(_) {
     tap(to_ground(viewport.camera, viewport.size / 2.0))
   } else if is_free and direction_of(event.key) is some(direction) {
-    arranging.nudge_selected(direction * @reach)
+    step = direction * @reach
+    if event.shift { arranging.resize_selected(step) } else { arranging.nudge_selected(step) }
   } else if event.key == "0" {
     viewport.show_all()
   } else {

@@ -54,6 +54,14 @@ pub fn nudge_selected(by: Point, degrees: F64 = 0.0) {
   )
 }
 
+// Adds `by.x` to a rectangle's length, and `by.y` to its width.
+pub fn resize_selected(by: Point) {
+  placed = copy (session.selected else return)
+  if not placed.thing.kind.has_corners() { return }
+  pose = Pose.around(placed.at.points)
+  move(placed.id, Pose(pose.center(), pose.heading, pose.length + by.x, pose.width + by.y))
+}
+
 pub action delete(id: Int) {
   skip if running
 
