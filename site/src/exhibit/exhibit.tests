@@ -2,9 +2,10 @@ import test_tabs { BrowserTab, css, open_tab }
 import vectors { vec2 }
 import ../desk { open_scene, pixel_of }
 import ../findings/findings { Findings }
-import ../rules/scene { Scene }
+import ../rules/length { Length }
+import ../rules/scene { Caption, Mark, Reading, Scene }
 import ../rules/thing { Kind, Pose }
-import ../scenes { tape, three_posts }
+import ../scenes { meters, tape, three_posts }
 
 with test_tabs
 
@@ -77,6 +78,22 @@ test "no table is wider than the plan, which would make a browser shrink the who
   tab.set_printing(true)
   expect tab.bounding_boxes(css(".paper table")).map(box => box.width.round())
     == [680.0, 680.0, 680.0]
+  expect not tab.overflows_horizontally(css(".paper"))
+}
+
+test "nor is any text, however long its words are" {
+  var scene = three_posts([("W".repeat(40), :car, 4.0, 3.0)])
+  for distance in ["8.{"0".repeat(150)} m", "9.{"0".repeat(150)} m"] {
+    length = Length.read(distance) else panic("not a length")
+    (from, to) = (Mark { thing: 1 }, Mark { thing: 2 })
+    scene.measure(Reading { from, to, distance: length, error: meters(0.02) })
+  }
+
+  word = "W".repeat(150)
+  scene.caption = Caption { title: word, matter: word, investigator: word }
+  tab = exhibit_of(scene)
+  tab.resize(715, 900)
+  tab.set_printing(true)
   expect not tab.overflows_horizontally(css(".paper"))
 }
 
