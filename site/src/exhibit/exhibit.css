@@ -1,7 +1,7 @@
 .controls { display: grid; gap: 0.8rem; }
-.paper { --paper: #fff; box-sizing: content-box; width: 180mm; background: #fff; color: var(--ink); font-size: 12px; print-color-adjust: exact; }
+.paper { --paper: #fff; box-sizing: content-box; width: 180mm; background: #fff; color: var(--ink); font-size: 12px; overflow-wrap: anywhere; print-color-adjust: exact; }
 
-header { display: flex; justify-content: space-between; align-items: end; gap: 1rem; margin-bottom: 4mm; overflow-wrap: anywhere; }
+header { display: flex; justify-content: space-between; align-items: end; gap: 1rem; margin-bottom: 4mm; }
 h1 { margin: 0; font: 700 24px var(--font-serif); }
 hgroup p { margin: 0; font: italic 14px var(--font-serif); }
 .sticker { flex: none; width: 30mm; height: 16mm; padding-top: 1mm; border: 1.5px solid; border-radius: 2mm; font-weight: 700; letter-spacing: 0.12em; text-align: center; text-transform: uppercase; }
