@@ -86,6 +86,14 @@ test "the browser's own Print command prints the exhibit from the sketch, each t
   }
 }
 
+test "a name that's still being typed is in the printout" {
+  tab = open_scene(three_posts([]))
+  for control in ["Objects", "Select P"] { tab.click(control) }
+  tab.type("Name", "North lamp")
+  tab.set_printing(true)
+  expect tab.has_text(css("table[aria-label='Positions']"), "North lamp")
+}
+
 test "a question that's open isn't printed over the exhibit" {
   tab = open_tab("/")
   for control in ["Objects", "Select Van", "Delete object"] { tab.click(control) }
