@@ -94,6 +94,18 @@ test "a name that's still being typed is in the printout" {
   expect tab.has_text(css("table[aria-label='Positions']"), "North lamp")
 }
 
+test "nothing that's typed into the scene is lost, however the field is left" {
+  field = each("Name", "Title", "Case", "Measured by")
+  tab = open_scene(three_posts([]))
+  for control in if field == "Name" { ["Objects", "Select P"] } else { ["Sketch", "Exhibit"] } {
+    tab.click(control)
+  }
+
+  tab.type(field, "Elm and Third")
+  each(tab.reload(), tab.hide(), tab.set_printing(true), tab.press("tab"))
+  expect (tab.stored(:local, "scene") else "").contains("Elm and Third")
+}
+
 test "a question that's open isn't printed over the exhibit" {
   tab = open_tab("/")
   for control in ["Objects", "Select Van", "Delete object"] { tab.click(control) }
