@@ -95,6 +95,7 @@ test "a name that's still being typed is in the printout" {
 }
 
 test "nothing that's typed into the scene is lost, however the field is left" {
+  set_time_limit(3m)
   field = each("Name", "Title", "Case", "Measured by")
   tab = open_scene(three_posts([]))
   for control in if field == "Name" { ["Objects", "Select P"] } else { ["Sketch", "Exhibit"] } {

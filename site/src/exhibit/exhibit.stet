@@ -1,6 +1,7 @@
 // The sheet that's printed.
 import icons { Icon }
 import ../findings/wording
+import ../panels/text_field { TextField }
 import ../plan/camera { Rule, extent }
 import ../plan/picture { Picture }
 import ../plan/plan { Legend, Plan, ScaleBar }
@@ -44,27 +45,21 @@ pub view Exhibit() {
 
 view Controls() {
   <aside class="controls">
-    <label>
-      "Title"
-      <input
-        value={@caption.title}
-        on.change={document.change(it => it.caption.title = copy value)}
-      />
-    </label>
-    <label>
-      "Case"
-      <input
-        value={@caption.matter}
-        on.change={document.change(it => it.caption.matter = copy value)}
-      />
-    </label>
-    <label>
-      "Measured by"
-      <input
-        value={@caption.investigator}
-        on.change={document.change(it => it.caption.investigator = copy value)}
-      />
-    </label>
+    <TextField
+      label="Title"
+      text={@caption.title}
+      on.commit={document.change(it => it.caption.title = copy value)}
+    />
+    <TextField
+      label="Case"
+      text={@caption.matter}
+      on.commit={document.change(it => it.caption.matter = copy value)}
+    />
+    <TextField
+      label="Measured by"
+      text={@caption.investigator}
+      on.commit={document.change(it => it.caption.investigator = copy value)}
+    />
     <button class="primary" on.click={Window.print()}><Icon name={icons.printer}/>"Print"</button>
     <small class="muted">"Print at 100% on Letter or A4, so that the scale is true."</small>
   </aside>

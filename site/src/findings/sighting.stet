@@ -20,7 +20,12 @@ pub type Reason =
   | too_close(List<Int>, Graze?)
 
 // `doubles` are the other ways that the line could run, if either end is mirrored.
-pub data Sighting { line: Sightline, verdict: Verdict, reason: Reason, doubles: List<(Point, Point)> }
+pub data Sighting {
+  line: Sightline,
+  verdict: Verdict,
+  reason: Reason,
+  doubles: List<(Point, Point)>,
+}
 
 data Obstacle { id: Int, outlines: List<Outline> }
 

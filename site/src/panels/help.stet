@@ -61,7 +61,9 @@ pub view Help() {
           " A view is called clear or blocked only if it's so however the errors fall."
         </li>
       </ol>
-      <p>"The arrow keys move an approximate object that's selected. With Shift, they resize it."</p>
+      <p>
+        "The arrow keys move an approximate object that's selected. With Shift, they resize it."
+      </p>
       <shortcuts.Sheet commands={commands.all}/>
       <button on.click={@is_open = false}>"Close"</button>
     </dialog.Dialog>

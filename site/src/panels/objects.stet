@@ -9,6 +9,7 @@ import ../state/document
 import ../state/session
 import ../state/taping
 import ../state/viewport
+import ./text_field { TextField }
 
 pub view Objects() {
   if session.selected is some(placed) { <Details key={placed.id} placed={placed}/> }
@@ -39,15 +40,13 @@ pub view Objects() {
 
 view Details(placed: Placed) {
   <section class="card details" aria-label="Selected object">
-    <label>
-      "Name"
-      <input
-        maxlength={longest_name}
-        autocomplete="off"
-        value={placed.thing.name}
-        on.change={rename(placed.id, value.trim())}
-      />
-    </label>
+    <TextField
+      label="Name"
+      text={placed.thing.name}
+      maxlength={longest_name}
+      autocomplete="off"
+      on.commit={rename(placed.id, value.trim())}
+    />
     <p>
       <span class="tag is-{placed.standing.name}">{placed.standing.label}</span>
       " {advice.explanation(document.scene, document.found, placed)}"
