@@ -92,6 +92,11 @@ test "a thing takes any name that fits and is free, and keeps it in a file" {
   }
 }
 
+test "a point can't be named like a van's corner" {
+  var scene = corner()
+  expect scene.rename(2, "Van 1 (C)") fails :taken
+}
+
 test "a new thing gets a name that's free" {
   expect names.unused(corner(), :van) == "Van 2"
   expect names.listed(["M1", "M2", "M5"]) == "M1, M2 and M5"
