@@ -97,6 +97,33 @@ test "a point can't be named like a van's corner" {
   expect scene.rename(2, "Van 1 (C)") fails :taken
 }
 
+// Each is another way to spell one of the others, or one of the corners of a thing with that name.
+const lookalikes: List<Text> = [
+  "Van 2",
+  "van  2",
+  "Van\u{a0}2",
+  "Van 2 (A)",
+  "VAN 2 (d)",
+  "Café",
+  "Cafe\u{301}",
+]
+
+fn as_read(name: Str) -> Text {
+  name.replace("\u{a0}", " ").replace("  ", " ").replace("e\u{301}", "é").lower_ascii()
+}
+
+test "however things are named and added, no two points read alike" {
+  var scene = corner()
+  for id in [each(1, 3), 2] {
+    _ = scene.rename(id, each(lookalikes)) catch :taken {}
+  }
+
+  scene.place(Thing(names.unused(scene, :van), :van, vec2(0.0, 0.0)))
+  printed = scene.marks().map(mark => as_read(names.of_mark(scene, mark)))
+  expect Set.of(printed).size == printed.size
+  expect Set.of(scene.things.values().map(thing => as_read(thing.name))).size == scene.things.size
+}
+
 test "a new thing gets a name that's free" {
   expect names.unused(corner(), :van) == "Van 2"
   expect names.listed(["M1", "M2", "M5"]) == "M1, M2 and M5"
