@@ -34,7 +34,7 @@ pub fn of_sightline(scene: Scene, line: Sightline) -> Text {
 
 pub fn unused(scene: Scene, kind: Kind) -> Text {
   var number = 1
-  while scene.has_name("{kind.label} {number}") { number += 1 }
+  while scene.has_lookalike(scene.next_id, "{kind.label} {number}", kind) { number += 1 }
   "{kind.label} {number}"
 }
 

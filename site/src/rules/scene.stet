@@ -97,6 +97,22 @@ pub fn Scene.has_name(self, name: Str) -> Bool {
   @things.any((_, thing) => is_same_name(thing.name, name))
 }
 
+// What the exhibit calls a thing and its corners, without the differences that print doesn't show.
+fn labels_of(name: Str, kind: Kind) -> List<Text> {
+  plain = unicode.name_key(name).replace("\u{a0}", " ").words().list().join(" ")
+  corners: List<Text> = if kind.has_corners() { ["a", "b", "c", "d"] } else { [] }
+  corners.map(letter => "{plain} ({letter})") + [plain]
+}
+
+// Whether a reader could take a thing with this name, or one of its corners, for another. Saved
+// scenes may already have such a pair, so this isn't one of Scene's claims.
+pub fn Scene.has_lookalike(self, id: Int, name: Str, kind: Kind) -> Bool {
+  own = labels_of(name, kind)
+  @things.any(
+    (other, thing) => other != id and labels_of(thing.name, thing.kind).any(it => own.has(it))
+  )
+}
+
 pub fn Reading.touches(self, id: Int) -> Bool { @from.thing == id or @to.thing == id }
 
 pub fn Sightline.ends_at(self, id: Int) -> Bool { @eye == id or @target == id }
@@ -126,6 +142,10 @@ pub fn Scene.rename(edit self, id: Int, name: Str) {
 
   if not is_name(name) { fail NameRefusal.unfit }
   if @things.any((other, thing) => other != id and is_same_name(thing.name, name)) {
+    fail NameRefusal.taken
+  }
+
+  if @things.get(id)?.kind is some(kind) and @has_lookalike(id, name, kind) {
     fail NameRefusal.taken
   }
 
