@@ -46,6 +46,9 @@ pub fn Findings.of(scene: Scene) -> Findings {
     }
   }
 
+  // Nothing is called fixed if another position was found for it.
+  claim every placed in result.things { placed.standing != :fixed or placed.at.ghosts.is_empty() }
+
   // Each line of sight has one finding, which weighs every tall obstacle in the scene.
   claim result.sightings.map(sighting => sighting.line) == scene.sightlines
   claim if Survey.of(scene) returns solved {

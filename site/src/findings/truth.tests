@@ -2,11 +2,14 @@
 // to be right about the true layout, and about every other that's found to fit the same tapes.
 import random { Rng }
 import ../rules/length { to_microns }
+import ../rules/sight { Verdict }
+import ../rules/support { Standing }
 import ../rules/thing { Point, toward }
 import ../solver/frame { Frame }
 import ../solver/survey { Survey }
 import ./findings { Findings }
 import ./layouts { fitting_layouts }
+import ./sighting { Reason }
 import ./streets { Setting, Street, eye, hasty_street_from, street_from, target }
 
 fn are_apart(a: Point, b: Point, line_start: Point, line_end: Point) -> Bool {
@@ -122,6 +125,28 @@ fn blames_the_bad_tape(setting: Setting, seed: Int) -> Bool {
   conflicts.is_empty() or conflicts.any(it => it.suspects.has(street.scene.measurements.size))
 }
 
+// Whether all that's concluded is the same once the suspects have been deleted.
+fn ignores_suspects(setting: Setting, seed: Int) -> Bool {
+  var rng = random.new(seed)
+  var street = street_from(edit rng, setting)
+  street.measure(edit rng, rng.below(4), eye, blunder: 0.5)
+  street.scene.set_aside(10 + rng.below(10), true)
+  found = Findings.of(street.scene)
+  for row in found.rows.filter(it => it.fit != :fits) {
+    street.scene.remove_measurement(row.measurement.number)
+  }
+
+  conclusions(Findings.of(street.scene)) == conclusions(found)
+}
+
+fn conclusions(found: Findings) -> (List<(Standing, Int)>, Verdict, Reason) {
+  (
+    found.things.map(it => (it.standing, Int(it.at.ghosts.size))),
+    found.sightings[0].verdict,
+    found.sightings[0].reason,
+  )
+}
+
 fn verdict_for(setting: Setting, seed: Int) -> Text {
   var rng = random.new(seed)
   Findings.of(street_from(edit rng, setting).scene).sightings[0].verdict.name
@@ -164,6 +189,11 @@ test "after a false conflict, all that's still said about a street is true" {
 test "a bad tape is among the suspects" {
   set_time_limit(3m)
   expect blames_the_bad_tape(each(Setting.all), each(0..40))
+}
+
+test "no standing or verdict relies on a tape that's in conflict or set aside" {
+  set_time_limit(3m)
+  expect ignores_suspects(each(Setting.all), each(0..10))
 }
 
 test "many views are decided, even though they graze the van" {

@@ -32,6 +32,10 @@ pub fn Length.read(text: Str) -> Length? {
 
 // Reads what was typed in a field. A bare number gets `unit` written after it.
 pub fn Length.typed(entry: Str, unit: Str) -> Length? {
+  claim if result is some(length) {
+    length.text == entry.trim() or length.text == "{entry.trim()} {unit}"
+  }
+
   text = entry.trim()
   if amount(text) is none { Length.read(text) } else { Length.read("{text} {unit}") }
 }
