@@ -1,7 +1,9 @@
+import random
 import test_tabs { BrowserTab, css, open_tab }
 import vectors { vec2 }
 import ../desk { open_scene, pixel_of }
 import ../findings/findings { Findings }
+import ../findings/streets { hasty_street_from }
 import ../rules/length { Length }
 import ../rules/scene { Caption, Mark, Reading, Scene }
 import ../rules/thing { Kind, Pose }
@@ -49,6 +51,17 @@ test "a tape to a corner is printed with that corner's letter, and its own drawn
       "M11|Van (C)|P|9 m|± 0.02 m|8.602 m|−0.398 m|Set aside",
       "M12|P|Van (D)|5 m|± 0.02 m|5.099 m|+0.099 m|Set aside",
     ]
+}
+
+// These are among the few streets whose drawing the search fails to find.
+test "of honest tapes, the panel and the exhibit say only that no drawing was found" {
+  set_time_limit(2m)
+  var rng = random.new(each(113, 176))
+  tab = open_scene(hasty_street_from(edit rng, :curb).scene)
+  titles = tab.texts(css(".conflict h2"))
+  expect titles.all(title => title.starts_with("No drawing was found that fits M"))
+  tab.click("Exhibit")
+  expect tab.texts(css(".dispute strong")) == titles.map(title => "{title}.")
 }
 
 test "a long table is printed whole" {
