@@ -51,6 +51,9 @@ pub fn entries(scene: Scene, found: Findings) -> List<Entry> {
 }
 
 pub fn conflict_title(conflict: Conflict) -> Text {
+  // A search can miss a drawing, so no title says that there isn't one.
+  claim result.starts_with("No drawing was found that fits ")
+
   numbers = names.listed(conflict.suspects.map(number => "M{number}"))
   if conflict.suspects.size == 1 {
     "{numbers} conflicts with the others"
