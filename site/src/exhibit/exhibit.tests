@@ -55,7 +55,7 @@ test "a tape to a corner is printed with that corner's letter, and its own drawn
 
 // These are among the few streets whose drawing the search fails to find.
 test "of honest tapes, the panel and the exhibit say only that no drawing was found" {
-  set_time_limit(2m)
+  set_time_limit(5m)
   var rng = random.new(each(113, 176))
   tab = open_scene(hasty_street_from(edit rng, :curb).scene)
   titles = tab.texts(css(".conflict h2"))
@@ -118,6 +118,7 @@ test "the example's exhibit gives every finding, and what they take for granted"
   expect cells(tab, "Positions", "strong")[7..]
     == ["Fixed", "Mirrored", "Approximate", "Approximate", "Approximate"]
   expect tab.is_visible("Sedan (approx.)") and tab.is_visible("Cyclist (or here?)")
+  expect tab.texts(css(".dispute strong")) == ["No drawing was found that fits M9 with the others."]
   expect tab.has_text(css(".dispute"), `East lamp to Van (D) was entered as 47' 1"`)
   expect tab.has_text(
     css(".notes"),

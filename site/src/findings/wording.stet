@@ -55,17 +55,14 @@ pub fn conflict_title(conflict: Conflict) -> Text {
   claim result.starts_with("No drawing was found that fits ")
 
   numbers = names.listed(conflict.suspects.map(number => "M{number}"))
-  if conflict.suspects.size == 1 {
-    "{numbers} conflicts with the others"
-  } else {
-    "{numbers} can't all be right"
-  }
+  others = if conflict.suspects.size == 1 { " with the others" } else { "" }
+  "No drawing was found that fits {numbers}{others}"
 }
 
 pub fn conflict_detail(scene: Scene, found: Findings, conflict: Conflict) -> Text {
   match found.rows.filter(row => conflict.suspects.has(row.measurement.number)) {
     [row] => lone_suspect(scene, row)
-    else => "Nothing says which is wrong, so no finding relies on any of them."
+    else => "Nothing says which, if any, is wrong, so no finding relies on any of them."
   }
 }
 

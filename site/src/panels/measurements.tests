@@ -52,7 +52,8 @@ test "a form that's wrong says why, and keeps what was typed" {
 test "a distance that disagrees with itself is a conflict, until one reading is set aside" {
   tab = two_posts()
   for distance in ["20", "22"] { enter_tape(tab, "P", "Q", distance) }
-  expect tab.is_visible("M1 and M2 can't all be right")
+  expect tab.is_visible("No drawing was found that fits M1 and M2")
+  expect tab.has_text(css(".conflict p"), "Nothing says which, if any, is wrong")
   expect cells(tab) == [
     "M2",
     "P to Q",

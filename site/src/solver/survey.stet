@@ -5,7 +5,7 @@ import ./adjust { agrees, misfit, pulled_together, reconciled }
 import ./drawing { Drawing, draw }
 import ./network { Network }
 
-// No drawing fits all the measurements, and any of those with these numbers may be the wrong one.
+// No drawing was found that fits all the measurements. Any with these numbers may be the cause.
 pub data Conflict { suspects: List<Int> }
 
 // `network` has only the ties that are trusted, and the drawing agrees with them all.
