@@ -24,7 +24,7 @@ fn is_blocked(layout: [Point]) -> Bool {
   })
 }
 
-fn is_within(region: [Point], place: Point) -> Bool {
+pub fn is_within(region: [Point], place: Point) -> Bool {
   List
     .filled_by(32, at => toward(F64(at) * 0.19635))
     .all(direction => { region.any(edge => (edge - place).dot(direction) > -0.002) })
@@ -164,6 +164,16 @@ test "nor do tapes in any pattern, however rough they are" {
 
 test "a curb isn't fixed the wrong way round, nor a lamppost held off a line that it could be on" {
   expect mistakes(:curb, each(25, 138, 322, 55, 531, 857, 7393)) == []
+}
+
+test "a place that the search slides away from is still in the room for error" {
+  (setting, seed) =
+    each((Setting.corner, 1120), (:corner, 1793), (:curb, 2068), (:both_curbs, 1041))
+  expect hasty_mistakes(setting, seed) == []
+}
+
+test "so is one that careful tapes leave, on which a verdict would be wrong" {
+  expect mistakes(:curb, 7591) == []
 }
 
 test "most streets are held against many layouts" {
