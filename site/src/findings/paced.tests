@@ -6,6 +6,7 @@ import ../rules/scene { Scene }
 import ../rules/thing { Point, toward }
 import ../scenes { sketched, tape }
 import ./findings { Findings }
+import ./streets { spread }
 import ./truth { is_within }
 
 const names: List<Text> = ["P", "Q", "R"]
@@ -49,4 +50,50 @@ test "a witness isn't fixed in one of two places that both fit her paced distanc
     Distance { post: 2, length: 7.5, error: 1.0 },
   ])
   expect missed(scene, [vec2(18.4, 10.3), vec2(14.9, 14.85)]) == []
+}
+
+// Walks round the circle of the most careful distance, so it shares nothing with the solver.
+fn fitting_places(distances: [Distance]) -> List<Point> {
+  best = distances.min_by(it => it.error) else return []
+  var places = List<Point>()
+  for step in 0..720 {
+    for share in [-0.999, 0.0, 0.999] {
+      radius = max(best.length + best.error * share, 0.0)
+      places.push(posts[best.post] + toward((F64(step) / 2.0).to_radians()) * radius)
+    }
+  }
+
+  places.filter(
+    place => distances.all(it => ((place - posts[it.post]).length() - it.length).abs() <= it.error)
+  )
+}
+
+const errors: List<F64> = [0.02, 0.1, 0.3, 1.0, 1.0, 3.0, 3.0]
+
+// Her distances are mostly out by nearly their whole error.
+fn paced_scene(seed: Int) -> (Scene, List<Distance>) {
+  var rng = random.new(seed), distances = List<Distance>()
+  ann = vec2(12.0 + spread(edit rng, 15.0), 4.0 + spread(edit rng, 12.0))
+  for post in rng.sample([0, 1, 2], if rng.chance(0.8) { 3 } else { 2 }) {
+    error = errors[rng.below(errors.size)]
+    length = (ann - posts[post]).length() + spread(edit rng, 3.0).clamp(-0.99, 0.99) * error
+    distances.push(Distance { post, length: max(length, 0.01).round_to(4), error })
+  }
+
+  (scene_with(ann, distances), distances)
+}
+
+fn paced_mistakes(seed: Int) -> Int {
+  (scene, distances) = paced_scene(seed)
+  missed(scene, fitting_places(distances)).size
+}
+
+test "unless a witness is approximate, every place that fits her is in her room for error" {
+  set_time_limit(5m)
+  expect paced_mistakes(each(0..1000)) == 0
+}
+
+test "most witnesses are located, however rough their distances are" {
+  standings = List.filled_by(200, seed => Findings.of(paced_scene(seed).0).things[3].standing)
+  expect standings.count(it => it != :approximate) >= 120
 }

@@ -4,9 +4,8 @@ import random { Rng }
 import ../rules/length { to_microns }
 import ../rules/sight { Verdict }
 import ../rules/support { Standing }
-import ../rules/thing { Point, toward }
+import ../rules/thing { Point, angle_of, toward }
 import ../solver/frame { Frame }
-import ../solver/survey { Survey }
 import ./findings { Findings }
 import ./layouts { fitting_layouts }
 import ./sighting { Reason }
@@ -49,20 +48,22 @@ fn layouts_of(edit rng: Rng, street: Street, found: Findings) -> List<List<Point
 fn is_clockwise(chain: [Point]) -> Bool { (chain[1] - chain[0]).cross(chain[2] - chain[0]) > 0.0 }
 
 // What would be false in the findings if the street were laid out like this.
-fn mistakes_in(layout: [Point], street: Street, found: Findings, to_drawing: Frame) -> List<Text> {
+fn mistakes_in(layout: [Point], street: Street, found: Findings) -> List<Text> {
   var wrong = List<Text>()
   verdict = found.sightings[0].verdict
   if verdict != :uncertain and (verdict == :blocked) != is_blocked(layout) {
     wrong.push("the verdict")
   }
 
-  // Regions are measured from the baseline, so the layout is laid along that.
+  // Positions are relative to the baseline, so the layout is laid along that, where it's drawn.
   [origin, ahead, ..] = chain_in(layout, street, found) else return wrong
-  to_baseline = Frame.along(origin, ahead)
+  drawn = found.located.filter_map(mark => found.point_at(mark))
+  turn = toward(angle_of(drawn[1] - drawn[0]) - angle_of(ahead - origin))
+  to_drawing = Frame { from: origin, to: drawn[0], turn }
   for at, mark in street.scene.marks() {
     placed = found.things[mark.thing - 1]
     if placed.standing == :approximate { continue }
-    real = to_drawing.apply(to_baseline.apply(layout[at]))
+    real = to_drawing.apply(layout[at])
     if not placed.at.regions.any(region => is_within(region, real)) {
       wrong.push("the place of point {at}")
     }
@@ -89,9 +90,8 @@ fn mistakes(setting: Setting, seed: Int) -> List<Text> {
     }
   }
 
-  to_drawing = Survey.of(street.scene).drawing.frame
   for number, layout in layouts_of(edit rng, street, found) {
-    here = mistakes_in(layout, street, found, to_drawing)
+    here = mistakes_in(layout, street, found)
     if not here.is_empty() { return wrong + here.map(what => "{what} in layout {number}") }
   }
 
@@ -103,7 +103,7 @@ fn hasty_mistakes(setting: Setting, seed: Int) -> List<Text> {
   var rng = random.new(seed)
   street = hasty_street_from(edit rng, setting)
   found = Findings.of(street.scene)
-  var wrong = mistakes_in(street.truth, street, found, Survey.of(street.scene).drawing.frame)
+  var wrong = mistakes_in(street.truth, street, found)
   if not found.conflicts.is_empty() { wrong.push("a false conflict") }
   wrong
 }
