@@ -21,7 +21,19 @@ pub data Drawing {
 
 // `hints` are tapes that can't be trusted, which move only what the others leave free.
 pub fn draw(network: Network, hints: [Tie]) -> Drawing {
-  construction = construct_as_sketched(network)
+  fitted(construct_as_sketched(network), network, hints).on_its_baseline()
+}
+
+// Pulling the layout into agreement moves its baseline, which the construction is measured from.
+fn Drawing.on_its_baseline(take self) -> Drawing {
+  if @construction.order[..] is [origin, ahead, ..] {
+    @frame = Frame.along(@layout[origin], @layout[ahead]).inverse()
+  }
+
+  self
+}
+
+fn fitted(construction: Construction, network: Network, hints: [Tie]) -> Drawing {
   drawing = laid_over(construction, network, hints, network.sketch)
   if agrees(network.ties, drawing.layout) { return drawing }
 

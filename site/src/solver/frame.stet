@@ -7,6 +7,10 @@ pub data Frame { from: Point, to: Point, turn: Point }
 
 pub fn Frame.apply(self, point: Point) -> Point { (point - @from).rotate(@turn) + @to }
 
+pub fn Frame.inverse(self) -> Frame {
+  Frame { from: @to, to: @from, turn: vec2(@turn.x, -@turn.y) }
+}
+
 // The frame in which `origin` is at (0, 0) and `ahead` is on the x axis.
 pub fn Frame.along(origin: Point, ahead: Point) -> Frame {
   direction = (ahead - origin).normalize() else vec2(1.0, 0.0)
