@@ -1,10 +1,11 @@
 // Locates points one at a time, as a draftsman would with a compass. Two tapes meet in two places,
 // and both are followed up until some other tape rules one out.
 import vectors { vec2 }
+import ../rules/thing { Point }
 import ./adjust { agrees, reconciled }
-import ./estimate { Arm, Estimates, estimates }
-import ./locus { candidates }
+import ./estimate { Estimates, Solution, estimates }
 import ./network { Network }
+import ./patch { Patch, patches }
 import ./seed { Seed }
 import ./tie { Tie }
 
@@ -75,35 +76,60 @@ fn ties_among(network: Network, points: [Int]) -> List<Tie> {
   network.ties.filter(tie => tie.points().all(point => among.has(point)))
 }
 
-// Every way to add this point. It's none if there's no way, if there are too many, or if one of
-// them holds the point too loosely to bound.
+// Every way to add this point. It's none if there's no way, if there are too many, if one of them
+// holds the point too loosely to bound, or if the tapes also fit a layout that none of them covers.
 fn Construction.options_for(self, network: Network, seed: Seed, point: Int) -> List<Estimates>? {
   holds = network.holds_on(point, @located_flags(network))
-  var options = List<Estimates>()
+  var options = List<Estimates>(), doubts = List<Patch>()
   anchors = holds.flat_map(tie => tie.points()).filter(other => other != point)
   for base in try @arrangements(anchors) {
     ties = ties_among(network, base.keys() + [point])
     var layout = network.points().map(other => base.get(other)?.at else vec2(0.0, 0.0))
-    for place in candidates(holds, point, layout, wobble(base, anchors)) {
-      layout[point] = place
-      if holds.any(tie => tie.is_inside_out(layout)) { continue }
-      fitted = reconciled(ties, layout)
-      if not agrees(ties, fitted) { continue }
-      option = try estimates(ties, fitted, seed.baseline, network.id_count)
+    for patch in patches(holds, point, base, layout) {
+      layout[point] = patch.place
+      fitted = agreeing_near(ties, holds, layout) else {
+        doubts.push(patch)
+        continue
+      }
+
+      solution = try Solution.near(ties, fitted, seed.baseline, network.id_count)
+      if not solution.accounts_for(patch.bounds) { doubts.push(patch) }
 
       // A wrong guess can pull the whole scene over into its mirror image, which is nothing new.
-      if @side is some(side) and option[seed.apex].at.y * side < 0.0 { continue }
+      option = solution.estimates
+      if option.get(seed.apex) is some(apex) and @is_turned_over(apex.at) { continue }
       if not options.any(other => are_same(option, other)) { options.push(option) }
     }
   }
 
-  if 1 <= options.size <= max_options { options } else { none }
+  if not (1 <= options.size <= max_options) { return none }
+  if doubts.any(patch => @has_stray(patch, options, network, seed)) { none } else { options }
 }
 
-// The most that any two of these points can move toward each other, or apart.
-fn wobble(found: Estimates, points: [Int]) -> F64 {
-  points.flat_map(from => points.map(to => Arm.between(found[from], found[to]).along)).max()
-    else 0.0
+fn agreeing_near(ties: [Tie], holds: [Tie], start: [Point]) -> List<Point>? {
+  if holds.any(tie => tie.is_inside_out(start)) { return none }
+  layout = reconciled(ties, start)
+  if agrees(ties, layout) { layout } else { none }
+}
+
+fn Construction.is_turned_over(self, apex: Point) -> Bool {
+  @side is some(side) and apex.y * side < 0.0
+}
+
+// Whether a search of the patch finds a layout that's outside every option.
+fn Construction.has_stray(
+  self,
+  patch: Patch,
+  options: [Estimates],
+  network: Network,
+  seed: Seed,
+) -> Bool {
+  ties = ties_among(network, patch.bounds.keys())
+  patch.search(ties, seed.baseline, network.marks.size).any(layout => {
+    is_covered =
+      options.any(option => option.all((point, estimate) => estimate.covers(layout[point])))
+    not is_covered and not @is_turned_over(layout[seed.apex])
+  })
 }
 
 fn are_same(first: Estimates, second: Estimates) -> Bool {

@@ -28,20 +28,40 @@ pub fn reach(sways: [Point], direction: Point) -> F64 {
 }
 
 const region_sides = 16
+const region_step = (360.0 / F64(region_sides)).to_radians()
 
 // A polygon round all the places where the point could be.
 pub fn Estimate.region(self) -> List<Point> {
-  step = (360.0 / F64(region_sides)).to_radians()
   List.filled_by(region_sides, side => {
-    (first, second) = (toward(F64(side) * step), toward(F64(side + 1) * step))
+    (first, second) = (toward(F64(side) * region_step), toward(F64(side + 1) * region_step))
     (near, next) = (reach(@sways, first), reach(@sways, second))
-    @at + (first.perpendicular() * next - second.perpendicular() * near) / step.sin()
+    @at + (first.perpendicular() * next - second.perpendicular() * near) / region_step.sin()
   })
+}
+
+// Whether a place is in that polygon, to the millimeter.
+pub fn Estimate.covers(self, place: Point) -> Bool {
+  List.filled_by(region_sides, side => toward(F64(side) * region_step)).all(direction => {
+    (place - @at).dot(direction) <= reach(@sways, direction) + 0.001
+  })
+}
+
+// `estimates` are `linear`, with each tie's sways multiplied by its factor to allow for its curve.
+pub type Solution {
+  pub readonly estimates: Estimates,
+  ties: List<Tie>,
+  linear: Estimates,
+  factors: Map<Int, F64>,
 }
 
 // Estimates every point that the ties name, near a layout that agrees with them. Returns none if
 // they don't hold them all firmly, as when two tapes meet in almost a straight line.
-pub fn estimates(ties: [Tie], layout: [Point], baseline: Baseline, id_count: Size) -> Estimates? {
+pub fn Solution.near(
+  ties: [Tie],
+  layout: [Point],
+  baseline: Baseline,
+  id_count: Size,
+) -> Solution? {
   found = try linear_estimates(ties, layout, baseline, id_count)
   if widened(ties, found) is some(wide) { return wide }
 
@@ -49,7 +69,11 @@ pub fn estimates(ties: [Tie], layout: [Point], baseline: Baseline, id_count: Siz
   steady = ties.filter(tie => tie.number() is none or not can_swing(tie, found))
   if steady.size == ties.size { return none }
   wide = try widened(steady, try linear_estimates(steady, layout, baseline, id_count))
-  if wide.size == found.size { wide } else { none }
+  if wide.estimates.size == found.size { wide } else { none }
+}
+
+pub fn estimates(ties: [Tie], layout: [Point], baseline: Baseline, id_count: Size) -> Estimates? {
+  Solution.near(ties, layout, baseline, id_count)?.estimates
 }
 
 // These treat each tape's circle as a straight line.
@@ -91,7 +115,7 @@ const overshoot = 1.05
 // Allows for the circles' curves, by adding what was ignored to each tie's error. That lets the
 // points sway further round the curves, so it's repeated until it covers them, if it ever does.
 // Growing slowly isn't enough, since that's what a triangle does that could just be flat.
-fn widened(ties: [Tie], linear: Estimates) -> Estimates? {
+fn widened(ties: [Tie], linear: Estimates) -> Solution? {
   var factors = Map<Int, F64>(), wide = copy linear
   for _ in 0..max_widenings {
     var is_covered = true
@@ -101,16 +125,48 @@ fn widened(ties: [Tie], linear: Estimates) -> Estimates? {
       factors[tie.id] = 1.0 + share * overshoot
     }
 
-    if is_covered { return wide }
-
-    for point, estimate in linear {
-      var sways = List.filled(estimate.sways.size, vec2(0.0, 0.0))
-      for id, factor in factors { sways[id] = estimate.sways[id] * factor }
-      wide[point] = Estimate { at: estimate.at, sways: Frozen.of(sways) }
-    }
+    if is_covered { return Solution { estimates: wide, ties, linear, factors } }
+    wide = scaled(linear, factors)
   }
 
   none
+}
+
+fn scaled(linear: Estimates, factors: Map<Int, F64>) -> Estimates {
+  var wide = Map<Int, Estimate>()
+  for point, estimate in linear {
+    var sways = List.filled(estimate.sways.size, vec2(0.0, 0.0))
+    for id, factor in factors { sways[id] = estimate.sways[id] * factor }
+    wide[point] = Estimate { at: estimate.at, sways: Frozen.of(sways) }
+  }
+
+  wide
+}
+
+// Widening covers the layouts that can be reached from this one, but a circle can curve away and
+// meet the others again. This works inward instead: `bounds` limit the curves, which give closer
+// bounds, and so on. If it's true, every layout within `bounds` that agrees is within the
+// estimates.
+pub fn Solution.accounts_for(self, bounds: Estimates) -> Bool {
+  var wide = Map<Int, Estimate>(), factors = Map<Int, F64>()
+  for point, estimate in @linear {
+    var sways: List<Point> = copy bounds[point].sways
+    sways.push(bounds[point].at - estimate.at)
+    wide[point] = Estimate { at: estimate.at, sways: Frozen.of(sways) }
+  }
+
+  for _ in 0..max_widenings {
+    for tie in @ties {
+      factor = 1.0 + (curve(tie, wide) else return false) / tie.error
+      factors[tie.id] = min(factor, factors.get(tie.id) else factor)
+    }
+
+    // A thousandth is allowed for rounding.
+    if factors.all((id, factor) => factor <= @factors[id] + 0.001) { return true }
+    wide = scaled(@linear, factors)
+  }
+
+  false
 }
 
 // A line between two points, and how far one end can sway along it and across it.
@@ -126,6 +182,15 @@ pub fn Arm.between(from: Estimate, to: Estimate) -> Arm {
   }
 
   Arm { length: (to.at - from.at).length(), along, across }
+}
+
+pub fn Arm.of(offset: Point, sways: [Point]) -> Arm {
+  direction = offset.normalize() else vec2(1.0, 0.0)
+  Arm {
+    length: offset.length(),
+    along: reach(sways, direction),
+    across: reach(sways, direction.perpendicular()),
+  }
 }
 
 // The most that it can turn, in radians. It's none if its ends could meet.

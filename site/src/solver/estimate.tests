@@ -33,3 +33,18 @@ test "a region reaches as far as the sways do" {
   expect (estimate.region().map(point => point.x).max() else 0.0).is_near(7.0, 1e-9)
   expect (estimate.region().map(point => point.y).min() else 0.0).is_near(4.5, 1e-9)
 }
+
+test "a solution accounts for the ground around it, but not for its mirror image's" {
+  layout = [vec2(0.0, 0.0), vec2(8.0, 0.0), vec2(4.0, 3.0)]
+  ties = [(0, 1, 8.0), (0, 2, 5.0), (1, 2, 5.0)].map(((from, to, length)) => Tie {
+    id: from + to - 1,
+    rule: :tape(0, from, to, length),
+    error: 0.1,
+  })
+
+  solution = Solution.near(ties, layout, Baseline { origin: 0, ahead: 1 }, 3) else panic("not held")
+  (size, is_accounted_for) = each((2.0, true), (6.0, false))
+  var bounds = copy solution.estimates
+  bounds[2].sways = Frozen.of([vec2(0.0, 0.0), vec2(1.0, 0.0), vec2(0.0, size)])
+  expect solution.accounts_for(bounds) == is_accounted_for
+}
