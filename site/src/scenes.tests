@@ -47,3 +47,22 @@ pub fn three_posts(others: [(Str, Kind, F64, F64)]) -> Scene {
   tape(edit scene, [("P", "Q", 8.0), ("P", "R", 6.0), ("Q", "R", 10.0)])
   scene
 }
+
+// The van really hides the door from Ann, with R 9 m below the line from P to Q. But the sketch has
+// everything near that line, and in the scene's mirror image the view is clear.
+pub fn unclear_curb() -> Scene {
+  var scene = sketched([
+    ("P", :lamppost, 0.0, 0.0), ("Q", :lamppost, 24.0, 0.0), ("R", :hydrant, 12.0, 1.0),
+    ("Ann", :witness, 3.0, 2.0), ("Door", :spot, 21.0, 2.0), ("Van", :van, 12.0, 3.0),
+  ])
+  tape(edit scene, [("P", "Q", 24.0), ("P", "R", 15.0), ("Q", "R", 15.0), ("Van (B)", "Van (C)", 2.0)])
+  for (name, to_p, to_q, to_r) in [
+    ("Van (A)", 9.49, 15.3, 6.71), ("Van (B)", 15.3, 9.49, 6.71),
+    ("Ann", 5.0, 21.38, 10.3), ("Door", 21.38, 5.0, 10.3),
+  ] {
+    tape(edit scene, [("P", name, to_p), ("Q", name, to_q), ("R", name, to_r)])
+  }
+
+  look(edit scene, "Ann", "Door")
+  scene
+}
