@@ -1,5 +1,11 @@
+import random { Rng }
 import test_tabs { BrowserTab, css }
-import ../desk { click_at, drag, open_scene, pixel_of }
+import vectors { vec2 }
+import ../desk { click_at, drag, open_scene, pixel_of, saved }
+import ../findings/findings { Findings }
+import ../findings/streets { Setting, Street, spread, street_from }
+import ../rules/scene { Scene }
+import ../rules/thing { Pose, Thing }
 import ../scenes { unclear_curb }
 
 with test_tabs
@@ -43,5 +49,55 @@ test "a flip draws the scene the other way round, and settles nothing" {
     expect findings(tab) == unsettled and depth_of(tab, r) == depth
     tab.reload()
     expect findings(tab) == unsettled and depth_of(tab, r) == depth
+  }
+}
+
+fn conclusions(scene: Scene) -> List<Text> {
+  found = Findings.of(scene)
+  found.things.map(it => "{it.standing.name}") + found.sightings.map(it => "{it.verdict.name}")
+}
+
+// A street whose sketch is squashed nearly flat, so that it doesn't show which way round it is.
+fn unclear_street(edit rng: Rng, setting: Setting) -> Street {
+  var street = street_from(edit rng, setting)
+  for id, thing in copy street.scene.things {
+    street.scene.move(id, Pose { ..thing.pose, y: thing.pose.y / 10.0 })
+  }
+
+  street
+}
+
+// What's concluded now, and after each of some changes that the seed picks.
+fn future_of(take street: Street, seed: Int) -> List<List<Text>> {
+  var rng = random.new(seed), future: List<List<Text>> = [conclusions(street.scene)]
+  for step in 0..6 {
+    if rng.chance(0.5) {
+      tapes = street.scene.measurements
+      street.scene.remove_measurement(tapes[rng.below(tapes.size)].number)
+    } else {
+      place = vec2(spread(edit rng, 20.0), spread(edit rng, 20.0))
+      street.scene.place(Thing("S{step}", :sign, place))
+      street.truth.push(place)
+      for post in rng.sample([0, 1, 2, 3], 3) {
+        street.measure(edit rng, post, street.truth.size - 1)
+      }
+    }
+
+    future.push(conclusions(street.scene))
+  }
+
+  future
+}
+
+test "whatever is flipped, no standing or verdict changes, then or after later changes" {
+  set_time_limit(5m)
+  (setting, seed) = (each(Setting.all), each(0..4))
+  var rng = random.new(seed)
+  street = unclear_street(edit rng, setting)
+  expected = future_of(street, seed)
+  tab = open_scene(street.scene)
+  for placed in Findings.of(street.scene).things.filter(it => it.standing == :mirrored) {
+    flip(tab, placed.thing.name)
+    expect future_of(Street { ..street, scene: saved(tab) }, seed) == expected
   }
 }
