@@ -55,7 +55,9 @@ pub fn unclear_curb() -> Scene {
     ("P", :lamppost, 0.0, 0.0), ("Q", :lamppost, 24.0, 0.0), ("R", :hydrant, 12.0, 1.0),
     ("Ann", :witness, 3.0, 2.0), ("Door", :spot, 21.0, 2.0), ("Van", :van, 12.0, 3.0),
   ])
-  tape(edit scene, [("P", "Q", 24.0), ("P", "R", 15.0), ("Q", "R", 15.0), ("Van (B)", "Van (C)", 2.0)])
+  tape(edit scene, [
+    ("P", "Q", 24.0), ("P", "R", 15.0), ("Q", "R", 15.0), ("Van (B)", "Van (C)", 2.0),
+  ])
   for (name, to_p, to_q, to_r) in [
     ("Van (A)", 9.49, 15.3, 6.71), ("Van (B)", 15.3, 9.49, 6.71),
     ("Ann", 5.0, 21.38, 10.3), ("Door", 21.38, 5.0, 10.3),

@@ -1,11 +1,11 @@
 // All that the page works out from a scene. The plan, the panels and the exhibit only show this.
 import ../rules/length { to_microns }
 import ../rules/scene { Mark, Measurement, Reading, Scene }
-import ../rules/support { is_chain, is_covered, standing_of }
-import ../rules/thing { Point }
+import ../rules/support { Standing, is_chain, is_covered, standing_of }
+import ../rules/thing { Kind, Point }
 import ../solver/survey { Conflict, Survey }
 import ./placed { Placed, Whereabouts }
-import ./sighting { Sighting }
+import ./sighting { Sighting, are_judged_alike, stand_alike }
 
 pub table Fit | label: Str {
   fits        | "Fits"
@@ -46,23 +46,29 @@ pub fn Findings.of(scene: Scene) -> Findings {
     }
   }
 
+  // A standing comes from the scene without its flips, whatever is drawn.
+  claim if Survey.of(scene.unflipped()) returns solved {
+    result.located == chain_of(solved, scene.measurements) and every placed in result.things {
+      placed.standing == standing_in(solved, placed.id, placed.thing.kind, result.located)
+    }
+  }
+
   // Nothing is called fixed if another position was found for it.
   claim every placed in result.things { placed.standing != :fixed or placed.at.ghosts.is_empty() }
 
   // Each line of sight has one finding, which weighs every tall obstacle in the scene.
   claim result.sightings.map(sighting => sighting.line) == scene.sightlines
-  claim if Survey.of(scene) returns solved {
+  claim if Survey.of(scene.unflipped()) returns solved {
     every sighting in result.sightings { sighting.is_judged_on(solved, result.things) }
   }
 
   claim every sighting in result.sightings { sighting.rests_on_tapes(result.things) }
 
-  survey = Survey.of(scene)
-  prove identical(survey, Survey.of(scene))
-  tapes = trusted(scene.measurements, survey.conflicts)
-  proposed = survey.drawing.construction.order.map(point => survey.network.marks[point])
-  located = if is_chain(tapes, proposed) { proposed } else { [] }
-  things = scene.things.keys().map(id => place(scene, id, survey, located))
+  survey = Survey.of(scene.unflipped())
+  prove identical(survey, Survey.of(scene.unflipped()))
+  located = chain_of(survey, scene.measurements)
+  shown = survey.flipped_layout(scene)
+  things = scene.things.keys().map(id => place(scene, id, survey, located, shown))
   rows = scene.measurements.map(measurement => Row {
     measurement,
     drawn: drawn_distance(things, measurement.reading),
@@ -84,6 +90,36 @@ pub fn Findings.of(scene: Scene) -> Findings {
     located,
     is_oriented: survey.drawing.construction.side is not none,
   }
+}
+
+// Scenes that differ only in their flips have the same standings and the same verdicts.
+pub proof fn a_flip_is_no_evidence(first: Scene, second: Scene) {
+  require identical(first.unflipped(), second.unflipped())
+  claim if Findings.of(first) returns a and Findings.of(second) returns b {
+    a.things.map(it => it.standing) == b.things.map(it => it.standing)
+      and a.sightings.map(it => it.verdict) == b.sightings.map(it => it.verdict)
+  }
+
+  if Findings.of(first) returns a
+      and Findings.of(second) returns b
+      and Survey.of(first.unflipped()) returns solved {
+    prove stand_alike(a.things, b.things)
+    prove every at, line in first.sightlines {
+      a.sightings[at].verdict == b.sightings[at].verdict
+    } by {
+      are_judged_alike(solved, line, a.things, b.things, a.things.size)
+    }
+  }
+}
+
+// The points that the solver located, unless the rules refuse its chain.
+fn chain_of(survey: Survey, measurements: [Measurement]) -> List<Mark> {
+  proposed = survey.drawing.construction.order.map(point => survey.network.marks[point])
+  if is_chain(trusted(measurements, survey.conflicts), proposed) { proposed } else { [] }
+}
+
+spec fn standing_in(survey: Survey, id: Int, kind: Kind, located: [Mark]) -> Standing {
+  standing_of(id, kind, located, Whereabouts.of(survey, id).ghosts.size + 1)
 }
 
 // The measurements that are neither set aside nor in conflict.
@@ -126,9 +162,15 @@ fn point_in(things: [Placed], mark: Mark) -> Point? {
   things[try things.find_where(placed => placed.id == mark.thing)].at.points.get(mark.corner)
 }
 
-fn place(scene: Scene, id: Int, survey: Survey, located: [Mark]) -> Placed {
+fn place(scene: Scene, id: Int, survey: Survey, located: [Mark], shown: [Point]) -> Placed {
   (thing, at) = (scene.things[id], Whereabouts.of(survey, id))
-  Placed { id, thing, standing: standing_of(id, thing.kind, located, at.ghosts.size + 1), at }
+  Placed {
+    id,
+    thing,
+    standing: standing_of(id, thing.kind, located, at.ghosts.size + 1),
+    at: at.drawn_at(survey.network.points_of(id).map(point => shown[point])),
+    unflipped: at.points,
+  }
 }
 
 // How much longer the drawn distance is than the measured one, in microns.

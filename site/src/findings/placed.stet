@@ -29,7 +29,44 @@ pub fn Whereabouts.next_ghost(self) -> List<Point>? {
 
 fn along_a_slant(points: [Point]) -> F64 { middle_of(points).dot(toward(1.0)) }
 
-pub data Placed { key id: Int, thing: Thing, standing: Standing, at: Whereabouts }
+// The same positions, with the one that's nearest to `points` drawn there.
+pub fn Whereabouts.drawn_at(self, points: [Point]) -> Whereabouts {
+  claim result.ghosts.size == @ghosts.size
+
+  var at = Whereabouts { ..copy self, points: copy points }
+  if @ghosts.is_empty() {
+    own = @regions.chunks(points.size)
+      .map(regions => Position { points: at.points, regions: copy regions })
+    at.margin = to_microns(own.map(it => it.farthest_from(points)).max() else 0.0)
+  } else if @is_nearer_a_ghost(middle_of(points)) {
+    gaps = @ghosts.map(ghost => (middle_of(ghost) - middle_of(points)).length())
+    nearest = gaps.find_where(gap => gaps.all(other => gap <= other)) else panic("it has a ghost")
+    at.ghosts[nearest] = @points
+  }
+
+  at
+}
+
+// `unflipped` is where its points would be drawn if nothing had ever been flipped.
+pub data Placed {
+  key id: Int,
+  thing: Thing,
+  standing: Standing,
+  at: Whereabouts,
+  unflipped: List<Point>,
+}
+
+// A flip can carry a loose thing along with it, which mustn't get into the sketch. This takes a
+// change to the thing as it's drawn, and makes that change where it would be with no flips.
+pub fn Placed.without_flips(self, pose: Pose) -> Pose {
+  (drawn, own) = (Pose.around(@at.points), Pose.around(@unflipped))
+  Pose(
+    pose.center() + (own.center() - drawn.center()),
+    pose.heading + (own.heading - drawn.heading),
+    pose.length + (own.length - drawn.length),
+    pose.width + (own.width - drawn.width),
+  )
+}
 
 // One position that fits the measurements, in the drawing's frame.
 data Position { points: List<Point>, regions: List<List<Point>> }
@@ -100,7 +137,7 @@ fn Whereabouts.place_in(self, survey: Survey, way: Estimates, point: Int) -> Poi
 // The poses that put a mirrored thing in whichever of its positions is nearest to `place`, along
 // with all that flips with it.
 pub fn poses_near(scene: Scene, id: Int, place: Point) -> List<(Int, Pose)> {
-  survey = Survey.of(scene)
+  survey = Survey.of(scene.unflipped())
   ways = survey.drawing.construction.arrangements(survey.network.points_of(id)) else []
   way = ways.min_by(it => ((pose_in(survey, it, id)?.center() else place) - place).length())
     else return []

@@ -61,6 +61,43 @@ pub spec fn Sighting.is_judged_on(self, survey: Survey, things: [Placed]) -> Boo
   @verdict == judge(tall.map(placed => outlines_across(survey, @line, things, placed)))
 }
 
+// The same things with the same standings, wherever they're drawn.
+pub spec fn stand_alike(first: [Placed], second: [Placed]) -> Bool {
+  first.size == second.size and every at, it in first {
+    it.id == second[at].id
+      and it.standing == second[at].standing
+      and it.thing.can_block() == second[at].thing.can_block()
+  }
+}
+
+// Where things are drawn doesn't change what's judged, among the first `count` of them.
+pub proof fn are_judged_alike(
+  survey: Survey,
+  line: Sightline,
+  first: [Placed],
+  second: [Placed],
+  count: Size,
+) {
+  require stand_alike(first, second) and count <= first.size
+  claim identical(
+    first[..count]
+      .filter(it => it.thing.can_block())
+      .map(it => outlines_across(survey, line, first, it)),
+    second[..count]
+      .filter(it => it.thing.can_block())
+      .map(it => outlines_across(survey, line, second, it)),
+  )
+
+  if count > 0 {
+    are_judged_alike(survey, line, first, second, count - 1)
+    prove has_loose_end(line, first) == has_loose_end(line, second)
+    prove identical(
+      outlines_across(survey, line, first, first[count - 1]),
+      outlines_across(survey, line, second, second[count - 1]),
+    )
+  }
+}
+
 // Nobody is told that a view was clear or blocked on the strength of what's only sketched.
 pub spec fn Sighting.rests_on_tapes(self, things: [Placed]) -> Bool {
   ends_are_located = every end in things {

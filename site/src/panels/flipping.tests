@@ -6,7 +6,7 @@ import ../findings/findings { Findings }
 import ../findings/streets { Setting, Street, spread, street_from }
 import ../rules/scene { Scene }
 import ../rules/thing { Pose, Thing }
-import ../scenes { unclear_curb }
+import ../scenes { tape, unclear_curb }
 
 with test_tabs
 
@@ -100,4 +100,51 @@ test "whatever is flipped, no standing or verdict changes, then or after later c
     flip(tab, placed.thing.name)
     expect future_of(Street { ..street, scene: saved(tab) }, seed) == expected
   }
+}
+
+// A sign that's really 16 m below the line, and 7 m from R.
+fn with_a_sign(take scene: Scene, sketched_y: F64) -> Scene {
+  scene.place(Thing("S", :sign, vec2(12.0, sketched_y)))
+  tape(edit scene, [("P", "S", 20.0), ("Q", "S", 20.0), ("R", "S", 7.0)])
+  scene
+}
+
+test "a landmark that's added after a flip decides, as if Flip had never been pressed" {
+  tab = open_scene(unclear_curb())
+  flip(tab, "R")
+  later = open_scene(with_a_sign(saved(tab), 16.0))
+  expect findings(later) == "Fixed Fixed Fixed Fixed Fixed Fixed Fixed Blocked"
+  expect (depth_of(later, r), depth_of(later, 7)) == (9.0, 16.0)
+}
+
+test "a flip outlasts the objects that are sketched and taped after it" {
+  tab = open_scene(unclear_curb())
+  flip(tab, "R")
+  var scene = saved(tab)
+  scene.place(Thing("Bo", :witness, vec2(0.0, 60.0)))
+  tape(edit scene, [("P", "Bo", 25.0), ("R", "Bo", 20.0)])
+  expect depth_of(open_scene(scene), r) == -9.0
+}
+
+test "turning or resizing a loose van doesn't sketch it where a flip has carried it" {
+  set_time_limit(3m)
+  var scene = unclear_curb()
+  scene.place(Thing("Truck", :van, vec2(12.0, 16.0)))
+  tape(edit scene, [("R", "Truck (A)", 6.7)])
+  tab = open_scene(scene)
+  flip(tab, "R")
+  tab.click("Select Truck")
+  expect depth_of(tab, 7) < 4.0
+  key = each("r", "shift+right", "right", "knob")
+  if key == "knob" {
+    knob = tab.bounding_boxes(css(".handle"))[4]
+    plan = tab.bounding_box(css("#plan"))
+    from = vec2(knob.x - plan.x + 5.0, knob.y - plan.y + 5.0)
+    drag(tab, from, from + vec2(0.0, 30.0))
+  } else {
+    tab.press(key)
+  }
+
+  pose = saved(tab).things[7].pose
+  expect pose != scene.things[7].pose and pose.y.is_near(16.0, 0.5)
 }

@@ -44,12 +44,12 @@ pub fn move(event: PointerEvent) {
 }
 
 pub fn lift(event: PointerEvent) {
-  dropped = copy @dragged
+  (dropped, is_carried) = (copy @dragged, @held?.handle == :body)
   let_go()
   if @pointers.lift(event) {
     tap(under(event))
   } else if dropped is some((id, pose)) {
-    arranging.move(id, pose)
+    if is_carried { arranging.move(id, pose) } else { arranging.adjust(id, pose) }
     session.select(id)
   }
 }

@@ -33,6 +33,9 @@ pub type Scene {
   pub readonly sightlines: List<Sightline> = [],
   pub readonly next_id: Int = 1,
   pub readonly next_number: Int = 1,
+
+  // The positions that mirrored things were sent to. These say what to draw, and are no evidence.
+  pub readonly flips: Map<Int, Pose> = Map(),
 }
   // No two measurements share a number, and a deleted one's number isn't given out again.
   // allow(slow-guard): A scene has tens of measurements, each taken by hand.
@@ -135,7 +138,17 @@ pub fn Scene.move(edit self, id: Int, pose: Pose) {
   claim @measurements == old @measurements
 
   if edit @things.get(id) is some(thing) { thing.pose = pose }
+  @flips.retain((other, _) => other != id)
 }
+
+pub fn Scene.flip(edit self, id: Int, pose: Pose) {
+  claim identical(@unflipped(), old @unflipped())
+
+  @flips[id] = pose
+}
+
+// All that standings and verdicts may be worked out from.
+pub fn Scene.unflipped(self) -> Scene { Scene { ..copy self, flips: Map() } }
 
 pub fn Scene.rename(edit self, id: Int, name: Str) {
   claim @measurements == old @measurements
@@ -165,6 +178,7 @@ pub fn Scene.remove_thing(edit self, id: Int) {
   @measurements.retain(entry => not entry.reading.touches(id))
   @sightlines.retain(line => not line.ends_at(id))
   @things.retain((other, _) => other != id)
+  @flips.retain((other, _) => other != id)
 }
 
 pub fn Scene.measure(edit self, reading: Reading) {

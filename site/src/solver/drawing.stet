@@ -2,7 +2,7 @@
 import random { Rng }
 import ../rules/thing { Point, toward }
 import ./adjust { adjusted, agrees, misfit, pulled_together, reconciled }
-import ./construction { Construction }
+import ./construction { Construction, Group }
 import ./estimate { Estimates }
 import ./frame { Frame }
 import ./locus { candidates }
@@ -31,6 +31,36 @@ fn Drawing.on_its_baseline(take self) -> Drawing {
   }
 
   self
+}
+
+// Another layout on the same baseline, with the points in `picks` in whichever of their positions
+// is nearest. If there's none that agrees with the ties, it's this one.
+pub fn Drawing.flipped(
+  self,
+  network: Network,
+  hints: [Tie],
+  picks: Map<Int, Point>,
+) -> List<Point> {
+  if not @construction.groups.any(group => group.has_any(picks.keys())) { return copy @layout }
+  groups = @construction.groups.map(group => narrowed(group, @frame, picks))
+  other = fitted(Construction { ..copy @construction, groups }, network, hints).on_its_baseline()
+  if not agrees(network.ties, other.layout) { return copy @layout }
+  other.layout.map(place => @frame.apply(other.frame.inverse().apply(place)))
+}
+
+// Options that differ only in other points can still move a picked one by this many meters.
+const pick_play = 0.1
+
+// Keeps the options that suit the picks best, so that the sketch can choose among those.
+fn narrowed(group: Group, frame: Frame, picks: Map<Int, Point>) -> Group {
+  least =
+    group.options.map(option => miss(option, frame, picks)).min() else panic("a group has options")
+  Group { options: group.options.filter(option => miss(option, frame, picks) <= least + pick_play) }
+}
+
+fn miss(option: Estimates, frame: Frame, picks: Map<Int, Point>) -> F64 {
+  picked = picks.keys().filter(point => option.has(point))
+  picked.sum(point => (frame.apply(option[point].at) - picks[point]).length_squared()).sqrt()
 }
 
 fn fitted(construction: Construction, network: Network, hints: [Tie]) -> Drawing {

@@ -4,24 +4,38 @@ import ../rules/thing { Point }
 import ./adjust { agrees, misfit, pulled_together, reconciled }
 import ./drawing { Drawing, draw }
 import ./network { Network }
+import ./tie { Tie }
 
 // No drawing was found that fits all the measurements. Any with these numbers may be the cause.
 pub data Conflict { suspects: List<Int> }
 
-// `network` has only the ties that are trusted, and the drawing agrees with them all.
-pub data Survey { network: Network, drawing: Drawing, conflicts: List<Conflict> }
+// `network` has only the ties that are trusted, and the drawing agrees with them all. `hints` are
+// the rest.
+pub data Survey { network: Network, hints: List<Tie>, drawing: Drawing, conflicts: List<Conflict> }
 
 // Nothing says which suspect is guilty, so none of them is relied on.
 pub fn Survey.of(scene: Scene) -> Survey {
   whole = Network.of(scene)
   var network = copy whole, conflicts = List<Conflict>()
   loop {
-    drawing = draw(network, whole.ties.filter(tie => not network.ties.has(tie)))
+    hints = whole.ties.filter(tie => not network.ties.has(tie))
+    drawing = draw(network, hints)
     suspects = suspects_in(network, drawing)
-    if suspects.is_empty() { return Survey { network, drawing, conflicts } }
+    if suspects.is_empty() { return Survey { network, hints, drawing, conflicts } }
     network = network.without(suspects)
     conflicts.push(Conflict { suspects })
   }
+}
+
+// The layout to show, which has the mirrored things where the scene's flips sent them.
+pub fn Survey.flipped_layout(self, scene: Scene) -> List<Point> {
+  var picks = Map<Int, Point>()
+  for point, mark in @network.marks {
+    pose = scene.flips.get(mark.thing) else continue
+    picks[point] = scene.things[mark.thing].kind.marks_at(pose)[mark.corner]
+  }
+
+  @drawing.flipped(@network, @hints, picks)
 }
 
 // How well the rest agree when one measurement is left out.

@@ -23,10 +23,10 @@ pub fn move(id: Int, pose: Pose) {
   placed = document.found.placed(id) else return
   standing = placed.standing
 
-  // The side that it's drawn on may be only a guess, which mustn't be written into the sketch.
+  // A mirrored thing is only sent to another position, which mustn't be written into the sketch.
   if standing == :mirrored and placed.at.is_nearer_a_ghost(pose.center()) {
     document.change(scene => {
-      for (other, flipped) in poses_near(scene, id, pose.center()) { scene.move(other, flipped) }
+      for (other, flipped) in poses_near(scene, id, pose.center()) { scene.flip(other, flipped) }
     })
   } else if standing == :approximate or (standing == :fixed and turns_drawing_over(id, pose)) {
     document.change(scene => scene.move(id, pose))
@@ -35,20 +35,26 @@ pub fn move(id: Int, pose: Pose) {
   }
 }
 
+// Like `move`, for a pose that was worked out from the drawn one, and wasn't put there by hand.
+pub fn adjust(id: Int, pose: Pose) {
+  placed = document.found.placed(id) else return
+  move(id, if placed.standing == :mirrored { pose } else { placed.without_flips(pose) })
+}
+
 // That's how a scene that was sketched the wrong way round is put right. If other landmarks still
-// show the old way, it becomes mirrored, and can then be flipped.
+// show the old way, it becomes mirrored.
 fn turns_drawing_over(id: Int, pose: Pose) -> Bool {
-  var moved = copy document.scene
+  var moved = document.scene.unflipped()
+  before = if document.scene.flips.is_empty() { document.found } else { Findings.of(moved) }
   moved.move(id, pose)
   after = Findings.of(moved)
-  after.is_clockwise() != document.found.is_clockwise()
-    or after.is_oriented != document.found.is_oriented
+  after.is_clockwise() != before.is_clockwise() or after.is_oriented != before.is_oriented
 }
 
 pub fn nudge_selected(by: Point, degrees: F64 = 0.0) {
   placed = copy (session.selected else return)
   pose = Pose.around(placed.at.points)
-  move(
+  adjust(
     placed.id,
     Pose(pose.center() + by, pose.heading + degrees.to_radians(), pose.length, pose.width),
   )
@@ -59,7 +65,7 @@ pub fn resize_selected(by: Point) {
   placed = copy (session.selected else return)
   if not placed.thing.kind.has_corners() { return }
   pose = Pose.around(placed.at.points)
-  move(placed.id, Pose(pose.center(), pose.heading, pose.length + by.x, pose.width + by.y))
+  adjust(placed.id, Pose(pose.center(), pose.heading, pose.length + by.x, pose.width + by.y))
 }
 
 pub action delete(id: Int) {
