@@ -1,5 +1,6 @@
 // What the exhibit takes for granted, which the other side is entitled to know.
 import ../findings/findings { Findings }
+import ../findings/wording
 import ../rules/names
 import ../rules/scene { Scene }
 import ../solver/network { corner_error_degrees }
@@ -14,13 +15,27 @@ pub fn notes(scene: Scene, found: Findings) -> List<Text> {
   [origin, ahead, apex, ..] = found.located.map(mark => names.of_mark(scene, mark)) else return all
 
   all.push("Positions are relative to the line from {origin} to {ahead}.")
-  if found.is_oriented {
-    all.push(
-      "Distances can't tell a whole scene from its mirror image, so the investigator's sketch decides which side of that line {apex} is on."
-    )
+  if way_round(scene, found, apex) is some(basis) {
+    all.push("Distances can't tell a whole scene from its mirror image, so {basis}.")
   }
 
   all
+}
+
+fn way_round(scene: Scene, found: Findings, apex: Str) -> Text? {
+  // The investigator is said to have confirmed it exactly while a confirmation counts.
+  claim if found.confirmed is none {
+    result is none or result?.starts_with("the investigator's sketch decides ") == true
+  } else {
+    result?.starts_with("the investigator confirmed ") == true
+  }
+
+  if found.confirmed is some(it) {
+    return "the investigator confirmed {wording.side_confirmed(scene, it)}"
+  }
+
+  if not found.is_oriented { return none }
+  "the investigator's sketch decides which side of that line {apex} is on"
 }
 
 fn obstacles(scene: Scene) -> Text {

@@ -17,11 +17,10 @@ pub fn explanation(scene: Scene, found: Findings, placed: Placed) -> Text {
   }
 }
 
-// If the first triangle's own third point is mirrored, nothing says which way round the scene is.
 fn way_round(scene: Scene, found: Findings, placed: Placed) -> Text {
-  [origin, ahead, apex, ..] = found.located[..] else return ""
-  if found.is_oriented or apex.thing != placed.id { return "" }
-  line = "{names.of_mark(scene, origin)} to {names.of_mark(scene, ahead)}"
+  open = found.unconfirmed() else return ""
+  if open.point.thing != placed.id { return "" }
+  line = names.of_line(scene, open)
   " The sketch doesn't settle it. Measure to a landmark that's well off the line from {line}, and is sketched that way."
 }
 

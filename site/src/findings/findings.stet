@@ -1,6 +1,6 @@
 // All that the page works out from a scene. The plan, the panels and the exhibit only show this.
 import ../rules/length { to_microns }
-import ../rules/scene { Mark, Measurement, Reading, Scene }
+import ../rules/scene { Confirmation, Mark, Measurement, Reading, Scene }
 import ../rules/support { Standing, is_chain, is_covered, standing_of }
 import ../rules/thing { Kind, Point }
 import ../solver/survey { Conflict, Survey }
@@ -22,7 +22,8 @@ pub data Findings {
   sightings: List<Sighting>,
   conflicts: List<Conflict>,
   located: List<Mark>,  // In order, so the first two are the baseline.
-  is_oriented: Bool,    // Whether the sketch was trusted for which side of that the third is on.
+  is_oriented: Bool,  // Whether the sketch or a confirmation says which way round the scene is.
+  confirmed: Confirmation?,  // The scene's confirmation, while it counts.
 }
 
 pub fn Findings.of(scene: Scene) -> Findings {
@@ -56,6 +57,13 @@ pub fn Findings.of(scene: Scene) -> Findings {
   // Nothing is called fixed if another position was found for it.
   claim every placed in result.things { placed.standing != :fixed or placed.at.ghosts.is_empty() }
 
+  // No confirmation counts but the investigator's own, and only while its three points are located.
+  claim if result.confirmed is some(it) {
+    scene.confirmed == it
+      and result.is_oriented
+      and it.marks().all(mark => result.located.has(mark))
+  }
+
   // Each line of sight has one finding, which weighs every tall obstacle in the scene.
   claim result.sightings.map(sighting => sighting.line) == scene.sightlines
   claim if Survey.of(scene.unflipped()) returns solved {
@@ -82,13 +90,19 @@ pub fn Findings.of(scene: Scene) -> Findings {
 
   prove every sighting in sightings { sighting.rests_on_tapes(things) }
   prove every sighting in sightings { sighting.is_judged_on(survey, things) }
+  built = survey.drawing.construction
+  is_oriented = built.turn is not none
+  counts = is_oriented
+    and built.is_confirmed
+    and scene.confirmed?.marks().all(mark => located.has(mark)) == true
   Findings {
     rows,
     things,
     sightings,
     conflicts: survey.conflicts,
     located,
-    is_oriented: survey.drawing.construction.side is not none,
+    is_oriented,
+    confirmed: if counts { scene.confirmed } else { none },
   }
 }
 
@@ -184,4 +198,12 @@ pub fn Findings.point_at(self, mark: Mark) -> Point? { point_in(@things, mark) }
 pub fn Findings.is_clockwise(self) -> Bool {
   [a, b, c, ..] = @located.filter_map(mark => @point_at(mark)) else return true
   (b - a).cross(c - a) > 0.0
+}
+
+// What would confirm the way round that's drawn. There's none unless the first triangle's own third
+// point is mirrored, with nothing to say which way round the scene is.
+pub fn Findings.unconfirmed(self) -> Confirmation? {
+  [from, to, point, ..] = @located[..] else return none
+  if @is_oriented or @placed(point.thing)?.standing != :mirrored { return none }
+  Confirmation { from, to, point, is_clockwise: @is_clockwise() }
 }

@@ -104,6 +104,16 @@ pub fn street_from(edit rng: Rng, setting: Setting) -> Street {
   street
 }
 
+// A street whose sketch is squashed nearly flat, so that it doesn't show which way round it is.
+pub fn unclear_street(edit rng: Rng, setting: Setting) -> Street {
+  var street = street_from(edit rng, setting)
+  for id, thing in copy street.scene.things {
+    street.scene.move(id, Pose { ..thing.pose, y: thing.pose.y / 10.0 })
+  }
+
+  street
+}
+
 // From a steel tape to a guess.
 const hasty_errors: List<F64> = [0.01, 0.025, 0.025, 0.1, 0.3, 1.0, 3.0]
 

@@ -48,7 +48,7 @@ fn layouts_of(edit rng: Rng, street: Street, found: Findings) -> List<List<Point
 fn is_clockwise(chain: [Point]) -> Bool { (chain[1] - chain[0]).cross(chain[2] - chain[0]) > 0.0 }
 
 // What would be false in the findings if the street were laid out like this.
-fn mistakes_in(layout: [Point], street: Street, found: Findings) -> List<Text> {
+pub fn mistakes_in(layout: [Point], street: Street, found: Findings) -> List<Text> {
   var wrong = List<Text>()
   verdict = found.sightings[0].verdict
   if verdict != :uncertain and (verdict == :blocked) != is_blocked(layout) {

@@ -1,7 +1,7 @@
 // The findings in words. The panels and the exhibit share these, so that they can't disagree.
 import fields
 import ../rules/names
-import ../rules/scene { Scene }
+import ../rules/scene { Confirmation, Scene }
 import ../solver/survey { Conflict }
 import ./findings { Findings, Fit, Row }
 import ./sighting { Graze, Sighting }
@@ -69,6 +69,10 @@ pub fn conflict_detail(scene: Scene, found: Findings, conflict: Conflict) -> Tex
 fn lone_suspect(scene: Scene, row: Row) -> Text {
   reading = row.measurement.reading
   "{names.of_ends(scene, reading)} was entered as {reading.distance.text}, but is drawn at {scene.units.write(row.drawn)} to fit the rest. No finding relies on it."
+}
+
+pub fn side_confirmed(scene: Scene, it: Confirmation) -> Text {
+  "which side of the line from {names.of_line(scene, it)} {names.of_mark(scene, it.point)} is on"
 }
 
 pub fn reason(scene: Scene, found: Findings, sighting: Sighting) -> Text {

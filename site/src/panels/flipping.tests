@@ -3,7 +3,7 @@ import test_tabs { BrowserTab, css }
 import vectors { vec2 }
 import ../desk { click_at, drag, open_scene, pixel_of, saved }
 import ../findings/findings { Findings }
-import ../findings/streets { Setting, Street, spread, street_from }
+import ../findings/streets { Setting, Street, spread, unclear_street }
 import ../rules/scene { Scene }
 import ../rules/thing { Pose, Thing }
 import ../scenes { tape, unclear_curb }
@@ -55,16 +55,6 @@ test "a flip draws the scene the other way round, and settles nothing" {
 fn conclusions(scene: Scene) -> List<Text> {
   found = Findings.of(scene)
   found.things.map(it => "{it.standing.name}") + found.sightings.map(it => "{it.verdict.name}")
-}
-
-// A street whose sketch is squashed nearly flat, so that it doesn't show which way round it is.
-fn unclear_street(edit rng: Rng, setting: Setting) -> Street {
-  var street = street_from(edit rng, setting)
-  for id, thing in copy street.scene.things {
-    street.scene.move(id, Pose { ..thing.pose, y: thing.pose.y / 10.0 })
-  }
-
-  street
 }
 
 // What's concluded now, and after each of some changes that the seed picks.

@@ -1,5 +1,5 @@
 // What the page calls the parts of a scene.
-import ./scene { Corner, Mark, Reading, Scene, Sightline }
+import ./scene { Confirmation, Corner, Mark, Reading, Scene, Sightline }
 import ./thing { Kind }
 
 const corner_letters: List<Text> = ["A", "B", "C", "D"]
@@ -26,6 +26,10 @@ pub fn of_mark(scene: Scene, mark: Mark) -> Text {
 
 pub fn of_ends(scene: Scene, reading: Reading) -> Text {
   "{of_mark(scene, reading.from)} to {of_mark(scene, reading.to)}"
+}
+
+pub fn of_line(scene: Scene, confirmation: Confirmation) -> Text {
+  "{of_mark(scene, confirmation.from)} to {of_mark(scene, confirmation.to)}"
 }
 
 pub fn of_sightline(scene: Scene, line: Sightline) -> Text {

@@ -18,6 +18,10 @@ pub data Measurement { key number: Int, reading: Reading, is_set_aside: Bool = f
 // A line of sight to test, from one thing to another.
 pub data Sightline { eye: Int, target: Int }
 
+// The investigator's word for which side of the line from `from` to `to` a third point is on. It's
+// clockwise if the three go round that way, in that order.
+pub data Confirmation { from: Mark, to: Mark, point: Mark, is_clockwise: Bool }
+
 pub data Caption { title: Text = "", matter: Text = "", investigator: Text = "" }
 
 pub type Refusal = no_such_point | same_point | already_there
@@ -33,6 +37,7 @@ pub type Scene {
   pub readonly sightlines: List<Sightline> = [],
   pub readonly next_id: Int = 1,
   pub readonly next_number: Int = 1,
+  pub readonly confirmed: Confirmation? = none,
 
   // The positions that mirrored things were sent to. These say what to draw, and are no evidence.
   pub readonly flips: Map<Int, Pose> = Map(),
@@ -61,6 +66,11 @@ pub type Scene {
     every earlier in 0..later { @sightlines[earlier] != @sightlines[later] }
   }
 
+  // A confirmation names three different points that exist. Only the investigator gives one, and
+  // it stays until it's withdrawn or one of its points is deleted.
+  claim if @confirmed is some(it) { can_confirm(@things, it) }
+  claim every method except [confirm, withdraw, remove_thing] { @confirmed == old @confirmed }
+
   // No change alters a measurement, even a change that's added later.
   claim every method {
     @next_number >= old @next_number and every entry in @measurements {
@@ -84,6 +94,12 @@ fn has_mark(things: Map<Int, Thing>, mark: Mark) -> Bool {
 
 fn can_join(things: Map<Int, Thing>, from: Mark, to: Mark) -> Bool {
   from != to and has_mark(things, from) and has_mark(things, to)
+}
+
+fn can_confirm(things: Map<Int, Thing>, it: Confirmation) -> Bool {
+  can_join(things, it.from, it.to)
+    and can_join(things, it.from, it.point)
+    and can_join(things, it.to, it.point)
 }
 
 fn has_point(things: Map<Int, Thing>, id: Int) -> Bool {
@@ -119,6 +135,12 @@ pub fn Scene.has_lookalike(self, id: Int, name: Str, kind: Kind) -> Bool {
 pub fn Reading.touches(self, id: Int) -> Bool { @from.thing == id or @to.thing == id }
 
 pub fn Sightline.ends_at(self, id: Int) -> Bool { @eye == id or @target == id }
+
+pub fn Confirmation.marks(self) -> List<Mark> { [@from, @to, @point] }
+
+fn Confirmation.names(self, id: Int) -> Bool {
+  @from.thing == id or @to.thing == id or @point.thing == id
+}
 
 pub fn Reading.joins(self, a: Mark, b: Mark) -> Bool {
   (@from == a and @to == b) or (@from == b and @to == a)
@@ -171,10 +193,13 @@ pub fn Scene.set_low(edit self, id: Int, is_low: Bool) {
   if edit @things.get(id) is some(thing) { thing.is_low = is_low }
 }
 
-// The thing's own measurements and lines of sight go with it.
+// The thing's own measurements and lines of sight go with it, and so does a confirmation that names
+// it.
 pub fn Scene.remove_thing(edit self, id: Int) {
   claim @measurements == (old @measurements).filter(entry => not entry.reading.touches(id))
+  claim @confirmed == if (old @confirmed)?.names(id) == true { none } else { old @confirmed }
 
+  if @confirmed?.names(id) == true { @confirmed = none }
   @measurements.retain(entry => not entry.reading.touches(id))
   @sightlines.retain(line => not line.ends_at(id))
   @things.retain((other, _) => other != id)
@@ -226,6 +251,19 @@ pub fn Scene.remove_sightline(edit self, line: Sightline) {
   claim @measurements == old @measurements
 
   @sightlines.retain(other => other != line)
+}
+
+pub fn Scene.confirm(edit self, confirmation: Confirmation) {
+  require can_confirm(@things, confirmation)
+  claim identical(self, Scene { ..old self, confirmed: confirmation })
+
+  @confirmed = confirmation
+}
+
+pub fn Scene.withdraw(edit self) {
+  claim identical(self, Scene { ..old self, confirmed: none })
+
+  @confirmed = none
 }
 
 pub fn Scene.is_point(self, id: Int) -> Bool { has_point(@things, id) }

@@ -55,6 +55,22 @@ test "a saved scene reads back word for word" {
   expect json.try_decode<Scene>(json.encode(corner())) == corner()
 }
 
+test "a file from before there were flips or confirmations opens with neither" {
+  old_file = `{"caption":{"title":"","matter":"","investigator":""},"units":"meters","things":[[1,{"name":"P","kind":"lamppost","pose":{"x":0,"y":0,"heading":0,"length":0.1,"width":0.1},"is_low":false}]],"measurements":[],"sightlines":[],"next_id":2,"next_number":1}`
+  scene = json.try_decode<Scene>(old_file) else panic("it wasn't read")
+  expect scene.things.size == 1 and scene.confirmed is none and scene.flips.is_empty()
+}
+
+test "a file keeps a flip and a confirmation, which has to name three different points that exist" {
+  var scene = corner()
+  scene.flip(2, Pose(vec2(1.0, 2.0), 0.0, 0.0, 0.0))
+  scene.confirm(Confirmation { from: post, to: van_c, point: witness, is_clockwise: true })
+  saved = json.encode(scene)
+  expect json.try_decode<Scene>(saved) == scene
+  bad = saved.replace(`"point":{"thing":2`, each(`"point":{"thing":1`, `"point":{"thing":9`))
+  expect json.try_decode<Scene>(bad) is none
+}
+
 test "a file that breaks the rules isn't read" {
   (good, bad) = each((`"number":2`, `"number":1`), (`"thing":3`, `"thing":7`), ("7.50 m", "far"))
   saved = json.encode(corner())

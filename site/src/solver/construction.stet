@@ -3,8 +3,8 @@
 import vectors { vec2 }
 import ../rules/thing { Point }
 import ./adjust { agrees, reconciled }
-import ./estimate { Estimates, Solution, estimates }
-import ./network { Network }
+import ./estimate { Baseline, Estimates, Solution, estimates }
+import ./network { Network, Turn }
 import ./patch { Patch, patches }
 import ./seed { Seed }
 import ./tie { Tie }
@@ -23,14 +23,17 @@ pub data Construction {
   order: List<Int> = [],
   settled: Estimates = Map(),
   groups: List<Group> = [],
-  side: F64? = none,  // The side that the apex was taken to be on, if the seed is oriented.
+  turn: Turn? = none,          // The way round that it's taken to be, if it's taken to be either.
+  is_confirmed: Bool = false,  // Whether that's on the investigator's word, and not the sketch's.
 }
 
 // `side` is 1 or -1, for the side of the baseline that an oriented seed's apex is on. If it's none,
 // both sides are followed up.
 pub fn construct(network: Network, seeds: [Seed], side: F64?) -> Construction {
   for seed in seeds {
-    var built = start(network, seed, side) else continue
+    Baseline { origin, ahead } = seed.baseline
+    turn = side.map(it => Turn { from: origin, to: ahead, point: seed.apex, side: it })
+    var built = start(network, seed, if seed.is_oriented { turn } else { none }) else continue
     built.grow(network, seed)
     return built
   }
@@ -38,19 +41,37 @@ pub fn construct(network: Network, seeds: [Seed], side: F64?) -> Construction {
   Construction {}
 }
 
-fn start(network: Network, seed: Seed, side: F64?) -> Construction? {
+// Follows up both sides of the seed, and drops only the layouts that go against the confirmation.
+// If its three points can't all be located that way round, it has no effect.
+pub fn construct_as_confirmed(network: Network, seeds: [Seed], turn: Turn) -> Construction {
+  for seed in seeds {
+    var built = start(network, seed, turn) else continue
+    built.grow(network, seed)
+    if built.locates(turn) { built.is_confirmed = true } else { built.turn = none }
+    return built
+  }
+
+  Construction {}
+}
+
+pub fn Construction.locates(self, turn: Turn) -> Bool {
+  turn.points().all(point => @order.has(point))
+}
+
+fn start(network: Network, seed: Seed, turn: Turn?) -> Construction? {
   order: List<Int> = [seed.baseline.origin, seed.baseline.ahead]
   var layout = List.filled(network.marks.size, vec2(0.0, 0.0))
   layout[seed.baseline.ahead] = vec2(seed.length, 0.0)
   settled = try estimates(ties_among(network, order), layout, seed.baseline, network.id_count)
 
-  var built = Construction { order, settled, side: if seed.is_oriented { side } else { none } }
+  var built = Construction { order, settled, turn }
   built.record(seed.apex, try built.options_for(network, seed, seed.apex))
   built
 }
 
-// Takes the best held point each time, since it's the least likely to be mirrored. One that can't
-// be located is tried again once more holds it.
+// Takes the best held point each time, since it's the least likely to be mirrored. But those that
+// say which way round the scene is come first, since they halve the options. One that can't be
+// located is tried again once more holds it.
 fn Construction.grow(edit self, network: Network, seed: Seed) {
   var holds_needed = List.filled(network.marks.size, 2)
   loop {
@@ -58,7 +79,8 @@ fn Construction.grow(edit self, network: Network, seed: Seed) {
     waiting = network.points().filter(point => not is_located[point])
     counted = waiting.map(point => (point, network.holds_on(point, is_located).size))
     ready = counted.filter(((point, holds)) => holds >= holds_needed[point])
-    (next, count) = ready.min_by(((_, holds)) => -holds) else return
+    (next, count) =
+      ready.min_by(((point, holds)) => (not @turn_points().has(point), -holds)) else return
 
     match @options_for(network, seed, next) {
       some(options) => @record(next, options)
@@ -66,6 +88,8 @@ fn Construction.grow(edit self, network: Network, seed: Seed) {
     }
   }
 }
+
+fn Construction.turn_points(self) -> List<Int> { @turn?.points() else [] }
 
 fn Construction.located_flags(self, network: Network) -> List<Bool> {
   network.points().map(point => @order.has(point))
@@ -81,10 +105,13 @@ fn ties_among(network: Network, points: [Int]) -> List<Tie> {
 fn Construction.options_for(self, network: Network, seed: Seed, point: Int) -> List<Estimates>? {
   holds = network.holds_on(point, @located_flags(network))
   var options = List<Estimates>(), doubts = List<Patch>()
-  anchors = holds.flat_map(tie => tie.points()).filter(other => other != point)
+  var anchors = holds.flat_map(tie => tie.points()).filter(other => other != point)
+
+  // The turn's points have to be placed together to be judged, even if no tape joins them.
+  if @turn_points().has(point) { anchors.extend(@turn_points()) }
   for base in try @arrangements(anchors) {
     ties = ties_among(network, base.keys() + [point])
-    var layout = network.points().map(other => base.get(other)?.at else vec2(0.0, 0.0))
+    var layout = layout_of(base, network)
     for patch in patches(holds, point, base, layout) {
       layout[point] = patch.place
       fitted = agreeing_near(ties, holds, layout) else {
@@ -93,12 +120,14 @@ fn Construction.options_for(self, network: Network, seed: Seed, point: Int) -> L
       }
 
       solution = try Solution.near(ties, fitted, seed.baseline, network.id_count)
-      if not solution.accounts_for(patch.bounds) { doubts.push(patch) }
-
-      // A wrong guess can pull the whole scene over into its mirror image, which is nothing new.
       option = solution.estimates
-      if option.get(seed.apex) is some(apex) and @is_turned_over(apex.at) { continue }
-      if not options.any(other => are_same(option, other)) { options.push(option) }
+
+      // One that's the wrong way round is dropped, but its room for error may reach the right way.
+      is_dropped = @is_turned_over(layout_of(option, network), option.keys())
+      if is_dropped or not solution.accounts_for(patch.bounds) { doubts.push(patch) }
+      if not is_dropped and not options.any(other => are_same(option, other)) {
+        options.push(option)
+      }
     }
   }
 
@@ -112,8 +141,19 @@ fn agreeing_near(ties: [Tie], holds: [Tie], start: [Point]) -> List<Point>? {
   if agrees(ties, layout) { layout } else { none }
 }
 
-fn Construction.is_turned_over(self, apex: Point) -> Bool {
-  @side is some(side) and apex.y * side < 0.0
+// Whether a layout of these points is the other way round from the one that's taken.
+pub fn Construction.is_turned_over(self, layout: [Point], points: [Int]) -> Bool {
+  @turn is some(turn)
+    and turn.points().all(point => points.has(point))
+    and turn.is_reversed_in(layout)
+}
+
+pub fn Construction.defies_confirmation(self, layout: [Point]) -> Bool {
+  @is_confirmed and @is_turned_over(layout, @order)
+}
+
+fn layout_of(found: Estimates, network: Network) -> List<Point> {
+  network.points().map(point => found.get(point)?.at else vec2(0.0, 0.0))
 }
 
 // Whether a search of the patch finds a layout that's outside every option.
@@ -128,7 +168,7 @@ fn Construction.has_stray(
   patch.search(ties, seed.baseline, network.marks.size).any(layout => {
     is_covered =
       options.any(option => option.all((point, estimate) => estimate.covers(layout[point])))
-    not is_covered and not @is_turned_over(layout[seed.apex])
+    not is_covered and not @is_turned_over(layout, patch.bounds.keys())
   })
 }
 

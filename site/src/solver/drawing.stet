@@ -7,7 +7,7 @@ import ./estimate { Estimates }
 import ./frame { Frame }
 import ./locus { candidates }
 import ./network { Network }
-import ./orientation { construct_as_sketched }
+import ./orientation { construct_oriented }
 import ./tie { Tie }
 
 // `frame` takes the construction's places to the layout's. `draft` has the located points just
@@ -21,7 +21,7 @@ pub data Drawing {
 
 // `hints` are tapes that can't be trusted, which move only what the others leave free.
 pub fn draw(network: Network, hints: [Tie]) -> Drawing {
-  fitted(construct_as_sketched(network), network, hints).on_its_baseline()
+  fitted(construct_oriented(network), network, hints).on_its_baseline()
 }
 
 // Pulling the layout into agreement moves its baseline, which the construction is measured from.
@@ -77,11 +77,8 @@ fn fitted(construction: Construction, network: Network, hints: [Tie]) -> Drawing
   Drawing { ..tidied, layout: freed }
 }
 
-// Whether a layout is the other way round from the one that the sketch plainly shows.
 fn is_turned_over(construction: Construction, layout: [Point]) -> Bool {
-  side = construction.side else return false
-  (origin, ahead, apex) = (construction.order[0], construction.order[1], construction.order[2])
-  (layout[ahead] - layout[origin]).cross(layout[apex] - layout[origin]) * side < 0.0
+  construction.is_turned_over(layout, construction.order)
 }
 
 fn laid_over(
@@ -91,10 +88,8 @@ fn laid_over(
   sketch: [Point],
 ) -> Drawing {
   settled = construction.settled
-  frame = Frame.fitting(
-    settled.map((_, estimate) => estimate.at),
-    settled.map((point, _) => sketch[point]),
-  )
+  pins = pins_of(construction)
+  frame = Frame.fitting(pins.map(point => settled[point].at), pins.map(point => sketch[point]))
 
   var start: List<Point> = copy sketch
   for point, estimate in settled { start[point] = frame.apply(estimate.at) }
@@ -106,12 +101,33 @@ fn laid_over(
   carry_loose_corners(edit start, network, construction.order, sketch)
   soft = (network.ties + hints).map(tie => tie.softened()) + sketched_sides(network, sketch)
   draft = adjusted(soft, start, held: construction.order)
-  layout = reconciled(network.ties, draft)
+  pulled = reconciled(network.ties, draft)
+
+  // Tapes that fit only the mirror image are in conflict, and mustn't pull the scene over.
+  layout = if agrees(network.ties, pulled) and is_turned_over(construction, pulled) {
+    draft
+  } else {
+    pulled
+  }
 
   // That last pull may have slid the whole scene a little.
   back =
     Frame.fitting(settled.map((point, _) => layout[point]), settled.map((point, _) => start[point]))
   Drawing { construction, frame, layout: layout.map(place => back.apply(place)), draft }
+}
+
+// The points by which the construction is laid over the sketch. A confirmed scene may be the
+// sketch's mirror image, which could spin it right round, so that goes by the confirmed line alone.
+fn pins_of(construction: Construction) -> List<Int> {
+  settled = construction.settled
+  if construction.is_confirmed
+      and construction.turn is some(turn)
+      and settled.has(turn.from)
+      and settled.has(turn.to) {
+    return [turn.from, turn.to]
+  }
+
+  settled.keys()
 }
 
 // A van is placed with one click, so its four corners count as much as one lamppost.
@@ -163,6 +179,7 @@ fn shaken_free(network: Network, stuck: Drawing) -> List<Point> {
   var best = copy stuck.layout
   for start in starts {
     layout = pulled_together(network.ties, start)
+    if stuck.construction.defies_confirmation(layout) { continue }
     if agrees(network.ties, layout) { return layout }
     if misfit(network.ties, layout) < misfit(network.ties, best) { best = layout }
   }
@@ -171,13 +188,13 @@ fn shaken_free(network: Network, stuck: Drawing) -> List<Point> {
     start = stuck.redrafted(network, edit rng)
     if starts.has(start) { continue }
     layout = reconciled(network.ties, start)
+    if stuck.construction.defies_confirmation(layout) { continue }
     if agrees(network.ties, layout) { return layout }
     if misfit(network.ties, layout) < misfit(network.ties, best) { best = layout }
     starts.push(start)
   }
 
-  unsettled = network.points().filter(point => not stuck.construction.settled.has(point))
-  nudged_free(network.ties, best, unsettled, edit rng)
+  nudged_free(network, stuck.construction, best, edit rng)
 }
 
 const max_nudges = 24
@@ -185,16 +202,19 @@ const max_nudges = 24
 // Points that are nearly in line can settle on the wrong side of it. That strains the tapes only a
 // little, so a gross blunder doesn't wait for this search.
 fn nudged_free(
-  ties: [Tie],
+  network: Network,
+  built: Construction,
   take best: List<Point>,
-  unsettled: [Int],
   edit rng: Rng,
 ) -> List<Point> {
+  ties = network.ties
+  unsettled = network.points().filter(point => not built.settled.has(point))
   if misfit(ties, best) > F64(ties.size) { return best }
   for _ in 0..min(2 * unsettled.size, max_nudges) {
     var start = copy best
     for point in unsettled { start[point] += random_push(edit rng, 4.0) }
     layout = reconciled(ties, start)
+    if built.defies_confirmation(layout) { continue }
     if agrees(ties, layout) { return layout }
     if misfit(ties, layout) < misfit(ties, best) { best = layout }
   }

@@ -54,5 +54,5 @@ test "a layout's mirror image is turned over, but only if the sketch shows which
   mirrored = drawing.layout.map(place => vec2(place.x, -place.y))
   expect not is_turned_over(drawing.construction, drawing.layout)
   expect is_turned_over(drawing.construction, mirrored)
-  expect not is_turned_over(Construction { ..drawing.construction, side: none }, mirrored)
+  expect not is_turned_over(Construction { ..drawing.construction, turn: none }, mirrored)
 }

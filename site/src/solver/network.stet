@@ -6,6 +6,15 @@ import ./tie { Rule, Tie }
 // Nothing real is quite square.
 pub const corner_error_degrees = 0.2
 
+// Which side of the line from `from` to `to` a third point is on. `side` is 1 for clockwise, or -1.
+pub data Turn { from: Int, to: Int, point: Int, side: F64 }
+
+pub fn Turn.points(self) -> List<Int> { [@from, @to, @point] }
+
+pub fn Turn.is_reversed_in(self, layout: [Point]) -> Bool {
+  (layout[@to] - layout[@from]).cross(layout[@point] - layout[@from]) * @side < 0.0
+}
+
 // The first three lists have an item for each point.
 pub data Network {
   marks: List<Mark> = [],
@@ -13,6 +22,7 @@ pub data Network {
   is_landmark: List<Bool> = [],
   ties: List<Tie> = [],
   id_count: Size = 0,
+  confirmed: Turn? = none,
 }
 
 pub fn Network.of(scene: Scene) -> Network {
@@ -35,6 +45,13 @@ pub fn Network.of(scene: Scene) -> Network {
     (from, to) = (network.point_of(reading.from), network.point_of(reading.to))
     network.add(:tape(entry.number, from, to, reading.distance.meters()), reading.error.meters())
   }
+
+  network.confirmed = scene.confirmed.map(it => Turn {
+    from: network.point_of(it.from),
+    to: network.point_of(it.to),
+    point: network.point_of(it.point),
+    side: if it.is_clockwise { 1.0 } else { -1.0 },
+  })
 
   network
 }

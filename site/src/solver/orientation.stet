@@ -1,21 +1,39 @@
-// Which way round a scene is. No tape can tell it from its mirror image, so the sketch has to. But
-// a sketch is rough, and is believed only where it couldn't be wrong by being a little out.
+// Which way round a scene is. No tape can tell it from its mirror image, so the investigator has to
+// confirm that, or else the sketch has to show it. But a sketch is rough, and is believed only
+// where it couldn't be wrong by being a little out.
 import ../rules/thing { Point, middle_of }
-import ./construction { Construction, construct }
+import ./construction { Construction, construct, construct_as_confirmed }
 import ./network { Network }
-import ./seed { seeds }
+import ./seed { Seed, seeds }
 
 // A triangle is wide if each corner is this far from the opposite side, in meters. In a small scene
 // this share of its length will do.
 const wide_meters = 4.0
 const wide_share = 1.0 / 6.0
 
+pub fn construct_oriented(network: Network) -> Construction {
+  ranked = seeds(network)
+  turn = network.confirmed else return construct_as_sketched(network, ranked)
+  confirmed = construct_as_confirmed(network, ranked, turn)
+  if confirmed.is_confirmed { return confirmed }
+
+  // A later triangle may rank higher, and yet not lead back to the one that was confirmed.
+  own = ranked.filter(
+    seed => [seed.baseline.origin, seed.baseline.ahead, seed.apex].all(it => turn.points().has(it))
+  )
+  restarted = construct_as_confirmed(network, own, turn)
+  if restarted.is_confirmed { return restarted }
+
+  // The sketch has its say again, unless that would let it place the confirmed points.
+  sketched = construct_as_sketched(network, ranked)
+  if sketched.locates(turn) { confirmed } else { sketched }
+}
+
 // Locates the points the way round that the sketch plainly shows. If it doesn't show one, both ways
 // are kept, so what depends on the choice is mirrored until a tape settles it.
-pub fn construct_as_sketched(network: Network) -> Construction {
-  ranked = seeds(network)
+fn construct_as_sketched(network: Network, ranked: [Seed]) -> Construction {
   first = construct(network, ranked, 1.0)
-  if first.side is none { return first }
+  if first.turn is none { return first }
   second = construct(network, ranked, -1.0)
 
   // Landmarks have the first say, so that a witness who was dropped just anywhere can't undo it.

@@ -6,8 +6,8 @@ import ../scenes { sketched, tape, three_posts }
 // Whether the sketch is taken to show which way round the scene is, and if so whether P, Q and R
 // then go clockwise.
 fn is_clockwise(scene: Scene) -> Bool? {
-  built = construct_as_sketched(Network.of(scene))
-  if built.side is none { return none }
+  built = construct_oriented(Network.of(scene))
+  if built.turn is none { return none }
   width_of(built.settled[0].at, built.settled[1].at, built.settled[2].at) > 0.0
 }
 

@@ -2,6 +2,7 @@
 import ../rules/scene { Scene }
 import ../rules/thing { Point }
 import ./adjust { agrees, misfit, pulled_together, reconciled }
+import ./construction { Construction }
 import ./drawing { Drawing, draw }
 import ./network { Network }
 import ./tie { Tie }
@@ -56,7 +57,8 @@ fn suspects_in(network: Network, drawing: Drawing) -> List<Int> {
   }
 
   strained = network.ties.filter(tie => starts.any(start => tie.strain(start).abs() > 0.001))
-  trials = strained.filter_map(tie => try_without(network, try tie.number(), starts))
+  trials =
+    strained.filter_map(tie => try_without(network, try tie.number(), starts, drawing.construction))
 
   // A bad tape can also hold a point on its mirrored side, so the likeliest get a whole new
   // drawing.
@@ -74,10 +76,11 @@ fn suspects_in(network: Network, drawing: Drawing) -> List<Int> {
 }
 
 // A bad tape may have dragged the layout somewhere that it can't get back from, so the sketch is
-// tried as a start too.
-fn try_without(network: Network, number: Int, starts: [List<Point>]) -> Trial {
+// tried as a start too. That may be the mirror image of what's confirmed, which doesn't count.
+fn try_without(network: Network, number: Int, starts: [List<Point>], built: Construction) -> Trial {
   ties = network.without([number]).ties
-  results = starts.map(start => reconciled(ties, start)) + [pulled_together(ties, network.sketch)]
+  all = starts.map(start => reconciled(ties, start)) + [pulled_together(ties, network.sketch)]
+  results = all.filter(layout => not built.defies_confirmation(layout))
   Trial {
     number,
     is_resolved: results.any(it => agrees(ties, it)),

@@ -42,8 +42,9 @@ pub fn adjust(id: Int, pose: Pose) {
 }
 
 // That's how a scene that was sketched the wrong way round is put right. If other landmarks still
-// show the old way, it becomes mirrored.
+// show the old way, it becomes mirrored. A confirmation outranks all that.
 fn turns_drawing_over(id: Int, pose: Pose) -> Bool {
+  if document.found.confirmed is not none { return false }
   var moved = document.scene.unflipped()
   before = if document.scene.flips.is_empty() { document.found } else { Findings.of(moved) }
   moved.move(id, pose)
