@@ -52,8 +52,8 @@
 .view h2 { margin: 0; font-size: 0.92rem; }
 .view p { grid-column: 1 / -1; color: var(--muted-foreground); }
 
-.details { display: grid; gap: 0.7rem; padding: 0.85rem; --gap: 0.4rem; }
-.details button { height: auto; white-space: normal; }
+.details, .way-round { display: grid; gap: 0.7rem; padding: 0.85rem; --gap: 0.4rem; }
+:is(.details, .way-round) button { height: auto; white-space: normal; }
 .objects { margin: 0; padding: 0; list-style: none; }
 .objects li { margin: 0; }
 .objects li + li { border-top: 1px solid var(--border); }

@@ -10,26 +10,26 @@ import ../scenes { tape, unclear_curb }
 
 with test_tabs
 
-const r = 3
+pub const r = 3
 
 // The standings of P, Q, R, Ann, Door, Van and whatever was added, and then the view's verdict.
-fn findings(tab: BrowserTab) -> Text {
+pub fn findings(tab: BrowserTab) -> Text {
   tab.click("Views")
   verdict = tab.texts(css(".view .tag"))
   tab.click("Objects")
   (tab.texts(css(".objects .tag")) + verdict).join(" ")
 }
 
-const unsettled = "Fixed Fixed Mirrored Mirrored Mirrored Mirrored Uncertain"
+pub const unsettled = "Fixed Fixed Mirrored Mirrored Mirrored Mirrored Uncertain"
 
 // How far below the line from P to Q something is drawn, in whole meters.
-fn depth_of(tab: BrowserTab, id: Int) -> F64 {
+pub fn depth_of(tab: BrowserTab, id: Int) -> F64 {
   line = pixel_of(tab, 2) - pixel_of(tab, 1)
   expect line.x > line.y.abs()
   (line.cross(pixel_of(tab, id) - pixel_of(tab, 1)) * 24.0 / line.length_squared()).round()
 }
 
-fn flip(tab: BrowserTab, name: Str) {
+pub fn flip(tab: BrowserTab, name: Str) {
   for control in ["Objects", "Select {name}", "Flip"] { tab.click(control) }
 }
 
@@ -93,7 +93,7 @@ test "whatever is flipped, no standing or verdict changes, then or after later c
 }
 
 // A sign that's really 16 m below the line, and 7 m from R.
-fn with_a_sign(take scene: Scene, sketched_y: F64) -> Scene {
+pub fn with_a_sign(take scene: Scene, sketched_y: F64) -> Scene {
   scene.place(Thing("S", :sign, vec2(12.0, sketched_y)))
   tape(edit scene, [("P", "S", 20.0), ("Q", "S", 20.0), ("R", "S", 7.0)])
   scene

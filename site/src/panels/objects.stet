@@ -10,9 +10,11 @@ import ../state/session
 import ../state/taping
 import ../state/viewport
 import ./text_field { TextField }
+import ./way_round { WayRound }
 
 pub view Objects() {
   if session.selected is some(placed) { <Details key={placed.id} placed={placed}/> }
+  <WayRound/>
   if document.found.things.is_empty() {
     <p class="empty">
       "Nothing is placed yet. Pick an object from the toolbar, and click on the plan."

@@ -81,7 +81,7 @@ test "a fixed object stays put, unless it's dragged across to turn the first tri
   expect pixel_of(tab, 3).y < pixel_of(tab, 1).y
 }
 
-test "with four landmarks, one that's dragged across makes the scene mirrored, and a flip leaves it so" {
+test "with four landmarks, one that's dragged across makes the scene mirrored, and it can then be turned" {
   var scene = three_posts([("S", :sign, 8.0, 6.0)])
   tape(edit scene, [("P", "S", 10.0), ("Q", "S", 6.0), ("R", "S", 8.0)])
   tab = open_scene(scene)
@@ -92,6 +92,10 @@ test "with four landmarks, one that's dragged across makes the scene mirrored, a
   tab.click("Flip")
   found = Findings.of(saved(tab))
   expect found.things[2].standing == :mirrored and found.is_clockwise() != is_clockwise
+  tab.click(css(".way-round button"))
+  confirmed = Findings.of(saved(tab))
+  expect confirmed.things.all(it => it.standing == :fixed)
+    and confirmed.is_clockwise() != is_clockwise
 }
 
 test "clicking a mirrored object's other position draws it there, and it's still mirrored" {
