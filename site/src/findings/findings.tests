@@ -2,9 +2,10 @@ import random
 import vectors { vec2 }
 import ../rules/sight { Verdict }
 import ../rules/support { Standing }
-import ../rules/thing { Pose, Thing }
+import ../rules/thing { Pose, Thing, middle_of }
 import ../scenes { look, sketched, tape, three_posts }
-import ./streets { spread }
+import ./placed { poses_near }
+import ./streets { Setting, spread, unclear_street }
 import ./wording
 
 // Tapes a mark at (x, y) to the posts that are named.
@@ -211,4 +212,18 @@ test "tapes that fit only the mirror image of a plain sketch conflict, and don't
   found = Findings.of(scene)
   expect found.conflicts.any(it => it.suspects.has(15))
   expect found.things[4].at.points[0].y > y - 1.0
+}
+
+test "a flip is drawn even if an approximate object has to be searched for to go with it" {
+  (setting, seed, id) = each((Setting.corner, 197, 2), (:both_curbs, 22, 3))
+  var rng = random.new(seed)
+  var scene = unclear_street(edit rng, setting).scene
+  goal =
+    middle_of(Findings.of(scene).things[id - 1].at.next_ghost() else panic("it isn't mirrored"))
+  for (other, pose) in poses_near(scene, id, goal) { scene.flip(other, pose) }
+  found = Findings.of(scene)
+  expect (middle_of(found.things[id - 1].at.points) - goal).length() < 0.5
+  for row in found.rows {
+    expect row.difference().abs() <= row.measurement.reading.error.microns + 100
+  }
 }

@@ -42,10 +42,23 @@ pub fn Drawing.flipped(
   picks: Map<Int, Point>,
 ) -> List<Point> {
   if not @construction.groups.any(group => group.has_any(picks.keys())) { return copy @layout }
-  groups = @construction.groups.map(group => narrowed(group, @frame, picks))
-  other = fitted(Construction { ..copy @construction, groups }, network, hints).on_its_baseline()
-  if not agrees(network.ties, other.layout) { return copy @layout }
-  other.layout.map(place => @frame.apply(other.frame.inverse().apply(place)))
+
+  // If loose points get stuck, the search begins again from the sketch, which would undo the picks.
+  var picked = copy network
+  for point, place in picks {
+    if @construction.groups.any(group => group.has_any([point])) { picked.sketch[point] = place }
+  }
+
+  // A loose point's tapes can rule out the very options that were picked, and leave others nearby.
+  nearest = @construction.groups.map(group => narrowed(group, @frame, picks))
+  for groups in [nearest, @construction.groups] {
+    other = fitted(Construction { ..copy @construction, groups }, picked, hints).on_its_baseline()
+    if agrees(network.ties, other.layout) {
+      return other.layout.map(place => @frame.apply(other.frame.inverse().apply(place)))
+    }
+  }
+
+  copy @layout
 }
 
 // Options that differ only in other points can still move a picked one by this many meters.
