@@ -25,9 +25,16 @@ The first visit opens a made-up case. For your own:
 4. Open the **exhibit**, and print it at 100%.
 
 From the keyboard, Enter places an object, the arrows move it, Shift and the arrows resize it, and R
-turns it. Flip takes a mirrored object through each of its positions.
+turns it.
+
+Flip takes a mirrored object through each of its positions, as does clicking or dragging it to one.
+That only chooses which is drawn. If the sketch doesn't settle which way round the scene is, the
+Objects panel offers to **confirm** the way that's drawn, and afterward to withdraw that.
 
 A measurement can't be edited. Set a wrong one aside, which keeps it in the exhibit, or delete it.
+
+**A saved file is the record.** The browser keeps the scene too, but one that's killed can lose the
+last minute's work.
 
 ## Its rules
 
@@ -65,12 +72,31 @@ within the ranges that the solver gives (`rules/sight`), and that a mirror is gi
 doubt only if an obstacle blocks the view in one position and not in another.
 
 Working those ranges out from the right tapes and points is only tested. So is the fact that views get
-decided at all. The main test makes up streets, round a corner and along a curb, with tapes that are
-off by nearly their whole error and views that graze a van. It holds each verdict, position and margin
-against the true layout, and against the others that a separate search finds to fit the same tapes,
-mirrored ones too (`findings/truth.tests`). That search samples them, and for some streets finds none.
-Another test makes up hasty streets, which are taped in no pattern, with errors from 1 cm to 3 m. It
-holds the findings against the true layout alone.
+decided at all.
+
+**Unless an object is approximate, every place that fits its measurements is in its room for error,**
+given the way round that's sketched or confirmed. That's only tested, against the plan as it's drawn.
+The main test makes up streets, round a corner and along a curb, with tapes that are off by nearly
+their whole error and views that graze a van. It holds each verdict, position and margin against the
+true layout, and against the others that a separate search finds to fit the same tapes, mirrored ones
+too (`findings/truth.tests`). That search samples them, and for some streets finds none. Another test
+makes up hasty streets, which are taped in no pattern, with errors from 1 cm to 3 m. It holds the
+findings against the true layout alone. A third walks round the circles of witnesses whose distances
+are paced (`findings/paced.tests`).
+
+**Unless it's confirmed, a flip never changes a standing or a verdict, then or later.** It's proved
+that a flip changes nothing in a scene but its list of flips, and that two scenes which differ only in
+that list have the same standings and verdicts (`rules/scene`, `findings/findings`). It's only tested
+that the page's controls make a flip and nothing else, that later changes don't depend on one, and
+that it's drawn.
+
+**The exhibit says that the investigator confirmed the way round exactly while that counts.** It's
+proved that a confirmation names three different points, and stays until it's withdrawn or replaced,
+or one of them is deleted (`rules/scene`). No other counts, and it counts only while all three are
+located, which is checked on every call (`findings/findings`). The exhibit's note on the way round
+begins with the investigator's word if one counts, and otherwise is about the sketch or is left out
+(`exhibit/notes`). It's only tested that it does count whenever they're located, that the scene is
+then drawn and judged that way round, and that the page prints the note.
 
 **A file can't hold a repeated name, or a tape or a view that the page would refuse.** No two objects have one
 name, ignoring case. A name has 1 to 40 characters, with no space at either end. A tape joins two
@@ -92,16 +118,26 @@ page and by printing a PDF (`test/print.py`).
   low. A line is blocked if it crosses an outline, so that includes looking out from inside.
 - No view is clear while an obstacle is approximate, however far off it was sketched.
 - Measurements conflict if no drawing is found that fits them all within their errors. Those that
-  could be the culprit are all named, and none is relied on. That's a search, and is worst where the
+  could be the culprit are all named, and none is relied on. That's a search, so the page says only
+  that no drawing was found (that a conflict's title begins so is proved). It's worst where the
   landmarks are nearly in line. In trials, about 1 honest street in 10,000 got a false conflict, or 1
-  in 600 if it was taped in haste. Along a curb, 2 bad tapes in 2,000 weren't among the suspects. A bad
-  tape that no other one checks can't be noticed.
-- Finding an object's positions is a search too. Of 9,000 hasty streets, 4 had a point outside the
-  room for error that was drawn for it. None had a wrong verdict.
+  in 600 if it was taped in haste. Along a curb, 2 bad tapes in 2,000 weren't among the suspects. A
+  bad tape that no other one checks can't be noticed.
+- As each point is located, all the ground that it could be on is bounded, and has to be accounted for
+  by the positions that were found. Where the arithmetic can't show that, the ground is searched, and
+  the point stays approximate if another place turns up. That search could miss one. It missed none in
+  trials of 36,000 careful streets, 45,000 hasty ones and 100,000 paced witnesses.
+- A flip does nothing if no drawing is found to go with it, as when an approximate object's tapes rule
+  that position out. Placing or dragging an approximate object sketches it where it's dropped, even if
+  the plan is flipped at the time.
 - Points are located one at a time. Some arrangements are rigid only as a whole, such as a van with
   one tape to each of three corners, and those stay approximate.
-- No distance can tell a whole scene from its mirror image. The sketch decides that, and the exhibit
-  says so, only if it's plain:
+- No distance can tell a whole scene from its mirror image. A confirmation decides that, and outranks
+  the sketch. It rules out only the other side for its one point, so anything that's mirrored for its
+  own reasons stays so, even a plainly sketched landmark. A tape that fits only the other way round is
+  in conflict. While its three points aren't located, it's kept but doesn't count. If they can be
+  located only from their own triangle, the survey starts there.
+- Without a confirmation the sketch decides, and the exhibit says so, only if it's plain:
   - The first triangle's third point is a landmark or is taped to three objects. A landmark is
     preferred.
   - Three located objects make a triangle that's 4 m wide, both on the ground and in the sketch at its
@@ -110,12 +146,12 @@ page and by printing a PDF (`test/print.py`).
 
   Otherwise what depends on the choice is Mirrored, and views are judged both ways round, until a
   landmark off the line or a tape to a van's third corner settles it. A sketch that plainly has things
-  on the wrong side is believed, and flipping a wide scene counts as sketching it that way. Views aren't
-  judged in the mirror image of a plain sketch. The sketch is where things were put by hand, so a
-  landmark that's added after the tapes have stretched the drawing can make it unclear again.
+  on the wrong side is believed. Views aren't judged in the mirror image of a plain sketch, or of a
+  confirmed scene. The sketch is where things were put by hand, so a landmark that's added after the
+  tapes have stretched the drawing can make it unclear again.
 - A scene has tens of measurements. With a hundred, a change takes about 0.2 s, or 2 s while some
-  conflict, and several times that with six separate mistakes. It's about 60% more work if the sketch
-  isn't plain.
+  conflict, and several times that with six separate mistakes. It's about twice the work if the sketch
+  isn't plain, and up to three or four times if a third of the distances are paced.
 
 ## The code
 
