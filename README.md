@@ -145,10 +145,10 @@ page and by printing a PDF (`test/print.py`).
   - No other such triangle says the opposite. Landmarks have the first say.
 
   Otherwise what depends on the choice is Mirrored, and views are judged both ways round, until a
-  landmark off the line or a tape to a van's third corner settles it. A sketch that plainly has things
-  on the wrong side is believed. Views aren't judged in the mirror image of a plain sketch, or of a
-  confirmed scene. The sketch is where things were put by hand, so a landmark that's added after the
-  tapes have stretched the drawing can make it unclear again.
+  confirmation, a landmark off the line or a tape to a van's third corner settles it. A sketch that
+  plainly has things on the wrong side is believed. Views aren't judged in the mirror image of a plain
+  sketch, or of a confirmed scene. The sketch is where things were put by hand, so a landmark that's
+  added after the tapes have stretched the drawing can make it unclear again.
 - A scene has tens of measurements. With a hundred, a change takes about 0.2 s, or 2 s while some
   conflict, and several times that with six separate mistakes. It's about twice the work if the sketch
   isn't plain, and up to three or four times if a third of the distances are paced.

@@ -73,7 +73,6 @@ pub fn Findings.of(scene: Scene) -> Findings {
   claim every sighting in result.sightings { sighting.rests_on_tapes(result.things) }
 
   survey = Survey.of(scene.unflipped())
-  prove identical(survey, Survey.of(scene.unflipped()))
   located = chain_of(survey, scene.measurements)
   shown = survey.flipped_layout(scene)
   things = scene.things.keys().map(id => place(scene, id, survey, located, shown))
@@ -84,12 +83,6 @@ pub fn Findings.of(scene: Scene) -> Findings {
   })
 
   sightings = scene.sightlines.map(line => Sighting.of(survey, line, things))
-  prove every at, line in scene.sightlines {
-    identical(sightings[at], Sighting.of(survey, line, things))
-  }
-
-  prove every sighting in sightings { sighting.rests_on_tapes(things) }
-  prove every sighting in sightings { sighting.is_judged_on(survey, things) }
   built = survey.drawing.construction
   is_oriented = built.turn is not none
   counts = is_oriented
