@@ -122,7 +122,8 @@ page and by printing a PDF (`test/print.py`).
   that no drawing was found (that a conflict's title begins so is proved). It's worst where the
   landmarks are nearly in line. In trials, about 1 honest street in 10,000 got a false conflict, or 1
   in 600 if it was taped in haste. Along a curb, 2 bad tapes in 2,000 weren't among the suspects. A
-  bad tape that no other one checks can't be noticed.
+  bad tape that no other one checks can't be noticed. Confirming a scene redoes the search, which
+  gave a false conflict in 5 of 754 hasty streets, and in none of 1,350 careful ones.
 - As each point is located, all the ground that it could be on is bounded, and has to be accounted for
   by the positions that were found. Where the arithmetic can't show that, the ground is searched, and
   the point stays approximate if another place turns up. That search could miss one. It missed none in
