@@ -31,7 +31,13 @@ Flip takes a mirrored object through each of its positions, as does clicking or 
 That only chooses which is drawn. If the sketch doesn't settle which way round the scene is, the
 Objects panel offers to **confirm** the way that's drawn, and afterward to withdraw that.
 
-A measurement can't be edited. Set a wrong one aside, which keeps it in the exhibit, or delete it.
+Select any object but a street to give it a **height**: an obstacle's top, a witness's eye, or else the
+point that's looked at. It's typed like a distance, and may be 0. Heights are numbered H1, H2 and so
+on, and an object has at most one in use, so entering another or using one again sets the last aside.
+A witness or a spot can also be marked as **in** one car, van or building.
+
+A measurement or a height can't be edited. Set a wrong one aside, which keeps it in the exhibit, or
+delete it.
 
 **A saved file is the record.** The browser keeps the scene too, but one that's killed can lose the
 last minute's work.
@@ -114,9 +120,17 @@ page and by printing a PDF (`test/print.py`).
 
 - A likely error is a limit, and all the errors may fall the worst way at once. The margins are
   cautious, so a view can be called uncertain when a sharper analysis would decide it.
-- Views are in plan. Only vans, cars, buildings and hedges block one, and each can be marked as too
-  low. A line is blocked if it crosses an outline, so that includes looking out from inside.
-- No view is clear while an obstacle is approximate, however far off it was sketched.
+- Only vans, cars, buildings and hedges block a view. One with no height in use is endlessly tall,
+  unless it's marked as too low. It blocks a line that crosses its outline, so that includes looking
+  out from inside.
+- The ground is level. An obstacle with a height is solid up to it, and blocks a line that's at or
+  below its top anywhere within its outline. A height outranks the mark of too low, which is kept. If
+  either end has no height, that obstacle leaves the view in doubt unless the line surely misses it.
+- An obstacle that an end is marked as in can't block the 3 m of the view nearest that end, for a
+  vehicle, or the 1 m, for a building, measured in plan. It's solid for the rest. The mark locates
+  nothing, and isn't checked against where the end is.
+- No view is clear while an obstacle is approximate, however far off it was sketched, unless its top
+  is surely below both ends.
 - Measurements conflict if no drawing is found that fits them all within their errors. Those that
   could be the culprit are all named, and none is relied on. That's a search, so the page says only
   that no drawing was found (that a conflict's title begins so is proved). It's worst where the
