@@ -72,7 +72,7 @@ fn lone_suspect(scene: Scene, row: Row) -> Text {
 }
 
 pub fn side_confirmed(scene: Scene, it: Confirmation) -> Text {
-  "which side of the line from {names.of_line(scene, it)} {names.of_mark(scene, it.point)} is on"
+  "which side {names.of_mark(scene, it.point)} is on, relative to the line from {names.of_line(scene, it)}"
 }
 
 pub fn reason(scene: Scene, found: Findings, sighting: Sighting) -> Text {

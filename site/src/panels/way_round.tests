@@ -8,7 +8,9 @@ with test_tabs
 const offer = "Confirm that R is on this side of the line from P to Q"
 const blocked = "Fixed Fixed Fixed Fixed Fixed Fixed Blocked"
 
-const by_confirmation = "the investigator confirmed which side of the line from P to Q R is on."
+const by_confirmation =
+  "the investigator confirmed which side R is on, relative to the line from P to Q."
+
 const by_sketch = "the investigator's sketch decides which side of that line S is on."
 
 // How the exhibit says that the scene was told from its mirror image.
