@@ -1,6 +1,6 @@
 // Helpers that build scenes for tests. All their numbers are in meters.
 import vectors { vec2 }
-import ./rules/length { Length }
+import ./rules/length { Elevation, Length }
 import ./rules/names
 import ./rules/scene { Mark, Reading, Scene, Sightline }
 import ./rules/thing { Kind, Thing }
@@ -32,6 +32,15 @@ pub fn tape(edit scene: Scene, tapes: [(Str, Str, F64)], error: F64 = 0.02) {
 
     scene.measure(reading) catch _ { panic("the tape was refused") }
   }
+}
+
+pub fn id_of(scene: Scene, name: Str) -> Int {
+  scene.things.keys().first_where(id => scene.things[id].name == name) else panic("no such thing")
+}
+
+pub fn give_height(edit scene: Scene, name: Str, height: F64, error: F64 = 0.02) {
+  elevation = Elevation.read("{height.round_to(4).without_exponent()} m") else panic("not a height")
+  scene.add_height(id_of(scene, name), elevation, meters(error))
 }
 
 pub fn look(edit scene: Scene, eye: Str, target: Str) {

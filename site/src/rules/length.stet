@@ -36,8 +36,38 @@ pub fn Length.typed(entry: Str, unit: Str) -> Length? {
     length.text == entry.trim() or length.text == "{entry.trim()} {unit}"
   }
 
-  text = entry.trim()
-  if amount(text) is none { Length.read(text) } else { Length.read("{text} {unit}") }
+  Length.read(with_unit(entry.trim(), unit))
+}
+
+fn with_unit(text: Str, unit: Str) -> Text {
+  if amount(text) is none { text } else { "{text} {unit}" }
+}
+
+pub type MicronsUp = Int where 0 <= it <= 10_000_000_000
+
+// How far something is above the ground. It's written and kept as a length is, but may be 0.
+pub type Elevation { pub readonly text: Text, pub readonly microns: MicronsUp }
+
+pub Elevation is StandIn {
+  fn stand_in(self) -> Text { @text }
+  fn from_stand_in(take text: Text) -> Elevation? { Elevation.read(text) }
+}
+
+pub fn Elevation.read(text: Str) -> Elevation? {
+  claim if result is some(elevation) { elevation.text == text }
+
+  // A stray "." would be read as 0.
+  if not text.bytes.any(byte => byte.is_digit()) { return none }
+  microns = try (try total_microns(text)).round().to_int()
+  Elevation { text, microns: try MicronsUp.of(microns) }
+}
+
+pub fn Elevation.typed(entry: Str, unit: Str) -> Elevation? {
+  claim if result is some(elevation) {
+    elevation.text == entry.trim() or elevation.text == "{entry.trim()} {unit}"
+  }
+
+  Elevation.read(with_unit(entry.trim(), unit))
 }
 
 pub fn Length.meters(self) -> F64 { to_meters(@microns) }

@@ -44,3 +44,11 @@ test "a margin is rounded up" {
   expect Units.feet.write_margin(25_401) == `2"`
   expect Units.meters.write_margin(30_001) == "4 cm"
 }
+
+test "a height is typed like a distance, but may be 0" {
+  (entry, text, microns) =
+    each((`2' 11"`, `2' 11"`, 889_000), (" 1.80", "1.80 m", 1_800_000), ("0", "0 m", 0))
+  height = Elevation.typed(entry, "m") else panic("it was refused")
+  expect height.text == text and height.microns == microns
+  expect Elevation.typed(each("-1", "-0", "tall", "", " ", ".", ". m", "10001"), "m") is none
+}

@@ -2,7 +2,7 @@
 // says what it does to the measurements.
 import json { Json }
 import unicode
-import ./length { Length, Units }
+import ./length { Elevation, Length, Units }
 import ./thing { Kind, Pose, Thing, is_name }
 
 pub type Corner = Int where 0 <= it <= 3
@@ -14,6 +14,15 @@ pub data Reading { from: Mark, to: Mark, distance: Length, error: Length }
 
 // One that's set aside stays in the record, but nothing is worked out from it.
 pub data Measurement { key number: Int, reading: Reading, is_set_aside: Bool = false }
+
+// The height of an obstacle's top, of a witness's eye, or else of the point that's looked at.
+pub data Height {
+  key number: Int,
+  thing: Int,
+  elevation: Elevation,
+  error: Length,
+  is_set_aside: Bool = false,
+}
 
 // A line of sight to test, from one thing to another.
 pub data Sightline { eye: Int, target: Int }
@@ -41,6 +50,9 @@ pub type Scene {
 
   // The positions that mirrored things were sent to. These say what to draw, and are no evidence.
   pub readonly flips: Map<Int, Pose> = Map(),
+
+  pub readonly heights: List<Height> = [],
+  pub readonly next_height: Int = 1,
 }
   // No two measurements share a number, and a deleted one's number isn't given out again.
   // allow(slow-guard): A scene has tens of measurements, each taken by hand.
@@ -78,6 +90,30 @@ pub type Scene {
     }
   }
 
+  // Heights are numbered as measurements are, and a thing has at most one in use.
+  // allow(slow-guard): A scene has tens of heights, each taken by hand.
+  claim every later in 0..@heights.size {
+    every earlier in 0..later {
+      @heights[earlier].number < @heights[later].number
+        and not (@heights[earlier].is_used_for(@heights[later].thing)
+          and not @heights[later].is_set_aside)
+    }
+  }
+  claim every height in @heights {
+    1 <= height.number < @next_height and can_have_height(@things, height.thing)
+  }
+  claim @next_height >= 1
+
+  // No change alters a height either, and only deleting it or its thing removes one.
+  claim every method {
+    @next_height >= old @next_height and every height in @heights {
+      height.number >= old @next_height or has_entry(old @heights, height)
+    }
+  }
+  claim every method except [add_height, set_height_aside, remove_height, remove_thing] {
+    @heights == old @heights
+  }
+
 pub Scene is Json { is_saved = true }
 
 pub fn Scene.new() -> Scene { Scene { things: Map(), measurements: [] } }
@@ -86,6 +122,16 @@ spec fn has_reading(measurements: [Measurement], entry: Measurement) -> Bool {
   any other in measurements {
     other.number == entry.number and other.reading == entry.reading
   }
+}
+
+spec fn has_entry(heights: [Height], height: Height) -> Bool {
+  any other in heights {
+    Height { ..other, is_set_aside: height.is_set_aside } == height
+  }
+}
+
+fn can_have_height(things: Map<Int, Thing>, id: Int) -> Bool {
+  things.get(id) is some(thing) and thing.kind != :street
 }
 
 fn has_mark(things: Map<Int, Thing>, mark: Mark) -> Bool {
@@ -133,6 +179,8 @@ pub fn Scene.has_lookalike(self, id: Int, name: Str, kind: Kind) -> Bool {
 }
 
 pub fn Reading.touches(self, id: Int) -> Bool { @from.thing == id or @to.thing == id }
+
+pub fn Height.is_used_for(self, id: Int) -> Bool { @thing == id and not @is_set_aside }
 
 pub fn Sightline.ends_at(self, id: Int) -> Bool { @eye == id or @target == id }
 
@@ -193,14 +241,16 @@ pub fn Scene.set_low(edit self, id: Int, is_low: Bool) {
   if edit @things.get(id) is some(thing) { thing.is_low = is_low }
 }
 
-// The thing's own measurements and lines of sight go with it, and so does a confirmation that names
-// it.
+// The thing's own measurements, heights and lines of sight go with it, and so does a confirmation
+// that names it.
 pub fn Scene.remove_thing(edit self, id: Int) {
   claim @measurements == (old @measurements).filter(entry => not entry.reading.touches(id))
+  claim @heights == (old @heights).filter(height => height.thing != id)
   claim @confirmed == if (old @confirmed)?.names(id) == true { none } else { old @confirmed }
 
   if @confirmed?.names(id) == true { @confirmed = none }
   @measurements.retain(entry => not entry.reading.touches(id))
+  @heights.retain(height => height.thing != id)
   @sightlines.retain(line => not line.ends_at(id))
   @things.retain((other, _) => other != id)
   @flips.retain((other, _) => other != id)
@@ -234,6 +284,66 @@ pub fn Scene.remove_measurement(edit self, number: Int) {
   claim @measurements == (old @measurements).filter(entry => entry.number != number)
 
   @measurements.retain(entry => entry.number != number)
+}
+
+pub fn Scene.can_have_height(self, id: Int) -> Bool { can_have_height(@things, id) }
+
+// The thing's height that's in use.
+pub fn Scene.height_of(self, id: Int) -> Height? {
+  claim every height in @heights { height.is_used_for(id) == (result == height) }
+  claim if result is some(height) { @heights.has(height) }
+
+  @heights.first_where(height => height.is_used_for(id))
+}
+
+fn Height.set_aside_for(self, id: Int) -> Height {
+  Height { ..copy self, is_set_aside: @is_set_aside or @thing == id }
+}
+
+// The new height takes the place of any that the thing had in use.
+pub fn Scene.add_height(edit self, id: Int, elevation: Elevation, error: Length) {
+  require @can_have_height(id)
+  claim @measurements == old @measurements
+  claim @heights.size == old @heights.size + 1
+  claim @heights.last() == Height { number: old @next_height, thing: id, elevation, error }
+  claim every at, before in old @heights {
+    @heights[at]
+      == if before.thing == id { Height { ..before, is_set_aside: true } } else { before }
+  }
+
+  @heights = @heights.map(height => height.set_aside_for(id))
+  @heights.push(Height { number: @next_height, thing: id, elevation, error })
+  @next_height += 1
+}
+
+// One that's used again takes the place of any that its thing had in use.
+pub fn Scene.set_height_aside(edit self, number: Int, is_set_aside: Bool) {
+  claim @measurements == old @measurements
+  claim @heights.size == old @heights.size
+  claim every at, before in old @heights {
+    gives_way = not is_set_aside
+      and any other in old @heights { other.number == number and other.thing == before.thing }
+    @heights[at] == Height {
+      ..before,
+      is_set_aside: if before.number == number {
+        is_set_aside
+      } else {
+        before.is_set_aside or gives_way
+      },
+    }
+  }
+
+  at = @heights.find_where(height => height.number == number) else return
+  id = @heights[at].thing
+  if not is_set_aside { @heights = @heights.map(height => height.set_aside_for(id)) }
+  @heights[at].is_set_aside = is_set_aside
+}
+
+pub fn Scene.remove_height(edit self, number: Int) {
+  claim @measurements == old @measurements
+  claim @heights == (old @heights).filter(height => height.number != number)
+
+  @heights.retain(height => height.number != number)
 }
 
 pub fn Scene.add_sightline(edit self, line: Sightline) {

@@ -1,4 +1,5 @@
 import vectors { vec2 }
+import ../scenes { give_height }
 import ./names
 
 fn reading(from: Mark, to: Mark, distance: Str) -> Reading {
@@ -55,10 +56,11 @@ test "a saved scene reads back word for word" {
   expect json.try_decode<Scene>(json.encode(corner())) == corner()
 }
 
-test "a file from before there were flips or confirmations opens with neither" {
+test "a file from before there were flips, confirmations or heights opens with none" {
   old_file = `{"caption":{"title":"","matter":"","investigator":""},"units":"meters","things":[[1,{"name":"P","kind":"lamppost","pose":{"x":0,"y":0,"heading":0,"length":0.1,"width":0.1},"is_low":false}]],"measurements":[],"sightlines":[],"next_id":2,"next_number":1}`
   scene = json.try_decode<Scene>(old_file) else panic("it wasn't read")
   expect scene.things.size == 1 and scene.confirmed is none and scene.flips.is_empty()
+  expect scene.heights.is_empty()
 }
 
 test "a file keeps a flip and a confirmation, which has to name three different points that exist" {
@@ -143,4 +145,52 @@ test "however things are named and added, no two points read alike" {
 test "a new thing gets a name that's free" {
   expect names.unused(corner(), :van) == "Van 2"
   expect names.listed(["M1", "M2", "M5"]) == "M1, M2 and M5"
+}
+
+// The witness has H1 and then H3, and the van has H2.
+fn with_heights() -> Scene {
+  var scene = corner()
+  for (name, height) in [("Witness 1", 1.8), ("Van 1", 2.0), ("Witness 1", 0.0)] {
+    give_height(edit scene, name, height)
+  }
+
+  scene
+}
+
+fn in_use(scene: Scene) -> List<Int> {
+  scene.heights.filter(height => not height.is_set_aside).map(height => height.number)
+}
+
+test "entering a height, or using one again, sets aside only that thing's last one" {
+  var scene = with_heights()
+  expect in_use(scene) == [2, 3]
+  scene.set_height_aside(1, false)
+  expect in_use(scene) == [1, 2] and scene.height_of(2)?.elevation.text == "1.8 m"
+  scene.set_height_aside(1, true)
+  expect in_use(scene) == [2] and scene.height_of(2) is none
+}
+
+test "a thing's heights go with it, and their numbers aren't used again" {
+  var scene = with_heights()
+  scene.remove_thing(2)
+  give_height(edit scene, "Lamppost 1", 3.0)
+  expect scene.heights.map(height => height.number) == [2, 4]
+  scene.remove_height(2)
+  expect scene.heights.map(height => height.number) == [4]
+}
+
+test "a file keeps its heights, and can't hold one that the page would refuse" {
+  saved = json.encode(with_heights())
+  expect json.try_decode<Scene>(saved) == with_heights()
+  (good, bad) = each(
+    (`"is_set_aside":true`, `"is_set_aside":false`),
+    (`"number":3,"thing":2`, `"number":2,"thing":2`),
+    (`"number":3,"thing":2`, `"number":3,"thing":9`),
+    (`"next_height":4`, `"next_height":3`),
+    (`"kind":"van"`, `"kind":"street"`),
+    ("1.8 m", "-1.8 m"),
+  )
+
+  expect saved.contains(good)
+  expect json.try_decode<Scene>(saved.replace(good, bad)) is none
 }
