@@ -3,7 +3,7 @@ import vectors { vec2 }
 import ./rules/length { Elevation, Length }
 import ./rules/names
 import ./rules/scene { Mark, Reading, Scene, Sightline }
-import ./rules/thing { Kind, Thing }
+import ./rules/thing { Kind, Point, Pose, Thing }
 
 pub fn sketched(things: [(Str, Kind, F64, F64)]) -> Scene {
   var scene = Scene()
@@ -75,5 +75,45 @@ pub fn unclear_curb() -> Scene {
   }
 
   look(edit scene, "Ann", "Door")
+  scene
+}
+
+const parked_posts: List<(Text, Point)> = [
+  ("P", vec2(0.0, 0.0)), ("Q", vec2(24.0, 0.0)), ("R", vec2(4.0, 16.0)),
+]
+
+// Tapes a point from each of Parked's lampposts, to the nearest centimeter.
+fn tape_from_posts(edit scene: Scene, name: Str, at: Point, error: F64 = 0.02) {
+  for (post, place) in parked_posts {
+    tape(edit scene, [(post, name, (at - place).length().round_to(2))], error: error)
+  }
+}
+
+pub fn add_point(edit scene: Scene, name: Str, kind: Kind, x: F64, y: F64, error: F64 = 0.02) {
+  scene.place(Thing(name, kind, vec2(x, y)))
+  tape_from_posts(edit scene, name, vec2(x, y), error: error)
+}
+
+// Adds a rectangle to Parked, by its corners A and C.
+pub fn add_box(edit scene: Scene, name: Str, kind: Kind, a: Point, c: Point) {
+  scene.place(Thing { name, kind, pose: Pose((a + c) / 2.0, 0.0, c.x - a.x, c.y - a.y) })
+  tape_from_posts(edit scene, "{name} (A)", a)
+  tape_from_posts(edit scene, "{name} (B)", vec2(c.x, a.y))
+  tape(edit scene, [("{name} (B)", "{name} (C)", c.y - a.y)])
+}
+
+// Ann looks at Hand, 10 m away, across the stretch from 4 to 6 m where Car is. She's taped by M4 to
+// M6. The heights are H1 Ann 1.80, H2 Car 1.40 and H3 Hand 1.30.
+pub fn parked(ann_error: F64 = 0.02) -> Scene {
+  var scene = sketched(parked_posts.map(((name, at)) => (name[..], Kind.lamppost, at.x, at.y)))
+  tape(edit scene, [("P", "Q", 24.0), ("P", "R", 16.49), ("Q", "R", 25.61)])
+  add_point(edit scene, "Ann", :witness, 12.0, 12.0, error: ann_error)
+  add_point(edit scene, "Hand", :spot, 12.0, 2.0)
+  add_box(edit scene, "Car", :car, vec2(10.0, 6.0), vec2(14.0, 8.0))
+  look(edit scene, "Ann", "Hand")
+  for (name, height) in [("Ann", 1.8), ("Car", 1.4), ("Hand", 1.3)] {
+    give_height(edit scene, name, height)
+  }
+
   scene
 }

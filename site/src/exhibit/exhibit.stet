@@ -8,7 +8,7 @@ import ../plan/plan { Legend, Plan, ScaleBar }
 import ../state/document
 import ./notes { notes }
 import ./paper
-import ./tables { MeasurementTable, PositionTable, ViewTable }
+import ./tables { HeightTable, MeasurementTable, PositionTable, ViewTable }
 
 live caption = document.scene.caption
 
@@ -34,6 +34,7 @@ pub view Exhibit() {
           " {wording.conflict_detail(document.scene, document.found, conflict)}"
         </p>
       }
+      <HeightTable/>
       <PositionTable/>
       <ol class="notes">
         for note in notes(document.scene, document.found) { <li>{note}</li> }

@@ -55,6 +55,31 @@ pub view MeasurementTable() {
   </Printed>
 }
 
+pub view HeightTable() {
+  live columns = [
+    words("number", "No.", 48),
+    words("object", "Object", 396),
+    figures("height", "Height"),
+    figures("error", "Likely error"),
+    words("status", "Status", 74),
+  ]
+  live entries = wording.height_entries(document.scene)
+  live table = data_table.table(@entries, entry => "{entry.number}", @columns, is_paged: false)
+
+  if not @entries.is_empty() {
+    <Printed table={@table} label="Heights">
+      view cell(entry, field) {
+        match field {
+          "number" => "H{entry.number}"
+          "error" => "± {entry.error}"
+          "status" => "{entry.status.label}"
+          else => "{@table.cell_text(entry, field)}"
+        }
+      }
+    </Printed>
+  }
+}
+
 // A row about a view or an object.
 data Statement { id: Int, subject: Text, finding: Text, basis: Text }
 pub Statement is fields.Fields

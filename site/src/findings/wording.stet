@@ -1,7 +1,7 @@
 // The findings in words. The panels and the exhibit share these, so that they can't disagree.
 import fields
 import ../rules/names
-import ../rules/scene { Confirmation, Scene }
+import ../rules/scene { Confirmation, Height, Scene }
 import ../solver/survey { Conflict }
 import ./findings { Findings, Fit, Row }
 import ./sighting { Graze, Sighting }
@@ -47,6 +47,47 @@ pub fn entries(scene: Scene, found: Findings) -> List<Entry> {
     drawn: scene.units.write(row.drawn),
     difference: scene.units.write_difference(row.difference()),
     fit: row.fit,
+  })
+}
+
+pub table Use | label: Str {
+  in_use      | "In use"
+  set_aside   | "Set aside"
+}
+
+// A row of the table of heights, as it's printed.
+pub data HeightEntry {
+  number: Int,
+  thing: Int,
+  object: Text,
+  height: Text,
+  error: Text,
+  status: Use,
+}
+
+pub HeightEntry is fields.Fields
+
+spec fn HeightEntry.is_true_to(self, scene: Scene, height: Height) -> Bool {
+  @number == height.number
+    and @thing == height.thing
+    and @object == scene.things[height.thing].name
+    and @height == height.elevation.text
+    and @error == height.error.text
+    and (@status == :set_aside) == height.is_set_aside
+}
+
+pub fn height_entries(scene: Scene) -> List<HeightEntry> {
+  // The printed table has a row for each height and no other, in the words that were entered.
+  claim result.size == scene.heights.size
+  claim every at, height in scene.heights { result[at].is_true_to(scene, height) }
+
+  scene.heights.map(height => HeightEntry {
+    number: height.number,
+    thing: height.thing,
+    object: names.of_thing(scene, height.thing),
+    height: height.elevation.text,
+    error: height.error.text,
+    status: if height.is_set_aside { :set_aside } else { :in_use },
   })
 }
 

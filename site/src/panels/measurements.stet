@@ -6,6 +6,7 @@ import ../findings/wording { Entry }
 import ../state/document
 import ../state/session
 import ../state/taping
+import ./heights { Heights }
 import ./tape_form { TapeForm }
 
 pub view Measurements() {
@@ -50,6 +51,7 @@ pub view Measurements() {
       }
     }
   </data_table.Table>
+  <Heights of={none}/>
 }
 
 // There's no way to edit a measurement. A wrong one is set aside or deleted, and taken again.

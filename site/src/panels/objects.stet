@@ -9,6 +9,7 @@ import ../state/document
 import ../state/session
 import ../state/taping
 import ../state/viewport
+import ./heights { HeightForm, Heights }
 import ./text_field { TextField }
 import ./way_round { WayRound }
 
@@ -76,6 +77,10 @@ view Details(placed: Placed) {
         "Delete object"
       </button>
     </div>
+    if document.scene.can_have_height(placed.id) {
+      <HeightForm id={placed.id} kind={placed.thing.kind}/>
+      <Heights of={placed.id}/>
+    }
   </section>
 }
 

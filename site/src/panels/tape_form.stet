@@ -3,14 +3,14 @@ import ../rules/length { Length }
 import ../rules/names
 import ../rules/scene { Mark }
 import ../state/document
-import ../state/taping { Problem }
+import ../state/taping { Problem, usual_error }
 
 // These outlast the form, so a look at another panel doesn't lose them.
 var distance = ""
 var typed_error: Text? = none
 
 live units = document.scene.units
-live error = @typed_error else if @units == :feet { "1 in" } else { "2 cm" }
+live error = @typed_error else usual_error(@units)
 live read_distance = Length.typed(@distance, @units.large)
 live read_error = Length.typed(@error, @units.small)
 

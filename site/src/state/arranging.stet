@@ -72,10 +72,15 @@ pub fn resize_selected(by: Point) {
 pub action delete(id: Int) {
   skip if running
 
-  count = document.scene.measurements.count(entry => entry.reading.touches(id))
+  tapes = document.scene.measurements.count(entry => entry.reading.touches(id))
+  heights = document.scene.heights.count(height => height.thing == id)
+  var lost = List<Text>()
+  if tapes > 0 { lost.push(tapes.with_noun("measurement", "measurements")) }
+  if heights > 0 { lost.push(heights.with_noun("height", "heights")) }
+
   question = "Delete {names.of_thing(document.scene, id)}?"
-  detail = "Its {count.with_noun("measurement", "measurements")} will be deleted too."
-  if count > 0
+  detail = "Its {names.listed(lost)} will be deleted too."
+  if not lost.is_empty()
       and not await dialog.confirm(
         question,
         detail: detail,

@@ -1,0 +1,105 @@
+import test_tabs { BrowserTab, css }
+import ../desk { open_scene, saved }
+import ../scenes { parked, three_posts }
+
+with test_tabs
+
+pub fn select(tab: BrowserTab, name: Str) {
+  for control in ["Objects", "Select {name}"] { tab.click(control) }
+}
+
+pub fn enter_height(tab: BrowserTab, name: Str, height: Str, error: Str = "0.02 m") {
+  select(tab, name)
+  tab.type("Height", height)
+  tab.type("Likely error (±)", error)
+  tab.click("Add height")
+}
+
+const set_aside = "Set aside, but keep on record"
+
+fn act_on(tab: BrowserTab, number: Str, action: Str) {
+  for control in ["Measurements", "Actions for {number}", action] { tab.click(control) }
+}
+
+// The exhibit's table of heights.
+fn printed(tab: BrowserTab) -> List<Text> {
+  tab.click("Exhibit")
+  cells = tab.texts(css("table[aria-label='Heights'] tbody td"))
+  tab.click("Sketch")
+  cells.chunks(5).map(row => row.join("|"))
+}
+
+const ann_and_car: List<Text> = ["H1|Ann|1.8 m|± 0.02 m|In use", "H2|Car|1.4 m|± 0.02 m|In use"]
+
+const with_h3: List<Text> =
+  ann_and_car + ["H3|Hand|1.3 m|± 0.02 m|In use", `H4|Hand|2' 11"|± 1 in|Set aside`]
+
+const with_h4: List<Text> =
+  ann_and_car + ["H3|Hand|1.3 m|± 0.02 m|Set aside", `H4|Hand|2' 11"|± 1 in|In use`]
+
+fn hand_measured_twice() -> BrowserTab {
+  tab = open_scene(parked())
+  enter_height(tab, "Hand", `2' 11"`, error: "1 in")
+  tab
+}
+
+test "each height is printed once, as it was entered, and an object has one in use" {
+  tab = hand_measured_twice()
+  expect tab.texts(css(".details td:first-child")) == ["H4", "H3"]
+  expect printed(tab) == with_h4
+  act_on(tab, "H3", "Use it again")
+  expect printed(tab) == with_h3
+}
+
+test "heights outlast a reload, and go into a file" {
+  tab = hand_measured_twice()
+  act_on(tab, "H3", "Use it again")
+  tab.reload()
+  expect printed(tab) == with_h3
+
+  for control in ["Scene", "Save to a file", "Scene", "New scene", "Replace"] { tab.click(control) }
+  expect printed(tab) == []
+  file = tab.downloads()[0]
+  tab.add_file(file.name, "application/json", file.body)
+  tab.type(css("input[type=file]"), file.name)
+  expect printed(tab) == with_h3
+}
+
+test "what isn't a height is refused with a reason, and changes nothing" {
+  (height, error, reason) = each(
+    ("-1", "2", "Write the height like"),
+    ("tall", "2", "Write the height like"),
+    ("", "2", "Write the height like"),
+    ("1", "0", "Write the likely error like"),
+  )
+  tab = open_scene(parked())
+  enter_height(tab, "Hand", height, error: error)
+  expect tab.has_text(css("form [role=alert]"), reason)
+  expect saved(tab) == parked() and tab.is_disabled("Undo")
+}
+
+test "deleting an object deletes its heights, and Undo brings them back" {
+  tab = hand_measured_twice()
+  tab.click("Delete object")
+  expect tab.is_visible("Its 3 measurements and 2 heights will be deleted too.")
+  tab.click("Delete")
+  expect printed(tab) == ann_and_car
+  tab.click("Undo")
+  expect printed(tab) == with_h4
+}
+
+test "a height can be 0, set aside or deleted, and the exhibit has no table without any" {
+  tab = open_scene(three_posts([]))
+  enter_height(tab, "P", "0", error: "3")
+  act_on(tab, "H1", set_aside)
+  expect printed(tab) == ["H1|P|0 m|± 3 cm|Set aside"]
+  act_on(tab, "H1", "Delete")
+  tab.click("Exhibit")
+  expect tab.texts(css(".paper h2")) == ["Measurements", "Positions"]
+}
+
+test "a street can't be given a height" {
+  tab = open_scene(three_posts([("Elm", :street, 0.0, 20.0)]))
+  select(tab, "Elm")
+  expect tab.is_visible("Delete object") and not tab.is_visible("Add height")
+}
