@@ -1,5 +1,5 @@
 // The target is 10 m away, and each corner may be `slack` millimeters from where it's given.
-fn outline_of(corners: [(Int, Int)], slack: Int) -> Outline {
+pub fn outline_of(corners: [(Int, Int)], slack: Int) -> Outline {
   zones = corners.map(((x, y)) => Zone {
     x: Span { low: x - slack, high: x + slack },
     y: Span { low: y - slack, high: y + slack },
@@ -10,7 +10,7 @@ fn outline_of(corners: [(Int, Int)], slack: Int) -> Outline {
 }
 
 // A square of 2 m, by its first corner.
-fn square(x: Int, y: Int, slack: Int = 50) -> Outline {
+pub fn square(x: Int, y: Int, slack: Int = 50) -> Outline {
   outline_of([(x, y), (x + 2000, y), (x + 2000, y + 2000), (x, y + 2000)], slack)
 }
 

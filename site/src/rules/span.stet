@@ -26,6 +26,32 @@ pub proof fn product_is_in_span(xs: Span, ys: Span, x: Int, y: Int) {
   claim xs.times(ys).low <= x * y <= xs.times(ys).high
 }
 
+pub fn Span.joined(self, other: Span) -> Span {
+  Span { low: min(@low, other.low), high: max(@high, other.high) }
+}
+
+// What a straight run from `start` to `end` could be at a point along it, which is `done` from the
+// start and has `left` to go. Neither of those is really negative, whatever its span allows.
+pub fn Span.between(start: Span, end: Span, done: Span, left: Span) -> Span {
+  Span {
+    low: least_between(start.low, end.low, done, left),
+    high: -least_between(-start.high, -end.high, done, left),
+  }
+}
+
+fn least_between(start: Int, end: Int, done: Span, left: Span) -> Int {
+  if start <= end {
+    start + share_of(end - start, done.low, left.high)
+  } else {
+    end + share_of(start - end, left.low, done.high)
+  }
+}
+
+// It's rounded down.
+fn share_of(whole: Int, part: Int, rest: Int) -> Int {
+  if part <= 0 { 0 } else { whole * part / (part + max(rest, 0)) }
+}
+
 // The whole millimeters that cover `meters` and `margin` to either side of it.
 pub fn Span.around(meters: F64, margin: F64) -> Extent? {
   Span {
@@ -37,4 +63,14 @@ pub fn Span.around(meters: F64, margin: F64) -> Extent? {
 test "a span is rounded outward, and there's none for what isn't a number" {
   expect Span.around(1.0, 0.0012) == Span { low: 998, high: 1002 }
   expect Span.around(1.0, each(F64.nan(), F64.infinity())) is none
+}
+
+fn span(low: Int, high: Int) -> Span { Span { low, high } }
+
+test "a point along a run is bounded whichever way the run slopes, and never past its ends" {
+  (low, high) = (span(0, 10), span(100, 110))
+  expect Span.between(low, high, span(2, 3), span(7, 8)) == span(20, 40)
+  expect Span.between(high, low, span(2, 3), span(7, 8)) == span(70, 90)
+  expect Span.between(low, high, span(1, 1), span(2, 2)) == span(33, 44)
+  expect Span.between(low, high, span(-5, 5), span(-5, 5)) == span(0, 110)
 }
