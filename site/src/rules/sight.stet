@@ -2,6 +2,8 @@
 //
 // Everything here is seen from the witness, in millimeters. The eye is at (0, 0), and looks along
 // the x axis to a target at (reach, 0).
+import ./passage { Passage, verdict_on }
+import ./profile { Profile }
 import ./span { Extent, Millimeters, Span, product_is_in_span }
 
 pub table Verdict | label: Str {
@@ -13,7 +15,14 @@ pub table Verdict | label: Str {
 pub data Zone { x: Extent, y: Extent }
 
 // One way that an obstacle could lie across a view, with its corners in order.
-pub data Outline { reach: Extent, a: Zone, b: Zone, c: Zone, d: Zone }
+pub data Outline {
+  reach: Extent,
+  a: Zone,
+  b: Zone,
+  c: Zone,
+  d: Zone,
+  profile: Profile = Profile {},
+}
 
 // Judges a whole view. Each obstacle has an outline for every way that it could lie, or none at all
 // if nothing bounds where it is.
@@ -29,17 +38,21 @@ fn agree_on(outlines: [Outline], verdict: Verdict) -> Bool {
   not outlines.is_empty() and outlines.all(outline => outline.verdict() == verdict)
 }
 
-fn Outline.verdict(self) -> Verdict {
+fn Outline.verdict(self) -> Verdict { verdict_on(@passage()) }
+
+pub fn Outline.passage(self) -> Passage {
+  if not @profile.is_plain() { return Passage.past_solid(self) }
+
   (a, b, c, d, reach) = (@a, @b, @c, @d, @reach)
   if misses(a, b, reach) and misses(b, c, reach) and misses(c, d, reach) and misses(d, a, reach) {
-    return :clear
+    return :beside
   }
 
   if cuts(a, b, c, reach) or cuts(b, c, d, reach) or cuts(c, d, a, reach) or cuts(d, a, b, reach) {
-    return :blocked
+    return :through
   }
 
-  :uncertain
+  :near_edge
 }
 
 const at_eye = Span { low: 0, high: 0 }
