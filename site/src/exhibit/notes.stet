@@ -9,7 +9,7 @@ pub fn notes(scene: Scene, found: Findings) -> List<Text> {
   var all: List<Text> = [
     "Measurements are printed as they were entered. One that's set aside or in conflict is listed, but no finding relies on it.",
     "Each likely error is taken as a limit, and all the errors may fall the worst way at once. A mistake in a measurement that no other one checks can't be detected.",
-    "Views are judged in plan, without heights. {obstacles(scene)}",
+    "{treatment_of_heights(scene)} {obstacles(found)}",
     "Vehicles, buildings and hedges are rectangles, square to within {corner_error_degrees}°, with corners lettered clockwise.",
   ]
   [origin, ahead, apex, ..] = found.located.map(mark => names.of_mark(scene, mark)) else return all
@@ -20,6 +20,14 @@ pub fn notes(scene: Scene, found: Findings) -> List<Text> {
   }
 
   all
+}
+
+fn treatment_of_heights(scene: Scene) -> Text {
+  if scene.heights.all(height => height.is_set_aside) {
+    return "Views are judged in plan, without heights."
+  }
+
+  "The ground is taken to be level, and each obstacle to be solid up to its top. One with no height in use is taken as endlessly tall, if it's counted at all."
 }
 
 fn way_round(scene: Scene, found: Findings, apex: Str) -> Text? {
@@ -38,10 +46,10 @@ fn way_round(scene: Scene, found: Findings, apex: Str) -> Text? {
   "the investigator's sketch decides which side of that line {apex} is on"
 }
 
-fn obstacles(scene: Scene) -> Text {
-  solid = scene.things.values().filter(thing => thing.kind.role == :obstacle)
-  tall = solid.filter(thing => thing.can_block()).map(thing => thing.name)
-  low = solid.filter(thing => not thing.can_block()).map(thing => thing.name)
+fn obstacles(found: Findings) -> Text {
+  solid = found.things.filter(placed => placed.thing.kind.role == :obstacle)
+  tall = solid.filter(placed => placed.can_block()).map(placed => placed.thing.name)
+  low = solid.filter(placed => not placed.can_block()).map(placed => placed.thing.name)
   counted = if tall.is_empty() {
     "Nothing is counted as an obstacle."
   } else {

@@ -64,15 +64,25 @@ pub fn Findings.of(scene: Scene) -> Findings {
       and it.marks().all(mark => result.located.has(mark))
   }
 
+  // A height in use outranks the mark of too low.
+  claim every placed in result.things {
+    placed.is_low == (placed.thing.is_low and scene.height_of(placed.id) is none)
+  }
+
   // Each line of sight has one finding, which weighs every tall obstacle in the scene.
   claim result.sightings.map(sighting => sighting.line) == scene.sightlines
   claim if Survey.of(scene.unflipped()) returns solved {
-    every sighting in result.sightings { sighting.is_judged_on(solved, result.things) }
+    every sighting in result.sightings {
+      sighting.is_judged_on(scene.unflipped(), solved, result.things)
+    }
   }
 
-  claim every sighting in result.sightings { sighting.rests_on_tapes(result.things) }
+  claim every sighting in result.sightings {
+    sighting.rests_on_tapes(scene.unflipped(), result.things)
+  }
 
-  survey = Survey.of(scene.unflipped())
+  evidence = scene.unflipped()
+  survey = Survey.of(evidence)
   located = chain_of(survey, scene.measurements)
   shown = survey.flipped_layout(scene)
   things = scene.things.keys().map(id => place(scene, id, survey, located, shown))
@@ -82,7 +92,7 @@ pub fn Findings.of(scene: Scene) -> Findings {
     fit: fit_of(measurement, survey.conflicts),
   })
 
-  sightings = scene.sightlines.map(line => Sighting.of(survey, line, things))
+  sightings = scene.sightlines.map(line => Sighting.of(evidence, survey, line, things))
   built = survey.drawing.construction
   is_oriented = built.turn is not none
   counts = is_oriented
@@ -114,7 +124,7 @@ pub proof fn a_flip_is_no_evidence(first: Scene, second: Scene) {
     prove every at, line in first.sightlines {
       a.sightings[at].verdict == b.sightings[at].verdict
     } by {
-      are_judged_alike(solved, line, a.things, b.things, a.things.size)
+      are_judged_alike(first.unflipped(), solved, line, a.things, b.things, a.things.size)
     }
   }
 }
@@ -177,6 +187,7 @@ fn place(scene: Scene, id: Int, survey: Survey, located: [Mark], shown: [Point])
     standing: standing_of(id, thing.kind, located, at.ghosts.size + 1),
     at: at.drawn_at(survey.network.points_of(id).map(point => shown[point])),
     unflipped: at.points,
+    is_low: thing.is_low and scene.height_of(id) is none,
   }
 }
 

@@ -54,6 +54,13 @@ pub data Placed {
   standing: Standing,
   at: Whereabouts,
   unflipped: List<Point>,
+  is_low: Bool,  // Whether it's marked as too low, with no height in use to outrank that.
+}
+
+pub fn Placed.can_block(self) -> Bool {
+  claim result == (@thing.kind is :van | :car | :building | :hedge and not @is_low)
+
+  @thing.kind.role == :obstacle and not @is_low
 }
 
 // A flip can carry a loose thing along with it, which mustn't get into the sketch. This takes a

@@ -1,10 +1,12 @@
 // The verdict on a line of sight, and the reason for it.
-import ../rules/scene { Mark, Sightline }
+import ../rules/profile { Profile }
+import ../rules/scene { Mark, Scene, Sightline }
 import ../rules/sight { Outline, Verdict, judge }
 import ../rules/thing { Point }
 import ../solver/outlines { outlines }
 import ../solver/survey { Survey }
 import ./placed { Placed, other_lines }
+import ./remarks { Remark, remarks_on }
 
 // How near the line passes to a corner, and how far the error could shift that, in microns.
 pub data Graze { corner: Mark, gap: Size, margin: Size }
@@ -18,18 +20,20 @@ pub type Reason =
   | mirrored(List<Int>)
   | too_loose(List<Int>)
   | too_close(List<Int>, Graze?)
+  | maybe_over(List<Int>)
 
 // `doubles` are the other ways that the line could run, if either end is mirrored.
 pub data Sighting {
   line: Sightline,
   verdict: Verdict,
   reason: Reason,
+  remarks: List<Remark>,
   doubles: List<(Point, Point)>,
 }
 
-data Obstacle { id: Int, outlines: List<Outline> }
+pub data Obstacle { id: Int, outlines: List<Outline> }
 
-fn Obstacle.verdict(self) -> Verdict { judge([@outlines]) }
+pub fn Obstacle.verdict(self) -> Verdict { judge([@outlines]) }
 
 fn Obstacle.has_position(self, verdict: Verdict) -> Bool {
   @outlines.any(outline => judge([[outline]]) == verdict)
@@ -38,6 +42,7 @@ fn Obstacle.has_position(self, verdict: Verdict) -> Bool {
 // Every way that an obstacle could lie across a view. There are none if it or either end is
 // approximate, whatever the solver says, so a verdict rests on the chain that was checked.
 fn outlines_across(
+  scene: Scene,
   survey: Survey,
   line: Sightline,
   things: [Placed],
@@ -48,7 +53,13 @@ fn outlines_across(
   if obstacle.standing == :approximate or has_loose_end(line, things) { return [] }
   network = survey.network
   (eye, target) = (network.points_of(line.eye)[0], network.points_of(line.target)[0])
-  outlines(survey.drawing.construction, eye, target, network.points_of(obstacle.id))
+  profile = Profile.of(scene, line, obstacle.id)
+  outlines(survey.drawing.construction, eye, target, network.points_of(obstacle.id), profile)
+}
+
+// Whether it's an obstacle that's tall enough to matter to this view.
+fn could_block(scene: Scene, line: Sightline, placed: Placed) -> Bool {
+  placed.can_block() and not Profile.of(scene, line, placed.id).is_under_both_ends()
 }
 
 fn has_loose_end(line: Sightline, things: [Placed]) -> Bool {
@@ -56,9 +67,9 @@ fn has_loose_end(line: Sightline, things: [Placed]) -> Bool {
 }
 
 // Every tall obstacle is judged, and nothing else is.
-pub spec fn Sighting.is_judged_on(self, survey: Survey, things: [Placed]) -> Bool {
-  tall = things.filter(placed => placed.thing.can_block())
-  @verdict == judge(tall.map(placed => outlines_across(survey, @line, things, placed)))
+pub spec fn Sighting.is_judged_on(self, scene: Scene, survey: Survey, things: [Placed]) -> Bool {
+  tall = things.filter(placed => could_block(scene, @line, placed))
+  @verdict == judge(tall.map(placed => outlines_across(scene, survey, @line, things, placed)))
 }
 
 // The same things with the same standings, wherever they're drawn.
@@ -66,12 +77,13 @@ pub spec fn stand_alike(first: [Placed], second: [Placed]) -> Bool {
   first.size == second.size and every at, it in first {
     it.id == second[at].id
       and it.standing == second[at].standing
-      and it.thing.can_block() == second[at].thing.can_block()
+      and it.can_block() == second[at].can_block()
   }
 }
 
 // Where things are drawn doesn't change what's judged, among the first `count` of them.
 pub proof fn are_judged_alike(
+  scene: Scene,
   survey: Survey,
   line: Sightline,
   first: [Placed],
@@ -81,44 +93,44 @@ pub proof fn are_judged_alike(
   require stand_alike(first, second) and count <= first.size
   claim identical(
     first[..count]
-      .filter(it => it.thing.can_block())
-      .map(it => outlines_across(survey, line, first, it)),
+      .filter(it => could_block(scene, line, it))
+      .map(it => outlines_across(scene, survey, line, first, it)),
     second[..count]
-      .filter(it => it.thing.can_block())
-      .map(it => outlines_across(survey, line, second, it)),
+      .filter(it => could_block(scene, line, it))
+      .map(it => outlines_across(scene, survey, line, second, it)),
   )
 
   if count > 0 {
-    are_judged_alike(survey, line, first, second, count - 1)
+    are_judged_alike(scene, survey, line, first, second, count - 1)
     prove has_loose_end(line, first) == has_loose_end(line, second)
     prove identical(
-      outlines_across(survey, line, first, first[count - 1]),
-      outlines_across(survey, line, second, second[count - 1]),
+      outlines_across(scene, survey, line, first, first[count - 1]),
+      outlines_across(scene, survey, line, second, second[count - 1]),
     )
   }
 }
 
 // Nobody is told that a view was clear or blocked on the strength of what's only sketched.
-pub spec fn Sighting.rests_on_tapes(self, things: [Placed]) -> Bool {
+pub spec fn Sighting.rests_on_tapes(self, scene: Scene, things: [Placed]) -> Bool {
   ends_are_located = every end in things {
     if end.id == @line.eye or end.id == @line.target { end.standing != :approximate }
   }
 
   match @verdict {
     :clear => every placed in things {
-      if placed.thing.can_block() { ends_are_located and placed.standing != :approximate }
+      if could_block(scene, @line, placed) { ends_are_located and placed.standing != :approximate }
     }
     :blocked => any placed in things {
-      placed.thing.can_block() and ends_are_located and placed.standing != :approximate
+      could_block(scene, @line, placed) and ends_are_located and placed.standing != :approximate
     }
     :uncertain => true
   }
 }
 
-pub fn Sighting.of(survey: Survey, line: Sightline, things: [Placed]) -> Sighting {
+pub fn Sighting.of(scene: Scene, survey: Survey, line: Sightline, things: [Placed]) -> Sighting {
   claim result.line == line
-  claim result.is_judged_on(survey, things)
-  claim result.rests_on_tapes(things)
+  claim result.is_judged_on(scene, survey, things)
+  claim result.rests_on_tapes(scene, things)
 
   // The reason goes with the verdict, and blames only what does block the view.
   claim (result.verdict == :clear) == (result.reason is :no_obstacles | :passes(_))
@@ -126,27 +138,37 @@ pub fn Sighting.of(survey: Survey, line: Sightline, things: [Placed]) -> Sightin
   claim if result.reason is :blocked_by(ids) {
     every id in ids {
       any placed in things {
-        placed.id == id and judge([outlines_across(survey, line, things, placed)]) == :blocked
+        placed.id == id
+          and judge([outlines_across(scene, survey, line, things, placed)]) == :blocked
       }
     }
   }
 
-  obstacles = things.filter(placed => placed.thing.can_block()).map(placed => Obstacle {
+  obstacles = things.filter(placed => could_block(scene, line, placed)).map(placed => Obstacle {
     id: placed.id,
-    outlines: outlines_across(survey, line, things, placed),
+    outlines: outlines_across(scene, survey, line, things, placed),
   })
 
+  lower = things
+    .filter(it => it.can_block() and not could_block(scene, line, it))
+    .map(placed => Obstacle {
+      id: placed.id,
+      outlines: outlines_across(scene, survey, line, things, placed),
+    })
+
   verdict = judge(obstacles.map(obstacle => obstacle.outlines))
+  all = obstacles + lower
   deciding = obstacles.filter(obstacle => obstacle.verdict() == verdict)
   reason: Reason = match verdict {
-    :clear => if obstacles.is_empty() { :no_obstacles } else { :passes(closest_graze(obstacles)) }
+    :clear => if all.is_empty() { :no_obstacles } else { :passes(closest_graze(all)) }
     :blocked => :blocked_by(deciding.map(obstacle => obstacle.id))
     :uncertain => doubt(line, deciding, things)
   }
 
   eye = things.first_where(it => it.id == line.eye) else panic("no such eye")
   target = things.first_where(it => it.id == line.target) else panic("no such target")
-  Sighting { line, verdict, reason, doubles: other_lines(survey, eye, target) }
+  remarks = remarks_on(scene, line, verdict, if verdict == :clear { all } else { deciding })
+  Sighting { line, verdict, reason, remarks, doubles: other_lines(survey, eye, target) }
 }
 
 fn doubt(line: Sightline, doubtful: [Obstacle], things: [Placed]) -> Reason {
@@ -172,20 +194,25 @@ fn doubt(line: Sightline, doubtful: [Obstacle], things: [Placed]) -> Reason {
     return if split.is_empty() { :too_loose(ids) } else { :mirrored(split.map(it => it.id)) }
   }
 
-  graze = if closest_graze(close) is some(found) and found.gap <= found.margin {
+  edges = close.filter(it => it.outlines.any(outline => outline.passage() == :near_edge))
+  if edges.is_empty() { return :maybe_over(close.map(obstacle => obstacle.id)) }
+
+  graze = if closest_graze(edges) is some(found) and found.gap <= found.margin {
     some(found)
   } else {
     none
   }
 
-  :too_close(close.map(obstacle => obstacle.id), graze)
+  :too_close(edges.map(obstacle => obstacle.id), graze)
 }
 
-// Of the corners between the eye and the target, the one that could come nearest to the line.
+// Of the corners between the eye and the target, the one that could come nearest to the line. Those
+// that it would pass above don't matter.
 fn closest_graze(obstacles: [Obstacle]) -> Graze? {
   var grazes = List<Graze>()
   for obstacle in obstacles {
     for outline in obstacle.outlines {
+      if outline.passage() is :over(_, _) { continue }
       for corner, zone in [outline.a, outline.b, outline.c, outline.d] {
         if zone.x.high < 0 or zone.x.low > outline.reach.high { continue }
         grazes.push(Graze {

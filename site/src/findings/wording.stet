@@ -4,6 +4,7 @@ import ../rules/names
 import ../rules/scene { Confirmation, Height, Scene }
 import ../solver/survey { Conflict }
 import ./findings { Findings, Fit, Row }
+import ./remarks { Remark }
 import ./sighting { Graze, Sighting }
 
 // A row of the table of measurements, as it's printed.
@@ -117,9 +118,14 @@ pub fn side_confirmed(scene: Scene, it: Confirmation) -> Text {
 }
 
 pub fn reason(scene: Scene, found: Findings, sighting: Sighting) -> Text {
+  sentences: List<Text> = [main_reason(scene, found, sighting)]
+  (sentences + sighting.remarks.map(it => remark(scene, it))).join(" ")
+}
+
+fn main_reason(scene: Scene, found: Findings, sighting: Sighting) -> Text {
   has_mirror = found.things.any(placed => {
     is_end = sighting.line.ends_at(placed.id)
-    placed.standing == :mirrored and (is_end or placed.thing.can_block())
+    placed.standing == :mirrored and (is_end or placed.can_block())
   })
 
   always = if has_mirror {
@@ -140,6 +146,26 @@ pub fn reason(scene: Scene, found: Findings, sighting: Sighting) -> Text {
     :too_close(ids, graze) => {
       "It's too close to {listed(scene, ids)} to call.{near_miss(scene, graze, has_mirror)}"
     }
+    :maybe_over(ids) => "It may or may not pass over {listed(scene, ids)}."
+  }
+}
+
+fn remark(scene: Scene, it: Remark) -> Text {
+  match it {
+    :passes_over(surely, maybe, clearance) => {
+      var ways = List<Text>()
+      if not surely.is_empty() { ways.push("passes over {listed(scene, surely)}") }
+      if not maybe.is_empty() { ways.push("may pass over {listed(scene, maybe)}") }
+      gap = scene.units.write((clearance.low + clearance.high) / 2)
+      margin = scene.units.write_margin((clearance.high - clearance.low).ceil_div(2))
+      "It {ways.join(", and ")}, with a least clearance of {gap}, give or take {margin}."
+    }
+    :lower_than_ends(ids) => "It may pass over {listed(scene, ids)}, which {if ids.size == 1 { "is" } else { "are" }} lower than both its ends."
+    :near_top(ids) => "It's too close to {names.listed(ids.map(id => "{names.of_thing(scene, id)}'s top"))} to call."
+    :ends_lack_heights([id]) => "{names.of_thing(scene, id)}'s height is missing."
+    :ends_lack_heights(ids) => "The heights of {listed(scene, ids)} are missing."
+    :endless([id]) => "{names.of_thing(scene, id)} has no height, so it's taken as endlessly tall."
+    :endless(ids) => "{listed(scene, ids)} have no heights, so they're taken as endlessly tall."
   }
 }
 

@@ -29,6 +29,23 @@ fn printed(tab: BrowserTab) -> List<Text> {
   cells.chunks(5).map(row => row.join("|"))
 }
 
+// The first view's verdict and reason, which the panel and the exhibit have to agree on.
+pub fn finding(tab: BrowserTab) -> List<Text> {
+  tab.click("Exhibit")
+  in_exhibit = tab.texts(css("table[aria-label='Lines of sight'] tbody td"))
+  for control in ["Sketch", "Views"] { tab.click(control) }
+  in_panel = tab.texts(css(".view :is(.tag, p)"))
+  expect in_panel[..2] == in_exhibit[1..3]
+  copy in_panel[..2]
+}
+
+pub fn notes(tab: BrowserTab) -> Text {
+  tab.click("Exhibit")
+  all = tab.texts(css(".notes li")).join(" ")
+  tab.click("Sketch")
+  all
+}
+
 const ann_and_car: List<Text> = ["H1|Ann|1.8 m|± 0.02 m|In use", "H2|Car|1.4 m|± 0.02 m|In use"]
 
 const with_h3: List<Text> =
@@ -46,23 +63,27 @@ fn hand_measured_twice() -> BrowserTab {
 test "each height is printed once, as it was entered, and an object has one in use" {
   tab = hand_measured_twice()
   expect tab.texts(css(".details td:first-child")) == ["H4", "H3"]
-  expect printed(tab) == with_h4
+  expect printed(tab) == with_h4 and finding(tab)[0] == "Blocked"
   act_on(tab, "H3", "Use it again")
   expect printed(tab) == with_h3
+  expect finding(tab) == [
+    "Clear",
+    "Nothing is in the way, however the errors fall. It passes over Car, with a least clearance of 0.100 m, give or take 5 cm.",
+  ]
 }
 
 test "heights outlast a reload, and go into a file" {
   tab = hand_measured_twice()
   act_on(tab, "H3", "Use it again")
   tab.reload()
-  expect printed(tab) == with_h3
+  expect printed(tab) == with_h3 and finding(tab)[0] == "Clear"
 
   for control in ["Scene", "Save to a file", "Scene", "New scene", "Replace"] { tab.click(control) }
   expect printed(tab) == []
   file = tab.downloads()[0]
   tab.add_file(file.name, "application/json", file.body)
   tab.type(css("input[type=file]"), file.name)
-  expect printed(tab) == with_h3
+  expect printed(tab) == with_h3 and finding(tab)[0] == "Clear"
 }
 
 test "what isn't a height is refused with a reason, and changes nothing" {
@@ -102,4 +123,28 @@ test "a street can't be given a height" {
   tab = open_scene(three_posts([("Elm", :street, 0.0, 20.0)]))
   select(tab, "Elm")
   expect tab.is_visible("Delete object") and not tab.is_visible("Add height")
+}
+
+test "the notes and the plan treat a car as too low only while it has no height in use" {
+  tab = open_scene(parked())
+  select(tab, "Car")
+  tab.click("Tall enough to block a view")
+  expect tab.is_visible("That's ignored while it has a height in use.")
+  expect not notes(tab).contains("too low to block") and tab.count(css("#plan .low")) == 0
+  expect notes(tab).contains("Counted as obstacles: Car.")
+  act_on(tab, "H2", set_aside)
+  expect notes(tab).contains("too low to block a view: Car.") and tab.count(css("#plan .low")) == 1
+}
+
+test "the notes state level ground and solid obstacles while any height is in use" {
+  tab = open_scene(parked())
+  for number in ["H1", "H2", "H3"] {
+    expect notes(tab)
+      .contains("The ground is taken to be level, and each obstacle to be solid up to its top.")
+    expect not notes(tab).contains("without heights")
+    act_on(tab, number, set_aside)
+  }
+
+  expect notes(tab).contains("Views are judged in plan, without heights.")
+    and not notes(tab).contains("level")
 }

@@ -63,6 +63,9 @@ view Details(placed: Placed) {
         />
         "Tall enough to block a view"
       </label>
+      if document.scene.height_of(placed.id) is not none {
+        <small class="muted">"That's ignored while it has a height in use."</small>
+      }
     }
     <div class="row">
       if advice.next_tape(document.found, placed) is some((from, to)) {

@@ -43,7 +43,7 @@ pub fn segment(from: Point, to: Point) -> Text { "M {coordinates(from)} L {coord
 view Figure(figure: Placed) {
   <g
     class="figure standing-{figure.standing.name}"
-    class.low={figure.thing.is_low}
+    class.low={figure.is_low}
     data-thing={figure.id}
   >
     <Doubles figure={figure}/>

@@ -92,12 +92,6 @@ pub fn Thing.new(name: Str, kind: Kind, center: Point) -> Thing {
   Thing { name, kind, pose: Pose(center, 0.0, kind.length, kind.width) }
 }
 
-pub fn Thing.can_block(self) -> Bool {
-  claim result == (@kind is :van | :car | :building | :hedge and not @is_low)
-
-  @kind.role == :obstacle and not @is_low
-}
-
 pub fn Kind.marks_at(self, pose: Pose) -> List<Point> {
   if @has_corners() { pose.corners() } else { [pose.center()] }
 }

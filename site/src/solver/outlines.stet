@@ -1,6 +1,8 @@
 // Describes an obstacle as a witness sees it, which is what rules/sight judges.
 import vectors { vec2 }
-import ../rules/sight { Outline, Zone, judge }
+import ../rules/passage { verdict_on }
+import ../rules/profile { Profile }
+import ../rules/sight { Outline, Zone }
 import ../rules/span { Span }
 import ./construction { Construction }
 import ./estimate { Arm, Estimate }
@@ -9,7 +11,13 @@ import ./estimate { Arm, Estimate }
 const safety = 1.05
 
 // An outline for each way that these points could lie. There are none if that can't be bounded.
-pub fn outlines(built: Construction, eye: Int, target: Int, corners: [Int]) -> List<Outline> {
+pub fn outlines(
+  built: Construction,
+  eye: Int,
+  target: Int,
+  corners: [Int],
+  profile: Profile,
+) -> List<Outline> {
   points = corners + [eye, target]
   if not points.all(point => built.order.has(point)) { return [] }
 
@@ -20,10 +28,22 @@ pub fn outlines(built: Construction, eye: Int, target: Int, corners: [Int]) -> L
 
     // A view is the same both ways, and what's near the target is bounded better from there.
     backward = outline(way[target], way[eye], placed) else return []
-    found.push(if judge([[backward]]) == :uncertain { forward } else { backward })
+    found.push(
+      sharper(Outline { ..forward, profile }, Outline { ..backward, profile: profile.reversed() })
+    )
   }
 
   found
+}
+
+fn sharper(forward: Outline, backward: Outline) -> Outline {
+  is_forward = match (forward.passage(), backward.passage()) {
+    (:over(first, _), :over(second, _)) => first.high - first.low < second.high - second.low
+    (:beside, :over(_, _)) => true
+    (_, passage) => verdict_on(passage) == :uncertain
+  }
+
+  if is_forward { forward } else { backward }
 }
 
 fn outline(eye: Estimate, target: Estimate, corners: [Estimate]) -> Outline? {

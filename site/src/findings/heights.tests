@@ -1,0 +1,114 @@
+// Views over a parked car.
+import vectors { vec2 }
+import ../rules/scene { Scene }
+import ../rules/thing { Thing }
+import ../scenes { add_box, add_point, give_height, id_of, look, parked }
+import ./findings { Findings }
+import ./wording
+
+// Each view's verdict and reason.
+pub fn said(scene: Scene) -> List<Text> {
+  found = Findings.of(scene)
+  found.sightings.map(it => "{it.verdict.label}: {wording.reason(scene, found, it)}")
+}
+
+const nothing = "Clear: Nothing is in the way, however the errors fall."
+const over_car = "It passes over Car, with a least clearance of 0.100 m, give or take 5 cm."
+const blocked = "Blocked: Blocked by Car, however the errors fall."
+const maybe = "Uncertain: It may or may not pass over Car."
+
+test "a view is clear over a car, blocked at its far side or too close to call, from either end" {
+  (hand, finding) = each(
+    (1.3, "{nothing} {over_car}"),
+    (0.9, blocked),
+    (1.15, "{maybe} It's too close to Car's top to call."),
+  )
+  var scene = parked()
+  look(edit scene, "Hand", "Ann")
+  give_height(edit scene, "Hand", hand)
+  expect said(scene) == [finding, finding]
+}
+
+test "a view that lacks an end's height is in doubt, however high the car is" {
+  var scene = parked()
+  give_height(edit scene, "Car", each(0.0, 1.4, 30.0))
+  scene.set_height_aside(1, true)
+  expect said(scene) == ["{maybe} Ann's height is missing."]
+  scene.set_height_aside(3, true)
+  expect said(scene) == ["{maybe} The heights of Ann and Hand are missing."]
+}
+
+test "but not one that surely misses the car" {
+  var scene = parked()
+  look(edit scene, "R", "P")
+  expect said(scene)[1].starts_with("{nothing} The line is ")
+}
+
+test "a car with no height is endlessly tall unless it's too low, and a height outranks that" {
+  var scene = parked()
+  car = id_of(scene, "Car")
+  scene.set_height_aside(2, true)
+  expect said(scene) == ["{blocked} Car has no height, so it's taken as endlessly tall."]
+  scene.set_low(car, true)
+  expect said(scene) == ["Clear: The scene has nothing that could block it."]
+  scene.set_height_aside(2, false)
+  give_height(edit scene, "Hand", 0.9)
+  expect said(scene) == [blocked] and scene.things[car].is_low
+  for number in 1..=4 { scene.remove_height(number) }
+  scene.set_low(car, false)
+  expect said(scene) == [blocked]
+}
+
+test "an approximate hedge leaves a view in doubt unless it's surely lower than both ends" {
+  var scene = parked()
+  scene.place(Thing("Hedge", :hedge, vec2(30.0, 20.0)))
+  unmeasured = "Uncertain: It can't be decided without more measurements of Hedge."
+  expect said(scene) == ["{unmeasured} Hedge has no height, so it's taken as endlessly tall."]
+  give_height(edit scene, "Hedge", each(1.0, 1.259))
+  expect said(scene)
+    == ["{nothing} {over_car} It may pass over Hedge, which is lower than both its ends."]
+  expect Findings.of(scene).things[6].standing == :approximate
+  give_height(edit scene, "Hedge", each(1.26, 1.29))
+  expect said(scene) == [unmeasured]
+}
+
+test "so does an approximate witness, whose view then has no clearance" {
+  var scene = parked()
+  for number in 4..=6 { scene.set_aside(number, true) }
+  expect said(scene) == ["Uncertain: It can't be decided without more measurements of Ann."]
+  give_height(edit scene, "Hand", 1.6)
+  expect said(scene) == ["{nothing} It may pass over Car, which is lower than both its ends."]
+}
+
+test "a mirrored witness's view is judged in both her positions" {
+  var scene = parked()
+  scene.set_aside(6, true)
+  expect said(scene) == [
+    "Clear: Nothing is in the way, in any mirrored position, however the errors fall. It may pass over Car, with a least clearance of 0.100 m, give or take 5 cm.",
+  ]
+  give_height(edit scene, "Hand", 0.9)
+  expect said(scene)
+    == ["Uncertain: It may be blocked by Car, depending on which mirrored position is right."]
+}
+
+test "a steep view from upstairs depends on just where the witness was" {
+  (error, finding) = each(
+    (0.02, "{nothing} It passes over Car, with a least clearance of 0.199 m, give or take 10 cm."),
+    (2.0, "{maybe} It's too close to Car's top to call."),
+  )
+  var scene = parked(ann_error: error)
+  give_height(edit scene, "Ann", 4.0)
+  give_height(edit scene, "Hand", 0.0)
+  expect said(scene) == [finding]
+}
+
+test "a clear view names all that it passes over, and nothing that it passes beside" {
+  var scene = parked()
+  add_box(edit scene, "Hedge", :hedge, vec2(10.0, 10.0), vec2(14.0, 11.0))
+  add_box(edit scene, "Van", :van, vec2(15.0, 4.0), vec2(21.0, 6.0))
+  give_height(edit scene, "Van", 1.0)
+  give_height(edit scene, "Hedge", 1.63)
+  expect said(scene) == [
+    "{nothing} The line is 2.995 m from Van (D), give or take 10 cm. It passes over Car and Hedge, with a least clearance of 0.070 m, give or take 5 cm.",
+  ]
+}
