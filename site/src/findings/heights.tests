@@ -1,8 +1,8 @@
-// Views over a parked car.
+// Views over a parked car, from a seat in it, and into a doorway.
 import vectors { vec2 }
 import ../rules/scene { Scene }
-import ../rules/thing { Thing }
-import ../scenes { add_box, add_point, give_height, id_of, look, parked }
+import ../rules/thing { Kind, Thing }
+import ../scenes { add_box, add_point, add_point, give_height, id_of, look, parked }
 import ./findings { Findings }
 import ./wording
 
@@ -111,4 +111,70 @@ test "a clear view names all that it passes over, and nothing that it passes bes
   expect said(scene) == [
     "{nothing} The line is 2.995 m from Van (D), give or take 10 cm. It passes over Car and Hedge, with a least clearance of 0.070 m, give or take 5 cm.",
   ]
+}
+
+fn put_in(edit scene: Scene, name: Str, obstacle: Str) {
+  scene.set_inside(id_of(scene, name), id_of(scene, obstacle))
+}
+
+test "a car doesn't block the view from its own seat, but does from 4 m away whatever is marked" {
+  var scene = parked()
+  add_point(edit scene, "Bo", :witness, 12.5, 7.0)
+  give_height(edit scene, "Bo", 1.15)
+  look(edit scene, "Bo", "Hand")
+  expect said(scene)[1] == blocked
+  put_in(edit scene, "Bo", "Car")
+  expect said(scene)[1] == "{nothing} Bo was taken to be in Car."
+  give_height(edit scene, "Hand", 0.9)
+  put_in(edit scene, "Ann", "Car")
+  expect said(scene)[0] == "{blocked} Ann was taken to be in Car."
+}
+
+test "a seat needs no heights, and shelters from no other obstacle" {
+  var scene = parked()
+  scene.set_height_aside(2, each(true, false))
+  add_point(edit scene, "Bo", :witness, 12.5, 7.0)
+  look(edit scene, "Bo", "Hand")
+  put_in(edit scene, "Bo", "Car")
+  expect said(scene)[1] == "{nothing} Bo was taken to be in Car."
+  add_box(edit scene, "Van", :van, vec2(10.0, 4.5), vec2(14.0, 5.5))
+  expect said(scene)[1]
+    == "Blocked: Blocked by Van, however the errors fall. Bo was taken to be in Car."
+}
+
+test "a doorway that's marked as in its building can be seen, but not one at the back" {
+  var scene = parked()
+  add_box(edit scene, "Store", :building, vec2(7.0, -8.0), vec2(17.0, -2.0))
+  for (name, y) in [("Door", -2.0), ("Back", -8.0)] {
+    add_point(edit scene, name, :spot, 12.0, y)
+    give_height(edit scene, name, 1.6)
+    look(edit scene, "Ann", name)
+  }
+
+  endless = "Store has no height, so it's taken as endlessly tall."
+  expect said(scene)[1] == "Uncertain: It's too close to Store to call. {endless}"
+  for name in ["Door", "Back"] { put_in(edit scene, name, "Store") }
+  look(edit scene, "Door", "Back")
+  by_store = "Blocked: Blocked by Store, however the errors fall. {endless}"
+  expect said(scene)[1..] == [
+    "{nothing} It passes over Car, with a least clearance of 0.314 m, give or take 5 cm. Door was taken to be in Store.",
+    "{by_store} Back was taken to be in Store.",
+    "{by_store} Door was taken to be in Store. Back was taken to be in Store.",
+  ]
+}
+
+test "a building shelters 1 m of a view, and a van 3 m" {
+  (kind, depth, verdict) = each(
+    (Kind.building, 0.8, "Clear"),
+    (:building, 1.0, "Uncertain"),
+    (:building, 1.2, "Blocked"),
+    (:van, 2.8, "Clear"),
+    (:van, 3.0, "Uncertain"),
+    (:van, 3.2, "Blocked"),
+  )
+  var scene = parked()
+  add_box(edit scene, "It", kind, vec2(9.0, 12.0 - depth), vec2(15.0, 13.0))
+  put_in(edit scene, "Ann", "It")
+  look(edit scene, "Hand", "Ann")
+  expect said(scene).all(finding => finding.starts_with(verdict))
 }

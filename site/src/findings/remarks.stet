@@ -1,4 +1,4 @@
-// What heights add to the reason for a verdict.
+// What heights, and ends that are in an obstacle, add to the reason for a verdict.
 import ../rules/passage { Passage }
 import ../rules/scene { Scene, Sightline }
 import ../rules/sight { Verdict }
@@ -12,6 +12,7 @@ pub type Remark =
   | near_top(List<Int>)
   | ends_lack_heights(List<Int>)
   | endless(List<Int>)
+  | inside(end: Int, obstacle: Int)
 
 // `deciding` are the obstacles that would each give this verdict alone.
 pub fn remarks_on(
@@ -20,7 +21,17 @@ pub fn remarks_on(
   verdict: Verdict,
   deciding: [Obstacle],
 ) -> List<Remark> {
-  if verdict == :clear { overpasses(deciding) } else { hindrances(scene, line, deciding) }
+  var remarks = if verdict == :clear {
+    overpasses(deciding)
+  } else {
+    hindrances(scene, line, deciding)
+  }
+
+  for end in [line.eye, line.target] {
+    if scene.inside.get(end) is some(obstacle) { remarks.push(:inside(end, obstacle)) }
+  }
+
+  remarks
 }
 
 fn passages(obstacle: Obstacle) -> List<Passage> {

@@ -207,12 +207,16 @@ fn doubt(line: Sightline, doubtful: [Obstacle], things: [Placed]) -> Reason {
 }
 
 // Of the corners between the eye and the target, the one that could come nearest to the line. Those
-// that it would pass above don't matter.
+// that it would pass above don't matter, nor do those of an obstacle that it gets safely out of.
 fn closest_graze(obstacles: [Obstacle]) -> Graze? {
   var grazes = List<Graze>()
   for obstacle in obstacles {
     for outline in obstacle.outlines {
-      if outline.passage() is :over(_, _) { continue }
+      passage = outline.passage()
+      if passage is :over(_, _) or (passage == :beside and outline.profile.has_shelter()) {
+        continue
+      }
+
       for corner, zone in [outline.a, outline.b, outline.c, outline.d] {
         if zone.x.high < 0 or zone.x.low > outline.reach.high { continue }
         grazes.push(Graze {

@@ -166,6 +166,8 @@ fn remark(scene: Scene, it: Remark) -> Text {
     :ends_lack_heights(ids) => "The heights of {listed(scene, ids)} are missing."
     :endless([id]) => "{names.of_thing(scene, id)} has no height, so it's taken as endlessly tall."
     :endless(ids) => "{listed(scene, ids)} have no heights, so they're taken as endlessly tall."
+    :inside(end, obstacle) =>
+      "{names.of_thing(scene, end)} was taken to be in {names.of_thing(scene, obstacle)}."
   }
 }
 

@@ -1,4 +1,4 @@
-// How a view gets past an obstacle that's solid up to its top.
+// How a view gets past an obstacle that's solid up to its top, or all the way up if it has none.
 import ./chord { Chord }
 import ./sight { Outline, Verdict }
 import ./span { Span }
@@ -20,7 +20,7 @@ pub table verdict_on(passage: Passage) -> Verdict {
 
 pub fn Passage.past_solid(outline: Outline) -> Passage {
   (profile, reach) = (outline.profile, outline.reach)
-  inside = within_view(Chord.of(outline) else return :beside, reach) else return :beside
+  inside = exposed_chord(outline) else return :beside
   if_low: Passage = if inside.is_sure { :through } else { :near_edge }
   top = profile.top else return if_low
   (some(eye), some(target)) =
@@ -41,14 +41,19 @@ pub fn Passage.past_solid(outline: Outline) -> Passage {
   if clearance.high <= 0 { if_low } else { :near_top }
 }
 
-// The part of a chord that's between the eye and the target, if any could be.
-fn within_view(chord: Chord, reach: Span) -> Chord? {
-  (enters, leaves) = (chord.enters, chord.leaves)
-  if leaves.high < 0 or enters.low > reach.high { return none }
+// The part of the chord that's between the eye and the target, and that neither is sheltered from.
+// There's none if no part could be.
+fn exposed_chord(outline: Outline) -> Chord? {
+  Chord { enters, leaves, is_sure } = try Chord.of(outline)
+  (start, skipped) = (outline.profile.eye.shelter else 0, outline.profile.target.shelter else 0)
+  end = Span { low: outline.reach.low - skipped, high: outline.reach.high - skipped }
+  if max(enters.low, start) > min(leaves.high, end.high) { return none }
+
+  // A shelter includes its own limit, so what's sure begins a millimeter past that.
   Chord {
-    enters: Span { low: max(enters.low, 0), high: max(enters.high, 0) },
-    leaves: Span { low: min(leaves.low, reach.low), high: min(leaves.high, reach.high) },
-    is_sure: chord.is_sure and leaves.low >= 0 and enters.high <= reach.low,
+    enters: Span { low: max(enters.low, start), high: max(enters.high, start + 1) },
+    leaves: Span { low: min(leaves.low, end.low - 1), high: min(leaves.high, end.high) },
+    is_sure: is_sure and leaves.low > start and max(enters.high, start + 1) < end.low,
   }
 }
 

@@ -57,3 +57,37 @@ test "without an end's height, a view is in doubt unless it surely misses" {
   expect past(square(4000, -1000), none, 300) == :unknown_height
   expect past(square(4000, 500), none, none) == :beside
 }
+
+// The obstacle has no height.
+fn sheltered(outline: Outline, eye: Int?, target: Int?) -> Passage {
+  Outline {
+    ..outline,
+    profile: Profile { eye: End { shelter: eye }, target: End { shelter: target } },
+  }.passage()
+}
+
+test "an obstacle blocks only what's past the shelter of an end that's in it" {
+  (far_side, passage) =
+    each((2949, Passage.beside), (2950, :near_edge), (3050, :near_edge), (3051, :through))
+  expect sheltered(square(far_side - 2000, -1000), 3000, none) == passage
+  expect sheltered(square(8000, -1000), 3000, none) == :through
+  expect sheltered(square(8000, -1000), none, 3000) == :beside
+}
+
+test "between two ends that are both in it, it blocks whatever their shelters leave" {
+  hall = outline_of([(-1000, -1000), (11_000, -1000), (11_000, 1000), (-1000, 1000)], 50)
+  expect sheltered(hall, 3000, 3000) == :through
+  expect sheltered(Outline { ..hall, reach: Span { low: 5800, high: 5900 } }, 3000, 3000) == :beside
+}
+
+test "a line that climbs out of a van only has to be over its top once it's past the shelter" {
+  van = outline_of([(-1000, -1000), (5000, -1000), (5000, 1000), (-1000, 1000)], 0)
+  profile = Profile {
+    eye: End { height: about(100), shelter: 3000 },
+    target: End { height: about(300) },
+    top: about(140),
+  }
+
+  :over(clearance, true) = Outline { ..van, profile }.passage() else panic("it isn't over")
+  expect clearance.low == 160_000
+}

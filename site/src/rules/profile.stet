@@ -1,17 +1,29 @@
 // A view and one obstacle, as they'd be seen from the side. Heights are in microns.
 import ./scene { Scene, Sightline }
 import ./span { Span }
+import ./thing { shelter_of }
 
-// A height is none if none is in use.
-pub data End { height: Span? = none }
+// A height is none if none is in use. If this end is marked as in the obstacle, that can't block
+// the first `shelter` millimeters from it.
+pub data End { height: Span? = none, shelter: Int? = none }
 pub data Profile { eye: End = End {}, target: End = End {}, top: Span? = none }
 
 pub fn Profile.of(scene: Scene, line: Sightline, obstacle: Int) -> Profile {
   Profile {
-    eye: End { height: span_of(scene, line.eye) },
-    target: End { height: span_of(scene, line.target) },
+    eye: End.of(scene, line.eye, obstacle),
+    target: End.of(scene, line.target, obstacle),
     top: span_of(scene, obstacle),
   }
+}
+
+fn End.of(scene: Scene, id: Int, obstacle: Int) -> End {
+  meters = if scene.inside.get(id) == obstacle {
+    shelter_of(scene.things[obstacle].kind)
+  } else {
+    none
+  }
+
+  End { height: span_of(scene, id), shelter: meters.map(it => it * 1000) }
 }
 
 fn span_of(scene: Scene, id: Int) -> Span? {
@@ -23,8 +35,10 @@ fn span_of(scene: Scene, id: Int) -> Span? {
 // The same view from its other end.
 pub fn Profile.reversed(self) -> Profile { Profile { eye: @target, target: @eye, top: @top } }
 
+pub fn Profile.has_shelter(self) -> Bool { @eye.shelter is not none or @target.shelter is not none }
+
 // Whether the obstacle is judged in plan alone, by whether the line crosses its outline.
-pub fn Profile.is_plain(self) -> Bool { @top is none }
+pub fn Profile.is_plain(self) -> Bool { @top is none and not @has_shelter() }
 
 // Such an obstacle can't block the view, wherever any of them is.
 pub fn Profile.is_under_both_ends(self) -> Bool {

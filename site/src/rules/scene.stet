@@ -3,7 +3,7 @@
 import json { Json }
 import unicode
 import ./length { Elevation, Length, Units }
-import ./thing { Kind, Pose, Thing, is_name }
+import ./thing { Kind, Pose, Thing, is_name, shelter_of }
 
 pub type Corner = Int where 0 <= it <= 3
 
@@ -53,6 +53,9 @@ pub type Scene {
 
   pub readonly heights: List<Height> = [],
   pub readonly next_height: Int = 1,
+
+  // The obstacle that each witness or spot is marked as in.
+  pub readonly inside: Map<Int, Int> = Map(),
 }
   // No two measurements share a number, and a deleted one's number isn't given out again.
   // allow(slow-guard): A scene has tens of measurements, each taken by hand.
@@ -114,6 +117,10 @@ pub type Scene {
     @heights == old @heights
   }
 
+  // Only a witness or a spot is in anything, and only in a car, a van or a building that exists.
+  claim every id, obstacle in @inside { can_be_in(@things, id, obstacle) }
+  claim every method except [set_inside, remove_thing] { @inside == old @inside }
+
 pub Scene is Json { is_saved = true }
 
 pub fn Scene.new() -> Scene { Scene { things: Map(), measurements: [] } }
@@ -132,6 +139,13 @@ spec fn has_entry(heights: [Height], height: Height) -> Bool {
 
 fn can_have_height(things: Map<Int, Thing>, id: Int) -> Bool {
   things.get(id) is some(thing) and thing.kind != :street
+}
+
+fn can_be_in(things: Map<Int, Thing>, id: Int, obstacle: Int) -> Bool {
+  things.get(id) is some(thing)
+    and thing.kind.role == :person
+    and things.get(obstacle) is some(other)
+    and shelter_of(other.kind) is not none
 }
 
 fn has_mark(things: Map<Int, Thing>, mark: Mark) -> Bool {
@@ -242,15 +256,20 @@ pub fn Scene.set_low(edit self, id: Int, is_low: Bool) {
 }
 
 // The thing's own measurements, heights and lines of sight go with it, and so does a confirmation
-// that names it.
+// that names it. Nobody is left in it.
 pub fn Scene.remove_thing(edit self, id: Int) {
   claim @measurements == (old @measurements).filter(entry => not entry.reading.touches(id))
   claim @heights == (old @heights).filter(height => height.thing != id)
+  claim every other, obstacle in old @inside {
+    @inside.has(other) == (other != id and obstacle != id)
+  }
+
   claim @confirmed == if (old @confirmed)?.names(id) == true { none } else { old @confirmed }
 
   if @confirmed?.names(id) == true { @confirmed = none }
   @measurements.retain(entry => not entry.reading.touches(id))
   @heights.retain(height => height.thing != id)
+  @inside.retain((other, obstacle) => other != id and obstacle != id)
   @sightlines.retain(line => not line.ends_at(id))
   @things.retain((other, _) => other != id)
   @flips.retain((other, _) => other != id)
@@ -344,6 +363,21 @@ pub fn Scene.remove_height(edit self, number: Int) {
   claim @heights == (old @heights).filter(height => height.number != number)
 
   @heights.retain(height => height.number != number)
+}
+
+pub fn Scene.can_be_in(self, id: Int, obstacle: Int) -> Bool { can_be_in(@things, id, obstacle) }
+
+pub fn Scene.set_inside(edit self, id: Int, obstacle: Int?) {
+  require obstacle is none or (obstacle is some(it) and @can_be_in(id, it))
+  claim @measurements == old @measurements
+  claim every other: Int {
+    @inside.get(other) == if other == id { obstacle } else { (old @inside).get(other) }
+  }
+
+  match obstacle {
+    some(it) => @inside[id] = it
+    none => @inside.retain((other, _) => other != id)
+  }
 }
 
 pub fn Scene.add_sightline(edit self, line: Sightline) {

@@ -1,5 +1,5 @@
 import vectors { vec2 }
-import ../scenes { give_height }
+import ../scenes { give_height, sketched }
 import ./names
 
 fn reading(from: Mark, to: Mark, distance: Str) -> Reading {
@@ -60,7 +60,7 @@ test "a file from before there were flips, confirmations or heights opens with n
   old_file = `{"caption":{"title":"","matter":"","investigator":""},"units":"meters","things":[[1,{"name":"P","kind":"lamppost","pose":{"x":0,"y":0,"heading":0,"length":0.1,"width":0.1},"is_low":false}]],"measurements":[],"sightlines":[],"next_id":2,"next_number":1}`
   scene = json.try_decode<Scene>(old_file) else panic("it wasn't read")
   expect scene.things.size == 1 and scene.confirmed is none and scene.flips.is_empty()
-  expect scene.heights.is_empty()
+  expect scene.heights.is_empty() and scene.inside.is_empty()
 }
 
 test "a file keeps a flip and a confirmation, which has to name three different points that exist" {
@@ -193,4 +193,21 @@ test "a file keeps its heights, and can't hold one that the page would refuse" {
 
   expect saved.contains(good)
   expect json.try_decode<Scene>(saved.replace(good, bad)) is none
+}
+
+test "only a witness or a spot can be in anything, and only in a car, a van or a building" {
+  (kind, other) = (each(Kind.all), each(Kind.all))
+  scene = sketched([("It", kind, 0.0, 0.0), ("Other", other, 0.0, 0.0)])
+  expect scene.can_be_in(1, 2) == (kind is :witness | :spot and other is :car | :van | :building)
+}
+
+test "a file keeps who is in what, until either is deleted" {
+  var scene = corner()
+  scene.set_inside(2, 3)
+  saved = json.encode(scene)
+  expect json.try_decode<Scene>(saved) == scene
+  expect json.try_decode<Scene>(saved.replace("[[2,3]]", each("[[1,3]]", "[[2,1]]", "[[2,9]]")))
+    is none
+  scene.remove_thing(each(2, 3))
+  expect scene.inside.is_empty()
 }

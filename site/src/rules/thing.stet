@@ -32,6 +32,17 @@ pub fn Kind.mark_count(self) -> Size {
   if @has_corners() { 4 } else { 1 }
 }
 
+// How much of a view it can't block, from an end that's marked as in it, in meters. Nobody can be
+// marked as in the other kinds.
+pub const vehicle_shelter = 3
+pub const building_shelter = 1
+
+pub table shelter_of(kind: Kind) -> Int? {
+  :van or :car => vehicle_shelter
+  :building    => building_shelter
+  else         => none
+}
+
 const farthest = 1e6
 
 pub type Coordinate = F64 where -farthest <= it <= farthest
