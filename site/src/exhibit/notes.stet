@@ -3,6 +3,7 @@ import ../findings/findings { Findings }
 import ../findings/wording
 import ../rules/names
 import ../rules/scene { Scene }
+import ../rules/thing { building_shelter, vehicle_shelter }
 import ../solver/network { corner_error_degrees }
 
 pub fn notes(scene: Scene, found: Findings) -> List<Text> {
@@ -12,6 +13,7 @@ pub fn notes(scene: Scene, found: Findings) -> List<Text> {
     "{treatment_of_heights(scene)} {obstacles(found)}",
     "Vehicles, buildings and hedges are rectangles, square to within {corner_error_degrees}°, with corners lettered clockwise.",
   ]
+  if not scene.inside.is_empty() { all.push(shelters(scene)) }
   [origin, ahead, apex, ..] = found.located.map(mark => names.of_mark(scene, mark)) else return all
 
   all.push("Positions are relative to the line from {origin} to {ahead}.")
@@ -28,6 +30,13 @@ fn treatment_of_heights(scene: Scene) -> Text {
   }
 
   "The ground is taken to be level, and each obstacle to be solid up to its top. One with no height in use is taken as endlessly tall, if it's counted at all."
+}
+
+fn shelters(scene: Scene) -> Text {
+  marks = scene.inside.map(
+    (id, obstacle) => "{names.of_thing(scene, id)} in {names.of_thing(scene, obstacle)}"
+  )
+  "Taken to be in a vehicle or a building: {names.listed(marks)}. A vehicle can't block the part of a view within {vehicle_shelter} m of an end that's in it, nor a building the part within {building_shelter} m, measured in plan. It blocks the rest as usual."
 }
 
 fn way_round(scene: Scene, found: Findings, apex: Str) -> Text? {

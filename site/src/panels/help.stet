@@ -2,6 +2,7 @@
 import icons { Icon }
 import widgets/dialog
 import widgets/shortcuts
+import ../rules/thing { building_shelter, vehicle_shelter }
 import ../state/commands
 import ../state/document
 import ../state/example { example }
@@ -61,6 +62,14 @@ pub view Help() {
           " A view is called clear or blocked only if it's so however the errors fall."
         </li>
       </ol>
+      <p>
+        <strong>"Heights."</strong>
+        " To see whether a view passes over an obstacle, select it and add the height of its top. Then add the heights of the witness's eye and of the point that was looked at. The ground is taken to be level. An obstacle with no height is endlessly tall, unless you mark it as too low."
+      </p>
+      <p>
+        <strong>"Seats, windows and doorways."</strong>
+        " Select a witness or a spot to mark it as in a car, van or building. A vehicle then can't block the nearest {vehicle_shelter} m of its views, nor a building the nearest {building_shelter} m. You still have to measure where it is."
+      </p>
       <p>
         "The arrow keys move an approximate object that's selected. With Shift, they resize it."
       </p>

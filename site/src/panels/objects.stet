@@ -67,6 +67,7 @@ view Details(placed: Placed) {
         <small class="muted">"That's ignored while it has a height in use."</small>
       }
     }
+    if placed.thing.kind.role == :person { <InsideField id={placed.id}/> }
     <div class="row">
       if advice.next_tape(document.found, placed) is some((from, to)) {
         <button class="small" on.click={taping.begin(from, to)}>
@@ -85,6 +86,24 @@ view Details(placed: Placed) {
       <Heights of={placed.id}/>
     }
   </section>
+}
+
+view InsideField(id: Int) {
+  live choices = document.scene.things.keys().filter(other => document.scene.can_be_in(id, other))
+  live chosen = if document.scene.inside.get(id) is some(obstacle) { "{obstacle}" } else { "" }
+
+  <label>
+    "In a car, van or building"
+    <select
+      value={@chosen}
+      on.change={document.change(scene => scene.set_inside(id, value.to_int()))}
+    >
+      <option value="">"Not in one"</option>
+      for choice in @choices {
+        <option value="{choice}">{names.of_thing(document.scene, choice)}</option>
+      }
+    </select>
+  </label>
 }
 
 fn rename(id: Int, name: Str) {
