@@ -84,7 +84,7 @@ test "a mirrored witness's view is judged in both her positions" {
   var scene = parked()
   scene.set_aside(6, true)
   expect said(scene) == [
-    "Clear: Nothing is in the way, in any mirrored position, however the errors fall. It may pass over Car, with a least clearance of 0.100 m, give or take 5 cm.",
+    "Clear: Nothing is in the way, in any mirrored position, however the errors fall. It may pass over Car, with a least clearance of 0.100 m in the closest of the positions, give or take 5 cm.",
   ]
   give_height(edit scene, "Hand", 0.9)
   expect said(scene)

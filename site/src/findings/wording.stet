@@ -118,16 +118,16 @@ pub fn side_confirmed(scene: Scene, it: Confirmation) -> Text {
 }
 
 pub fn reason(scene: Scene, found: Findings, sighting: Sighting) -> Text {
-  sentences: List<Text> = [main_reason(scene, found, sighting)]
-  (sentences + sighting.remarks.map(it => remark(scene, it))).join(" ")
-}
-
-fn main_reason(scene: Scene, found: Findings, sighting: Sighting) -> Text {
   has_mirror = found.things.any(placed => {
     is_end = sighting.line.ends_at(placed.id)
     placed.standing == :mirrored and (is_end or placed.can_block())
   })
 
+  sentences: List<Text> = [main_reason(scene, sighting, has_mirror)]
+  (sentences + sighting.remarks.map(it => remark(scene, it, has_mirror))).join(" ")
+}
+
+fn main_reason(scene: Scene, sighting: Sighting, has_mirror: Bool) -> Text {
   always = if has_mirror {
     "in any mirrored position, however the errors fall"
   } else {
@@ -150,7 +150,7 @@ fn main_reason(scene: Scene, found: Findings, sighting: Sighting) -> Text {
   }
 }
 
-fn remark(scene: Scene, it: Remark) -> Text {
+fn remark(scene: Scene, it: Remark, has_mirror: Bool) -> Text {
   match it {
     :passes_over(surely, maybe, clearance) => {
       var ways = List<Text>()
@@ -158,7 +158,8 @@ fn remark(scene: Scene, it: Remark) -> Text {
       if not maybe.is_empty() { ways.push("may pass over {listed(scene, maybe)}") }
       gap = scene.units.write((clearance.low + clearance.high) / 2)
       margin = scene.units.write_margin((clearance.high - clearance.low).ceil_div(2))
-      "It {ways.join(", and ")}, with a least clearance of {gap}, give or take {margin}."
+      position = if has_mirror { " in the closest of the positions" } else { "" }
+      "It {ways.join(", and ")}, with a least clearance of {gap}{position}, give or take {margin}."
     }
     :lower_than_ends(ids) => "It may pass over {listed(scene, ids)}, which {if ids.size == 1 { "is" } else { "are" }} lower than both its ends."
     :near_top(ids) => "It's too close to {names.listed(ids.map(id => "{names.of_thing(scene, id)}'s top"))} to call."
