@@ -104,6 +104,12 @@ pub fn street_from(edit rng: Rng, setting: Setting) -> Street {
   street
 }
 
+// Adds a witness in the van or close to it, who is the street's last point.
+pub fn Street.add_passenger(edit self, edit rng: Rng) {
+  @add(edit rng, :witness, (@truth[4] + @truth[6]) / 2.0, 3.0)
+  for post in 0..4 { @measure(edit rng, post, @truth.size - 1) }
+}
+
 // A street whose sketch is squashed nearly flat, so that it doesn't show which way round it is.
 pub fn unclear_street(edit rng: Rng, setting: Setting) -> Street {
   var street = street_from(edit rng, setting)

@@ -37,7 +37,7 @@ fn chain_in(layout: [Point], street: Street, found: Findings) -> List<Point> {
 
 // The truth comes first. If the exhibit says that the sketch decides which way round the scene is,
 // the other layouts have to be the same way round as the truth.
-fn layouts_of(edit rng: Rng, street: Street, found: Findings) -> List<List<Point>> {
+pub fn layouts_of(edit rng: Rng, street: Street, found: Findings) -> List<List<Point>> {
   others = fitting_layouts(edit rng, street.scene, 1500)
   all: List<List<Point>> = [street.truth] + others
   if not found.is_oriented { return all }
