@@ -5,7 +5,7 @@ import ../rules/support { Standing, is_chain, is_covered, standing_of }
 import ../rules/thing { Kind, Point }
 import ../solver/survey { Conflict, Survey }
 import ./placed { Placed, Whereabouts }
-import ./sighting { Sighting, are_judged_alike, stand_alike }
+import ./sighting { Sighting, are_judged_alike, rests_on_tapes, stand_alike, verdict_of }
 
 pub table Fit | label: Str {
   fits        | "Fits"
@@ -73,12 +73,12 @@ pub fn Findings.of(scene: Scene) -> Findings {
   claim result.sightings.map(sighting => sighting.line) == scene.sightlines
   claim if Survey.of(scene.unflipped()) returns solved {
     every sighting in result.sightings {
-      sighting.is_judged_on(scene.unflipped(), solved, result.things)
+      sighting.verdict == verdict_of(scene.unflipped(), solved, sighting.line, result.things)
     }
   }
 
   claim every sighting in result.sightings {
-    sighting.rests_on_tapes(scene.unflipped(), result.things)
+    rests_on_tapes(sighting.verdict, scene.unflipped(), sighting.line, result.things)
   }
 
   evidence = scene.unflipped()

@@ -66,10 +66,10 @@ fn has_loose_end(line: Sightline, things: [Placed]) -> Bool {
   things.any(placed => placed.standing == :approximate and line.ends_at(placed.id))
 }
 
-// Every tall obstacle is judged, and nothing else is.
-pub spec fn Sighting.is_judged_on(self, scene: Scene, survey: Survey, things: [Placed]) -> Bool {
-  tall = things.filter(placed => could_block(scene, @line, placed))
-  @verdict == judge(tall.map(placed => outlines_across(scene, survey, @line, things, placed)))
+// Every obstacle that could block the view is judged, and nothing else is.
+pub spec fn verdict_of(scene: Scene, survey: Survey, line: Sightline, things: [Placed]) -> Verdict {
+  tall = things.filter(placed => could_block(scene, line, placed))
+  judge(tall.map(placed => outlines_across(scene, survey, line, things, placed)))
 }
 
 // The same things with the same standings, wherever they're drawn.
@@ -111,17 +111,22 @@ pub proof fn are_judged_alike(
 }
 
 // Nobody is told that a view was clear or blocked on the strength of what's only sketched.
-pub spec fn Sighting.rests_on_tapes(self, scene: Scene, things: [Placed]) -> Bool {
+pub spec fn rests_on_tapes(
+  verdict: Verdict,
+  scene: Scene,
+  line: Sightline,
+  things: [Placed],
+) -> Bool {
   ends_are_located = every end in things {
-    if end.id == @line.eye or end.id == @line.target { end.standing != :approximate }
+    if end.id == line.eye or end.id == line.target { end.standing != :approximate }
   }
 
-  match @verdict {
+  match verdict {
     :clear => every placed in things {
-      if could_block(scene, @line, placed) { ends_are_located and placed.standing != :approximate }
+      if could_block(scene, line, placed) { ends_are_located and placed.standing != :approximate }
     }
     :blocked => any placed in things {
-      could_block(scene, @line, placed) and ends_are_located and placed.standing != :approximate
+      could_block(scene, line, placed) and ends_are_located and placed.standing != :approximate
     }
     :uncertain => true
   }
@@ -129,8 +134,8 @@ pub spec fn Sighting.rests_on_tapes(self, scene: Scene, things: [Placed]) -> Boo
 
 pub fn Sighting.of(scene: Scene, survey: Survey, line: Sightline, things: [Placed]) -> Sighting {
   claim result.line == line
-  claim result.is_judged_on(scene, survey, things)
-  claim result.rests_on_tapes(scene, things)
+  claim result.verdict == verdict_of(scene, survey, line, things)
+  claim rests_on_tapes(result.verdict, scene, line, things)
 
   // The reason goes with the verdict, and blames only what does block the view.
   claim (result.verdict == :clear) == (result.reason is :no_obstacles | :passes(_))
@@ -144,31 +149,73 @@ pub fn Sighting.of(scene: Scene, survey: Survey, line: Sightline, things: [Place
     }
   }
 
+  (verdict, weighed) = weigh(scene, survey, line, things)
+  deciding = if verdict == :clear {
+    weighed + lower_obstacles(scene, survey, line, things)
+  } else {
+    weighed
+  }
+
+  eye = things.first_where(it => it.id == line.eye) else panic("no such eye")
+  target = things.first_where(it => it.id == line.target) else panic("no such target")
+  Sighting {
+    line,
+    verdict,
+    reason: reason_for(verdict, line, deciding, things),
+    remarks: remarks_on(scene, line, verdict, deciding),
+    doubles: other_lines(survey, eye, target),
+  }
+}
+
+// The verdict, and the obstacles that would each give it alone.
+fn weigh(
+  scene: Scene,
+  survey: Survey,
+  line: Sightline,
+  things: [Placed],
+) -> (Verdict, List<Obstacle>) {
+  claim result.0 == verdict_of(scene, survey, line, things)
+  claim rests_on_tapes(result.0, scene, line, things)
+  claim every obstacle in result.1 {
+    any placed in things {
+      placed.id == obstacle.id
+        and judge([outlines_across(scene, survey, line, things, placed)]) == result.0
+    }
+  }
+
   obstacles = things.filter(placed => could_block(scene, line, placed)).map(placed => Obstacle {
     id: placed.id,
     outlines: outlines_across(scene, survey, line, things, placed),
   })
 
-  lower = things
-    .filter(it => it.can_block() and not could_block(scene, line, it))
-    .map(placed => Obstacle {
-      id: placed.id,
-      outlines: outlines_across(scene, survey, line, things, placed),
-    })
-
   verdict = judge(obstacles.map(obstacle => obstacle.outlines))
-  all = obstacles + lower
-  deciding = obstacles.filter(obstacle => obstacle.verdict() == verdict)
-  reason: Reason = match verdict {
-    :clear => if all.is_empty() { :no_obstacles } else { :passes(closest_graze(all)) }
+  (verdict, obstacles.filter(obstacle => obstacle.verdict() == verdict))
+}
+
+// Those that are under both ends have no say in the verdict, but a clear view may pass over them.
+fn lower_obstacles(
+  scene: Scene,
+  survey: Survey,
+  line: Sightline,
+  things: [Placed],
+) -> List<Obstacle> {
+  lower = things.filter(placed => placed.can_block() and not could_block(scene, line, placed))
+  lower.map(it => Obstacle {
+    id: it.id,
+    outlines: outlines_across(scene, survey, line, things, it),
+  })
+}
+
+fn reason_for(verdict: Verdict, line: Sightline, deciding: [Obstacle], things: [Placed]) -> Reason {
+  claim (verdict == :clear) == (result is :no_obstacles | :passes(_))
+  claim (verdict == :blocked) == (result is :blocked_by(_))
+  claim if result is :blocked_by(ids) { ids == deciding.map(obstacle => obstacle.id) }
+
+  match verdict {
+    :clear => if deciding.is_empty() { :no_obstacles } else { :passes(closest_graze(deciding)) }
     :blocked => :blocked_by(deciding.map(obstacle => obstacle.id))
     :uncertain => doubt(line, deciding, things)
   }
-
-  eye = things.first_where(it => it.id == line.eye) else panic("no such eye")
-  target = things.first_where(it => it.id == line.target) else panic("no such target")
-  remarks = remarks_on(scene, line, verdict, if verdict == :clear { all } else { deciding })
-  Sighting { line, verdict, reason, remarks, doubles: other_lines(survey, eye, target) }
 }
 
 fn doubt(line: Sightline, doubtful: [Obstacle], things: [Placed]) -> Reason {

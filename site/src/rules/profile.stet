@@ -5,10 +5,14 @@ import ./thing { shelter_of }
 
 // A height is none if none is in use. If this end is marked as in the obstacle, that can't block
 // the first `shelter` millimeters from it.
-pub data End { height: Span? = none, shelter: Int? = none }
+pub data End { height: Span? = none, shelter: Size? = none }
 pub data Profile { eye: End = End {}, target: End = End {}, top: Span? = none }
 
 pub fn Profile.of(scene: Scene, line: Sightline, obstacle: Int) -> Profile {
+  claim is_measured_as(scene, line.eye, result.eye.height)
+    and is_measured_as(scene, line.target, result.target.height)
+    and is_measured_as(scene, obstacle, result.top)
+
   Profile {
     eye: End.of(scene, line.eye, obstacle),
     target: End.of(scene, line.target, obstacle),
@@ -16,7 +20,28 @@ pub fn Profile.of(scene: Scene, line: Sightline, obstacle: Int) -> Profile {
   }
 }
 
+// The span is the thing's height in use, give or take its error. There's none if none is in use.
+spec fn is_measured_as(scene: Scene, id: Int, span: Span?) -> Bool {
+  if span is some(it) {
+    any height in scene.heights {
+      height.thing == id
+        and not height.is_set_aside
+        and it.low == height.elevation.microns - height.error.microns
+        and it.high == height.elevation.microns + height.error.microns
+    }
+  } else {
+    every height in scene.heights { height.thing != id or height.is_set_aside }
+  }
+}
+
 fn End.of(scene: Scene, id: Int, obstacle: Int) -> End {
+  claim is_measured_as(scene, id, result.height)
+  claim if scene.inside.get(id) == obstacle {
+    result.shelter == if scene.things[obstacle].kind == :building { 1000 } else { 3000 }
+  } else {
+    result.shelter is none
+  }
+
   meters = if scene.inside.get(id) == obstacle {
     shelter_of(scene.things[obstacle].kind)
   } else {
@@ -46,4 +71,20 @@ pub fn Profile.is_under_both_ends(self) -> Bool {
     and @eye.height is some(eye)
     and @target.height is some(target)
     and top.high < min(eye.low, target.low)
+}
+
+// The real heights, for proofs. An end whose height is missing still has one, which could be
+// anything.
+pub data Levels { eye: Int, target: Int, top: Int?, eye_shelter: Size?, target_shelter: Size? }
+
+pub spec fn Profile.allows(self, levels: Levels) -> Bool {
+  (if @eye.height is some(span) { span.has(levels.eye) })
+    and (if @target.height is some(span) { span.has(levels.target) })
+    and (if @top is some(span) {
+      levels.top is some(top) and span.has(top)
+    } else {
+      levels.top is none
+    })
+    and @eye.shelter == levels.eye_shelter
+    and @target.shelter == levels.target_shelter
 }

@@ -2,8 +2,8 @@
 //
 // Everything here is seen from the witness, in millimeters. The eye is at (0, 0), and looks along
 // the x axis to a target at (reach, 0).
-import ./passage { Passage, verdict_on }
-import ./profile { Profile }
+import ./passage { Passage, is_solidly_blocked, passage_is_right, verdict_on }
+import ./profile { Levels, Profile }
 import ./span { Extent, Millimeters, Span, product_is_in_span }
 
 pub table Verdict | label: Str {
@@ -93,16 +93,18 @@ fn cuts(a: Zone, b: Zone, c: Zone, reach: Span) -> Bool {
 // The rest of this file is proof. It compares a verdict with the truth, where every position is
 // exact.
 pub data Place { x: Millimeters, y: Millimeters }
-pub data Truth { reach: Millimeters, a: Place, b: Place, c: Place, d: Place }
+pub data Truth { reach: Millimeters, a: Place, b: Place, c: Place, d: Place, levels: Levels }
 
-fn Zone.has(self, place: Place) -> Bool { @x.has(place.x) and @y.has(place.y) }
+pub fn Zone.has(self, place: Place) -> Bool { @x.has(place.x) and @y.has(place.y) }
 
-pub fn Outline.allows(self, truth: Truth) -> Bool {
+pub spec fn Outline.allows(self, truth: Truth) -> Bool {
   @reach.has(truth.reach)
     and @a.has(truth.a)
     and @b.has(truth.b)
     and @c.has(truth.c)
     and @d.has(truth.d)
+    and @profile.allows(truth.levels)
+    and (@profile.is_plain() or truth.reach > 0)
 }
 
 // A side that climbs from `low` to `high` reaches the x axis at low.x − low.y × run / rise. It cuts
@@ -117,15 +119,25 @@ spec fn touches(p: Place, q: Place, reach: Int) -> Bool {
   lies_along or climbs_across(p, q, reach) or climbs_across(q, p, reach)
 }
 
+// An obstacle is solid if it has a top or an end is in it. Otherwise only its outline counts.
 pub spec fn Truth.is_blocked(self) -> Bool {
+  if @levels.top is none and @levels.eye_shelter is none and @levels.target_shelter is none {
+    @crosses_outline()
+  } else {
+    is_solidly_blocked(self)
+  }
+}
+
+spec fn Truth.crosses_outline(self) -> Bool {
   touches(@a, @b, @reach)
     or touches(@b, @c, @reach)
     or touches(@c, @d, @reach)
     or touches(@d, @a, @reach)
 }
 
-// Wherever the obstacles really are within their outlines, a verdict of clear or blocked is right.
-// So a view that the measuring error could decide either way is uncertain.
+// Wherever the obstacles really are within their outlines, and whatever the heights, a verdict of
+// clear or blocked is right. So a view that the measuring error could decide either way is
+// uncertain.
 pub proof fn a_firm_verdict_is_true(obstacles: [List<Outline>], truths: [Truth]) {
   require truths.size == obstacles.size
   require every at, truth in truths {
@@ -167,7 +179,9 @@ proof fn each_is_right(outlines: [Outline], truth: Truth) {
 proof fn outline_is_right(outline: Outline, truth: Truth) {
   claim is_right_about(outline, truth)
 
-  if truth.reach >= 0 and outline.allows(truth) {
+  if outline.allows(truth) and not outline.profile.is_plain() {
+    passage_is_right(outline, truth)
+  } else if truth.reach >= 0 and outline.allows(truth) {
     side_is_right(outline.a, outline.b, outline.reach, truth.a, truth.b, truth.reach)
     side_is_right(outline.b, outline.c, outline.reach, truth.b, truth.c, truth.reach)
     side_is_right(outline.c, outline.d, outline.reach, truth.c, truth.d, truth.reach)

@@ -52,6 +52,92 @@ fn share_of(whole: Int, part: Int, rest: Int) -> Int {
   if part <= 0 { 0 } else { whole * part / (part + max(rest, 0)) }
 }
 
+// The number `amount` / `per`, which needn't be whole.
+pub spec data Ratio { amount: Int, per: Int }
+
+pub spec fn Ratio.is_at_most(self, other: Ratio) -> Bool {
+  @amount * other.per <= other.amount * @per
+}
+
+pub spec fn Span.holds(self, it: Ratio) -> Bool {
+  it.per > 0 and @low * it.per <= it.amount <= @high * it.per
+}
+
+pub proof fn wider_span_holds(narrow: Span, wide: Span, it: Ratio) {
+  claim if narrow.holds(it) and wide.low <= narrow.low and narrow.high <= wide.high {
+    wide.holds(it)
+  }
+}
+
+pub proof fn keeps_order(a: Ratio, b: Ratio, c: Ratio) {
+  claim if a.per > 0 and b.per > 0 and c.per > 0 and a.is_at_most(b) and b.is_at_most(c) {
+    a.is_at_most(c)
+  }
+}
+
+// The run really goes from `first` to `last`, and the point is `gone` from one and `rest` from the
+// other.
+pub proof fn point_is_between(
+  start: Span,
+  end: Span,
+  done: Span,
+  left: Span,
+  first: Int,
+  last: Int,
+  gone: Ratio,
+  rest: Ratio,
+) {
+  require start.has(first) and end.has(last) and done.holds(gone) and left.holds(rest)
+  require gone.per == rest.per
+    and gone.amount >= 0
+    and rest.amount >= 0
+    and gone.amount + rest.amount > 0
+  claim if Span.between(start, end, done, left) returns found {
+    found.holds(Ratio {
+      amount: first * rest.amount + last * gone.amount,
+      per: gone.amount + rest.amount,
+    })
+  }
+
+  if Span.between(start, end, done, left) returns _ {
+    least_is_least(start.low, end.low, done, left, gone, rest)
+    least_is_least(-start.high, -end.high, done, left, gone, rest)
+  }
+}
+
+proof fn least_is_least(start: Int, end: Int, done: Span, left: Span, gone: Ratio, rest: Ratio) {
+  require done.holds(gone) and left.holds(rest)
+  require gone.per == rest.per and gone.amount >= 0 and rest.amount >= 0
+  claim if least_between(start, end, done, left) returns least {
+    least * (gone.amount + rest.amount) <= start * rest.amount + end * gone.amount
+  }
+
+  if least_between(start, end, done, left) returns _ {
+    if start <= end {
+      share_is_least(end - start, done, left, gone, rest)
+    } else {
+      share_is_least(start - end, left, done, rest, gone)
+    }
+  }
+}
+
+proof fn share_is_least(whole: Int, done: Span, left: Span, gone: Ratio, rest: Ratio) {
+  require whole >= 0 and done.holds(gone) and left.holds(rest)
+  require gone.per == rest.per and gone.amount >= 0 and rest.amount >= 0
+  claim share_of(whole, done.low, left.high) * (gone.amount + rest.amount) <= whole * gone.amount
+
+  if done.low > 0 {
+    (share, total) = (share_of(whole, done.low, left.high), gone.amount + rest.amount)
+    prove left.high >= 0
+    prove share * (done.low + left.high) <= whole * done.low
+    prove done.low * rest.amount <= done.low * left.high * rest.per
+    prove done.low * left.high * rest.per <= gone.amount * left.high
+    prove done.low * total <= gone.amount * (done.low + left.high)
+    prove share * total * (done.low + left.high) <= whole * done.low * total
+    prove whole * done.low * total <= whole * gone.amount * (done.low + left.high)
+  }
+}
+
 // The whole millimeters that cover `meters` and `margin` to either side of it.
 pub fn Span.around(meters: F64, margin: F64) -> Extent? {
   Span {
