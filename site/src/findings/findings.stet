@@ -48,10 +48,16 @@ pub fn Findings.of(scene: Scene) -> Findings {
   }
 
   // A standing comes from the scene without its flips, whatever is drawn.
-  claim if Survey.of(scene.unflipped()) returns solved {
+  claim if Survey.of(scene.unflipped().in_plan()) returns solved {
     result.located == chain_of(solved, scene.measurements) and every placed in result.things {
       placed.standing == standing_in(solved, placed.id, placed.thing.kind, result.located)
     }
+  }
+
+  // Where it's drawn comes from the scene without its heights, or who is in what.
+  claim if Survey.of(scene.unflipped().in_plan()) returns solved
+      and solved.flipped_layout(scene.in_plan()) returns layout {
+    every placed in result.things { identical(placed.at, drawn_in(solved, placed.id, layout)) }
   }
 
   // Nothing is called fixed if another position was found for it.
@@ -71,20 +77,19 @@ pub fn Findings.of(scene: Scene) -> Findings {
 
   // Each line of sight has one finding, which weighs every tall obstacle in the scene.
   claim result.sightings.map(sighting => sighting.line) == scene.sightlines
-  claim if Survey.of(scene.unflipped()) returns solved {
+  claim if Survey.of(scene.unflipped().in_plan()) returns solved {
     every sighting in result.sightings {
-      sighting.verdict == verdict_of(scene.unflipped(), solved, sighting.line, result.things)
+      sighting.verdict == verdict_of(scene, solved, sighting.line, result.things)
     }
   }
 
   claim every sighting in result.sightings {
-    rests_on_tapes(sighting.verdict, scene.unflipped(), sighting.line, result.things)
+    rests_on_tapes(sighting.verdict, scene, sighting.line, result.things)
   }
 
-  evidence = scene.unflipped()
-  survey = Survey.of(evidence)
+  survey = Survey.of(scene.unflipped().in_plan())
   located = chain_of(survey, scene.measurements)
-  shown = survey.flipped_layout(scene)
+  shown = survey.flipped_layout(scene.in_plan())
   things = scene.things.keys().map(id => place(scene, id, survey, located, shown))
   rows = scene.measurements.map(measurement => Row {
     measurement,
@@ -92,7 +97,7 @@ pub fn Findings.of(scene: Scene) -> Findings {
     fit: fit_of(measurement, survey.conflicts),
   })
 
-  sightings = scene.sightlines.map(line => Sighting.of(evidence, survey, line, things))
+  sightings = scene.sightlines.map(line => Sighting.of(scene, survey, line, things))
   built = survey.drawing.construction
   is_oriented = built.turn is not none
   counts = is_oriented
@@ -119,12 +124,23 @@ pub proof fn a_flip_is_no_evidence(first: Scene, second: Scene) {
 
   if Findings.of(first) returns a
       and Findings.of(second) returns b
-      and Survey.of(first.unflipped()) returns solved {
+      and Survey.of(first.unflipped().in_plan()) returns solved {
     prove stand_alike(a.things, b.things)
     prove every at, line in first.sightlines {
       a.sightings[at].verdict == b.sightings[at].verdict
     } by {
-      are_judged_alike(first.unflipped(), solved, line, a.things, b.things, a.things.size)
+      are_judged_alike(first, second, solved, line, a.things, b.things, a.things.size)
+    }
+  }
+}
+
+// Scenes that differ only in their heights, or in who is in what, have everything in the same place
+// and with the same standing.
+pub proof fn a_height_moves_nothing(first: Scene, second: Scene) {
+  require identical(first.in_plan(), second.in_plan())
+  claim if Findings.of(first) returns a and Findings.of(second) returns b {
+    a.things.size == b.things.size and every at, it in a.things {
+      it.standing == b.things[at].standing and identical(it.at, b.things[at].at)
     }
   }
 }
@@ -137,6 +153,10 @@ fn chain_of(survey: Survey, measurements: [Measurement]) -> List<Mark> {
 
 spec fn standing_in(survey: Survey, id: Int, kind: Kind, located: [Mark]) -> Standing {
   standing_of(id, kind, located, Whereabouts.of(survey, id).ghosts.size + 1)
+}
+
+spec fn drawn_in(survey: Survey, id: Int, layout: [Point]) -> Whereabouts {
+  Whereabouts.of(survey, id).drawn_at(survey.network.points_of(id).map(point => layout[point]))
 }
 
 // The measurements that are neither set aside nor in conflict.

@@ -83,29 +83,33 @@ pub spec fn stand_alike(first: [Placed], second: [Placed]) -> Bool {
 
 // Where things are drawn doesn't change what's judged, among the first `count` of them.
 pub proof fn are_judged_alike(
-  scene: Scene,
+  one: Scene,
+  other: Scene,
   survey: Survey,
   line: Sightline,
   first: [Placed],
   second: [Placed],
   count: Size,
 ) {
+  require identical(one.unflipped(), other.unflipped())
   require stand_alike(first, second) and count <= first.size
   claim identical(
     first[..count]
-      .filter(it => could_block(scene, line, it))
-      .map(it => outlines_across(scene, survey, line, first, it)),
+      .filter(it => could_block(one, line, it))
+      .map(it => outlines_across(one, survey, line, first, it)),
     second[..count]
-      .filter(it => could_block(scene, line, it))
-      .map(it => outlines_across(scene, survey, line, second, it)),
+      .filter(it => could_block(other, line, it))
+      .map(it => outlines_across(other, survey, line, second, it)),
   )
 
   if count > 0 {
-    are_judged_alike(scene, survey, line, first, second, count - 1)
+    are_judged_alike(one, other, survey, line, first, second, count - 1)
+    prove Profile.of(one, line, first[count - 1].id)
+      == Profile.of(other, line, second[count - 1].id)
     prove has_loose_end(line, first) == has_loose_end(line, second)
     prove identical(
-      outlines_across(scene, survey, line, first, first[count - 1]),
-      outlines_across(scene, survey, line, second, second[count - 1]),
+      outlines_across(one, survey, line, first, first[count - 1]),
+      outlines_across(other, survey, line, second, second[count - 1]),
     )
   }
 }

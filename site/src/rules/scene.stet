@@ -234,6 +234,11 @@ pub fn Scene.flip(edit self, id: Int, pose: Pose) {
 // All that standings and verdicts may be worked out from.
 pub fn Scene.unflipped(self) -> Scene { Scene { ..copy self, flips: Map() } }
 
+// All that positions and standings may be worked out from.
+pub fn Scene.in_plan(self) -> Scene {
+  Scene { ..copy self, heights: [], next_height: 1, inside: Map() }
+}
+
 pub fn Scene.rename(edit self, id: Int, name: Str) {
   claim @measurements == old @measurements
 
@@ -322,7 +327,7 @@ fn Height.set_aside_for(self, id: Int) -> Height {
 // The new height takes the place of any that the thing had in use.
 pub fn Scene.add_height(edit self, id: Int, elevation: Elevation, error: Length) {
   require @can_have_height(id)
-  claim @measurements == old @measurements
+  claim identical(@in_plan(), old @in_plan())
   claim @heights.size == old @heights.size + 1
   claim @heights.last() == Height { number: old @next_height, thing: id, elevation, error }
   claim every at, before in old @heights {
@@ -337,7 +342,7 @@ pub fn Scene.add_height(edit self, id: Int, elevation: Elevation, error: Length)
 
 // One that's used again takes the place of any that its thing had in use.
 pub fn Scene.set_height_aside(edit self, number: Int, is_set_aside: Bool) {
-  claim @measurements == old @measurements
+  claim identical(@in_plan(), old @in_plan())
   claim @heights.size == old @heights.size
   claim every at, before in old @heights {
     gives_way = not is_set_aside
@@ -359,7 +364,7 @@ pub fn Scene.set_height_aside(edit self, number: Int, is_set_aside: Bool) {
 }
 
 pub fn Scene.remove_height(edit self, number: Int) {
-  claim @measurements == old @measurements
+  claim identical(@in_plan(), old @in_plan())
   claim @heights == (old @heights).filter(height => height.number != number)
 
   @heights.retain(height => height.number != number)
@@ -369,7 +374,7 @@ pub fn Scene.can_be_in(self, id: Int, obstacle: Int) -> Bool { can_be_in(@things
 
 pub fn Scene.set_inside(edit self, id: Int, obstacle: Int?) {
   require obstacle is none or (obstacle is some(it) and @can_be_in(id, it))
-  claim @measurements == old @measurements
+  claim identical(@in_plan(), old @in_plan())
   claim every other: Int {
     @inside.get(other) == if other == id { obstacle } else { (old @inside).get(other) }
   }
