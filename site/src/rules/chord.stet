@@ -157,13 +157,10 @@ pub proof fn sure_chord_is_real(outline: Outline, truth: Truth, chord: Chord) {
 
   (up, down) =
     (a_climb(truth.a, truth.b, truth.c, truth.d), a_climb(truth.d, truth.c, truth.b, truth.a))
-  prove climbs_at(truth.a, truth.b, truth.c, truth.d, up)
-  prove climbs_at(truth.d, truth.c, truth.b, truth.a, down)
   climbs_hold(outline.a, outline.b, outline.c, outline.d, truth.a, truth.b, truth.c, truth.d, up)
   climbs_hold(outline.d, outline.c, outline.b, outline.a, truth.d, truth.c, truth.b, truth.a, down)
   if climbs(outline.a, outline.b, outline.c, outline.d) is some(ups)
       and climbs(outline.d, outline.c, outline.b, outline.a) is some(downs) {
-    sorted_stay_in_spans(ups, downs, up, down)
     sorted_stay_in_spans(downs, ups, down, up)
   }
 }
@@ -175,6 +172,5 @@ proof fn sorted_stay_in_spans(xs: Span, ys: Span, x: Ratio, y: Ratio) {
       and Span { low: max(xs.low, ys.low), high: max(xs.high, ys.high) }.holds(y)
   }
 
-  keeps_order(x, y, Ratio { amount: ys.high, per: 1 })
   keeps_order(Ratio { amount: xs.low, per: 1 }, x, y)
 }

@@ -128,13 +128,8 @@ proof fn share_is_least(whole: Int, done: Span, left: Span, gone: Ratio, rest: R
 
   if done.low > 0 {
     (share, total) = (share_of(whole, done.low, left.high), gone.amount + rest.amount)
-    prove left.high >= 0
-    prove share * (done.low + left.high) <= whole * done.low
     prove done.low * rest.amount <= done.low * left.high * rest.per
-    prove done.low * left.high * rest.per <= gone.amount * left.high
     prove done.low * total <= gone.amount * (done.low + left.high)
-    prove share * total * (done.low + left.high) <= whole * done.low * total
-    prove whole * done.low * total <= whole * gone.amount * (done.low + left.high)
   }
 }
 
