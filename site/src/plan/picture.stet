@@ -152,7 +152,9 @@ fn label_figure(edit lettering: Lettering, figure: Placed) {
 fn label_shape(edit lettering: Lettering, text: Str, style: Style, points: [Point]) {
   bounds = Bounds.around(points) else return
   if bounds.size().x > F64(text.char_count()) * style.letter + 30.0 {
-    lettering.add(text, style, [middle_of(points)])
+    // Someone may be sitting in the middle.
+    aside = (points[1] - points[0]) * 0.28
+    lettering.add(text, style, [0.0, -1.0, 1.0].map(side => middle_of(points) + aside * side))
   } else {
     lettering.add_beside(text, style, bounds)
   }

@@ -1,6 +1,6 @@
 import vectors { vec2 }
 import ../rules/scene { Scene }
-import ../scenes { look, tape, three_posts }
+import ../scenes { add_point, look, parked, tape, three_posts }
 import ../state/example { example }
 
 fn words(style: Style, lit: [Int] = [], is_paper: Bool = false) -> List<Text> {
@@ -62,4 +62,18 @@ test "a view is drawn in every way that the tapes allow, and in no other" {
 
   drawn = doubles_in(with_a_mirrored_pair(more)).map(((from, to)) => (from.y, to.y))
   expect drawn.size == allowed.size and allowed.all(line => drawn.has(line))
+}
+
+test "a car's name keeps off a witness who's sitting in it" {
+  var scene = parked()
+  add_point(edit scene, "Bo", :witness, 12.5, 7.0)
+  picture = Picture.of(
+    Findings.of(scene),
+    Camera { x: 50.0, y: 50.0, scale: 20.0 },
+    vec2(800.0, 600.0),
+    [],
+    true,
+  )
+  name = picture.labels.first_where(label => label.text == "Car") else panic("it has no label")
+  expect name.bounds().high.x < picture.figures[6].at.points[0].x - 9.0
 }
