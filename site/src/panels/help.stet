@@ -39,7 +39,7 @@ pub view Help() {
   </button>
   if @is_open {
     <dialog.Dialog class="help" aria-label="How to sketch a scene" on.close={@is_open = false}>
-      <h2>"How to sketch a scene"</h2>
+      <h2 tabindex="-1" autofocus>"How to sketch a scene"</h2>
       <ol>
         <li>
           <strong>"Place things roughly."</strong>
