@@ -1,6 +1,6 @@
 // A person can type any distance between any two points, however little sense it makes.
 import ../rules/scene { Mark, Reading, Scene }
-import ../scenes { look, meters, sketched, tape }
+import ../scenes { give_height, look, meters, parked, sketched, tape }
 import ../solver/survey { Survey }
 import ./advice
 import ./findings { Findings }
@@ -69,6 +69,30 @@ test "whatever is entered, the drawing keeps to each measurement that's said to 
     expect not advice.explanation(scene, found, placed).is_empty()
     if advice.next_tape(found, placed) is some((from, to)) { expect from != to }
   }
+}
+
+test "any heights give a finding, and none moves anything" (
+  tapes: [Tape; 6],
+  heights: [(Amount, Amount); 3],
+) {
+  set_time_limit(5m)
+  var scene = if each(true, false) { parked() } else { scene_with(triangle + tapes[..], false) }
+  before = Findings.of(scene)
+  line = copy scene.sightlines[0]
+  obstacle = scene.next_id - 1
+  for at, id in [line.eye, line.target, obstacle] {
+    give_height(
+      edit scene,
+      copy scene.things[id].name,
+      heights[at].0.meters,
+      error: heights[at].1.meters,
+    )
+  }
+
+  if each(true, false) { scene.set_inside(line.eye, obstacle) }
+  found = Findings.of(scene)
+  expect not wording.reason(scene, found, found.sightings[0]).is_empty()
+  expect found.things == before.things
 }
 
 test "a witness who's taped to two posts has two places, even from a sketch that's all in a heap" {

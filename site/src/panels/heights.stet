@@ -67,8 +67,8 @@ fn record(id: Int, typed_height: Elevation?, typed_error: Length?) {
 pub view Heights(of: Int?) {
   live columns = [
     column("number", "#", width: 48),
-    column("object", "Height of", width: 104, cell_class: "wrap"),
-    column("height", "Measured", sortable: false, width: 80, numeric: true, cell_class: "wrap"),
+    column("object", "Object", width: 76, cell_class: "wrap"),
+    column("height", "Height", sortable: false, width: 80, numeric: true, cell_class: "wrap"),
     column("status", "Status", sortable: false, width: 72),
     actions_column("Actions", width: 48),
   ]

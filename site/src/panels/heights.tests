@@ -1,6 +1,6 @@
 import test_tabs { BrowserTab, css }
 import ../desk { open_scene, saved }
-import ../scenes { parked, three_posts }
+import ../scenes { give_height, parked, three_posts }
 
 with test_tabs
 
@@ -147,4 +147,28 @@ test "the notes state level ground and solid obstacles while any height is in us
 
   expect notes(tab).contains("Views are judged in plan, without heights.")
     and not notes(tab).contains("level")
+}
+
+test "the greatest heights are judged, and fit a phone and the printout" {
+  tab = open_scene(parked())
+  for (name, height) in [("Ann", "10000.{"0".repeat(150)}"), ("Car", "3800")] {
+    enter_height(tab, name, height)
+  }
+
+  expect finding(tab)[0] == "Clear"
+  tab.resize(390, 800)
+  select(tab, "Car")
+  expect not tab.overflows_horizontally(css("html"))
+    and not tab.overflows_horizontally(css(".details .tapes"))
+  tab.resize(715, 900)
+  tab.set_printing(true)
+  expect tab.bounding_boxes(css(".paper table")).map(box => box.width.round())
+    == [680.0, 680.0, 680.0, 680.0]
+}
+
+test "a long table of heights is printed whole" {
+  var scene = parked()
+  for _ in 0..147 { give_height(edit scene, "Ann", 1.8) }
+  expect printed(open_scene(scene)).map(row => Text(row.cut('|').0))
+    == List.filled_by(150, at => "H{at + 1}")
 }
