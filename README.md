@@ -12,6 +12,13 @@ been validated for use in court.
     stet prove
     stet test --scripts # the page's tests need Chromium
 
+## An open question
+
+Should a view that stays wholly inside one obstacle be blocked? If the obstacle has no height and
+neither end is marked as in it, the view is Clear, as it always was, since it crosses no outline. Once
+it has a height or an end is marked as in it, it's solid. So two people 5 m apart in a store are
+Blocked once either is marked as in it, as a front door is from a back one.
+
 ## Using it
 
 The first visit opens a made-up case. For your own:
@@ -61,6 +68,18 @@ Conflict if it's named as a suspect, or else Fits (`findings/findings`, `finding
 only tested: that a row which Fits is drawn within its error, how a length is rounded and written, the
 printed scale, and that the page draws those places and shows every row.
 
+**Entered heights are never altered, and each appears exactly once in the exhibit.** It's proved that
+none of a scene's methods alters a height's object, value or error, that today's remove one only when
+it or its object is deleted, that no two share a number, and that an object has at most one in use
+(`rules/scene`). It's also proved that a height keeps its words (`rules/length`), and that the table's
+data has one row for each, with its object, those words and whether it's set aside
+(`findings/wording`). Reading the words as a number, saving, Undo and showing every row are only tested.
+
+**Heights, and marks of who is in what, never move an object or change its standing.** It's proved that
+changing them changes nothing else in a scene, and that two scenes which differ only in them have the
+same positions, margins and standings (`rules/scene`, `findings/findings`). That verdicts without them
+are as they were is only tested.
+
 **An object without enough measurements is always marked as approximate.** It's proved that an object
 is found to be approximate unless a chain of measurements, none set aside or in conflict, reaches all
 its points from a taped triangle, and that such a chain ties it to other objects by at least two
@@ -69,16 +88,26 @@ every call. It's also proved that nothing is Fixed if another position was found
 only tested: that the solver finds a chain, that it refuses tapes which are too nearly in line, that it
 finds the mirrored positions, the margins and the conflicts, and that the page shows the mark.
 
-**A view that depends on the measuring error is reported as uncertain.** It's proved that every line
-of sight gets one finding, which weighs every tall obstacle and nothing else. No view is clear while a
-tall obstacle is approximate, and none is blocked by one that is. If there's a tall obstacle and either
-end is approximate, the view is uncertain (`findings/findings`, `findings/sighting`). It's also proved
-that a verdict of clear or blocked is true wherever the obstacles' corners lie, to the millimeter,
-within the ranges that the solver gives (`rules/sight`), and that a mirror is given as the reason for
-doubt only if an obstacle blocks the view in one position and not in another.
+**A view that depends on the measuring error is reported as uncertain.** An obstacle is tall, for one
+view, unless its top is surely below both ends, or it's marked as too low and has no height in use. It's
+proved that one whose top is that low can't block the view from anywhere (`rules/passage`), and that
+every line of sight gets one finding, which weighs every tall obstacle and nothing else. No view is
+clear while a tall obstacle is approximate, and none is blocked by one that is. If there's a tall
+obstacle and either end is approximate, the view is uncertain (`findings/findings`,
+`findings/sighting`).
 
-Working those ranges out from the right tapes and points is only tested. So is the fact that views get
-decided at all.
+It's also proved that a verdict of clear or blocked is true wherever the obstacles' corners lie, to the
+millimeter, within the ranges that the solver gives, and whatever the heights are within their errors,
+with the 3 m or 1 m left out for an end that's in the obstacle (`rules/sight`, `rules/passage`,
+`rules/profile`). That takes the two ends to be at least a millimeter apart in plan. An obstacle with a
+height never blocks a view while an end has none, and a line clears each obstacle by at least the low
+end of the range that's worked out for it. A mirror is given as the reason for doubt only if an
+obstacle blocks the view in one position and not in another.
+
+These are only tested: working the corners' ranges out from the right tapes and points, pairing each
+height with its own end of those ranges, the clearance that's printed, the rest of what's said about a
+view, and the fact that views get decided at all. One test holds views over a van and out of it
+against a plain model, in every layout that's found to fit the tapes (`findings/solids.tests`).
 
 **Unless an object is approximate, every place that fits its measurements is in its room for error,**
 given the way round that's sketched or confirmed. That's only tested, against the plan as it's drawn.
@@ -104,11 +133,13 @@ begins with the investigator's word if one counts, and otherwise is about the sk
 (`exhibit/notes`). It's only tested that it does count whenever they're located, that the scene is
 then drawn and judged that way round, and that the page prints the note.
 
-**A file can't hold a repeated name, or a tape or a view that the page would refuse.** No two objects have one
+**A file can't hold a repeated name, or an entry that the page would refuse.** No two objects have one
 name, ignoring case. A name has 1 to 40 characters, with no space at either end. A tape joins two
 different points that exist. A line of sight joins two different objects that aren't rectangles, and is
-listed once. That's proved of every change, and is checked as a file or the browser's saved scene is
-read. One that breaks it isn't opened. That a new object gets a free name is checked on every call.
+listed once. A height belongs to an object that isn't a street, and only a witness or a spot is in
+anything, which is a car, a van or a building. That's proved of every change, and is checked as a file
+or the browser's saved scene is read. One that breaks it isn't opened. That a new object gets a free
+name is checked on every call.
 
 The page also refuses a name that would print like another object's or like a corner's, such as
 "Van (A)". That's only tested, and a file that already has one still opens.
@@ -128,7 +159,11 @@ page and by printing a PDF (`test/print.py`).
   either end has no height, that obstacle leaves the view in doubt unless the line surely misses it.
 - An obstacle that an end is marked as in can't block the 3 m of the view nearest that end, for a
   vehicle, or the 1 m, for a building, measured in plan. It's solid for the rest. The mark locates
-  nothing, and isn't checked against where the end is.
+  nothing, and isn't checked against where the end is. If the rest surely misses it, the view needs no
+  heights.
+- A clearance is the least over all the located obstacles that the line may cross, in the closest of
+  any mirrored positions. One that's approximate is named, but has no part in that figure. A height's
+  error counts both ways, even at 0.
 - No view is clear while an obstacle is approximate, however far off it was sketched, unless its top
   is surely below both ends.
 - Measurements conflict if no drawing is found that fits them all within their errors. Those that
