@@ -105,8 +105,8 @@ end of the range that's worked out for it. A mirror is given as the reason for d
 obstacle blocks the view in one position and not in another.
 
 These are only tested: working the corners' ranges out from the right tapes and points, pairing each
-height with its own end of those ranges, the clearance that's printed, the rest of what's said about a
-view, and the fact that views get decided at all. One test holds views over a van and out of it
+height and mark with its own end of those ranges, the clearance that's printed, the rest of what's said
+about a view, and the fact that views get decided at all. One test holds views over a van and out of it
 against a plain model, in every layout that's found to fit the tapes (`findings/solids.tests`).
 
 **Unless an object is approximate, every place that fits its measurements is in its room for error,**
