@@ -14,10 +14,11 @@ been validated for use in court.
 
 ## An open question
 
-Should a view that stays wholly inside one obstacle be blocked? If the obstacle has no height and
-neither end is marked as in it, the view is Clear, as it always was, since it crosses no outline. Once
-it has a height or an end is marked as in it, it's solid. So two people 5 m apart in a store are
-Blocked once either is marked as in it, as a front door is from a back one.
+Should the plain copy mark an approximate object? Its ticket has every object that isn't mirrored in a
+solid outline, with its name alone. But SPEC.md says that an object without enough measurements is
+always marked as approximate, and the plain copy has no table of Positions to say so. So such an object
+keeps its dashed outline and its "(approx.)" there, and the legend explains them. Otherwise a jury
+would take a guess for a measured position.
 
 ## Using it
 
@@ -42,6 +43,11 @@ Select any object but a street to give it a **height**: an obstacle's top, a wit
 point that's looked at. It's typed like a distance, and may be 0. Heights are numbered H1, H2 and so
 on, and an object has at most one in use, so entering another or using one again sets the last aside.
 A witness or a spot can also be marked as **in** one car, van or building.
+
+Tick **Plain copy** in the exhibit's controls for a jury's copy. Its plan has no tapes, M numbers or
+room for error, and a line under it says so. Its legend lists only what that plan shows, and it has no
+table of Positions. All the rest is as in the full copy, and the Sketch screen doesn't change. The
+choice is saved with the scene and can be undone. It's off in a new scene or an older file.
 
 A measurement or a height can't be edited. Set a wrong one aside, which keeps it in the exhibit, or
 delete it.
@@ -161,6 +167,10 @@ page and by printing a PDF (`test/print.py`).
   vehicle, or the 1 m, for a building, measured in plan. It's solid for the rest. The mark locates
   nothing, and isn't checked against where the end is. If the rest surely misses it, the view needs no
   heights.
+- An obstacle that both ends are marked as in never blocks their view. Where it otherwise would, even
+  in just one mirrored position, it leaves the view in doubt, and the reason says that its inside isn't
+  drawn, before any other doubt. Another obstacle can still block that view. With only one end marked,
+  or with a height and no marks, it's solid as usual.
 - A clearance is the least over all the located obstacles that the line may cross, in the closest of
   any mirrored positions. One that's approximate is named, but has no part in that figure. A height's
   error counts both ways, even at 0.
