@@ -36,7 +36,16 @@ fn shelters(scene: Scene) -> Text {
   marks = scene.inside.map(
     (id, obstacle) => "{names.of_thing(scene, id)} in {names.of_thing(scene, obstacle)}"
   )
-  "Taken to be in a vehicle or a building: {names.listed(marks)}. A vehicle can't block the part of a view within {vehicle_shelter} m of an end that's in it, nor a building the part within {building_shelter} m, measured in plan. It blocks the rest as usual."
+  is_shared = scene.sightlines.any(
+    line => scene.inside.has(line.eye) and scene.inside.get(line.eye) == scene.inside.get(line.target)
+  )
+  exception = if is_shared {
+    ", except that a view with both its ends in it is left in doubt, since its inside isn't drawn"
+  } else {
+    ""
+  }
+
+  "Taken to be in a vehicle or a building: {names.listed(marks)}. A vehicle can't block the part of a view within {vehicle_shelter} m of an end that's in it, nor a building the part within {building_shelter} m, measured in plan. It blocks the rest as usual{exception}."
 }
 
 fn way_round(scene: Scene, found: Findings, apex: Str) -> Text? {

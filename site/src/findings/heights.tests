@@ -15,6 +15,7 @@ pub fn said(scene: Scene) -> List<Text> {
 const nothing = "Clear: Nothing is in the way, however the errors fall."
 const over_car = "It passes over Car, with a least clearance of 0.100 m, give or take 5 cm."
 const blocked = "Blocked: Blocked by Car, however the errors fall."
+pub const undrawn = "Uncertain: It's left in doubt, since Store's inside isn't drawn."
 const maybe = "Uncertain: It may or may not pass over Car."
 
 test "a view is clear over a car, blocked at its far side or too close to call, from either end" {
@@ -113,7 +114,7 @@ test "a clear view names all that it passes over, and nothing that it passes bes
   ]
 }
 
-fn put_in(edit scene: Scene, name: Str, obstacle: Str) {
+pub fn put_in(edit scene: Scene, name: Str, obstacle: Str) {
   scene.set_inside(id_of(scene, name), id_of(scene, obstacle))
 }
 
@@ -159,7 +160,7 @@ test "a doorway that's marked as in its building can be seen, but not one at the
   expect said(scene)[1..] == [
     "{nothing} It passes over Car, with a least clearance of 0.314 m, give or take 5 cm. Door was taken to be in Store.",
     "{by_store} Back was taken to be in Store.",
-    "{by_store} Door was taken to be in Store. Back was taken to be in Store.",
+    "{undrawn} {endless} Door was taken to be in Store. Back was taken to be in Store.",
   ]
 }
 

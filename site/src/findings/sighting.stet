@@ -11,7 +11,7 @@ import ./remarks { Remark, remarks_on }
 // How near the line passes to a corner, and how far the error could shift that, in microns.
 pub data Graze { corner: Mark, gap: Size, margin: Size }
 
-// The lists hold the ids of things.
+// The numbers are the ids of things. `other` is any doubt about the rest of the obstacles.
 pub type Reason =
   | no_obstacles
   | passes(Graze?)
@@ -21,6 +21,7 @@ pub type Reason =
   | too_loose(List<Int>)
   | too_close(List<Int>, Graze?)
   | maybe_over(List<Int>)
+  | undrawn_inside(obstacle: Int, other: Reason?)
 
 // `doubles` are the other ways that the line could run, if either end is mirrored.
 pub data Sighting {
@@ -38,6 +39,8 @@ pub fn Obstacle.verdict(self) -> Verdict { judge([@outlines]) }
 fn Obstacle.has_position(self, verdict: Verdict) -> Bool {
   @outlines.any(outline => judge([[outline]]) == verdict)
 }
+
+fn Obstacle.has_view_indoors(self) -> Bool { @outlines.any(outline => outline.passage() == :indoors) }
 
 // Every way that an obstacle could lie across a view. There are none if it or either end is
 // approximate, whatever the solver says, so a verdict rests on the chain that was checked.
@@ -218,7 +221,11 @@ fn reason_for(verdict: Verdict, line: Sightline, deciding: [Obstacle], things: [
   match verdict {
     :clear => if deciding.is_empty() { :no_obstacles } else { :passes(closest_graze(deciding)) }
     :blocked => :blocked_by(deciding.map(obstacle => obstacle.id))
-    :uncertain => doubt(line, deciding, things)
+    :uncertain => {
+      around = deciding.first_where(it => it.has_view_indoors()) else return doubt(line, deciding, things)
+      rest = deciding.filter(it => it.id != around.id)
+      :undrawn_inside(around.id, if rest.is_empty() { none } else { doubt(line, rest, things) })
+    }
   }
 }
 

@@ -48,9 +48,15 @@ fn height(scene: Scene, id: Int, lean: F64) -> F64? {
 
 // The least by which the line is above any obstacle that it crosses. `lean` is 1 if all the
 // heights' errors are in its favor, and -1 if they're against it.
-fn clearance(scene: Scene, layout: [Point], line: Sightline, lean: F64) -> F64 {
+fn clearance(
+  scene: Scene,
+  layout: [Point],
+  line: Sightline,
+  lean: F64,
+  among: [Int] = [van, car],
+) -> F64 {
   var least = F64.infinity()
-  for id in [van, car] {
+  for id in among {
     (first, last) = stretch_in(scene, layout, line, id) else continue
     top = height(scene, id, -lean) else return -F64.infinity()
     (some(eye), some(target)) = (
@@ -98,7 +104,17 @@ fn street_with_heights(edit rng: Rng, setting: Setting) -> Street {
 fn is_right(sighting: Sighting, scene: Scene, layout: [Point], has_mirror: Bool) -> Bool {
   (worst, best) =
     (clearance(scene, layout, sighting.line, -1.0), clearance(scene, layout, sighting.line, 1.0))
-  if sighting.verdict == :blocked { return best <= 0.0 }
+  if sighting.verdict == :blocked {
+    // The van can't be to blame if both ends are marked as in it.
+    is_shared = [sighting.line.eye, sighting.line.target].all(end => scene.inside.get(end) == van)
+    culprits: List<Int> = if is_shared { [car] } else { [van, car] }
+    return clearance(scene, layout, sighting.line, 1.0, among: culprits) <= 0.0
+  }
+
+  if sighting.reason is :undrawn_inside(_, _) and not has_mirror {
+    return clearance(scene, layout, sighting.line, 1.0, among: [van]) <= 0.0
+  }
+
   if sighting.verdict == :clear and worst <= 0.0 { return false }
 
   // An obstacle that isn't located has no part in the clearance that's stated. The real one can be

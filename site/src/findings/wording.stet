@@ -5,7 +5,7 @@ import ../rules/scene { Confirmation, Height, Scene }
 import ../solver/survey { Conflict }
 import ./findings { Findings, Fit, Row }
 import ./remarks { Remark }
-import ./sighting { Graze, Sighting }
+import ./sighting { Graze, Reason, Sighting }
 
 // A row of the table of measurements, as it's printed.
 pub data Entry {
@@ -123,18 +123,18 @@ pub fn reason(scene: Scene, found: Findings, sighting: Sighting) -> Text {
     placed.standing == :mirrored and (is_end or placed.can_block())
   })
 
-  sentences: List<Text> = [main_reason(scene, sighting, has_mirror)]
+  sentences: List<Text> = [main_reason(scene, sighting.reason, has_mirror)]
   (sentences + sighting.remarks.map(it => remark(scene, it, has_mirror))).join(" ")
 }
 
-fn main_reason(scene: Scene, sighting: Sighting, has_mirror: Bool) -> Text {
+fn main_reason(scene: Scene, why: Reason, has_mirror: Bool) -> Text {
   always = if has_mirror {
     "in any mirrored position, however the errors fall"
   } else {
     "however the errors fall"
   }
 
-  match sighting.reason {
+  match why {
     :no_obstacles => "The scene has nothing that could block it."
     :passes(graze) => "Nothing is in the way, {always}.{near_miss(scene, graze, has_mirror)}"
     :blocked_by(ids) => "Blocked by {listed(scene, ids)}, {always}."
@@ -147,6 +147,10 @@ fn main_reason(scene: Scene, sighting: Sighting, has_mirror: Bool) -> Text {
       "It's too close to {listed(scene, ids)} to call.{near_miss(scene, graze, has_mirror)}"
     }
     :maybe_over(ids) => "It may or may not pass over {listed(scene, ids)}."
+    :undrawn_inside(id, other) => {
+      more = if other is some(it) { " {main_reason(scene, it, has_mirror)}" } else { "" }
+      "It's left in doubt, since {names.of_thing(scene, id)}'s inside isn't drawn.{more}"
+    }
   }
 }
 

@@ -68,7 +68,7 @@ pub view Help() {
       </p>
       <p>
         <strong>"Seats, windows and doorways."</strong>
-        " Select a witness or a spot to mark it as in a car, van or building. A vehicle then can't block the nearest {vehicle_shelter} m of its views, nor a building the nearest {building_shelter} m. You still have to measure where it is."
+        " Select a witness or a spot to mark it as in a car, van or building. A vehicle then can't block the nearest {vehicle_shelter} m of its views, nor a building the nearest {building_shelter} m. It never blocks a view whose ends are both marked as in it, but may leave that in doubt. You still have to measure where each end is."
       </p>
       <p>
         "The arrow keys move an approximate object that's selected. With Shift, they resize it."

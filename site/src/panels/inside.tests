@@ -1,6 +1,7 @@
 import test_tabs { BrowserTab, css }
 import ../desk { open_scene, saved }
 import ../scenes { add_point, give_height, id_of, look, parked }
+import ../findings/indoors { store }
 import ./heights { finding, notes, select }
 
 with test_tabs
@@ -31,6 +32,24 @@ test "a witness who's marked as in a car sees out of it, and the exhibit says so
   )
   select(tab, "Bo")
   expect tab.value(field) == "{id_of(saved(tab), "Car")}"
+}
+
+test "a clerk isn't blocked by her own store, and the exhibit's note has that exception" {
+  var scene = store()
+  scene.remove_sightline(copy scene.sightlines[0])
+  tab = open_scene(scene)
+  expect finding(tab)[0] == "Clear"
+  select(tab, "Clerk")
+  tab.type(field, "Store")
+  expect finding(tab)[0] == "Blocked" and notes(tab).contains("It blocks the rest as usual.")
+  select(tab, "Till")
+  tab.type(field, "Store")
+  expect finding(tab) == [
+    "Uncertain",
+    "It's left in doubt, since Store's inside isn't drawn. Clerk was taken to be in Store. Till was taken to be in Store.",
+  ]
+  expect notes(tab)
+    .contains("as usual, except that a view with both its ends in it is left in doubt")
 }
 
 test "the mark can be removed or undone" {

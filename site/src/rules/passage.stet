@@ -4,19 +4,21 @@ import ./profile { Profile }
 import ./sight { Outline, Truth, Verdict }
 import ./span { Ratio, Span, keeps_order, point_is_between }
 
-// The clearance is the least along the way, in microns. Unless `is_sure`, it may pass beside.
+// The clearance is the least along the way, in microns. Unless `is_sure`, it may pass beside. A
+// view is `indoors` if it would go through an obstacle that both its ends are marked as in.
 pub type Passage =
   | beside
   | over(clearance: Span, is_sure: Bool)
   | through
+  | indoors
   | near_edge
   | near_top
   | unknown_height
 
 pub table verdict_on(passage: Passage) -> Verdict {
-  :beside or :over(_, _)                     => :clear
-  :through                                   => :blocked
-  :near_edge or :near_top or :unknown_height => :uncertain
+  :beside or :over(_, _) => :clear
+  :through               => :blocked
+  :indoors or :near_edge or :near_top or :unknown_height => :uncertain
 }
 
 pub fn Passage.past_solid(outline: Outline) -> Passage {

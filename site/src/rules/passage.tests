@@ -74,9 +74,10 @@ test "an obstacle blocks only what's past the shelter of an end that's in it" {
   expect sheltered(square(8000, -1000), none, 3000) == :beside
 }
 
-test "between two ends that are both in it, it blocks whatever their shelters leave" {
+test "between two ends that are both in it, whatever their shelters leave is in doubt" {
   hall = outline_of([(-1000, -1000), (11_000, -1000), (11_000, 1000), (-1000, 1000)], 50)
-  expect sheltered(hall, 3000, 3000) == :through
+  expect sheltered(hall, 3000, 3000) == :indoors and verdict_on(:indoors) == :uncertain
+  expect sheltered(hall, 3000, none) == :through and sheltered(hall, none, 3000) == :through
   expect sheltered(Outline { ..hall, reach: Span { low: 5800, high: 5900 } }, 3000, 3000) == :beside
 }
 

@@ -62,6 +62,10 @@ pub fn Profile.reversed(self) -> Profile { Profile { eye: @target, target: @eye,
 
 pub fn Profile.has_shelter(self) -> Bool { @eye.shelter is not none or @target.shelter is not none }
 
+pub fn Profile.has_both_ends_in(self) -> Bool {
+  @eye.shelter is not none and @target.shelter is not none
+}
+
 // Whether the obstacle is judged in plan alone, by whether the line crosses its outline.
 pub fn Profile.is_plain(self) -> Bool { @top is none and not @has_shelter() }
 

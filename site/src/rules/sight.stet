@@ -41,7 +41,11 @@ fn agree_on(outlines: [Outline], verdict: Verdict) -> Bool {
 fn Outline.verdict(self) -> Verdict { verdict_on(@passage()) }
 
 pub fn Outline.passage(self) -> Passage {
-  if not @profile.is_plain() { return Passage.past_solid(self) }
+  if not @profile.is_plain() {
+    // Nothing says what's between two ends that are both in it, since its inside isn't drawn.
+    solid = Passage.past_solid(self)
+    return if solid == :through and @profile.has_both_ends_in() { :indoors } else { solid }
+  }
 
   (a, b, c, d, reach) = (@a, @b, @c, @d, @reach)
   if misses(a, b, reach) and misses(b, c, reach) and misses(c, d, reach) and misses(d, a, reach) {

@@ -40,6 +40,7 @@ fn sharper(forward: Outline, backward: Outline) -> Outline {
   is_forward = match (forward.passage(), backward.passage()) {
     (:over(first, _), :over(second, _)) => first.high - first.low < second.high - second.low
     (:beside, :over(_, _)) => true
+    (_, :indoors) => false
     (_, passage) => verdict_on(passage) == :uncertain
   }
 

@@ -1,3 +1,6 @@
+import ../rules/profile { End }
+import ../rules/sight { outline_of }
+
 fn swaying(x: F64, y: F64, sideways: F64) -> Estimate {
   Estimate { at: vec2(x, y), sways: Frozen.of([vec2(0.0, sideways)]) }
 }
@@ -21,4 +24,13 @@ test "a target that may be 100 mm nearer or farther has a reach to match" {
 test "an error that moves everything alike doesn't affect the view" {
   found = gap(swaying(0.0, 0.0, 0.1), swaying(10.0, 0.0, 0.1), swaying(8.0, 1.0, 0.1))
   expect found == Span { low: 1000, high: 1000 }
+}
+
+test "a view is known to be indoors if that's sure from either end" {
+  hall = [(-1000, -1000), (11_000, -1000), (11_000, 1000), (-1000, 1000)]
+  profile = Profile { eye: End { shelter: 1000 }, target: End { shelter: 1000 } }
+  (sure, loose) =
+    (Outline { ..outline_of(hall, 50), profile }, Outline { ..outline_of(hall, 1000), profile })
+  expect sure.passage() == :indoors and loose.passage() == :near_edge
+  expect sharper(sure, loose) == sure and sharper(loose, sure) == sure
 }
