@@ -11,6 +11,7 @@ import ./paper
 import ./tables { HeightTable, MeasurementTable, PositionTable, ViewTable }
 
 live caption = document.scene.caption
+live is_plain_copy = document.scene.is_plain_copy
 
 pub view Exhibit() {
   <main class="exhibit">
@@ -35,7 +36,7 @@ pub view Exhibit() {
         </p>
       }
       <HeightTable/>
-      <PositionTable/>
+      if not @is_plain_copy { <PositionTable/> }
       <ol class="notes">
         for note in notes(document.scene, document.found) { <li>{note}</li> }
       </ol>
@@ -61,6 +62,14 @@ view Controls() {
       text={@caption.investigator}
       on.commit={document.change(it => it.caption.investigator = copy value)}
     />
+    <label>
+      <input
+        type="checkbox"
+        checked={@is_plain_copy}
+        on.change={document.change(it => it.choose_copy(checked))}
+      />
+      "Plain copy"
+    </label>
     <button class="primary" on.click={Window.print()}><Icon name={icons.printer}/>"Print"</button>
     <small class="muted">"Print at 100% on Letter or A4, so that the scale is true."</small>
   </aside>
@@ -71,6 +80,7 @@ view Diagram() {
   live bounds = extent(document.found)
   live ratio = paper.ratio_for(@bounds, @units)
   live lens = paper.camera_for(@bounds, @ratio)
+  live picture = Picture.of(document.found, @lens, paper.pixels, [], true)
 
   <figure>
     <svg
@@ -80,11 +90,13 @@ view Diagram() {
       width={paper.pixels.x}
       height={paper.pixels.y}
     >
-      <Plan picture={Picture.of(document.found, @lens, paper.pixels, [], true)}/>
+      <Plan picture={if @is_plain_copy { @picture.plain() } else { @picture }}/>
       <ScaleBar rule={Rule.of(@lens.scale, @units)} height={paper.pixels.y}/>
     </svg>
     <figcaption>
-      <Legend/><p>"Scale {paper.scale_text(@ratio, @units)} when printed at full size."</p>
+      <Legend is_plain={@is_plain_copy} figures={@picture.figures}/>
+      if @is_plain_copy { <p>"Plain copy: tapes and room for error aren't drawn."</p> }
+      <p>"Scale {paper.scale_text(@ratio, @units)} when printed at full size."</p>
     </figcaption>
   </figure>
 }

@@ -11,13 +11,13 @@ import ../scenes { meters, tape, three_posts }
 
 with test_tabs
 
-fn exhibit_of(scene: Scene) -> BrowserTab {
+pub fn exhibit_of(scene: Scene) -> BrowserTab {
   tab = open_scene(scene)
   tab.click("Exhibit")
   tab
 }
 
-fn cells(tab: BrowserTab, table: Str, selector: Str) -> List<Text> {
+pub fn cells(tab: BrowserTab, table: Str, selector: Str) -> List<Text> {
   tab.texts(css("table[aria-label='{table}'] tbody {selector}"))
 }
 
@@ -142,7 +142,7 @@ test "every kind of object with one tape is marked as approximate, on the plan a
 }
 
 // It's taped to P and Q alone, so it fits on either side of them.
-fn with_mirrored(kind: Kind) -> Scene {
+pub fn with_mirrored(kind: Kind) -> Scene {
   var scene = three_posts([("It", kind, 12.0, 7.0)])
   first = if kind.has_corners() { "It (A)" } else { "It" }
   tape(edit scene, [("P", first, 5.0), ("Q", first, 5.0)])

@@ -55,6 +55,17 @@ pub fn Picture.of(
   Picture { figures, tapes, rays, labels: lettering.labels }
 }
 
+// The jury's copy, without the tapes, their labels or the room for error. An approximate figure
+// keeps its mark, since nothing else on that copy says that it's only sketched.
+pub fn Picture.plain(self) -> Picture {
+  Picture {
+    figures: @figures.map(it => Placed { ..it, at: Whereabouts { ..it.at, regions: [] } }),
+    tapes: [],
+    rays: @rays,
+    labels: @labels.filter(label => label.style is not :tape | :conflict),
+  }
+}
+
 fn label_figures(edit lettering: Lettering, found: Findings, figures: [Placed], rays: [Ray]) {
   // A target's name keeps off the lines that arrive at it.
   for ray in rays {

@@ -1,5 +1,6 @@
 // Draws a picture, inside an <svg> whose units are pixels.
 import ../findings/placed { Placed }
+import ../rules/support { Standing }
 import ../rules/thing { Kind, Point, Pose }
 import ./camera { Rule }
 import ./labels { Label }
@@ -21,7 +22,7 @@ pub view Plan(picture: Picture) {
   for tape in picture.tapes {
     <path class="tape fit-{tape.fit.name}" class.lit={tape.is_lit} d={segment(tape.from, tape.to)}/>
   }
-  for figure in picture.figures if figure.standing != :approximate {
+  for figure in picture.figures if figure.standing != :approximate and not figure.at.regions.is_empty() {
     <path class="region" d={figure.at.regions.map(region => outline(region)).join(" ")}/>
   }
   for ray in picture.rays {
@@ -135,27 +136,32 @@ pub view ScaleBar(rule: Rule, height: F64) {
   </g>
 }
 
-pub view Legend() {
-  <ul class="legend" aria-label="Legend">
-    <li><svg viewBox="0 0 24 12"><path class="tape sample" d="M 0 6 H 24"/></svg>"Measurement"</li>
-    <li>
-      <svg viewBox="0 0 24 12"><path class="tape fit-conflict" d="M 0 6 H 24"/></svg>"In conflict"
-    </li>
-    <li>
-      <svg viewBox="0 0 24 12"><path class="region" d="M 1 6 L 9 1 L 23 6 L 15 11 Z"/></svg>
-      "Room for error"
-    </li>
-    <li>
-      <svg viewBox="0 0 24 12" class="standing-mirrored">
-        <path class="body" d="M 2 1 H 22 V 11 H 2 Z"/>
-      </svg>
-      "Could be mirrored"
-    </li>
-    <li>
-      <svg viewBox="0 0 24 12" class="standing-approximate">
-        <path class="body" d="M 2 1 H 22 V 11 H 2 Z"/>
-      </svg>
-      "Approximate position"
-    </li>
-  </ul>
+// A plain plan's legend has only what's among its `figures`.
+pub view Legend(is_plain: Bool = false, figures: [Placed] = []) {
+  live standings = [Standing.mirrored, :approximate].filter(
+    standing => not is_plain or figures.any(it => it.standing == standing)
+  )
+
+  if not @standings.is_empty() {
+    <ul class="legend" aria-label="Legend">
+      if not is_plain {
+        <li><svg viewBox="0 0 24 12"><path class="tape sample" d="M 0 6 H 24"/></svg>"Measurement"</li>
+        <li>
+          <svg viewBox="0 0 24 12"><path class="tape fit-conflict" d="M 0 6 H 24"/></svg>"In conflict"
+        </li>
+        <li>
+          <svg viewBox="0 0 24 12"><path class="region" d="M 1 6 L 9 1 L 23 6 L 15 11 Z"/></svg>
+          "Room for error"
+        </li>
+      }
+      for standing in @standings {
+        <li>
+          <svg viewBox="0 0 24 12" class="standing-{standing.name}">
+            <path class="body" d="M 2 1 H 22 V 11 H 2 Z"/>
+          </svg>
+          if standing == :mirrored { "Could be mirrored" } else { "Approximate position" }
+        </li>
+      }
+    </ul>
+  }
 }

@@ -56,6 +56,9 @@ pub type Scene {
 
   // The obstacle that each witness or spot is marked as in.
   pub readonly inside: Map<Int, Int> = Map(),
+
+  // Whether the exhibit is the jury's copy. This too says what to draw, and is no evidence.
+  pub readonly is_plain_copy: Bool = false,
 }
   // No two measurements share a number, and a deleted one's number isn't given out again.
   // allow(slow-guard): A scene has tens of measurements, each taken by hand.
@@ -120,6 +123,8 @@ pub type Scene {
   // Only a witness or a spot is in anything, and only in a car, a van or a building that exists.
   claim every id, obstacle in @inside { can_be_in(@things, id, obstacle) }
   claim every method except [set_inside, remove_thing] { @inside == old @inside }
+
+  claim every method except [choose_copy] { @is_plain_copy == old @is_plain_copy }
 
 pub Scene is Json { is_saved = true }
 
@@ -237,6 +242,12 @@ pub fn Scene.unflipped(self) -> Scene { Scene { ..copy self, flips: Map() } }
 // All that positions and standings may be worked out from.
 pub fn Scene.in_plan(self) -> Scene {
   Scene { ..copy self, heights: [], next_height: 1, inside: Map() }
+}
+
+pub fn Scene.choose_copy(edit self, is_plain: Bool) {
+  claim identical(self, Scene { ..old self, is_plain_copy: is_plain })
+
+  @is_plain_copy = is_plain
 }
 
 pub fn Scene.rename(edit self, id: Int, name: Str) {

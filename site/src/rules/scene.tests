@@ -60,7 +60,7 @@ test "a file from before there were flips, confirmations or heights opens with n
   old_file = `{"caption":{"title":"","matter":"","investigator":""},"units":"meters","things":[[1,{"name":"P","kind":"lamppost","pose":{"x":0,"y":0,"heading":0,"length":0.1,"width":0.1},"is_low":false}]],"measurements":[],"sightlines":[],"next_id":2,"next_number":1}`
   scene = json.try_decode<Scene>(old_file) else panic("it wasn't read")
   expect scene.things.size == 1 and scene.confirmed is none and scene.flips.is_empty()
-  expect scene.heights.is_empty() and scene.inside.is_empty()
+  expect scene.heights.is_empty() and scene.inside.is_empty() and not scene.is_plain_copy
 }
 
 test "a file keeps a flip and a confirmation, which has to name three different points that exist" {
