@@ -20,27 +20,52 @@ if not chromium:
         reason.write("Chromium isn't installed")
     sys.exit(0)
 
-files = functools.partial(http.server.SimpleHTTPRequestHandler, directory=os.environ["SITE"])
+# This page saves an empty scene with Plain copy on, and then goes to the real one.
+CHOOSE_PLAIN = b"""<script>
+localStorage.setItem("scene", '{"things":[],"measurements":[],"is_plain_copy":true}');
+location.replace("/");
+</script>"""
+
+
+class Files(http.server.SimpleHTTPRequestHandler):
+    def do_GET(self):
+        if self.path != "/plain":
+            return super().do_GET()
+        self.send_response(200)
+        self.send_header("Content-Type", "text/html")
+        self.end_headers()
+        self.wfile.write(CHOOSE_PLAIN)
+
+
+files = functools.partial(Files, directory=os.environ["SITE"])
 server = http.server.ThreadingHTTPServer(("127.0.0.1", 0), files)
 threading.Thread(target=server.serve_forever, daemon=True).start()
 
-with tempfile.TemporaryDirectory(ignore_cleanup_errors=True) as folder:
-    flags = [
-        "--headless",
-        f"--user-data-dir={folder}/profile",
-        "--virtual-time-budget=5000",
-        "--generate-pdf-document-outline",
-        f"--print-to-pdf={folder}/sheet.pdf",
-    ]
-    # Chromium runs as it does for the page's other tests.
-    if os.environ.get("STET_NO_BROWSER_SANDBOX"):
-        flags.append("--no-sandbox")
-    subprocess.run([chromium, *flags, f"http://127.0.0.1:{server.server_port}/"], check=True, timeout=90)
-    with open(f"{folder}/sheet.pdf", "rb") as sheet:
-        pdf = sheet.read()
 
-# A PDF's first title is the document's own. The rest are its outline: the headings that were printed.
-headings = [title.decode() for title in re.findall(rb"/Title \((.*?)\)", pdf)[1:]]
-expected = ["Fifth and Alder", "Lines of sight", "Measurements", "Positions"]
-if sorted(headings) != expected:
-    sys.exit(f"the printout's headings are {headings}, and should be {expected}")
+def printed_headings(path):
+    with tempfile.TemporaryDirectory(ignore_cleanup_errors=True) as folder:
+        flags = [
+            "--headless",
+            f"--user-data-dir={folder}/profile",
+            "--virtual-time-budget=5000",
+            "--generate-pdf-document-outline",
+            f"--print-to-pdf={folder}/sheet.pdf",
+        ]
+        # Chromium runs as it does for the page's other tests.
+        if os.environ.get("STET_NO_BROWSER_SANDBOX"):
+            flags.append("--no-sandbox")
+        subprocess.run([chromium, *flags, f"http://127.0.0.1:{server.server_port}{path}"], check=True, timeout=90)
+        with open(f"{folder}/sheet.pdf", "rb") as sheet:
+            pdf = sheet.read()
+
+    # A PDF's first title is the document's own. The rest are its outline: the headings that were printed.
+    return [title.decode() for title in re.findall(rb"/Title \((.*?)\)", pdf)[1:]]
+
+
+for path, expected in [
+    ("/", ["Fifth and Alder", "Lines of sight", "Measurements", "Positions"]),
+    ("/plain", ["Measurements", "Scene diagram"]),
+]:
+    headings = printed_headings(path)
+    if sorted(headings) != expected:
+        sys.exit(f"the headings printed from {path} are {headings}, and should be {expected}")

@@ -1,7 +1,8 @@
 // The jury's copy of the exhibit.
-import test_tabs { BrowserTab, css }
+import json
+import test_tabs { BrowserTab, css, open_tab }
 import vectors { vec2 }
-import ../desk { is_near, pixel_of }
+import ../desk { is_near, pixel_of, saved }
 import ../panels/heights { enter_height }
 import ../rules/scene { Scene }
 import ../rules/thing { Kind }
@@ -121,4 +122,66 @@ test "a conflict is still reported on a plain copy, though its tape isn't drawn"
 test "an empty scene has a plain copy too" {
   tab = plain_copy_of(Scene())
   expect tab.is_visible(notice) and tab.count(css(".legend")) == 0
+}
+
+fn is_plain(tab: BrowserTab) -> Bool {
+  tab.click("Exhibit")
+  expect tab.is_visible(notice) == tab.is_checked("Plain copy")
+  tab.is_checked("Plain copy")
+}
+
+fn open_file(tab: BrowserTab, name: Str, body: [u8]) {
+  tab.add_file(name, "application/json", body)
+  tab.type(css("input[type=file]"), name)
+}
+
+test "the choice can be undone and redone, and outlasts a reload" {
+  tab = plain_copy_of(parked())
+  each(tab.click("Undo"), tab.press_in("Plain copy", "ctrl+z"))
+  expect not is_plain(tab) and saved(tab) == parked()
+  tab.click("Redo")
+  expect is_plain(tab)
+  tab.reload()
+  expect is_plain(tab)
+}
+
+test "the choice goes into a file, and is off in a new scene and in an older file" {
+  tab = plain_copy_of(parked())
+  for control in ["Scene", "Save to a file", "Scene", "New scene", "Replace"] { tab.click(control) }
+  expect not is_plain(tab)
+  open_file(tab, "plain.json", tab.downloads()[0].body)
+  expect is_plain(tab)
+
+  older = json.encode(parked()).replace(`,"is_plain_copy":false`, "")
+  expect not older.contains("plain")
+  open_file(tab, "older.json", older.bytes)
+  tab.click("Replace")
+  expect not is_plain(tab) and saved(tab) == parked()
+}
+
+test "the sketch keeps its tapes, and either screen prints the plain copy at its scale" {
+  tab = plain_copy_of(parked())
+  tab.click("Sketch")
+  expect tab.count(css("#plan .tape")) == 16 and tab.count(css("#plan .region")) == 6
+  expect legend(tab) == whole_legend and not tab.is_visible(notice)
+
+  for control in each(["Sketch", "Views"], ["Exhibit", "Print"]) { tab.click(control) }
+  tab.set_printing(true)
+  expect tab.texts(css("figcaption p")) == [notice, "Scale 1:200 when printed at full size."]
+  expect on_plan(tab, ":is(.tape, .region)") == 0 and not tab.is_visible("Print")
+  expect headings(tab) == ["Lines of sight", "Measurements", "Heights"]
+
+  // P to Q is drawn at 24.002 m, which is then 120.01 mm, and a millimeter is 3.7795 pixels.
+  expect (pixel_of(tab, 2) - pixel_of(tab, 1)).length().is_near(453.58, 0.05)
+  expect tab.bounding_box(css("figure > svg")).width.is_near(680.31, 0.05)
+  expect not tab.overflows_horizontally(css(".paper"))
+}
+
+test "a second tab follows the choice" {
+  first = exhibit_of(parked())
+  second = open_tab("/")
+  first.click("Plain copy")
+  expect is_plain(second)
+  second.click("Plain copy")
+  expect not is_plain(first)
 }

@@ -71,6 +71,10 @@ pub view Help() {
         " Select a witness or a spot to mark it as in a car, van or building. A vehicle then can't block the nearest {vehicle_shelter} m of its views, nor a building the nearest {building_shelter} m. It never blocks a view whose ends are both marked as in it, but may leave that in doubt. You still have to measure where each end is."
       </p>
       <p>
+        <strong>"For a jury."</strong>
+        " Tick Plain copy in the exhibit to leave out the plan's tapes and room for error, and the table of Positions. Whatever is mirrored or approximate is still marked."
+      </p>
+      <p>
         "The arrow keys move an approximate object that's selected. With Shift, they resize it."
       </p>
       <shortcuts.Sheet commands={commands.all}/>
