@@ -37,7 +37,8 @@ fn shelters(scene: Scene) -> Text {
     (id, obstacle) => "{names.of_thing(scene, id)} in {names.of_thing(scene, obstacle)}"
   )
   is_shared = scene.sightlines.any(
-    line => scene.inside.has(line.eye) and scene.inside.get(line.eye) == scene.inside.get(line.target)
+    line => scene.inside.has(line.eye)
+      and scene.inside.get(line.eye) == scene.inside.get(line.target)
   )
   exception = if is_shared {
     ", except that a view with both its ends in it is left in doubt, since its inside isn't drawn"

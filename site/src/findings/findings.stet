@@ -87,6 +87,8 @@ pub fn Findings.of(scene: Scene) -> Findings {
     rests_on_tapes(sighting.verdict, scene, sighting.line, result.things)
   }
 
+  claim every sighting in result.sightings { sighting.is_blocked_only_from_outside(scene) }
+
   survey = Survey.of(scene.unflipped().in_plan())
   located = chain_of(survey, scene.measurements)
   shown = survey.flipped_layout(scene.in_plan())
@@ -143,6 +145,19 @@ pub proof fn a_height_moves_nothing(first: Scene, second: Scene) {
       it.standing == b.things[at].standing and identical(it.at, b.things[at].at)
     }
   }
+}
+
+// Choosing a copy changes no position, standing or verdict, nor any measurement's row.
+pub proof fn a_copy_changes_no_finding(first: Scene, second: Scene) {
+  require identical(first.in_full(), second.in_full())
+  claim if Findings.of(first) returns a and Findings.of(second) returns b {
+    identical(a.things, b.things)
+      and a.sightings.map(it => it.verdict) == b.sightings.map(it => it.verdict)
+      and a.rows == b.rows
+  }
+
+  a_flip_is_no_evidence(first, second)
+  a_height_moves_nothing(first, second)
 }
 
 // The points that the solver located, unless the rules refuse its chain.

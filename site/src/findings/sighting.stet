@@ -40,7 +40,9 @@ fn Obstacle.has_position(self, verdict: Verdict) -> Bool {
   @outlines.any(outline => judge([[outline]]) == verdict)
 }
 
-fn Obstacle.has_view_indoors(self) -> Bool { @outlines.any(outline => outline.passage() == :indoors) }
+fn Obstacle.has_view_indoors(self) -> Bool {
+  @outlines.any(outline => outline.passage() == :indoors)
+}
 
 // Every way that an obstacle could lie across a view. There are none if it or either end is
 // approximate, whatever the solver says, so a verdict rests on the chain that was checked.
@@ -52,6 +54,9 @@ fn outlines_across(
   obstacle: Placed,
 ) -> List<Outline> {
   claim if obstacle.standing == :approximate or has_loose_end(line, things) { result.is_empty() }
+  claim every outline in result {
+    outline.profile.has_both_ends_in() == has_both_ends(scene, line, obstacle.id)
+  }
 
   if obstacle.standing == :approximate or has_loose_end(line, things) { return [] }
   network = survey.network
@@ -139,10 +144,25 @@ pub spec fn rests_on_tapes(
   }
 }
 
+spec fn has_both_ends(scene: Scene, line: Sightline, obstacle: Int) -> Bool {
+  scene.inside.get(line.eye) == obstacle and scene.inside.get(line.target) == obstacle
+}
+
+// A view that's blocked names a culprit, and both its ends are never marked as in one.
+pub spec fn Sighting.is_blocked_only_from_outside(self, scene: Scene) -> Bool {
+  if @verdict == :blocked {
+    @reason is :blocked_by(ids)
+      and not ids.is_empty()
+      and every id in ids { not has_both_ends(scene, @line, id) }
+  }
+}
+
 pub fn Sighting.of(scene: Scene, survey: Survey, line: Sightline, things: [Placed]) -> Sighting {
   claim result.line == line
   claim result.verdict == verdict_of(scene, survey, line, things)
   claim rests_on_tapes(result.verdict, scene, line, things)
+  claim result.is_blocked_only_from_outside(scene)
+  claim if result.reason is :undrawn_inside(id, _) { has_both_ends(scene, line, id) }
 
   // The reason goes with the verdict, and blames only what does block the view.
   claim (result.verdict == :clear) == (result.reason is :no_obstacles | :passes(_))
@@ -183,6 +203,15 @@ fn weigh(
 ) -> (Verdict, List<Obstacle>) {
   claim result.0 == verdict_of(scene, survey, line, things)
   claim rests_on_tapes(result.0, scene, line, things)
+  claim if result.0 == :blocked { not result.1.is_empty() }
+  claim every obstacle in result.1 {
+    if result.0 == :blocked { not has_both_ends(scene, line, obstacle.id) }
+  }
+
+  claim every obstacle in result.1 {
+    if obstacle.has_view_indoors() { has_both_ends(scene, line, obstacle.id) }
+  }
+
   claim every obstacle in result.1 {
     any placed in things {
       placed.id == obstacle.id
@@ -218,11 +247,19 @@ fn reason_for(verdict: Verdict, line: Sightline, deciding: [Obstacle], things: [
   claim (verdict == :blocked) == (result is :blocked_by(_))
   claim if result is :blocked_by(ids) { ids == deciding.map(obstacle => obstacle.id) }
 
+  // No other doubt hides an obstacle's undrawn inside.
+  claim (result is :undrawn_inside(_, _))
+    == (verdict == :uncertain and deciding.any(it => it.has_view_indoors()))
+  claim if result is :undrawn_inside(id, _) {
+    deciding.any(it => it.id == id and it.has_view_indoors())
+  }
+
   match verdict {
     :clear => if deciding.is_empty() { :no_obstacles } else { :passes(closest_graze(deciding)) }
     :blocked => :blocked_by(deciding.map(obstacle => obstacle.id))
     :uncertain => {
-      around = deciding.first_where(it => it.has_view_indoors()) else return doubt(line, deciding, things)
+      around =
+        deciding.first_where(it => it.has_view_indoors()) else return doubt(line, deciding, things)
       rest = deciding.filter(it => it.id != around.id)
       :undrawn_inside(around.id, if rest.is_empty() { none } else { doubt(line, rest, things) })
     }

@@ -5,6 +5,7 @@ import ../rules/scene { Scene, Sightline }
 import ../rules/thing { Point }
 import ../scenes { give_height }
 import ./findings { Findings }
+import ./heights { said }
 import ./sighting { Sighting }
 import ./streets { Setting, Street, spread, street_from }
 import ./truth { layouts_of }
@@ -169,4 +170,13 @@ test "a view has the same verdict from either end" {
 
   all = Findings.of(scene).sightings.map(it => it.verdict)
   expect all[..3] == all[3..]
+}
+
+test "a view is described in the same words on either copy" {
+  set_time_limit(3m)
+  var rng = random.new(each(0..20))
+  var scene = street_with_heights(edit rng, each(Setting.all)).scene
+  full = said(scene)
+  scene.choose_copy(true)
+  expect said(scene) == full
 }

@@ -3,7 +3,7 @@ import fields
 import ../rules/names
 import ../rules/scene { Confirmation, Height, Scene }
 import ../solver/survey { Conflict }
-import ./findings { Findings, Fit, Row }
+import ./findings { Findings, Fit, Row, a_copy_changes_no_finding }
 import ./remarks { Remark }
 import ./sighting { Graze, Reason, Sighting }
 
@@ -90,6 +90,17 @@ pub fn height_entries(scene: Scene) -> List<HeightEntry> {
     error: height.error.text,
     status: if height.is_set_aside { :set_aside } else { :in_use },
   })
+}
+
+// The plain copy and the full one list the measurements and the heights in the same words.
+pub proof fn both_copies_list_the_same(first: Scene, second: Scene) {
+  require identical(first.in_full(), second.in_full())
+  claim height_entries(first) == height_entries(second)
+  claim if Findings.of(first) returns a and Findings.of(second) returns b {
+    entries(first, a) == entries(second, b)
+  }
+
+  a_copy_changes_no_finding(first, second)
 }
 
 pub fn conflict_title(conflict: Conflict) -> Text {

@@ -58,6 +58,19 @@ pub fn Picture.of(
 // The jury's copy, without the tapes, their labels or the room for error. An approximate figure
 // keeps its mark, since nothing else on that copy says that it's only sketched.
 pub fn Picture.plain(self) -> Picture {
+  claim result.figures.size == @figures.size and every at, it in result.figures {
+    it.standing == @figures[at].standing
+      and identical(it.at.points, @figures[at].at.points)
+      and identical(it.at.ghosts, @figures[at].at.ghosts)
+  }
+
+  claim identical(result.rays, @rays)
+  claim every label in @labels {
+    if label.style is :approximate | :mirrored {
+      any kept in result.labels { identical(kept, label) }
+    }
+  }
+
   Picture {
     figures: @figures.map(it => Placed { ..it, at: Whereabouts { ..it.at, regions: [] } }),
     tapes: [],

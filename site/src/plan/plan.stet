@@ -22,7 +22,8 @@ pub view Plan(picture: Picture) {
   for tape in picture.tapes {
     <path class="tape fit-{tape.fit.name}" class.lit={tape.is_lit} d={segment(tape.from, tape.to)}/>
   }
-  for figure in picture.figures if figure.standing != :approximate and not figure.at.regions.is_empty() {
+  for figure in picture.figures
+      if figure.standing != :approximate and not figure.at.regions.is_empty() {
     <path class="region" d={figure.at.regions.map(region => outline(region)).join(" ")}/>
   }
   for ray in picture.rays {
@@ -145,9 +146,12 @@ pub view Legend(is_plain: Bool = false, figures: [Placed] = []) {
   if not @standings.is_empty() {
     <ul class="legend" aria-label="Legend">
       if not is_plain {
-        <li><svg viewBox="0 0 24 12"><path class="tape sample" d="M 0 6 H 24"/></svg>"Measurement"</li>
         <li>
-          <svg viewBox="0 0 24 12"><path class="tape fit-conflict" d="M 0 6 H 24"/></svg>"In conflict"
+          <svg viewBox="0 0 24 12"><path class="tape sample" d="M 0 6 H 24"/></svg>"Measurement"
+        </li>
+        <li>
+          <svg viewBox="0 0 24 12"><path class="tape fit-conflict" d="M 0 6 H 24"/></svg>
+          "In conflict"
         </li>
         <li>
           <svg viewBox="0 0 24 12"><path class="region" d="M 1 6 L 9 1 L 23 6 L 15 11 Z"/></svg>

@@ -237,11 +237,11 @@ pub fn Scene.flip(edit self, id: Int, pose: Pose) {
 }
 
 // All that standings and verdicts may be worked out from.
-pub fn Scene.unflipped(self) -> Scene { Scene { ..copy self, flips: Map() } }
+pub fn Scene.unflipped(self) -> Scene { Scene { ..copy self, flips: Map(), is_plain_copy: false } }
 
 // All that positions and standings may be worked out from.
 pub fn Scene.in_plan(self) -> Scene {
-  Scene { ..copy self, heights: [], next_height: 1, inside: Map() }
+  Scene { ..copy self, heights: [], next_height: 1, inside: Map(), is_plain_copy: false }
 }
 
 pub fn Scene.choose_copy(edit self, is_plain: Bool) {
@@ -249,6 +249,9 @@ pub fn Scene.choose_copy(edit self, is_plain: Bool) {
 
   @is_plain_copy = is_plain
 }
+
+// The same scene with the full copy chosen.
+pub spec fn Scene.in_full(self) -> Scene { Scene { ..self, is_plain_copy: false } }
 
 pub fn Scene.rename(edit self, id: Int, name: Str) {
   claim @measurements == old @measurements

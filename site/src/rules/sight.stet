@@ -41,6 +41,8 @@ fn agree_on(outlines: [Outline], verdict: Verdict) -> Bool {
 fn Outline.verdict(self) -> Verdict { verdict_on(@passage()) }
 
 pub fn Outline.passage(self) -> Passage {
+  claim if @profile.has_both_ends_in() { result != :through } else { result != :indoors }
+
   if not @profile.is_plain() {
     // Nothing says what's between two ends that are both in it, since its inside isn't drawn.
     solid = Passage.past_solid(self)
@@ -162,6 +164,14 @@ pub proof fn a_firm_verdict_is_true(obstacles: [List<Outline>], truths: [Truth])
   } by {
     each_is_right(obstacles[at], truth)
   }
+}
+
+// The doubt about an obstacle's inside takes the place of nothing but a view that it would block.
+pub proof fn a_view_indoors_would_be_blocked(outline: Outline, truth: Truth) {
+  require outline.allows(truth) and outline.passage() == :indoors
+  claim truth.is_blocked()
+
+  passage_is_right(outline, truth)
 }
 
 spec fn is_right_about(outline: Outline, truth: Truth) -> Bool {

@@ -18,6 +18,8 @@ pub fn outlines(
   corners: [Int],
   profile: Profile,
 ) -> List<Outline> {
+  claim every it in result { it.profile == profile or it.profile == profile.reversed() }
+
   points = corners + [eye, target]
   if not points.all(point => built.order.has(point)) { return [] }
 
