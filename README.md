@@ -92,7 +92,8 @@ its points from a taped triangle, and that such a chain ties it to other objects
 different measurements (`rules/support`). The solver proposes the chain, and the rule is checked on
 every call. It's also proved that nothing is Fixed if another position was found for it. These are
 only tested: that the solver finds a chain, that it refuses tapes which are too nearly in line, that it
-finds the mirrored positions, the margins and the conflicts, and that the page shows the mark.
+finds the mirrored positions, the margins and the conflicts, and that the page shows the mark, on the
+plain copy too.
 
 **A view that depends on the measuring error is reported as uncertain.** An obstacle is tall, for one
 view, unless its top is surely below both ends, or it's marked as too low and has no height in use. It's
@@ -114,6 +115,25 @@ These are only tested: working the corners' ranges out from the right tapes and 
 height and mark with its own end of those ranges, the clearance that's printed, the rest of what's said
 about a view, and the fact that views get decided at all. One test holds views over a van and out of it
 against a plain model, in every layout that's found to fit the tapes (`findings/solids.tests`).
+
+**No view is Blocked by an obstacle that both its ends are marked as in.** It's proved that a Blocked
+view names at least one obstacle that blocks it, and never such a one, and that an undrawn inside is
+given as the reason only for an obstacle that both ends are marked as in (`findings/findings`,
+`findings/sighting`). It's also proved that this doubt arises only in a position where the obstacle, if
+solid, would block the view (`rules/sight`). The reason's words, and that other views are judged as
+they were, are only tested (`findings/indoors.tests`).
+
+**Choosing a copy changes no position, standing or verdict.** It's proved that choosing one changes
+nothing else in a scene, that none of a scene's other methods changes the choice, and that two scenes
+which differ only in it have the same positions, margins, standings and verdicts (`rules/scene`,
+`findings/findings`).
+
+**Both copies have the same tables of lines of sight, measurements and heights, word for word.** That's
+proved of the data for the measurements and the heights (`findings/wording`). It's also proved that
+making a plan plain keeps its objects' positions and standings, its lines of sight, and each label that
+says approximate or mirrored (`plan/picture`). These are only tested: the words about a view, the
+notes, what the page draws and leaves out, the legend, and saving and undoing the choice
+(`exhibit/plain.tests`).
 
 **Unless an object is approximate, every place that fits its measurements is in its room for error,**
 given the way round that's sketched or confirmed. That's only tested, against the plan as it's drawn.
@@ -150,8 +170,8 @@ name is checked on every call.
 The page also refuses a name that would print like another object's or like a corner's, such as
 "Van (A)". That's only tested, and a file that already has one still opens.
 
-**The browser's own Print command prints the exhibit,** from either screen. That's only tested, in the
-page and by printing a PDF (`test/print.py`).
+**The browser's own Print command prints the chosen copy of the exhibit,** from either screen. That's
+only tested, in the page and by printing a PDF (`test/print.py`).
 
 ## What it takes for granted
 
