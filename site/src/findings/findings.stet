@@ -155,9 +155,6 @@ pub proof fn a_copy_changes_no_finding(first: Scene, second: Scene) {
       and a.sightings.map(it => it.verdict) == b.sightings.map(it => it.verdict)
       and a.rows == b.rows
   }
-
-  a_flip_is_no_evidence(first, second)
-  a_height_moves_nothing(first, second)
 }
 
 // The points that the solver located, unless the rules refuse its chain.

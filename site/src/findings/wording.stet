@@ -3,7 +3,7 @@ import fields
 import ../rules/names
 import ../rules/scene { Confirmation, Height, Scene }
 import ../solver/survey { Conflict }
-import ./findings { Findings, Fit, Row, a_copy_changes_no_finding }
+import ./findings { Findings, Fit, Row }
 import ./remarks { Remark }
 import ./sighting { Graze, Reason, Sighting }
 
@@ -99,8 +99,6 @@ pub proof fn both_copies_list_the_same(first: Scene, second: Scene) {
   claim if Findings.of(first) returns a and Findings.of(second) returns b {
     entries(first, a) == entries(second, b)
   }
-
-  a_copy_changes_no_finding(first, second)
 }
 
 pub fn conflict_title(conflict: Conflict) -> Text {
