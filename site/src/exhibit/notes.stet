@@ -41,7 +41,7 @@ fn shelters(scene: Scene) -> Text {
       and scene.inside.get(line.eye) == scene.inside.get(line.target)
   )
   exception = if is_shared {
-    ", except that a view with both its ends in it is left in doubt, since its inside isn't drawn"
+    ", unless both ends are in it. Then what it would block is left in doubt, since its inside isn't drawn"
   } else {
     ""
   }

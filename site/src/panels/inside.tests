@@ -49,7 +49,7 @@ test "a clerk isn't blocked by her own store, and the exhibit's note has that ex
     "It's left in doubt, since Store's inside isn't drawn. Clerk was taken to be in Store. Till was taken to be in Store.",
   ]
   expect notes(tab)
-    .contains("as usual, except that a view with both its ends in it is left in doubt")
+    .contains("unless both ends are in it. Then what it would block is left in doubt")
 }
 
 test "the mark can be removed or undone" {
