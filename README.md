@@ -57,121 +57,136 @@ last minute's work.
 
 ## Its rules
 
-The proofs are about the scene and what's concluded from it. They stop at the solver, which is
-floating-point code, and at what the page draws. A proof says nothing about a call that panics.
+The proofs are about the scene and what's concluded from it. They say nothing about a call that panics.
+Three things are **only tested, for every rule below:**
 
-**Entered measurements are never altered.** It's proved that none of a scene's methods, even one
-that's added later, alters a measurement's ends, distance or error, and that today's remove one only
-when it or its object is deleted (`rules/scene`). It's also proved that a length keeps the words that
-were typed, with at most a unit added (`rules/length`). Reading those words as a number, saving,
-loading and Undo are only tested.
+- **The solver,** which finds the positions, mirrored positions, margins and conflicts.
+- **What the page draws and prints.** REVIEWS.md has cases where the plan hides an object or a label.
+- **Reading typed words as a number, saving, loading and Undo.**
 
-**Each appears exactly once in the exhibit's table, beside its drawn distance.** It's proved that no
-two measurements share a number, and that the table's data has one row for each, in order. A row has
-its measurement's own two ends, its distance and error in the words that were entered, and the
-distance between the places that were found for those ends. Its status is Set aside if it was, or else
-Conflict if it's named as a suspect, or else Fits (`findings/findings`, `findings/wording`). These are
-only tested: that a row which Fits is drawn within its error, how a length is rounded and written, the
-printed scale, and that the page draws those places and shows every row.
+An object's *standing* is Fixed, Mirrored or Approximate, and it's *located* unless it's Approximate. A
+view's *verdict* is Clear, Blocked or Uncertain.
 
-**Entered heights are never altered, and each appears exactly once in the exhibit.** It's proved that
-none of a scene's methods alters a height's object, value or error, that today's remove one only when
-it or its object is deleted, that no two share a number, and that an object has at most one in use
-(`rules/scene`). It's also proved that a height keeps its words (`rules/length`), and that the table's
-data has one row for each, with its object, those words and whether it's set aside
-(`findings/wording`). Reading the words as a number, saving, Undo and showing every row are only tested.
+**Entered measurements are never altered.**
 
-**Heights, and marks of who is in what, never move an object or change its standing.** It's proved that
-changing them changes nothing else in a scene, and that two scenes which differ only in them have the
-same positions, margins and standings (`rules/scene`, `findings/findings`). That verdicts without them
-are as they were is only tested.
+- Proved: no edit to a scene alters a measurement's ends, distance or error, even a kind of edit that's
+  added later. Today's edits remove one only when it or its object is deleted (`rules/scene`). A length
+  keeps the words that were typed, with at most a unit added (`rules/length`).
 
-**An object without enough measurements is always marked as approximate.** It's proved that an object
-is found to be approximate unless a chain of measurements, none set aside or in conflict, reaches all
-its points from a taped triangle, and that such a chain ties it to other objects by at least two
-different measurements (`rules/support`). The solver proposes the chain, and the rule is checked on
-every call. It's also proved that nothing is Fixed if another position was found for it. These are
-only tested: that the solver finds a chain, that it refuses tapes which are too nearly in line, that it
-finds the mirrored positions, the margins and the conflicts, and that the page shows the mark, on the
-plain copy too.
+**Each appears exactly once in the exhibit's table, beside its drawn distance.**
 
-**A view that depends on the measuring error is reported as uncertain.** An obstacle is tall, for one
-view, unless its top is surely below both ends, or it's marked as too low and has no height in use. It's
-proved that one whose top is that low can't block the view from anywhere (`rules/passage`), and that
-every line of sight gets one finding, which weighs every tall obstacle and nothing else. No view is
-clear while a tall obstacle is approximate, and none is blocked by one that is. If there's a tall
-obstacle and either end is approximate, the view is uncertain (`findings/findings`,
-`findings/sighting`).
+- Proved: no two measurements share a number, and the table is given one row for each, in order. A row
+  has its own two ends, the distance and error as they were entered, and the distance between the places
+  found for those ends. Its status is Set aside if it was, or else Conflict if the solver suspects it,
+  or else Fits (`findings/findings`, `findings/wording`).
+- Only tested: that a row which Fits is drawn within its error, and how a drawn distance is rounded and
+  written.
 
-It's also proved that a verdict of clear or blocked is true wherever the obstacles' corners lie, to the
-millimeter, within the ranges that the solver gives, and whatever the heights are within their errors,
-with the 3 m or 1 m left out for an end that's in the obstacle (`rules/sight`, `rules/passage`,
-`rules/profile`). That takes the two ends to be at least a millimeter apart in plan. An obstacle with a
-height never blocks a view while an end has none, and a line clears each obstacle by at least the low
-end of the range that's worked out for it. A mirror is given as the reason for doubt only if an
-obstacle blocks the view in one position and not in another.
+**Entered heights are never altered, and each appears exactly once in the exhibit.**
 
-These are only tested: working the corners' ranges out from the right tapes and points, pairing each
-height and mark with its own end of those ranges, the clearance that's printed, the rest of what's said
-about a view, and the fact that views get decided at all. One test holds views over a van and out of it
-against a plain model, in every layout that's found to fit the tapes (`findings/solids.tests`).
+- Proved: no edit alters a height's object, value or error, and one is removed only when it or its
+  object is deleted. No two share a number, and an object has at most one in use (`rules/scene`). The
+  table is given one row for each, with its object, the words that were entered and whether it's set
+  aside (`rules/length`, `findings/wording`).
 
-**No view is Blocked by an obstacle that both its ends are marked as in.** It's proved that a Blocked
-view names at least one obstacle that blocks it, and never such a one, and that an undrawn inside is
-given as the reason only for an obstacle that both ends are marked as in (`findings/findings`,
-`findings/sighting`). It's also proved that this doubt arises only in a position where the obstacle, if
-solid, would block the view (`rules/sight`). The reason's words, and that other views are judged as
-they were, are only tested (`findings/indoors.tests`).
+**Heights, and marks of who is in what, never move an object or change its standing.**
 
-**Choosing a copy changes no position, standing or verdict.** It's proved that choosing one changes
-nothing else in a scene, that none of a scene's other methods changes the choice, and that two scenes
-which differ only in it have the same positions, margins, standings and verdicts (`rules/scene`,
-`findings/findings`).
+- Proved: changing them changes nothing else in a scene, and no position, margin or standing
+  (`rules/scene`, `findings/findings`).
+- Only tested: that a scene with none of them has the verdicts that it had before heights were added to
+  the page.
 
-**Both copies have the same tables of lines of sight, measurements and heights, word for word.** That's
-proved of the data for the measurements and the heights (`findings/wording`). It's also proved that
-making a plan plain keeps its objects' positions and standings, its lines of sight, and each label that
-says approximate or mirrored (`plan/picture`). These are only tested: the words about a view, the
-notes, what the page draws and leaves out, the legend, and saving and undoing the choice
-(`exhibit/plain.tests`).
+**An object without enough measurements is always marked as approximate.**
+
+- Proved: an object is Approximate unless a chain of measurements, none set aside or in conflict,
+  reaches all its points from a taped triangle. The solver proposes the chain, which is checked on every
+  call. Such a chain ties the object to others by at least two measurements (`rules/support`). No Fixed
+  object is listed with a second position (`findings/findings`).
+- Only tested: refusing tapes that are too nearly in line, and telling two positions apart. If one is
+  within the other's margin, they count as one position with a wider margin.
+
+**A view that depends on the measuring error is reported as uncertain.** A view is judged against its
+*tall* obstacles. That's all of them, except one whose top is surely below both ends, and one that's
+marked as too low and has no height in use.
+
+- Proved, of the obstacles that were picked as tall: every line of sight gets one verdict, which weighs
+  them all. It isn't Clear while one is Approximate, and an Approximate one never blocks it. If there
+  are any, and either end is Approximate, it's Uncertain (`findings/findings`, `findings/sighting`).
+- Proved: Clear or Blocked holds wherever their corners lie within the ranges that the solver gives, to
+  the millimeter, and whatever the heights are within their errors (`rules/sight`, `rules/passage`).
+  The two ends must be at least a millimeter apart in plan. What counts as blocking is under "What it
+  takes for granted". In particular, a mark of who is in what is believed, wherever the tapes put them.
+- Proved: an obstacle whose top is surely below both ends can't block the view from anywhere. One with
+  a height never blocks it while an end has none. A line that's said to pass over one clears it by at
+  least the low end of its clearance (`rules/passage`). A mirror is blamed for a doubt only if an
+  obstacle blocks the view in one position and not in another (`findings/sighting`).
+- Only tested: picking out the tall obstacles, working out their corners' ranges, and giving each
+  height and mark to the right obstacle and end. So are the printed clearance, the rest of what's said
+  about a view, and that any view gets decided at all. One test compares views over a van and out of it
+  with a simple model, in every layout that's found to fit the tapes (`findings/solids.tests`).
+
+**No view is Blocked by an obstacle that both its ends are marked as in.**
+
+- Proved: a Blocked view names at least one obstacle that blocks it, and never one that both ends are
+  marked as in. "Its inside isn't drawn" is given as the reason only for such an obstacle
+  (`findings/findings`, `findings/sighting`), and only where it would block the view if it were solid
+  (`rules/sight`).
+- Only tested: the reason's words, and that this rule changes no other view (`findings/indoors.tests`).
+
+**Choosing a copy changes no position, standing or verdict.**
+
+- Proved: choosing one changes nothing else in a scene, and no position, margin, standing or verdict.
+  No other edit changes the choice (`rules/scene`, `findings/findings`).
+
+**Both copies have the same tables of lines of sight, measurements and heights, word for word.**
+
+- Proved: the tables of measurements and heights are given the same rows (`findings/wording`). The
+  plain plan is given the same positions, standings and lines of sight, and every label that says
+  approximate or mirrored (`plan/picture`).
+- Only tested: the words about a view, the notes and the legend (`exhibit/plain.tests`).
 
 **Unless an object is approximate, every place that fits its measurements is in its room for error,**
-given the way round that's sketched or confirmed. That's only tested, against the plan as it's drawn.
-The main test makes up streets, round a corner and along a curb, with tapes that are off by nearly
-their whole error and views that graze a van. It holds each verdict, position and margin against the
-true layout, and against the others that a separate search finds to fit the same tapes, mirrored ones
-too (`findings/truth.tests`). That search samples them, and for some streets finds none. Another test
-makes up hasty streets, which are taped in no pattern, with errors from 1 cm to 3 m. It holds the
-findings against the true layout alone. A third walks round the circles of witnesses whose distances
-are paced (`findings/paced.tests`).
+given the way round that's sketched or confirmed.
 
-**Unless it's confirmed, a flip never changes a standing or a verdict, then or later.** It's proved
-that a flip changes nothing in a scene but its list of flips, and that two scenes which differ only in
-that list have the same standings and verdicts (`rules/scene`, `findings/findings`). It's only tested
-that the page's controls make a flip and nothing else, that later changes don't depend on one, and
-that it's drawn.
+- Only tested, against the plan as it's drawn. The main test makes up streets, round a corner and along
+  a curb, with tapes that are off by nearly their whole error and views that graze a van. It compares
+  each verdict, position and margin with the true layout, and with others that a separate search finds
+  to fit the same tapes, mirrored ones too (`findings/truth.tests`). That search samples them, and for
+  some streets finds none. Another test makes up hasty streets, taped in no pattern with errors from
+  1 cm to 3 m, and compares with the true layout alone. A third tries places all round the circles of
+  witnesses whose distances were paced (`findings/paced.tests`).
 
-**The exhibit says that the investigator confirmed the way round exactly while that counts.** It's
-proved that a confirmation names three different points, and stays until it's withdrawn or replaced,
-or one of them is deleted (`rules/scene`). No other counts, and it counts only while all three are
-located, which is checked on every call (`findings/findings`). The exhibit's note on the way round
-begins with the investigator's word if one counts, and otherwise is about the sketch or is left out
-(`exhibit/notes`). It's only tested that it does count whenever they're located, that the scene is
-then drawn and judged that way round, and that the page prints the note.
+**Unless it's confirmed, a flip never changes a standing or a verdict, then or later.**
 
-**A file can't hold a repeated name, or an entry that the page would refuse.** No two objects have one
-name, ignoring case. A name has 1 to 40 characters, with no space at either end. A tape joins two
-different points that exist. A line of sight joins two different objects that aren't rectangles, and is
-listed once. A height belongs to an object that isn't a street, and only a witness or a spot is in
-anything, which is a car, a van or a building. That's proved of every change, and is checked as a file
-or the browser's saved scene is read. One that breaks it isn't opened. That a new object gets a free
-name is checked on every call.
+- Proved: a flip changes only the scene's list of flips, and no standing or verdict depends on that
+  list (`rules/scene`, `findings/findings`).
+- Only tested: that the page's controls make a flip and nothing else, and that later edits don't depend
+  on one.
 
-The page also refuses a name that would print like another object's or like a corner's, such as
-"Van (A)". That's only tested, and a file that already has one still opens.
+**The exhibit says that the investigator confirmed the way round exactly while that counts.**
 
-**The browser's own Print command prints the chosen copy of the exhibit,** from either screen. That's
-only tested, in the page and by printing a PDF (`test/print.py`).
+- Proved: a confirmation names three different points. It stays until it's withdrawn or replaced, or one
+  of them is deleted (`rules/scene`). Only the investigator's own counts, and only while all three are
+  located, which is checked on every call (`findings/findings`). The note on the way round credits the
+  investigator if a confirmation counts, and otherwise credits the sketch or is left out
+  (`exhibit/notes`).
+- Only tested: that it does count whenever all three are located, and that the scene is then judged
+  that way round.
+
+**A file can't hold a repeated name, or an entry that the page would refuse.**
+
+- Proved of every edit, and checked as a file or the browser's saved scene is read: no two objects have
+  one name, ignoring case. A name has 1 to 40 characters, with no space at either end. A tape joins two
+  different points that exist. A line of sight joins two different objects that aren't rectangles, and
+  is listed once. A street has no height. Only a witness or a spot is in anything, and only in a car, a
+  van or a building. A file that breaks any of this isn't opened. That a new object gets a free name is
+  checked on every call.
+- Only tested: that the page refuses a name which would print like another object's or like a corner's,
+  such as "Van (A)". A file that already has one still opens.
+
+**The browser's own Print command prints the chosen copy of the exhibit,** from either screen.
+
+- Only tested, in the page and by printing a PDF (`test/print.py`).
 
 ## What it takes for granted
 
