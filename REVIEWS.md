@@ -83,3 +83,87 @@ README.md names the first six of these gaps. Each could still mislead someone.
    solid figure named "Ann", and leaves that sentence out.
 8. **`24 ft.6 in` is read as 24 feet and 0.6 of an inch,** while `24 ft. 6 in.` is refused. The form's
    "Read as" shows it. Should the first be refused too?
+
+## 2027-01-09, a second look, at c95f12f
+
+Three more bugs: two wrong tapes can give a wrong verdict, a narrow hedge can't be located, and a typed
+name can be lost. The code is the same as in the review above, whose bugs are still open. Its
+conventions hold here too. An honest tape is the true distance, to the centimeter.
+
+### What I tried
+
+I looked where that review didn't, on the built page in Chromium.
+
+- 2,442 scenes with **two** wrong tapes, each out by 0.3 to 10 m (bug 1).
+- Obstacles from 5 cm to 2.5 m wide, taped in five ways, and by following the page's advice (bug 2).
+- Renaming by mouse and by touch, and just before printing (bug 3).
+- About 800 flips in 140 scenes. None changed a view's verdict or reason, or drew a row that Fits
+  outside its error. And 209 scenes that were flipped to their true side if need be, confirmed and
+  withdrawn. None had a wrong verdict or a false conflict.
+- 4,200 random clicks, drags, keys and extreme lengths, with no panic.
+- The printed pages themselves, from dark mode and just after a warning. The example had every row once.
+- Repeated and very short tapes, a witness 150 m away, and a full browser store, which gives a warning.
+
+### Bugs
+
+**1. With two wrong tapes, honest ones can be blamed while both wrong ones "Fit", and a clear view can
+be printed as Blocked.**
+
+- *A wrong verdict.* Start with P, Q and R, taped P to Q, P to R and Q to R. Add Van, with A at (7, 8),
+  B at (13, 8) and C at (13, 10), and tape A, B, B to C and A to B. Add the witness Ann at (13, 11), and
+  tape her from Van (B) as well. Add the spot Door at (17, 2), and her view of it. Of those 18 tapes,
+  enter P to R (M2) as 14.49 for 16.49, and P to Ann (M12) as 16.03 for 17.03.
+  - Right: M2 and M12 are among the suspects, and the view is Clear or Uncertain. README.md says that
+    those "that could be the culprit are all named, and none is relied on". Other tapes check both: with
+    either slip alone, the page names just that tape. With both set aside, the other 16 fit, and the view
+    is Clear by 0.41 m.
+  - Seen: "Blocked by Van, however the errors fall." Three honest tapes, M6, M15 and M1, are each named
+    as a lone culprit. M2 and M12 are listed as Fits, and every object is Fixed. Press the three "Set
+    aside" buttons that it offers, and the exhibit has no conflict and still says Blocked.
+- *An exhibit that contradicts itself.* In Parked, drop the first digit of two tapes, so that Q to Ann is
+  6.97 and P to Car (A) is 1.66.
+  - Right: Q to R, which is honest and is drawn within its error, isn't singled out.
+  - Seen: its status is Conflict, with "No drawing was found that fits M3 with the others. Q to R was
+    entered as 25.61 m, but is drawn at 25.609 m to fit the rest."
+
+An honest tape was named as a lone culprit in 249 of the 2,442 scenes, and 12 had a wrong verdict. In
+nine of those 12 both slips were on one point, which is the first question below.
+
+**2. A narrow hedge stays Approximate though it's fully measured, and then no view in the scene is
+Clear.** To Parked add a hedge 8 by 0.5, with A at (8, -6.25), B at (16, -6.25) and C at (16, -5.75).
+Tape it as the help says: A, B, and B to C.
+
+- Right: it's Fixed, and V1 stays Clear, since the hedge is nearly 8 m beyond Hand. README.md says that
+  such an object "needs two corners and its width". At 0.8 wide, it's Fixed to within 16 cm.
+- Seen: it's Approximate, with "It needs two corners that are each measured to two located points, and
+  its width", all of which it has. V1 is Uncertain: "It can't be decided without more measurements of
+  Hedge." Put it across the view, in place of Car, and that's Uncertain too, where it should be Blocked.
+
+An 8 by 0.5 hedge stayed Approximate in all of 20 random positions, and a 15 by 0.8 one in 10 of 20.
+Taping every corner and side locates those two. But a garden wall of 8 by 0.2 stays Approximate even
+then, with 16 tapes. Following the page's suggestions until it has no more doesn't locate it either.
+
+**3. A name that's just been typed can be thrown away without a word.** In Parked, select Ann and type
+"Ms. Diaz" in Name, without pressing Enter. Then, on a touch screen (emulated), tap another object or the
+open ground. Or, with any pointer, use the browser's own Print (tried as a PDF).
+
+- Right: she's renamed, as she is after the same click with a mouse, or a tap on a tab or a tool. A title
+  that's typed just before Print is kept too.
+- Seen: she's still "Ann", in the scene and in the exhibit.
+
+### For the owner to decide
+
+README.md touches on each of these gaps.
+
+1. **Once a suspect is dropped, what it alone checked is trusted unchecked.** In Parked with no heights,
+   enter P to Hand as 7.17 and R to Hand as 11.12, each 5 short. The page blames the honest Q to Hand,
+   and Blocked becomes Clear. One wrong tape would explain that too. Should a view be firm when it rests
+   on a point whose only check has failed?
+2. **A mirror is blamed for a view that's blocked either way.** Put 6 by 2 vans around (8, 3) and
+   (8, -3), and Door at (12, 0). Tape Ann at (4, 6) from P and Q only. A van blocks her view from each of
+   her two positions. It's Uncertain: "It may be blocked by Van 1 and Van 2, depending on which mirrored
+   position is right." That tells a reader that it might have been clear. Should it be Blocked?
+3. **A position that the tapes rule out is still shown, and Flip silently does nothing.** Tape Ann at
+   (12, 12) from P and Q, and a spot at (8, 14) from R and Ann, 4.47 each. So she's within 9 m of R. Yet
+   the exhibit says "Its measurements fit 2 positions", and the other is 29 m from R. Should the page
+   drop that one, or at least say why Flip did nothing?
