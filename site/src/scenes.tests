@@ -102,11 +102,17 @@ pub fn add_box(edit scene: Scene, name: Str, kind: Kind, a: Point, c: Point) {
   tape(edit scene, [("{name} (B)", "{name} (C)", c.y - a.y)])
 }
 
+// Parked's three lampposts, taped by M1 to M3.
+pub fn posts() -> Scene {
+  var scene = sketched(parked_posts.map(((name, at)) => (name[..], Kind.lamppost, at.x, at.y)))
+  tape(edit scene, [("P", "Q", 24.0), ("P", "R", 16.49), ("Q", "R", 25.61)])
+  scene
+}
+
 // Ann looks at Hand, 10 m away, across the stretch from 4 to 6 m where Car is. She's taped by M4 to
 // M6. The heights are H1 Ann 1.80, H2 Car 1.40 and H3 Hand 1.30.
 pub fn parked(ann_error: F64 = 0.02) -> Scene {
-  var scene = sketched(parked_posts.map(((name, at)) => (name[..], Kind.lamppost, at.x, at.y)))
-  tape(edit scene, [("P", "Q", 24.0), ("P", "R", 16.49), ("Q", "R", 25.61)])
+  var scene = posts()
   add_point(edit scene, "Ann", :witness, 12.0, 12.0, error: ann_error)
   add_point(edit scene, "Hand", :spot, 12.0, 2.0)
   add_box(edit scene, "Car", :car, vec2(10.0, 6.0), vec2(14.0, 8.0))
@@ -116,4 +122,19 @@ pub fn parked(ann_error: F64 = 0.02) -> Scene {
   }
 
   scene
+}
+
+// The same objects, tapes and views, with the wrong distances entered for these numbers.
+pub fn mistyped(scene: Scene, slips: [(Int, F64)]) -> Scene {
+  var other = Scene()
+  other.units = scene.units
+  for _, thing in scene.things { other.place(thing) }
+  for entry in scene.measurements {
+    wrong = slips.first_where(slip => slip.0 == entry.number).map(slip => meters(slip.1))
+    reading = Reading { ..entry.reading, distance: wrong else entry.reading.distance }
+    other.measure(reading) catch _ { panic("the tape was refused") }
+  }
+
+  for line in scene.sightlines { other.add_sightline(line) catch _ { panic("it was refused") } }
+  other
 }
