@@ -135,6 +135,9 @@ pub fn mistyped(scene: Scene, slips: [(Int, F64)]) -> Scene {
     other.measure(reading) catch _ { panic("the tape was refused") }
   }
 
-  for line in scene.sightlines { other.add_sightline(line) catch _ { panic("it was refused") } }
+  for line in scene.sightlines {
+    other.add_sightline(line) catch _ { panic("it was refused") }
+  }
+
   other
 }
