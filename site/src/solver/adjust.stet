@@ -131,6 +131,20 @@ fn stepped(
   List.filled_by(layout.size, point => layout[point] + moves[point])
 }
 
+// About how much less the misfit would be without each tie, given a least squares layout. A tie has
+// pulled the layout toward itself, so it's further out than its strain shows.
+pub fn reliefs(ties: [Tie], layout: [Point]) -> List<F64>? {
+  var equations = Equations(ties, layout.size, [])
+  for tie in ties { equations.add(tie.slopes(layout)) }
+  factored = try equations.matrix.factor(1e-3)
+  ties.map(tie => {
+    slopes = tie.slopes(layout)
+    moves = equations.response(factored, slopes)
+    pull = slopes.sum(slope => slope.rate.dot(moves[slope.point]))
+    tie.strain(layout).powi(2) / max(1.0 - pull, 1e-6)
+  })
+}
+
 // A thousandth is allowed for rounding, so tapes that only just meet don't conflict.
 pub fn agrees(ties: [Tie], layout: [Point]) -> Bool {
   ties.all(tie => tie.strain(layout).abs() <= 1.001)

@@ -1,10 +1,10 @@
 // Works a scene out from its measurements, leaving out any that conflict.
 import ../rules/scene { Scene }
 import ../rules/thing { Point }
-import ./adjust { agrees, misfit, pulled_together, reconciled }
-import ./construction { Construction }
+import ./adjust { agrees }
 import ./drawing { Drawing, draw }
 import ./network { Network }
+import ./suspects { suspects_in }
 import ./tie { Tie }
 
 // No drawing was found that fits all the measurements. Any with these numbers may be the cause.
@@ -21,10 +21,18 @@ pub fn Survey.of(scene: Scene) -> Survey {
   loop {
     hints = whole.ties.filter(tie => not network.ties.has(tie))
     drawing = draw(network, hints)
-    suspects = suspects_in(network, drawing)
-    if suspects.is_empty() { return Survey { network, hints, drawing, conflicts } }
-    network = network.without(suspects)
-    conflicts.push(Conflict { suspects })
+
+    // The search can miss a drawing that fits, and come upon it once its one suspect is left out.
+    if hints.size == 1 and agrees(whole.ties, drawing.layout) {
+      return Survey { network: whole, hints: [], drawing, conflicts: [] }
+    }
+
+    groups = suspects_in(network, drawing, conflicts.is_empty())
+    if groups.is_empty() { return Survey { network, hints, drawing, conflicts } }
+    for suspects in groups {
+      network = network.without(suspects)
+      conflicts.push(Conflict { suspects })
+    }
   }
 }
 
@@ -37,58 +45,4 @@ pub fn Survey.flipped_layout(self, scene: Scene) -> List<Point> {
   }
 
   @drawing.flipped(@network, @hints, picks)
-}
-
-// How well the rest agree when one measurement is left out.
-data Trial { number: Int, is_resolved: Bool, misfit: F64 }
-
-const max_redrawn = 4
-
-fn suspects_in(network: Network, drawing: Drawing) -> List<Int> {
-  layout = drawing.layout
-  if agrees(network.ties, layout) { return [] }
-
-  // A bad tape may have pulled located points right over, and left the strain on honest tapes.
-  var starts: List<List<Point>> = [layout]
-  if drawing.construction.order.any(
-    point => (layout[point] - drawing.draft[point]).length() > 0.5
-  ) {
-    starts.push(drawing.draft)
-  }
-
-  strained = network.ties.filter(tie => starts.any(start => tie.strain(start).abs() > 0.001))
-  trials =
-    strained.filter_map(tie => try_without(network, try tie.number(), starts, drawing.construction))
-
-  // A bad tape can also hold a point on its mirrored side, so the likeliest get a whole new
-  // drawing.
-  likeliest = trials.filter(trial => not trial.is_resolved).sorted_by(trial => trial.misfit)
-  redrawn = likeliest[..min(likeliest.size, max_redrawn)]
-  resolved =
-    trials.filter(it => it.is_resolved or (redrawn.has(it) and draws_without(network, it.number)))
-  if not resolved.is_empty() { return resolved.map(trial => trial.number) }
-
-  // More than one is wrong. Take those that help the most, and leave the rest to the next round.
-  least =
-    trials.map(trial => trial.misfit).min() else return network.ties.filter_map(tie => tie.number())
-  gain = max(misfit(network.ties, layout) - least, 0.0)
-  trials.filter(trial => trial.misfit <= least + gain * 0.1).map(trial => trial.number)
-}
-
-// A bad tape may have dragged the layout somewhere that it can't get back from, so the sketch is
-// tried as a start too. That may be the mirror image of what's confirmed, which doesn't count.
-fn try_without(network: Network, number: Int, starts: [List<Point>], built: Construction) -> Trial {
-  ties = network.without([number]).ties
-  all = starts.map(start => reconciled(ties, start)) + [pulled_together(ties, network.sketch)]
-  results = all.filter(layout => not built.defies_confirmation(layout))
-  Trial {
-    number,
-    is_resolved: results.any(it => agrees(ties, it)),
-    misfit: results.map(it => misfit(ties, it)).min() else F64.infinity(),
-  }
-}
-
-fn draws_without(network: Network, number: Int) -> Bool {
-  rest = network.without([number])
-  agrees(rest.ties, draw(rest, []).layout)
 }
