@@ -83,7 +83,7 @@ const parked_posts: List<(Text, Point)> = [
 ]
 
 // Tapes a point from each of Parked's lampposts, to the nearest centimeter.
-fn tape_from_posts(edit scene: Scene, name: Str, at: Point, error: F64 = 0.02) {
+pub fn tape_from_posts(edit scene: Scene, name: Str, at: Point, error: F64 = 0.02) {
   for (post, place) in parked_posts {
     tape(edit scene, [(post, name, (at - place).length().round_to(2))], error: error)
   }

@@ -1,0 +1,71 @@
+// Hedges and walls that are far longer than they're wide.
+import vectors { vec2 }
+import ../rules/scene { Scene }
+import ../scenes { add_box, add_point, give_height, look, parked, posts, tape, tape_from_posts }
+import ./advice
+import ./findings { Findings }
+import ./heights { said }
+
+fn hedge_in(scene: Scene) -> Text {
+  found = Findings.of(scene)
+  hedge = found.things.last() else panic("the scene is empty")
+  "{hedge.standing.label}: {advice.explanation(scene, found, hedge)}"
+}
+
+test "a narrow hedge is fixed by two corners and its width, and leaves a view clear" {
+  (width, is_taped_all_round) = (each(0.5, 0.2, 0.1), each(false, true))
+  var scene = parked()
+  add_box(
+    edit scene,
+    "Hedge",
+    :hedge,
+    vec2(8.0, -6.0 - width / 2.0),
+    vec2(16.0, -6.0 + width / 2.0),
+  )
+  if is_taped_all_round {
+    tape_from_posts(edit scene, "Hedge (C)", vec2(16.0, -6.0 + width / 2.0))
+    tape_from_posts(edit scene, "Hedge (D)", vec2(8.0, -6.0 + width / 2.0))
+    tape(edit scene, [("Hedge (A)", "Hedge (B)", 8.0), ("Hedge (C)", "Hedge (D)", 8.0)])
+    tape(edit scene, [("Hedge (D)", "Hedge (A)", width)])
+  }
+
+  expect hedge_in(scene).starts_with("Fixed: Within")
+  expect said(scene) == said(parked())
+}
+
+// Ann's view of Hand, with a hedge 0.2 m wide in place of Car. M16 is its width.
+fn across_the_view() -> Scene {
+  var scene = posts()
+  add_point(edit scene, "Ann", :witness, 12.0, 12.0)
+  add_point(edit scene, "Hand", :spot, 12.0, 2.0)
+  add_box(edit scene, "Hedge", :hedge, vec2(8.0, 6.9), vec2(16.0, 7.1))
+  look(edit scene, "Ann", "Hand")
+  scene
+}
+
+test "a narrow hedge blocks a view, unless its width is set aside" {
+  var scene = across_the_view()
+  expect said(scene) == ["Blocked: Blocked by Hedge, however the errors fall."]
+  scene.set_aside(16, true)
+  expect hedge_in(scene)
+    == "Approximate: It needs two corners that are each measured to two located points, and its width."
+  expect said(scene) == ["Uncertain: It can't be decided without more measurements of Hedge."]
+}
+
+test "a narrow hedge with a height is seen over, or not" {
+  (top, verdict) = each((1.0, "Clear"), (1.45, "Clear"), (2.0, "Blocked"))
+  var scene = across_the_view()
+  for (name, height) in [("Ann", 1.8), ("Hand", 1.3), ("Hedge", top)] {
+    give_height(edit scene, name, height)
+  }
+
+  expect said(scene)[0].starts_with(verdict)
+}
+
+test "a hedge whose width is too rough isn't said to lack it" {
+  var scene = across_the_view()
+  scene.set_aside(16, true)
+  tape(edit scene, [("Hedge (B)", "Hedge (C)", 0.2)], error: 1.0)
+  expect hedge_in(scene)
+    == "Approximate: Its measurements are too nearly in line, or too loose, to pin it down."
+}
