@@ -1,10 +1,13 @@
 // Hedges and walls that are far longer than they're wide.
+import random
 import vectors { vec2 }
 import ../rules/scene { Scene }
 import ../scenes { add_box, add_point, give_height, look, parked, posts, tape, tape_from_posts }
 import ./advice
 import ./findings { Findings }
 import ./heights { said }
+import ./streets { hedged_street_from }
+import ./truth { mistakes_in }
 
 fn hedge_in(scene: Scene) -> Text {
   found = Findings.of(scene)
@@ -68,4 +71,26 @@ test "a hedge whose width is too rough isn't said to lack it" {
   tape(edit scene, [("Hedge (B)", "Hedge (C)", 0.2)], error: 1.0)
   expect hedge_in(scene)
     == "Approximate: Its measurements are too nearly in line, or too loose, to pin it down."
+}
+
+// What the page gets wrong about a made-up street with two hedges, or fails to find.
+fn hedge_mistakes(seed: Int) -> List<Text> {
+  var rng = random.new(seed)
+  street = hedged_street_from(edit rng)
+  found = Findings.of(street.scene)
+  var wrong = mistakes_in(street.truth, street, found)
+  if not found.conflicts.is_empty() { wrong.push("a false conflict") }
+  for placed in found.things.filter(it => it.thing.kind == :hedge) {
+    // The far end of a hedge that's 40 m long can be out by 0.28 m just for not being square.
+    if placed.standing != :fixed or placed.at.margin > 700_000 {
+      wrong.push("a hedge that's {placed.standing.label}")
+    }
+  }
+
+  wrong
+}
+
+test "a hedge of any length, down to 0.1 m wide, is fixed with a room for error that holds" {
+  set_time_limit(5m)
+  expect hedge_mistakes(each(0..200)) == []
 }

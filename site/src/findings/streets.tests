@@ -83,11 +83,15 @@ fn untaped_street(edit rng: Rng, setting: Setting) -> Street {
     :both_curbs => along_a_curb(edit rng, 11.0)
   }
 
-  // The view is aimed to graze a corner of the van, where a wrong verdict is likeliest.
-  corner = street.truth[4 + rng.below(4)]
-  street.add(edit rng, :spot, corner * 2.0 - street.truth[eye], 1.2)
-  street.scene.add_sightline(Sightline { eye: 7, target: 8 }) catch _ { panic("refused") }
+  street.add_view(edit rng)
   street
+}
+
+// The view is aimed to graze a corner of the van, where a wrong verdict is likeliest.
+fn Street.add_view(edit self, edit rng: Rng) {
+  corner = @truth[4 + rng.below(4)]
+  @add(edit rng, :spot, corner * 2.0 - @truth[eye], 1.2)
+  @scene.add_sightline(Sightline { eye: 7, target: 8 }) catch _ { panic("refused") }
 }
 
 // A street that's taped as the page advises.
@@ -134,6 +138,61 @@ pub fn hasty_street_from(edit rng: Rng, setting: Setting) -> Street {
       error = hasty_errors[rng.below(hasty_errors.size)]
       street.measure_within(edit rng, other, point, error, 0.0)
     }
+  }
+
+  street
+}
+
+// A hedge's corners in order, starting with a long side. Each is out of square by up to 0.2°, and
+// mostly by all of that, so that the far end of a long one can be far narrower than `width`.
+fn hedge_corners(edit rng: Rng, center: Point, length: F64, width: F64) -> List<Point> {
+  heading = spread(edit rng, 3.0)
+  (a, b) = (center - toward(heading) * length / 2.0, center + toward(heading) * length / 2.0)
+  loop {
+    skews = List.filled_by(3, _ => spread(edit rng, 0.6).clamp(-0.199, 0.199))
+    c = b + toward(heading + (90.0 + skews[0]).to_radians()) * width
+    back = toward(heading + (skews[0] + skews[1]).to_radians())
+    end = toward(heading + (90.0 - skews[2]).to_radians())
+    far_width = (c - a).cross(back) / end.cross(back)
+    if skews.sum().abs() < 0.2 and far_width > 0.005 { return [a, b, c, a + end * far_width] }
+  }
+}
+
+// Four lampposts round a corner, with two hedges of any size in place of the van and the car. Each
+// has the ends of a long side taped from every post, and its width, and may have any other tapes.
+pub fn hedged_street_from(edit rng: Rng) -> Street {
+  var street = Street { scene: Scene(), truth: [] }
+  for at in 0..4 {
+    street.add(edit rng, :lamppost, toward(F64(at) * 1.57) * 13.0, 4.0)
+    for other in 0..at { street.measure(edit rng, other, at) }
+  }
+
+  for around in [vec2(0.0, 0.0), vec2(8.0, 8.0)] {
+    (length, width) = (1.0 + 39.0 * rng.float().powi(2), 0.1 + 0.9 * rng.float().powi(3))
+    corners = hedge_corners(edit rng, near(edit rng, around, 2.0), length, width)
+
+    // Any corner may be A.
+    (first, turns) = (street.truth.size, rng.below(4))
+    street.truth.extend(corners[turns..] + corners[..turns])
+    real = Pose.around(street.truth[first..])
+    rough = Pose(near(edit rng, real.center(), 2.0), real.heading + spread(edit rng, 0.5), 5.0, 0.8)
+    street.scene.place(Thing { name: "{street.truth.size}", kind: :hedge, pose: rough })
+
+    points = [0, 1, 2, 3].map(at => first + (at + 4 - turns) % 4)
+    more = [0.0, 0.0, 0.5, 1.0][rng.below(4)]
+    for at, point in points {
+      for post in 0..4 {
+        if at < 2 or rng.chance(more) { street.measure(edit rng, post, point) }
+      }
+
+      if at == 1 or rng.chance(more) { street.measure(edit rng, point, points[(at + 1) % 4]) }
+    }
+  }
+
+  street.add(edit rng, :witness, vec2(-8.0, -7.0), 3.0)
+  street.add_view(edit rng)
+  for post in 0..4 {
+    for end in [eye, target] { street.measure(edit rng, post, end) }
   }
 
   street
