@@ -1,8 +1,8 @@
 // Why a thing stands as it does, and which measurement would help.
 import ../rules/length { to_meters }
 import ../rules/names
-import ../rules/scene { Mark, Scene }
-import ../rules/support { is_taped }
+import ../rules/scene { Mark, Measurement, Scene }
+import ../rules/support { is_held, is_taped }
 import ./findings { Findings }
 import ./placed { Placed }
 
@@ -32,7 +32,7 @@ fn shortfall(found: Findings, placed: Placed) -> Text {
     return "Nothing is fixed until three points, not in a line, are all measured to each other."
   }
 
-  if loose_marks(found, placed).any(mark => anchors(found, mark).size >= 2) {
+  if loose_marks(found, placed).any(mark => is_held(fitting_tapes(found), mark, found.located)) {
     return "Its measurements are too nearly in line, or too loose, to pin it down."
   }
 
@@ -51,9 +51,13 @@ fn loose_marks(found: Findings, placed: Placed) -> List<Mark> {
   marks_of(placed).filter(mark => not found.located.has(mark))
 }
 
+fn fitting_tapes(found: Findings) -> List<Measurement> {
+  found.rows.filter(row => row.fit == :fits).map(row => row.measurement)
+}
+
 // The located points that a mark is taped to.
 fn anchors(found: Findings, mark: Mark) -> List<Mark> {
-  tapes = found.rows.filter(row => row.fit == :fits).map(row => row.measurement)
+  tapes = fitting_tapes(found)
   found.located.filter(other => is_taped(tapes, mark, other))
 }
 

@@ -23,7 +23,7 @@ fn is_triangle(tapes: [Measurement], a: Mark, b: Mark, c: Mark) -> Bool {
 
 // A point needs tapes to two different points. Since corners are square, a rectangle's third corner
 // needs only one, and its fourth needs none.
-fn is_held(tapes: [Measurement], mark: Mark, located: [Mark]) -> Bool {
+pub fn is_held(tapes: [Measurement], mark: Mark, located: [Mark]) -> Bool {
   siblings = located.count(other => other.thing == mark.thing)
   anchor = located.first_where(other => is_taped(tapes, mark, other)) else return siblings >= 3
   siblings >= 2 or located.any(other => other != anchor and is_taped(tapes, mark, other))

@@ -6,7 +6,7 @@ import vectors { vec2 }
 import ../rules/thing { Point, toward }
 import ./adjust { Equations, adjusted }
 import ./frame { Frame }
-import ./tie { Slope, Tie }
+import ./tie { Slope, Tie, angle_between, with_narrow_corners_aligned }
 
 // The point is at `at`, plus from -1 to 1 times each sway. A tie's id is its sway's position.
 pub data Estimate { at: Point, sways: Frozen<List<Point>> }
@@ -62,6 +62,15 @@ pub fn Solution.near(
   baseline: Baseline,
   id_count: Size,
 ) -> Solution? {
+  if bounded(ties, layout, baseline, id_count) is some(solution) { return solution }
+
+  // The errors can shorten a narrow rectangle's end to nearly nothing, and then its corners seem
+  // free to turn any way.
+  aligned = with_narrow_corners_aligned(ties, layout)
+  if aligned == ties { none } else { bounded(aligned, layout, baseline, id_count) }
+}
+
+fn bounded(ties: [Tie], layout: [Point], baseline: Baseline, id_count: Size) -> Solution? {
   found = try linear_estimates(ties, layout, baseline, id_count)
   if widened(ties, found) is some(wide) { return wide }
 
@@ -214,6 +223,19 @@ fn can_swing(tie: Tie, found: Estimates) -> Bool {
 
 // The most by which what a tie measures can differ from a linear estimate of it.
 fn curve(tie: Tie, found: Estimates) -> F64? {
+  if tie.rule is :aligned(guide, side, turn) {
+    (lead, own) =
+      (Arm.between(found[guide.0], found[guide.1]), Arm.between(found[side.0], found[side.1]))
+    expected = (found[guide.1].at - found[guide.0].at).rotate(turn)
+    skew = angle_between(expected, found[side.1].at - found[side.0].at).abs()
+
+    // The side can turn only as far as its guide and the error let it. A linear estimate of that is
+    // out by the share that its length changes.
+    most = (try lead.turn()) + tie.error + skew
+    if not (most < 1.0) { return none }
+    return (try lead.unseen_turn()) + most.tan() * (1.0 + own.along / own.length) - most
+  }
+
   var total = 0.0
   for arm in arms_of(tie, found) {
     total += if tie.number() is none {
