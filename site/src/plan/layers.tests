@@ -1,9 +1,10 @@
 // What's painted over what, as a browser lays it out.
+import random
 import test_tabs { BoundingBox, BrowserTab, css }
 import vectors { vec2 }
 import ../desk { open_scene }
 import ../rules/scene { Scene }
-import ../rules/thing { Thing }
+import ../rules/thing { Kind, Thing }
 import ../scenes { add_box, add_point, look, parked, posts, tape }
 
 with test_tabs
@@ -71,4 +72,36 @@ pub fn shelf_in_a_store() -> Scene {
 test "a building doesn't hide a van's other position, or a shelf, that was placed before it" {
   set_time_limit(3m)
   expect hidden_in(each(van_in_a_store(), shelf_in_a_store())) == []
+}
+
+// Each has a length and a width, unless it's a point. The smallest is smaller than a point's
+// symbol.
+const heap: List<(Kind, F64, F64)> = [
+  (:street, 30.0, 14.0), (:street, 22.0, 11.0), (:street, 12.0, 6.0), (:building, 16.0, 9.0),
+  (:building, 9.0, 4.5), (:van, 7.0, 3.0), (:car, 4.6, 1.6), (:hedge, 3.0, 0.8), (:hedge, 0.4, 0.2),
+  (:lamppost, 0.0, 0.0), (:hydrant, 0.0, 0.0), (:sign, 0.0, 0.0), (:witness, 0.0, 0.0),
+  (:spot, 0.0, 0.0),
+]
+
+test "nothing is hidden in a heap of every kind of object, whatever order they were placed in" {
+  set_time_limit(5m)
+  var rng = random.new(each(0..3)), scene = posts()
+  order = rng.sample(heap, heap.size)
+  for at, (kind, length, width) in each(order, order.reversed()) {
+    if at == heap.size / 2 { add_mirrored_van(edit scene) }
+    half = vec2(length, width) / 2.0
+    if kind.has_corners() {
+      add_box(
+        edit scene,
+        "{kind.label} {at}",
+        kind,
+        vec2(12.0, -4.0) - half,
+        vec2(12.0, -4.0) + half,
+      )
+    } else {
+      add_point(edit scene, kind.label, kind, 12.0, -4.0)
+    }
+  }
+
+  expect hidden_in(scene) == []
 }

@@ -12,9 +12,9 @@ pub view Plan(picture: Picture) {
 
   // The streets are filled after all their curbs are drawn, so that they join where they cross.
   for street in @streets {
-    <path class="curb standing-{street.standing.name}" d={outline(street.at.points)}/>
+    <path class="curb standing-{street.standing.name}" data-thing={street.id} d={outline(street.at.points)}/>
   }
-  for street in @streets { <path class="pavement" d={outline(street.at.points)}/> }
+  for street in @streets { <path class="pavement" data-thing={street.id} d={outline(street.at.points)}/> }
   for street in @streets {
     <g class="standing-{street.standing.name}" data-thing={street.id}><Doubles figure={street}/></g>
   }
