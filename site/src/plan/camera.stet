@@ -34,6 +34,14 @@ pub fn Bounds.size(self) -> Point { @high - @low }
 
 pub fn Bounds.center(self) -> Point { (@low + @high) / 2.0 }
 
+pub fn Bounds.grown(self, by: F64) -> Bounds { Bounds { low: @low - by, high: @high + by } }
+
+// The area that the two share.
+pub fn Bounds.overlap(self, other: Bounds) -> F64 {
+  size = (@high.min(other.high) - @low.max(other.low)).max(vec2(0.0, 0.0))
+  size.x * size.y
+}
+
 // The ground that has anything on it, mirrored positions included.
 pub fn extent(found: Findings) -> Bounds {
   points = found.things.flat_map(

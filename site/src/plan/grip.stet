@@ -41,7 +41,7 @@ pub fn handles(placed: Placed, reach: F64) -> List<(Handle, Point)> {
   List.filled_by(4, at => (Handle.corner(at), placed.at.points[at])) + [(Handle.turn, knob)]
 }
 
-fn covers(points: [Point], point: Point, reach: F64) -> Bool {
+pub fn covers(points: [Point], point: Point, reach: F64) -> Bool {
   pose = Pose.around(points)
   (offset, ahead) = (point - pose.center(), toward(pose.heading))
   if points.size == 1 { return offset.length() <= reach }
@@ -49,7 +49,7 @@ fn covers(points: [Point], point: Point, reach: F64) -> Bool {
     and offset.cross(ahead).abs() <= (pose.width + reach) / 2.0
 }
 
-fn area_of(points: [Point]) -> F64 {
+pub fn area_of(points: [Point]) -> F64 {
   pose = Pose.around(points)
   pose.length * pose.width
 }

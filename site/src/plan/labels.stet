@@ -43,16 +43,11 @@ pub fn Lettering.avoid(edit self, point: Point, radius: F64) {
   @taken.push(Bounds { low: point - radius, high: point + radius })
 }
 
-fn overlap(a: Bounds, b: Bounds) -> F64 {
-  size = (a.high.min(b.high) - a.low.max(b.low)).max(vec2(0.0, 0.0))
-  size.x * size.y
-}
-
 // Takes the first of the places that covers the least, and is the most in view.
 pub fn Lettering.add(edit self, text: Str, style: Style, places: [Point]) {
   label = places.map(at => Label { text, style, at }).min_by(it => {
     bounds = it.bounds()
-    (@taken.sum(other => overlap(bounds, other)) - 2.0 * overlap(bounds, @frame)).round()
+    (@taken.sum(other => bounds.overlap(other)) - 2.0 * bounds.overlap(@frame)).round()
   }) else return
 
   @taken.push(label.bounds())

@@ -7,6 +7,7 @@ import ../rules/sight { Verdict }
 import ../rules/thing { Point, middle_of }
 import ./camera { Bounds, Camera, to_screen }
 import ./labels { Label, Lettering, Style }
+import ./layers { symbol_radius }
 
 pub data Tape { key number: Int, from: Point, to: Point, fit: Fit, is_lit: Bool, distance: Text }
 
@@ -143,7 +144,7 @@ table style_of(verdict: Verdict) -> Style {
 fn label_points(edit lettering: Lettering, figure: Placed, is_taped: Bool = false) {
   (points, kind) = (figure.at.points, figure.thing.kind)
   if not kind.has_corners() {
-    for point in points + figure.at.ghosts.flat_map(it => it) { lettering.avoid(point, 9.0) }
+    for point in points + figure.at.ghosts.flat_map(it => it) { lettering.avoid(point, symbol_radius) }
   } else if is_taped or kind != :street {
     for corner, point in points {
       outward = (point - points[(corner + 1) % 4]).normalize_or_zero()

@@ -24,6 +24,9 @@
 .standing-mirrored { --outline: var(--mirrored); }
 .double .body { fill: var(--mirrored); fill-opacity: 0.1; stroke-dasharray: 1.5 2.5; }
 .double .head, .double .strokes { opacity: 0.5; }
+.trace :is(.body, .head, .glass) { fill: none; }
+.trace.dotted .body { stroke-dasharray: 1.5 2.5; }
+.trace.dotted .strokes { opacity: 0.5; }
 
 .region { fill: var(--tape); fill-opacity: 0.2; stroke: var(--tape); stroke-width: 0.7; stroke-linejoin: round; }
 

@@ -4,11 +4,11 @@ import ../rules/support { Standing }
 import ../rules/thing { Kind, Point, Pose }
 import ./camera { Rule }
 import ./labels { Label }
+import ./layers { solids, symbols, traces }
 import ./picture { Picture }
 
 pub view Plan(picture: Picture) {
   live streets = picture.figures.filter(it => it.thing.kind == :street)
-  live others = picture.figures.filter(it => it.thing.kind != :street)
 
   // The streets are filled after all their curbs are drawn, so that they join where they cross.
   for street in @streets {
@@ -18,7 +18,7 @@ pub view Plan(picture: Picture) {
   for street in @streets {
     <g class="standing-{street.standing.name}" data-thing={street.id}><Doubles figure={street}/></g>
   }
-  for figure in @others if figure.thing.kind.has_corners() { <Figure figure={figure}/> }
+  for figure in solids(picture.figures) { <Figure figure={figure}/> }
   for tape in picture.tapes {
     <path class="tape fit-{tape.fit.name}" class.lit={tape.is_lit} d={segment(tape.from, tape.to)}/>
   }
@@ -32,7 +32,12 @@ pub view Plan(picture: Picture) {
       <path class="ray faint verdict-{ray.verdict.name}" d={segment(from, to)}/>
     }
   }
-  for figure in @others if not figure.thing.kind.has_corners() { <Figure figure={figure}/> }
+  for figure in symbols(picture.figures) { <Figure figure={figure}/> }
+  for at, it in traces(picture.figures) key at {
+    <g class="trace standing-{it.figure.standing.name}" class.dotted={it.is_double} data-thing={it.figure.id}>
+      <Shape kind={it.figure.thing.kind} points={it.points}/>
+    </g>
+  }
   for at, label in picture.labels key at { <Words label={label}/> }
 }
 
