@@ -1,10 +1,15 @@
 // Where a verdict's label goes.
+import random { Rng }
 import test_tabs { css }
 import vectors { vec2 }
 import ../desk { pixel_of }
 import ../exhibit/exhibit { exhibit_of }
-import ../rules/thing { Pose, Thing }
-import ../scenes { id_of, parked }
+import ../findings/findings { Findings }
+import ../findings/streets { spread }
+import ../rules/thing { Kind, Point, Pose, Thing, angle_of }
+import ../scenes { id_of, look, parked, posts, tape }
+import ./camera { Camera }
+import ./picture { Picture }
 
 test "at 1:300, a verdict's label is on its line, and off the car and both ends" with test_tabs {
   set_time_limit(3m)
@@ -28,5 +33,95 @@ test "at 1:300, a verdict's label is on its line, and off the car and both ends"
     expect label.x < plan.x + ann.x < label.x + label.width
     expect hand.y < label.y - plan.y < ann.y
     tab.click("Plain copy")
+  }
+}
+
+const frame: Point = vec2(680.0, 530.0)
+
+// Three views among things of every kind, at any angle and scale, and often partly out of the
+// frame. A spot and a car are mirrored.
+fn crowded_picture(edit rng: Rng) -> Picture {
+  var scene = posts()
+  for name in ["Ann", "Bo", "Cy"] {
+    scene.place(Thing(name, :witness, vec2(12.0 + spread(edit rng, 12.0), spread(edit rng, 12.0))))
+  }
+
+  scene.place(Thing("Door", :spot, vec2(12.0, 5.0)))
+  scene.place(Thing("Car", :car, vec2(12.0, 6.0)))
+  tape(edit scene, [("P", "Door", 13.0), ("Q", "Door", 13.0), ("Car (B)", "Car (C)", 2.0)])
+  tape(edit scene, [("P", "Car (A)", 10.3), ("Q", "Car (A)", 15.81), ("Car (A)", "Car (B)", 6.0)])
+  tape(edit scene, [("P", "Car (B)", 15.81), ("Q", "Car (B)", 10.3)])
+  for at in 0..rng.below(14) {
+    kind = Kind.all[rng.below(Kind.all.size)]
+    center = vec2(12.0 + spread(edit rng, 12.0), spread(edit rng, 12.0))
+    width = if kind == :hedge { 0.1 } else { kind.width }
+    scene.place(Thing {
+      name: "It {at}",
+      kind,
+      pose: Pose(center, spread(edit rng, 3.0), kind.length, width),
+    })
+  }
+
+  for (eye, target) in [("Ann", "Door"), ("Bo", "Door"), ("Cy", "Ann")] {
+    look(edit scene, eye, target)
+  }
+
+  scale = 4.0 + 40.0 * rng.float().powi(2)
+  camera = Camera {
+    x: 340.0 - 12.0 * scale + spread(edit rng, 300.0),
+    y: 265.0 + spread(edit rng, 250.0),
+    scale,
+  }
+
+  Picture.of(Findings.of(scene), camera, frame, [], true)
+}
+
+// Two convex shapes are apart if a side of one has all of the other outside it.
+fn are_apart(first: [Point], second: [Point]) -> Bool {
+  [(first, second), (second, first)].any(((own, other)) => {
+    [0, 1, 2, 3].any(at => other.all(it => (own[(at + 1) % 4] - own[at]).cross(it - own[at]) < 0.0))
+  })
+}
+
+fn box_at(center: Point, size: Point) -> List<Point> { Pose(center, 0.0, size.x, size.y).corners() }
+
+// Whether a label here is in the frame, and off every vehicle, hedge, witness and spot.
+fn is_in_the_clear(picture: Picture, center: Point, size: Point) -> Bool {
+  box = box_at(center, size)
+  figures = picture.figures.filter(it => it.thing.kind is :van | :car | :hedge | :witness | :spot)
+  box.all(it => 0.0 <= it.x <= frame.x and 0.0 <= it.y <= frame.y)
+    and figures.flat_map(it => it.at.ghosts + [it.at.points]).all(points => {
+      are_apart(box, if points.size == 1 { box_at(points[0], vec2(18.0, 18.0)) } else { points })
+    })
+}
+
+test "wherever there's room by its line, a verdict's label is in the frame and covers nothing" {
+  set_time_limit(3m)
+  var rng = random.new(each(0..150))
+  picture = crowded_picture(edit rng)
+  for ray in picture.rays {
+    label = picture.labels.first_where(it => it.text.starts_with("V{ray.number} "))
+      else panic("it has no label")
+    (size, line) = (
+      label.bounds().size(),
+      Pose(
+        ray.from.mix(ray.to, 0.5),
+        angle_of(ray.to - ray.from),
+        (ray.to - ray.from).length(),
+        0.1,
+      ),
+    )
+
+    // It's never farther from its line than it's high.
+    expect not are_apart(box_at(label.at, size + 2.0 * size.y), line.corners())
+    if is_in_the_clear(picture, label.at, size) { continue }
+
+    // Then no place that touches the line has 5 pixels to spare all round.
+    for _ in 0..500 {
+      aside = (ray.to - ray.from).normalize_or_zero().perpendicular() * spread(edit rng, size.x)
+      place = ray.from.mix(ray.to, rng.float()) + aside
+      expect are_apart(box_at(place, size), line.corners())
+        or not is_in_the_clear(picture, place, size + 10.0)
+    }
   }
 }
