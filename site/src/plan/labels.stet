@@ -2,6 +2,7 @@
 import vectors { vec2 }
 import ../rules/thing { Point }
 import ./camera { Bounds }
+import ./footprint { Footprint }
 
 // `letter` is about how wide a letter is, and `height` is that of a line.
 pub table Style | letter: F64 | height: F64 {
@@ -50,9 +51,15 @@ pub fn Lettering.add(edit self, text: Str, style: Style, places: [Point]) {
     (@taken.sum(other => bounds.overlap(other)) - 2.0 * bounds.overlap(@frame)).round()
   }) else return
 
-  @taken.push(label.bounds())
+  @put(label)
+}
+
+pub fn Lettering.put(edit self, label: Label) {
+  @reserve(label)
   @labels.push(label)
 }
+
+pub fn Lettering.reserve(edit self, label: Label) { @taken.push(label.bounds()) }
 
 const sides: List<(F64, F64)> = [
   (0.0, 1.0), (0.0, -1.0), (1.0, 0.0), (-1.0, 0.0), (0.9, 0.8), (-0.9, 0.8), (0.9, -0.8),
@@ -70,6 +77,71 @@ pub fn Lettering.add_along(edit self, text: Str, style: Style, from: Point, to: 
   on_line = stops.map(share => from.mix(to, share))
   aside = (to - from).normalize_or_zero().perpendicular().times(size_of(text, style)) * 0.6
   @add(text, style, on_line + on_line.flat_map(at => [at + aside, at - aside]))
+}
+
+// The places that a verdict may have are this far apart, and at most this far from its line.
+const step = 3.0
+const widest_gap = 12.0
+
+// Takes the first place by the line that's the most in view, then covers the least of `shapes`, and
+// then the least of other labels and `others`.
+pub fn Lettering.add_verdict(
+  edit self,
+  text: Str,
+  style: Style,
+  from: Point,
+  to: Point,
+  shapes: [Footprint],
+  others: [Footprint],
+) {
+  half = size_of(text, style) / 2.0
+  room = Bounds { low: @frame.low + half, high: @frame.high - half }.grown(-2.0)
+  var best = from, least = (F64.infinity(), 0.0, 0.0)
+  anchors = anchors_on(from, to, @frame)
+  for shift in shifts_from(to - from, half + widest_gap) {
+    for anchor in anchors {
+      at = anchor + shift
+      outside = (at - at.max(room.low).min(room.high)).length()
+      if outside > least.0 { continue }
+      bounds = Bounds { low: at - half, high: at + half }
+      covered = shapes.sum(shape => shape.area_in(bounds))
+      if (outside, covered) > (least.0, least.1) { continue }
+
+      // Nothing else should be nearer to it than its own line.
+      near = bounds.grown((shift.abs() - half).max(vec2(0.0, 0.0)).length())
+      clutter = @labels.sum(it => it.bounds().overlap(bounds)) + others.sum(it => it.area_in(near))
+      if (outside, covered, clutter) < least { (best, least) = (at, (outside, covered, clutter)) }
+      if least == (0.0, 0.0, 0.0) { return @put(Label { text, style, at }) }
+    }
+  }
+
+  @put(Label { text, style, at: best })
+}
+
+// Points of a line, starting on the witness's side of its middle, since views often share a target.
+fn anchors_on(from: Point, to: Point, frame: Bounds) -> List<Point> {
+  (length, ahead) = ((to - from).length(), (to - from).normalize_or_zero())
+
+  // A line may run on for miles past the frame.
+  (middle, reach) = ((frame.center() - from).dot(ahead), frame.size().length() / 2.0)
+  var distances = List<F64>(), next = max(middle - reach, 0.0)
+  while next <= min(middle + reach, length) {
+    distances.push(next)
+    next += step
+  }
+
+  first = 0.35 * length
+  ([first] + distances.sorted_by(it => (it - first).abs())).map(distance => from + ahead * distance)
+}
+
+// Moves that take a label further and further off its line, to either side. None leaves its anchor
+// more than `reach` from its middle, across or down.
+fn shifts_from(line: Point, reach: Point) -> List<Point> {
+  across = (line.normalize() else vec2(1.0, 0.0)).perpendicular().times(reach)
+  farthest = across.times(reach) / across.length()
+  count = (across.length() / step).ceil().to_int() else panic("a label is a few pixels wide")
+  shares = List.filled_by(count, at => F64(at + 1) / F64(count))
+  [vec2(0.0, 0.0)] + shares.flat_map(share => [farthest * share, farthest * -share])
 }
 
 test "a label keeps off the others, and stays in the frame" {

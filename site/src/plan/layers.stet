@@ -1,11 +1,8 @@
 // What's painted over what, so that nothing on a plan is hidden. Everything here is in pixels.
 import ../findings/placed { Placed }
 import ../rules/thing { Point }
-import ./camera { Bounds }
+import ./footprint { Footprint, symbol_radius }
 import ./grip { area_of, covers }
-
-// How far a point's symbol reaches from its middle.
-pub const symbol_radius = 9.0
 
 // The rectangles that aren't streets, largest first, so that each lies on what it stands in.
 pub fn solids(figures: [Placed]) -> List<Placed> {
@@ -56,12 +53,7 @@ fn is_buried(street: Placed, figures: [Placed]) -> Bool {
 
 // A symbol can't hide a rectangle that's much larger than itself.
 fn could_hide(upper: [Point], lower: [Point]) -> Bool {
-  (over, under) = (bounds_of(upper), bounds_of(lower))
+  (over, under) = (Footprint.of(upper).bounds, Footprint.of(lower).bounds)
   over.overlap(under) > 0.0
     and (upper.size > 1 or under.size().max_abs_component() < 4.0 * symbol_radius)
-}
-
-fn bounds_of(points: [Point]) -> Bounds {
-  bounds = Bounds.around(points) else panic("a figure has a point")
-  bounds.grown(if points.size == 1 { symbol_radius } else { 1.0 })
 }

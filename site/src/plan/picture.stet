@@ -6,8 +6,8 @@ import ../rules/scene { Mark }
 import ../rules/sight { Verdict }
 import ../rules/thing { Point, middle_of }
 import ./camera { Bounds, Camera, to_screen }
+import ./footprint { Footprint, symbol_radius }
 import ./labels { Label, Lettering, Style }
-import ./layers { symbol_radius }
 
 pub data Tape { key number: Int, from: Point, to: Point, fit: Fit, is_lit: Bool, distance: Text }
 
@@ -45,13 +45,12 @@ pub fn Picture.of(
 
   rays = List.filled_by(found.sightings.size, at => ray_for(at + 1, found, camera))
 
+  // A verdict may have to take a name's place, and then the name finds another.
+  verdicts = verdict_labels(found, figures, rays, size)
   var lettering = Lettering(size)
+  for label in verdicts { lettering.reserve(label) }
   label_figures(edit lettering, found, figures, rays)
-  for ray in rays {
-    text = "V{ray.number} {ray.verdict.label}"
-    lettering.add_along(text, style_of(ray.verdict), ray.from, ray.from.mix(ray.to, 0.7))
-  }
-
+  for label in verdicts { lettering.put(label) }
   label_tapes(edit lettering, tapes, is_paper)
   Picture { figures, tapes, rays, labels: lettering.labels }
 }
@@ -78,6 +77,30 @@ pub fn Picture.plain(self) -> Picture {
     rays: @rays,
     labels: @labels.filter(label => label.style is not :tape | :conflict),
   }
+}
+
+// A verdict may lie on a street or a building, but a jury has to see who looked, and past what.
+fn verdict_labels(found: Findings, figures: [Placed], rays: [Ray], size: Point) -> List<Label> {
+  var lettering = Lettering(size)
+  label_figures(edit lettering, found, figures, rays)
+  count = lettering.labels.size
+
+  shapes =
+    footprints(figures.filter(it => it.thing.kind is :van | :car | :hedge | :witness | :spot))
+  landmarks = footprints(figures.filter(it => it.thing.kind.role == :landmark))
+  for ray in rays {
+    text = "V{ray.number} {ray.verdict.label}"
+    var others =
+      rays.filter(it => it.number != ray.number).map(it => Footprint.along(it.from, it.to))
+    others.extend(landmarks)
+    lettering.add_verdict(text, style_of(ray.verdict), ray.from, ray.to, shapes, others)
+  }
+
+  copy lettering.labels[count..]
+}
+
+fn footprints(figures: [Placed]) -> List<Footprint> {
+  figures.flat_map(it => it.at.ghosts + [it.at.points]).map(points => Footprint.of(points))
 }
 
 fn label_figures(edit lettering: Lettering, found: Findings, figures: [Placed], rays: [Ray]) {
@@ -144,7 +167,9 @@ table style_of(verdict: Verdict) -> Style {
 fn label_points(edit lettering: Lettering, figure: Placed, is_taped: Bool = false) {
   (points, kind) = (figure.at.points, figure.thing.kind)
   if not kind.has_corners() {
-    for point in points + figure.at.ghosts.flat_map(it => it) { lettering.avoid(point, symbol_radius) }
+    for point in points + figure.at.ghosts.flat_map(it => it) {
+      lettering.avoid(point, symbol_radius)
+    }
   } else if is_taped or kind != :street {
     for corner, point in points {
       outward = (point - points[(corner + 1) % 4]).normalize_or_zero()

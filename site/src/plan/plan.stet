@@ -12,9 +12,15 @@ pub view Plan(picture: Picture) {
 
   // The streets are filled after all their curbs are drawn, so that they join where they cross.
   for street in @streets {
-    <path class="curb standing-{street.standing.name}" data-thing={street.id} d={outline(street.at.points)}/>
+    <path
+      class="curb standing-{street.standing.name}"
+      data-thing={street.id}
+      d={outline(street.at.points)}
+    />
   }
-  for street in @streets { <path class="pavement" data-thing={street.id} d={outline(street.at.points)}/> }
+  for street in @streets {
+    <path class="pavement" data-thing={street.id} d={outline(street.at.points)}/>
+  }
   for street in @streets {
     <g class="standing-{street.standing.name}" data-thing={street.id}><Doubles figure={street}/></g>
   }
@@ -34,7 +40,11 @@ pub view Plan(picture: Picture) {
   }
   for figure in symbols(picture.figures) { <Figure figure={figure}/> }
   for at, it in traces(picture.figures) key at {
-    <g class="trace standing-{it.figure.standing.name}" class.dotted={it.is_double} data-thing={it.figure.id}>
+    <g
+      class="trace standing-{it.figure.standing.name}"
+      class.dotted={it.is_double}
+      data-thing={it.figure.id}
+    >
       <Shape kind={it.figure.thing.kind} points={it.points}/>
     </g>
   }

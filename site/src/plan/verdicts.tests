@@ -7,7 +7,7 @@ import ../exhibit/exhibit { exhibit_of }
 import ../findings/findings { Findings }
 import ../findings/streets { spread }
 import ../rules/thing { Kind, Point, Pose, Thing, angle_of }
-import ../scenes { id_of, look, parked, posts, tape }
+import ../scenes { id_of, look, parked, posts, sketched, tape }
 import ./camera { Camera }
 import ./picture { Picture }
 
@@ -124,4 +124,14 @@ test "wherever there's room by its line, a verdict's label is in the frame and c
         or not is_in_the_clear(picture, place, size + 10.0)
     }
   }
+}
+
+test "with no room, a verdict's label stays in the frame, and covers as little as it can" {
+  // The view runs along the frame's top edge, 20 pixels inside a van that reaches far below it.
+  var scene = sketched([("Ann", :witness, 300.0, 20.0), ("Door", :spot, 400.0, 20.0)])
+  scene.place(Thing { name: "Van", kind: :van, pose: Pose(vec2(350.0, 110.0), 0.0, 500.0, 200.0) })
+  look(edit scene, "Ann", "Door")
+  picture = Picture.of(Findings.of(scene), Camera { x: 0.0, y: 0.0, scale: 1.0 }, frame, [], true)
+  label = picture.labels.first_where(it => it.style == :uncertain) else panic("it has no label")
+  expect 0.0 <= label.bounds().low.y <= 5.0 and 300.0 < label.at.x < 400.0
 }
