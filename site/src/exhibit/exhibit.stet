@@ -47,21 +47,9 @@ pub view Exhibit() {
 
 view Controls() {
   <aside class="controls">
-    <TextField
-      label="Title"
-      text={@caption.title}
-      on.commit={document.change(it => it.caption.title = copy value)}
-    />
-    <TextField
-      label="Case"
-      text={@caption.matter}
-      on.commit={document.change(it => it.caption.matter = copy value)}
-    />
-    <TextField
-      label="Measured by"
-      text={@caption.investigator}
-      on.commit={document.change(it => it.caption.investigator = copy value)}
-    />
+    <TextField label="Title" field={:title} text={@caption.title}/>
+    <TextField label="Case" field={:matter} text={@caption.matter}/>
+    <TextField label="Measured by" field={:investigator} text={@caption.investigator}/>
     <label>
       <input
         type="checkbox"

@@ -1,5 +1,4 @@
 // The things in the scene, and how well each is located.
-import widgets/toasts
 import ../findings/advice
 import ../findings/placed { Placed }
 import ../rules/names
@@ -45,10 +44,10 @@ view Details(placed: Placed) {
   <section class="card details" aria-label="Selected object">
     <TextField
       label="Name"
+      field={:name(placed.id)}
       text={placed.thing.name}
       maxlength={longest_name}
       autocomplete="off"
-      on.commit={rename(placed.id, value.trim())}
     />
     <p>
       <span class="tag is-{placed.standing.name}">{placed.standing.label}</span>
@@ -104,17 +103,6 @@ view InsideField(id: Int) {
       }
     </select>
   </label>
-}
-
-fn rename(id: Int, name: Str) {
-  document.change(scene => scene.rename(id, name)) catch refusal {
-    warning = match refusal {
-      :unfit => "An object needs a name, of up to {longest_name} letters."
-      :taken => "Another object is already called {name}."
-    }
-
-    toasts.show(warning, kind: :warning)
-  }
 }
 
 fn flip(placed: Placed) {

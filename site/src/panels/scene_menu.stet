@@ -10,6 +10,7 @@ import ../rules/scene { Scene }
 import ../state/document
 import ../state/example { example }
 import ../state/session
+import ../state/typing
 import ../state/viewport
 
 pub view SceneMenu() {
@@ -64,6 +65,7 @@ action switch_to(next: Scene) {
 }
 
 fn download() {
+  typing.finish()
   title = document.scene.caption.title.trim()
   name = if title.is_empty() { "scene" } else { title }
   Files.download(Files.from_bytes("{name}.json", "application/json", json.encode(document.scene)))

@@ -65,7 +65,8 @@ test "so is a caption" {
   tab.click("Exhibit")
   tab.type(each("Title", "Case", "Measured by"), "Elm and Third")
   each(
-    press_without_focus(tab, [each("Sketch", "Plain copy")]),
+    press_without_focus(tab, ["Sketch"]),
+    tab.fire_event("Plain copy", "change"),
     press_without_focus(tab, ["Scene", "Save to a file"]),
   )
   expect (tab.stored(:local, "scene") else "").contains("Elm and Third")

@@ -7,6 +7,7 @@ import ../state/document
 import ../state/session
 import ../state/looking
 import ../state/taping
+import ../state/typing
 import ../state/viewport
 import ./camera { to_ground }
 import ./grip { Grip, ghost_at, grip_at, mark_at, thing_at }
@@ -25,6 +26,7 @@ fn under(event: PointerEvent) -> Point { to_ground(viewport.camera, vec2(event.x
 
 pub fn press(event: PointerEvent) {
   if event.button != 0 { return }
+  typing.finish()
   @pointers.press(event)
 
   // A second finger turns a drag into a pinch.

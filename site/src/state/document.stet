@@ -4,6 +4,7 @@ import extra/undo
 import ../findings/findings { Findings }
 import ../rules/scene { Scene }
 import ./example { example }
+import ./typing
 
 var history = undo.History<Scene>.new(max_steps: 200)
 
@@ -18,17 +19,20 @@ pub live can_redo = @history.can_redo()
 
 // Makes a change as one step that can be undone.
 pub fn change<E>(make_change: fn(edit Scene) fails E) fails E {
+  typing.finish()
   var next = copy @scene
   @history.change(edit next, make_change)
   @store.set(next)
 }
 
 pub fn step_back() {
+  typing.finish()
   var next = copy @scene
   if @history.undo(edit next) { @store.set(next) }
 }
 
 pub fn step_forward() {
+  typing.finish()
   var next = copy @scene
   if @history.redo(edit next) { @store.set(next) }
 }

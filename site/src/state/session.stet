@@ -3,6 +3,7 @@ import ../rules/thing { Kind }
 import ./document
 import ./looking
 import ./taping
+import ./typing
 
 pub type Tool = select | tape | sight | place(Kind)
 
@@ -38,11 +39,13 @@ pub fn use_tool(next: Tool) {
 }
 
 pub fn open(next: Panel) {
+  typing.finish()
   @panel = next
   Window.scroll("sidebar", 0, 0)
 }
 
 pub fn select(id: Int?) {
+  typing.finish()
   @focus = if id is some(it) { :thing(it) } else { :nothing }
   if id is not none { open(:objects) }
 }
