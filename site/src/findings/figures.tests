@@ -1,7 +1,12 @@
 // The figures that a clear view is printed with.
-import ../rules/scene { Scene }
+import ../rules/length { Units }
+import ../rules/scene { Mark, Scene }
+import ../rules/span { Span }
 import ../scenes { give_height, parked }
+import ./findings { Findings }
 import ./heights { said }
+import ./sighting { Graze, Sighting }
+import ./wording
 
 fn with_hand_at(height: F64) -> Scene {
   var scene = parked()
@@ -16,4 +21,62 @@ test "a view that only just clears a car has a give or take that's less than its
     (1.21, "It's too close to Car's top to call."),
   )
   expect said(with_hand_at(height))[0].ends_with(ending)
+}
+
+// Reads a printed length, in microns.
+fn microns_in(text: Str) -> F64 {
+  var plain: Text = text, total = 0.0
+  for at, sign in ["⅛", "¼", "⅜", "½", "⅝", "¾", "⅞"] {
+    plain = plain.replace(sign, " in {F64(at + 1) / 8.0}")
+  }
+
+  var amount = 0.0
+  for word in plain.replace("'", " ft").replace("\"", " in").words() {
+    match word {
+      "m" => total += amount * 1e6
+      "cm" => total += amount * 1e4
+      "ft" => total += amount * 304_800.0
+      "in" => total += amount * 25_400.0
+      else => {}
+    }
+
+    amount = word.to_float() else 0.0
+  }
+
+  total
+}
+
+// What's printed of a clear view that passes over the car or beside it, by this much in microns.
+fn figures_for(units: Units, least: Int, margin: Int, is_over: Bool) -> (F64, F64) {
+  var scene = parked()
+  scene.units = units
+  graze = Graze { corner: Mark { thing: 6 }, gap: least + margin, margin }
+  sighting = Sighting {
+    line: scene.sightlines[0],
+    verdict: :clear,
+    reason: :passes(if is_over { none } else { graze }),
+    remarks: if is_over {
+      [:passes_over([6], [], Span { low: least, high: least + 2 * margin })]
+    } else {
+      []
+    },
+    doubles: [],
+  }
+
+  words = wording.reason(scene, Findings.of(Scene()), sighting)
+  (before, some(after)) = words.cut_text(", give or take ") else panic("it has no margin")
+  (microns_in(before), microns_in(after[..after.size - 1]))
+}
+
+test "however near a clear view passes, its give or take is less than that, and never too little" (
+  margin: u16,
+  spare: u8,
+) {
+  least = 1 + Int(spare) * each(0, 1, 10, 200)
+  real = Int(margin) * each(1, 20)
+  (distance, printed) = figures_for(each(Units.all), least, real, each(true, false))
+  expect F64(real) - 1e-6 <= printed < distance
+
+  // A distance is never out by more than a sixteenth of an inch.
+  expect distance.is_near(F64(least + real), 1587.6)
 }
