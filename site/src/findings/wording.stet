@@ -3,6 +3,7 @@ import fields
 import ../rules/names
 import ../rules/scene { Confirmation, Height, Scene }
 import ../solver/survey { Conflict }
+import ./figures { write_with_margin }
 import ./findings { Findings, Fit, Row }
 import ./remarks { Remark }
 import ./sighting { Graze, Reason, Sighting }
@@ -169,8 +170,8 @@ fn remark(scene: Scene, it: Remark, has_mirror: Bool) -> Text {
       var ways = List<Text>()
       if not surely.is_empty() { ways.push("passes over {listed(scene, surely)}") }
       if not maybe.is_empty() { ways.push("may pass over {listed(scene, maybe)}") }
-      gap = scene.units.write((clearance.low + clearance.high) / 2)
-      margin = scene.units.write_margin((clearance.high - clearance.low).ceil_div(2))
+      half = (clearance.high - clearance.low).ceil_div(2)
+      (gap, margin) = write_with_margin(scene.units, clearance.low + half, half)
       position = if has_mirror { " in the closest of the positions" } else { "" }
       "It {ways.join(", and ")}, with a least clearance of {gap}{position}, give or take {margin}."
     }
@@ -191,7 +192,7 @@ fn listed(scene: Scene, ids: [Int]) -> Text {
 
 fn near_miss(scene: Scene, graze: Graze?, has_mirror: Bool) -> Text {
   near = graze else return ""
-  (gap, margin) = (scene.units.write(near.gap), scene.units.write_margin(near.margin))
+  (gap, margin) = write_with_margin(scene.units, near.gap, near.margin)
   line = if has_mirror { "In the closest of the positions, the line" } else { "The line" }
   " {line} is {gap} from {names.of_mark(scene, near.corner)}, give or take {margin}."
 }
