@@ -1,6 +1,8 @@
+import json
 import test_tabs { css, open_blank_tab, open_tab }
 import ./desk { open_scene, saved }
-import ./scenes { three_posts }
+import ./rules/scene { Scene }
+import ./scenes { parked, three_posts }
 import ./state/example { example }
 
 with test_tabs
@@ -36,6 +38,19 @@ test "a file that isn't a scene changes nothing" {
   tab.type(css("input[type=file]"), "other.json")
   expect tab.is_visible("That file isn't a scene that this page can read.")
   expect saved(tab) == three_posts([])
+}
+
+test "an older file with a stray period opens, with those words and the length that they had" {
+  older = json.encode(parked()).replace(`"24 m"`, `"24 ft.6 in"`).replace(`"1.8 m"`, `"6' .\""`)
+  tab = open_scene(Scene())
+  tab.add_file("older.json", "application/json", older.bytes)
+  tab.type(css("input[type=file]"), "older.json")
+  (distance, height) =
+    (saved(tab).measurements[0].reading.distance, saved(tab).heights[0].elevation)
+  expect distance.text == "24 ft.6 in" and distance.microns == 7_330_440
+  expect height.text == `6' ."` and height.microns == 1_828_800
+  tab.click("Measurements")
+  expect tab.has_text(css("table[aria-label='Measurements']"), "24 ft.6 in")
 }
 
 test "a change of units converts the drawn distances, and never the measured ones" {

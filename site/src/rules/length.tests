@@ -52,3 +52,14 @@ test "a height is typed like a distance, but may be 0" {
   expect height.text == text and height.microns == microns
   expect Elevation.typed(each("-1", "-0", "tall", "", " ", ".", ". m", "10001"), "m") is none
 }
+
+test "a stray period is refused as it's typed" {
+  text = each(`24' ."`, "24 ft.6 in")
+  expect Length.typed(text, each("ft", "in")) is none and Elevation.typed(text, "ft") is none
+}
+
+test "but not one that ends the word for feet, or starts a number" {
+  expect microns_in("24 ft 6 in") == 7_467_600
+  expect microns_in("24 ft.") == 7_315_200
+  expect microns_in("24 ft .6 in") == 7_330_440
+}
