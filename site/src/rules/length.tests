@@ -63,3 +63,21 @@ test "but not one that ends the word for feet, or starts a number" {
   expect microns_in("24 ft.") == 7_315_200
   expect microns_in("24 ft .6 in") == 7_330_440
 }
+
+test "wherever a period is typed, it's part of a number or ends the length, or else it's refused" {
+  feet = each("24'", "24 ft", "24 Feet", "24’", "24 1/2 ft", "ft")
+  inches = each("", " ", "6", `6"`, " 6 in", `-6"`, `-"`, ` "`, "in", ` 6 1/2"`)
+  text: Text = each("{feet}{inches}", "7 m", " m", "12", "6 in")
+  letters = text.chars.map(letter => "{letter}")
+  for at in 0..=letters.size {
+    (before, after) = (letters[..at].join(""), letters[at..].join(""))
+    entry = "{before}.{after}"
+    if Length.typed(entry, "ft") is none and Elevation.typed(entry, "ft") is none { continue }
+
+    follows_a_digit = before.bytes.last()?.is_digit() == true
+    starts_a_number = after.bytes.first()?.is_digit() == true
+      and (before.is_empty() or before.ends_with(" ") or before.ends_with("-"))
+    ends_the_feet = before == feet and after.is_blank()
+    expect follows_a_digit or starts_a_number or ends_the_feet
+  }
+}
