@@ -36,11 +36,23 @@ pub fn Length.typed(entry: Str, unit: Str) -> Length? {
     length.text == entry.trim() or length.text == "{entry.trim()} {unit}"
   }
 
+  if has_stray_period(entry) { return none }
   Length.read(with_unit(entry.trim(), unit))
 }
 
 fn with_unit(text: Str, unit: Str) -> Text {
   if amount(text) is none { text } else { "{text} {unit}" }
+}
+
+// A period has to be in a number, or be the last thing in "24 ft.". In "24 ft.6 in" it could be
+// either. This is asked only of what's typed, since a saved scene may already have such a length.
+fn has_stray_period(entry: Str) -> Bool {
+  var text = entry.trim().lower_ascii()
+  for (spelling, unit) in spellings { text = text.replace(spelling, unit) }
+
+  rest = text.strip_suffix("ft.") else text
+  numbers = rest.replace("ft", " ").replace("in", " ").replace("-", " ")
+  rest.contains("ft.") or numbers.words().list().has(".")
 }
 
 pub type MicronsUp = Int where 0 <= it <= 10_000_000_000
@@ -67,6 +79,7 @@ pub fn Elevation.typed(entry: Str, unit: Str) -> Elevation? {
     elevation.text == entry.trim() or elevation.text == "{entry.trim()} {unit}"
   }
 
+  if has_stray_period(entry) { return none }
   Elevation.read(with_unit(entry.trim(), unit))
 }
 
