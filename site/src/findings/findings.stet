@@ -37,16 +37,6 @@ pub fn Findings.of(scene: Scene) -> Findings {
 
   claim every row in result.rows { row.fit == fit_of(row.measurement, result.conflicts) }
 
-  // Of several conflicts, none singles out a tape that's drawn within its error.
-  claim every conflict in result.conflicts {
-    every row in result.rows {
-      if result.conflicts.size > 1 and conflict.suspects == [row.measurement.number] {
-        (row.drawn - row.measurement.reading.distance.microns).abs()
-          > row.measurement.reading.error.microns
-      }
-    }
-  }
-
   // Every thing is approximate unless a chain of trusted measurements reaches all its points.
   claim result.things.map(placed => placed.id) == scene.things.keys()
   claim every placed in result.things { identical(placed.thing, scene.things[placed.id]) }
@@ -119,7 +109,7 @@ pub fn Findings.of(scene: Scene) -> Findings {
     rows,
     things,
     sightings,
-    conflicts: as_named(survey.conflicts, rows),
+    conflicts: survey.conflicts,
     located,
     is_oriented,
     confirmed: if counts { scene.confirmed } else { none },
@@ -201,20 +191,6 @@ fn fit_of(measurement: Measurement, conflicts: [Conflict]) -> Fit {
   }
 }
 
-// A tape that looked like a lone culprit can end up drawn within its error, once other suspects are
-// left out too or something is flipped. Then all the suspects are named together.
-fn as_named(conflicts: [Conflict], rows: [Row]) -> List<Conflict> {
-  claim every tape: Measurement { fit_of(tape, result) == fit_of(tape, conflicts) }
-
-  is_unfair = rows.any(row => {
-    row.difference().abs() <= row.measurement.reading.error.microns
-      and conflicts.any(conflict => conflict.suspects == [row.measurement.number])
-  })
-
-  if not is_unfair { return copy conflicts }
-  [Conflict { suspects: conflicts.flat_map(conflict => conflict.suspects).sorted() }]
-}
-
 fn drawn_distance(things: [Placed], reading: Reading) -> Size {
   claim point_in(things, reading.from) is some(from)
     and point_in(things, reading.to) is some(to)
@@ -249,6 +225,34 @@ fn place(scene: Scene, id: Int, survey: Survey, located: [Mark], shown: [Point])
 
 // How much longer the drawn distance is than the measured one, in microns.
 pub fn Row.difference(self) -> Int { Int(@drawn) - @measurement.reading.distance.microns }
+
+// The conflicts as they're shown. A tape that looked like a lone culprit can end up drawn within
+// its error, once other suspects are left out too or something is flipped. Then all are named
+// together.
+pub fn Findings.shown_conflicts(self) -> List<Conflict> {
+  // They have the same suspects as those that were found.
+  claim every number: Int {
+    result.any(it => it.suspects.has(number)) == @conflicts.any(it => it.suspects.has(number))
+  }
+
+  // Of several, none singles out a tape that's drawn within its error.
+  claim every conflict in result {
+    every row in @rows {
+      if result.size > 1 and conflict.suspects == [row.measurement.number] {
+        (row.drawn - row.measurement.reading.distance.microns).abs()
+          > row.measurement.reading.error.microns
+      }
+    }
+  }
+
+  is_unfair = @rows.any(row => {
+    row.difference().abs() <= row.measurement.reading.error.microns
+      and @conflicts.any(conflict => conflict.suspects == [row.measurement.number])
+  })
+
+  if not is_unfair { return copy @conflicts }
+  [Conflict { suspects: @conflicts.flat_map(conflict => conflict.suspects).sorted() }]
+}
 
 pub fn Findings.placed(self, id: Int) -> Placed? { @things.first_where(placed => placed.id == id) }
 
