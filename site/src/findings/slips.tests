@@ -1,5 +1,7 @@
 // Scenes with more than one wrong tape.
+import test_tabs { css }
 import vectors { vec2 }
+import ../exhibit/exhibit { cells, exhibit_of }
 import ../rules/scene { Scene }
 import ../scenes { add_box, add_point, look, mistyped, parked, posts, tape }
 import ./findings { Findings }
@@ -31,6 +33,16 @@ test "two wrong tapes are both named, and the view that they'd block is still cl
   finding = said(scene)
   for number in [2, 12] { scene.set_aside(number, true) }
   expect suspects_of(scene).is_empty() and said(scene) == finding
+}
+
+test "the exhibit says what each was entered as, and the panel sets both aside" with test_tabs {
+  tab = exhibit_of(mistyped(beside_a_van(), [(2, 14.49), (12, 16.03)]))
+  expect tab.texts(css(".dispute")) == [
+    "No drawing was found that fits M2 with the others. P to R was entered as 14.49 m, but is drawn at 16.484 m to fit the rest. No finding relies on it.",
+    "No drawing was found that fits M12 with the others. P to Ann was entered as 16.03 m, but is drawn at 17.028 m to fit the rest. No finding relies on it.",
+  ]
+  for control in ["Sketch", "Set M2 aside", "Set M12 aside", "Exhibit"] { tab.click(control) }
+  expect tab.count(css(".dispute")) == 0 and cells(tab, "Lines of sight", "strong") == ["Clear"]
 }
 
 test "either of them alone is the only one that's named" {
