@@ -38,8 +38,9 @@ pub fn Bounds.grown(self, by: F64) -> Bounds { Bounds { low: @low - by, high: @h
 
 // The area that the two share.
 pub fn Bounds.overlap(self, other: Bounds) -> F64 {
-  size = (@high.min(other.high) - @low.max(other.low)).max(vec2(0.0, 0.0))
-  size.x * size.y
+  width = min(@high.x, other.high.x) - max(@low.x, other.low.x)
+  if width <= 0.0 { return 0.0 }
+  width * max(min(@high.y, other.high.y) - max(@low.y, other.low.y), 0.0)
 }
 
 // The ground that has anything on it, mirrored positions included.

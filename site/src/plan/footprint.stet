@@ -1,6 +1,6 @@
 // The room that something takes up on a plan, with its outline. Everything here is in pixels.
 import vectors { vec2 }
-import ../rules/thing { Point, Pose, angle_of }
+import ../rules/thing { Point, Pose }
 import ./camera { Bounds }
 
 // How far a point's symbol reaches from its middle.
@@ -10,20 +10,12 @@ const line_width = 3.0
 
 pub type Footprint { corners: List<Point>, pub readonly bounds: Bounds }
 
-fn Footprint.new(pose: Pose) -> Footprint {
-  corners = pose.corners()
-  Footprint { bounds: Bounds.around(corners) else panic("it has corners"), corners }
-}
-
 // A thing's, when its marks are at these points.
 pub fn Footprint.of(points: [Point]) -> Footprint {
   pose = Pose.around(points)
   extra = if points.size == 1 { 2.0 * symbol_radius } else { line_width }
-  Footprint(Pose(pose.center(), pose.heading, pose.length + extra, pose.width + extra))
-}
-
-pub fn Footprint.along(from: Point, to: Point) -> Footprint {
-  Footprint(Pose(from.mix(to, 0.5), angle_of(to - from), (to - from).length(), line_width))
+  corners = Pose(pose.center(), pose.heading, pose.length + extra, pose.width + extra).corners()
+  Footprint { bounds: Bounds.around(corners) else panic("it has corners"), corners }
 }
 
 pub fn Footprint.area_in(self, bounds: Bounds) -> F64 {
@@ -51,8 +43,9 @@ fn cut(corners: [Point], edge: Point, inward: Point) -> List<Point> {
   kept
 }
 
-test "a slanting line is in a box only where it crosses it" {
-  line = Footprint.along(vec2(0.0, 0.0), vec2(80.0, 60.0))
-  expect line.area_in(Bounds { low: vec2(20.0, 0.0), high: vec2(60.0, 60.0) }).is_near(150.0, 1e-6)
-  expect line.area_in(Bounds { low: vec2(60.0, 0.0), high: vec2(80.0, 20.0) }) == 0.0
+test "a slanting wall is in a box only where it crosses it" {
+  // It runs from (0, 0) to (80, 60), and is 4 wide with its outline.
+  wall = Footprint.of(Pose(vec2(40.0, 30.0), (0.6).asin(), 100.0, 1.0).corners())
+  expect wall.area_in(Bounds { low: vec2(20.0, 0.0), high: vec2(60.0, 60.0) }).is_near(200.0, 1e-6)
+  expect wall.area_in(Bounds { low: vec2(60.0, 0.0), high: vec2(80.0, 20.0) }) == 0.0
 }

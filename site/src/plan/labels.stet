@@ -83,39 +83,59 @@ pub fn Lettering.add_along(edit self, text: Str, style: Style, from: Point, to: 
 const step = 3.0
 const widest_gap = 12.0
 
-// Takes the first place by the line that's the most in view, then covers the least of `shapes`, and
-// then the least of other labels and `others`.
+// What a verdict keeps off, with what matters most first. `lines` are those of the other views.
+pub data Surroundings {
+  shapes: List<Footprint>,
+  landmarks: List<Footprint>,
+  lines: List<(Point, Point)>,
+}
+
+// Takes the first place by the line that's the most in view, then covers the least of the shapes,
+// then of labels and landmarks, and then the fewest other lines. It won't leave its own for those.
 pub fn Lettering.add_verdict(
   edit self,
   text: Str,
   style: Style,
   from: Point,
   to: Point,
-  shapes: [Footprint],
-  others: [Footprint],
+  around: Surroundings,
 ) {
   half = size_of(text, style) / 2.0
   room = Bounds { low: @frame.low + half, high: @frame.high - half }.grown(-2.0)
-  var best = from, least = (F64.infinity(), 0.0, 0.0)
+  marks = @labels.map(label => label.bounds()) + around.landmarks.map(it => it.bounds)
   anchors = anchors_on(from, to, @frame)
+  var best = from, least = (F64.infinity(), 0.0, 0.0, 0.0)
   for shift in shifts_from(to - from, half + widest_gap) {
+    gap = (shift.abs() - half).max(vec2(0.0, 0.0)).length()
     for anchor in anchors {
+      // Each cost is worked out only if the place could still be the best.
       at = anchor + shift
       outside = (at - at.max(room.low).min(room.high)).length()
-      if outside > least.0 { continue }
+      if (outside, 0.0, 0.0, 0.0) >= least { continue }
       bounds = Bounds { low: at - half, high: at + half }
-      covered = shapes.sum(shape => shape.area_in(bounds))
-      if (outside, covered) > (least.0, least.1) { continue }
+      covered = around.shapes.sum(it => it.area_in(bounds))
+      if (outside, covered, 0.0, 0.0) >= least { continue }
+      hidden = marks.sum(it => it.overlap(bounds))
+      if (outside, covered, hidden, 0.0) >= least { continue }
 
-      // Nothing else should be nearer to it than its own line.
-      near = bounds.grown((shift.abs() - half).max(vec2(0.0, 0.0)).length())
-      clutter = @labels.sum(it => it.bounds().overlap(bounds)) + others.sum(it => it.area_in(near))
-      if (outside, covered, clutter) < least { (best, least) = (at, (outside, covered, clutter)) }
-      if least == (0.0, 0.0, 0.0) { return @put(Label { text, style, at }) }
+      // No other line should be nearer to it than its own.
+      crossed = around.lines.count(((start, end)) => crosses(start, end, at, half + gap))
+      cost = (outside, covered, hidden, F64(crossed))
+      if cost < least { (best, least) = (at, cost) }
     }
+
+    if least.0 + least.1 + least.2 == 0.0 { break }
   }
 
   @put(Label { text, style, at: best })
+}
+
+// Whether a line passes through the box that reaches `half` each way from `middle`.
+fn crosses(from: Point, to: Point, middle: Point, half: Point) -> Bool {
+  (run, offset) = ((to - from) / 2.0, middle - (from + to) / 2.0)
+  run.cross(offset).abs() < run.x.abs() * half.y + run.y.abs() * half.x
+    and offset.x.abs() < run.x.abs() + half.x
+    and offset.y.abs() < run.y.abs() + half.y
 }
 
 // Points of a line, starting on the witness's side of its middle, since views often share a target.

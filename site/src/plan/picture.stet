@@ -7,7 +7,7 @@ import ../rules/sight { Verdict }
 import ../rules/thing { Point, middle_of }
 import ./camera { Bounds, Camera, to_screen }
 import ./footprint { Footprint, symbol_radius }
-import ./labels { Label, Lettering, Style }
+import ./labels { Label, Lettering, Style, Surroundings }
 
 pub data Tape { key number: Int, from: Point, to: Point, fit: Fit, is_lit: Bool, distance: Text }
 
@@ -85,15 +85,18 @@ fn verdict_labels(found: Findings, figures: [Placed], rays: [Ray], size: Point) 
   label_figures(edit lettering, found, figures, rays)
   count = lettering.labels.size
 
-  shapes =
-    footprints(figures.filter(it => it.thing.kind is :van | :car | :hedge | :witness | :spot))
-  landmarks = footprints(figures.filter(it => it.thing.kind.role == :landmark))
+  shown = figures.filter(it => it.thing.kind is :van | :car | :hedge | :witness | :spot)
+  landmarks = figures.filter(it => it.thing.kind.role == :landmark)
+  var around = Surroundings {
+    shapes: footprints(shown),
+    landmarks: footprints(landmarks),
+    lines: [],
+  }
+
   for ray in rays {
+    around.lines = rays.filter(it => it.number != ray.number).map(it => (it.from, it.to))
     text = "V{ray.number} {ray.verdict.label}"
-    var others =
-      rays.filter(it => it.number != ray.number).map(it => Footprint.along(it.from, it.to))
-    others.extend(landmarks)
-    lettering.add_verdict(text, style_of(ray.verdict), ray.from, ray.to, shapes, others)
+    lettering.add_verdict(text, style_of(ray.verdict), ray.from, ray.to, around)
   }
 
   copy lettering.labels[count..]

@@ -135,3 +135,16 @@ test "with no room, a verdict's label stays in the frame, and covers as little a
   label = picture.labels.first_where(it => it.style == :uncertain) else panic("it has no label")
   expect 0.0 <= label.bounds().low.y <= 5.0 and 300.0 < label.at.x < 400.0
 }
+
+test "a verdict's label keeps off another view's line, if its own has room" {
+  // Bo's line crosses Ann's just where her label would otherwise go.
+  var scene = sketched([
+    ("Ann", :witness, 100.0, 200.0), ("Door", :spot, 500.0, 200.0),
+    ("Bo", :witness, 240.0, 400.0), ("Gate", :spot, 240.0, 100.0),
+  ])
+  look(edit scene, "Ann", "Door")
+  look(edit scene, "Bo", "Gate")
+  picture = Picture.of(Findings.of(scene), Camera { x: 0.0, y: 0.0, scale: 1.0 }, frame, [], true)
+  label = picture.labels.first_where(it => it.text == "V1 Clear") else panic("it has no label")
+  expect label.at.y == 200.0 and not (label.bounds().low.x < 240.0 < label.bounds().high.x)
+}
