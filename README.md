@@ -12,14 +12,6 @@ been validated for use in court.
     stet prove
     stet test --scripts # the page's tests need Chromium
 
-## An open question
-
-Should the plain copy mark an approximate object? Its ticket has every object that isn't mirrored in a
-solid outline, with its name alone. But SPEC.md says that an object without enough measurements is
-always marked as approximate, and the plain copy has no table of Positions to say so. So such an object
-keeps its dashed outline and its "(approx.)" there, and the legend explains them. Otherwise a jury
-would take a guess for a measured position.
-
 ## Using it
 
 The first visit opens a made-up case. For your own:
@@ -27,8 +19,8 @@ The first visit opens a made-up case. For your own:
 1. **Place** the objects roughly, beginning with three landmarks that aren't in a line.
 2. **Measure** by clicking two points and typing the distance and its likely error. `24' 6 1/2"`,
    `24.5 ft` and `7.47 m` all work. Tape the first triangle, and then each other point from two or
-   three located ones. A van or a building needs two corners and its width. Select an object to see
-   what it lacks.
+   three located ones. A van or a building needs two corners and its width. So does a hedge or a wall,
+   down to 0.1 m wide, if those corners are on a long side. Select an object to see what it lacks.
 3. Draw a **sight line** from a witness to a spot.
 4. Open the **exhibit**, and print it at 100%.
 
@@ -46,8 +38,12 @@ A witness or a spot can also be marked as **in** one car, van or building.
 
 Tick **Plain copy** in the exhibit's controls for a jury's copy. Its plan has no tapes, M numbers or
 room for error, and a line under it says so. Its legend lists only what that plan shows, and it has no
-table of Positions. All the rest is as in the full copy, and the Sketch screen doesn't change. The
-choice is saved with the scene and can be undone. It's off in a new scene or an older file.
+table of Positions. All the rest is as in the full copy, so an approximate object keeps its dashed
+outline, its "(approx.)" and its line in the legend. The Sketch screen doesn't change. The choice is
+saved with the scene and can be undone. It's off in a new scene or an older file.
+
+A period has to be part of a number, or end the length as in `24 ft.`. So `24' ."`, `24 ft.6 in` and
+`24'.6"` are refused, and `24 ft .6 in` isn't. A saved scene that already has one opens as it was.
 
 A measurement or a height can't be edited. Set a wrong one aside, which keeps it in the exhibit, or
 delete it.
@@ -61,7 +57,7 @@ The proofs are about the scene and what's concluded from it. They say nothing ab
 Three things are **only tested, for every rule below:**
 
 - **The solver,** which finds the positions, mirrored positions, margins and conflicts.
-- **What the page draws and prints.** REVIEWS.md has cases where the plan hides an object or a label.
+- **What the page draws and prints.**
 - **Reading typed words as a number, saving, loading and Undo.**
 
 An object's *standing* is Fixed, Mirrored or Approximate, and it's *located* unless it's Approximate. A
@@ -81,6 +77,17 @@ view's *verdict* is Clear, Blocked or Uncertain.
   or else Fits (`findings/findings`, `findings/wording`).
 - Only tested: that a row which Fits is drawn within its error, and how a drawn distance is rounded and
   written.
+
+**No finding relies on a tape that's found to account for a conflict, alone or as one of a pair.** If
+the rest fit without one tape, every such tape is a suspect. If it takes two, every tape of every such
+pair is. A tape that's drawn within its error is never named alone.
+
+- Proved: no chain that locates an object uses a suspect (`findings/findings`). Where several
+  conflicts are shown, none is of one tape that's drawn within its error, and showing them loses no
+  suspect.
+- Only tested: finding the suspects, against a model that tries every pair, and that positions and
+  verdicts owe nothing to them. So is a lone suspect's drawn distance when there's just one conflict
+  (`findings/blunders.tests`, `findings/truth.tests`). What the search can miss is under "Its limits".
 
 **Entered heights are never altered, and each appears exactly once in the exhibit.**
 
@@ -125,6 +132,13 @@ marked as too low and has no height in use.
   about a view, and that any view gets decided at all. One test compares views over a van and out of it
   with a simple model, in every layout that's found to fit the tapes (`findings/solids.tests`).
 
+**A Clear view's give or take is less than the distance that it's printed with, and is never
+understated.** It has finer figures where it needs them, such as "0.049 m, give or take 4.8 cm".
+
+- Proved: the figures that are chosen keep a margin less than its distance if it is less, and never
+  make it smaller (`findings/figures`).
+- Only tested: that a Clear view's margin is less to begin with, and writing the figures out.
+
 **No view is Blocked by an obstacle that both its ends are marked as in.**
 
 - Proved: a Blocked view names at least one obstacle that blocks it, and never one that both ends are
@@ -154,7 +168,8 @@ given the way round that's sketched or confirmed.
   to fit the same tapes, mirrored ones too (`findings/truth.tests`). That search samples them, and for
   some streets finds none. Another test makes up hasty streets, taped in no pattern with errors from
   1 cm to 3 m, and compares with the true layout alone. A third tries places all round the circles of
-  witnesses whose distances were paced (`findings/paced.tests`).
+  witnesses whose distances were paced (`findings/paced.tests`). A fourth makes up hedges from 1 to
+  40 m long and 0.1 to 1 m wide, as far out of square as is allowed (`findings/hedges.tests`).
 
 **Unless it's confirmed, a flip never changes a standing or a verdict, then or later.**
 
@@ -173,7 +188,8 @@ given the way round that's sketched or confirmed.
 - Only tested: that it does count whenever all three are located, and that the scene is then judged
   that way round.
 
-**A file can't hold a repeated name, or an entry that the page would refuse.**
+**A file can't hold a repeated name, or an entry that the page would refuse,** apart from a stray
+period.
 
 - Proved of every edit, and checked as a file or the browser's saved scene is read: no two objects have
   one name, ignoring case. A name has 1 to 40 characters, with no space at either end. A tape joins two
@@ -187,6 +203,25 @@ given the way round that's sketched or confirmed.
 **The browser's own Print command prints the chosen copy of the exhibit,** from either screen.
 
 - Only tested, in the page and by printing a PDF (`test/print.py`).
+
+**What's typed into a name or the exhibit's caption is kept and printed, however the field is left.** A
+name that's blank or taken is refused with a warning. A distance or a height counts only once it's added.
+
+- Only tested, with a mouse, a finger and the keys, and by printing a PDF (`panels/typing.tests`,
+  `test/print.py`).
+
+**No object or mirrored position is hidden under another,** whatever order they were placed in. Larger
+ones are painted first, and an outline that may still be covered is drawn again on top. Streets join
+where they cross, unless that would cover one all round. Outlines that coincide show as one.
+
+- Only tested, on the Sketch screen and both copies (`plan/layers.tests`).
+
+**Wherever there's room on or beside its line, a verdict's label is inside the frame, and off every
+vehicle, hedge, witness and spot,** in all their positions. It may lie on a street or a building. Beside
+means within about its own height. If there's no such room, it still stays by its line, as far inside
+the frame as it can, and covers as little of them as it can. It's never left out or made smaller.
+
+- Only tested, against a plain search for room (`plan/verdicts.tests`).
 
 ## What it takes for granted
 
@@ -211,13 +246,9 @@ given the way round that's sketched or confirmed.
   error counts both ways, even at 0.
 - No view is clear while an obstacle is approximate, however far off it was sketched, unless its top
   is surely below both ends.
-- Measurements conflict if no drawing is found that fits them all within their errors. Those that
-  could be the culprit are all named, and none is relied on. That's a search, so the page says only
-  that no drawing was found (that a conflict's title begins so is proved). It's worst where the
-  landmarks are nearly in line. In trials, about 1 honest street in 10,000 got a false conflict, or 1
-  in 600 if it was taped in haste. Along a curb, 2 bad tapes in 2,000 weren't among the suspects. A
-  bad tape that no other one checks can't be noticed. Confirming a scene redoes the search, which
-  gave a false conflict in 5 of 754 hasty streets, and in none of 1,350 careful ones.
+- Measurements conflict if no drawing is found that fits them all within their errors. That's a
+  search, so the page says only that no drawing was found (that a conflict's title begins so is
+  proved).
 - As each point is located, all the ground that it could be on is bounded, and has to be accounted for
   by the positions that were found. Where the arithmetic can't show that, the ground is searched, and
   the point stays approximate if another place turns up. That search could miss one. It missed none in
@@ -244,8 +275,55 @@ given the way round that's sketched or confirmed.
   plainly has things on the wrong side is believed. Views aren't judged in the mirror image of a plain
   sketch, or of a confirmed scene. The sketch is where things were put by hand, so a landmark that's
   added after the tapes have stretched the drawing can make it unclear again.
-- A scene has tens of measurements. With a hundred, a change takes about 0.2 s, or 2 s while some
-  conflict, and several times that with six separate mistakes. It's about twice the work if the sketch
+
+## Its limits
+
+REVIEWS.md has a case for most of these.
+
+**Wrong tapes**
+
+- **Two slips can look like one.** If the rest fit without some one tape, pairs aren't tried. So two
+  wrong tapes to a point can put the blame on its third, honest one. What a suspect alone checked is
+  then trusted unchecked, and a verdict can be wrong.
+- **With three or more,** and no pair that accounts for them, the page drops whichever tapes help most,
+  and looks again one tape at a time. It can blame honest tapes, list wrong ones as Fits and give a
+  wrong verdict. Measure the suspects again before you rely on such a scene.
+- **The search can miss a pair.** It tries the likeliest first, and stops once 150 haven't helped. In
+  trials of scenes that took two tapes, it left out a suspect that a search of every pair found in 10
+  of 2,096 that were taped from three posts, 22 of 367 streets round a corner, and 28 of 275 along a
+  curb. In 2 of those 2,738, the tape that it left out was really wrong.
+- It can miss a single one too. Along a curb, 2 bad tapes in 2,000 weren't among the suspects.
+- A bad tape that no other one checks, such as a van's width, can't be noticed. It's listed as Fits, and
+  can decide a view.
+- Honest tapes can be called a conflict, most often where the landmarks are nearly in line. In trials,
+  that was about 1 street in 10,000, or 1 in 600 if it was taped in haste, and 1 in 190 of a review's
+  hardest scenes. Confirming a scene redoes the search, which gave a false conflict in 5 of 754 hasty
+  streets, and in none of 1,350 careful ones.
+
+**Positions and views**
+
+- A narrow hedge can stay approximate if its width's error is some 40% of that width or more, or if its
+  corners are too loose to say which way it runs. Its far end has a wide room for error, since corners
+  that are 0.2° out of square move it by 7 mm for each meter of length.
+- A mark of who is in what is believed even where the tapes rule it out, with no warning.
+- Two ends that are located inside one building don't count as marked. With heights, or with one end
+  marked, it blocks their view.
+- One landmark that's sketched on the wrong side can turn the scene over, and change a verdict.
+- A view that's blocked from each mirrored position by a different obstacle is Uncertain, and the
+  mirror is blamed.
+- A mirrored position that only an approximate object's tapes rule out is still shown, and Flip then
+  does nothing, with no message.
+
+**The plan**
+
+- The exhibit's frame can cut off a street's long name.
+- The plain copy draws a loosely located object like any other, and doesn't give its margin.
+
+**Speed**
+
+- A scene has tens of measurements. With a hundred, a change takes about 0.2 s, or 2 s with one wrong
+  tape, and about twice that with two. One in the wrong unit can take 6 s, six mistakes over 20 s, and
+  thirty some minutes. Ticking Plain copy counts as a change. It's about twice the work if the sketch
   isn't plain, and up to three or four times if a third of the distances are paced.
 
 ## The code
