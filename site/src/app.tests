@@ -1,9 +1,9 @@
 import json
 import test_tabs { css, open_blank_tab, open_tab }
-import ./desk { open_scene, saved }
 import ./rules/scene { Scene }
-import ./scenes { parked, three_posts }
 import ./state/example { example }
+import ./testing/desk { open_scene, saved }
+import ./testing/scenes { parked, three_posts }
 
 with test_tabs
 

@@ -1,25 +1,15 @@
 import random
-import test_tabs { BrowserTab, css, open_tab }
+import test_tabs { css, open_tab }
 import vectors { vec2 }
-import ../desk { open_scene, pixel_of }
 import ../findings/findings { Findings }
-import ../findings/streets { hasty_street_from }
 import ../rules/length { Length }
 import ../rules/scene { Caption, Mark, Reading, Scene }
 import ../rules/thing { Kind, Pose }
-import ../scenes { meters, tape, three_posts }
+import ../testing/desk { cells, exhibit_of, open_scene, pixel_of }
+import ../testing/scenes { meters, tape, three_posts, with_mirrored }
+import ../testing/streets { hasty_street_from }
 
 with test_tabs
-
-pub fn exhibit_of(scene: Scene) -> BrowserTab {
-  tab = open_scene(scene)
-  tab.click("Exhibit")
-  tab
-}
-
-pub fn cells(tab: BrowserTab, table: Str, selector: Str) -> List<Text> {
-  tab.texts(css("table[aria-label='{table}'] tbody {selector}"))
-}
 
 test "each measurement is beside its drawn distance, even one that's in conflict or set aside" {
   var scene = three_posts([])
@@ -139,19 +129,6 @@ test "every kind of object with one tape is marked as approximate, on the plan a
   }
 
   expect cells(tab, "Positions", "strong") == ["Fixed", "Fixed", "Fixed", "Approximate"]
-}
-
-// It's taped to P and Q alone, so it fits on either side of them.
-pub fn with_mirrored(kind: Kind) -> Scene {
-  var scene = three_posts([("It", kind, 12.0, 7.0)])
-  first = if kind.has_corners() { "It (A)" } else { "It" }
-  tape(edit scene, [("P", first, 5.0), ("Q", first, 5.0)])
-  if kind.has_corners() {
-    tape(edit scene, [("P", "It (B)", 20.224), ("Q", "It (B)", 12.369), ("It (A)", "It (B)", 16.0)])
-    tape(edit scene, [("It (B)", "It (C)", 9.0)])
-  }
-
-  scene
 }
 
 test "every kind of object that's mirrored is drawn in both its positions, on both screens" {

@@ -2,13 +2,11 @@
 import json
 import test_tabs { BrowserTab, css, open_tab }
 import vectors { vec2 }
-import ../desk { is_near, pixel_of, saved }
-import ../panels/heights { enter_height }
 import ../rules/scene { Scene }
 import ../rules/thing { Kind }
-import ../scenes { id_of, parked, tape, three_posts }
 import ../state/example { example }
-import ./exhibit { cells, exhibit_of, with_mirrored }
+import ../testing/desk { cells, enter_height, exhibit_of, is_near, pixel_of, saved }
+import ../testing/scenes { id_of, parked, tape, three_posts, with_mirrored }
 
 with test_tabs
 

@@ -4,13 +4,13 @@ import random { Rng }
 import vectors { vec2 }
 import ../rules/scene { Scene }
 import ../rules/thing { middle_of }
-import ../scenes { add_box, add_point, look, mistyped, posts, tape }
 import ../solver/adjust { agrees }
 import ../solver/drawing { draw }
 import ../solver/network { Network }
+import ../testing/scenes { add_box, add_point, look, mistyped, posts, tape }
+import ../testing/streets { Setting, spread, street_from }
 import ./findings { Findings }
 import ./placed { poses_near }
-import ./streets { Setting, spread, street_from }
 
 // A van, a witness and a spot that are taped from three posts, and here and there from each other.
 fn yard_from(edit rng: Rng) -> Scene {

@@ -2,11 +2,12 @@ import random { Rng }
 import vectors { vec2 }
 import ../rules/scene { Confirmation, Scene }
 import ../rules/thing { Point, Pose, Thing }
-import ../scenes { mark_named, tape, unclear_curb }
+import ../testing/curb { unclear_curb }
+import ../testing/layouts { fitting_layouts }
+import ../testing/mistakes { mistakes_in }
+import ../testing/scenes { mark_named, tape }
+import ../testing/streets { Setting, Street, spread, unclear_street }
 import ./findings { Findings }
-import ./layouts { fitting_layouts }
-import ./streets { Setting, Street, spread, unclear_street }
-import ./truth { mistakes_in }
 
 // Confirms that R is below the line from P to Q, or that it's above.
 fn confirmed_curb(is_below: Bool = true) -> Scene {

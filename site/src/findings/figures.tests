@@ -2,9 +2,9 @@
 import ../rules/length { Units }
 import ../rules/scene { Mark, Scene }
 import ../rules/span { Span }
-import ../scenes { give_height, parked }
+import ../testing/conclusions { said }
+import ../testing/scenes { give_height, parked }
 import ./findings { Findings }
-import ./heights { said }
 import ./sighting { Graze, Sighting }
 import ./wording
 

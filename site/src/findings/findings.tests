@@ -3,9 +3,9 @@ import vectors { vec2 }
 import ../rules/sight { Verdict }
 import ../rules/support { Standing }
 import ../rules/thing { Pose, Thing, middle_of }
-import ../scenes { look, sketched, tape, three_posts }
+import ../testing/scenes { look, sketched, tape, three_posts }
+import ../testing/streets { Setting, spread, unclear_street }
 import ./placed { poses_near }
-import ./streets { Setting, spread, unclear_street }
 import ./wording
 
 // Tapes a mark at (x, y) to the posts that are named.

@@ -2,12 +2,14 @@
 import random
 import vectors { vec2 }
 import ../rules/scene { Scene }
-import ../scenes { add_box, add_point, give_height, look, parked, posts, tape, tape_from_posts }
+import ../testing/conclusions { said }
+import ../testing/mistakes { mistakes_in }
+import ../testing/scenes {
+  add_box, add_point, give_height, look, parked, posts, tape, tape_from_posts,
+}
+import ../testing/streets { hedged_street_from }
 import ./advice
 import ./findings { Findings }
-import ./heights { said }
-import ./streets { hedged_street_from }
-import ./truth { mistakes_in }
 
 fn hedge_in(scene: Scene) -> Text {
   found = Findings.of(scene)

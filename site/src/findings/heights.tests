@@ -1,21 +1,13 @@
 // Views over a parked car, from a seat in it, and into a doorway.
 import vectors { vec2 }
-import ../rules/scene { Scene }
 import ../rules/thing { Kind, Thing }
-import ../scenes { add_box, add_point, add_point, give_height, id_of, look, parked }
+import ../testing/conclusions { said, undrawn }
+import ../testing/scenes { add_box, add_point, give_height, id_of, look, parked, put_in }
 import ./findings { Findings }
-import ./wording
-
-// Each view's verdict and reason.
-pub fn said(scene: Scene) -> List<Text> {
-  found = Findings.of(scene)
-  found.sightings.map(it => "{it.verdict.label}: {wording.reason(scene, found, it)}")
-}
 
 const nothing = "Clear: Nothing is in the way, however the errors fall."
 const over_car = "It passes over Car, with a least clearance of 0.100 m, give or take 5 cm."
 const blocked = "Blocked: Blocked by Car, however the errors fall."
-pub const undrawn = "Uncertain: It's left in doubt, since Store's inside isn't drawn."
 const maybe = "Uncertain: It may or may not pass over Car."
 
 test "a view is clear over a car, blocked at its far side or too close to call, from either end" {
@@ -112,10 +104,6 @@ test "a clear view names all that it passes over, and nothing that it passes bes
   expect said(scene) == [
     "{nothing} The line is 2.995 m from Van (D), give or take 10 cm. It passes over Car and Hedge, with a least clearance of 0.070 m, give or take 5 cm.",
   ]
-}
-
-pub fn put_in(edit scene: Scene, name: Str, obstacle: Str) {
-  scene.set_inside(id_of(scene, name), id_of(scene, obstacle))
 }
 
 test "a car doesn't block the view from its own seat, but does from 4 m away whatever is marked" {

@@ -2,18 +2,8 @@
 import vectors { vec2 }
 import ../rules/scene { Scene }
 import ../rules/thing { Kind, Thing }
-import ../scenes { add_box, add_point, give_height, id_of, look, parked }
-import ./heights { put_in, said, undrawn }
-
-// V2 is Clerk's view of Till, and V3 is Ann's. Clerk is taped by M24 to M26.
-pub fn store(till_x: F64 = 14.0, kind: Kind = :building) -> Scene {
-  var scene = parked()
-  add_box(edit scene, "Store", kind, vec2(7.0, -8.0), vec2(17.0, -2.0))
-  add_point(edit scene, "Clerk", :witness, 9.0, -5.0)
-  add_point(edit scene, "Till", :spot, till_x, -5.0)
-  for eye in ["Clerk", "Ann"] { look(edit scene, eye, "Till") }
-  scene
-}
+import ../testing/conclusions { said, undrawn }
+import ../testing/scenes { add_box, give_height, put_in, store }
 
 fn mark_both(edit scene: Scene) {
   for name in ["Clerk", "Till"] { put_in(edit scene, name, "Store") }

@@ -1,7 +1,7 @@
 // A person can type any distance between any two points, however little sense it makes.
 import ../rules/scene { Mark, Reading, Scene }
-import ../scenes { give_height, look, meters, parked, sketched, tape }
 import ../solver/survey { Survey }
+import ../testing/scenes { give_height, look, meters, parked, sketched, tape }
 import ./advice
 import ./findings { Findings }
 import ./wording

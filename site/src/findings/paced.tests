@@ -4,10 +4,10 @@ import vectors { vec2 }
 import ../rules/length { to_microns }
 import ../rules/scene { Scene }
 import ../rules/thing { Point, toward }
-import ../scenes { sketched, tape }
+import ../testing/mistakes { is_within }
+import ../testing/scenes { sketched, tape }
+import ../testing/streets { spread }
 import ./findings { Findings }
-import ./streets { spread }
-import ./truth { is_within }
 
 const names: List<Text> = ["P", "Q", "R"]
 const posts: List<Point> = [vec2(0.0, 0.0), vec2(24.0, 0.0), vec2(12.0, 9.0)]

@@ -1,11 +1,11 @@
 // Scenes with more than one wrong tape.
 import test_tabs { css }
 import vectors { vec2 }
-import ../exhibit/exhibit { cells, exhibit_of }
 import ../rules/scene { Scene }
-import ../scenes { add_box, add_point, look, mistyped, parked, posts, tape }
+import ../testing/conclusions { said }
+import ../testing/desk { cells, exhibit_of }
+import ../testing/scenes { add_box, add_point, look, mistyped, parked, posts, tape }
 import ./findings { Findings }
-import ./heights { said }
 
 fn suspects_of(scene: Scene) -> List<List<Int>> {
   Findings.of(scene).conflicts.map(conflict => conflict.suspects)

@@ -3,12 +3,12 @@
 import random { Rng }
 import ../rules/scene { Scene, Sightline }
 import ../rules/thing { Point }
-import ../scenes { give_height }
+import ../testing/conclusions { said }
+import ../testing/mistakes { layouts_of }
+import ../testing/scenes { give_height }
+import ../testing/streets { Setting, Street, spread, street_from }
 import ./findings { Findings }
-import ./heights { said }
 import ./sighting { Sighting }
-import ./streets { Setting, Street, spread, street_from }
-import ./truth { layouts_of }
 
 const van = 5
 const car = 6

@@ -1,54 +1,32 @@
-import random { Rng }
-import test_tabs { BrowserTab, css }
+import random
+import test_tabs { css }
 import vectors { vec2 }
-import ../desk { click_at, drag, open_scene, pixel_of, saved }
 import ../findings/findings { Findings }
-import ../findings/streets { Setting, Street, spread, unclear_street }
 import ../rules/scene { Scene }
-import ../rules/thing { Pose, Thing }
-import ../scenes { tape, unclear_curb }
+import ../rules/thing { Thing }
+import ../testing/curb { depth_of, r_id, summary_on, unclear_curb, unsettled, with_a_sign }
+import ../testing/desk { click_at, drag, flip, open_scene, pixel_of, saved }
+import ../testing/scenes { tape }
+import ../testing/streets { Setting, Street, spread, unclear_street }
 
 with test_tabs
-
-pub const r = 3
-
-// The standings of P, Q, R, Ann, Door, Van and whatever was added, and then the view's verdict.
-pub fn findings(tab: BrowserTab) -> Text {
-  tab.click("Views")
-  verdict = tab.texts(css(".view .tag"))
-  tab.click("Objects")
-  (tab.texts(css(".objects .tag")) + verdict).join(" ")
-}
-
-pub const unsettled = "Fixed Fixed Mirrored Mirrored Mirrored Mirrored Uncertain"
-
-// How far below the line from P to Q something is drawn, in whole meters.
-pub fn depth_of(tab: BrowserTab, id: Int) -> F64 {
-  line = pixel_of(tab, 2) - pixel_of(tab, 1)
-  expect line.x > line.y.abs()
-  (line.cross(pixel_of(tab, id) - pixel_of(tab, 1)) * 24.0 / line.length_squared()).round()
-}
-
-pub fn flip(tab: BrowserTab, name: Str) {
-  for control in ["Objects", "Select {name}", "Flip"] { tab.click(control) }
-}
 
 test "a flip draws the scene the other way round, and settles nothing" {
   set_time_limit(3m)
   tab = open_scene(unclear_curb())
-  expect findings(tab) == unsettled and depth_of(tab, r) == 9.0
+  expect summary_on(tab) == unsettled and depth_of(tab, r_id) == 9.0
   means = each("Flip R", "Flip Ann", "click", "drag")
   for depth in [-9.0, 9.0] {
     match means {
       "Flip R" => flip(tab, "R")
       "Flip Ann" => flip(tab, "Ann")
-      "click" => click_at(tab, pixel_of(tab, r, part: "double"))
-      else => drag(tab, pixel_of(tab, r), pixel_of(tab, r, part: "double"))
+      "click" => click_at(tab, pixel_of(tab, r_id, part: "double"))
+      else => drag(tab, pixel_of(tab, r_id), pixel_of(tab, r_id, part: "double"))
     }
 
-    expect findings(tab) == unsettled and depth_of(tab, r) == depth
+    expect summary_on(tab) == unsettled and depth_of(tab, r_id) == depth
     tab.reload()
-    expect findings(tab) == unsettled and depth_of(tab, r) == depth
+    expect summary_on(tab) == unsettled and depth_of(tab, r_id) == depth
   }
 }
 
@@ -92,19 +70,12 @@ test "whatever is flipped, no standing or verdict changes, then or after later c
   }
 }
 
-// A sign that's really 16 m below the line, and 7 m from R.
-pub fn with_a_sign(take scene: Scene, sketched_y: F64) -> Scene {
-  scene.place(Thing("S", :sign, vec2(12.0, sketched_y)))
-  tape(edit scene, [("P", "S", 20.0), ("Q", "S", 20.0), ("R", "S", 7.0)])
-  scene
-}
-
 test "a landmark that's added after a flip decides, as if Flip had never been pressed" {
   tab = open_scene(unclear_curb())
   flip(tab, "R")
   later = open_scene(with_a_sign(saved(tab), 16.0))
-  expect findings(later) == "Fixed Fixed Fixed Fixed Fixed Fixed Fixed Blocked"
-  expect (depth_of(later, r), depth_of(later, 7)) == (9.0, 16.0)
+  expect summary_on(later) == "Fixed Fixed Fixed Fixed Fixed Fixed Fixed Blocked"
+  expect (depth_of(later, r_id), depth_of(later, 7)) == (9.0, 16.0)
 }
 
 test "a flip outlasts the objects that are sketched and taped after it" {
@@ -113,7 +84,7 @@ test "a flip outlasts the objects that are sketched and taped after it" {
   var scene = saved(tab)
   scene.place(Thing("Bo", :witness, vec2(0.0, 60.0)))
   tape(edit scene, [("P", "Bo", 25.0), ("R", "Bo", 20.0)])
-  expect depth_of(open_scene(scene), r) == -9.0
+  expect depth_of(open_scene(scene), r_id) == -9.0
 }
 
 test "turning or resizing a loose van doesn't sketch it where a flip has carried it" {

@@ -1,19 +1,8 @@
 import test_tabs { BrowserTab, css }
-import ../desk { open_scene, saved }
-import ../scenes { give_height, parked, three_posts }
+import ../testing/desk { enter_height, finding, notes, open_scene, saved, select }
+import ../testing/scenes { give_height, parked, three_posts }
 
 with test_tabs
-
-pub fn select(tab: BrowserTab, name: Str) {
-  for control in ["Objects", "Select {name}"] { tab.click(control) }
-}
-
-pub fn enter_height(tab: BrowserTab, name: Str, height: Str, error: Str = "0.02 m") {
-  select(tab, name)
-  tab.type("Height", height)
-  tab.type("Likely error (±)", error)
-  tab.click("Add height")
-}
 
 const set_aside = "Set aside, but keep on record"
 
@@ -27,23 +16,6 @@ fn printed(tab: BrowserTab) -> List<Text> {
   cells = tab.texts(css("table[aria-label='Heights'] tbody td"))
   tab.click("Sketch")
   cells.chunks(5).map(row => row.join("|"))
-}
-
-// The first view's verdict and reason, which the panel and the exhibit have to agree on.
-pub fn finding(tab: BrowserTab) -> List<Text> {
-  tab.click("Exhibit")
-  in_exhibit = tab.texts(css("table[aria-label='Lines of sight'] tbody td"))
-  for control in ["Sketch", "Views"] { tab.click(control) }
-  in_panel = tab.texts(css(".view :is(.tag, p)"))
-  expect in_panel[..2] == in_exhibit[1..3]
-  copy in_panel[..2]
-}
-
-pub fn notes(tab: BrowserTab) -> Text {
-  tab.click("Exhibit")
-  all = tab.texts(css(".notes li")).join(" ")
-  tab.click("Sketch")
-  all
 }
 
 const ann_and_car: List<Text> = ["H1|Ann|1.8 m|± 0.02 m|In use", "H2|Car|1.4 m|± 0.02 m|In use"]

@@ -1,8 +1,6 @@
 import test_tabs { BrowserTab, css }
-import ../desk { open_scene, saved }
-import ../scenes { add_point, give_height, id_of, look, parked }
-import ../findings/indoors { store }
-import ./heights { finding, notes, select }
+import ../testing/desk { finding, notes, open_scene, saved, select }
+import ../testing/scenes { add_point, give_height, id_of, look, parked, store }
 
 with test_tabs
 

@@ -1,6 +1,6 @@
 import test_tabs { BrowserTab, css }
-import ../desk { click_at, enter_tape, open_scene, pixel_of, saved }
-import ../scenes { sketched, three_posts }
+import ../testing/desk { click_at, enter_tape, open_scene, pixel_of, saved }
+import ../testing/scenes { sketched, three_posts }
 
 with test_tabs
 

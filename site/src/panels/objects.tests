@@ -1,9 +1,9 @@
 import test_tabs { BrowserTab, css }
 import vectors { vec2 }
-import ../desk { click_at, enter_tape, is_near, open_scene, pixel_of, saved }
 import ../findings/findings { Findings }
 import ../rules/thing { Thing }
-import ../scenes { sketched, tape, three_posts }
+import ../testing/desk { click_at, enter_tape, is_near, open_scene, pixel_of, saved }
+import ../testing/scenes { sketched, tape, three_posts }
 
 with test_tabs
 

@@ -1,9 +1,9 @@
 // Words that are typed into the scene, and left without pressing Enter.
 import test_tabs { BrowserTab, css }
 import vectors { vec2 }
-import ../desk { open_scene, pixel_of, saved }
 import ../rules/thing { Point }
-import ../scenes { parked }
+import ../testing/desk { open_scene, pixel_of, saved }
+import ../testing/scenes { parked }
 
 with test_tabs
 

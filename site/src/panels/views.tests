@@ -1,7 +1,7 @@
 import test_tabs { BrowserTab, css }
-import ../desk { click_at, enter_tape, open_scene, pixel_of }
 import ../plan/plan { segment }
-import ../scenes { tape, three_posts }
+import ../testing/desk { click_at, enter_tape, open_scene, pixel_of }
+import ../testing/scenes { tape, three_posts }
 
 with test_tabs
 

@@ -1,7 +1,7 @@
 import test_tabs { BrowserTab, css }
-import ../desk { drag, open_scene, pixel_of, saved }
-import ../scenes { three_posts, unclear_curb }
-import ./flipping { depth_of, findings, flip, r, unsettled, with_a_sign }
+import ../testing/curb { depth_of, r_id, summary_on, unclear_curb, unsettled, with_a_sign }
+import ../testing/desk { drag, flip, open_scene, pixel_of, saved }
+import ../testing/scenes { three_posts }
 
 with test_tabs
 
@@ -37,16 +37,16 @@ fn reason(tab: BrowserTab) -> Text {
 test "confirming the way round that's drawn settles the scene, and is saved with it" {
   set_time_limit(3m)
   tab = confirmed_curb()
-  expect findings(tab) == blocked and basis(tab) == [by_confirmation]
+  expect summary_on(tab) == blocked and basis(tab) == [by_confirmation]
   expect reason(tab) == "Blocked by Van, however the errors fall."
   tab.reload()
-  expect findings(tab) == blocked and basis(tab) == [by_confirmation]
+  expect summary_on(tab) == blocked and basis(tab) == [by_confirmation]
 
   for control in ["Scene", "Save to a file", "Scene", "New scene", "Replace"] { tab.click(control) }
   file = tab.downloads()[0]
   tab.add_file(file.name, "application/json", file.body)
   tab.type(css("input[type=file]"), file.name)
-  expect findings(tab) == blocked and basis(tab) == [by_confirmation]
+  expect summary_on(tab) == blocked and basis(tab) == [by_confirmation]
 }
 
 test "a confirmation can be undone, or withdrawn later" {
@@ -60,7 +60,7 @@ test "a confirmation can be undone, or withdrawn later" {
     for control in ["Objects", "Withdraw the confirmation"] { tab.click(control) }
   }
 
-  expect findings(tab) == unsettled and tab.is_visible(offer) and basis(tab) == []
+  expect summary_on(tab) == unsettled and tab.is_visible(offer) and basis(tab) == []
 }
 
 test "after a flip, it's the other side that's confirmed" {
@@ -68,7 +68,8 @@ test "after a flip, it's the other side that's confirmed" {
   tab = open_scene(unclear_curb())
   flip(tab, "R")
   tab.click(offer)
-  expect findings(tab) == "Fixed Fixed Fixed Fixed Fixed Fixed Clear" and depth_of(tab, r) == -9.0
+  expect summary_on(tab) == "Fixed Fixed Fixed Fixed Fixed Fixed Clear"
+    and depth_of(tab, r_id) == -9.0
   words = reason(tab)
   gap = words.strip_prefix("Nothing is in the way, however the errors fall. The line is ") else ""
   expect (gap.cut(' ').0.to_float() else 0.0).is_near(1.0, 0.01)
@@ -78,13 +79,13 @@ test "nothing that's sketched or dragged later turns it over, until it's withdra
   set_time_limit(3m)
   scene = with_a_sign(saved(confirmed_curb()), -16.0)
   tab = open_scene(scene)
-  drag(tab, pixel_of(tab, r), pixel_of(tab, 1).mix(pixel_of(tab, r), 0.1))
+  drag(tab, pixel_of(tab, r_id), pixel_of(tab, 1).mix(pixel_of(tab, r_id), 0.1))
   expect tab.is_visible("R is held in place by its measurements.") and saved(tab) == scene
-  expect findings(tab) == "Fixed {blocked}" and depth_of(tab, 7) == 16.0
+  expect summary_on(tab) == "Fixed {blocked}" and depth_of(tab, 7) == 16.0
   expect basis(tab) == [by_confirmation]
 
   tab.click("Withdraw the confirmation")
-  expect findings(tab) == "Fixed Fixed Fixed Fixed Fixed Fixed Fixed Clear"
+  expect summary_on(tab) == "Fixed Fixed Fixed Fixed Fixed Fixed Fixed Clear"
   expect depth_of(tab, 7) == -16.0 and basis(tab) == [by_sketch]
 }
 
@@ -92,13 +93,13 @@ test "the exhibit mentions no confirmation whose point is deleted, or isn't loca
   set_time_limit(3m)
   var scene = saved(confirmed_curb())
   is_deleted = each(true, false)
-  if is_deleted { scene.remove_thing(r) }
-  for entry in scene.measurements.filter(it => it.reading.touches(r)) {
+  if is_deleted { scene.remove_thing(r_id) }
+  for entry in scene.measurements.filter(it => it.reading.touches(r_id)) {
     scene.set_aside(entry.number, true)
   }
 
   tab = open_scene(scene)
-  expect findings(tab).ends_with("Mirrored Mirrored Mirrored Uncertain") and basis(tab) == []
+  expect summary_on(tab).ends_with("Mirrored Mirrored Mirrored Uncertain") and basis(tab) == []
   expect tab.is_visible("Withdraw the confirmation") == not is_deleted
   expect tab.has_text(css(".way-round"), "doesn't count until") == not is_deleted
 }

@@ -2,10 +2,10 @@
 import random
 import test_tabs { BoundingBox, BrowserTab, css }
 import vectors { vec2 }
-import ../desk { open_scene }
 import ../rules/scene { Scene }
 import ../rules/thing { Kind, Thing }
-import ../scenes { add_box, add_point, look, parked, posts, tape }
+import ../testing/desk { open_scene }
+import ../testing/scenes { add_box, add_point, look, parked, posts, tape }
 
 with test_tabs
 
@@ -62,7 +62,7 @@ fn van_in_a_store() -> Scene {
   scene
 }
 
-pub fn shelf_in_a_store() -> Scene {
+fn shelf_in_a_store() -> Scene {
   var scene = parked()
   add_box(edit scene, "Shelf", :hedge, vec2(10.5, -6.5), vec2(12.5, -3.5))
   add_box(edit scene, "Store", :building, vec2(7.0, -8.0), vec2(17.0, -2.0))

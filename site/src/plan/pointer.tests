@@ -1,9 +1,9 @@
 import test_tabs { css }
-import ../desk { click_at, drag, is_near, open_scene, pixel_of, saved, start_drag }
 import ../findings/findings { Findings }
 import ../rules/scene { Scene }
 import ../rules/thing { Kind, Pose }
-import ../scenes { tape, three_posts }
+import ../testing/desk { click_at, drag, is_near, open_scene, pixel_of, saved, start_drag }
+import ../testing/scenes { tape, three_posts }
 
 with test_tabs
 

@@ -2,12 +2,11 @@
 import random { Rng }
 import test_tabs { css }
 import vectors { vec2 }
-import ../desk { pixel_of }
-import ../exhibit/exhibit { exhibit_of }
 import ../findings/findings { Findings }
-import ../findings/streets { spread }
 import ../rules/thing { Kind, Point, Pose, Thing, angle_of }
-import ../scenes { id_of, look, parked, posts, sketched, tape }
+import ../testing/desk { exhibit_of, pixel_of }
+import ../testing/scenes { id_of, look, parked, posts, sketched, tape }
+import ../testing/streets { spread }
 import ./camera { Camera }
 import ./picture { Picture }
 

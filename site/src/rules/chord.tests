@@ -1,4 +1,4 @@
-import ./sight { outline_of, square }
+import ../testing/outlines { outline_of, square }
 
 fn bounds(outline: Outline) -> (Int, Int, Int, Int, Bool)? {
   chord = try Chord.of(outline)

@@ -1,5 +1,5 @@
+import ../testing/outlines { outline_of, square }
 import ./profile { End, Profile }
-import ./sight { outline_of, square }
 
 // A height in centimeters, give or take two.
 fn about(centimeters: Int) -> Span {

@@ -1,5 +1,5 @@
 import vectors { vec2 }
-import ../scenes { give_height, sketched }
+import ../testing/scenes { give_height, sketched }
 import ./names
 
 fn reading(from: Mark, to: Mark, distance: Str) -> Reading {

@@ -1,6 +1,6 @@
 import ../rules/scene { Scene }
 import ../rules/thing { Thing }
-import ../scenes { mark_named, tape, three_posts }
+import ../testing/scenes { mark_named, tape, three_posts }
 import ./seed { seeds }
 
 fn built_from(scene: Scene) -> Construction {

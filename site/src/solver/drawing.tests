@@ -1,6 +1,6 @@
 import vectors { vec2 }
 import ../rules/scene { Scene }
-import ../scenes { sketched, tape, three_posts }
+import ../testing/scenes { sketched, tape, three_posts }
 
 fn layout_of(scene: Scene) -> List<Point> {
   draw(Network.of(scene), []).layout.map(place => place.map(it => it.round_to(2) + 0.0))

@@ -1,7 +1,7 @@
 import vectors { vec2 }
 import ../rules/scene { Scene }
 import ../rules/thing { Thing }
-import ../scenes { sketched, tape, three_posts }
+import ../testing/scenes { sketched, tape, three_posts }
 
 // Whether the sketch is taken to show which way round the scene is, and if so whether P, Q and R
 // then go clockwise.

@@ -1,5 +1,5 @@
 import ../rules/profile { End }
-import ../rules/sight { outline_of }
+import ../testing/outlines { outline_of }
 
 fn swaying(x: F64, y: F64, sideways: F64) -> Estimate {
   Estimate { at: vec2(x, y), sways: Frozen.of([vec2(0.0, sideways)]) }

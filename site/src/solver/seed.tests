@@ -1,4 +1,4 @@
-import ../scenes { sketched, tape, three_posts }
+import ../testing/scenes { sketched, tape, three_posts }
 
 test "a survey starts from landmarks, along their longest side" {
   var scene = three_posts([("Ann", :witness, 4.0, 30.0)])

@@ -1,4 +1,4 @@
-import ../scenes { sketched, tape, three_posts }
+import ../testing/scenes { sketched, tape, three_posts }
 
 fn suspects_of(scene: Scene) -> List<List<Int>> {
   Survey.of(scene).conflicts.map(conflict => conflict.suspects)

@@ -4,7 +4,7 @@ import random { Rng }
 import vectors { vec2 }
 import ../rules/scene { Scene }
 import ../rules/thing { Point, toward }
-import ../scenes { tape, three_posts }
+import ./scenes { tape, three_posts }
 import ./streets { spread }
 
 // A tape from a point back to an earlier one. Points are numbered as in `Scene.marks`.

@@ -4,7 +4,7 @@ import random { Rng }
 import vectors { vec2 }
 import ../rules/scene { Reading, Scene, Sightline }
 import ../rules/thing { Kind, Point, Pose, Thing, toward }
-import ../scenes { meters }
+import ./scenes { meters }
 
 // `truth` has a place for each of the scene's marks.
 pub data Street { scene: Scene, truth: List<Point> }

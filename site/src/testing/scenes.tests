@@ -1,9 +1,9 @@
 // Helpers that build scenes for tests. All their numbers are in meters.
 import vectors { vec2 }
-import ./rules/length { Elevation, Length }
-import ./rules/names
-import ./rules/scene { Mark, Reading, Scene, Sightline }
-import ./rules/thing { Kind, Point, Pose, Thing }
+import ../rules/length { Elevation, Length }
+import ../rules/names
+import ../rules/scene { Mark, Reading, Scene, Sightline }
+import ../rules/thing { Kind, Point, Pose, Thing }
 
 pub fn sketched(things: [(Str, Kind, F64, F64)]) -> Scene {
   var scene = Scene()
@@ -54,27 +54,6 @@ pub fn three_posts(others: [(Str, Kind, F64, F64)]) -> Scene {
     sketched([("P", :lamppost, 0.0, 0.0), ("Q", :lamppost, 8.0, 0.0), ("R", :lamppost, 0.0, 6.0)])
   for (name, kind, x, y) in others { scene.place(Thing(name, kind, vec2(x, y))) }
   tape(edit scene, [("P", "Q", 8.0), ("P", "R", 6.0), ("Q", "R", 10.0)])
-  scene
-}
-
-// The van really hides the door from Ann, with R 9 m below the line from P to Q. But the sketch has
-// everything near that line, and in the scene's mirror image the view is clear.
-pub fn unclear_curb() -> Scene {
-  var scene = sketched([
-    ("P", :lamppost, 0.0, 0.0), ("Q", :lamppost, 24.0, 0.0), ("R", :hydrant, 12.0, 1.0),
-    ("Ann", :witness, 3.0, 2.0), ("Door", :spot, 21.0, 2.0), ("Van", :van, 12.0, 3.0),
-  ])
-  tape(edit scene, [
-    ("P", "Q", 24.0), ("P", "R", 15.0), ("Q", "R", 15.0), ("Van (B)", "Van (C)", 2.0),
-  ])
-  for (name, to_p, to_q, to_r) in [
-    ("Van (A)", 9.49, 15.3, 6.71), ("Van (B)", 15.3, 9.49, 6.71),
-    ("Ann", 5.0, 21.38, 10.3), ("Door", 21.38, 5.0, 10.3),
-  ] {
-    tape(edit scene, [("P", name, to_p), ("Q", name, to_q), ("R", name, to_r)])
-  }
-
-  look(edit scene, "Ann", "Door")
   scene
 }
 
@@ -140,4 +119,31 @@ pub fn mistyped(scene: Scene, slips: [(Int, F64)]) -> Scene {
   }
 
   other
+}
+
+pub fn put_in(edit scene: Scene, name: Str, obstacle: Str) {
+  scene.set_inside(id_of(scene, name), id_of(scene, obstacle))
+}
+
+// V2 is Clerk's view of Till, and V3 is Ann's. Clerk is taped by M24 to M26.
+pub fn store(till_x: F64 = 14.0, kind: Kind = :building) -> Scene {
+  var scene = parked()
+  add_box(edit scene, "Store", kind, vec2(7.0, -8.0), vec2(17.0, -2.0))
+  add_point(edit scene, "Clerk", :witness, 9.0, -5.0)
+  add_point(edit scene, "Till", :spot, till_x, -5.0)
+  for eye in ["Clerk", "Ann"] { look(edit scene, eye, "Till") }
+  scene
+}
+
+// It's taped to P and Q alone, so it fits on either side of them.
+pub fn with_mirrored(kind: Kind) -> Scene {
+  var scene = three_posts([("It", kind, 12.0, 7.0)])
+  first = if kind.has_corners() { "It (A)" } else { "It" }
+  tape(edit scene, [("P", first, 5.0), ("Q", first, 5.0)])
+  if kind.has_corners() {
+    tape(edit scene, [("P", "It (B)", 20.224), ("Q", "It (B)", 12.369), ("It (A)", "It (B)", 16.0)])
+    tape(edit scene, [("It (B)", "It (C)", 9.0)])
+  }
+
+  scene
 }

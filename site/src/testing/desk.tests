@@ -2,8 +2,8 @@
 import json
 import test_tabs { BrowserTab, css, open_blank_tab }
 import vectors { vec2 }
-import ./rules/scene { Scene }
-import ./rules/thing { Point }
+import ../rules/scene { Scene }
+import ../rules/thing { Point }
 
 pub fn open_scene(scene: Scene) -> BrowserTab {
   tab = open_blank_tab()
@@ -50,4 +50,46 @@ pub fn enter_tape(tab: BrowserTab, from: Str, to: Str, distance: Str) {
   tab.type("To", to)
   tab.type("Distance", distance)
   tab.click("Add measurement")
+}
+
+pub fn exhibit_of(scene: Scene) -> BrowserTab {
+  tab = open_scene(scene)
+  tab.click("Exhibit")
+  tab
+}
+
+pub fn cells(tab: BrowserTab, table: Str, selector: Str) -> List<Text> {
+  tab.texts(css("table[aria-label='{table}'] tbody {selector}"))
+}
+
+pub fn select(tab: BrowserTab, name: Str) {
+  for control in ["Objects", "Select {name}"] { tab.click(control) }
+}
+
+pub fn enter_height(tab: BrowserTab, name: Str, height: Str, error: Str = "0.02 m") {
+  select(tab, name)
+  tab.type("Height", height)
+  tab.type("Likely error (±)", error)
+  tab.click("Add height")
+}
+
+// The first view's verdict and reason, which the panel and the exhibit have to agree on.
+pub fn finding(tab: BrowserTab) -> List<Text> {
+  tab.click("Exhibit")
+  in_exhibit = tab.texts(css("table[aria-label='Lines of sight'] tbody td"))
+  for control in ["Sketch", "Views"] { tab.click(control) }
+  in_panel = tab.texts(css(".view :is(.tag, p)"))
+  expect in_panel[..2] == in_exhibit[1..3]
+  copy in_panel[..2]
+}
+
+pub fn notes(tab: BrowserTab) -> Text {
+  tab.click("Exhibit")
+  all = tab.texts(css(".notes li")).join(" ")
+  tab.click("Sketch")
+  all
+}
+
+pub fn flip(tab: BrowserTab, name: Str) {
+  for control in ["Objects", "Select {name}", "Flip"] { tab.click(control) }
 }
