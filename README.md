@@ -87,7 +87,7 @@ pair is. A tape that's drawn within its error is never named alone.
   suspect.
 - Only tested: finding the suspects, against a model that tries every pair, and that positions and
   verdicts owe nothing to them. So is a lone suspect's drawn distance when there's just one conflict
-  (`findings/blunders.tests`, `findings/truth.tests`). What the search can miss is under "Its limits".
+  (`findings/wrong_tapes_at_random.tests`, `findings/truth.tests`). What the search can miss is under "Its limits".
 
 **Entered heights are never altered, and each appears exactly once in the exhibit.**
 

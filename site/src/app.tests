@@ -2,7 +2,7 @@ import json
 import test_tabs { css, open_blank_tab, open_tab }
 import ./rules/scene { Scene }
 import ./state/example { example }
-import ./testing/desk { open_scene, saved }
+import ./testing/desk { open_file, open_scene, saved, select }
 import ./testing/scenes { parked, three_posts }
 
 with test_tabs
@@ -27,15 +27,13 @@ test "a scene that's saved to a file comes back as it was" {
   tab.click("Replace")
   expect saved(tab).things.is_empty()
 
-  tab.add_file(file.name, "application/json", file.body)
-  tab.type(css("input[type=file]"), file.name)
+  open_file(tab, file.name, file.body)
   expect saved(tab) == three_posts([])
 }
 
 test "a file that isn't a scene changes nothing" {
   tab = open_scene(three_posts([]))
-  tab.add_file("other.json", "application/json", `{"name": "not a scene"}`.bytes)
-  tab.type(css("input[type=file]"), "other.json")
+  open_file(tab, "other.json", `{"name": "not a scene"}`.bytes)
   expect tab.is_visible("That file isn't a scene that this page can read.")
   expect saved(tab) == three_posts([])
 }
@@ -43,8 +41,7 @@ test "a file that isn't a scene changes nothing" {
 test "an older file with a stray period opens, with those words and the length that they had" {
   older = json.encode(parked()).replace(`"24 m"`, `"24 ft.6 in"`).replace(`"1.8 m"`, `"6' .\""`)
   tab = open_scene(Scene())
-  tab.add_file("older.json", "application/json", older.bytes)
-  tab.type(css("input[type=file]"), "older.json")
+  open_file(tab, "older.json", older.bytes)
   (distance, height) =
     (saved(tab).measurements[0].reading.distance, saved(tab).heights[0].elevation)
   expect distance.text == "24 ft.6 in" and distance.microns == 7_330_440
@@ -103,7 +100,7 @@ test "the browser's own Print command prints the exhibit from the sketch, each t
 
 test "a name that's still being typed is in the printout" {
   tab = open_scene(three_posts([]))
-  for control in ["Objects", "Select P"] { tab.click(control) }
+  select(tab, "P")
   tab.type("Name", "North lamp")
   tab.set_printing(true)
   expect tab.has_text(css("table[aria-label='Positions']"), "North lamp")
@@ -113,10 +110,7 @@ test "nothing that's typed into the scene is lost, however the field is left" {
   set_time_limit(3m)
   field = each("Name", "Title", "Case", "Measured by")
   tab = open_scene(three_posts([]))
-  for control in if field == "Name" { ["Objects", "Select P"] } else { ["Sketch", "Exhibit"] } {
-    tab.click(control)
-  }
-
+  if field == "Name" { select(tab, "P") } else { tab.click("Exhibit") }
   tab.type(field, "Elm and Third")
   each(tab.reload(), tab.hide(), tab.set_printing(true), tab.press("tab"))
   expect (tab.stored(:local, "scene") else "").contains("Elm and Third")
@@ -124,7 +118,8 @@ test "nothing that's typed into the scene is lost, however the field is left" {
 
 test "a question that's open isn't printed over the exhibit" {
   tab = open_tab("/")
-  for control in ["Objects", "Select Van", "Delete object"] { tab.click(control) }
+  select(tab, "Van")
+  tab.click("Delete object")
   tab.set_printing(true)
   expect tab.is_visible("Fifth and Alder") and not tab.is_visible("Delete Van?")
   tab.set_printing(false)

@@ -5,7 +5,9 @@ import vectors { vec2 }
 import ../rules/scene { Scene }
 import ../rules/thing { Kind }
 import ../state/example { example }
-import ../testing/desk { cells, enter_height, exhibit_of, is_near, pixel_of, saved }
+import ../testing/desk {
+  cells, enter_height, exhibit_of, is_near, open_file, pixel_of, save_and_start_afresh, saved,
+}
 import ../testing/scenes { id_of, parked, tape, three_posts, with_mirrored }
 
 with test_tabs
@@ -128,11 +130,6 @@ fn is_plain(tab: BrowserTab) -> Bool {
   tab.is_checked("Plain copy")
 }
 
-fn open_file(tab: BrowserTab, name: Str, body: [u8]) {
-  tab.add_file(name, "application/json", body)
-  tab.type(css("input[type=file]"), name)
-}
-
 test "the choice can be undone and redone, and outlasts a reload" {
   tab = plain_copy_of(parked())
   each(tab.click("Undo"), tab.press_in("Plain copy", "ctrl+z"))
@@ -145,9 +142,9 @@ test "the choice can be undone and redone, and outlasts a reload" {
 
 test "the choice goes into a file, and is off in a new scene and in an older file" {
   tab = plain_copy_of(parked())
-  for control in ["Scene", "Save to a file", "Scene", "New scene", "Replace"] { tab.click(control) }
+  file = save_and_start_afresh(tab)
   expect not is_plain(tab)
-  open_file(tab, "plain.json", tab.downloads()[0].body)
+  open_file(tab, file.name, file.body)
   expect is_plain(tab)
 
   older = json.encode(parked()).replace(`,"is_plain_copy":false`, "")

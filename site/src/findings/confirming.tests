@@ -2,6 +2,7 @@ import random { Rng }
 import vectors { vec2 }
 import ../rules/scene { Confirmation, Scene }
 import ../rules/thing { Point, Pose, Thing }
+import ../testing/conclusions { summary }
 import ../testing/curb { unclear_curb }
 import ../testing/layouts { fitting_layouts }
 import ../testing/mistakes { mistakes_in }
@@ -9,18 +10,13 @@ import ../testing/scenes { mark_named, tape }
 import ../testing/streets { Setting, Street, spread, unclear_street }
 import ./findings { Findings }
 
-// Confirms that R is below the line from P to Q, or that it's above.
+// Confirms that R is below the line from P to Q, or that it's above. The things are P, Q, R, Ann,
+// Door and Van, in that order.
 fn confirmed_curb(is_below: Bool = true) -> Scene {
   var scene = unclear_curb()
   offer = Findings.of(scene).unconfirmed() else panic("there's no offer")
   scene.confirm(Confirmation { ..offer, is_clockwise: is_below })
   scene
-}
-
-// The standings of P, Q, R, Ann, Door, Van and whatever was added, and then the view's verdict.
-fn summary(scene: Scene) -> Text {
-  found = Findings.of(scene)
-  "{found.things.map(it => "{it.standing.label}").join(" ")} {found.sightings[0].verdict.label}"
 }
 
 // How far down the screen something is drawn, in whole meters.

@@ -3,25 +3,16 @@ import vectors { vec2 }
 import ../rules/sight { Verdict }
 import ../rules/support { Standing }
 import ../rules/thing { Pose, Thing, middle_of }
-import ../testing/scenes { look, sketched, tape, three_posts }
+import ../testing/scenes { look, sketched, tape, tape_from_posts, three_posts }
 import ../testing/streets { Setting, spread, unclear_street }
 import ./placed { poses_near }
 import ./wording
 
-// Tapes a mark at (x, y) to the posts that are named.
-fn locate(edit scene: Scene, name: Str, x: F64, y: F64, posts: Str = "PQR", error: F64 = 0.02) {
-  for (post, at) in [("P", vec2(0.0, 0.0)), ("Q", vec2(8.0, 0.0)), ("R", vec2(0.0, 6.0))] {
-    if posts.contains(post) {
-      tape(edit scene, [(post, name, (vec2(x, y) - at).length())], error: error)
-    }
-  }
-}
-
 // Ann is to look at R, at (0, 6), past a van that covers x from 2 to 6, and y from 2 to 4.
 fn street() -> Scene {
   var scene = three_posts([("Ann", :witness, 9.0, 3.0), ("Van", :van, 4.0, 3.0)])
-  locate(edit scene, "Van (D)", 2.0, 4.0)
-  locate(edit scene, "Van (C)", 6.0, 4.0)
+  tape_from_posts(edit scene, "Van (D)", vec2(2.0, 4.0))
+  tape_from_posts(edit scene, "Van (C)", vec2(6.0, 4.0))
   tape(edit scene, [("Van (B)", "Van (C)", 2.0)])
   look(edit scene, "Ann", "R")
   scene
@@ -35,13 +26,13 @@ test "a view is clear or blocked unless it grazes the van" {
   // The line from (9, 3) goes right through corner C.
   (y, verdict) = each((3.5, Verdict.clear), (3.03, :uncertain), (2.97, :uncertain), (2.5, :blocked))
   var scene = street()
-  locate(edit scene, "Ann", 9.0, y)
+  tape_from_posts(edit scene, "Ann", vec2(9.0, y))
   expect sighting(scene).verdict == verdict
 }
 
 test "the same view is uncertain when its witness is less sure of her place" {
   var scene = street()
-  locate(edit scene, "Ann", 9.0, each(3.5, 2.5), error: 0.4)
+  tape_from_posts(edit scene, "Ann", vec2(9.0, each(3.5, 2.5)), error: 0.4)
   expect sighting(scene).verdict == :uncertain
   expect sighting(scene).reason is :too_close([5], some(_))
 }
@@ -50,9 +41,9 @@ test "a spot that could be on either side of the van's near wall is neither seen
   // From Ann, the van's near wall is at x = 6.
   (x, verdict) = each((6.7, Verdict.clear), (6.1, :uncertain), (5.9, :uncertain), (5.3, :blocked))
   var scene = street()
-  locate(edit scene, "Ann", 12.0, 3.0)
+  tape_from_posts(edit scene, "Ann", vec2(12.0, 3.0))
   scene.place(Thing("Door", :spot, vec2(x, 3.0)))
-  locate(edit scene, "Door", x, 3.0, error: 0.2)
+  tape_from_posts(edit scene, "Door", vec2(x, 3.0), error: 0.2)
   look(edit scene, "Ann", "Door")
   expect Findings.of(scene).sightings[1].verdict == verdict
 }
@@ -60,8 +51,8 @@ test "a spot that could be on either side of the van's near wall is neither seen
 test "a view whose ends are too loose to give it a direction isn't blamed on a mirror" {
   var scene = street()
   scene.place(Thing("Door", :spot, vec2(9.0, 7.0)))
-  locate(edit scene, "Ann", 9.0, 6.0, error: 0.5)
-  locate(edit scene, "Door", 9.0, 7.0, error: 0.5)
+  tape_from_posts(edit scene, "Ann", vec2(9.0, 6.0), error: 0.5)
+  tape_from_posts(edit scene, "Door", vec2(9.0, 7.0), error: 0.5)
   look(edit scene, "Ann", "Door")
   found = Findings.of(scene)
   expect found.things.all(it => it.standing == :fixed)
@@ -71,14 +62,14 @@ test "a view whose ends are too loose to give it a direction isn't blamed on a m
 
 test "a clear view says how near it passes" {
   var scene = street()
-  locate(edit scene, "Ann", 9.0, 6.0)
+  tape_from_posts(edit scene, "Ann", vec2(9.0, 6.0))
   :passes(some(graze)) = sighting(scene).reason else panic("it isn't clear")
   expect (Int(graze.gap) - 2_000_000).abs() <= 1000
 }
 
 test "a view from a mirrored place is uncertain if the two places differ" {
   var scene = street()
-  locate(edit scene, "Ann", 9.0, 4.0, posts: "PQ")
+  tape_from_posts(edit scene, "Ann", vec2(9.0, 4.0), posts: "PQ")
   expect ann(scene).standing == :mirrored
   expect ann(scene).at.ghosts.map(ghost => ghost[0].map(it => it.round_to(2))) == [vec2(9.0, -4.0)]
   expect (sighting(scene).verdict, sighting(scene).reason) == (:uncertain, :mirrored([5]))
@@ -86,14 +77,14 @@ test "a view from a mirrored place is uncertain if the two places differ" {
 
 test "a view from a mirrored place is decided if the two places agree" {
   var scene = street()
-  locate(edit scene, "Ann", 9.0, 6.0, posts: "PR")
+  tape_from_posts(edit scene, "Ann", vec2(9.0, 6.0), posts: "PR")
   expect (ann(scene).standing, sighting(scene).verdict) == (:mirrored, :clear)
 }
 
 test "a rough distance that fits both of a witness's places doesn't pick one" {
   // At (3, 0.6) she's 6.18 m from R and behind the van. At (3, -0.6) she's 7.25 m off, and isn't.
   var scene = street()
-  locate(edit scene, "Ann", 3.0, 0.6, posts: "PQ")
+  tape_from_posts(edit scene, "Ann", vec2(3.0, 0.6), posts: "PQ")
   tape(edit scene, [("R", "Ann", 6.5)], error: 1.0)
   expect (ann(scene).standing, sighting(scene).verdict) == (:mirrored, :uncertain)
 }
@@ -101,13 +92,13 @@ test "a rough distance that fits both of a witness's places doesn't pick one" {
 test "a rough distance doesn't hide a careful one between the same points" {
   var scene = street()
   tape(edit scene, [("P", "Ann", 3.5)], error: 1.0)
-  locate(edit scene, "Ann", 4.0, 1.0, posts: "PQ")
+  tape_from_posts(edit scene, "Ann", vec2(4.0, 1.0), posts: "PQ")
   expect ann(scene).standing == :mirrored
 }
 
 test "a witness who's taped to two of three posts isn't fixed by a tape that only hangs on her" {
   var scene = three_posts([("Ann", :witness, 7.0, each(7.0, -7.0)), ("Bo", :witness, 12.0, 3.0)])
-  locate(edit scene, "Ann", 7.0, 9.0, posts: "PQ")
+  tape_from_posts(edit scene, "Ann", vec2(7.0, 9.0), posts: "PQ")
   tape(edit scene, [("Ann", "Bo", 7.8)])
   expect Findings.of(scene).things.map(it => it.standing)
     == [Standing.fixed, :fixed, :fixed, :mirrored, :approximate]
@@ -141,7 +132,7 @@ test "where people are sketched changes no standing, if three landmarks are plai
 test "an unmeasured witness or obstacle makes a view uncertain, unless the obstacle is low" {
   var scene = street()
   expect sighting(scene).reason == :unmeasured([4])
-  locate(edit scene, "Ann", 9.0, 6.0)
+  tape_from_posts(edit scene, "Ann", vec2(9.0, 6.0))
   hedge = scene.place(Thing("Hedge", :hedge, vec2(40.0, 40.0)))
   expect (sighting(scene).verdict, sighting(scene).reason) == (:uncertain, :unmeasured([hedge]))
   scene.set_low(hedge, true)
@@ -150,7 +141,7 @@ test "an unmeasured witness or obstacle makes a view uncertain, unless the obsta
 
 test "a thing that rests on measurements in conflict is approximate" {
   var scene = street()
-  locate(edit scene, "Ann", 9.0, 6.0, posts: "PQ")
+  tape_from_posts(edit scene, "Ann", vec2(9.0, 6.0), posts: "PQ")
   tape(edit scene, [("R", "Ann", 9.5)])
   expect (ann(scene).standing, sighting(scene).verdict) == (:approximate, :uncertain)
 

@@ -28,8 +28,8 @@ test "a narrow hedge is fixed by two corners and its width, and leaves a view cl
     vec2(16.0, -6.0 + width / 2.0),
   )
   if is_taped_all_round {
-    tape_from_posts(edit scene, "Hedge (C)", vec2(16.0, -6.0 + width / 2.0))
-    tape_from_posts(edit scene, "Hedge (D)", vec2(8.0, -6.0 + width / 2.0))
+    tape_from_posts(edit scene, "Hedge (C)", vec2(16.0, -6.0 + width / 2.0), decimals: 2)
+    tape_from_posts(edit scene, "Hedge (D)", vec2(8.0, -6.0 + width / 2.0), decimals: 2)
     tape(edit scene, [("Hedge (A)", "Hedge (B)", 8.0), ("Hedge (C)", "Hedge (D)", 8.0)])
     tape(edit scene, [("Hedge (D)", "Hedge (A)", width)])
   }

@@ -6,15 +6,11 @@ import ../rules/thing { Point }
 import ../testing/conclusions { said }
 import ../testing/mistakes { layouts_of }
 import ../testing/scenes { give_height }
-import ../testing/streets { Setting, Street, spread, street_from }
+import ../testing/streets {
+  Setting, Street, car_id, passenger_id, spot_id, spread, street_from, van_id, witness_id,
+}
 import ./findings { Findings }
 import ./sighting { Sighting }
-
-const van = 5
-const car = 6
-const witness = 7
-const spot = 8
-const passenger = 9
 
 fn points_of(scene: Scene, layout: [Point], id: Int) -> List<Point> {
   marks = scene.marks()
@@ -54,7 +50,7 @@ fn clearance(
   layout: [Point],
   line: Sightline,
   lean: F64,
-  among: [Int] = [van, car],
+  among: [Int] = [van_id, car_id],
 ) -> F64 {
   var least = F64.infinity()
   for id in among {
@@ -79,21 +75,21 @@ fn street_with_heights(edit rng: Rng, setting: Setting) -> Street {
   var street = street_from(edit rng, setting)
   street.add_passenger(edit rng)
   edit scene = street.scene
-  for (eye, target) in [(passenger, witness), (spot, passenger)] {
+  for (eye, target) in [(passenger_id, witness_id), (spot_id, passenger_id)] {
     scene.add_sightline(Sightline { eye, target }) catch _ { panic("refused") }
   }
 
-  for id in [passenger, spot] {
-    if rng.chance(0.5) { scene.set_inside(id, van) }
+  for id in [passenger_id, spot_id] {
+    if rng.chance(0.5) { scene.set_inside(id, van_id) }
   }
 
-  for id in [witness, spot, passenger, car] {
+  for id in [witness_id, spot_id, passenger_id, car_id] {
     if rng.chance(0.9) {
       give_height(edit scene, copy scene.things[id].name, rng.float() * 4.0)
     }
   }
 
-  name: Text = scene.things[van].name
+  name: Text = scene.things[van_id].name
   give_height(edit scene, name, 0.0)
   gap = clearance(scene, street.truth, scene.sightlines[rng.below(3)], 0.0)
   top = if gap.is_finite() { gap + spread(edit rng, 0.3) } else { 2.0 }
@@ -107,13 +103,14 @@ fn is_right(sighting: Sighting, scene: Scene, layout: [Point], has_mirror: Bool)
     (clearance(scene, layout, sighting.line, -1.0), clearance(scene, layout, sighting.line, 1.0))
   if sighting.verdict == :blocked {
     // The van can't be to blame if both ends are marked as in it.
-    is_shared = [sighting.line.eye, sighting.line.target].all(end => scene.inside.get(end) == van)
-    culprits: List<Int> = if is_shared { [car] } else { [van, car] }
+    is_shared =
+      [sighting.line.eye, sighting.line.target].all(end => scene.inside.get(end) == van_id)
+    culprits: List<Int> = if is_shared { [car_id] } else { [van_id, car_id] }
     return clearance(scene, layout, sighting.line, 1.0, among: culprits) <= 0.0
   }
 
   if sighting.reason is :undrawn_inside(_, _) and not has_mirror {
-    return clearance(scene, layout, sighting.line, 1.0, among: [van]) <= 0.0
+    return clearance(scene, layout, sighting.line, 1.0, among: [van_id]) <= 0.0
   }
 
   if sighting.verdict == :clear and worst <= 0.0 { return false }

@@ -1,12 +1,10 @@
 // The solver isn't proved, so these tests check what the page finds about made-up streets. It has
 // to be right about the true layout, and about every other that's found to fit the same tapes.
 import random
-import ../rules/sight { Verdict }
-import ../rules/support { Standing }
+import ../testing/conclusions { conclusions }
 import ../testing/mistakes { layouts_of, mistakes_in }
-import ../testing/streets { Setting, eye, hasty_street_from, street_from, target }
+import ../testing/streets { Setting, hasty_street_from, spot_point, street_from, witness_point }
 import ./findings { Findings }
-import ./sighting { Reason }
 
 // What the page gets wrong about a street whose tapes are all honest.
 fn mistakes(setting: Setting, seed: Int) -> List<Text> {
@@ -49,7 +47,7 @@ fn layout_count(setting: Setting, seed: Int) -> Int {
 fn blames_the_bad_tape(setting: Setting, seed: Int) -> Bool {
   var rng = random.new(seed)
   var street = street_from(edit rng, setting)
-  ends = rng.sample([0, 1, 2, 3, 4, 5, 8, 9, eye, target], 2)
+  ends = rng.sample([0, 1, 2, 3, 4, 5, 8, 9, witness_point, spot_point], 2)
   blunder = 0.3 + rng.float() * 5.0
   street.measure(edit rng, ends[0], ends[1], blunder: blunder)
   conflicts = Findings.of(street.scene).conflicts
@@ -60,22 +58,14 @@ fn blames_the_bad_tape(setting: Setting, seed: Int) -> Bool {
 fn ignores_suspects(setting: Setting, seed: Int) -> Bool {
   var rng = random.new(seed)
   var street = street_from(edit rng, setting)
-  street.measure(edit rng, rng.below(4), eye, blunder: 0.5)
+  street.measure(edit rng, rng.below(4), witness_point, blunder: 0.5)
   street.scene.set_aside(10 + rng.below(10), true)
-  found = Findings.of(street.scene)
-  for row in found.rows.filter(it => it.fit != :fits) {
+  before = conclusions(street.scene)
+  for row in Findings.of(street.scene).rows.filter(it => it.fit != :fits) {
     street.scene.remove_measurement(row.measurement.number)
   }
 
-  conclusions(Findings.of(street.scene)) == conclusions(found)
-}
-
-fn conclusions(found: Findings) -> (List<(Standing, Int)>, Verdict, Reason) {
-  (
-    found.things.map(it => (it.standing, Int(it.at.ghosts.size))),
-    found.sightings[0].verdict,
-    found.sightings[0].reason,
-  )
+  conclusions(street.scene) == before
 }
 
 fn verdict_for(setting: Setting, seed: Int) -> Text {

@@ -2,10 +2,10 @@ import random
 import test_tabs { css }
 import vectors { vec2 }
 import ../findings/findings { Findings }
-import ../rules/scene { Scene }
 import ../rules/thing { Thing }
+import ../testing/conclusions { Conclusions, conclusions }
 import ../testing/curb { depth_of, r_id, summary_on, unclear_curb, unsettled, with_a_sign }
-import ../testing/desk { click_at, drag, flip, open_scene, pixel_of, saved }
+import ../testing/desk { click_at, drag, flip, open_scene, pixel_of, saved, select }
 import ../testing/scenes { tape }
 import ../testing/streets { Setting, Street, spread, unclear_street }
 
@@ -30,14 +30,9 @@ test "a flip draws the scene the other way round, and settles nothing" {
   }
 }
 
-fn conclusions(scene: Scene) -> List<Text> {
-  found = Findings.of(scene)
-  found.things.map(it => "{it.standing.name}") + found.sightings.map(it => "{it.verdict.name}")
-}
-
 // What's concluded now, and after each of some changes that the seed picks.
-fn future_of(take street: Street, seed: Int) -> List<List<Text>> {
-  var rng = random.new(seed), future: List<List<Text>> = [conclusions(street.scene)]
+fn future_of(take street: Street, seed: Int) -> List<Conclusions> {
+  var rng = random.new(seed), future: List<Conclusions> = [conclusions(street.scene)]
   for step in 0..6 {
     if rng.chance(0.5) {
       tapes = street.scene.measurements
@@ -94,7 +89,7 @@ test "turning or resizing a loose van doesn't sketch it where a flip has carried
   tape(edit scene, [("R", "Truck (A)", 6.7)])
   tab = open_scene(scene)
   flip(tab, "R")
-  tab.click("Select Truck")
+  select(tab, "Truck")
   expect depth_of(tab, 7) < 4.0
   key = each("r", "shift+right", "right", "knob")
   if key == "knob" {

@@ -1,5 +1,7 @@
 import test_tabs { BrowserTab, css }
-import ../testing/desk { enter_height, finding, notes, open_scene, saved, select }
+import ../testing/desk {
+  enter_height, finding, notes, open_file, open_scene, save_and_start_afresh, saved, select,
+}
 import ../testing/scenes { give_height, parked, three_posts }
 
 with test_tabs
@@ -50,11 +52,9 @@ test "heights outlast a reload, and go into a file" {
   tab.reload()
   expect printed(tab) == with_h3 and finding(tab)[0] == "Clear"
 
-  for control in ["Scene", "Save to a file", "Scene", "New scene", "Replace"] { tab.click(control) }
+  file = save_and_start_afresh(tab)
   expect printed(tab) == []
-  file = tab.downloads()[0]
-  tab.add_file(file.name, "application/json", file.body)
-  tab.type(css("input[type=file]"), file.name)
+  open_file(tab, file.name, file.body)
   expect printed(tab) == with_h3 and finding(tab)[0] == "Clear"
 }
 

@@ -2,14 +2,13 @@ import test_tabs { BrowserTab, css }
 import vectors { vec2 }
 import ../findings/findings { Findings }
 import ../rules/thing { Thing }
-import ../testing/desk { click_at, enter_tape, is_near, open_scene, pixel_of, saved }
+import ../testing/desk { click_at, enter_tape, is_near, open_scene, pixel_of, saved, select }
 import ../testing/scenes { sketched, tape, three_posts }
 
 with test_tabs
 
 fn standing_of(tab: BrowserTab, name: Str) -> Text {
-  tab.click("Objects")
-  tab.click("Select {name}")
+  select(tab, name)
   tab.texts(css(".details p"))[0]
 }
 

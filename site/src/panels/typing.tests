@@ -2,14 +2,14 @@
 import test_tabs { BrowserTab, css }
 import vectors { vec2 }
 import ../rules/thing { Point }
-import ../testing/desk { open_scene, pixel_of, saved }
+import ../testing/desk { open_scene, pixel_of, saved, select }
 import ../testing/scenes { parked }
 
 with test_tabs
 
 fn typing_a_name() -> BrowserTab {
   tab = open_scene(parked())
-  for control in ["Objects", "Select Ann"] { tab.click(control) }
+  select(tab, "Ann")
   tab.type("Name", "Ms. Diaz")
   tab
 }

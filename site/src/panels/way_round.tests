@@ -1,6 +1,6 @@
 import test_tabs { BrowserTab, css }
 import ../testing/curb { depth_of, r_id, summary_on, unclear_curb, unsettled, with_a_sign }
-import ../testing/desk { drag, flip, open_scene, pixel_of, saved }
+import ../testing/desk { drag, flip, open_file, open_scene, pixel_of, save_and_start_afresh, saved }
 import ../testing/scenes { three_posts }
 
 with test_tabs
@@ -42,10 +42,8 @@ test "confirming the way round that's drawn settles the scene, and is saved with
   tab.reload()
   expect summary_on(tab) == blocked and basis(tab) == [by_confirmation]
 
-  for control in ["Scene", "Save to a file", "Scene", "New scene", "Replace"] { tab.click(control) }
-  file = tab.downloads()[0]
-  tab.add_file(file.name, "application/json", file.body)
-  tab.type(css("input[type=file]"), file.name)
+  file = save_and_start_afresh(tab)
+  open_file(tab, file.name, file.body)
   expect summary_on(tab) == blocked and basis(tab) == [by_confirmation]
 }
 

@@ -2,7 +2,7 @@ import test_tabs { css }
 import ../findings/findings { Findings }
 import ../rules/scene { Scene }
 import ../rules/thing { Kind, Pose }
-import ../testing/desk { click_at, drag, is_near, open_scene, pixel_of, saved, start_drag }
+import ../testing/desk { click_at, drag, is_near, open_scene, pixel_of, saved, select, start_drag }
 import ../testing/scenes { tape, three_posts }
 
 with test_tabs
@@ -41,7 +41,7 @@ test "an object can be placed, moved, turned and deleted by keys" {
 test "every kind of rectangle can be resized by keys, as it can by its corners" {
   kind = each(Kind.all.filter(it => it.has_corners()))
   tab = open_scene(three_posts([("It", kind, 4.0, 3.0)]))
-  for control in ["Objects", "Select It"] { tab.click(control) }
+  select(tab, "It")
   for key in ["shift+right", "shift+right", "shift+left", "shift+down"] { tab.press(key) }
   pose = saved(tab).things[4].pose
   expect pose.length > kind.length + 0.1 and (pose.center() - vec2(4.0, 3.0)).length() < 1e-6

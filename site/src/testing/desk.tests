@@ -1,6 +1,6 @@
 // Helpers that work the page as a person would.
 import json
-import test_tabs { BrowserTab, css, open_blank_tab }
+import test_tabs { BrowserTab, TestFile, css, open_blank_tab }
 import vectors { vec2 }
 import ../rules/scene { Scene }
 import ../rules/thing { Point }
@@ -91,5 +91,17 @@ pub fn notes(tab: BrowserTab) -> Text {
 }
 
 pub fn flip(tab: BrowserTab, name: Str) {
-  for control in ["Objects", "Select {name}", "Flip"] { tab.click(control) }
+  select(tab, name)
+  tab.click("Flip")
+}
+
+pub fn open_file(tab: BrowserTab, name: Str, body: [u8]) {
+  tab.add_file(name, "application/json", body)
+  tab.type(css("input[type=file]"), name)
+}
+
+// Returns the file that the scene was saved to.
+pub fn save_and_start_afresh(tab: BrowserTab) -> TestFile {
+  for control in ["Scene", "Save to a file", "Scene", "New scene", "Replace"] { tab.click(control) }
+  tab.downloads()[0]
 }

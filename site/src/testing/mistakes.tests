@@ -5,7 +5,7 @@ import ../rules/length { to_microns }
 import ../rules/thing { Point, angle_of, toward }
 import ../solver/frame { Frame }
 import ./layouts { fitting_layouts }
-import ./streets { Street, eye, target }
+import ./streets { Street, spot_point, witness_point }
 
 fn are_apart(a: Point, b: Point, line_start: Point, line_end: Point) -> Bool {
   line = line_end - line_start
@@ -13,7 +13,7 @@ fn are_apart(a: Point, b: Point, line_start: Point, line_end: Point) -> Bool {
 }
 
 fn is_blocked(layout: [Point]) -> Bool {
-  (from, to) = (layout[eye], layout[target])
+  (from, to) = (layout[witness_point], layout[spot_point])
   [(4, 5), (5, 6), (6, 7), (7, 4), (8, 9), (9, 10), (10, 11), (11, 8)].any(((a, b)) => {
     are_apart(from, to, layout[a], layout[b]) and are_apart(layout[a], layout[b], from, to)
   })

@@ -57,33 +57,40 @@ pub fn three_posts(others: [(Str, Kind, F64, F64)]) -> Scene {
   scene
 }
 
-const parked_posts: List<(Text, Point)> = [
-  ("P", vec2(0.0, 0.0)), ("Q", vec2(24.0, 0.0)), ("R", vec2(4.0, 16.0)),
-]
-
-// Tapes a point from each of Parked's lampposts, to the nearest centimeter.
-pub fn tape_from_posts(edit scene: Scene, name: Str, at: Point, error: F64 = 0.02) {
-  for (post, place) in parked_posts {
-    tape(edit scene, [(post, name, (at - place).length().round_to(2))], error: error)
+// Tapes a point from the lampposts that are named, which are sketched where they really are. The
+// distances are rounded to this many `decimals` of a meter.
+pub fn tape_from_posts(
+  edit scene: Scene,
+  name: Str,
+  at: Point,
+  posts: Str = "PQR",
+  error: F64 = 0.02,
+  decimals: Size = 4,
+) {
+  for post in posts.chars.map(letter => "{letter}") {
+    distance = (at - scene.things[id_of(scene, post)].pose.center()).length()
+    tape(edit scene, [(post, name, distance.round_to(decimals))], error: error)
   }
 }
 
+// Adds a point to Parked, whose tapes are all to the nearest centimeter.
 pub fn add_point(edit scene: Scene, name: Str, kind: Kind, x: F64, y: F64, error: F64 = 0.02) {
   scene.place(Thing(name, kind, vec2(x, y)))
-  tape_from_posts(edit scene, name, vec2(x, y), error: error)
+  tape_from_posts(edit scene, name, vec2(x, y), error: error, decimals: 2)
 }
 
 // Adds a rectangle to Parked, by its corners A and C.
 pub fn add_box(edit scene: Scene, name: Str, kind: Kind, a: Point, c: Point) {
   scene.place(Thing { name, kind, pose: Pose((a + c) / 2.0, 0.0, c.x - a.x, c.y - a.y) })
-  tape_from_posts(edit scene, "{name} (A)", a)
-  tape_from_posts(edit scene, "{name} (B)", vec2(c.x, a.y))
+  tape_from_posts(edit scene, "{name} (A)", a, decimals: 2)
+  tape_from_posts(edit scene, "{name} (B)", vec2(c.x, a.y), decimals: 2)
   tape(edit scene, [("{name} (B)", "{name} (C)", c.y - a.y)])
 }
 
 // Parked's three lampposts, taped by M1 to M3.
 pub fn posts() -> Scene {
-  var scene = sketched(parked_posts.map(((name, at)) => (name[..], Kind.lamppost, at.x, at.y)))
+  var scene =
+    sketched([("P", :lamppost, 0.0, 0.0), ("Q", :lamppost, 24.0, 0.0), ("R", :lamppost, 4.0, 16.0)])
   tape(edit scene, [("P", "Q", 24.0), ("P", "R", 16.49), ("Q", "R", 25.61)])
   scene
 }

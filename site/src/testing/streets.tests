@@ -9,8 +9,17 @@ import ./scenes { meters }
 // `truth` has a place for each of the scene's marks.
 pub data Street { scene: Scene, truth: List<Point> }
 
-pub const eye = 12
-pub const target = 13
+// The scene knows each thing by its id. Those of the four lampposts come first, from 1.
+pub const van_id = 5
+pub const car_id = 6
+pub const witness_id = 7
+pub const spot_id = 8
+pub const passenger_id = 9
+
+// A point is a position in `truth`. The lampposts are 0 to 3, the van's corners 4 to 7, and the
+// car's 8 to 11.
+pub const witness_point = 12
+pub const spot_point = 13
 
 pub fn spread(edit rng: Rng, size: F64) -> F64 { (rng.float() * 2.0 - 1.0) * size }
 
@@ -29,7 +38,8 @@ fn Street.add(edit self, edit rng: Rng, kind: Kind, around: Point, size: F64, tu
 }
 
 pub fn Street.measure(edit self, edit rng: Rng, from: Int, to: Int, blunder: F64 = 0.0) {
-  @measure_within(edit rng, from, to, if from == eye or to == eye { 0.1 } else { 0.02 }, blunder)
+  error = if from == witness_point or to == witness_point { 0.1 } else { 0.02 }
+  @measure_within(edit rng, from, to, error, blunder)
 }
 
 fn Street.measure_within(edit self, edit rng: Rng, from: Int, to: Int, error: F64, blunder: F64) {
@@ -90,8 +100,8 @@ fn untaped_street(edit rng: Rng, setting: Setting) -> Street {
 // The view is aimed to graze a corner of the van, where a wrong verdict is likeliest.
 fn Street.add_view(edit self, edit rng: Rng) {
   corner = @truth[4 + rng.below(4)]
-  @add(edit rng, :spot, corner * 2.0 - @truth[eye], 1.2)
-  @scene.add_sightline(Sightline { eye: 7, target: 8 }) catch _ { panic("refused") }
+  @add(edit rng, :spot, corner * 2.0 - @truth[witness_point], 1.2)
+  @scene.add_sightline(Sightline { eye: witness_id, target: spot_id }) catch _ { panic("refused") }
 }
 
 // A street that's taped as the page advises.
@@ -99,7 +109,7 @@ pub fn street_from(edit rng: Rng, setting: Setting) -> Street {
   var street = untaped_street(edit rng, setting)
   for (from, to) in [(0, 1), (4, 5), (5, 6), (8, 9), (9, 10)] { street.measure(edit rng, from, to) }
   var earlier: List<Int> = [0, 1]
-  for point in [2, 3, 4, 5, 8, 9, eye, target] {
+  for point in [2, 3, 4, 5, 8, 9, witness_point, spot_point] {
     count = min(earlier.size, if rng.chance(0.75) { 3 } else { 2 })
     for other in rng.sample(earlier, count) { street.measure(edit rng, other, point) }
     earlier.push(point)
@@ -192,7 +202,7 @@ pub fn hedged_street_from(edit rng: Rng) -> Street {
   street.add(edit rng, :witness, vec2(-8.0, -7.0), 3.0)
   street.add_view(edit rng)
   for post in 0..4 {
-    for end in [eye, target] { street.measure(edit rng, post, end) }
+    for end in [witness_point, spot_point] { street.measure(edit rng, post, end) }
   }
 
   street

@@ -1,4 +1,4 @@
-// Scenes with more than one wrong tape.
+// Particular scenes with two wrong tapes, whose suspects were worked out by hand.
 import test_tabs { css }
 import vectors { vec2 }
 import ../rules/scene { Scene }
