@@ -1,8 +1,10 @@
 // The figures that a clear view is printed with.
+import test_tabs
 import ../rules/length { Units }
 import ../rules/scene { Mark, Scene }
 import ../rules/span { Span }
 import ../testing/conclusions { said }
+import ../testing/desk { enter_height, finding, open_scene }
 import ../testing/scenes { give_height, parked }
 import ./findings { Findings }
 import ./sighting { Graze, Sighting }
@@ -21,6 +23,15 @@ test "a view that only just clears a car has a give or take that's less than its
     (1.21, "It's too close to Car's top to call."),
   )
   expect said(with_hand_at(height))[0].ends_with(ending)
+}
+
+test "in feet, it has decimal inches where eighths aren't fine enough" with test_tabs {
+  tab = open_scene(parked())
+  for control in ["Scene", "Feet and inches"] { tab.click(control) }
+  over_car = "Nothing is in the way, however the errors fall. It passes over Car, with a least"
+  expect finding(tab) == ["Clear", over_car + ` clearance of 3⅞", give or take 2".`]
+  enter_height(tab, "Hand", "1.215 m", error: "2 cm")
+  expect finding(tab) == ["Clear", over_car + ` clearance of 1.92", give or take 1.88".`]
 }
 
 // Reads a printed length, in microns.

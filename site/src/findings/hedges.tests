@@ -2,6 +2,7 @@
 import random
 import vectors { vec2 }
 import ../rules/scene { Scene }
+import ../rules/thing { Pose, Thing }
 import ../testing/conclusions { said }
 import ../testing/mistakes { mistakes_in }
 import ../testing/scenes {
@@ -55,6 +56,24 @@ test "a narrow hedge blocks a view, unless its width is set aside" {
   expect hedge_in(scene)
     == "Approximate: It needs two corners that are each measured to two located points, and its width."
   expect said(scene) == ["Uncertain: It can't be decided without more measurements of Hedge."]
+}
+
+test "a narrow hedge that's taped from two posts is mirrored, until a third settles it" {
+  var scene = posts()
+  add_point(edit scene, "Ann", :witness, 12.0, 12.0)
+  add_point(edit scene, "Hand", :spot, 12.0, 2.0)
+  look(edit scene, "Ann", "Hand")
+  scene.place(Thing { name: "Hedge", kind: :hedge, pose: Pose(vec2(12.0, 7.0), 0.0, 8.0, 0.2) })
+  tape_from_posts(edit scene, "Hedge (A)", vec2(8.0, 6.9), posts: "PQ", decimals: 2)
+  tape_from_posts(edit scene, "Hedge (B)", vec2(16.0, 6.9), posts: "PQ", decimals: 2)
+  tape(edit scene, [("Hedge (A)", "Hedge (B)", 8.0), ("Hedge (B)", "Hedge (C)", 0.2)])
+  expect hedge_in(scene).starts_with("Mirrored: Its measurements fit 2 positions")
+  expect said(scene)
+    == ["Uncertain: It may be blocked by Hedge, depending on which mirrored position is right."]
+
+  tape(edit scene, [("R", "Hedge (A)", 9.94)])
+  expect hedge_in(scene).starts_with("Fixed")
+  expect said(scene) == ["Blocked: Blocked by Hedge, however the errors fall."]
 }
 
 test "a narrow hedge with a height is seen over, or not" {

@@ -3,7 +3,7 @@ import test_tabs { css }
 import vectors { vec2 }
 import ../rules/scene { Scene }
 import ../testing/conclusions { said }
-import ../testing/desk { cells, exhibit_of }
+import ../testing/desk { cells, exhibit_of, open_scene, standing_of }
 import ../testing/scenes { add_box, add_point, look, mistyped, parked, posts, tape }
 import ./findings { Findings }
 
@@ -55,6 +55,17 @@ test "two tapes that lost their first digit are suspects, and an honest one betw
   found = Findings.of(mistyped(parked(), [(10, 1.66), (5, 6.97)]))
   expect [10, 5, 3].map(number => found.rows[number - 1].fit.label)[..]
     == ["Conflict", "Conflict", "Fits"]
+}
+
+test "they're two conflicts, and setting one tape aside leaves the other" with test_tabs {
+  tab = open_scene(mistyped(parked(), [(10, 1.66), (5, 6.97)]))
+  about_car = "No drawing was found that fits M10 with the others"
+  expect tab.texts(css(".conflict h2")) == ["No drawing was found that fits M5 and M6", about_car]
+  expect standing_of(tab, "Ann").starts_with("Approximate")
+  expect standing_of(tab, "Car").starts_with("Mirrored")
+  tab.click("Set M5 aside")
+  expect tab.texts(css(".conflict h2")) == [about_car]
+  expect standing_of(tab, "Ann").starts_with("Mirrored")
 }
 
 test "two slips that look like one are taken for that one" {

@@ -2,15 +2,12 @@ import test_tabs { BrowserTab, css }
 import vectors { vec2 }
 import ../findings/findings { Findings }
 import ../rules/thing { Thing }
-import ../testing/desk { click_at, enter_tape, is_near, open_scene, pixel_of, saved, select }
+import ../testing/desk {
+  click_at, enter_tape, is_near, open_scene, pixel_of, saved, select, standing_of,
+}
 import ../testing/scenes { sketched, tape, three_posts }
 
 with test_tabs
-
-fn standing_of(tab: BrowserTab, name: Str) -> Text {
-  select(tab, name)
-  tab.texts(css(".details p"))[0]
-}
 
 fn take_advice(tab: BrowserTab, ends: Str, distance: Str) {
   tab.click("Measure {ends}")

@@ -2,7 +2,7 @@
 import test_tabs { BrowserTab, css }
 import vectors { vec2 }
 import ../rules/thing { Point }
-import ../testing/desk { open_scene, pixel_of, saved, select }
+import ../testing/desk { exhibit_of, open_scene, pixel_of, saved, select }
 import ../testing/scenes { parked }
 
 with test_tabs
@@ -71,6 +71,18 @@ test "so is a caption" {
   )
   expect (tab.stored(:local, "scene") else "").contains("Elm and Third")
   expect tab.downloads().all(file => file.text().contains("Elm and Third"))
+}
+
+test "a title names the file, and each field of the caption is one step of Undo" {
+  tab = exhibit_of(parked())
+  tab.type("Title", "Elm and Third")
+  tab.type("Case", "State v. Doe")
+  for control in ["Scene", "Save to a file"] { tab.click(control) }
+  expect tab.downloads()[0].name == "Elm and Third.json"
+  tab.click("Undo")
+  expect tab.value("Case") == "" and tab.value("Title") == "Elm and Third"
+  tab.click("Undo")
+  expect tab.value("Title") == "" and tab.is_disabled("Undo")
 }
 
 test "a name that's taken is refused aloud, however the field is left" {

@@ -1,9 +1,9 @@
-import test_tabs { css }
+import test_tabs { BrowserTab, css }
 import ../findings/findings { Findings }
 import ../rules/scene { Scene }
-import ../rules/thing { Kind, Pose }
+import ../rules/thing { Kind, Pose, Thing }
 import ../testing/desk { click_at, drag, is_near, open_scene, pixel_of, saved, select, start_drag }
-import ../testing/scenes { tape, three_posts }
+import ../testing/scenes { add_box, parked, tape, three_posts }
 
 with test_tabs
 
@@ -59,6 +59,40 @@ test "a corner resizes a van, and its knob turns it" {
   pose = saved(tab).things[4].pose
   sizes: List<F64> = [pose.x, pose.y, pose.length, pose.width, pose.heading.to_degrees()]
   expect sizes.map(it => it.round_to(1)) == [3.0, 3.5, 4.0, 3.0, 90.0]
+}
+
+// Where a place on the ground is drawn, going by P and Q, which are 24 m apart.
+fn pixel_at(tab: BrowserTab, x: F64, y: F64) -> Point {
+  pixel_of(tab, 1) + vec2(x, y).rotate(pixel_of(tab, 2) - pixel_of(tab, 1)) / 24.0
+}
+
+test "a click takes the smallest object there, and a street is dragged only once it's selected" {
+  set_time_limit(3m)
+  var scene = parked()
+  add_box(edit scene, "Store", :building, vec2(7.0, -8.0), vec2(17.0, -2.0))
+  add_box(edit scene, "Shelf", :hedge, vec2(10.5, -6.5), vec2(12.5, -3.5))
+  elm = scene.place(Thing {
+    name: "Elm",
+    kind: :street,
+    pose: Pose(vec2(12.0, 8.0), 0.0, 44.0, 9.0),
+  })
+
+  tab = open_scene(scene)
+  for (x, y, name) in [(11.5, -5.0, "Shelf"), (15.0, -5.0, "Store"), (12.0, 7.0, "Car")] {
+    click_at(tab, pixel_at(tab, x, y))
+    expect tab.value("Name") == name
+  }
+
+  slid = pixel_at(tab, 0.0, 2.0)
+  drag(tab, pixel_at(tab, 28.0, 8.0), pixel_at(tab, 28.0, 10.0))
+  expect is_near(pixel_of(tab, 1), slid) and tab.is_disabled("Undo")
+
+  click_at(tab, pixel_at(tab, 28.0, 8.0))
+  drag(tab, pixel_at(tab, 28.0, 8.0), pixel_at(tab, 28.0, 10.0))
+  pose = saved(tab).things[elm].pose
+  expect (pose.center() - vec2(12.0, 10.0)).length() < 0.05 and is_near(pixel_of(tab, 1), slid)
+  scene.move(elm, pose)
+  expect saved(tab) == scene
 }
 
 test "Escape abandons a drag" {

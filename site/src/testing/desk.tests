@@ -105,3 +105,9 @@ pub fn save_and_start_afresh(tab: BrowserTab) -> TestFile {
   for control in ["Scene", "Save to a file", "Scene", "New scene", "Replace"] { tab.click(control) }
   tab.downloads()[0]
 }
+
+// A thing's standing, and the reason for it.
+pub fn standing_of(tab: BrowserTab, name: Str) -> Text {
+  select(tab, name)
+  tab.texts(css(".details p"))[0]
+}
