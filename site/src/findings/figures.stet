@@ -1,6 +1,6 @@
 // Writes a distance beside its margin, so that what's surely apart never reads as if it might
 // touch.
-import ../rules/length { Units, microns_per_foot, microns_per_inch }
+import ../rules/length { Units, microns_per_inch }
 
 // Both are in nanometers, and the distance is a whole number of steps.
 data Figures { distance: Int, margin: Int, step: Int }
@@ -8,28 +8,24 @@ data Figures { distance: Int, margin: Int, step: Int }
 const millimeter = 1_000_000
 const centimeter = 10 * millimeter
 const inch = 1000 * microns_per_inch
-const eighth = inch / 8
-
-fn nearest(amount: Int, step: Int) -> Int { (amount + step / 2) / step * step }
 
 // The coarsest figures that keep a margin less than its distance. Those two are in microns.
 fn Figures.of(units: Units, distance: Size, margin: Size) -> Figures {
   claim result.margin >= margin * 1000
   claim if margin < distance { result.margin < result.distance }
-  claim (result.distance - distance * 1000).abs() * 2 <= result.step <= eighth
+  claim (result.distance - distance * 1000).abs() * 2 <= result.step <= inch / 8
 
-  (usual, whole) = if units == :feet { (eighth, inch) } else { (millimeter, centimeter) }
-  rough = Figures {
-    distance: nearest(distance * 1000, usual),
-    margin: (margin * 1000).ceil_div(whole) * whole,
-    step: usual,
+  usual = Figures {
+    distance: units.round(distance) * 1000,
+    margin: units.round_margin(margin) * 1000,
+    step: units.step * 1000,
   }
 
-  if rough.margin < rough.distance or margin >= distance { return rough }
+  if usual.margin < usual.distance or margin >= distance { return usual }
   finer: List<Int> = if units == :feet {
-    [eighth, inch / 100, inch / 1000, inch / 10_000]
+    [usual.step, inch / 100, inch / 1000, inch / 10_000]
   } else {
-    [millimeter, millimeter / 10, millimeter / 100]
+    [usual.step, millimeter / 10, millimeter / 100]
   }
 
   for step in finer {
@@ -46,7 +42,7 @@ fn Figures.of(units: Units, distance: Size, margin: Size) -> Figures {
 
 // So little is left to spare that the margin has to cover the rounding of the distance too.
 fn Figures.in_steps(step: Int, distance: Size, margin: Size) -> Figures {
-  rounded = nearest(distance * 1000, step)
+  rounded = (distance * 1000 + step / 2) / step * step
   covering = margin * 1000 + (rounded - distance * 1000).abs()
   Figures { distance: rounded, margin: covering.ceil_div(step) * step, step }
 }
@@ -66,7 +62,7 @@ pub fn write_with_margin(units: Units, distance: Size, margin: Size) -> (Text, T
 }
 
 fn in_feet(amount: Int, step: Int) -> Text {
-  if step == eighth { return Units.feet.write(amount / 1000) }
+  if step == Units.feet.step * 1000 { return Units.feet.write(amount / 1000) }
   (feet, inches) = (amount / (12 * inch), "{in_decimals(amount % (12 * inch), inch, step)}\"")
   if feet > 0 { "{feet}' {inches}" } else { inches }
 }

@@ -7,10 +7,13 @@ pub const microns_per_foot = 12 * microns_per_inch
 // From a millimeter to ten kilometers.
 pub type Microns = Int where 1_000 <= it <= 10_000_000_000
 
-// A distance that has no unit is taken to be in `large`, and an error in `small`.
-pub table Units | label: Str        | large: Str | small: Str {
-  feet          | "Feet and inches" | "ft"       | "in"
-  meters        | "Meters"          | "m"        | "cm"
+const microns_per_eighth = microns_per_inch / 8
+
+// A distance that has no unit is taken to be in `large`, and an error in `small`. The page usually
+// writes a length in whole `step`s, and a margin in whole `margin_step`s, which are in microns.
+pub table Units | label: Str        | large: Str | small: Str | step: Int          | margin_step: Int {
+  feet          | "Feet and inches" | "ft"       | "in"       | microns_per_eighth | microns_per_inch
+  meters        | "Meters"          | "m"        | "cm"       | 1000               | 10_000
 }
 
 // A length keeps the words that it was entered in, so it's never shown rounded or converted.
@@ -26,8 +29,7 @@ pub Length is StandIn {
 pub fn Length.read(text: Str) -> Length? {
   claim if result is some(length) { length.text == text }
 
-  microns = try (try total_microns(text)).round().to_int()
-  Length { text, microns: try Microns.of(microns) }
+  Length { text, microns: try Microns.of(try whole_microns(text)) }
 }
 
 // Reads what was typed in a field. A bare number gets `unit` written after it.
@@ -36,20 +38,18 @@ pub fn Length.typed(entry: Str, unit: Str) -> Length? {
     length.text == entry.trim() or length.text == "{entry.trim()} {unit}"
   }
 
-  if has_stray_period(entry) { return none }
-  Length.read(with_unit(entry.trim(), unit))
+  Length.read(try words_to_keep(entry.trim(), unit))
 }
 
-fn with_unit(text: Str, unit: Str) -> Text {
+fn words_to_keep(text: Str, unit: Str) -> Text? {
+  if has_stray_period(text) { return none }
   if amount(text) is none { text } else { "{text} {unit}" }
 }
 
 // A period has to be in a number, or be the last thing in "24 ft.". In "24 ft.6 in" it could be
 // either. This is asked only of what's typed, since a saved scene may already have such a length.
-fn has_stray_period(entry: Str) -> Bool {
-  var text = entry.trim().lower_ascii()
-  for (spelling, unit) in spellings { text = text.replace(spelling, unit) }
-
+fn has_stray_period(written: Str) -> Bool {
+  text = respelled(written)
   rest = text.strip_suffix("ft.") else text
   numbers = rest.replace("ft", " ").replace("in", " ").replace("-", " ")
   rest.contains("ft.") or numbers.words().list().has(".")
@@ -70,8 +70,7 @@ pub fn Elevation.read(text: Str) -> Elevation? {
 
   // A stray "." would be read as 0.
   if not text.bytes.any(byte => byte.is_digit()) { return none }
-  microns = try (try total_microns(text)).round().to_int()
-  Elevation { text, microns: try MicronsUp.of(microns) }
+  Elevation { text, microns: try MicronsUp.of(try whole_microns(text)) }
 }
 
 pub fn Elevation.typed(entry: Str, unit: Str) -> Elevation? {
@@ -79,8 +78,7 @@ pub fn Elevation.typed(entry: Str, unit: Str) -> Elevation? {
     elevation.text == entry.trim() or elevation.text == "{entry.trim()} {unit}"
   }
 
-  if has_stray_period(entry) { return none }
-  Elevation.read(with_unit(entry.trim(), unit))
+  Elevation.read(try words_to_keep(entry.trim(), unit))
 }
 
 pub fn Length.meters(self) -> F64 { to_meters(@microns) }
@@ -98,12 +96,18 @@ const spellings: List<(Text, Text)> = [
   ("meters", "m"), ("metres", "m"),
 ]
 
-const metric_units: List<(Text, F64)> = [("mm", 1e3), ("cm", 1e4), ("m", 1e6)]
-
-fn total_microns(written: Str) -> F64? {
+// The same length in lower case, with each unit spelled in one way.
+fn respelled(written: Str) -> Text {
   var text = written.lower_ascii()
   for (spelling, unit) in spellings { text = text.replace(spelling, unit) }
+  text
+}
 
+fn whole_microns(written: Str) -> Int? { (try total_microns(respelled(written))).round().to_int() }
+
+const metric_units: List<(Text, F64)> = [("mm", 1e3), ("cm", 1e4), ("m", 1e6)]
+
+fn total_microns(text: Str) -> F64? {
   for (unit, microns) in metric_units {
     if text.strip_suffix(unit) is some(number) { return (try amount(number)) * microns }
   }
@@ -137,14 +141,20 @@ fn fraction(word: Str) -> F64? {
   if parts < whole { F64(parts) / F64(whole) } else { none }
 }
 
-// Writes a length that the page has worked out, to the nearest eighth of an inch or millimeter.
+// A length, to the nearest eighth of an inch or millimeter.
+pub fn Units.round(self, microns: Size) -> Int { (microns + @step / 2) / @step * @step }
+
+// A margin of error is rounded up, to an inch or a centimeter, so it never looks smaller.
+pub fn Units.round_margin(self, microns: Size) -> Int {
+  microns.ceil_div(@margin_step) * @margin_step
+}
+
+// Writes a length that the page has worked out.
 pub fn Units.write(self, microns: Size) -> Text {
+  rounded = @round(microns)
   match self {
-    :feet => write_eighths((microns * 8 + microns_per_inch / 2) / microns_per_inch)
-    :meters => {
-      millimeters = (microns + 500) / 1000
-      "{millimeters / 1000}.{(millimeters % 1000).zero_pad(3)} m"
-    }
+    :feet => write_feet(rounded)
+    :meters => "{rounded / microns_per_meter}.{(rounded / 1000 % 1000).zero_pad(3)} m"
   }
 }
 
@@ -154,17 +164,18 @@ pub fn Units.write_difference(self, microns: Int) -> Text {
   if size == @write(0) { size } else if microns < 0 { "−{size}" } else { "+{size}" }
 }
 
-// Writes a margin of error. It's rounded up, to an inch or a centimeter, so it never looks smaller.
 pub fn Units.write_margin(self, microns: Size) -> Text {
+  rounded = @round_margin(microns)
   match self {
-    :feet => write_eighths(microns.ceil_div(microns_per_inch) * 8)
-    :meters => "{microns.ceil_div(10_000)} cm"
+    :feet => write_feet(rounded)
+    :meters => "{rounded / 10_000} cm"
   }
 }
 
 const eighth_signs: List<Text> = ["", "⅛", "¼", "⅜", "½", "⅝", "¾", "⅞"]
 
-fn write_eighths(eighths: Int) -> Text {
+fn write_feet(microns: Int) -> Text {
+  eighths = microns / microns_per_eighth
   (feet, inches, part) = (eighths / 96, eighths % 96 / 8, eighth_signs[eighths % 8])
   if feet > 0 { return "{feet}' {inches}{part}\"" }
   if inches == 0 and not part.is_empty() { "{part}\"" } else { "{inches}{part}\"" }
