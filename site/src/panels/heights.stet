@@ -6,7 +6,8 @@ import ../findings/wording
 import ../rules/length { Elevation, Length }
 import ../rules/thing { Kind }
 import ../state/document
-import ../state/taping { Problem, usual_error }
+import ../state/length_draft { LengthDraft, Problem }
+import ./length_form { LengthForm }
 
 live units = document.scene.units
 
@@ -16,45 +17,20 @@ fn what_is_measured(kind: Kind) -> Str {
 }
 
 pub view HeightForm(id: Int, kind: Kind) {
-  var entry = ""
-  var typed_error: Text? = none
-  var problem: Problem? = none
+  var draft = LengthDraft {}
 
-  live error = @typed_error else usual_error(@units)
-  live read_height = Elevation.typed(@entry, @units.large)
-  live read_error = Length.typed(@error, @units.small)
+  live height = Elevation.typed(@draft.amount, @units.large)
 
-  fn submit() {
-    record(id, @read_height, @read_error) catch refusal {
-      @problem = refusal
-      return
-    }
-
-    (@entry, @problem) = ("", none)
-  }
-
-  <form class="pairs" aria-label="New height" on.submit={submit()} on.input={@problem = none}>
+  <LengthForm
+    noun="height"
+    label="Height"
+    placeholder={if @units == :feet { `5' 6"` } else { "1.68" }}
+    draft={edit @draft}
+    microns={@height?.microns}
+    add={error => record(id, @height, error)}
+  >
     <p class="muted">"Measure from the ground to {what_is_measured(kind)}."</p>
-    <label>
-      "Height"
-      <input
-        autocomplete="off"
-        placeholder={if @units == :feet { `5' 6"` } else { "1.68" }}
-        value={edit @entry}
-      />
-    </label>
-    <label>
-      "Likely error (±)"
-      <input autocomplete="off" value={@error} on.input={@typed_error = value}/>
-    </label>
-    <button>"Add height"</button>
-    if @read_height is some(height) and @read_error is some(margin) {
-      <small class="muted">
-        "Read as {@units.write(height.microns)} ± {@units.write(margin.microns)}"
-      </small>
-    }
-    if @problem is some(refusal) { <p class="danger" role="alert">{refusal.message}</p> }
-  </form>
+  </LengthForm>
 }
 
 fn record(id: Int, typed_height: Elevation?, typed_error: Length?) {

@@ -1,7 +1,8 @@
 // The measurement that's being entered.
-import ../rules/length { Length, Units }
+import ../rules/length { Length }
 import ../rules/scene { Mark, Reading }
 import ./document
+import ./length_draft { Problem }
 import ./session
 import ./viewport
 
@@ -23,18 +24,6 @@ pub fn begin(first: Mark, second: Mark) {
   set_ends(first, second)
   session.open(:measurements)
   Window.focus("distance")
-}
-
-pub fn usual_error(units: Units) -> Text {
-  if units == :feet { "1 in" } else { "2 cm" }
-}
-
-pub table Problem | message: Str {
-  no_ends         | "Choose the two points that the tape ran between."
-  same_point      | "A tape needs two different points."
-  bad_distance    | `Write the distance like 24' 6", 24.5 ft or 7.47 m.`
-  bad_height      | `Write the height like 5' 6", 5.5 ft or 1.68 m. It can be 0, but no less.`
-  bad_error       | "Write the likely error like 1 in or 2 cm. It can't be less than a millimeter."
 }
 
 pub fn record(distance: Length?, error: Length?) {
