@@ -29,7 +29,7 @@ pub view Exhibit() {
       <Diagram/>
       <ViewTable/>
       <MeasurementTable/>
-      for at, conflict in document.found.shown_conflicts() key at {
+      for at, conflict in document.found.conflicts key at {
         <p class="dispute">
           <strong>"{wording.conflict_title(conflict)}."</strong>
           " {wording.conflict_detail(document.scene, document.found, conflict)}"

@@ -37,6 +37,15 @@ pub fn Findings.of(scene: Scene) -> Findings {
 
   claim every row in result.rows { row.fit == fit_of(row.measurement, result.conflicts) }
 
+  // The conflicts name just the solver's suspects, and are fair to each of them.
+  claim has_no_scapegoat(result.conflicts, result.rows)
+  claim if Survey.of(scene.unflipped().in_plan()) returns solved {
+    every number: Int {
+      result.conflicts.any(it => it.suspects.has(number))
+        == solved.conflicts.any(it => it.suspects.has(number))
+    }
+  }
+
   // Every thing is approximate unless a chain of trusted measurements reaches all its points.
   claim result.things.map(placed => placed.id) == scene.things.keys()
   claim every placed in result.things { identical(placed.thing, scene.things[placed.id]) }
@@ -109,7 +118,7 @@ pub fn Findings.of(scene: Scene) -> Findings {
     rows,
     things,
     sightings,
-    conflicts: survey.conflicts,
+    conflicts: fairly_grouped(survey.conflicts, rows),
     located,
     is_oriented,
     confirmed: if counts { scene.confirmed } else { none },
@@ -191,6 +200,37 @@ fn fit_of(measurement: Measurement, conflicts: [Conflict]) -> Fit {
   }
 }
 
+// A tape that looked like a lone culprit to the solver can end up drawn within its error, once
+// other suspects are left out too or something is flipped. Then all are named together.
+fn fairly_grouped(conflicts: [Conflict], rows: [Row]) -> List<Conflict> {
+  // They have the same suspects as those that were found.
+  claim every number: Int {
+    result.any(it => it.suspects.has(number)) == conflicts.any(it => it.suspects.has(number))
+  }
+
+  claim has_no_scapegoat(result, rows)
+
+  is_unfair = rows.any(row => {
+    row.difference().abs() <= row.measurement.reading.error.microns
+      and conflicts.any(conflict => conflict.suspects == [row.measurement.number])
+  })
+
+  if not is_unfair { return copy conflicts }
+  [Conflict { suspects: conflicts.flat_map(conflict => conflict.suspects).sorted() }]
+}
+
+// Of several conflicts, none singles out a tape that's drawn within its error.
+spec fn has_no_scapegoat(conflicts: [Conflict], rows: [Row]) -> Bool {
+  every conflict in conflicts {
+    every row in rows {
+      if conflicts.size > 1 and conflict.suspects == [row.measurement.number] {
+        (row.drawn - row.measurement.reading.distance.microns).abs()
+          > row.measurement.reading.error.microns
+      }
+    }
+  }
+}
+
 fn drawn_distance(things: [Placed], reading: Reading) -> Size {
   claim point_in(things, reading.from) is some(from)
     and point_in(things, reading.to) is some(to)
@@ -225,34 +265,6 @@ fn place(scene: Scene, id: Int, survey: Survey, located: [Mark], shown: [Point])
 
 // How much longer the drawn distance is than the measured one, in microns.
 pub fn Row.difference(self) -> Int { Int(@drawn) - @measurement.reading.distance.microns }
-
-// The conflicts as they're shown. A tape that looked like a lone culprit can end up drawn within
-// its error, once other suspects are left out too or something is flipped. Then all are named
-// together.
-pub fn Findings.shown_conflicts(self) -> List<Conflict> {
-  // They have the same suspects as those that were found.
-  claim every number: Int {
-    result.any(it => it.suspects.has(number)) == @conflicts.any(it => it.suspects.has(number))
-  }
-
-  // Of several, none singles out a tape that's drawn within its error.
-  claim every conflict in result {
-    every row in @rows {
-      if result.size > 1 and conflict.suspects == [row.measurement.number] {
-        (row.drawn - row.measurement.reading.distance.microns).abs()
-          > row.measurement.reading.error.microns
-      }
-    }
-  }
-
-  is_unfair = @rows.any(row => {
-    row.difference().abs() <= row.measurement.reading.error.microns
-      and @conflicts.any(conflict => conflict.suspects == [row.measurement.number])
-  })
-
-  if not is_unfair { return copy @conflicts }
-  [Conflict { suspects: @conflicts.flat_map(conflict => conflict.suspects).sorted() }]
-}
 
 pub fn Findings.placed(self, id: Int) -> Placed? { @things.first_where(placed => placed.id == id) }
 

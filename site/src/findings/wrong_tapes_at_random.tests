@@ -86,7 +86,7 @@ fn scapegoats(scene: Scene) -> List<Int> {
   scenes.map(it => Findings.of(it)).flat_map(found => {
     within = found.rows.filter(it => it.difference().abs() <= it.measurement.reading.error.microns)
     numbers = within.map(row => row.measurement.number)
-    numbers.filter(number => found.shown_conflicts().any(conflict => conflict.suspects == [number]))
+    numbers.filter(number => found.conflicts.any(conflict => conflict.suspects == [number]))
   })
 }
 

@@ -80,7 +80,7 @@ fn measure_again(number: Int) {
 }
 
 pub view Conflicts() {
-  for at, conflict in document.found.shown_conflicts() key at {
+  for at, conflict in document.found.conflicts key at {
     <section class="conflict" role="status">
       <h2><Icon name={icons.triangle_alert}/>{wording.conflict_title(conflict)}</h2>
       <p>{wording.conflict_detail(document.scene, document.found, conflict)}</p>
