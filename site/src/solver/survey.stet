@@ -27,7 +27,8 @@ pub fn Survey.of(scene: Scene) -> Survey {
       return Survey { network: whole, hints: [], drawing, conflicts: [] }
     }
 
-    groups = suspects_in(network, drawing, conflicts.is_empty())
+    // Pairs are slow to try, so that's done only while no tape has been left out.
+    groups = suspects_in(network, drawing, may_try_pairs: conflicts.is_empty())
     if groups.is_empty() { return Survey { network, hints, drawing, conflicts } }
     for suspects in groups {
       network = network.without(suspects)

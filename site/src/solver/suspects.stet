@@ -9,40 +9,69 @@ import ./tie { Tie }
 // How well the rest agree when some measurements are left out, and the best layout for them.
 data Trial { numbers: List<Int>, is_resolved: Bool, misfit: F64, layout: List<Point> }
 
-const max_redrawn = 4
+// The suspects' numbers, in a list for each conflict. It takes the fewest tapes that will do: one,
+// then two, and then a guess.
+pub fn suspects_in(network: Network, drawing: Drawing, may_try_pairs: Bool) -> List<List<Int>> {
+  if agrees(network.ties, drawing.layout) { return [] }
 
-// The suspects' numbers, in a list for each conflict. Pairs are slow to try, so that's done only if
-// `is_whole`, which says that no tape has been left out yet.
-pub fn suspects_in(network: Network, drawing: Drawing, is_whole: Bool) -> List<List<Int>> {
-  (layout, built) = (drawing.layout, drawing.construction)
-  if agrees(network.ties, layout) { return [] }
+  singles = single_trials(network, drawing)
+  culprits = resolving_singles(network, singles)
+  if not culprits.is_empty() { return [numbers_in(culprits)] }
 
-  // A bad tape may have pulled located points right over, and left the strain on honest tapes.
-  var starts: List<List<Point>> = [layout]
-  if built.order.any(point => (layout[point] - drawing.draft[point]).length() > 0.5) {
-    starts.push(drawing.draft)
-  }
-
-  strained = network.ties.filter(tie => starts.any(start => tie.strain(start).abs() > 0.001))
-  trials = strained.filter_map(tie => try_without(network, [try tie.number()], starts, built))
-
-  // A bad tape can also hold a point on its mirrored side, so the likeliest get a whole new
-  // drawing.
-  likeliest = trials.filter(trial => not trial.is_resolved).sorted_by(trial => trial.misfit)
-  redrawn = likeliest[..min(likeliest.size, max_redrawn)]
-  resolved = trials.filter(
-    it => it.is_resolved or (redrawn.has(it) and redraw_without(network, it.numbers).is_resolved)
-  )
-  if not resolved.is_empty() { return [numbers_in(resolved)] }
-
-  pairs = if is_whole { resolving_pairs(network, likeliest, built) } else { [] }
+  built = drawing.construction
+  pairs = if may_try_pairs { resolving_pairs(network, singles, built) } else { [] }
   if not pairs.is_empty() { return suspects_among(pairs, network, built) }
 
-  // More than two are wrong. Take those that help the most, and leave the rest to the next round.
-  tapes = network.ties.filter_map(tie => tie.number())
-  least = likeliest.first()?.misfit else return if tapes.is_empty() { [] } else { [tapes] }
+  guessed = most_helpful(network, singles, drawing.layout)
+  if guessed.is_empty() { [] } else { [guessed] }
+}
+
+// A tape that no other one checks is met exactly, so leaving it out can't help. A strain of up to
+// this share of its error is only rounding.
+const negligible_strain = 0.001
+
+// A trial without each tape that's strained, with the best first.
+fn single_trials(network: Network, drawing: Drawing) -> List<Trial> {
+  starts = starts_for(drawing)
+  strained =
+    network.ties.filter(tie => starts.any(start => tie.strain(start).abs() > negligible_strain))
+  numbers = strained.filter_map(tie => tie.number())
+  trials = numbers.map(number => try_without(network, [number], starts, drawing.construction))
+  trials.sorted_by(trial => trial.misfit)
+}
+
+// A located point was pulled far if it ends up this many meters from where it was constructed.
+const far_pull = 0.5
+
+// A bad tape may have pulled located points right over, and left the strain on honest tapes. Then
+// the draft, from before that pull, is a start too.
+fn starts_for(drawing: Drawing) -> List<List<Point>> {
+  (layout, draft) = (drawing.layout, drawing.draft)
+  is_pulled_far =
+    drawing.construction.order.any(point => (layout[point] - draft[point]).length() > far_pull)
+  if is_pulled_far { [layout, draft] } else { [layout] }
+}
+
+const max_redrawn = 4
+
+// The tapes that the rest agree without. A bad one can also hold a point on its mirrored side, so
+// the best of those that failed get a whole new drawing.
+fn resolving_singles(network: Network, singles: [Trial]) -> List<Trial> {
+  failed = singles.filter(trial => not trial.is_resolved)
+  redrawn = failed[..min(failed.size, max_redrawn)].map(it => redraw_without(network, it.numbers))
+  (singles + redrawn).filter(trial => trial.is_resolved)
+}
+
+// Tapes that check only each other help about equally, so the very best may be an honest one. Any
+// that falls short of its gain by no more than this share is taken with it. It's a rule of thumb.
+const near_best = 0.1
+
+// With more than two wrong, this takes those that help the most, and leaves the rest to the next
+// round. If no tape is strained, nothing tells them apart, so it takes them all.
+fn most_helpful(network: Network, singles: [Trial], layout: [Point]) -> List<Int> {
+  least = singles.first()?.misfit else return network.ties.filter_map(tie => tie.number())
   gain = max(misfit(network.ties, layout) - least, 0.0)
-  [numbers_in(trials.filter(trial => trial.misfit <= least + gain * 0.1))]
+  numbers_in(singles.filter(trial => trial.misfit <= least + gain * near_best))
 }
 
 fn numbers_in(trials: [Trial]) -> List<Int> {
