@@ -2,12 +2,12 @@
 import vectors { vec2 }
 import ../rules/thing { Point }
 import ./matrix { Factored, Matrix }
-import ./tie { Slope, Tie }
+import ./tie { Constraint, Slope, Tie }
 
 // The normal equations of a least squares problem. Each point that may move has two columns.
 pub type Equations { columns: List<Int?>, size: Size, pub readonly matrix: Matrix }
 
-pub fn Equations.new(ties: [Tie], point_count: Size, held: [Int]) -> Equations {
+pub fn Equations.new<T: Constraint>(ties: [T], point_count: Size, held: [Int]) -> Equations {
   var tie_counts = Map<Int, Int>()
   for point in ties.flat_map(tie => tie.points()) { tie_counts.get_or_insert(point, 0) += 1 }
 
@@ -52,12 +52,12 @@ pub fn Equations.response(self, factored: Factored, pushes: [Slope]) -> List<Poi
   })
 }
 
-fn excess(tie: Tie, layout: [Point], allowance: F64) -> F64 {
+fn excess<T: Constraint>(tie: T, layout: [Point], allowance: F64) -> F64 {
   strain = tie.strain(layout)
   max(strain.abs() - allowance, 0.0).copysign(strain)
 }
 
-pub fn misfit(ties: [Tie], layout: [Point], allowance: F64 = 0.0) -> F64 {
+pub fn misfit<T: Constraint>(ties: [T], layout: [Point], allowance: F64 = 0.0) -> F64 {
   ties.sum(tie => excess(tie, layout, allowance).powi(2))
 }
 
@@ -68,8 +68,8 @@ fn max_steps(allowance: F64) -> Int {
 
 // Returns the best layout near `start`. A strain costs nothing up to `allowance`, and the points in
 // `held` stay where they are. What the ties leave free moves as little as it can.
-pub fn adjusted(
-  ties: [Tie],
+pub fn adjusted<T: Constraint>(
+  ties: [T],
   start: [Point],
   allowance: F64 = 0.0,
   held: [Int] = [],
@@ -102,9 +102,9 @@ pub fn adjusted(
   layout
 }
 
-fn stepped(
+fn stepped<T: Constraint>(
   edit equations: Equations,
-  ties: [Tie],
+  ties: [T],
   layout: [Point],
   allowance: F64,
   damping: F64,

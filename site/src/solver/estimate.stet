@@ -5,8 +5,10 @@
 import vectors { vec2 }
 import ../rules/thing { Point, toward }
 import ./adjust { Equations, adjusted }
+import ./alignment { Alignment }
 import ./frame { Frame }
-import ./tie { Slope, Tie, angle_between, with_narrow_corners_aligned }
+import ./limit { Limit }
+import ./tie { Slope, Tie }
 
 // The point is at `at`, plus from -1 to 1 times each sway. A tie's id is its sway's position.
 pub data Estimate { at: Point, sways: Frozen<List<Point>> }
@@ -46,10 +48,11 @@ pub fn Estimate.covers(self, place: Point) -> Bool {
   })
 }
 
-// `estimates` are `linear`, with each tie's sways multiplied by its factor to allow for its curve.
+// `estimates` are `linear`, with each limit's sways multiplied by its factor to allow for its
+// curve.
 pub type Solution {
   pub readonly estimates: Estimates,
-  ties: List<Tie>,
+  limits: List<Limit>,
   linear: Estimates,
   factors: Map<Int, F64>,
 }
@@ -62,21 +65,25 @@ pub fn Solution.near(
   baseline: Baseline,
   id_count: Size,
 ) -> Solution? {
-  if bounded(ties, layout, baseline, id_count) is some(solution) { return solution }
+  limits = ties.map(tie => Limit.tie(tie))
+  if bounded(limits, layout, baseline, id_count) is some(solution) { return solution }
 
-  // The errors can shorten a narrow rectangle's end to nearly nothing, and then its corners seem
-  // free to turn any way.
-  aligned = with_narrow_corners_aligned(ties, layout)
-  if aligned == ties { none } else { bounded(aligned, layout, baseline, id_count) }
+  // A narrow rectangle's corners may be all that couldn't be bounded.
+  aligned = ties.map(tie => match Alignment.of(tie, ties, layout) {
+    some(alignment) => Limit.alignment(alignment)
+    none => Limit.tie(tie)
+  })
+
+  if aligned == limits { none } else { bounded(aligned, layout, baseline, id_count) }
 }
 
-fn bounded(ties: [Tie], layout: [Point], baseline: Baseline, id_count: Size) -> Solution? {
-  found = try linear_estimates(ties, layout, baseline, id_count)
-  if widened(ties, found) is some(wide) { return wide }
+fn bounded(limits: [Limit], layout: [Point], baseline: Baseline, id_count: Size) -> Solution? {
+  found = try linear_estimates(limits, layout, baseline, id_count)
+  if widened(limits, found) is some(wide) { return wide }
 
   // A tape of "a foot, give or take a foot" has no direction to speak of, but the others may do.
-  steady = ties.filter(tie => tie.number() is none or not can_swing(tie, found))
-  if steady.size == ties.size { return none }
+  steady = limits.filter(limit => not limit.is_swinging_tape(found))
+  if steady.size == limits.size { return none }
   wide = try widened(steady, try linear_estimates(steady, layout, baseline, id_count))
   if wide.estimates.size == found.size { wide } else { none }
 }
@@ -86,26 +93,31 @@ pub fn estimates(ties: [Tie], layout: [Point], baseline: Baseline, id_count: Siz
 }
 
 // These treat each tape's circle as a straight line.
-fn linear_estimates(ties: [Tie], start: [Point], baseline: Baseline, id_count: Size) -> Estimates? {
-  best = adjusted(ties, start)
+fn linear_estimates(
+  limits: [Limit],
+  start: [Point],
+  baseline: Baseline,
+  id_count: Size,
+) -> Estimates? {
+  best = adjusted(limits, start)
   frame = Frame.along(best[baseline.origin], best[baseline.ahead])
   layout = best.map(point => frame.apply(point))
 
-  var equations = Equations(ties, layout.size, [])
-  for tie in ties { equations.add(tie.slopes(layout)) }
+  var equations = Equations(limits, layout.size, [])
+  for limit in limits { equations.add(limit.slopes(layout)) }
   equations.add([Slope { point: baseline.origin, rate: vec2(100.0, 0.0) }])
   equations.add([Slope { point: baseline.origin, rate: vec2(0.0, 100.0) }])
   equations.add([Slope { point: baseline.ahead, rate: vec2(0.0, 100.0) }])
   factored = try equations.matrix.factor(0.0)
 
   var sways = Map<Int, List<Point>>()
-  for point in Set.of(ties.flat_map(tie => tie.points())) {
+  for point in Set.of(limits.flat_map(limit => limit.points())) {
     sways[point] = List.filled(id_count, vec2(0.0, 0.0))
   }
 
-  for tie in ties {
-    moves = equations.response(factored, tie.slopes(layout))
-    for point, edit own in sways { own[tie.id] = moves[point] }
+  for limit in limits {
+    moves = equations.response(factored, limit.slopes(layout))
+    for point, edit own in sways { own[limit.id()] = moves[point] }
   }
 
   var found = Map<Int, Estimate>()
@@ -121,20 +133,20 @@ const max_widenings = 25
 // Each widening goes a little too far, since otherwise it would only creep up on what's needed.
 const overshoot = 1.05
 
-// Allows for the circles' curves, by adding what was ignored to each tie's error. That lets the
+// Allows for the circles' curves, by adding what was ignored to each limit's error. That lets the
 // points sway further round the curves, so it's repeated until it covers them, if it ever does.
 // Growing slowly isn't enough, since that's what a triangle does that could just be flat.
-fn widened(ties: [Tie], linear: Estimates) -> Solution? {
+fn widened(limits: [Limit], linear: Estimates) -> Solution? {
   var factors = Map<Int, F64>(), wide = copy linear
   for _ in 0..max_widenings {
     var is_covered = true
-    for tie in ties {
-      share = (try curve(tie, wide)) / tie.error
-      if not (1.0 + share <= (factors.get(tie.id) else 1.0)) { is_covered = false }
-      factors[tie.id] = 1.0 + share * overshoot
+    for limit in limits {
+      share = (try limit.curve(wide)) / limit.error()
+      if not (1.0 + share <= (factors.get(limit.id()) else 1.0)) { is_covered = false }
+      factors[limit.id()] = 1.0 + share * overshoot
     }
 
-    if is_covered { return Solution { estimates: wide, ties, linear, factors } }
+    if is_covered { return Solution { estimates: wide, limits, linear, factors } }
     wide = scaled(linear, factors)
   }
 
@@ -165,9 +177,9 @@ pub fn Solution.accounts_for(self, bounds: Estimates) -> Bool {
   }
 
   for _ in 0..max_widenings {
-    for tie in @ties {
-      factor = 1.0 + (curve(tie, wide) else return false) / tie.error
-      factors[tie.id] = min(factor, factors.get(tie.id) else factor)
+    for limit in @limits {
+      factor = 1.0 + (limit.curve(wide) else return false) / limit.error()
+      factors[limit.id()] = min(factor, factors.get(limit.id()) else factor)
     }
 
     // A thousandth is allowed for rounding.
@@ -211,39 +223,4 @@ pub fn Arm.turn(self) -> F64? {
 pub fn Arm.unseen_turn(self) -> F64? {
   turn = try @turn()
   turn * @along / @length + turn.powi(3) / 3.0
-}
-
-fn arms_of(tie: Tie, found: Estimates) -> List<Arm> {
-  tie.arms().filter_map(((from, to)) => Arm.between(try found.get(from), try found.get(to)))
-}
-
-fn can_swing(tie: Tie, found: Estimates) -> Bool {
-  arms_of(tie, found).any(arm => arm.along + arm.across > 0.4 * arm.length)
-}
-
-// The most by which what a tie measures can differ from a linear estimate of it.
-fn curve(tie: Tie, found: Estimates) -> F64? {
-  if tie.rule is :aligned(guide, side, turn) {
-    (lead, own) =
-      (Arm.between(found[guide.0], found[guide.1]), Arm.between(found[side.0], found[side.1]))
-    expected = (found[guide.1].at - found[guide.0].at).rotate(turn)
-    skew = angle_between(expected, found[side.1].at - found[side.0].at).abs()
-
-    // The side can turn only as far as its guide and the error let it. A linear estimate of that is
-    // out by the share that its length changes.
-    most = (try lead.turn()) + tie.error + skew
-    if not (most < 1.0) { return none }
-    return (try lead.unseen_turn()) + most.tan() * (1.0 + own.along / own.length) - most
-  }
-
-  var total = 0.0
-  for arm in arms_of(tie, found) {
-    total += if tie.number() is none {
-      try arm.unseen_turn()
-    } else {
-      (try arm.turn()) * arm.across / 2.0
-    }
-  }
-
-  total
 }

@@ -23,7 +23,6 @@ fn locus_of(tie: Tie, point: Int, layout: [Point]) -> Locus {
       side = layout[if before == point { after } else { before }] - layout[corner]
       :line(Line { through: layout[corner], direction: side.normalize_or_zero().perpendicular() })
     }
-    :aligned(_, _, _) => panic("a network has only tapes and corners")
   }
 }
 

@@ -111,7 +111,6 @@ pub fn Network.holds_on(self, point: Int, is_located: [Bool]) -> List<Tie> {
         if a != point and b != point and c != point { continue }
         if [a, b, c].any(other => other != point and not is_located[other]) { continue }
       }
-      :aligned(_, _, _) => panic("a network has only tapes and corners")
     }
 
     holds.push(tie)

@@ -16,7 +16,7 @@ pub data Patch { place: Point, bounds: Estimates }
 // Every layout that agrees with `holds`, and has the other points within `base`, is within the
 // bounds of one of these. `layout` has those points where `base` does.
 pub fn patches(holds: [Tie], point: Int, base: Estimates, layout: [Point]) -> List<Patch> {
-  ties = holds.sorted_by(tie => (tie.number() is none, tie.error))
+  ties = holds.sorted_by(tie => (tie.is_corner(), tie.error))
   :tape(_, from, to, length) = ties[0].rule else return [fourth_corner(ties, point, base)]
 
   // The tiles move with the far end of the best tape, so a sway that's shared with it doesn't

@@ -9,7 +9,9 @@ pub fn LengthDraft.error_text(self, units: Units) -> Text {
   if units == :feet { "1 in" } else { "2 cm" }
 }
 
-pub fn LengthDraft.error(self, units: Units) -> Length? { Length.typed(@error_text(units), units.small) }
+pub fn LengthDraft.error(self, units: Units) -> Length? {
+  Length.typed(@error_text(units), units.small)
+}
 
 // Why a draft wasn't added.
 pub table Problem | message: Str {
