@@ -3,6 +3,7 @@
 import ../findings/placed { Placed }
 import ../rules/scene { Corner, Mark }
 import ../rules/thing { Point, Pose, angle_of, middle_of, toward }
+import ./shape { area_of, covers }
 
 pub type Handle = body | corner(Corner) | turn
 
@@ -39,19 +40,6 @@ pub fn handles(placed: Placed, reach: F64) -> List<(Handle, Point)> {
   pose = Pose.around(placed.at.points)
   knob = pose.center() + toward(pose.heading) * (pose.length / 2.0 + reach * 1.6)
   List.filled_by(4, at => (Handle.corner(at), placed.at.points[at])) + [(Handle.turn, knob)]
-}
-
-pub fn covers(points: [Point], point: Point, reach: F64) -> Bool {
-  pose = Pose.around(points)
-  (offset, ahead) = (point - pose.center(), toward(pose.heading))
-  if points.size == 1 { return offset.length() <= reach }
-  offset.dot(ahead).abs() <= (pose.length + reach) / 2.0
-    and offset.cross(ahead).abs() <= (pose.width + reach) / 2.0
-}
-
-pub fn area_of(points: [Point]) -> F64 {
-  pose = Pose.around(points)
-  pose.length * pose.width
 }
 
 // A small thing is picked before a large one that it stands on.

@@ -2,15 +2,22 @@
 import ../findings/placed { Placed }
 import ../rules/thing { Point }
 import ./footprint { Footprint, symbol_radius }
-import ./grip { area_of, covers }
+import ./shape { area_of, covers }
 
-// The rectangles that aren't streets, largest first, so that each lies on what it stands in.
-pub fn solids(figures: [Placed]) -> List<Placed> {
-  figures.filter(it => it.thing.kind.role == :obstacle).sorted_by(it => -area_of(it.at.points))
-}
+// They're painted in this order. `lines` are the tapes, the room for error and the lines of sight,
+// which hide nothing.
+pub type Layer = streets | obstacles | lines | symbols
 
-pub fn symbols(figures: [Placed]) -> List<Placed> {
-  figures.filter(it => not it.thing.kind.has_corners())
+// A layer's figures, in the order that they're painted. Obstacles go largest first, so that each
+// lies on what it stands in.
+pub fn Layer.among(self, figures: [Placed]) -> List<Placed> {
+  match self {
+    :streets => figures.filter(it => it.thing.kind == :street)
+    :obstacles =>
+      figures.filter(it => it.thing.kind.role == :obstacle).sorted_by(it => -area_of(it.at.points))
+    :lines => []
+    :symbols => figures.filter(it => not it.thing.kind.has_corners())
+  }
 }
 
 // One position of a figure.
@@ -18,28 +25,33 @@ pub data Trace { figure: Placed, points: List<Point>, is_double: Bool }
 
 // The positions that something may be painted over. Their outlines are drawn again, on top.
 pub fn traces(figures: [Placed]) -> List<Trace> {
-  streets = figures.filter(it => it.thing.kind == :street)
-  painted = streets + solids(figures) + symbols(figures)
+  painted = Layer.all.flat_map(layer => layer.among(figures))
   var found = List<Trace>()
   for at, figure in painted {
-    is_covered = if at < streets.size {
+    is_covered = if figure.thing.kind == :street {
       is_buried(figure, figures)
     } else {
-      painted[at + 1..].any(other => could_hide(other.at.points, figure.at.points))
+      is_under_any(figure.at.points, painted[at + 1..])
     }
 
     if is_covered {
       found.push(Trace { figure, points: figure.at.points, is_double: false })
     }
 
+    // A figure is painted over its own other positions.
     for ghost in figure.at.ghosts {
-      if painted[max(at, streets.size)..].any(other => could_hide(other.at.points, ghost)) {
+      if is_under_any(ghost, painted[at..]) {
         found.push(Trace { figure, points: ghost, is_double: true })
       }
     }
   }
 
   found
+}
+
+// Streets don't count, since even their own other positions are painted after all their pavement.
+fn is_under_any(points: [Point], later: [Placed]) -> Bool {
+  later.any(it => it.thing.kind != :street and could_hide(it.at.points, points))
 }
 
 // Streets are meant to join where they cross, so one is traced only if its curb is covered all

@@ -4,27 +4,49 @@ import ../rules/support { Standing }
 import ../rules/thing { Kind, Point, Pose }
 import ./camera { Rule }
 import ./labels { Label }
-import ./layers { solids, symbols, traces }
+import ./layers { Layer, traces }
 import ./picture { Picture }
 
 pub view Plan(picture: Picture) {
-  live streets = picture.figures.filter(it => it.thing.kind == :street)
+  for layer in Layer.all {
+    match layer {
+      :streets => <Streets streets={layer.among(picture.figures)}/>
+      :lines => <Lines picture={picture}/>
+      :obstacles | :symbols => {
+        for figure in layer.among(picture.figures) { <Figure figure={figure}/> }
+      }
+    }
+  }
+  for at, it in traces(picture.figures) key at {
+    <g
+      class="trace standing-{it.figure.standing.name}"
+      class.dotted={it.is_double}
+      data-thing={it.figure.id}
+    >
+      <Shape kind={it.figure.thing.kind} points={it.points}/>
+    </g>
+  }
+  for at, label in picture.labels key at { <Words label={label}/> }
+}
 
+view Streets(streets: [Placed]) {
   // The streets are filled after all their curbs are drawn, so that they join where they cross.
-  for street in @streets {
+  for street in streets {
     <path
       class="curb standing-{street.standing.name}"
       data-thing={street.id}
       d={outline(street.at.points)}
     />
   }
-  for street in @streets {
+  for street in streets {
     <path class="pavement" data-thing={street.id} d={outline(street.at.points)}/>
   }
-  for street in @streets {
+  for street in streets {
     <g class="standing-{street.standing.name}" data-thing={street.id}><Doubles figure={street}/></g>
   }
-  for figure in solids(picture.figures) { <Figure figure={figure}/> }
+}
+
+view Lines(picture: Picture) {
   for tape in picture.tapes {
     <path class="tape fit-{tape.fit.name}" class.lit={tape.is_lit} d={segment(tape.from, tape.to)}/>
   }
@@ -38,17 +60,6 @@ pub view Plan(picture: Picture) {
       <path class="ray faint verdict-{ray.verdict.name}" d={segment(from, to)}/>
     }
   }
-  for figure in symbols(picture.figures) { <Figure figure={figure}/> }
-  for at, it in traces(picture.figures) key at {
-    <g
-      class="trace standing-{it.figure.standing.name}"
-      class.dotted={it.is_double}
-      data-thing={it.figure.id}
-    >
-      <Shape kind={it.figure.thing.kind} points={it.points}/>
-    </g>
-  }
-  for at, label in picture.labels key at { <Words label={label}/> }
 }
 
 fn coordinates(point: Point) -> Text { "{point.x.to_fixed(2)} {point.y.to_fixed(2)}" }
