@@ -2,6 +2,7 @@ import vectors { vec2 }
 import ../rules/scene { Scene }
 import ../state/example { example }
 import ../testing/scenes { add_point, look, parked, tape, three_posts }
+import ./labels { Style }
 
 fn words(style: Style, lit: [Int] = [], is_paper: Bool = false) -> List<Text> {
   camera = Camera { x: 400.0, y: 250.0, scale: 20.0 }
