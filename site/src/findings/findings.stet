@@ -39,7 +39,7 @@ pub fn Findings.of(scene: Scene) -> Findings {
 
   // The conflicts name just the solver's suspects, and are fair to each of them.
   claim has_no_scapegoat(result.conflicts, result.rows)
-  claim if Survey.of(scene.unflipped().in_plan()) returns solved {
+  claim if Survey.of(scene) returns solved {
     every number: Int {
       result.conflicts.any(it => it.suspects.has(number))
         == solved.conflicts.any(it => it.suspects.has(number))
@@ -56,16 +56,16 @@ pub fn Findings.of(scene: Scene) -> Findings {
     }
   }
 
-  // A standing comes from the scene without its flips, whatever is drawn.
-  claim if Survey.of(scene.unflipped().in_plan()) returns solved {
+  // A standing comes from the survey, which has no flips, whatever is drawn.
+  claim if Survey.of(scene) returns solved {
     result.located == chain_of(solved, scene.measurements) and every placed in result.things {
       placed.standing == standing_in(solved, placed.id, placed.thing.kind, result.located)
     }
   }
 
   // Where it's drawn comes from the scene without its heights, or who is in what.
-  claim if Survey.of(scene.unflipped().in_plan()) returns solved
-      and solved.flipped_layout(scene.in_plan()) returns layout {
+  claim if Survey.of(scene) returns solved
+      and solved.flipped_layout(scene.placement_only()) returns layout {
     every placed in result.things { identical(placed.at, drawn_in(solved, placed.id, layout)) }
   }
 
@@ -86,7 +86,7 @@ pub fn Findings.of(scene: Scene) -> Findings {
 
   // Each line of sight has one finding, which weighs every tall obstacle in the scene.
   claim result.sightings.map(sighting => sighting.line) == scene.sightlines
-  claim if Survey.of(scene.unflipped().in_plan()) returns solved {
+  claim if Survey.of(scene) returns solved {
     every sighting in result.sightings {
       sighting.verdict == verdict_of(scene, solved, sighting.line, result.things)
     }
@@ -98,15 +98,24 @@ pub fn Findings.of(scene: Scene) -> Findings {
 
   claim every sighting in result.sightings { sighting.is_blocked_only_from_outside(scene) }
 
-  survey = Survey.of(scene.unflipped().in_plan())
+  survey = Survey.of(scene)
   located = chain_of(survey, scene.measurements)
-  shown = survey.flipped_layout(scene.in_plan())
+  shown = survey.flipped_layout(scene.placement_only())
   things = scene.things.keys().map(id => place(scene, id, survey, located, shown))
   rows = scene.measurements.map(measurement => Row {
     measurement,
     drawn: drawn_distance(things, measurement.reading),
     fit: fit_of(measurement, survey.conflicts),
   })
+
+  conflicts = fairly_grouped(survey.conflicts, rows)
+
+  // How the suspects are grouped doesn't change which measurements are trusted.
+  proof filter_same(
+    scene.measurements,
+    entry => fit_of(entry, conflicts) == :fits,
+    entry => fit_of(entry, survey.conflicts) == :fits,
+  )
 
   sightings = scene.sightlines.map(line => Sighting.of(scene, survey, line, things))
   built = survey.drawing.construction
@@ -118,7 +127,7 @@ pub fn Findings.of(scene: Scene) -> Findings {
     rows,
     things,
     sightings,
-    conflicts: fairly_grouped(survey.conflicts, rows),
+    conflicts,
     located,
     is_oriented,
     confirmed: if counts { scene.confirmed } else { none },
@@ -127,7 +136,7 @@ pub fn Findings.of(scene: Scene) -> Findings {
 
 // Scenes that differ only in their flips have the same standings and the same verdicts.
 pub proof fn a_flip_is_no_evidence(first: Scene, second: Scene) {
-  require identical(first.unflipped(), second.unflipped())
+  require identical(first.evidence_only(), second.evidence_only())
   claim if Findings.of(first) returns a and Findings.of(second) returns b {
     a.things.map(it => it.standing) == b.things.map(it => it.standing)
       and a.sightings.map(it => it.verdict) == b.sightings.map(it => it.verdict)
@@ -135,7 +144,7 @@ pub proof fn a_flip_is_no_evidence(first: Scene, second: Scene) {
 
   if Findings.of(first) returns a
       and Findings.of(second) returns b
-      and Survey.of(first.unflipped().in_plan()) returns solved {
+      and Survey.of(first) returns solved {
     prove stand_alike(a.things, b.things)
     prove every at, line in first.sightlines {
       a.sightings[at].verdict == b.sightings[at].verdict
@@ -148,7 +157,7 @@ pub proof fn a_flip_is_no_evidence(first: Scene, second: Scene) {
 // Scenes that differ only in their heights, or in who is in what, have everything in the same place
 // and with the same standing.
 pub proof fn a_height_moves_nothing(first: Scene, second: Scene) {
-  require identical(first.in_plan(), second.in_plan())
+  require identical(first.placement_only(), second.placement_only())
   claim if Findings.of(first) returns a and Findings.of(second) returns b {
     a.things.size == b.things.size and every at, it in a.things {
       it.standing == b.things[at].standing and identical(it.at, b.things[at].at)

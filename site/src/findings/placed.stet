@@ -144,7 +144,7 @@ fn Whereabouts.place_in(self, survey: Survey, way: Estimates, point: Int) -> Poi
 // The poses that put a mirrored thing in whichever of its positions is nearest to `place`, along
 // with all that flips with it.
 pub fn poses_near(scene: Scene, id: Int, place: Point) -> List<(Int, Pose)> {
-  survey = Survey.of(scene.unflipped())
+  survey = Survey.of(scene)
   ways = survey.drawing.construction.arrangements(survey.network.points_of(id)) else []
   way = ways.min_by(it => ((pose_in(survey, it, id)?.center() else place) - place).length())
     else return []

@@ -99,7 +99,7 @@ pub proof fn are_judged_alike(
   second: [Placed],
   count: Size,
 ) {
-  require identical(one.unflipped(), other.unflipped())
+  require identical(one.evidence_only(), other.evidence_only())
   require stand_alike(first, second) and count <= first.size
   claim identical(
     first[..count]

@@ -1,4 +1,5 @@
-// What's written on a picture, and the places that each label could go. Everything here is in pixels.
+// What's written on a picture, and the places that each label could go. Everything here is in
+// pixels.
 import ../findings/findings { Findings }
 import ../findings/placed { Placed }
 import ../rules/names

@@ -1,5 +1,5 @@
-// All that the investigator has entered. Only this file can change a scene, and each function here
-// says what it does to the measurements.
+// All that the investigator has entered. Any file may set a scene's caption and its units, which
+// are no evidence. Only this one can change the rest, and its claims say what each change keeps.
 import json { Json }
 import unicode
 import ./length { Elevation, Length, Units }
@@ -231,16 +231,20 @@ pub fn Scene.move(edit self, id: Int, pose: Pose) {
 }
 
 pub fn Scene.flip(edit self, id: Int, pose: Pose) {
-  claim identical(@unflipped(), old @unflipped())
+  claim identical(@evidence_only(), old @evidence_only())
 
   @flips[id] = pose
 }
 
-// All that standings and verdicts may be worked out from.
-pub fn Scene.unflipped(self) -> Scene { Scene { ..copy self, flips: Map(), is_plain_copy: false } }
+// All that standings and verdicts may be worked out from. It leaves out the two choices of what to
+// draw, which are the flips and the copy.
+pub fn Scene.evidence_only(self) -> Scene {
+  Scene { ..copy self, flips: Map(), is_plain_copy: false }
+}
 
-// All that positions and standings may be worked out from.
-pub fn Scene.in_plan(self) -> Scene {
+// All that drawn positions may be worked out from. It leaves out the heights, who is in what and
+// the choice of copy.
+pub fn Scene.placement_only(self) -> Scene {
   Scene { ..copy self, heights: [], next_height: 1, inside: Map(), is_plain_copy: false }
 }
 
@@ -341,7 +345,7 @@ fn Height.set_aside_for(self, id: Int) -> Height {
 // The new height takes the place of any that the thing had in use.
 pub fn Scene.add_height(edit self, id: Int, elevation: Elevation, error: Length) {
   require @can_have_height(id)
-  claim identical(@in_plan(), old @in_plan())
+  claim identical(@placement_only(), old @placement_only())
   claim @heights.size == old @heights.size + 1
   claim @heights.last() == Height { number: old @next_height, thing: id, elevation, error }
   claim every at, before in old @heights {
@@ -356,7 +360,7 @@ pub fn Scene.add_height(edit self, id: Int, elevation: Elevation, error: Length)
 
 // One that's used again takes the place of any that its thing had in use.
 pub fn Scene.set_height_aside(edit self, number: Int, is_set_aside: Bool) {
-  claim identical(@in_plan(), old @in_plan())
+  claim identical(@placement_only(), old @placement_only())
   claim @heights.size == old @heights.size
   claim every at, before in old @heights {
     gives_way = not is_set_aside
@@ -378,7 +382,7 @@ pub fn Scene.set_height_aside(edit self, number: Int, is_set_aside: Bool) {
 }
 
 pub fn Scene.remove_height(edit self, number: Int) {
-  claim identical(@in_plan(), old @in_plan())
+  claim identical(@placement_only(), old @placement_only())
   claim @heights == (old @heights).filter(height => height.number != number)
 
   @heights.retain(height => height.number != number)
@@ -388,7 +392,7 @@ pub fn Scene.can_be_in(self, id: Int, obstacle: Int) -> Bool { can_be_in(@things
 
 pub fn Scene.set_inside(edit self, id: Int, obstacle: Int?) {
   require obstacle is none or (obstacle is some(it) and @can_be_in(id, it))
-  claim identical(@in_plan(), old @in_plan())
+  claim identical(@placement_only(), old @placement_only())
   claim every other: Int {
     @inside.get(other) == if other == id { obstacle } else { (old @inside).get(other) }
   }

@@ -14,9 +14,14 @@ pub data Conflict { suspects: List<Int> }
 // the rest.
 pub data Survey { network: Network, hints: List<Tie>, drawing: Drawing, conflicts: List<Conflict> }
 
-// Nothing says which suspect is guilty, so none of them is relied on.
+// The solver sees only what's both evidence and placement. That's how it's proved that no flip,
+// height, mark of who is in what or choice of copy affects a survey.
 pub fn Survey.of(scene: Scene) -> Survey {
-  whole = Network.of(scene)
+  solve(Network.of(scene.evidence_only().placement_only()))
+}
+
+// Nothing says which suspect is guilty, so none of them is relied on.
+fn solve(whole: Network) -> Survey {
   var network = copy whole, conflicts = List<Conflict>()
   loop {
     hints = whole.ties.filter(tie => not network.ties.has(tie))

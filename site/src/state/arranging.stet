@@ -45,7 +45,7 @@ pub fn adjust(id: Int, pose: Pose) {
 // show the old way, it becomes mirrored. A confirmation outranks all that.
 fn turns_drawing_over(id: Int, pose: Pose) -> Bool {
   if document.found.confirmed is not none { return false }
-  var moved = document.scene.unflipped()
+  var moved = document.scene.evidence_only()
   before = if document.scene.flips.is_empty() { document.found } else { Findings.of(moved) }
   moved.move(id, pose)
   after = Findings.of(moved)
