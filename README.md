@@ -136,7 +136,7 @@ marked as too low and has no height in use.
 understated.** It has finer figures where it needs them, such as "0.049 m, give or take 4.8 cm".
 
 - Proved: the figures that are chosen keep a margin less than its distance if it is less, and never
-  make it smaller (`findings/figures`).
+  make it smaller (`findings/rounding`).
 - Only tested: that a Clear view's margin is less to begin with, and writing the figures out.
 
 **No view is Blocked by an obstacle that both its ends are marked as in.**

@@ -2,7 +2,7 @@
 import icons { Icon }
 import ../findings/wording
 import ../panels/text_field { TextField }
-import ../plan/camera { Rule, extent }
+import ../plan/camera { RoundLength, extent }
 import ../plan/picture { Picture }
 import ../plan/plan { Legend, Plan, ScaleBar }
 import ../state/document
@@ -79,7 +79,7 @@ view Diagram() {
       height={paper.pixels.y}
     >
       <Plan picture={if @is_plain_copy { @picture.plain() } else { @picture }}/>
-      <ScaleBar rule={Rule.of(@lens.scale, @units)} height={paper.pixels.y}/>
+      <ScaleBar length={RoundLength.of(@lens.scale, @units)} height={paper.pixels.y}/>
     </svg>
     <figcaption>
       <Legend is_plain={@is_plain_copy} figures={@picture.figures}/>

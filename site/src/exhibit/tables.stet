@@ -10,7 +10,7 @@ fn words(field: Str, label: Str, width: data_table.Width) -> Column {
   column(field, label, sortable: false, width: width, cell_class: "wrap")
 }
 
-fn figures(field: Str, label: Str) -> Column { Column { ..words(field, label, 80), numeric: true } }
+fn numbers(field: Str, label: Str) -> Column { Column { ..words(field, label, 80), numeric: true } }
 
 view Printed<T: fields.Fields + Owned + Copy>(
   table: data_table.table<T>,
@@ -34,10 +34,10 @@ pub view MeasurementTable() {
     words("number", "No.", 48),
     words("from", "From", 118),
     words("to", "To", 118),
-    figures("measured", "Measured"),
-    figures("error", "Likely error"),
-    figures("drawn", "Drawn"),
-    figures("difference", "Difference"),
+    numbers("measured", "Measured"),
+    numbers("error", "Likely error"),
+    numbers("drawn", "Drawn"),
+    numbers("difference", "Difference"),
     words("fit", "Status", 74),
   ]
   live entries = wording.entries(document.scene, document.found)
@@ -59,8 +59,8 @@ pub view HeightTable() {
   live columns = [
     words("number", "No.", 48),
     words("object", "Object", 396),
-    figures("height", "Height"),
-    figures("error", "Likely error"),
+    numbers("height", "Height"),
+    numbers("error", "Likely error"),
     words("status", "Status", 74),
   ]
   live entries = wording.height_entries(document.scene)

@@ -3,9 +3,9 @@ import fields
 import ../rules/names
 import ../rules/scene { Confirmation, Height, Scene }
 import ../solver/survey { Conflict }
-import ./figures { write_with_margin }
 import ./findings { Findings, Fit, Row }
 import ./remarks { Remark }
+import ./rounding { write_with_margin }
 import ./sighting { Graze, Reason, Sighting }
 
 // A row of the table of measurements, as it's printed.

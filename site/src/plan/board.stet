@@ -5,14 +5,14 @@ import extra/gestures
 import extra/zoomable/buttons
 import ../state/document
 import ../state/looking
+import ../state/session
 import ../state/taping
 import ../state/viewport
-import ./camera { Rule, max_scale, min_scale }
-import ../state/session
+import ./camera { RoundLength, max_scale, min_scale }
 import ./overlay { Overlay }
-import ./pointer
 import ./picture { Picture }
 import ./plan { Legend, Plan, ScaleBar }
+import ./pointer
 
 live hint: Text = match session.tool {
   :place(kind) => "Click roughly where the {kind.name} is."
@@ -33,7 +33,7 @@ live hint: Text = match session.tool {
 }
 
 pub view Board() {
-  live rule = Rule.of(viewport.camera.scale, document.scene.units)
+  live bar = RoundLength.of(viewport.camera.scale, document.scene.units)
   live picture = Picture.of(document.found, viewport.camera, viewport.size, session.lit, false)
 
   task measure {
@@ -58,10 +58,10 @@ pub view Board() {
         on.keydown={pointer.press_key(event)}
         on.wheel.prevent={viewport.follow(gestures.wheel(event, always_zooms: true))}
       >
-        <Grid step={@rule.pixels / 2.0}/>
+        <Grid step={@bar.pixels / 2.0}/>
         <Plan picture={@picture}/>
         <Overlay/>
-        <ScaleBar rule={@rule} height={viewport.size.y}/>
+        <ScaleBar length={@bar} height={viewport.size.y}/>
       </svg>
       <p class="hint" role="status">{@hint}</p>
       <buttons.Buttons

@@ -62,13 +62,13 @@ pub fn fitted(bounds: Bounds, frame: Point) -> Camera {
   centered(bounds, frame, min(scales.x, scales.y).clamp(min_scale, max_scale))
 }
 
-// A round length, for the scale bar and the grid.
-pub data Rule { text: Text, pixels: F64 }
+// The length of the scale bar, which the grid follows too.
+pub data RoundLength { text: Text, pixels: F64 }
 
-pub fn Rule.of(scale: F64, units: Units) -> Rule {
+pub fn RoundLength.of(scale: F64, units: Units) -> RoundLength {
   unit_pixels = scale * if units == :feet { to_meters(microns_per_foot) } else { 1.0 }
   count = round_number(60.0 / unit_pixels)
-  Rule { text: "{count} {units.large}", pixels: F64(count) * unit_pixels }
+  RoundLength { text: "{count} {units.large}", pixels: F64(count) * unit_pixels }
 }
 
 // The first of 1, 2, 5, 10, 20, 50 and so on that's at least this much.
@@ -84,6 +84,7 @@ fn round_number(least: F64) -> Int {
 }
 
 test "a scale bar is a round length of at least 60 pixels" {
-  expect Rule.of(20.0, :meters) == Rule { text: "5 m", pixels: 100.0 }
-  expect Rule.of(20.0, :feet).text == "10 ft" and Rule.of(20.0, :feet).pixels.is_near(60.96, 1e-9)
+  expect RoundLength.of(20.0, :meters) == RoundLength { text: "5 m", pixels: 100.0 }
+  expect RoundLength.of(20.0, :feet).text == "10 ft"
+    and RoundLength.of(20.0, :feet).pixels.is_near(60.96, 1e-9)
 }

@@ -2,7 +2,7 @@
 import ../findings/placed { Placed }
 import ../rules/support { Standing }
 import ../rules/thing { Kind, Point, Pose }
-import ./camera { Rule }
+import ./camera { RoundLength }
 import ./labels { Label }
 import ./layers { Layer, traces }
 import ./picture { Picture }
@@ -154,12 +154,12 @@ view Words(label: Label) {
 }
 
 // It sits in the bottom left corner of a plan that's `height` high.
-pub view ScaleBar(rule: Rule, height: F64) {
+pub view ScaleBar(length: RoundLength, height: F64) {
   <g class="scale-bar" transform="translate(18 {height - 20.0})">
-    <rect class="hollow" width={rule.pixels} height="5"/>
-    <rect width={rule.pixels / 2.0} height="5"/>
+    <rect class="hollow" width={length.pixels} height="5"/>
+    <rect width={length.pixels / 2.0} height="5"/>
     <text y="-9">"0"</text>
-    <text x={rule.pixels} y="-9">{rule.text}</text>
+    <text x={length.pixels} y="-9">{length.text}</text>
   </g>
 }
 

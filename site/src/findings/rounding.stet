@@ -2,20 +2,21 @@
 // touch.
 import ../rules/length { Units, microns_per_inch }
 
-// Both are in nanometers, and the distance is a whole number of steps.
-data Figures { distance: Int, margin: Int, step: Int }
+// A distance and its margin, as they're written. All three are in nanometers, and the distance is a
+// whole number of steps.
+data Rounded { distance: Int, margin: Int, step: Int }
 
 const millimeter = 1_000_000
 const centimeter = 10 * millimeter
 const inch = 1000 * microns_per_inch
 
-// The coarsest figures that keep a margin less than its distance. Those two are in microns.
-fn Figures.of(units: Units, distance: Size, margin: Size) -> Figures {
+// The coarsest rounding that keeps a margin less than its distance. Those two are in microns.
+fn Rounded.of(units: Units, distance: Size, margin: Size) -> Rounded {
   claim result.margin >= margin * 1000
   claim if margin < distance { result.margin < result.distance }
   claim (result.distance - distance * 1000).abs() * 2 <= result.step <= inch / 8
 
-  usual = Figures {
+  usual = Rounded {
     distance: units.round(distance) * 1000,
     margin: units.round_margin(margin) * 1000,
     step: units.step * 1000,
@@ -29,11 +30,11 @@ fn Figures.of(units: Units, distance: Size, margin: Size) -> Figures {
   }
 
   for step in finer {
-    figures = Figures.in_steps(step, distance, margin)
-    if figures.margin < figures.distance { return figures }
+    rounded = Rounded.in_steps(step, distance, margin)
+    if rounded.margin < rounded.distance { return rounded }
   }
 
-  Figures.in_steps(
+  Rounded.in_steps(
     if units == :feet { inch / 100_000 } else { millimeter / 1000 },
     distance,
     margin,
@@ -41,23 +42,23 @@ fn Figures.of(units: Units, distance: Size, margin: Size) -> Figures {
 }
 
 // So little is left to spare that the margin has to cover the rounding of the distance too.
-fn Figures.in_steps(step: Int, distance: Size, margin: Size) -> Figures {
-  rounded = (distance * 1000 + step / 2) / step * step
-  covering = margin * 1000 + (rounded - distance * 1000).abs()
-  Figures { distance: rounded, margin: covering.ceil_div(step) * step, step }
+fn Rounded.in_steps(step: Int, distance: Size, margin: Size) -> Rounded {
+  nearest = (distance * 1000 + step / 2) / step * step
+  covering = margin * 1000 + (nearest - distance * 1000).abs()
+  Rounded { distance: nearest, margin: covering.ceil_div(step) * step, step }
 }
 
 // Returns the distance and the margin in words.
 pub fn write_with_margin(units: Units, distance: Size, margin: Size) -> (Text, Text) {
-  figures = Figures.of(units, distance, margin)
+  rounded = Rounded.of(units, distance, margin)
   if units == :feet {
-    return (in_feet(figures.distance, figures.step), in_feet(figures.margin, figures.step))
+    return (in_feet(rounded.distance, rounded.step), in_feet(rounded.margin, rounded.step))
   }
 
-  margin_step = if figures.margin % centimeter == 0 { centimeter } else { figures.step }
+  margin_step = if rounded.margin % centimeter == 0 { centimeter } else { rounded.step }
   (
-    "{in_decimals(figures.distance, 1000 * millimeter, figures.step)} m",
-    "{in_decimals(figures.margin, centimeter, margin_step)} cm",
+    "{in_decimals(rounded.distance, 1000 * millimeter, rounded.step)} m",
+    "{in_decimals(rounded.margin, centimeter, margin_step)} cm",
   )
 }
 

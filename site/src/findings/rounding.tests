@@ -1,4 +1,4 @@
-// The figures that a clear view is printed with.
+// The numbers that a clear view is printed with.
 import test_tabs
 import ../rules/length { Units }
 import ../rules/scene { Mark, Scene }
@@ -58,7 +58,7 @@ fn microns_in(text: Str) -> F64 {
 }
 
 // What's printed of a clear view that passes over the car or beside it, by this much in microns.
-fn figures_for(units: Units, least: Int, margin: Int, is_over: Bool) -> (F64, F64) {
+fn numbers_for(units: Units, least: Int, margin: Int, is_over: Bool) -> (F64, F64) {
   var scene = parked()
   scene.units = units
   graze = Graze { corner: Mark { thing: 6 }, gap: least + margin, margin }
@@ -85,7 +85,7 @@ test "however near a clear view passes, its give or take is less than that, and 
 ) {
   least = 1 + Int(spare) * each(0, 1, 10, 200)
   real = Int(margin) * each(1, 20)
-  (distance, printed) = figures_for(each(Units.all), least, real, each(true, false))
+  (distance, printed) = numbers_for(each(Units.all), least, real, each(true, false))
   expect F64(real) - 1e-6 <= printed < distance
 
   // A distance is never out by more than a sixteenth of an inch.
