@@ -116,8 +116,8 @@ fn linear_estimates(
   }
 
   for limit in limits {
-    moves = equations.response(factored, limit.slopes(layout))
-    for point, edit own in sways { own[limit.id()] = moves[point] }
+    (id, moves) = (limit.id(), equations.response(factored, limit.slopes(layout)))
+    for point, edit own in sways { own[id] = moves[point] }
   }
 
   var found = Map<Int, Estimate>()
