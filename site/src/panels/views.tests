@@ -1,6 +1,6 @@
 import test_tabs { BrowserTab, css }
 import ../plan/plan { segment }
-import ../testing/desk { click_at, enter_tape, open_scene, pixel_of }
+import ../testing/desk { click_at, enter_tape, open_scene, pixel_of, test_view }
 import ../testing/scenes { tape, three_posts }
 
 with test_tabs
@@ -17,12 +17,6 @@ fn street() -> BrowserTab {
 fn verdicts(tab: BrowserTab) -> List<Text> {
   tab.click("Views")
   tab.texts(css(".view :is(.tag, p)"))
-}
-
-fn test_view(tab: BrowserTab, eye: Str, target: Str) {
-  tab.type("Seen by", eye)
-  tab.type("Looking at", target)
-  tab.click("Test this view")
 }
 
 test "a view stays uncertain until the witness is fixed" {

@@ -111,3 +111,9 @@ pub fn standing_of(tab: BrowserTab, name: Str) -> Text {
   select(tab, name)
   tab.texts(css(".details p"))[0]
 }
+
+pub fn test_view(tab: BrowserTab, eye: Str, target: Str) {
+  tab.type("Seen by", eye)
+  tab.type("Looking at", target)
+  tab.click("Test this view")
+}
